@@ -1,0 +1,59 @@
+// Which new peg takes over the role of each old one, so that a third stays a third, and a fifth a
+// fifth. When the new ring has fewer pegs, some old ones are left without a peg of their own.
+import ./ring { Ring, octave, place_of }
+
+// Where an old pitch belongs in the new scale. If it has a peg of its own, all three are that peg.
+// If not, it has to share the one below or the one above.
+pub data Target { below: Int, above: Int, nearest: Int }
+
+pub fn Target.is_shared(self) -> Bool { @below != @above }
+
+// A target for each place of the old ring.
+pub type Roles { targets: List<Target> }
+
+// How far each place is from home by role, at ten to a degree. The minor and the major third are
+// nearly the same role, while the major third and the fourth, also a semitone apart, aren't. The
+// tritone leans toward the fourth.
+const role_heights = [0, 9, 11, 19, 21, 30, 34, 40, 49, 51, 59, 61, 70]
+
+fn role_distance(a: Int, b: Int) -> Int { (role_heights[a] - role_heights[b]).abs() }
+
+pub fn Roles.new(original: Ring, ring: Ring) -> Roles {
+  inner = pair_up(original.places()[1..], ring.places()[1..])
+  pairs = [Pair { from: 0, to: 0 }] + inner + [Pair { from: octave, to: octave }]
+  Roles { targets: List.filled_by(octave, place => target_among(pairs, place)) }
+}
+
+pub fn Roles.target(self, pitch: Int) -> Target {
+  target = @targets[place_of(pitch)]
+  home = pitch - place_of(pitch)
+  Target { below: home + target.below, above: home + target.above, nearest: home + target.nearest }
+}
+
+data Pair { from: Int, to: Int }
+
+// Gives every peg of the smaller ring a partner in the larger, in order, so that their roles differ
+// as little as they can. Rings of one size can only pair off one way: first with first, and so on.
+fn pair_up(old_places: [Int], new_places: [Int]) -> List<Pair> {
+  from = old_places.first() else return []
+  to = new_places.first() else return []
+  paired = [Pair { from, to }] + pair_up(old_places[1..], new_places[1..])
+  if old_places.size == new_places.size { return paired }
+
+  skipped = if old_places.size > new_places.size {
+    pair_up(old_places[1..], new_places)
+  } else {
+    pair_up(old_places, new_places[1..])
+  }
+
+  if mismatch(skipped) < mismatch(paired) { skipped } else { paired }
+}
+
+fn mismatch(pairs: [Pair]) -> Int { pairs.sum(pair => role_distance(pair.from, pair.to)) }
+
+fn target_among(pairs: [Pair], place: Int) -> Target {
+  below = (pairs.last_where(pair => pair.from <= place) else panic("home is always paired")).to
+  above = (pairs.first_where(pair => pair.from >= place) else panic("so is its octave")).to
+  is_nearer_above = role_distance(place, above) < role_distance(place, below)
+  Target { below, above, nearest: if is_nearer_above { above } else { below } }
+}
