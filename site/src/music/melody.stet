@@ -1,0 +1,72 @@
+// A line of notes in time. Pitches are MIDI's, in which middle C is 60, and time is in ticks.
+import json { Json }
+
+pub const ticks_per_beat = 4
+
+// This is a whole number of bars in every meter that the page has.
+pub const max_beats = 240
+pub const max_ticks = max_beats * ticks_per_beat
+
+// C3 to C7.
+pub const lowest_pitch = 48
+pub const highest_pitch = 96
+
+pub data Note { start: Int, length: Int, pitch: Int }
+pub Note is Json
+
+pub fn Note.end(self) -> Int { @start + @length }
+
+pub fn Note.sounds_at(self, tick: Int) -> Bool { @start <= tick < @end() }
+
+pub fn Note.fits(self) -> Bool {
+  0 <= @start < max_ticks
+    and 1 <= @length <= max_ticks - @start
+    and lowest_pitch <= @pitch <= highest_pitch
+}
+
+// One note at a time, in order, so each step is from a note to the next in the list.
+pub type Melody { pub readonly notes: List<Note> }
+  claim every note in @notes { note.fits() }
+  // allow(slow-guard): at most max_ticks notes fit end to end, and the test stops at the first clash.
+  claim every later in 0..@notes.size {
+    every earlier in 0..later { @notes[earlier].end() <= @notes[later].start }
+  }
+
+pub Melody is Json
+
+pub fn Melody.new() -> Melody { Melody { notes: [] } }
+
+pub fn Melody.end(self) -> Int { @notes.last()?.end() else 0 }
+
+pub fn Melody.note_at(self, tick: Int) -> Note? { @notes.first_where(note => note.sounds_at(tick)) }
+
+// Adds a note, which takes its time from any that are in its way. Returns false, and does nothing,
+// if the note is out of range.
+pub fn Melody.put(edit self, note: Note) -> ignorable Bool {
+  claim result == note.fits()
+  claim if result { @notes.has(note) } else { identical(self, old self) }
+  claim every other in old @notes {
+    if other.end() <= note.start or other.start >= note.end() { @notes.has(other) }
+  }
+
+  if not note.fits() { return false }
+  before = @notes.filter(it => it.start < note.start).map(it => cut_off(it, note.start))
+  after = @notes.filter(it => it.start >= note.start and it.end() > note.end())
+  @notes = before + [note] + after.map(it => delayed(it, note.end()))
+  true
+}
+
+pub fn Melody.remove(edit self, note: Note) {
+  claim @notes == (old @notes).filter(other => other != note)
+
+  @notes.retain(other => other != note)
+}
+
+fn cut_off(note: Note, end: Int) -> Note {
+  Note { ..note, length: min(note.end(), end) - note.start }
+}
+
+fn delayed(note: Note, earliest: Int) -> Note {
+  start = max(note.start, earliest)
+  Note { ..note, start, length: note.end() - start }
+}
