@@ -7,9 +7,9 @@ import ./ring { Place, Ring, octave, place_of }
 pub data Key { home: Place, ring: Ring }
 pub Key is Json
 
-pub fn Key.place(self, pitch: Int) -> Place { place_of(pitch - @home) }
+pub fn Key.place(self, pitch: Int) -> Place { place_of(place_of(pitch) - @home) }
 
-pub fn Key.has(self, pitch: Int) -> Bool { @ring.has(pitch - @home) }
+pub fn Key.has(self, pitch: Int) -> Bool { @ring.pegs[@place(pitch)] }
 
 pub const letters = "CDEFGAB"
 pub const letter_pitches = [0, 2, 4, 5, 7, 9, 11]

@@ -1,0 +1,118 @@
+// A whole song, refitted. The page draws and plays only what `arrange` returns, and the claims here
+// are the page's rules.
+import ./key { Key }
+import ./lookahead { Method, is_flattened }
+import ./melody { Note }
+import ./ring { Ring, is_home }
+import ./song { Song }
+import ./verses { refit_verses }
+
+// The melody or one voice of the chords, as it's written and as it's played in each verse.
+pub data Part { written: List<Note>, verses: List<List<Note>> }
+
+pub data Arrangement { melody: Part, voices: List<Part> }
+
+pub fn arrange(song: Song) -> Arrangement {
+  spec voices = song.tune.voices()
+  claim result.melody.written == song.tune.melody.notes
+  claim result.voices.size == voices.size
+  claim every v in 0..voices.size { result.voices[v].written == voices[v] }
+  claim keeps_promises(result.melody, song.tune.original(), song.rings())
+  claim every voice in result.voices { keeps_promises(voice, song.tune.original(), song.rings()) }
+
+  (original, rings) = (song.tune.original(), song.rings())
+
+  // Chords take the nearest pegs, so that voices which double a note agree on what it becomes.
+  Arrangement {
+    melody: refit_part(song.tune.melody.notes, original, rings, song.method),
+    voices: song.tune.voices().map(voice => refit_part(voice, original, rings, :nearest)),
+  }
+}
+
+spec fn keeps_promises(part: Part, original: Key, rings: [Ring]) -> Bool {
+  part.verses.size == rings.size
+    and (every verse in part.verses { has_same_rhythm(part.written, verse) })
+    and (every v in 0..rings.size { is_in_scale(part.verses[v], original.home, rings[v]) })
+    and (every verse in part.verses { keeps_home(part.written, verse, original.home) })
+    and (every verse in part.verses { keeps_directions(part.written, verse) })
+    and (every a in part.verses {
+      every b in part.verses { leads_into(part.written, a, b) }
+    })
+    and (every v in 0..rings.size { rings[v] != original.ring or part.verses[v] == part.written })
+    and (every verse in part.verses { stays_within_an_octave(part.written, verse) })
+}
+
+spec fn has_same_rhythm(written: [Note], played: [Note]) -> Bool {
+  played.size == written.size
+    and (every i in 0..written.size {
+      played[i].start == written[i].start and played[i].length == written[i].length
+    })
+}
+
+spec fn is_in_scale(played: [Note], home: Int, ring: Ring) -> Bool {
+  every note in played { ring.pegs[(note.pitch - home).floor_mod(12)] }
+}
+
+spec fn keeps_home(written: [Note], played: [Note], home: Int) -> Bool {
+  every i in 0..written.size {
+    (written[i].pitch - home).floor_mod(12) != 0 or played[i].pitch == written[i].pitch
+  }
+}
+
+// A rise never falls, a fall never rises, and a repeated note stays repeated.
+spec fn keeps_directions(written: [Note], played: [Note]) -> Bool {
+  every i in 1..written.size {
+    (written[i].pitch < written[i - 1].pitch or played[i].pitch >= played[i - 1].pitch)
+      and (written[i].pitch > written[i - 1].pitch or played[i].pitch <= played[i - 1].pitch)
+  }
+}
+
+// Nor does the step from the end of verse `a` to the start of verse `b` turn round.
+spec fn leads_into(written: [Note], a: [Note], b: [Note]) -> Bool {
+  last = written.size - 1
+  last < 0
+    or ((written[0].pitch <= written[last].pitch or b[0].pitch >= a[last].pitch)
+      and (written[0].pitch >= written[last].pitch or b[0].pitch <= a[last].pitch))
+}
+
+// However strange the ring, no note is thrown into another register.
+spec fn stays_within_an_octave(written: [Note], played: [Note]) -> Bool {
+  every i in 0..written.size { (played[i].pitch - written[i].pitch).abs() < 12 }
+}
+
+fn refit_part(written: [Note], original: Key, rings: [Ring], method: Method) -> Part {
+  proved require every note in written { original.has(note.pitch) }
+  claim result.written == written and keeps_promises(result, original, rings)
+
+  home = original.home
+  lines = refit_verses(written.map(note => note.pitch - home), original.ring, rings, method)
+  Part { written, verses: lines.map(line => with_pitches(written, line, home)) }
+}
+
+fn with_pitches(written: [Note], line: [Int], home: Int) -> List<Note> {
+  List.filled_by(written.size, i => Note { ..written[i], pitch: home + line[i] })
+}
+
+// The notes of a verse that repeat the pitch before them, where the written tune moved. The song
+// goes round, so a verse's first note is compared with the last of the verse before it.
+pub fn Part.flattened(self, verse: Int) -> List<Int> {
+  var found = List<Int>()
+  for i, note in @verses[verse] {
+    before = (i - 1).floor_mod(@written.size)
+    verse_before = if i == 0 { (verse - 1).floor_mod(@verses.size) } else { verse }
+    from = @verses[verse_before][before].pitch
+    if is_flattened(@written[before].pitch, @written[i].pitch, from, note.pitch) { found.push(i) }
+  }
+
+  found
+}
+
+// How many notes of a verse aren't as written.
+pub fn Part.moved_count(self, verse: Int) -> Int {
+  var count = 0
+  for i, note in @verses[verse] {
+    if note != @written[i] { count += 1 }
+  }
+
+  count
+}

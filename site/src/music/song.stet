@@ -1,0 +1,113 @@
+// What someone writes and the page saves: a tune, and the ring for each of its verses.
+import json { Json }
+import ./harmony { Harmony }
+import ./key { Key }
+import ./lookahead { Method }
+import ./melody { Melody, Note, ticks_per_beat }
+import ./ring { Ring }
+
+pub type Meter = Int where 2 <= it <= 6
+pub type Tempo = Int where 50 <= it <= 200
+
+pub data Tune {
+  title: Text,
+  key: Key,
+  beats_per_bar: Meter = 4,
+  tempo: Tempo = 112,
+  melody: Melody = Melody(),
+  harmony: Harmony = Harmony {},
+}
+
+pub Tune is Json
+
+pub fn Tune.ticks_per_bar(self) -> Int { @beats_per_bar * ticks_per_beat }
+
+// A tune lasts to the end of the last bar that has anything in it, and for one bar at least.
+pub fn Tune.bars(self) -> Int {
+  max(max(@melody.end(), @harmony.beats.size * ticks_per_beat).ceil_div(@ticks_per_bar()), 1)
+}
+
+pub fn Tune.ticks(self) -> Int { @bars() * @ticks_per_bar() }
+
+pub fn Tune.is_empty(self) -> Bool { @melody.notes.is_empty() and @harmony.beats.is_empty() }
+
+pub fn Tune.voices(self) -> List<List<Note>> { @harmony.voices(@beats_per_bar) }
+
+// The tune's own scale, with a peg added for each other note that its melody or chords use. Without
+// those pegs, choosing the original scale couldn't give back the original notes.
+pub fn Tune.original(self) -> Key {
+  claim result.home == @key.home
+  claim every note in @melody.notes { result.has(note.pitch) }
+  claim every voice in @voices() {
+    every note in voice { result.has(note.pitch) }
+  }
+
+  var key = widened(@key, @melody.notes)
+  voices = @voices()
+  for done, voice in voices {
+    invariant key.home == @key.home
+    invariant every note in @melody.notes { key.has(note.pitch) }
+    invariant every v in 0..done {
+      every note in voices[v] { key.has(note.pitch) }
+    }
+
+    key = widened(key, voice)
+  }
+
+  key
+}
+
+fn widened(key: Key, notes: [Note]) -> Key {
+  claim result.home == key.home
+  claim every place in 0..12 {
+    if key.ring.pegs[place] { result.ring.pegs[place] }
+  }
+
+  claim every note in notes { result.has(note.pitch) }
+
+  var pegs = key.ring.pegs
+  for note in notes { pegs[key.place(note.pitch)] = true }
+  Key { home: key.home, ring: Ring { pegs } }
+}
+
+// A verse with no ring of its own is played as written, whatever the tune's scale becomes.
+pub data Verse { id: u8, ring: Ring? = none }
+pub Verse is Json
+
+pub const max_verses = 8
+
+pub type Verses = List<Verse>
+  where 1 <= it.size <= max_verses and Set.of(it.map(verse => verse.id)).size == it.size
+
+pub data Song { tune: Tune, verses: Verses = [Verse { id: 0 }], method: Method = :look_ahead }
+pub Song is Json
+
+// The ring that's active in each verse.
+pub fn Song.rings(self) -> List<Ring> {
+  original = @tune.original().ring
+  @verses.map(verse => verse.ring else original)
+}
+
+pub fn Song.position_of(self, id: u8) -> Int? { @verses.find_where(verse => verse.id == id) }
+
+pub fn Song.set_ring(edit self, id: u8, ring: Ring) {
+  own_ring = if ring == @tune.original().ring { none } else { some(ring) }
+
+  // allow(slow-guard): there are at most eight verses.
+  @verses = @verses.map(verse => if verse.id == id { Verse { id, ring: own_ring } } else { verse })
+}
+
+// Adds a verse at the end and gives its id, unless the song is full.
+pub fn Song.add_verse(edit self, ring: Ring?) -> u8? {
+  if @verses.size == max_verses { return none }
+  var id: u8 = 0
+  while @position_of(id) is not none { id += 1 }
+  @verses = @verses + [Verse { id, ring }]
+  id
+}
+
+// A song keeps its last verse.
+pub fn Song.remove_verse(edit self, id: u8) {
+  // allow(slow-guard): there are at most eight verses.
+  if @verses.size > 1 { @verses = @verses.filter(verse => verse.id != id) }
+}
