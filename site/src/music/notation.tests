@@ -1,0 +1,69 @@
+import ./key { Key }
+import ./scales { Scale }
+import ./song { Meter }
+
+fn notes_of(text: Str) -> List<(Int, Int, Int)> {
+  read_melody(text).notes.map(note => (note.start, note.length, note.pitch))
+}
+
+expect notes_of("") == []
+expect notes_of("C4 F#4:2 | -:1/2 B♭3:0.25") == [(0, 4, 60), (4, 8, 66), (14, 1, 58)]
+expect notes_of("Cb4,\n b#4 bb4:.5") == [(0, 4, 59), (4, 4, 72), (8, 2, 70)]
+
+test "a note with no octave takes the nearest" {
+  expect notes_of("c b c g a c e").map(note => note.2) == [60, 59, 60, 55, 57, 60, 64]
+  expect notes_of("B C").map(note => note.2) == [71, 72]
+}
+
+test "a mistake names its word" {
+  expect read_melody("C4 H4") fails Mistake { word: "H4", problem: :not_a_note }
+  expect read_melody("C44") fails Mistake { word: "C44", problem: :not_a_note }
+  expect read_melody("é") fails Mistake { word: "é", problem: :not_a_note }
+  expect read_melody("B2") fails Mistake { word: "B2", problem: :out_of_range }
+  expect read_melody("C:240 D") fails Mistake { word: "D", problem: :too_long }
+  for length in ["", "0", "-1", "1/3", "1/0", "nan", "two", "1e99"] {
+    expect read_melody("C:{length}") fails Mistake { problem: :odd_length, .. }
+  }
+
+  expect read_harmony("C Cfoo", 4) fails Mistake { word: "Cfoo", problem: :not_a_chord }
+  expect read_harmony("C:1.5", 4) fails Mistake { word: "C:1.5", problem: :partial_beat }
+}
+
+test "a chord lasts a bar unless it says otherwise" {
+  (a_minor, b_flat) = (Chord { root: 9, quality: :minor }, Chord { root: 10, quality: :seventh })
+  expect read_harmony("Am -:1 Bb7:2", 3).beats == [a_minor, a_minor, a_minor, none, b_flat, b_flat]
+}
+
+test "a tune is written with its bar lines" {
+  (melody, chords) = ("-:2 F#4 | A4:1.5 D5:0.25 -:1.25 | D4:3", "- | D:2 A7:1 | D")
+  tune = Tune {
+    title: "",
+    key: Key { home: 2, ring: Scale.major.ring },
+    beats_per_bar: 3,
+    melody: read_melody(melody),
+    harmony: read_harmony(chords, 3),
+  }
+
+  expect write_melody(tune) == melody and write_harmony(tune) == chords
+}
+
+test "what's written reads back the same" (
+  key: Key,
+  beats_per_bar: Meter,
+  notes: List<(u8, u8, u8)>,
+  chords: List<(u8, u8, Chord)>,
+) {
+  var tune = Tune { title: "", key, beats_per_bar }
+  for (start, length, pitch) in notes {
+    tune.melody.put(Note { start, length: Int(length) % 20 + 1, pitch: 48 + Int(pitch) % 49 })
+  }
+
+  for (beat, length, chord) in chords { tune.harmony.set(beat, Int(beat) + length % 9, chord) }
+  expect read_melody(write_melody(tune)) == tune.melody
+  expect read_harmony(write_harmony(tune), beats_per_bar) == tune.harmony
+}
+
+test "no text makes a reader panic" (text: Text) {
+  _ = read_melody(text) catch _ { Melody() }
+  _ = read_harmony(text, 4) catch _ { Harmony {} }
+}
