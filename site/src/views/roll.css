@@ -1,0 +1,50 @@
+.roll {
+  --ruler-height: 1.5rem;
+  --field-height: max(clamp(15rem, 100dvh - 31.5rem, 30rem), var(--rows) * 0.8rem);
+  display: grid;
+  grid-template-columns: 2.5rem minmax(0, 1fr);
+  border-radius: 0.75rem;
+  background: var(--well);
+  overflow: hidden;
+}
+
+.axis {
+  position: relative;
+  height: var(--field-height);
+  margin-top: var(--ruler-height);
+  color: var(--muted-foreground);
+  font-size: 0.68rem;
+}
+
+.axis span { position: absolute; right: 0.4rem; translate: 0 -50%; line-height: 1 }
+.axis .home { color: var(--tint); font-weight: 700 }
+
+.scroller { overflow-x: auto; scrollbar-width: thin }
+
+.sheet {
+  position: relative;
+  overflow: hidden;
+  background: linear-gradient(to right, #ffffff24 1px, transparent 0) 0 0 / calc(100% / var(--bars)) 100%;
+}
+
+.ruler { display: flex; height: var(--ruler-height) }
+
+.ruler > * {
+  flex: 1 1 0;
+  padding-left: 0.4rem;
+  color: var(--muted-foreground);
+  font-size: 0.7rem;
+  line-height: var(--ruler-height);
+}
+
+.field {
+  position: relative;
+  height: var(--field-height);
+  background: linear-gradient(to right, #ffffff09 1px, transparent 0) 0 0 / calc(100% / var(--beats)) 100%;
+}
+
+.stripe, .note-box { position: absolute; height: calc(100% / var(--rows)) }
+.stripe { inset-inline: 0; border-block: 1px solid transparent; background: #ffffff0a padding-box }
+.stripe.home { background: var(--tint-soft) padding-box }
+
+.chord-lane { position: relative; height: 3rem; border-top: 1px solid var(--line) }

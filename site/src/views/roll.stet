@@ -1,0 +1,64 @@
+// The paper of a piano roll: rows for a key's pitches, bar lines, and a lane for chords.
+import ../music/key { Key }
+import ../music/melody { Note, ticks_per_beat }
+import ./frame { Frame }
+
+// It scrolls sideways if a beat would otherwise be narrower than `beat_width` pixels.
+pub view Roll(
+  frame: Frame,
+  scale: Key,
+  beats_per_bar: Int,
+  beat_width: Int,
+  notes: view(),
+  chords: view(),
+) {
+  live beats = frame.ticks / ticks_per_beat
+  live pitches =
+    scale.ring.between(frame.low - scale.home, frame.high - scale.home).map(it => it + scale.home)
+
+  <div
+    class="roll"
+    style.--rows={frame.rows()}
+    style.--beats={@beats}
+    style.--bars={@beats / beats_per_bar}
+  >
+    <div class="axis" aria-hidden="true">
+      for pitch in @pitches {
+        <span class.home={scale.place(pitch) == 0} style.top="{frame.middle(pitch)}%">
+          {scale.name_with_octave(pitch)}
+        </span>
+      }
+    </div>
+    <div class="scroller" id="scroller">
+      <div class="sheet" style.min-width="{@beats * beat_width}px">
+        <div class="ruler">
+          for bar in 0..@beats / beats_per_bar { <span>{bar + 1}</span> }
+        </div>
+        <div class="field">
+          for pitch in @pitches {
+            <div
+              class="stripe"
+              class.home={scale.place(pitch) == 0}
+              style.top="{frame.top(pitch)}%"
+            ></div>
+          }
+          notes()
+        </div>
+        <div class="chord-lane">chords()</div>
+      </div>
+    </div>
+  </div>
+}
+
+// A box at a note's time and pitch.
+pub view NoteBox(frame: Frame, note: Note, children: view(), ...div) {
+  <div
+    class="note-box"
+    style.left="{frame.x(note.start)}%"
+    style.width="{frame.x(note.length)}%"
+    style.top="{frame.top(note.pitch)}%"
+    ...
+  >
+    children()
+  </div>
+}

@@ -1,0 +1,87 @@
+.outlines { position: absolute; inset: 0; width: 100%; height: 100%; pointer-events: none }
+.outlines polyline { fill: none; stroke-linejoin: round; vector-effect: non-scaling-stroke }
+.outlines .before { stroke: var(--ghost); stroke-dasharray: 2 4; opacity: 0.4 }
+.outlines .after { stroke: var(--tint); stroke-width: 1.5; opacity: 0.45 }
+
+.ghost-note {
+  border: 1px dashed var(--ghost);
+  border-radius: 0.3rem;
+  background: #aeb4cc1a;
+  opacity: 0.75;
+}
+
+.note {
+  display: grid;
+  place-items: center;
+  border-radius: 0.3rem;
+  background: #e6e1f0;
+  box-shadow: 0 0 0 1px var(--well);
+  color: var(--tint-ink);
+  font-size: 0.66rem;
+  font-weight: 700;
+  line-height: 1;
+  transition: top 250ms, background-color 250ms;
+}
+
+.note.moved { background: var(--tint) }
+
+/* The shortest notes have no room for a name. */
+.note.short { overflow: hidden; color: transparent }
+
+.flat-mark { pointer-events: none }
+
+.flat-mark::before {
+  content: "";
+  position: absolute;
+  inset: -0.45rem 2px calc(100% + 2px);
+  border: 2px solid var(--flat);
+  border-bottom: 0;
+  border-radius: 0.25rem 0.25rem 0 0;
+}
+
+.flat-mark span {
+  position: absolute;
+  bottom: calc(100% + 0.2rem);
+  left: 50%;
+  translate: -50%;
+  display: grid;
+  place-items: center;
+  width: 1rem;
+  height: 1rem;
+  border-radius: 50%;
+  background: var(--flat);
+  color: var(--night);
+  font-size: 0.7rem;
+  pointer-events: auto;
+}
+
+.chord {
+  position: absolute;
+  inset-block: 0;
+  display: grid;
+  align-content: center;
+  padding-left: 0.35rem;
+  border-left: 1px solid var(--line);
+  overflow: hidden;
+  font-size: 0.8rem;
+  line-height: 1.25;
+}
+
+.chord > * { overflow: hidden; text-overflow: ellipsis; white-space: nowrap }
+.chord .moved { color: var(--tint) }
+.chord small { color: var(--muted-foreground); font-size: 0.68rem }
+
+.legend {
+  display: flex;
+  flex-wrap: wrap;
+  gap: 0.25rem 1.25rem;
+  margin: 0;
+  padding: 0;
+  color: var(--muted-foreground);
+  font-size: 0.8rem;
+  list-style: none;
+}
+
+.legend li { display: flex; align-items: center; gap: 0.45rem; margin: 0 }
+.legend i { width: 1.2rem; height: 0.7rem }
+.flat-swatch { border: 2px solid var(--flat); border-bottom: 0; border-radius: 0.25rem 0.25rem 0 0 }

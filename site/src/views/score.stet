@@ -1,0 +1,101 @@
+// The shown verse: its notes over the ghosts of the written ones, and a mark at each flat step.
+import icons { Icon }
+import ../music/melody { Note }
+import ../state/studio
+import ./frame { Frame }
+import ./roll { NoteBox, Roll }
+
+live melody = studio.arrangement.melody
+live played = @melody.verses[studio.verse]
+live flattened = @melody.flattened(studio.verse)
+
+// Every verse has the same frame, so that notes move between verses and the paper doesn't.
+live frame =
+  Frame.around(@melody.written + @melody.verses.flat_map(notes => notes), studio.tune.ticks(), 2)
+
+pub view Score() {
+  <Roll frame={@frame} scale={studio.key} beats_per_bar={studio.tune.beats_per_bar} beat_width={22}>
+    view notes() {
+      <svg class="outlines" viewBox="0 0 100 100" preserveAspectRatio="none" aria-hidden="true">
+        <polyline class="before" points={@frame.outline(@melody.written)}/>
+        <polyline class="after" points={@frame.outline(@played)}/>
+      </svg>
+      for i, note in @melody.written key i {
+        <NoteBox class="ghost-note" frame={@frame} note={note}>""</NoteBox>
+      }
+      for i, note in @played key i { <PlayedNote note={note} written={@melody.written[i]}/> }
+      for i in @flattened { <FlatMark index={i}/> }
+    }
+    view chords() { <Chords/> }
+  </Roll>
+  <Legend/>
+}
+
+view PlayedNote(note: Note, written: Note) {
+  live name = studio.key.name_with_octave(note.pitch)
+  live was = studio.original.name_with_octave(written.pitch)
+  live label = if note == written { @name } else { "{@name}, was {@was}" }
+
+  <NoteBox
+    class="note"
+    class.moved={note != written}
+    class.short={note.length == 1}
+    frame={@frame}
+    note={note}
+    role="img"
+    aria-label={@label}
+    data-tip={@label}
+  >
+    {studio.key.name(note.pitch)}
+  </NoteBox>
+}
+
+// A bracket over the two notes of a step that flattened, with an arrow for the way that it went.
+view FlatMark(index: Int) {
+  live to = @melody.written[index]
+  live from = @melody.written[(index - 1).floor_mod(@melody.written.size)]
+  live start = if index == 0 { @to.start } else { @from.start }
+  live is_rise = @to.pitch > @from.pitch
+  live label =
+    "{if @is_rise { "A rise" } else { "A fall" }} from {studio.original.name(@from.pitch)}"
+      + " to {studio.original.name(@to.pitch)}{if index == 0 { ", between verses," } else { "" }}"
+      + " is flat here: both are {studio.key.name(@played[index].pitch)}."
+
+  <NoteBox
+    class="flat-mark"
+    frame={@frame}
+    note={Note { start: @start, length: @to.end() - @start, pitch: @played[index].pitch }}
+  >
+    <span role="img" aria-label={@label} data-tip={@label}>
+      <Icon name={if @is_rise { icons.arrow_up_right } else { icons.arrow_down_right }}/>
+    </span>
+  </NoteBox>
+}
+
+view Chords() {
+  for i, span in studio.tune.harmony.spans(studio.tune.beats_per_bar) key i {
+    pitches = studio.arrangement.voices.map(voice => voice.verses[studio.verse][i].pitch)
+    name = studio.key.name_of_sound(pitches)
+    is_changed = pitches != span.chord.pitches()
+    was = studio.original.chord_name(span.chord)
+    <div
+      class="chord"
+      style.left="{@frame.x(span.start)}%"
+      style.width="{@frame.x(span.length)}%"
+      data-tip={if is_changed { "{name}, was {was}" } else { name }}
+    >
+      <b class.moved={is_changed}>{name}</b>
+      if is_changed { <small>{was}</small> }
+    </div>
+  }
+}
+
+view Legend() {
+  live moved = @melody.moved_count(studio.verse)
+
+  <ul class="legend">
+    <li><i class="note moved"></i>"{@moved} of {@played.size.with_noun("note", "notes")} moved"</li>
+    <li><i class="ghost-note"></i>"As written"</li>
+    <li><i class="flat-swatch"></i>"{@flattened.size.with_noun("step", "steps")} flattened"</li>
+  </ul>
+}
