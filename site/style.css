@@ -32,6 +32,9 @@ body { background: var(--night) }
   background: var(--panel);
 }
 
+/* A quiet line that says how to use what it's beside. */
+.hint { margin: 0; color: var(--muted-foreground); font-size: 0.8rem }
+
 @media (prefers-reduced-motion: reduce) {
   * { transition: none !important; animation: none !important }
 }

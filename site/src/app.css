@@ -11,4 +11,6 @@ h1 { font-size: 1.75rem; font-weight: 500; line-height: 1.15 }
 h1 em { color: var(--tint) }
 hgroup p { margin: 0.15rem 0 0; color: var(--muted-foreground) }
 
-.song { display: grid; gap: 0.75rem; align-content: start }
+main { display: grid; grid-template-columns: 24rem minmax(0, 1fr); gap: 1rem }
+.scale .hint { text-align: center }
+.song, .scale { display: grid; grid-template-columns: minmax(0, 1fr); gap: 0.75rem; align-content: start }

@@ -1,5 +1,7 @@
 import widgets/tooltips
 import ./state/studio
+import ./views/peg_ring { PegRing }
+import ./views/scale_picker { ScalePicker }
 import ./views/score { Score }
 import ./views/tint { hue_of }
 
@@ -12,6 +14,11 @@ view Page() {
       </hgroup>
     </header>
     <main>
+      <section class="panel scale" aria-label="Scale">
+        <PegRing/>
+        <p class="hint">"Drag a peg, or press a place to add or remove one."</p>
+        <ScalePicker/>
+      </section>
       <section class="panel song" aria-label="Song">
         <h2>{studio.tune.title}</h2>
         <Score/>

@@ -1,7 +1,27 @@
 // What the page tests share.
-import test_tabs { BrowserTab, css }
+import test_tabs { BrowserTab, css, open_tab }
 
 // The names on the roll's notes, in order of time.
 pub fn notes(tab: BrowserTab) -> Text { tab.texts(css(".field .note")).join(" ") }
 
 pub fn chords(tab: BrowserTab) -> Text { tab.texts(css(".chord b")).join(" ") }
+
+// Opens the page, and gives its first verse a ready-made scale.
+pub fn open_in(scale: Str) -> BrowserTab {
+  tab = open_tab("/")
+  tab.click(css(".choice", text: scale))
+  tab
+}
+
+pub fn caption(tab: BrowserTab) -> Text { tab.texts(css(".caption strong")).join(" ") }
+
+pub fn pegs_on(tab: BrowserTab) -> Text { tab.texts(css(".socket[aria-pressed=true] b")).join(" ") }
+
+pub fn grab_peg(tab: BrowserTab, place: Int) {
+  drag_peg_over(tab, place)
+  tab.pointer_down()
+}
+
+pub fn drag_peg_over(tab: BrowserTab, place: Int) {
+  tab.point_at(css("#socket-{place}"), 20.0, 20.0)
+}

@@ -1,16 +1,42 @@
 // The song that's open, and the verse of it that's shown.
 import ../music/arrangement { arrange }
 import ../music/key { Key }
+import ../music/ring { Ring }
+import ../music/song { Song }
 import ../music/songbook { first_song }
 
-pub var song = first_song
+var kept = first_song
+
+// What the song would be if the drag in progress ended now. It's drawn and played, but not kept.
+var draft: Song? = none
+
+pub live song = @draft else @kept
 pub live tune = @song.tune
 pub live original = @tune.original()
 pub live rings = @song.rings()
 pub live arrangement = arrange(@song)
 
-var verse_id: u8 = 0
+var chosen_id: u8 = 0
 
-// The shown verse's position, and its scale. If that verse has gone, the first is shown.
-pub live verse = @song.position_of(@verse_id) else 0
+// The shown verse's position, id and scale. If the chosen verse has gone, the first is shown.
+pub live verse = @song.position_of(@chosen_id) else 0
+pub live verse_id = @song.verses[@verse].id
 pub live key = Key { home: @original.home, ring: @rings[@verse] }
+
+pub fn change(make_change: fn(edit Song)) {
+  @draft = none
+  make_change(edit @kept)
+}
+
+pub fn preview(make_change: fn(edit Song)) {
+  var changed = @kept
+  make_change(edit changed)
+  @draft = changed
+}
+
+pub fn end_preview() { @draft = none }
+
+pub fn set_ring(ring: Ring) {
+  id = @verse_id
+  change(song => song.set_ring(id, ring))
+}

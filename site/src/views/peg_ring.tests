@@ -1,0 +1,99 @@
+import test_tabs { BrowserTab, css, open_tab, role }
+import ../helpers { caption, chords, drag_peg_over, grab_peg, notes, open_in, pegs_on }
+
+with test_tabs
+
+const as_written = "C C D C F E C C D C G F C C C A F E D B♭ B♭ A F G F"
+
+test "the original scale gives back the written notes and chords" {
+  tab = open_in("Major")
+  expect caption(tab) == "As written" and notes(tab) == as_written
+  expect chords(tab) == "C F C C7 F F B♭ F C7 F"
+  expect tab.texts(css(".legend li")) == ["0 of 25 notes moved", "As written", "0 steps flattened"]
+}
+
+test "a ready-made scale sets the pegs, the melody and the chords" {
+  tab = open_in("Minor")
+  expect pegs_on(tab) == "F G A♭ B♭ C D♭ E♭"
+  expect notes(tab) == "C C D♭ C F E♭ C C D♭ C G F C C C A♭ F E♭ D♭ B♭ B♭ A♭ F G F"
+  expect chords(tab) == "Cm Fm Cm Cm7 Fm Fm B♭m Fm Cm7 Fm"
+}
+
+test "a press takes a peg out or puts one in, but home keeps its own" {
+  tab = open_in("Major")
+  tab.click("Peg on B♭")
+  tab.click("Peg on E")
+  expect caption(tab) == "Major pentatonic" and pegs_on(tab) == "F G A C D"
+  tab.click("Peg on E♭")
+  tab.press_in("F, the home note", "enter")
+  expect caption(tab) == "Your own" and pegs_on(tab) == "F G A C D E♭"
+}
+
+test "a note with no peg of its own is linked to both its neighbors" {
+  tab = open_tab("/")
+  expect tab.texts(css(".ghost-peg.shared")) == ["B♭", "E"]
+  expect tab.count(css(".link")) == 9
+  for link in ["0-0", "2-2", "4-3", "5-3", "5-7", "7-7", "9-8", "11-8", "11-12"] {
+    expect tab.count(css(".link[data-link='{link}']")) == 1
+  }
+}
+
+test "the song follows a peg while it's dragged, and keeps it where it's dropped" {
+  tab = open_in("Major")
+  grab_peg(tab, 11)
+  drag_peg_over(tab, 10)
+  expect caption(tab) == "Mixolydian" and notes(tab) == as_written.replace("E", "E♭")
+  drag_peg_over(tab, 9)
+  tab.pointer_up()
+  expect pegs_on(tab) == "F G A B♭ C D E♭"
+}
+
+test "a peg that's dragged away and back stays in the ring" {
+  tab = open_in("Major")
+  grab_peg(tab, 4)
+  drag_peg_over(tab, 3)
+  drag_peg_over(tab, 4)
+  tab.pointer_up()
+  expect caption(tab) == "As written"
+}
+
+test "home can't be dragged" {
+  tab = open_in("Major")
+  grab_peg(tab, 0)
+  drag_peg_over(tab, 1)
+  tab.pointer_up()
+  expect caption(tab) == "As written"
+}
+
+fn touch_and_slide(tab: BrowserTab) {
+  tab.finger_down("Peg on E", 20.0, 20.0)
+  tab.finger_move("Peg on E♭", 20.0, 20.0)
+  expect caption(tab) == "Mixolydian"
+}
+
+test "an interrupted touch puts the peg back, and the next tap still works" {
+  tab = open_in("Major")
+  touch_and_slide(tab)
+  tab.cancel_touch()
+  expect caption(tab) == "As written"
+  tab.tap("Peg on G")
+  expect pegs_on(tab) == "F A B♭ C D E"
+}
+
+test "a second finger doesn't disturb the first" {
+  tab = open_in("Major")
+  touch_and_slide(tab)
+  tab.finger_down("Peg on A", 20.0, 20.0, finger: 2)
+  tab.finger_move("Peg on A♭", 20.0, 20.0, finger: 2)
+  tab.finger_up(finger: 2)
+  tab.finger_up()
+  expect caption(tab) == "Mixolydian"
+}
+
+test "the arrow keys move a peg to the next free place, but not past home" {
+  tab = open_in("Major")
+  tab.press_in("Peg on A", "right")
+  expect pegs_on(tab) == "F G B♭ B C D E" and tab.is_focused("Peg on B")
+  tab.press_in("Peg on E", "right")
+  expect pegs_on(tab) == "F G B♭ B C D E" and tab.is_visible(role(:group, "Pegs"))
+}
