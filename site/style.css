@@ -32,9 +32,11 @@ body { background: var(--night) }
   background: var(--panel);
 }
 
+.toggle[aria-pressed="true"] { border-color: var(--tint); background: var(--tint-soft); color: var(--tint) }
+
 /* A quiet line that says how to use what it's beside. */
 .hint { margin: 0; color: var(--muted-foreground); font-size: 0.8rem }
 
 @media (prefers-reduced-motion: reduce) {
-  * { transition: none !important; animation: none !important }
+  * { transition: none !important; animation: none !important; scroll-behavior: auto !important }
 }

@@ -1,9 +1,14 @@
 import widgets/tooltips
+import ./sound/speaker { Speaker }
+import ./sound/synth { Synth }
 import ./state/studio
 import ./views/peg_ring { PegRing }
 import ./views/scale_picker { ScalePicker }
 import ./views/score { Score }
 import ./views/tint { hue_of }
+import ./views/transport { OriginalButton, PlayButton, TempoSlider }
+
+with Speaker = Synth {}
 
 view Page() {
   <div class="page tinted" style.--hue={hue_of(studio.key.ring)}>
@@ -20,7 +25,12 @@ view Page() {
         <ScalePicker/>
       </section>
       <section class="panel song" aria-label="Song">
-        <h2>{studio.tune.title}</h2>
+        <div class="row">
+          <PlayButton/>
+          <h2>{studio.tune.title}</h2>
+          <TempoSlider/>
+          <OriginalButton/>
+        </div>
         <Score/>
       </section>
     </main>

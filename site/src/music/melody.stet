@@ -7,6 +7,8 @@ pub const ticks_per_beat = 4
 pub const max_beats = 240
 pub const max_ticks = max_beats * ticks_per_beat
 
+pub const middle_c = 60
+
 // C3 to C7.
 pub const lowest_pitch = 48
 pub const highest_pitch = 96

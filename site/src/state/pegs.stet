@@ -1,5 +1,7 @@
 // Pressing and dragging the pegs of the shown verse.
+import ../music/melody { middle_c }
 import ../music/ring { Place, Ring, octave }
+import ./player
 import ./studio
 
 // A peg that's held. `start` is the ring when it was picked up, and `ring` is how it looks now.
@@ -33,6 +35,7 @@ pub fn drag_to(place: Place, pointer: Int) {
   if ring == held.ring { return }
   studio.preview(song => song.set_ring(held.verse_id, ring))
   @grip = Grip { ..held, ring }
+  audition(place)
 }
 
 pub fn drop(pointer: Int) {
@@ -59,7 +62,10 @@ fn let_go() {
 pub fn press(place: Place, is_by_key: Bool) {
   if @is_held or (@was_dragged and not is_by_key) { return }
   studio.set_ring(studio.key.ring.toggled(place))
+  if studio.key.ring.has(place) { audition(place) }
 }
+
+fn audition(place: Place) { player.audition(middle_c + studio.key.home + place) }
 
 // Moves a peg to the next free place in a direction, short of home, and gives that place.
 pub fn nudge(from: Place, direction: Int) -> Place? {
@@ -68,6 +74,7 @@ pub fn nudge(from: Place, direction: Int) -> Place? {
     to = try Place.of(from + direction * distance)
     if studio.key.ring.moved(from, to) is some(ring) {
       studio.set_ring(ring)
+      audition(to)
       return to
     }
   }

@@ -23,6 +23,8 @@ pub live verse = @song.position_of(@chosen_id) else 0
 pub live verse_id = @song.verses[@verse].id
 pub live key = Key { home: @original.home, ring: @rings[@verse] }
 
+pub fn show_verse(id: u8) { @chosen_id = id }
+
 pub fn change(make_change: fn(edit Song)) {
   @draft = none
   make_change(edit @kept)

@@ -59,11 +59,13 @@ svg { display: block; width: 100%; overflow: visible }
   text-align: center;
   line-height: 1.05;
   opacity: 1;
+  transition: box-shadow 300ms;
 }
 
 .socket b { font-size: 3.6cqw; font-weight: 400 }
 .socket small { color: inherit; font-size: 2.8cqw }
 .socket:hover { box-shadow: 0 0 0 2px #ffffff40 }
+.socket.sounding { box-shadow: 0 0 0 3px #fff, 0 0 22px 6px var(--tint); transition: none }
 .socket[aria-pressed="true"] { color: var(--tint-ink); cursor: grab; touch-action: none }
 .socket[aria-pressed="true"] b { font-size: 4.4cqw; font-weight: 700 }
 .socket[aria-disabled="true"] { cursor: default }

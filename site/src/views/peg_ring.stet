@@ -4,6 +4,7 @@ import ../music/ring { Place, octave }
 import ../music/roles { Roles }
 import ../music/scales { scale_of, title_of }
 import ../state/pegs
+import ../state/player
 import ../state/studio
 import ./dial { Point, point_at, shape_of, spiral }
 
@@ -103,6 +104,7 @@ view Socket(place: Place) {
   <button
     id="socket-{place}"
     class="plain socket"
+    class.sounding={player.sounding_pitch.map(pitch => studio.key.place(pitch)) == place}
     aria-label={if place == 0 { "{@name}, the home note" } else { "Peg on {@name}" }}
     aria-pressed={@ring.has(place)}
     aria-disabled={place == 0}

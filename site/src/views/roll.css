@@ -19,7 +19,7 @@
 .axis span { position: absolute; right: 0.4rem; translate: 0 -50%; line-height: 1 }
 .axis .home { color: var(--tint); font-weight: 700 }
 
-.scroller { overflow-x: auto; scrollbar-width: thin }
+.scroller { overflow-x: auto; scrollbar-width: thin; scroll-behavior: smooth }
 
 .sheet {
   position: relative;
@@ -31,11 +31,17 @@
 
 .ruler > * {
   flex: 1 1 0;
+  justify-content: start;
+  min-width: 0;
+  min-height: 0;
+  border-radius: 0;
   padding-left: 0.4rem;
   color: var(--muted-foreground);
   font-size: 0.7rem;
   line-height: var(--ruler-height);
 }
+
+.ruler > :enabled:hover { background: #ffffff14 }
 
 .field {
   position: relative;
@@ -48,3 +54,8 @@
 .stripe.home { background: var(--tint-soft) padding-box }
 
 .chord-lane { position: relative; height: 3rem; border-top: 1px solid var(--line) }
+
+.playhead { position: absolute; inset-block: 0; border-left: 2px solid #ffffff70; pointer-events: none }
+.playhead.moving { border-color: #fff; animation: glide linear forwards }
+
+@keyframes glide { to { translate: 100% } }

@@ -1,6 +1,9 @@
 // The paper of a piano roll: rows for a key's pitches, bar lines, and a lane for chords.
 import ../music/key { Key }
 import ../music/melody { Note, ticks_per_beat }
+import ../sound/band { tick_length }
+import ../state/player
+import ../state/studio
 import ./frame { Frame }
 
 // It scrolls sideways if a beat would otherwise be narrower than `beat_width` pixels.
@@ -32,7 +35,16 @@ pub view Roll(
     <div class="scroller" id="scroller">
       <div class="sheet" style.min-width="{@beats * beat_width}px">
         <div class="ruler">
-          for bar in 0..@beats / beats_per_bar { <span>{bar + 1}</span> }
+          for bar in 0..@beats / beats_per_bar {
+            <button
+              class="plain"
+              aria-label="Go to bar {bar + 1}"
+              disabled={bar >= studio.tune.bars()}
+              on.click={player.jump_to(bar * studio.tune.ticks_per_bar())}
+            >
+              {bar + 1}
+            </button>
+          }
         </div>
         <div class="field">
           for pitch in @pitches {
@@ -45,9 +57,22 @@ pub view Roll(
           notes()
         </div>
         <div class="chord-lane">chords()</div>
+        <Playhead frame={frame}/>
       </div>
     </div>
   </div>
+}
+
+// It glides across each tick.
+view Playhead(frame: Frame) {
+  <div
+    key={player.tick}
+    class="playhead"
+    class.moving={player.is_playing}
+    style.left="{frame.x(player.tick)}%"
+    style.width="{frame.x(1)}%"
+    style.animation-duration="{tick_length(studio.tune.tempo).ms()}ms"
+  ></div>
 }
 
 // A box at a note's time and pitch.

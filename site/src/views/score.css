@@ -24,6 +24,11 @@
 }
 
 .note.moved { background: var(--tint) }
+.note.sounding { z-index: 1; box-shadow: 0 0 0 2px #fff, 0 0 16px 4px var(--tint) }
+
+/* While the original is playing, the ghosts and the refitted notes change places. */
+.note.muffled { opacity: 0.25 }
+.ghost-note.heard { border-style: solid; background: var(--ghost); opacity: 1 }
 
 /* The shortest notes have no room for a name. */
 .note.short { overflow: hidden; color: transparent }

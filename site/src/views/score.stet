@@ -1,6 +1,7 @@
 // The shown verse: its notes over the ghosts of the written ones, and a mark at each flat step.
 import icons { Icon }
 import ../music/melody { Note }
+import ../state/player
 import ../state/studio
 import ./frame { Frame }
 import ./roll { NoteBox, Roll }
@@ -13,15 +14,34 @@ live flattened = @melody.flattened(studio.verse)
 live frame =
   Frame.around(@melody.written + @melody.verses.flat_map(notes => notes), studio.tune.ticks(), 2)
 
+const beat_width = 22
+
 pub view Score() {
-  <Roll frame={@frame} scale={studio.key} beats_per_bar={studio.tune.beats_per_bar} beat_width={22}>
+  live bar = player.tick / studio.tune.ticks_per_bar()
+
+  // A roll that's too long to fit keeps the playing bar second from the left.
+  task follow_playhead {
+    run while player.is_playing
+    restart on @bar
+
+    Window.scroll("scroller", max(@bar - 1, 0) * studio.tune.beats_per_bar * beat_width, 0)
+  }
+
+  <Roll
+    frame={@frame}
+    scale={studio.key}
+    beats_per_bar={studio.tune.beats_per_bar}
+    beat_width={beat_width}
+  >
     view notes() {
       <svg class="outlines" viewBox="0 0 100 100" preserveAspectRatio="none" aria-hidden="true">
         <polyline class="before" points={@frame.outline(@melody.written)}/>
         <polyline class="after" points={@frame.outline(@played)}/>
       </svg>
       for i, note in @melody.written key i {
-        <NoteBox class="ghost-note" frame={@frame} note={note}>""</NoteBox>
+        <NoteBox class="ghost-note" class.heard={player.hears_original} frame={@frame} note={note}>
+          ""
+        </NoteBox>
       }
       for i, note in @played key i { <PlayedNote note={note} written={@melody.written[i]}/> }
       for i in @flattened { <FlatMark index={i}/> }
@@ -39,6 +59,8 @@ view PlayedNote(note: Note, written: Note) {
   <NoteBox
     class="note"
     class.moved={note != written}
+    class.muffled={player.hears_original}
+    class.sounding={player.is_playing and not player.hears_original and note.sounds_at(player.tick)}
     class.short={note.length == 1}
     frame={@frame}
     note={note}

@@ -1,0 +1,100 @@
+// Plays the song round and round. It looks at the song again on every tick, so a change is heard
+// from the next note on.
+import ../sound/band { notes_of, tick_length, tones_at }
+import ../sound/speaker { Speaker, Tone }
+import ./pegs
+import ./studio
+
+pub var is_playing = false
+pub var repeats_verse = false
+pub var hears_original = false
+
+var position = 0
+
+// It goes up whenever the playhead is put somewhere, so that playing starts again from there.
+var jumps = 0
+
+// The playhead, which goes back to the start if the tune is cut short of it.
+pub live tick = if @position < studio.tune.ticks() { @position } else { 0 }
+
+pub live sounding_pitch: Int? = if @is_playing {
+  notes_of(studio.arrangement.melody, heard(studio.verse))
+    .first_where(it => it.sounds_at(@tick))?.pitch
+} else {
+  none
+}
+
+// The song stays on a verse while someone is working on its ring, or comparing it with the tune.
+live stays_on_verse = @repeats_verse or @hears_original or pegs.is_held
+
+// Tones go to the speaker this early, so that a slow frame doesn't make them late.
+const lead_time = 70ms
+
+fn heard(verse: Int) -> Int? {
+  if @hears_original { none } else { verse }
+}
+
+pub fn toggle() {
+  @is_playing = not @is_playing
+  if not @is_playing { Speaker.hush() }
+}
+
+pub fn toggle_repeat() { @repeats_verse = not @repeats_verse }
+
+pub fn toggle_original() { @hears_original = not @hears_original }
+
+pub fn jump_to(start: Int) {
+  Speaker.hush()
+  @position = start
+  @jumps += 1
+}
+
+// Sounds one pitch, for a peg or a note that has just been placed, unless the song is playing.
+pub fn audition(pitch: Int) {
+  if @is_playing { return }
+  Speaker.play(Tone { instrument: :lead, pitch, length: 250ms }, Clock.monotonic_micros())
+}
+
+// Whoever changes the scale wants to hear the change.
+task leave_original {
+  restart on studio.key.ring
+
+  @hears_original = false
+}
+
+task play {
+  run while @is_playing
+  restart on @jumps
+
+  var due = Clock.monotonic_micros() + lead_time.micros(), next = @tick
+  loop {
+    await play_tick(next, due)
+    due += tick_length(studio.tune.tempo).micros()
+    await sleep_until(due - lead_time.micros())
+    next = @position + 1
+
+    // After a stall, the song goes on from where it was, and doesn't rush to catch up.
+    if Clock.monotonic_micros() > due { due = Clock.monotonic_micros() + lead_time.micros() }
+  }
+}
+
+// Sends a tick's tones ahead, and moves the playhead when they're heard. A tick past the end of the
+// tune is the first of the next verse.
+fn play_tick(next: Int, due: Int) {
+  has_ended = next >= studio.tune.ticks()
+  start = if has_ended { 0 } else { next }
+  step = if has_ended and not @stays_on_verse { 1 } else { 0 }
+  verse = (studio.verse + step) % studio.song.verses.size
+  (from_id, to_id) = (studio.verse_id, studio.song.verses[verse].id)
+  for tone in tones_at(studio.arrangement, heard(verse), start, studio.tune.tempo) {
+    Speaker.play(tone, due)
+  }
+
+  await sleep_until(due)
+  @position = start
+
+  // In that moment, someone may have chosen another verse, or picked up a peg.
+  if studio.verse_id == from_id and not pegs.is_held { studio.show_verse(to_id) }
+}
+
+fn sleep_until(micros: Int) { await sleep(max(micros - Clock.monotonic_micros(), 0) * 1us) }

@@ -1,0 +1,120 @@
+import test_tabs { css, open_tab, wait }
+import ../helpers { caption, drag_peg_over, grab_peg, open_in }
+import ../sound/speaker { Instrument }
+
+data Listener {}
+
+Listener is Speaker {
+  fn play(self, _tone: Tone, _at_micros: Int) {}
+  fn hush(self) {}
+}
+
+with test_tabs, Speaker = Listener {}
+
+fn heard_on(instrument: Instrument) -> List<Int> {
+  tones = Speaker.play.calls.map(call => call.args.tone)
+  tones.filter(tone => tone.instrument == instrument).map(tone => tone.pitch)
+}
+
+// A verse of the first song is 27 beats, at two a second.
+const verse_length = 13.5s
+
+test "it plays what the roll shows, in the written rhythm" {
+  tab = open_tab("/")
+  tab.click("Play")
+  wait(4.4s)
+  expect heard_on(:lead) == [60, 60, 61, 60, 65, 61, 60, 60]
+  expect heard_on(:bass) == [48, 41, 48]
+  expect heard_on(:chord)[9..15] == [53, 56, 60, 53, 56, 60]
+
+  began = Speaker.play.calls[0].args.at_micros
+  lead = Speaker.play.calls.filter(call => call.args.tone.instrument == :lead)
+  expect lead.map(call => (call.args.at_micros - began) / 1000)
+    == [1000, 1375, 1500, 2000, 2500, 3000, 4000, 4375]
+  expect lead.map(call => call.args.tone.length.ms()) == [375, 125, 500, 500, 500, 1000, 375, 125]
+}
+
+test "a scale that's chosen while it plays is heard from the next note" {
+  tab = open_tab("/")
+  tab.click("Play")
+  wait(2.8s)
+  tab.click(css(".choice", text: "Dorian"))
+  wait(2s)
+  expect heard_on(:lead) == [60, 60, 61, 60, 65, 63, 60, 60, 62]
+}
+
+test "the sounding note and its peg light up" {
+  tab = open_tab("/")
+  tab.click("Play")
+  wait(1.8s)
+  expect tab.texts(css(".note.sounding")) == ["D♭"]
+    and tab.texts(css(".socket.sounding b")) == ["D♭"]
+}
+
+test "the verses follow each other, and then come round again" {
+  tab = open_tab("/")
+  tab.click("Play")
+  wait(1s)
+  for title in ["Hirajoshi", "As written", "Harmonic minor", "Hijaz", "Hirajoshi"] {
+    expect caption(tab) == title
+    wait(verse_length)
+  }
+
+  expect heard_on(:lead)[..125].chunks(25).map(verse => verse[5]) == [61, 64, 64, 63, 61]
+}
+
+test "a pause is silent, and playing goes on from the same place" {
+  tab = open_tab("/")
+  tab.click("Play")
+  wait(2.3s)
+  tab.click("Pause")
+  wait(5s)
+  expect heard_on(:lead) == [60, 60, 61, 60] and Speaker.hush.calls.size == 1
+  tab.click("Play")
+  wait(600ms)
+  expect heard_on(:lead) == [60, 60, 61, 60, 65]
+}
+
+test "a bar's number moves the playhead there" {
+  tab = open_tab("/")
+  tab.click("Play")
+  tab.click("Go to bar 6")
+  wait(1.2s)
+  expect heard_on(:lead) == [72, 68, 65]
+}
+
+test "the original can be heard, until the scale is changed" {
+  tab = open_tab("/")
+  tab.click("Hear the original")
+  tab.click("Play")
+  wait(3.2s)
+  tab.click(css(".choice", text: "Minor"))
+  wait(1.6s)
+  expect heard_on(:lead) == [60, 60, 62, 60, 65, 64, 60, 60, 61]
+}
+
+test "the song waits on a verse while one of its pegs is held" {
+  tab = open_in("Minor")
+  tab.click("Go to bar 9")
+  tab.click("Play")
+  grab_peg(tab, 8)
+  drag_peg_over(tab, 9)
+  wait(3.3s)
+  tab.pointer_up()
+  expect caption(tab) == "Dorian" and heard_on(:lead) == [65, 60, 60, 62]
+}
+
+test "the tempo sets the speed" {
+  tab = open_tab("/")
+  tab.type("Tempo", "60")
+  tab.click("Play")
+  wait(4.5s)
+  expect heard_on(:lead) == [60, 60, 61, 60]
+}
+
+test "a peg that's put in sounds its note" {
+  tab = open_tab("/")
+  tab.click("Peg on B")
+  tab.click("Peg on G")
+  expect heard_on(:lead) == [71]
+}
