@@ -2,11 +2,13 @@ import widgets/tooltips
 import ./sound/speaker { Speaker }
 import ./sound/synth { Synth }
 import ./state/studio
+import ./views/method_picker { MethodPicker }
 import ./views/peg_ring { PegRing }
 import ./views/scale_picker { ScalePicker }
 import ./views/score { Score }
 import ./views/tint { hue_of }
 import ./views/transport { OriginalButton, PlayButton, TempoSlider }
+import ./views/verse_list { VerseList }
 
 with Speaker = Synth {}
 
@@ -25,14 +27,16 @@ view Page() {
         <ScalePicker/>
       </section>
       <section class="panel song" aria-label="Song">
-        <div class="row">
+        <div class="toolbar">
           <PlayButton/>
           <h2>{studio.tune.title}</h2>
           <TempoSlider/>
           <OriginalButton/>
         </div>
         <Score/>
+        <MethodPicker/>
       </section>
+      <VerseList/>
     </main>
     <tooltips.Tooltips/>
   </div>

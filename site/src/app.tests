@@ -1,5 +1,5 @@
 import test_tabs { css, open_tab, role }
-import ./helpers { chords, notes }
+import ./helpers { chords, notes, open_in }
 
 with test_tabs
 
@@ -11,4 +11,19 @@ test "the page opens on a refitted verse" {
   expect chords(tab).starts_with("Csus4 Fm Csus4 ")
   expect tab.texts(css(".legend li")) == ["9 of 25 notes moved", "As written", "1 step flattened"]
   expect tab.is_visible(role(:img, "A fall from F to E is flat here: both are F."))
+}
+
+test "looking ahead saves steps that the nearest peg loses, and bending saves more" {
+  tab = open_in("Minor pentatonic")
+  tab.click("Nearest peg")
+  expect notes(tab) == "C C E♭ C F E♭ C C E♭ C A♭ F C C C A♭ F E♭ E♭ B♭ B♭ A♭ F A♭ F"
+  expect tab.is_visible("1 step flattened")
+  tab.click("Look ahead")
+  expect notes(tab) == "C C E♭ C F E♭ C C E♭ C A♭ F C C C A♭ F E♭ C B♭ B♭ A♭ F A♭ F"
+  expect tab.is_visible("0 steps flattened") and tab.count(css(".flat-mark")) == 0
+
+  tab.click(css(".choice", text: "Hirajoshi"))
+  expect notes(tab).contains("A♭ F F D♭") and tab.count(css(".flat-mark")) == 1
+  tab.click("Bend")
+  expect notes(tab).contains("A♭ F D♭ C") and tab.count(css(".flat-mark")) == 0
 }

@@ -25,3 +25,5 @@ pub fn grab_peg(tab: BrowserTab, place: Int) {
 pub fn drag_peg_over(tab: BrowserTab, place: Int) {
   tab.point_at(css("#socket-{place}"), 20.0, 20.0)
 }
+
+pub fn verses(tab: BrowserTab) -> Text { tab.texts(css(".verse b")).join(", ") }

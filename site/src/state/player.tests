@@ -118,3 +118,23 @@ test "a peg that's put in sounds its note" {
   tab.click("Peg on G")
   expect heard_on(:lead) == [71]
 }
+
+test "it can stay on a verse, and a verse that's chosen is heard at once" {
+  tab = open_tab("/")
+  tab.click("Stay on this verse")
+  tab.click("Go to bar 9")
+  tab.click("Play")
+  wait(3.3s)
+  tab.click("Verse 2")
+  wait(1.5s)
+  expect heard_on(:lead) == [65, 60, 60, 61, 60, 65, 64]
+}
+
+test "it plays on when its verse is removed" {
+  tab = open_tab("/")
+  tab.click("Play")
+  wait(1.2s)
+  tab.click("Remove verse 1")
+  wait(600ms)
+  expect heard_on(:lead) == [60, 60, 62]
+}

@@ -2,6 +2,7 @@
 import ../music/arrangement { arrange }
 import ../music/key { Key }
 import ../music/ring { Ring }
+import ../music/scales { title_of }
 import ../music/song { Song }
 import ../music/songbook { first_song }
 
@@ -41,4 +42,21 @@ pub fn end_preview() { @draft = none }
 pub fn set_ring(ring: Ring) {
   id = @verse_id
   change(song => song.set_ring(id, ring))
+}
+
+pub fn title_for(ring: Ring) -> Str {
+  if ring == @original.ring { "As written" } else { title_of(ring) }
+}
+
+pub fn add_verse(ring: Ring?) {
+  change(song => { _ = song.add_verse(ring) })
+  show_verse(@song.verses[@song.verses.size - 1].id)
+}
+
+pub fn remove_verse(id: u8) {
+  (position, was_shown) = (@verse, id == @verse_id)
+  change(song => song.remove_verse(id))
+  if was_shown {
+    show_verse(@song.verses[min(position, @song.verses.size - 1)].id)
+  }
 }

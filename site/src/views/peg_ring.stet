@@ -2,7 +2,7 @@
 // peg that takes its role.
 import ../music/ring { Place, octave }
 import ../music/roles { Roles }
-import ../music/scales { scale_of, title_of }
+import ../music/scales { scale_of }
 import ../state/pegs
 import ../state/player
 import ../state/studio
@@ -83,9 +83,7 @@ view Caption() {
   live is_original = @ring == studio.original.ring
 
   <div class="caption" role="status">
-    <strong>
-      {if @is_original { "As written" } else { title_of(@ring) }}
-    </strong>
+    <strong>{studio.title_for(@ring)}</strong>
     if scale_of(@ring) is some(scale) {
       <em>
         {if @is_original { scale.title } else { scale.mood }}
