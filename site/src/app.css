@@ -14,6 +14,6 @@ hgroup p { margin: 0.15rem 0 0; color: var(--muted-foreground) }
 main { display: grid; grid-template-columns: 24rem minmax(0, 1fr); grid-template-rows: auto 1fr; gap: 1rem }
 .scale { grid-row: span 2 }
 .toolbar { display: flex; flex-wrap: wrap; align-items: center; gap: 0.5rem 0.9rem }
-.toolbar h2 { flex: 1; margin: 0 }
+.title { flex: 1 1 9rem; min-width: 0 }
 .scale .hint { text-align: center }
 .song, .scale { display: grid; grid-template-columns: minmax(0, 1fr); gap: 0.75rem; align-content: start }

@@ -1,5 +1,5 @@
 // What the page tests share.
-import test_tabs { BrowserTab, css, open_tab }
+import test_tabs { BrowserTab, css, open_tab, role }
 
 // The names on the roll's notes, in order of time.
 pub fn notes(tab: BrowserTab) -> Text { tab.texts(css(".field .note")).join(" ") }
@@ -27,3 +27,8 @@ pub fn drag_peg_over(tab: BrowserTab, place: Int) {
 }
 
 pub fn verses(tab: BrowserTab) -> Text { tab.texts(css(".verse b")).join(", ") }
+
+pub fn open_tune(tab: BrowserTab, title: Str) {
+  tab.click(css(".tune"))
+  tab.click(role(:menuitem, title))
+}

@@ -1,17 +1,25 @@
 // The song that's open, and the verse of it that's shown.
+import storage
+import extra/undo
 import ../music/arrangement { arrange }
 import ../music/key { Key }
+import ../music/library { Library, first_library }
 import ../music/ring { Ring }
 import ../music/scales { title_of }
 import ../music/song { Song }
-import ../music/songbook { first_song }
 
-var kept = first_song
+// Undo would erase what another tab has done, so the history ends when that tab saves.
+live saved = storage.slot("library", first_library, on.outside_change: @history.clear())
+var history = undo.History<Library>.new(max_steps: 200)
+
+pub live can_undo = @history.can_undo()
+pub live can_redo = @history.can_redo()
+pub live shelf = @saved.value.shelf
 
 // What the song would be if the drag in progress ended now. It's drawn and played, but not kept.
 var draft: Song? = none
 
-pub live song = @draft else @kept
+pub live song = @draft else @saved.value.song
 pub live tune = @song.tune
 pub live original = @tune.original()
 pub live rings = @song.rings()
@@ -26,13 +34,32 @@ pub live key = Key { home: @original.home, ring: @rings[@verse] }
 
 pub fn show_verse(id: u8) { @chosen_id = id }
 
+// Makes a change as one step, and saves it.
+pub fn change_library(make_change: fn(edit Library)) {
+  save_after(library => @history.change(edit library, it => make_change(edit it)))
+}
+
 pub fn change(make_change: fn(edit Song)) {
+  change_library(library => make_change(edit library.song))
+}
+
+pub fn step_back() {
+  save_after(library => { @history.undo(edit library) })
+}
+
+pub fn step_forward() {
+  save_after(library => { @history.redo(edit library) })
+}
+
+fn save_after(make_change: fn(edit Library)) {
   @draft = none
-  make_change(edit @kept)
+  var library = copy @saved.value
+  make_change(edit library)
+  if library != @saved.value { @saved.set(library) }
 }
 
 pub fn preview(make_change: fn(edit Song)) {
-  var changed = @kept
+  var changed = @saved.value.song
   make_change(edit changed)
   @draft = changed
 }

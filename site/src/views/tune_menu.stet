@@ -1,0 +1,42 @@
+// The open tune's title, which is a menu of the others.
+import icons { Icon }
+import widgets/menus
+import ../music/library { is_own }
+import ../music/song { Tune }
+import ../music/songbook { tunes }
+import ../state/player
+import ../state/studio
+
+pub view TuneMenu() {
+  <menus.Menu class="ghost tune" popup_label="Tunes">
+    view label() {
+      <span>{shown_title(studio.tune)}</span>
+      <Icon name={icons.chevron_down}/>
+    }
+    for tune in tunes key tune.title {
+      <menus.MenuItem on.click={open(tune)}>{tune.title}</menus.MenuItem>
+    }
+    if not studio.shelf.is_empty() { <hr/> }
+    for i, tune in studio.shelf key i {
+      <menus.MenuItem on.click={open(tune)}>
+        <Icon name={icons.user}/>{shown_title(tune)}
+      </menus.MenuItem>
+    }
+    if is_own(studio.tune) {
+      <hr/>
+      <menus.MenuItem on.click={studio.change_library(library => library.discard_tune())}>
+        <Icon name={icons.trash_2}/>
+        "Delete this tune"
+      </menus.MenuItem>
+    }
+  </menus.Menu>
+}
+
+fn shown_title(tune: Tune) -> Str {
+  if tune.title.is_blank() { "Untitled" } else { tune.title }
+}
+
+fn open(tune: Tune) {
+  studio.change_library(library => library.open(tune))
+  player.jump_to(0)
+}
