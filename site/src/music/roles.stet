@@ -49,7 +49,16 @@ fn pair_up(old_places: [Int], new_places: [Int]) -> List<Pair> {
   if mismatch(skipped) < mismatch(paired) { skipped } else { paired }
 }
 
-fn mismatch(pairs: [Pair]) -> Int { pairs.sum(pair => role_distance(pair.from, pair.to)) }
+fn mismatch(pairs: [Pair]) -> Int {
+  pairs.sum(pair => importance(pair.from) * role_distance(pair.from, pair.to))
+}
+
+// A tune leans most on its fifth, and then on its third, so those are the last to change roles.
+table importance(place: Int) -> Int {
+  7      => 6
+  3 or 4 => 2
+  else   => 1
+}
 
 fn target_among(pairs: [Pair], place: Int) -> Target {
   below = (pairs.last_where(pair => pair.from <= place) else panic("home is always paired")).to

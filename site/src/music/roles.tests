@@ -11,7 +11,17 @@ expect mapping(:major, :minor) == "0 2 3 5 7 8 10"
 expect mapping(:major, :minor_pentatonic) == "0 0|3 3 5 7 7|10 10"
 expect mapping(:major, :major_pentatonic) == "0 2 4 4|7 7 9 9|12"
 expect mapping(:major, :bugle) == "0 0|4 4 4|7 7 7|12 7|12"
+expect mapping(:major, :blues) == "0 3 5 6 7 7|10 10"
 expect mapping(:major_pentatonic, :minor) == "0 2 3 7 8"
+
+test "the fifth stays the fifth between any two named scales that have one" {
+  with_fifths = Scale.all.filter(scale => scale.ring.has(7))
+  for a in with_fifths {
+    for b in with_fifths {
+      expect (a, b, Roles(a.ring, b.ring).target(7).nearest) == (a, b, 7)
+    }
+  }
+}
 
 test "a role holds in every octave" {
   roles = Roles(Scale.major.ring, Scale.minor_pentatonic.ring)
