@@ -11,7 +11,9 @@ h1 { font-size: 1.75rem; font-weight: 500; line-height: 1.15 }
 h1 em { color: var(--tint) }
 hgroup p { margin: 0.15rem 0 0; color: var(--muted-foreground) }
 
-main { display: grid; grid-template-columns: 24rem minmax(0, 1fr); grid-template-rows: auto 1fr; gap: 1rem }
+.tools { display: flex; gap: 0.15rem }
+
+.panels { margin: 0; padding: 0; display: grid; grid-template-columns: 24rem minmax(0, 1fr); grid-template-rows: auto 1fr; gap: 1rem }
 .scale { grid-row: span 2 }
 .toolbar { display: flex; flex-wrap: wrap; align-items: center; gap: 0.5rem 0.9rem }
 .title { flex: 1 1 9rem; min-width: 0 }

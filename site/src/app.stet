@@ -1,26 +1,54 @@
 import icons { Icon }
+import widgets/tabs
 import widgets/tooltips
 import ./sound/speaker { Speaker }
 import ./sound/synth { Synth }
-import ./state/studio
+import ./state/studio { Mode }
 import ./views/method_picker { MethodPicker }
 import ./views/peg_ring { PegRing }
 import ./views/scale_picker { ScalePicker }
 import ./views/score { Score }
 import ./views/tint { hue_of }
 import ./views/transport { OriginalButton, PlayButton, TempoSlider }
+import ./views/tune_form { TuneForm }
 import ./views/tune_menu { TuneMenu }
 import ./views/verse_list { VerseList }
 
 with Speaker = Synth {}
 
 view Page() {
-  <div class="page tinted" style.--hue={hue_of(studio.key.ring)}>
-    <header>
-      <hgroup>
-        <h1>"Same Tune, " <em>"Different Scale"</em></h1>
-        <p>"Press Play, then move the pegs. The melody and chords refit as they go."</p>
-      </hgroup>
+  live ring = if studio.mode == :write { studio.original.ring } else { studio.key.ring }
+
+  <div class="page tinted" style.--hue={hue_of(@ring)}>
+    <Header/>
+    <main>
+      <tabs.Panel id="modes" class="panels">
+        match studio.mode {
+          :refit => <Refitting/>
+          :write => <Writing/>
+        }
+      </tabs.Panel>
+    </main>
+    <tooltips.Tooltips/>
+  </div>
+}
+
+view Header() {
+  <header>
+    <hgroup>
+      <h1>"Same Tune, " <em>"Different Scale"</em></h1>
+      <p>{studio.mode.invitation}</p>
+    </hgroup>
+    <tabs.Tabs
+      id="modes"
+      aria-label="Mode"
+      items={Mode.all}
+      selected={studio.mode}
+      on.select={studio.set_mode(value)}
+    >
+      view label(mode) { {mode.title} }
+    </tabs.Tabs>
+    <div class="tools">
       <button
         class="ghost icon"
         aria-label="Undo"
@@ -39,25 +67,36 @@ view Page() {
       >
         <Icon name={icons.redo_2}/>
       </button>
-    </header>
-    <main>
-      <section class="panel scale" aria-label="Scale">
-        <PegRing/>
-        <p class="hint">"Drag a peg, or press a place to add or remove one."</p>
-        <ScalePicker/>
-      </section>
-      <section class="panel song" aria-label="Song">
-        <div class="toolbar">
-          <PlayButton/>
-          <div class="title"><TuneMenu/></div>
-          <TempoSlider/>
-          <OriginalButton/>
-        </div>
-        <Score/>
-        <MethodPicker/>
-      </section>
-      <VerseList/>
-    </main>
-    <tooltips.Tooltips/>
+    </div>
+  </header>
+}
+
+view Refitting() {
+  <section class="panel scale" aria-label="Scale">
+    <PegRing/>
+    <p class="hint">"Drag a peg, or press a place to add or remove one."</p>
+    <ScalePicker/>
+  </section>
+  <section class="panel song" aria-label="Song">
+    <Toolbar><OriginalButton/></Toolbar>
+    <Score/>
+    <MethodPicker/>
+  </section>
+  <VerseList/>
+}
+
+view Writing() {
+  <TuneForm/>
+  <section class="panel song" aria-label="Song">
+    <Toolbar>""</Toolbar>
+  </section>
+}
+
+view Toolbar(children: view()) {
+  <div class="toolbar">
+    <PlayButton/>
+    <div class="title"><TuneMenu/></div>
+    <TempoSlider/>
+    children()
   </div>
 }

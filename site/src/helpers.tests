@@ -32,3 +32,10 @@ pub fn open_tune(tab: BrowserTab, title: Str) {
   tab.click(css(".tune"))
   tab.click(role(:menuitem, title))
 }
+
+// Opens the page, and starts to write a new tune, in C major.
+pub fn open_blank_tune() -> BrowserTab {
+  tab = open_tab("/")
+  open_tune(tab, "Write a new tune")
+  tab
+}

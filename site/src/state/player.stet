@@ -24,14 +24,16 @@ pub live sounding_pitch: Int? = if @is_playing {
   none
 }
 
+live plays_as_written = @hears_original or studio.mode == :write
+
 // The song stays on a verse while someone is working on its ring, or comparing it with the tune.
-live stays_on_verse = @repeats_verse or @hears_original or pegs.is_held
+live stays_on_verse = @repeats_verse or @plays_as_written or pegs.is_held
 
 // Tones go to the speaker this early, so that a slow frame doesn't make them late.
 const lead_time = 70ms
 
 fn heard(verse: Int) -> Int? {
-  if @hears_original { none } else { verse }
+  if @plays_as_written { none } else { verse }
 }
 
 pub fn toggle() {

@@ -9,8 +9,13 @@ import ../music/scales { title_of }
 import ../music/song { Song }
 
 // Undo would erase what another tab has done, so the history ends when that tab saves.
-live saved = storage.slot("library", first_library, on.outside_change: @history.clear())
+live saved = storage.slot("library", first_library, on.outside_change: forget_history())
 var history = undo.History<Library>.new(max_steps: 200)
+
+// A run of small changes to one field, which make one step between them.
+pub type Burst = title | notation | tempo
+
+var burst: Burst? = none
 
 pub live can_undo = @history.can_undo()
 pub live can_redo = @history.can_redo()
@@ -25,12 +30,21 @@ pub live original = @tune.original()
 pub live rings = @song.rings()
 pub live arrangement = arrange(@song)
 
+pub table Mode | title: Str | invitation: Str {
+  refit        | "Refit"    | "Press Play, then move the pegs. The melody and chords refit as they go."
+  write        | "Write"    | "Draw or type a melody and its chords, then go to Refit to change its scale."
+}
+
+pub var mode = Mode.refit
+
 var chosen_id: u8 = 0
 
 // The shown verse's position, id and scale. If the chosen verse has gone, the first is shown.
 pub live verse = @song.position_of(@chosen_id) else 0
 pub live verse_id = @song.verses[@verse].id
 pub live key = Key { home: @original.home, ring: @rings[@verse] }
+
+pub fn set_mode(next: Mode) { @mode = next }
 
 pub fn show_verse(id: u8) { @chosen_id = id }
 
@@ -43,6 +57,21 @@ pub fn change(make_change: fn(edit Song)) {
   change_library(library => make_change(edit library.song))
 }
 
+pub fn change_bit_by_bit(field: Burst, make_change: fn(edit Song)) {
+  before = copy @saved.value
+  is_begun = @burst == field
+  if is_begun { save_after(library => make_change(edit library.song)) } else { change(make_change) }
+  if is_begun or @saved.value != before { @burst = field }
+}
+
+pub fn end_burst() { @burst = none }
+
+fn forget_history() {
+  @history.clear()
+  end_burst()
+  end_preview()
+}
+
 pub fn step_back() {
   save_after(library => { @history.undo(edit library) })
 }
@@ -52,7 +81,8 @@ pub fn step_forward() {
 }
 
 fn save_after(make_change: fn(edit Library)) {
-  @draft = none
+  end_burst()
+  end_preview()
   var library = copy @saved.value
   make_change(edit library)
   if library != @saved.value { @saved.set(library) }

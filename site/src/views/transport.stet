@@ -28,12 +28,11 @@ pub view TempoSlider() {
       max="200"
       value={Int(studio.tune.tempo)}
       on.input={
-        if Tempo.of(value) is some(tempo) { studio.preview(song => song.tune.tempo = tempo) }
+        if Tempo.of(value) is some(tempo) {
+          studio.change_bit_by_bit(:tempo, song => song.tune.tempo = tempo)
+        }
       }
-      on.change={
-        if Tempo.of(value) is some(tempo) { studio.change(song => song.tune.tempo = tempo) }
-      }
-      on.blur={studio.end_preview()}
+      on.blur={studio.end_burst()}
     />
     <output>{studio.tune.tempo}</output>
   </label>

@@ -3,7 +3,7 @@ import icons { Icon }
 import widgets/menus
 import ../music/library { is_own }
 import ../music/song { Tune }
-import ../music/songbook { tunes }
+import ../music/songbook { blank, tunes }
 import ../state/player
 import ../state/studio
 
@@ -22,8 +22,11 @@ pub view TuneMenu() {
         <Icon name={icons.user}/>{shown_title(tune)}
       </menus.MenuItem>
     }
+    <hr/>
+    <menus.MenuItem on.click={start_writing()}>
+      <Icon name={icons.pencil}/>"Write a new tune"
+    </menus.MenuItem>
     if is_own(studio.tune) {
-      <hr/>
       <menus.MenuItem on.click={studio.change_library(library => library.discard_tune())}>
         <Icon name={icons.trash_2}/>
         "Delete this tune"
@@ -39,4 +42,9 @@ fn shown_title(tune: Tune) -> Str {
 fn open(tune: Tune) {
   studio.change_library(library => library.open(tune))
   player.jump_to(0)
+}
+
+fn start_writing() {
+  open(blank)
+  studio.set_mode(:write)
 }

@@ -1,0 +1,8 @@
+.form { display: grid; grid-template-columns: minmax(0, 1fr); gap: 0.8rem; align-content: start }
+.form > * { margin: 0 }
+
+.choices { display: grid; grid-template-columns: 5.2rem minmax(0, 1fr) 5.2rem; gap: 0.5rem }
+.choices label { margin: 0 }
+.choices select { width: 100%; min-width: 0 }
+
+textarea { min-height: 4rem; max-height: 14rem; font: 0.85rem / 1.6 var(--font-mono, monospace) }

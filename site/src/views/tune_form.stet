@@ -1,0 +1,140 @@
+// The tune's title and key, and its melody and chords as text.
+import ../music/key { plain_name }
+import ../music/key_guess { better_key }
+import ../music/notation { read_harmony, read_melody, write_harmony, write_melody }
+import ../music/ring { Place, octave }
+import ../music/scales { Scale, scale_of, title_of }
+import ../music/song { Meter, Tune }
+import ../state/studio
+
+pub view TuneForm() {
+  <section class="panel form" aria-label="The tune">
+    <label>
+      "Title"
+      <input
+        value={studio.tune.title}
+        on.input={studio.change_bit_by_bit(:title, song => song.tune.title = copy value)}
+        on.blur={studio.end_burst()}
+      />
+    </label>
+    <div class="choices"><KeyFields/><MeterField/></div>
+    <NotationField line={:melody}/>
+    <NotationField line={:chords}/>
+    <KeyAdvice/>
+  </section>
+}
+
+view KeyFields() {
+  <label>
+    "Home note"
+    <select
+      value={Int(studio.tune.key.home)}
+      on.change={
+        if Place.of(value) is some(home) { studio.change(song => song.tune.key.home = home) }
+      }
+    >
+      for home in 0..octave { <option value={home}>{plain_name(home)}</option> }
+    </select>
+  </label>
+  <label>
+    "Written in"
+    <select
+      value={scale_of(studio.tune.key.ring) else Scale.major}
+      on.change={studio.change(song => song.tune.key.ring = value.ring)}
+    >
+      for scale in Scale.all { <option value={scale.name}>{scale.title}</option> }
+    </select>
+  </label>
+}
+
+view MeterField() {
+  <label>
+    "Beats a bar"
+    <select
+      value={Int(studio.tune.beats_per_bar)}
+      on.change={
+        if Meter.of(value) is some(beats) { studio.change(song => song.tune.beats_per_bar = beats) }
+      }
+    >
+      for beats in 2..=6 { <option value={beats}>{beats}</option> }
+    </select>
+  </label>
+}
+
+view KeyAdvice() {
+  live key = studio.tune.key
+  live extras = studio.original.ring.places().filter(place => not @key.ring.has(place))
+
+  if not @extras.is_empty() {
+    <p class="hint advice">
+      "The tune also uses {@extras.map(place => @key.name(@key.home + place)).join(", ")}, "
+      "so its ring has {@extras.size.with_noun("more peg", "more pegs")}."
+    </p>
+  }
+  if better_key(studio.tune) is some(better) {
+    <p>
+      <button class="small" on.click={studio.change(song => song.tune.key = better)}>
+        "Is it in {plain_name(better.home)} {title_of(better.ring).lower_ascii()}? Use that key"
+      </button>
+    </p>
+  }
+}
+
+table Line | title: Str | example: Str                  | help: Str {
+  melody   | "Melody"   | "C4 D E:2 | G:1/2 F#:1/2 G:3" | "A note lasts a beat, or write E4:2 or E4:1/2. With no octave, it takes the nearest. A dash is a rest."
+  chords   | "Chords"   | "C | Am:2 G7:2"               | "A chord lasts a bar, or write G7:2 for two beats."
+}
+
+fn Line.write(self, tune: Tune) -> Text {
+  if self == :melody { write_melody(tune) } else { write_harmony(tune) }
+}
+
+fn Line.read(self, text: Str, tune: Tune) -> Tune {
+  match self {
+    :melody => Tune { ..tune, melody: read_melody(text) }
+    :chords => Tune { ..tune, harmony: read_harmony(text, tune.beats_per_bar) }
+  }
+}
+
+// What was typed, which is shown as it is, mistakes and all, until the line is changed some other
+// way. `written` is how the page would have written the line just then.
+data Typed { text: Text, mistake: Text?, written: Text }
+
+var typed = Map<Line, Typed>()
+
+fn take_typing(line: Line, text: Str) {
+  tune = line.read(text, studio.tune) catch mistake {
+    @typed[line] = Typed { text, mistake: mistake.message(), written: line.write(studio.tune) }
+    return
+  }
+
+  studio.change_bit_by_bit(:notation, song => song.tune = tune)
+  @typed[line] = Typed { text, mistake: none, written: line.write(tune) }
+}
+
+view NotationField(line: Line) {
+  live written = line.write(studio.tune)
+  live current = if @typed.get(line) is some(last) and last.written == @written {
+    last
+  } else {
+    Typed { text: @written, mistake: none, written: @written }
+  }
+
+  <label>
+    {line.title}
+    <textarea
+      aria-label={line.title}
+      aria-describedby="help-{line.name}"
+      aria-invalid={@current.mistake is not none}
+      placeholder={line.example}
+      spellcheck="false"
+      autocapitalize="off"
+      value={@current.text}
+      on.input={take_typing(line, value)}
+      on.blur={studio.end_burst()}
+    ></textarea>
+    <small id="help-{line.name}" class.danger={@current.mistake is not none} aria-live="polite">
+      {@current.mistake else line.help}
+    </small>
+  </label>
+}

@@ -1,0 +1,66 @@
+import test_tabs { css, role }
+import ../helpers { chords, notes, open_blank_tune, open_in, open_tune }
+
+with test_tabs
+
+test "a tune that's typed in is refitted, and kept on the shelf" {
+  tab = open_blank_tune()
+  tab.type("Title", "Steps")
+  tab.type("Melody", "C4 D E:2 | A B C:2")
+  tab.type("Chords", "C | F:2 G7:2")
+  tab.click(role(:tab, "Refit"))
+  tab.click(css(".choice", text: "Minor"))
+  expect notes(tab) == "C D E♭ A♭ B♭ C" and chords(tab) == "Cm Fm Gm7"
+
+  open_tune(tab, "Ode to Joy")
+  tab.reload()
+  open_tune(tab, "Steps")
+  expect notes(tab) == "C D E♭ A♭ B♭ C"
+  open_tune(tab, "Delete this tune")
+  expect notes(tab) == ""
+  tab.click("Undo")
+  expect notes(tab) == "C D E♭ A♭ B♭ C"
+}
+
+test "a mistake is explained, and stays there to be mended while the tune is left alone" {
+  tab = open_blank_tune()
+  tab.type("Melody", "C4 D")
+  tab.paste("Melody", " H")
+  expect tab.has_text(css("#help-melody"), "“H” isn't a note.")
+  tab.click(role(:tab, "Refit"))
+  expect notes(tab) == "C D"
+  tab.click(role(:tab, "Write"))
+  expect tab.value("Melody") == "C4 D H"
+  tab.type("Melody", "C4 D B")
+  expect not tab.has_text(css("#help-melody"), "isn't a note.")
+}
+
+test "a burst of typing is one step, and Undo shows in the field" {
+  tab = open_blank_tune()
+  tab.type("Melody", "c d e")
+  tab.type("Chords", "Am")
+  tab.click("Undo")
+  expect tab.value("Melody") == "c d e" and tab.value("Chords") == ""
+  tab.click("Undo")
+  expect tab.value("Melody") == ""
+}
+
+test "the page points out notes from outside the key, and offers a key that has them" {
+  tab = open_blank_tune()
+  tab.type("Melody", "D4 F# A G E C# D")
+  expect tab.texts(css(".advice")) == ["The tune also uses D♭, F♯, so its ring has 2 more pegs."]
+  tab.click("Is it in D major? Use that key")
+  expect tab.value("Home note") == "2" and tab.count(css(".advice")) == 0
+}
+
+test "a new home note or meter leaves the notes where they are" {
+  tab = open_in("As written")
+  before = notes(tab)
+  tab.click(role(:tab, "Write"))
+  tab.type("Home note", "D")
+  tab.type("Written in", "Minor")
+  tab.type("Beats a bar", "6")
+  expect tab.value("Chords").starts_with("C:3 F:3 | C:3 C7:3 | F | Bb:3")
+  tab.click(role(:tab, "Refit"))
+  expect notes(tab) == before and tab.is_visible("D, the home note")
+}
