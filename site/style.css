@@ -37,6 +37,28 @@ body { background: var(--night) }
 /* A quiet line that says how to use what it's beside. */
 .hint { margin: 0; color: var(--muted-foreground); font-size: 0.8rem }
 
+.tool-row { display: flex; flex-wrap: wrap; align-items: center; gap: 0.4rem 0.6rem }
+.tool-row > span { min-width: 6.5rem; font-size: 0.85rem }
+
+.note {
+  display: grid;
+  place-items: center;
+  border-radius: 0.3rem;
+  background: #e6e1f0;
+  box-shadow: 0 0 0 1px var(--well);
+  color: var(--tint-ink);
+  font-size: 0.66rem;
+  font-weight: 700;
+  line-height: 1;
+  transition: top 250ms, background-color 250ms;
+}
+
+.note.moved { background: var(--tint) }
+.note.sounding { z-index: 1; box-shadow: 0 0 0 2px #fff, 0 0 16px 4px var(--tint) }
+
+/* The shortest notes have no room for a name. */
+.note.short { overflow: hidden; color: transparent }
+
 @media (prefers-reduced-motion: reduce) {
   * { transition: none !important; animation: none !important; scroll-behavior: auto !important }
 }

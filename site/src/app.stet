@@ -4,6 +4,7 @@ import widgets/tooltips
 import ./sound/speaker { Speaker }
 import ./sound/synth { Synth }
 import ./state/studio { Mode }
+import ./views/editor { Editor }
 import ./views/method_picker { MethodPicker }
 import ./views/peg_ring { PegRing }
 import ./views/scale_picker { ScalePicker }
@@ -89,6 +90,7 @@ view Writing() {
   <TuneForm/>
   <section class="panel song" aria-label="Song">
     <Toolbar>""</Toolbar>
+    <Editor/>
   </section>
 }
 

@@ -64,6 +64,13 @@ pub fn Melody.remove(edit self, note: Note) {
   @notes.retain(other => other != note)
 }
 
+// Does nothing unless the melody has the first note, and the second is in range.
+pub fn Melody.replace(edit self, from: Note, to: Note) {
+  if not @notes.has(from) or not to.fits() { return }
+  @remove(from)
+  @put(to)
+}
+
 fn cut_off(note: Note, end: Int) -> Note {
   Note { ..note, length: min(note.end(), end) - note.start }
 }

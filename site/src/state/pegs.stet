@@ -65,7 +65,7 @@ pub fn press(place: Place, is_by_key: Bool) {
   if studio.key.ring.has(place) { audition(place) }
 }
 
-fn audition(place: Place) { player.audition(middle_c + studio.key.home + place) }
+fn audition(place: Place) { player.audition([middle_c + studio.key.home + place]) }
 
 // Moves a peg to the next free place in a direction, short of home, and gives that place.
 pub fn nudge(from: Place, direction: Int) -> Place? {

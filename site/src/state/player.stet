@@ -1,7 +1,7 @@
 // Plays the song round and round. It looks at the song again on every tick, so a change is heard
 // from the next note on.
 import ../sound/band { notes_of, tick_length, tones_at }
-import ../sound/speaker { Speaker, Tone }
+import ../sound/speaker { Instrument, Speaker, Tone }
 import ./pegs
 import ./studio
 
@@ -51,10 +51,13 @@ pub fn jump_to(start: Int) {
   @jumps += 1
 }
 
-// Sounds one pitch, for a peg or a note that has just been placed, unless the song is playing.
-pub fn audition(pitch: Int) {
+// Sounds a peg, a note or a chord that has just been placed, unless the song is playing.
+pub fn audition(pitches: [Int]) {
   if @is_playing { return }
-  Speaker.play(Tone { instrument: :lead, pitch, length: 250ms }, Clock.monotonic_micros())
+  instrument = if pitches.size == 1 { Instrument.lead } else { :chord }
+  for pitch in pitches {
+    Speaker.play(Tone { instrument, pitch, length: 300ms }, Clock.monotonic_micros())
+  }
 }
 
 // Whoever changes the scale wants to hear the change.

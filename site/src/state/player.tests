@@ -1,6 +1,5 @@
 import test_tabs { css, open_tab, wait }
 import ../helpers { caption, drag_peg_over, grab_peg, open_in }
-import ../sound/speaker { Instrument }
 
 data Listener {}
 

@@ -1,5 +1,6 @@
 // Where things go on a piano roll, in percent of its width and height.
-import ../music/melody { Note }
+import ../music/melody { Note, highest_pitch, lowest_pitch, max_ticks, ticks_per_beat }
+import ../music/song { Tune }
 
 // The roll has a row for each pitch from `low` to `high`.
 pub data Frame { low: Int, high: Int, ticks: Int }
@@ -12,6 +13,23 @@ pub fn Frame.around(notes: [Note], ticks: Int, margin: Int) -> Frame {
   (low, high) = ((pitches.min() else 60) - margin, (pitches.max() else 72) + margin)
   extra = max(fewest_rows - (high - low + 1), 0)
   Frame { low: low - extra / 2, high: high + extra.ceil_div(2), ticks }
+}
+
+// Paper to draw on has G3 to A5 and 32 beats at least, so it seldom shifts when a note is added. It
+// always has room for a little more, as far as a melody can go.
+pub fn Frame.for_writing(tune: Tune) -> Frame {
+  pitches = tune.melody.notes.map(note => note.pitch)
+  bars = max(tune.bars() + 2, (32 * ticks_per_beat).ceil_div(tune.ticks_per_bar()))
+  Frame {
+    low: ((pitches.min() else highest_pitch) - 2).clamp(lowest_pitch, 55),
+    high: ((pitches.max() else lowest_pitch) + 2).clamp(81, highest_pitch),
+    ticks: min(bars * tune.ticks_per_bar(), max_ticks),
+  }
+}
+
+// The pitch of the nearest row, to a point that's this part of the way down.
+pub fn Frame.pitch_at(self, part: F64) -> Int {
+  @high - (part * F64(@rows())).floor().to_int_clamped(0, @rows() - 1)
 }
 
 pub fn Frame.rows(self) -> Int { @high - @low + 1 }

@@ -10,28 +10,9 @@
   opacity: 0.75;
 }
 
-.note {
-  display: grid;
-  place-items: center;
-  border-radius: 0.3rem;
-  background: #e6e1f0;
-  box-shadow: 0 0 0 1px var(--well);
-  color: var(--tint-ink);
-  font-size: 0.66rem;
-  font-weight: 700;
-  line-height: 1;
-  transition: top 250ms, background-color 250ms;
-}
-
-.note.moved { background: var(--tint) }
-.note.sounding { z-index: 1; box-shadow: 0 0 0 2px #fff, 0 0 16px 4px var(--tint) }
-
 /* While the original is playing, the ghosts and the refitted notes change places. */
 .note.muffled { opacity: 0.25 }
 .ghost-note.heard { border-style: solid; background: var(--ghost); opacity: 1 }
-
-/* The shortest notes have no room for a name. */
-.note.short { overflow: hidden; color: transparent }
 
 .flat-mark { pointer-events: none }
 

@@ -1,0 +1,94 @@
+import test_tabs { BrowserTab, css }
+import ../helpers { open_blank_tune }
+
+with test_tabs
+
+// Points at a pitch, some beats in. A short tune's paper has 32 beats, and rows from G3 to A5.
+fn point(tab: BrowserTab, beats: F64, pitch: Int) {
+  paper = tab.bounding_box("Piano roll")
+  tab.point_at(
+    "Piano roll",
+    paper.width * beats / 32.0,
+    paper.height * (F64(81 - pitch) + 0.5) / 27.0,
+  )
+}
+
+fn click_at(tab: BrowserTab, beats: F64, pitch: Int) {
+  point(tab, beats, pitch)
+  tab.pointer_down()
+  tab.pointer_up()
+}
+
+fn open_with(melody: Str) -> BrowserTab {
+  tab = open_blank_tune()
+  tab.type("Melody", melody)
+  tab
+}
+
+test "clicks draw notes of the chosen length, with no gaps between neighbors" {
+  tab = open_blank_tune()
+  click_at(tab, 0.7, 60)
+  tab.click("1½")
+  click_at(tab, 1.2, 66)
+  tab.click("1")
+  click_at(tab, 2.8, 67)
+  click_at(tab, 5.5, 72)
+  expect tab.value("Melody") == "C4 F#4:1.5 G4 -:1.5 C5"
+  expect tab.texts(css(".tool-row output")) == ["C5 in bar 2, for 1 beat"]
+}
+
+test "a click above a note replaces it, and a click on it only selects it" {
+  tab = open_with("C4 D E")
+  click_at(tab, 1.5, 65)
+  click_at(tab, 0.3, 60)
+  expect tab.value("Melody") == "C4 F4 E4"
+    and tab.texts(css(".written[aria-selected=true]")) == ["C"]
+}
+
+test "a note that's dragged across others only replaces the one that it's dropped on" {
+  tab = open_with("C4 D E F")
+  point(tab, 0.4, 60)
+  tab.pointer_down()
+  for beats in [1.4, 2.4, 3.5] { point(tab, beats, 67) }
+  tab.pointer_up()
+  expect tab.value("Melody") == "- D4 E4 G4"
+  tab.click("Undo")
+  expect tab.value("Melody") == "C4 D E F"
+}
+
+test "a note is stretched by its end, and can't shrink to nothing" {
+  tab = open_with("- C4")
+  point(tab, 1.9, 60)
+  tab.pointer_down()
+  point(tab, 0.1, 70)
+  expect tab.value("Melody") == "- C4:0.25"
+  point(tab, 3.4, 70)
+  tab.pointer_up()
+  expect tab.value("Melody") == "- C4:2.5"
+}
+
+test "an interrupted touch puts the note back" {
+  tab = open_with("C4:4")
+  tab.finger_down(css(".written"), 10.0, 5.0)
+  tab.finger_move(css(".paper"), 200.0, 100.0)
+  expect tab.value("Melody") != "C4:4"
+  tab.cancel_touch()
+  expect tab.value("Melody") == "C4:4"
+}
+
+test "a double click deletes a note, and on empty paper it draws just one" {
+  tab = open_with("C4 D")
+  point(tab, 1.4, 62)
+  tab.double_click("Piano roll")
+  expect tab.value("Melody") == "C4" and tab.is_disabled("Delete note")
+  point(tab, 2.4, 64)
+  tab.double_click("Piano roll")
+  expect tab.value("Melody") == "C4 - E4"
+}
+
+test "the keys select, change and delete notes, within the range" {
+  tab = open_with("C3 D E")
+  tab.press_in(css(".paper"), "right")
+  for key in ["down", "right", "up", "shift+left", "right", "delete"] { tab.press(key) }
+  expect tab.value("Melody") == "C3 Eb3:0.75"
+}
