@@ -4,6 +4,7 @@ import ../music/melody { Note, ticks_per_beat }
 import ../state/pencil { Spot }
 import ../state/player
 import ../state/studio
+import ./chord_editor { ChordLane, ChordTools }
 import ./frame { Frame }
 import ./roll { NoteBox, Roll }
 
@@ -25,10 +26,11 @@ pub view Editor() {
       beat_width={32}
     >
       view notes() { <Paper/> }
-      view chords() { "" }
+      view chords() { <ChordLane frame={@frame}/> }
     </Roll>
   </div>
   <NoteTools/>
+  <ChordTools/>
 }
 
 fn spot_of(event: PointerEvent) -> Spot {
@@ -121,16 +123,16 @@ view NoteTools() {
         </button>
       }
     </div>
-    <output class="hint end">
+    <button class="small" disabled={pencil.selected is none} on.click={pencil.delete_selected()}>
+      <Icon name={icons.eraser}/>
+      "Delete note"
+    </button>
+    <output class="hint">
       if pencil.selected is some(note) {
         "{studio.original.name_with_octave(note.pitch)} in bar {note.start / studio.tune.ticks_per_bar() + 1}, "
         "for {in_beats(note.length)} {if note.length > ticks_per_beat { "beats" } else { "beat" }}"
       }
     </output>
-    <button class="small" disabled={pencil.selected is none} on.click={pencil.delete_selected()}>
-      <Icon name={icons.eraser}/>
-      "Delete note"
-    </button>
   </div>
   <p class="hint" id="note-help">
     "Click to draw a note. Drag it to move it, or its end to stretch it. Double-click to delete. The arrow keys work too."

@@ -6,6 +6,7 @@ import ../music/song { Tune }
 import ../music/songbook { blank, tunes }
 import ../state/player
 import ../state/studio
+import ./chord_editor
 
 pub view TuneMenu() {
   <menus.Menu class="ghost tune" popup_label="Tunes">
@@ -42,6 +43,7 @@ fn shown_title(tune: Tune) -> Str {
 fn open(tune: Tune) {
   studio.change_library(library => library.open(tune))
   player.jump_to(0)
+  chord_editor.rewind()
 }
 
 fn start_writing() {
