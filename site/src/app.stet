@@ -1,5 +1,6 @@
 import icons { Icon }
 import widgets/tabs
+import widgets/toasts
 import widgets/tooltips
 import ./sound/speaker { Speaker }
 import ./sound/synth { Synth }
@@ -9,6 +10,7 @@ import ./views/method_picker { MethodPicker }
 import ./views/peg_ring { PegRing }
 import ./views/scale_picker { ScalePicker }
 import ./views/score { Score }
+import ./views/share_menu { ShareMenu }
 import ./views/tint { hue_of }
 import ./views/transport { OriginalButton, PlayButton, TempoSlider }
 import ./views/tune_form { TuneForm }
@@ -31,6 +33,7 @@ view Page() {
       </tabs.Panel>
     </main>
     <tooltips.Tooltips/>
+    <toasts.ToastList/>
   </div>
 }
 
@@ -68,6 +71,7 @@ view Header() {
       >
         <Icon name={icons.redo_2}/>
       </button>
+      <ShareMenu/>
     </div>
   </header>
 }

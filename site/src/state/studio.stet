@@ -117,3 +117,13 @@ pub fn remove_verse(id: u8) {
     show_verse(@song.verses[min(position, @song.verses.size - 1)].id)
   }
 }
+
+pub fn open_song(song: Song) {
+  change_library(library => {
+    library.open(song.tune)
+    library.song = song
+  })
+
+  show_verse(song.verses[0].id)
+  set_mode(:refit)
+}

@@ -1,0 +1,63 @@
+// A song as the last part of a link. Notes go as typed text, which keeps a link short enough to
+// send.
+import codec
+import json { Json }
+import ./key { Key }
+import ./lookahead { Method }
+import ./notation { read_harmony, read_melody, write_harmony, write_melody }
+import ./ring { Place, Ring }
+import ./scales { Scale, scale_of }
+import ./song { Meter, Song, Tempo, Tune, Verse, max_verses }
+
+// Each verse is the places of its pegs, or none if it's as written.
+data Packed {
+  title: Text,
+  home: Place,
+  scale: Text,
+  beats: Meter,
+  tempo: Tempo,
+  melody: Text,
+  chords: Text,
+  method: Method,
+  verses: List<List<Place>?>,
+} where 1 <= verses.size <= max_verses
+
+// Links that people have sent have to go on opening.
+Packed is Json { is_saved = true }
+
+pub fn pack(song: Song) -> Text {
+  tune = song.tune
+  packed = Packed {
+    title: tune.title,
+    home: tune.key.home,
+    scale: (scale_of(tune.key.ring) else Scale.major).name,
+    beats: tune.beats_per_bar,
+    tempo: tune.tempo,
+    melody: write_melody(tune),
+    chords: write_harmony(tune),
+    method: song.method,
+    verses: song.verses.map(verse => verse.ring.map(ring => ring.places().filter_map(Place.of))),
+  }
+
+  codec.base64_url(json.encode(packed))
+}
+
+// It's none if the text has been cut short or damaged.
+pub fn unpack(text: Str) -> Song? {
+  bytes = try codec.from_base64_exact(text, codec.base64_url_safe)
+  packed = try json.try_decode<Packed>(try bytes.utf8())
+  tune = Tune {
+    title: packed.title,
+    key: Key { home: packed.home, ring: (try Scale.from_name(packed.scale)).ring },
+    beats_per_bar: packed.beats,
+    tempo: packed.tempo,
+    melody: read_melody(packed.melody) catch _ { return none },
+    harmony: read_harmony(packed.chords, packed.beats) catch _ { return none },
+  }
+
+  verses = List.filled_by(packed.verses.size, i => {
+    Verse { id: u8(i), ring: packed.verses[i].map(places => Ring(places)) }
+  })
+
+  Song { tune, verses, method: packed.method }
+}

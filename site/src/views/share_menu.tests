@@ -1,0 +1,39 @@
+import test_tabs { BrowserTab, css, open_tab, role }
+import ../helpers { caption, notes, open_blank_tune, open_in, open_tune, verses }
+
+with test_tabs
+
+fn copied_link(tab: BrowserTab) -> Text {
+  tab.click("Share")
+  tab.click("Copy a link to this song")
+  (_, fragment) = (tab.copied() else "").cut('#')
+  "/#{fragment else panic("no link was copied")}"
+}
+
+test "a friend gets the same song, and a reload keeps what they do with it" {
+  mine = open_in("Phrygian")
+  open_tune(mine, "Jingle Bells")
+  mine.click("Remove verse 2")
+  theirs = open_tab(copied_link(mine), browser: "friend")
+  expect verses(theirs) == "Phrygian, Harmonic minor, Hijaz" and notes(theirs) == notes(mine)
+  theirs.click(css(".choice", text: "Blues"))
+  theirs.reload()
+  expect caption(theirs) == "Blues"
+}
+
+test "a link doesn't cost anyone their own tune" {
+  address = copied_link(open_tab("/", browser: "friend"))
+  tab = open_blank_tune()
+  tab.type("Melody", "C4 D G")
+  tab.visit(address)
+  expect tab.texts(css(".tune")) == ["Happy Birthday"] and caption(tab) == "Hirajoshi"
+  open_tune(tab, "My tune")
+  expect notes(tab) == "C D G"
+}
+
+test "a damaged link is explained, and changes nothing" {
+  tab = open_in("Blues")
+  tab.visit(copied_link(tab)[..200])
+  expect tab.is_visible("That link is damaged, or part of it is missing.")
+    and caption(tab) == "Blues"
+}
