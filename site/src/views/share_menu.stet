@@ -5,6 +5,7 @@ import router
 import widgets/menus
 import widgets/toasts
 import ../music/link
+import ../music/midi { midi_file }
 import ../state/studio
 
 const link_prefix = "song="
@@ -15,7 +16,16 @@ pub view ShareMenu() {
     <menus.MenuItem on.click={copy_link()}>
       <Icon name={icons.link}/>"Copy a link to this song"
     </menus.MenuItem>
+    <menus.MenuItem on.click={download_midi()}>
+      <Icon name={icons.download}/>"Download as MIDI"
+    </menus.MenuItem>
   </menus.Menu>
+}
+
+fn download_midi() {
+  Files.download(
+    Files.from_bytes("{studio.tune.shown_title()}.mid", "audio/midi", midi_file(studio.song))
+  )
 }
 
 action copy_link() {

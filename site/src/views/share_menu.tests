@@ -1,5 +1,6 @@
 import test_tabs { BrowserTab, css, open_tab, role }
 import ../helpers { caption, notes, open_blank_tune, open_in, open_tune, verses }
+import ../music/songbook { first_song }
 
 with test_tabs
 
@@ -36,4 +37,12 @@ test "a damaged link is explained, and changes nothing" {
   tab.visit(copied_link(tab)[..200])
   expect tab.is_visible("That link is damaged, or part of it is missing.")
     and caption(tab) == "Blues"
+}
+
+test "the song downloads as MIDI" {
+  tab = open_tab("/")
+  tab.click("Share")
+  tab.click("Download as MIDI")
+  expect tab.downloads().map(file => file.name) == ["Happy Birthday.mid"]
+  expect tab.downloads()[0].body == midi_file(first_song)
 }

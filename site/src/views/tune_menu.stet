@@ -11,7 +11,7 @@ import ./chord_editor
 pub view TuneMenu() {
   <menus.Menu class="ghost tune" popup_label="Tunes">
     view label() {
-      <span>{shown_title(studio.tune)}</span>
+      <span>{studio.tune.shown_title()}</span>
       <Icon name={icons.chevron_down}/>
     }
     for tune in tunes key tune.title {
@@ -20,7 +20,7 @@ pub view TuneMenu() {
     if not studio.shelf.is_empty() { <hr/> }
     for i, tune in studio.shelf key i {
       <menus.MenuItem on.click={open(tune)}>
-        <Icon name={icons.user}/>{shown_title(tune)}
+        <Icon name={icons.user}/>{tune.shown_title()}
       </menus.MenuItem>
     }
     <hr/>
@@ -34,10 +34,6 @@ pub view TuneMenu() {
       </menus.MenuItem>
     }
   </menus.Menu>
-}
-
-fn shown_title(tune: Tune) -> Str {
-  if tune.title.is_blank() { "Untitled" } else { tune.title }
 }
 
 fn open(tune: Tune) {

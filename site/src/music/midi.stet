@@ -1,0 +1,87 @@
+// The refitted song as a Standard MIDI File, with every verse in turn.
+import ./arrangement { Part, arrange }
+import ./melody { Note, ticks_per_beat }
+import ./song { Song, Tune }
+
+// Some programs expect a finer clock than the page's.
+const pulses_per_tick = 24
+
+const note_off: u8 = 0x80
+const note_on: u8 = 0x90
+
+pub fn midi_file(song: Song) -> List<u8> {
+  arrangement = arrange(song)
+  verse_ticks = song.tune.ticks()
+  tracks = [
+    timing_track(song.tune),
+    note_track(in_sequence([arrangement.melody], verse_ticks), channel: 0, velocity: 100),
+    note_track(in_sequence(arrangement.voices, verse_ticks), channel: 1, velocity: 64),
+  ]
+
+  var file = concat(["MThd"])
+  file.put_be32(6)
+  file.put_be16(1)  // The tracks play together.
+  file.put_be16(u16(tracks.size))
+  file.put_be16(ticks_per_beat * pulses_per_tick)
+  for track in tracks {
+    end_of_track: [u8; 4] = [0, 0xFF, 0x2F, 0]
+    file.extend("MTrk")
+    file.put_be32(u32(track.size + end_of_track.size))
+    file.extend(track)
+    file.extend(end_of_track)
+  }
+
+  file
+}
+
+// The tempo, in microseconds to a beat, and the meter, in quarter notes to a bar.
+fn timing_track(tune: Tune) -> List<u8> {
+  micros = 60_000_000 / tune.tempo
+  tempo: List<u8> = [0, 0xFF, 0x51, 3, u8.wrap(micros >> 16), u8.wrap(micros >> 8), u8.wrap(micros)]
+  meter: List<u8> = [0, 0xFF, 0x58, 4, u8(tune.beats_per_bar), 2, 24, 8]
+  tempo + meter
+}
+
+// A note that two voices share is listed once, since a MIDI channel can't double it.
+fn in_sequence(parts: [Part], verse_ticks: Int) -> Set<Note> {
+  var notes = Set<Note>()
+  for part in parts {
+    for position, verse in part.verses {
+      for note in verse {
+        notes.add(Note { ..note, start: note.start + position * verse_ticks })
+      }
+    }
+  }
+
+  notes
+}
+
+fn note_track(notes: Set<Note>, channel: u8 = 0, velocity: u8 = 64) -> List<u8> {
+  var events = List<(Int, u8, Int)>()
+  for note in notes {
+    events.push((note.start, note_on, note.pitch))
+    events.push((note.end(), note_off, note.pitch))
+  }
+
+  // At the same tick, a note's end sorts before the start of its repeat.
+  events.sort()
+  var track = List<u8>(), now = 0
+  for (tick, kind, pitch) in events {
+    track.extend(variable_length((tick - now) * pulses_per_tick))
+    track.extend([kind | channel, u8(pitch), velocity])
+    now = tick
+  }
+
+  track
+}
+
+// Seven bits to a byte, highest first, with the top bit set on all but the last.
+fn variable_length(number: Int) -> List<u8> {
+  var bytes: List<u8> = [u8(number & 0x7F)], rest = number >> 7
+  while rest > 0 {
+    bytes.insert(0, u8(rest & 0x7F) | 0x80)
+    rest = rest >> 7
+  }
+
+  bytes
+}
