@@ -4,8 +4,10 @@ import widgets/toasts
 import widgets/tooltips
 import ./sound/speaker { Speaker }
 import ./sound/synth { Synth }
+import ./state/commands
 import ./state/studio { Mode }
 import ./views/editor { Editor }
+import ./views/help { Help }
 import ./views/method_picker { MethodPicker }
 import ./views/peg_ring { PegRing }
 import ./views/scale_picker { ScalePicker }
@@ -22,7 +24,7 @@ with Speaker = Synth {}
 view Page() {
   live ring = if studio.mode == :write { studio.original.ring } else { studio.key.ring }
 
-  <div class="page tinted" style.--hue={hue_of(@ring)}>
+  <div class="page tinted" style.--hue={hue_of(@ring)} on.keydown={commands.press(event)}>
     <Header/>
     <main>
       <tabs.Panel id="modes" class="panels">
@@ -32,6 +34,7 @@ view Page() {
         }
       </tabs.Panel>
     </main>
+    if commands.shows_help { <Help/> }
     <tooltips.Tooltips/>
     <toasts.ToastList/>
   </div>
@@ -53,27 +56,16 @@ view Header() {
       view label(mode) { {mode.title} }
     </tabs.Tabs>
     <div class="tools">
-      <button
-        class="ghost icon"
-        aria-label="Undo"
-        data-tip="Undo"
-        disabled={not studio.can_undo}
-        on.click={studio.step_back()}
-      >
-        <Icon name={icons.undo_2}/>
-      </button>
-      <button
-        class="ghost icon"
-        aria-label="Redo"
-        data-tip="Redo"
-        disabled={not studio.can_redo}
-        on.click={studio.step_forward()}
-      >
-        <Icon name={icons.redo_2}/>
-      </button>
+      <Tool label="Undo" disabled={not studio.can_undo} on.click={studio.step_back()}><Icon name={icons.undo_2}/></Tool>
+      <Tool label="Redo" disabled={not studio.can_redo} on.click={studio.step_forward()}><Icon name={icons.redo_2}/></Tool>
       <ShareMenu/>
+      <Tool label="How it works" on.click={commands.show_help(true)}><Icon name={icons.circle_question_mark}/></Tool>
     </div>
   </header>
+}
+
+view Tool(label: Str, children: view(), ...button) {
+  <button class="ghost icon" aria-label={label} data-tip={label} ...>children()</button>
 }
 
 view Refitting() {

@@ -81,3 +81,17 @@ pub fn nudge(from: Place, direction: Int) -> Place? {
 
   none
 }
+
+// Sets a ring at random. Its pegs are one to three places apart, so that it's still a scale to sing.
+pub fn scatter() {
+  loop {
+    var places = List<Place>(), next = 1 + Random.below(3)
+    while Place.of(next) is some(place) {
+      places.push(place)
+      next += 1 + Random.below(3)
+    }
+
+    ring = Ring(places)
+    if 5 <= ring.size() <= 7 and ring != studio.key.ring { return studio.set_ring(ring) }
+  }
+}

@@ -19,3 +19,4 @@
 .small-ring { flex: none; width: var(--small-ring-size); height: var(--small-ring-size); fill: var(--tint) }
 .small-ring .rim { fill: none; stroke: #ffffff26; stroke-width: 0.7 }
 .small-ring polygon { fill-opacity: 0.25 }
+.dice { width: var(--small-ring-size); height: 1.2rem; color: var(--muted-foreground) }

@@ -1,6 +1,8 @@
 // Ready-made rings for the shown verse.
+import icons { Icon }
 import ../music/ring { Ring }
 import ../music/scales { Scale }
+import ../state/pegs
 import ../state/studio
 import ./dial { point_at, shape_of }
 import ./tint { hue_of }
@@ -9,6 +11,7 @@ pub view ScalePicker() {
   <div class="scales" role="group" aria-label="Scales">
     <Choice title="As written" ring={studio.original.ring}/>
     for scale in Scale.all { <Choice title={scale.title} ring={scale.ring}/> }
+    <button class="plain choice" on.click={pegs.scatter()}><Icon name={icons.dices} class="dice"/>"Surprise me"</button>
   </div>
 }
 

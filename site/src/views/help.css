@@ -1,0 +1,3 @@
+.help { width: min(40rem, 100vw - 2rem); max-width: none; background: var(--panel) }
+h2 { font: 500 1.5rem var(--font-heading); outline: none }
+.flat { color: var(--flat) }

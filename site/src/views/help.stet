@@ -1,0 +1,32 @@
+import widgets/dialog
+import widgets/shortcuts
+import ../state/commands
+
+pub view Help() {
+  <dialog.Dialog class="help" aria-label="How it works" on.close={commands.show_help(false)}>
+    <h2 tabindex="-1" autofocus>"How it works"</h2>
+    <p>
+      "The ring's twelve places are the notes of an octave, and its pegs are the scale. Inside it is "
+      "the scale that the tune was written in. Each old note goes to the peg that takes over its "
+      "role, so the third note of the old scale becomes the third of the new."
+    </p>
+    <p>
+      "With fewer pegs, some old notes have none of their own, and get two dotted lines. Each time "
+      "one comes up, the page looks ahead to see which neighbor keeps the tune moving. Where a rise "
+      "or a fall still has to flatten, there's a " <b class="flat">"bracket"</b> " on the roll."
+    </p>
+    <h3>"Whatever you do with the pegs"</h3>
+    <ul>
+      <li>"Every note is in its verse's scale, and the home note stays home."</li>
+      <li>"The rhythm never changes, and a rising step never becomes a falling one."</li>
+      <li>"The original scale gives back exactly the original notes."</li>
+    </ul>
+    <h3>"Keys"</h3>
+    <shortcuts.Sheet class="keys" commands={commands.all}/>
+    <p class="hint">
+      "On a peg, the arrows move it. On the Write roll, ← and → pick a note, ↑ and ↓ change its "
+      "pitch, and Shift with ← or → changes its length."
+    </p>
+    <footer><button on.click={commands.show_help(false)}>"Close"</button></footer>
+  </dialog.Dialog>
+}
