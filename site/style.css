@@ -4,6 +4,8 @@
 
 :root {
   --font-heading: "Iowan Old Style", "Palatino Linotype", Palatino, Georgia, "Liberation Serif", serif;
+  --popover: #221e2f;
+  --secondary: #2a2638;
   --night: #100e17;
   --panel: #1a1724;
   --well: #131119;
@@ -33,6 +35,11 @@ body { background: var(--night) }
 }
 
 .toggle[aria-pressed="true"] { border-color: var(--tint); background: var(--tint-soft); color: var(--tint) }
+
+@media (width < 60rem) {
+  .panel { padding: 0.7rem }
+  .tool-row > span { flex-basis: 100% }
+}
 
 /* A quiet line that says how to use what it's beside. */
 .hint { margin: 0; color: var(--muted-foreground); font-size: 0.8rem }

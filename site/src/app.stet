@@ -48,6 +48,7 @@ view Header() {
     </hgroup>
     <tabs.Tabs
       id="modes"
+      class="modes"
       aria-label="Mode"
       items={Mode.all}
       selected={studio.mode}
@@ -56,10 +57,16 @@ view Header() {
       view label(mode) { {mode.title} }
     </tabs.Tabs>
     <div class="tools">
-      <Tool label="Undo" disabled={not studio.can_undo} on.click={studio.step_back()}><Icon name={icons.undo_2}/></Tool>
-      <Tool label="Redo" disabled={not studio.can_redo} on.click={studio.step_forward()}><Icon name={icons.redo_2}/></Tool>
+      <Tool label="Undo" disabled={not studio.can_undo} on.click={studio.step_back()}>
+        <Icon name={icons.undo_2}/>
+      </Tool>
+      <Tool label="Redo" disabled={not studio.can_redo} on.click={studio.step_forward()}>
+        <Icon name={icons.redo_2}/>
+      </Tool>
       <ShareMenu/>
-      <Tool label="How it works" on.click={commands.show_help(true)}><Icon name={icons.circle_question_mark}/></Tool>
+      <Tool label="How it works" on.click={commands.show_help(true)}>
+        <Icon name={icons.circle_question_mark}/>
+      </Tool>
     </div>
   </header>
 }

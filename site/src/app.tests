@@ -1,5 +1,5 @@
 import test_tabs { css, open_tab, role }
-import ./helpers { chords, notes, open_in }
+import ./helpers { chords, notes, open_in, open_tune }
 
 with test_tabs
 
@@ -26,4 +26,28 @@ test "looking ahead saves steps that the nearest peg loses, and bending saves mo
   expect notes(tab).contains("A♭ F F D♭") and tab.count(css(".flat-mark")) == 1
   tab.click("Bend")
   expect notes(tab).contains("A♭ F D♭ C") and tab.count(css(".flat-mark")) == 0
+}
+
+test "both modes fit a small phone" {
+  tab = open_tab("/")
+  tab.resize(340, 700)
+  open_tune(tab, "Twinkle, Twinkle, Little Star")
+  expect not tab.overflows_horizontally(css("html"))
+  tab.click(role(:tab, "Write a tune"))
+  expect not tab.overflows_horizontally(css("html"))
+}
+
+test "on a phone, the ring keeps still while its pegs change" {
+  tab = open_tab("/")
+  tab.resize(390, 1400)
+  before = tab.bounding_box(css(".peg-ring"))
+  for name in ["G", "A♭", "C", "D♭"] {
+    tab.click("Peg on {name}")
+    expect tab.bounding_box(css(".peg-ring")) == before
+  }
+}
+
+test "random use breaks nothing" {
+  set_time_limit(3m)
+  open_tab("/").run_random_steps(80)
 }

@@ -20,7 +20,9 @@ pub data Tune {
 
 pub Tune is Json
 
-pub fn Tune.shown_title(self) -> Str { if @title.is_blank() { "Untitled" } else { @title } }
+pub fn Tune.shown_title(self) -> Str {
+  if @title.is_blank() { "Untitled" } else { @title }
+}
 
 pub fn Tune.ticks_per_bar(self) -> Int { @beats_per_bar * ticks_per_beat }
 

@@ -82,7 +82,8 @@ pub fn nudge(from: Place, direction: Int) -> Place? {
   none
 }
 
-// Sets a ring at random. Its pegs are one to three places apart, so that it's still a scale to sing.
+// Sets a ring at random. Its pegs are one to three places apart, so that it's still a scale to
+// sing.
 pub fn scatter() {
   loop {
     var places = List<Place>(), next = 1 + Random.below(3)

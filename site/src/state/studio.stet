@@ -30,9 +30,9 @@ pub live original = @tune.original()
 pub live rings = @song.rings()
 pub live arrangement = arrange(@song)
 
-pub table Mode | title: Str | invitation: Str {
-  refit        | "Refit"    | "Press Play, then move the pegs. The melody and chords refit as they go."
-  write        | "Write"    | "Draw or type a melody and its chords, then go to Refit to change its scale."
+pub table Mode | title: Str     | invitation: Str {
+  refit        | "Refit"        | "Press Play, then move the pegs. The melody and chords refit as they go."
+  write        | "Write a tune" | "Draw or type a melody and its chords, then refit it to another scale."
 }
 
 pub var mode = Mode.refit

@@ -24,6 +24,7 @@ pub view Editor() {
       scale={studio.original}
       beats_per_bar={studio.tune.beats_per_bar}
       beat_width={32}
+      room={@frame.rows()}
     >
       view notes() { <Paper/> }
       view chords() { <ChordLane frame={@frame}/> }

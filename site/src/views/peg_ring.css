@@ -1,7 +1,7 @@
 .peg-ring {
   container-type: inline-size;
   position: relative;
-  width: min(100%, 23rem);
+  width: min(100%, 27rem);
   aspect-ratio: 1;
   margin-inline: auto;
   user-select: none;

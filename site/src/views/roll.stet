@@ -6,12 +6,14 @@ import ../state/player
 import ../state/studio
 import ./frame { Frame }
 
-// It scrolls sideways if a beat would otherwise be narrower than `beat_width` pixels.
+// It scrolls sideways if a beat would otherwise be narrower than `beat_width` pixels. Its
+// height is enough for `room` rows, and any more are squeezed in.
 pub view Roll(
   frame: Frame,
   scale: Key,
   beats_per_bar: Int,
   beat_width: Int,
+  room: Int,
   notes: view(),
   chords: view(),
 ) {
@@ -22,6 +24,7 @@ pub view Roll(
   <div
     class="roll"
     style.--rows={frame.rows()}
+    style.--room={room}
     style.--beats={@beats}
     style.--bars={@beats / beats_per_bar}
   >

@@ -11,7 +11,9 @@ pub view ScalePicker() {
   <div class="scales" role="group" aria-label="Scales">
     <Choice title="As written" ring={studio.original.ring}/>
     for scale in Scale.all { <Choice title={scale.title} ring={scale.ring}/> }
-    <button class="plain choice" on.click={pegs.scatter()}><Icon name={icons.dices} class="dice"/>"Surprise me"</button>
+    <button class="plain choice" on.click={pegs.scatter()}>
+      <Icon name={icons.dices} class="dice"/>"Surprise me"
+    </button>
   </div>
 }
 

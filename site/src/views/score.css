@@ -71,3 +71,7 @@
 .legend li { display: flex; align-items: center; gap: 0.45rem; margin: 0 }
 .legend i { width: 1.2rem; height: 0.7rem }
 .flat-swatch { border: 2px solid var(--flat); border-bottom: 0; border-radius: 0.25rem 0.25rem 0 0 }
+
+@media (width < 30rem) {
+  .legend { display: grid; grid-template-columns: 3fr 2fr }
+}

@@ -14,6 +14,9 @@ live flattened = @melody.flattened(studio.verse)
 live frame =
   Frame.around(@melody.written + @melody.verses.flat_map(notes => notes), studio.tune.ticks(), 2)
 
+// The roll's height doesn't depend on the pegs, or on a phone the ring would shift under a finger.
+live room = Frame.around(@melody.written, studio.tune.ticks(), 2).rows()
+
 const beat_width = 22
 
 pub view Score() {
@@ -21,7 +24,6 @@ pub view Score() {
 
   // A roll that's too long to fit keeps the playing bar second from the left.
   task follow_playhead {
-    run while player.is_playing
     restart on @bar
 
     Window.scroll("scroller", max(@bar - 1, 0) * studio.tune.beats_per_bar * beat_width, 0)
@@ -32,6 +34,7 @@ pub view Score() {
     scale={studio.key}
     beats_per_bar={studio.tune.beats_per_bar}
     beat_width={beat_width}
+    room={@room}
   >
     view notes() {
       <svg class="outlines" viewBox="0 0 100 100" preserveAspectRatio="none" aria-hidden="true">

@@ -29,7 +29,7 @@ test "a mistake is explained, and stays there to be mended while the tune is lef
   expect tab.has_text(css("#help-melody"), "“H” isn't a note.")
   tab.click(role(:tab, "Refit"))
   expect notes(tab) == "C D"
-  tab.click(role(:tab, "Write"))
+  tab.click(role(:tab, "Write a tune"))
   expect tab.value("Melody") == "C4 D H"
   tab.type("Melody", "C4 D B")
   expect not tab.has_text(css("#help-melody"), "isn't a note.")
@@ -56,7 +56,7 @@ test "the page points out notes from outside the key, and offers a key that has 
 test "a new home note or meter leaves the notes where they are" {
   tab = open_in("As written")
   before = notes(tab)
-  tab.click(role(:tab, "Write"))
+  tab.click(role(:tab, "Write a tune"))
   tab.type("Home note", "D")
   tab.type("Written in", "Minor")
   tab.type("Beats a bar", "6")

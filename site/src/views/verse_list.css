@@ -4,7 +4,7 @@ header { display: flex; flex-wrap: wrap; align-items: center; gap: 0.4rem 0.6rem
 header .hint { flex: 1 1 12rem }
 h2 { margin: 0; font: 500 1.15rem var(--font-heading) }
 
-.cards { display: grid; grid-template-columns: repeat(auto-fill, minmax(10.5rem, 1fr)); gap: 0.5rem }
+.cards { display: grid; grid-template-columns: repeat(auto-fill, minmax(10rem, 1fr)); gap: 0.5rem }
 
 .cards > :global(li) {
   position: relative;
