@@ -16,7 +16,7 @@ import ./views/share_menu { ShareMenu }
 import ./views/tint { hue_of }
 import ./views/transport { OriginalButton, PlayButton, TempoSlider }
 import ./views/tune_form { TuneForm }
-import ./views/tune_menu { TuneMenu }
+import ./views/tune_menu { NewTuneButton, TuneMenu }
 import ./views/verse_list { VerseList }
 
 with Speaker = Synth {}
@@ -92,7 +92,7 @@ view Refitting() {
 view Writing() {
   <TuneForm/>
   <section class="panel song" aria-label="Song">
-    <Toolbar>""</Toolbar>
+    <Toolbar><NewTuneButton/></Toolbar>
     <Editor/>
   </section>
 }

@@ -57,7 +57,7 @@ pub view ChordTools() {
 
   <div class="tool-row">
     <span>"Chord"</span>
-    for chord in studio.original.triads() key chord.root {
+    for chord in studio.tune.key.triads() key chord.root {
       <button class="small triad" on.click={place(chord)}>
         {studio.original.chord_name(chord)}
       </button>

@@ -13,6 +13,7 @@ test "chords go in a bar at a time, or from a beat that's picked" {
   tab.click("Put B♭maj7")
   expect tab.value("Chords") == "C | Am:2 Bbmaj7:2 - | G7"
   expect tab.texts(css(".written-chord")) == ["C", "Am", "B♭maj7", "G7"]
+  expect tab.count(css(".triad")) == 7
   expect tab.is_checked("Chord at bar 3, beat 1")
 }
 

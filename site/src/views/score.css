@@ -3,6 +3,8 @@
 .outlines .before { stroke: var(--ghost); stroke-dasharray: 2 4; opacity: 0.4 }
 .outlines .after { stroke: var(--tint); stroke-width: 1.5; opacity: 0.45 }
 
+.no-melody { position: absolute; inset: 0; display: grid; place-content: center; justify-items: center; gap: 0.5rem }
+
 .ghost-note {
   border: 1px dashed var(--ghost);
   border-radius: 0.3rem;

@@ -37,6 +37,7 @@ pub view Score() {
     room={@room}
   >
     view notes() {
+      if @played.is_empty() { <NoMelody/> }
       <svg class="outlines" viewBox="0 0 100 100" preserveAspectRatio="none" aria-hidden="true">
         <polyline class="before" points={@frame.outline(@melody.written)}/>
         <polyline class="after" points={@frame.outline(@played)}/>
@@ -52,6 +53,13 @@ pub view Score() {
     view chords() { <Chords/> }
   </Roll>
   <Legend/>
+}
+
+view NoMelody() {
+  <div class="no-melody">
+    <p>"This tune has no melody yet."</p>
+    <button on.click={studio.set_mode(:write)}>"Write one"</button>
+  </div>
 }
 
 view PlayedNote(note: Note, written: Note) {

@@ -64,3 +64,14 @@ test "a new home note or meter leaves the notes where they are" {
   tab.click(role(:tab, "Refit"))
   expect notes(tab) == before and tab.is_visible("D, the home note")
 }
+
+test "a new tune starts empty, and the roll says so" {
+  tab = open_in("Minor")
+  tab.click(role(:tab, "Write a tune"))
+  tab.click("New tune")
+  expect tab.value("Melody") == "" and tab.is_disabled("New tune")
+  tab.click(role(:tab, "Refit"))
+  expect tab.is_visible("This tune has no melody yet.")
+  tab.click("Write one")
+  expect tab.is_visible("Melody")
+}

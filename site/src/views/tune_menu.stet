@@ -36,6 +36,10 @@ pub view TuneMenu() {
   </menus.Menu>
 }
 
+pub view NewTuneButton() {
+  <button disabled={studio.tune.is_empty()} on.click={start_writing()}><Icon name={icons.file_plus}/>"New tune"</button>
+}
+
 fn open(tune: Tune) {
   studio.change_library(library => library.open(tune))
   player.jump_to(0)
