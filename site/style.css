@@ -4,8 +4,8 @@
 
 :root {
   --font-heading: "Iowan Old Style", "Palatino Linotype", Palatino, Georgia, "Liberation Serif", serif;
-  --popover: #221e2f;
-  --secondary: #2a2638;
+  --popover: light-dark(#fff, #221e2f);
+  --secondary: light-dark(#eee, #2a2638);
   --night: #100e17;
   --panel: #1a1724;
   --well: #131119;
