@@ -16,9 +16,6 @@
 
 body { background: var(--night) }
 
-/* A number, so that one scale's color can fade into the next. */
-@property --hue { syntax: "<number>"; inherits: true; initial-value: 80 }
-
 /* Whatever has this class takes the color of a scale, from the --hue that's set on it. */
 .tinted {
   --tint: oklch(80% 0.135 var(--hue));
@@ -57,11 +54,10 @@ body { background: var(--night) }
   font-size: 0.66rem;
   font-weight: 700;
   line-height: 1;
-  transition: top 250ms, background-color 250ms;
+  transition: top 250ms;
 }
 
 .note.moved { background: var(--tint) }
-.note.sounding { z-index: 1; box-shadow: 0 0 0 2px #fff, 0 0 16px 4px var(--tint) }
 
 /* The shortest notes have no room for a name. */
 .note.short { overflow: hidden; color: transparent }

@@ -2,7 +2,6 @@
   min-height: 100dvh;
   padding: 1rem max(1.25rem, 50vw - 48rem) 0.6rem;
   background: radial-gradient(60rem 32rem at 18% 0, oklch(45% 0.13 var(--hue) / 30%), transparent);
-  transition: --hue 500ms;
 }
 
 header { display: flex; align-items: center; gap: 0.5rem 1rem; margin-bottom: 0.9rem }

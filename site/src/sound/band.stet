@@ -10,16 +10,23 @@ pub fn tick_length(tempo: Int) -> Duration { 1m / (tempo * ticks_per_beat) }
 // heard in the chords.
 pub fn tones_at(arrangement: Arrangement, verse: Int?, tick: Int, tempo: Int) -> List<Tone> {
   var tones = List<Tone>()
-  for i, part in [arrangement.melody] + arrangement.voices {
-    note = notes_of(part, verse).first_where(it => it.sounds_at(tick)) else continue
-    instrument = [Instrument.lead, :bass].get(i) else Instrument.chord
-    length = if instrument == :chord { ticks_per_beat } else { note.length }
-    if (tick - note.start) % length == 0 {
-      tones.push(Tone { instrument, pitch: note.pitch, length: tick_length(tempo) * length })
-    }
+  if tone_at(notes_of(arrangement.melody, verse), :lead, tick, tempo) is some(tone) {
+    tones.push(tone)
+  }
+
+  for i, voice in arrangement.voices {
+    instrument = if i == 0 { Instrument.bass } else { :chord }
+    if tone_at(notes_of(voice, verse), instrument, tick, tempo) is some(tone) { tones.push(tone) }
   }
 
   tones
+}
+
+fn tone_at(notes: [Note], instrument: Instrument, tick: Int, tempo: Int) -> Tone? {
+  note = try notes.first_where(it => it.sounds_at(tick))
+  length = if instrument == :chord { ticks_per_beat } else { note.length }
+  if (tick - note.start) % length != 0 { return none }
+  Tone { instrument, pitch: note.pitch, length: tick_length(tempo) * length }
 }
 
 pub fn notes_of(part: Part, verse: Int?) -> [Note] {

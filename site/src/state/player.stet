@@ -1,5 +1,6 @@
 // Plays the song round and round. It looks at the song again on every tick, so a change is heard
 // from the next note on.
+import ../music/melody { Note }
 import ../sound/band { notes_of, tick_length, tones_at }
 import ../sound/speaker { Instrument, Speaker, Tone }
 import ./pegs
@@ -17,9 +18,8 @@ var jumps = 0
 // The playhead, which goes back to the start if the tune is cut short of it.
 pub live tick = if @position < studio.tune.ticks() { @position } else { 0 }
 
-pub live sounding_pitch: Int? = if @is_playing {
-  notes_of(studio.arrangement.melody, heard(studio.verse))
-    .first_where(it => it.sounds_at(@tick))?.pitch
+pub live sounding: Note? = if @is_playing {
+  notes_of(studio.arrangement.melody, heard(studio.verse)).first_where(it => it.sounds_at(@tick))
 } else {
   none
 }

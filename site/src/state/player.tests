@@ -46,7 +46,7 @@ test "the sounding note and its peg light up" {
   tab = open_tab("/")
   tab.click("Play")
   wait(1.8s)
-  expect tab.texts(css(".note.sounding")) == ["D♭"]
+  expect tab.bounding_box(css(".glow")) == tab.bounding_boxes(css(".field .note"))[2]
     and tab.texts(css(".socket.sounding b")) == ["D♭"]
 }
 

@@ -2,7 +2,6 @@
 import icons { Icon }
 import ../music/melody { Note, ticks_per_beat }
 import ../state/pencil { Spot }
-import ../state/player
 import ../state/studio
 import ./chord_editor { ChordLane, ChordTools }
 import ./frame { Frame }
@@ -82,7 +81,6 @@ view WrittenNote(note: Note) {
     role="option"
     aria-selected={pencil.selected == note}
     class.short={note.length == 1}
-    class.sounding={player.is_playing and note.sounds_at(player.tick)}
     frame={@frame}
     note={note}
   >

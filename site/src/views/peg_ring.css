@@ -17,7 +17,7 @@ svg { display: block; width: 100%; overflow: visible }
 .peg {
   fill: var(--tint);
   filter: drop-shadow(0 1.5px 2px #000a);
-  transition: rotate 200ms ease-out;
+  transition: rotate 200ms ease-out, fill 250ms;
 }
 
 .peg.home { fill: #f4f0fb }

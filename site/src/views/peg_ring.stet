@@ -102,7 +102,7 @@ view Socket(place: Place) {
   <button
     id="socket-{place}"
     class="plain socket"
-    class.sounding={player.sounding_pitch.map(pitch => studio.key.place(pitch)) == place}
+    class.sounding={player.sounding.map(note => studio.key.place(note.pitch)) == place}
     aria-label={if place == 0 { "{@name}, the home note" } else { "Peg on {@name}" }}
     aria-pressed={@ring.has(place)}
     aria-disabled={place == 0}

@@ -52,6 +52,7 @@
 .stripe, .note-box { position: absolute; height: calc(100% / var(--rows)) }
 .stripe { inset-inline: 0; border-block: 1px solid transparent; background: #ffffff0a padding-box }
 .stripe.home { background: var(--tint-soft) padding-box }
+.glow { border-radius: 0.3rem; box-shadow: 0 0 0 2px #fff, 0 0 16px 4px var(--tint); pointer-events: none }
 
 .chord-lane { position: relative; height: 3rem; border-top: 1px solid var(--line) }
 

@@ -58,6 +58,9 @@ pub view Roll(
             ></div>
           }
           notes()
+          if player.sounding is some(note) {
+            <NoteBox class="glow" frame={frame} note={note}>""</NoteBox>
+          }
         </div>
         <div class="chord-lane">chords()</div>
         <Playhead frame={frame}/>

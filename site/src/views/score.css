@@ -12,6 +12,8 @@
   opacity: 0.75;
 }
 
+.note.still { transition: none }
+
 /* While the original is playing, the ghosts and the refitted notes change places. */
 .note.muffled { opacity: 0.25 }
 .ghost-note.heard { border-style: solid; background: var(--ghost); opacity: 1 }

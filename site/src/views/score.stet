@@ -17,6 +17,9 @@ live frame =
 // The roll's height doesn't depend on the pegs, or on a phone the ring would shift under a finger.
 live room = Frame.around(@melody.written, studio.tune.ticks(), 2).rows()
 
+// Sliding more notes than this to their new pitches would hold up the sound.
+const most_notes_to_slide = 150
+
 const beat_width = 22
 
 pub view Score() {
@@ -71,7 +74,7 @@ view PlayedNote(note: Note, written: Note) {
     class="note"
     class.moved={note != written}
     class.muffled={player.hears_original}
-    class.sounding={player.is_playing and not player.hears_original and note.sounds_at(player.tick)}
+    class.still={@played.size > most_notes_to_slide}
     class.short={note.length == 1}
     frame={@frame}
     note={note}

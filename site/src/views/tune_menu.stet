@@ -37,7 +37,9 @@ pub view TuneMenu() {
 }
 
 pub view NewTuneButton() {
-  <button disabled={studio.tune.is_empty()} on.click={start_writing()}><Icon name={icons.file_plus}/>"New tune"</button>
+  <button disabled={studio.tune.is_empty()} on.click={start_writing()}>
+    <Icon name={icons.file_plus}/>"New tune"
+  </button>
 }
 
 fn open(tune: Tune) {
