@@ -4,7 +4,7 @@ import ./harmony { Harmony }
 import ./key { Key }
 import ./lookahead { Method }
 import ./melody { Melody, Note, ticks_per_beat }
-import ./ring { Ring }
+import ./ring { Ring, octave }
 
 pub type Meter = Int where 2 <= it <= 6
 pub type Tempo = Int where 50 <= it <= 200
@@ -46,10 +46,27 @@ pub fn Tune.original(self) -> Key {
     every note in voice { result.has(note.pitch) }
   }
 
+  claim every place in 0..octave {
+    if @key.ring.pegs[place] {
+      result.ring.pegs[place]
+    } else if result.ring.pegs[place] {
+      uses(@melody.notes, @key.home, place) or @voices().any(voice => uses(voice, @key.home, place))
+    }
+  }
+
   var key = widened(@key, @melody.notes)
   voices = @voices()
   for done, voice in voices {
     invariant key.home == @key.home
+    invariant every place in 0..octave {
+      if @key.ring.pegs[place] {
+        key.ring.pegs[place]
+      } else if key.ring.pegs[place] {
+        uses(@melody.notes, @key.home, place)
+          or voices[..done].any(it => uses(it, @key.home, place))
+      }
+    }
+
     invariant every note in @melody.notes { key.has(note.pitch) }
     invariant every v in 0..done {
       every note in voices[v] { key.has(note.pitch) }
@@ -61,10 +78,14 @@ pub fn Tune.original(self) -> Key {
   key
 }
 
+spec fn uses(notes: [Note], home: Int, place: Int) -> Bool {
+  any note in notes { (note.pitch - home).floor_mod(octave) == place }
+}
+
 fn widened(key: Key, notes: [Note]) -> Key {
   claim result.home == key.home
-  claim every place in 0..12 {
-    if key.ring.pegs[place] { result.ring.pegs[place] }
+  claim every place in 0..octave {
+    result.ring.pegs[place] == (key.ring.pegs[place] or uses(notes, key.home, place))
   }
 
   claim every note in notes { result.has(note.pitch) }
@@ -88,6 +109,9 @@ pub Song is Json
 
 // The ring that's active in each verse.
 pub fn Song.rings(self) -> List<Ring> {
+  claim result.size == @verses.size
+  claim every v in 0..@verses.size { result[v] == (@verses[v].ring else @tune.original().ring) }
+
   original = @tune.original().ring
   @verses.map(verse => verse.ring else original)
 }
