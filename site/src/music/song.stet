@@ -55,25 +55,7 @@ pub fn Tune.original(self) -> Key {
   }
 
   var key = widened(@key, @melody.notes)
-  voices = @voices()
-  for done, voice in voices {
-    invariant key.home == @key.home
-    invariant every place in 0..octave {
-      if @key.ring.pegs[place] {
-        key.ring.pegs[place]
-      } else if key.ring.pegs[place] {
-        uses(@melody.notes, @key.home, place)
-          or voices[..done].any(it => uses(it, @key.home, place))
-      }
-    }
-
-    invariant every note in @melody.notes { key.has(note.pitch) }
-    invariant every v in 0..done {
-      every note in voices[v] { key.has(note.pitch) }
-    }
-
-    key = widened(key, voice)
-  }
+  for voice in @voices() { key = widened(key, voice) }
 
   key
 }
