@@ -23,6 +23,13 @@ test "melody and chords are refitted around the song's own home note" {
   expect arrangement.melody.moved_count(0) == 0 and arrangement.melody.moved_count(1) == 3
 }
 
+test "chords take the nearest pegs, whichever way the melody is fitted" (method: Method) {
+  chords: List<Chord?> = [Chord { root: 4, quality: :minor }, Chord { root: 6, quality: :minor }]
+  arrangement = arrange(Song { ..song_of([], chords, [:minor_pentatonic]), method })
+  expect arrangement.voices.map(voice => pitches_of(voice.verses[0]))
+    == [[41, 41], [55, 53], [60, 57], [65, 60]]
+}
+
 test "a step that flattens is marked, and a written repeat isn't" {
   melody = arrange(song_of([62, 62, 64, 66, 62], [], [:major, :minor_pentatonic])).melody
   expect pitches_of(melody.verses[1]) == [62, 62, 65, 65, 62]

@@ -1,5 +1,5 @@
-import test_tabs { css, open_tab, wait }
-import ../helpers { caption, drag_peg_over, grab_peg, open_in }
+import test_tabs { css, open_tab, role, wait }
+import ../helpers { caption, drag_peg_over, grab_peg, open_in, open_tune }
 
 data Listener {}
 
@@ -51,6 +51,7 @@ test "the sounding note and its peg light up" {
 }
 
 test "the verses follow each other, and then come round again" {
+  set_time_limit(2m)
   tab = open_tab("/")
   tab.click("Play")
   wait(1s)
@@ -136,4 +137,43 @@ test "it plays on when its verse is removed" {
   tab.click("Remove verse 1")
   wait(600ms)
   expect heard_on(:lead) == [60, 60, 62]
+}
+
+test "a verse's very first chord is in its own scale" {
+  tab = open_tab("/")
+  tab.click("Go to bar 9")
+  tab.click("Play")
+  wait(1.7s)
+  expect heard_on(:chord)[9..] == [55, 60, 64]
+}
+
+test "while the tune is being written, it's played as written, and the verse waits" {
+  tab = open_tab("/")
+  tab.click(role(:tab, "Write a tune"))
+  tab.click("Go to bar 9")
+  tab.click("Play")
+  wait(3.3s)
+  tab.click(role(:tab, "Refit"))
+  expect heard_on(:lead) == [65, 60, 60, 62] and caption(tab) == "Hirajoshi"
+}
+
+test "another tune starts from its beginning" {
+  tab = open_in("As written")
+  tab.click("Go to bar 3")
+  open_tune(tab, "Ode to Joy")
+  tab.click("Play")
+  wait(1.2s)
+  expect heard_on(:lead) == [66, 66, 67]
+}
+
+test "a tune that's cut short of the playhead starts again, in the same verse" {
+  tab = open_tab("/")
+  tab.click("Go to bar 9")
+  tab.click(role(:tab, "Write a tune"))
+  tab.type("Chords", "")
+  tab.type("Melody", "A4 F")
+  tab.click(role(:tab, "Refit"))
+  tab.click("Play")
+  wait(800ms)
+  expect heard_on(:lead) == [68, 65]
 }

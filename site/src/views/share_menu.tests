@@ -26,6 +26,8 @@ test "a link doesn't cost anyone their own tune" {
   address = copied_link(open_tab("/", browser: "friend"))
   tab = open_blank_tune()
   tab.type("Melody", "C4 D G")
+  tab.click(role(:tab, "Refit"))
+  tab.click("Verse 3")
   tab.visit(address)
   expect tab.texts(css(".tune")) == ["Happy Birthday"] and caption(tab) == "Hirajoshi"
   open_tune(tab, "My tune")

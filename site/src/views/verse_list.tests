@@ -1,5 +1,5 @@
 import test_tabs { css, open_tab }
-import ../helpers { caption, notes, verses }
+import ../helpers { caption, chords, notes, verses }
 
 with test_tabs
 
@@ -8,6 +8,7 @@ test "each verse keeps its own ring" {
   expect verses(tab) == "Hirajoshi, As written, Harmonic minor, Hijaz"
   tab.click("Verse 3")
   expect notes(tab).starts_with("C C D♭ C F E C C D♭ C G F")
+  expect chords(tab) == "C Fm C C7 Fm Fm B♭m Fm C7 Fm" and tab.is_visible("5 of 25 notes moved")
   tab.click(css(".choice", text: "Bugle"))
   expect verses(tab) == "Hirajoshi, As written, Bugle, Hijaz"
 
