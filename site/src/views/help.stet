@@ -8,7 +8,7 @@ pub view Help() {
     <p>
       "The ring's twelve places are the notes of an octave, and its pegs are the scale. Inside it is "
       "the scale that the tune was written in. Each old note goes to the peg that takes over its "
-      "role, so the tune's third is still its third, whether that's now major or minor."
+      "role, so wherever it can, a third stays a third, and a fifth a fifth."
     </p>
     <p>
       "With fewer pegs, some old notes have none of their own, and get two dotted lines. Each time "

@@ -15,7 +15,7 @@
 .note.still { transition: none }
 
 /* While the original is playing, the ghosts and the refitted notes change places. */
-.note.muffled { opacity: 0.25 }
+.note.moved.muffled { opacity: 0.25 }
 .ghost-note.heard { border-style: solid; background: var(--ghost); opacity: 1 }
 
 .flat-mark { pointer-events: none }
@@ -58,6 +58,8 @@
 }
 
 .chord > * { overflow: hidden; text-overflow: ellipsis; white-space: nowrap }
+.chord.brief { padding-left: 0.15rem; font-size: 0.68rem; line-height: 1.15 }
+.chord.brief b { max-height: 2.3em; white-space: normal; overflow-wrap: anywhere }
 .chord .moved { color: var(--tint) }
 .chord small { color: var(--muted-foreground); font-size: 0.68rem }
 

@@ -1,6 +1,6 @@
 // The shown verse: its notes over the ghosts of the written ones, and a mark at each flat step.
 import icons { Icon }
-import ../music/melody { Note }
+import ../music/melody { Note, ticks_per_beat }
 import ../state/player
 import ../state/studio
 import ./frame { Frame }
@@ -116,6 +116,7 @@ view Chords() {
     was = studio.original.chord_name(span.chord)
     <div
       class="chord"
+      class.brief={span.length <= 2 * ticks_per_beat}
       style.left="{@frame.x(span.start)}%"
       style.width="{@frame.x(span.length)}%"
       data-tip={if is_changed { "{name}, was {was}" } else { name }}

@@ -13,5 +13,5 @@
 .play :global(svg) { fill: currentColor }
 
 .tempo { display: flex; align-items: center; gap: 0.5rem; color: var(--muted-foreground); font-weight: 400 }
-.tempo input { --primary-text: var(--tint); width: clamp(4rem, 20vw, 6rem); accent-color: var(--tint) }
+.tempo input { width: clamp(4rem, 20vw, 6rem) }
 .tempo output { width: 3ch; font-variant-numeric: tabular-nums }
