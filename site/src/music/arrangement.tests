@@ -1,7 +1,10 @@
 import ./harmony { Chord, Harmony }
 import ./melody { Melody }
+import ./notation { read_harmony, read_melody }
+import ./ring { Place }
 import ./scales { Scale }
 import ./song { Tune, Verse }
+import ./songbook { tunes }
 
 // A song in D major, with a note and then a chord on each beat.
 fn song_of(pitches: [Int], chords: List<Chord?>, scales: [Scale]) -> Song {
@@ -43,6 +46,55 @@ test "a step that flattens between verses is marked in the later one" {
 
   turned = arrange(song_of([64, 69, 66], [], [:major, :minor, :minor_pentatonic])).melody
   expect turned.flattened(1) == [] and turned.flattened(2) == [0]
+}
+
+fn typed(melody: Str, chords: Str, scale: Scale = :major, home: Place = 0) -> Tune {
+  key = Key { home, ring: scale.ring }
+  Tune { title: "", key, melody: read_melody(melody), harmony: read_harmony(chords, 4) }
+}
+
+// The melody of a tune's only verse, and the name of its first chord.
+fn played(tune: Tune, ring: Ring) -> (Text, Text) {
+  arrangement = arrange(Song { tune, verses: [Verse { id: 0, ring }] })
+  key = Key { home: tune.key.home, ring }
+  melody = arrangement.melody.verses[0].map(note => key.name_with_octave(note.pitch))
+  chord = arrangement.voices.filter_map(voice => voice.verses[0].first()?.pitch)
+  (melody.join(" "), key.name_of_sound(chord))
+}
+
+const arpeggio = "C4 E G C5 G4 E C"
+
+test "moving the second's peg to the top leaves the third and the fifth alone" {
+  (melody, chord) = played(tunes[1], Ring([4, 5, 7, 9, 10, 11]))
+  expect melody.starts_with("C4 C4 G4 G4 A4 A4 G4 F4 F4 E4 E4 ") and chord == "C"
+}
+
+test "a note from outside the key doesn't push the fifth off its peg" {
+  expect played(typed(arpeggio, "C D7 G C"), Scale.minor.ring.toggled(11))
+    == ("C4 E♭4 G4 C5 G4 E♭4 C4", "Cm")
+}
+
+test "in the blues, the home chord is minor, whichever third the tune has" {
+  expect played(typed(arpeggio, "C"), Scale.blues.ring) == ("C4 E♭4 G4 C5 G4 E♭4 C4", "Cm")
+  expect played(typed("C4 Eb G C5", "Cm", scale: :minor), Scale.blues.ring)
+    == ("C4 E♭4 G4 C5", "Cm")
+}
+
+test "on a ring with both thirds, a tune keeps its own" {
+  both = Ring([2, 3, 4, 5, 7, 11])
+  expect played(typed(arpeggio, "C"), both) == ("C4 E4 G4 C5 G4 E4 C4", "C")
+  expect played(typed("C4 Eb G C5", "Cm", scale: :minor), both) == ("C4 E♭4 G4 C5", "Cm")
+}
+
+test "on a ring with only the other third, a tune takes that one" {
+  expect played(typed("A4 C E A", "Am", scale: :minor, home: 9), Ring([4, 5, 7, 9, 10, 11]))
+    == ("A4 C♯5 E5 A5", "A")
+}
+
+test "a scale goes degree for degree into a mode, even one with no fifth" {
+  tune = typed("C4 D E F G A B C", "")
+  expect played(tune, Scale.minor.ring).0 == "C4 D4 E♭4 F4 G4 A♭4 B♭4 C5"
+  expect played(tune, Scale.locrian.ring).0 == "C4 D♭4 E♭4 F4 G♭4 A♭4 B♭4 C5"
 }
 
 // The claims say nothing of a call that panics, so this looks for one.

@@ -1,5 +1,5 @@
 import test_tabs { BrowserTab, css, open_tab, role }
-import ../helpers { caption, chords, drag_peg_over, grab_peg, notes, open_in, pegs_on }
+import ../helpers { caption, chords, drag_peg_over, grab_peg, notes, open_in, open_tune, pegs_on }
 
 with test_tabs
 
@@ -29,13 +29,32 @@ test "a press takes a peg out or puts one in, but home keeps its own" {
   expect caption(tab) == "Your own" and pegs_on(tab) == "F G A C D E♭"
 }
 
+// The ring has just these lines, each from an old place to a new one.
+fn expect_links(tab: BrowserTab, links: [Str]) {
+  expect links.filter(link => tab.count(css(".link[data-link='{link}']")) != 1) == []
+  expect tab.count(css(".link")) == links.size
+}
+
 test "a note with no peg of its own is linked to both its neighbors" {
   tab = open_tab("/")
   expect tab.texts(css(".ghost-peg.shared")) == ["B♭", "E"]
-  expect tab.count(css(".link")) == 9
-  for link in ["0-0", "2-2", "4-3", "5-3", "5-7", "7-7", "9-8", "11-8", "11-12"] {
-    expect tab.count(css(".link[data-link='{link}']")) == 1
-  }
+  expect_links(tab, ["0-0", "2-2", "4-3", "5-3", "5-7", "7-7", "9-8", "11-8", "11-12"])
+}
+
+test "a peg that's dragged past the third and the fifth leaves them where they are" {
+  tab = open_tab("/")
+  open_tune(tab, "Twinkle, Twinkle, Little Star")
+  tab.click(css(".choice", text: "As written"))
+  grab_peg(tab, 2)
+  drag_peg_over(tab, 10)
+  tab.pointer_up()
+  expect pegs_on(tab) == "C E F G A B♭ B"
+  expect notes(tab).starts_with("C C G G A A G F F E E ") and chords(tab).starts_with("C F C ")
+  expect tab.texts(css(".ghost-peg.shared")) == ["D"]
+  expect_links(tab, ["0-0", "2-0", "2-4", "4-4", "5-5", "7-7", "9-9", "11-11"])
+
+  // The tune falls E D C three times. Its other D goes on to G, so that one can take C.
+  expect tab.count(css(".flat-mark")) == 3
 }
 
 test "the song follows a peg while it's dragged, and keeps it where it's dropped" {
