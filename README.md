@@ -28,6 +28,10 @@ These are proved of `arrange`, in [arrangement.stet](site/src/music/arrangement.
 4. A rising step never becomes a falling one, nor a falling step a rising one. That includes the step from the end of any verse to the start of any verse, so it holds when the song loops. Within a verse, a repeated note stays repeated.
 5. A verse in the original scale has exactly the original notes.
 6. No note moves by an octave or more.
+7. A written fifth stays as written, on every ring that has a peg seven places above home.
+8. The tune's third, which is the third of its *Written in* scale, stays as written on every ring that has its peg. On a ring with only the other third, it takes that one.
+
+Rules 7 and 8 have two exceptions, and in both the note is only one peg aside. *Bend* may move a note of the melody. And direction between verses comes before role, as decided below. In a song of several verses, that can keep a minor third from being raised, if it's the lower of the first and last notes.
 
 It's also proved that a note always has somewhere to go, that a melody's notes never overlap, and that opening a tune keeps your own in the menu. Telling your own from the songbook's is only tested. A proof says nothing of a call that panics, so a test arranges generated songs to look for one.
 

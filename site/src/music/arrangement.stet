@@ -19,6 +19,8 @@ pub fn arrange(song: Song) -> Arrangement {
   claim every v in 0..voices.size { result.voices[v].written == voices[v] }
   claim keeps_promises(result.melody, song.tune.original(), song.rings())
   claim every voice in result.voices { keeps_promises(voice, song.tune.original(), song.rings()) }
+  claim keeps_roles(result.melody, song.tune.key, song.rings(), song.method == :bend)
+  claim every voice in result.voices { keeps_roles(voice, song.tune.key, song.rings(), false) }
 
   (original, rings) = (song.tune.original(), song.rings())
 
@@ -78,6 +80,42 @@ spec fn leads_into(written: [Note], a: [Note], b: [Note]) -> Bool {
 // However strange the ring, no note is thrown into another register.
 spec fn stays_within_an_octave(written: [Note], played: [Note]) -> Bool {
   every i in 0..written.size { (played[i].pitch - written[i].pitch).abs() < 12 }
+}
+
+// A third or a fifth is played on its peg. If it bends or is held back, it's on the next one.
+spec fn keeps_roles(part: Part, written_in: Key, rings: [Ring], may_bend: Bool) -> Bool {
+  every v in 0..rings.size {
+    every i in 0..part.written.size {
+      if pitch_in_role(part.written[i].pitch, written_in, rings[v]) is some(due) {
+        played = part.verses[v][i].pitch
+        played == due
+          or ((may_bend or (rings.size > 1 and may_be_held_back(part.written, i, due)))
+            and has_no_peg_between(played, due, written_in.home, rings[v]))
+      }
+    }
+  }
+}
+
+// What a written fifth or the tune's third should become, if the ring has a peg for it.
+spec fn pitch_in_role(pitch: Int, written_in: Key, ring: Ring) -> Int? {
+  place = (pitch - written_in.home).floor_mod(12)
+  scale = written_in.ring.pegs
+  is_minor_third = place == 3 and scale[3] and not scale[4]
+  is_major_third = place == 4 and scale[4]
+  if (place == 7 or is_minor_third or is_major_third) and ring.pegs[place] { return pitch }
+  if is_minor_third and ring.pegs[4] { return pitch + 1 }
+  if is_major_third and ring.pegs[3] { return pitch - 1 }
+  none
+}
+
+// Direction between verses can keep the lower of the first and last notes from being raised.
+spec fn may_be_held_back(written: [Note], i: Int, due: Int) -> Bool {
+  written[i].pitch == min(written[0].pitch, written[written.size - 1].pitch)
+    and due > written[i].pitch
+}
+
+spec fn has_no_peg_between(a: Int, b: Int, home: Int, ring: Ring) -> Bool {
+  every pitch in min(a, b) + 1..max(a, b) { not ring.pegs[(pitch - home).floor_mod(12)] }
 }
 
 fn refit_part(written: [Note], original: Key, rings: [Ring], method: Method) -> Part {
