@@ -11,7 +11,7 @@ It's written in Stet, whose pages are experimental. It has only been tried in Ch
 
 ## Using it
 
-- **Press Play, and move the pegs.** Drag a peg, press a place to add or remove one, or pick a named scale. Lines from the inner ring show where each old note goes. Dotted lines mean that it has to share a peg.
+- **Press Play, and move the pegs.** Drag a peg, press a place to add or remove one, or pick a named scale. Lines from the inner ring show where each old note goes. The third and the fifth come first, and the other notes keep their order and fit around them by role. Dotted lines mean that a note has to share a peg, which can happen while a peg elsewhere goes unused.
 - **Read the roll.** Dashed ghosts are the notes as written. A bracket marks a rise or a fall that has gone flat.
 - **Choose how crowded notes are fitted.** *Look ahead* gives each note that has no peg whichever neighbor flattens the fewest steps. *Nearest peg* doesn't look ahead, and *Bend* lets other notes step aside too. Chords always take the nearest pegs.
 - **Give each verse a ring.** There can be eight, and they play in turn.

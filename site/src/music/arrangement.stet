@@ -4,6 +4,7 @@ import ./key { Key }
 import ./lookahead { Method, is_flattened }
 import ./melody { Note }
 import ./ring { Ring, is_home }
+import ./roles { Third }
 import ./song { Song }
 import ./verses { refit_verses }
 
@@ -22,12 +23,12 @@ pub fn arrange(song: Song) -> Arrangement {
   claim keeps_roles(result.melody, song.tune.key, song.rings(), song.method == :bend)
   claim every voice in result.voices { keeps_roles(voice, song.tune.key, song.rings(), false) }
 
-  (original, rings) = (song.tune.original(), song.rings())
+  (original, third, rings) = (song.tune.original(), song.tune.third(), song.rings())
 
   // Chords take the nearest pegs, so that voices which double a note agree on what it becomes.
   Arrangement {
-    melody: refit_part(song.tune.melody.notes, original, rings, song.method),
-    voices: song.tune.voices().map(voice => refit_part(voice, original, rings, :nearest)),
+    melody: refit_part(song.tune.melody.notes, original, third, rings, song.method),
+    voices: song.tune.voices().map(voice => refit_part(voice, original, third, rings, :nearest)),
   }
 }
 
@@ -118,12 +119,12 @@ spec fn has_no_peg_between(a: Int, b: Int, home: Int, ring: Ring) -> Bool {
   every pitch in min(a, b) + 1..max(a, b) { not ring.pegs[(pitch - home).floor_mod(12)] }
 }
 
-fn refit_part(written: [Note], original: Key, rings: [Ring], method: Method) -> Part {
+fn refit_part(written: [Note], original: Key, third: Third, rings: [Ring], method: Method) -> Part {
   proved require every note in written { original.has(note.pitch) }
   claim result.written == written and keeps_promises(result, original, rings)
 
   home = original.home
-  lines = refit_verses(written.map(note => note.pitch - home), original.ring, rings, method)
+  lines = refit_verses(written.map(note => note.pitch - home), original.ring, third, rings, method)
   Part { written, verses: lines.map(line => with_pitches(written, line, home)) }
 }
 

@@ -91,6 +91,12 @@ test "on a ring with only the other third, a tune takes that one" {
     == ("A4 C♯5 E5 A5", "A")
 }
 
+test "the tune's third is its scale's, though its notes use both" {
+  melody = "C4 Eb E G"
+  expect played(typed(melody, ""), Ring([2, 4, 5, 7])).0 == "C4 D4 E4 G4"
+  expect played(typed(melody, "", scale: :minor), Ring([2, 4, 5, 7])).0 == "C4 E4 F4 G4"
+}
+
 test "a scale goes degree for degree into a mode, even one with no fifth" {
   tune = typed("C4 D E F G A B C", "")
   expect played(tune, Scale.minor.ring).0 == "C4 D4 E♭4 F4 G4 A♭4 B♭4 C5"

@@ -3,7 +3,7 @@
 // go in the right direction.
 import ./lookahead { Advice, Method }
 import ./ring { Ring, is_home, octave, place_of }
-import ./roles { Roles }
+import ./roles { Roles, Third }
 
 // A step may flatten, but it may not turn round.
 pub fn is_reversed(old_from: Int, old_to: Int, from: Int, to: Int) -> Bool {
@@ -12,7 +12,7 @@ pub fn is_reversed(old_from: Int, old_to: Int, from: Int, to: Int) -> Bool {
 
 // A change of scale. A `fence` is a pitch that no note may cross, which verses.stet sets when one
 // verse would otherwise lead into another the wrong way.
-pub data Refit { original: Ring, ring: Ring, method: Method, fence: Int? = none }
+pub data Refit { original: Ring, third: Third, ring: Ring, method: Method, fence: Int? = none }
 
 // The rules for one verse, with the pitches `before` and `after` it's refitted.
 pub spec fn keeps_rules(original: Ring, ring: Ring, before: [Int], after: [Int]) -> Bool {
@@ -44,7 +44,7 @@ pub fn Refit.line(self, pitches: [Int]) -> List<Int> {
 
   if @ring == @original { return pitches }
   windows = pitches.map(pitch => @window(pitch))
-  advice = Advice(pitches, windows, Roles(@original, @ring), @method)
+  advice = Advice(pitches, windows, Roles(@original, @third, @ring), @method)
   var line = List<Int>()
   for i, pitch in pitches {
     invariant line.size == i and every done in 0..i { @may_become(pitches[done], line[done]) }

@@ -2,7 +2,7 @@ import ./lookahead { is_flattened }
 import ./scales { Scale }
 
 fn from_major(scale: Scale, method: Method, pitches: [Int]) -> List<Int> {
-  Refit { original: Scale.major.ring, ring: scale.ring, method }.line(pitches)
+  Refit { original: Scale.major.ring, third: 4, ring: scale.ring, method }.line(pitches)
 }
 
 expect from_major(:minor, :look_ahead, [0, 4, 9, 11, 12, -1, -3]) == [0, 3, 8, 10, 12, -2, -4]
@@ -25,12 +25,12 @@ test "a step flattens where there's no room, unless notes may bend" {
 }
 
 test "a ring with only its home peg leaves octaves of home" {
-  refit = Refit { original: Scale.major.ring, ring: Ring([]), method: :look_ahead }
+  refit = Refit { original: Scale.major.ring, third: 4, ring: Ring([]), method: :look_ahead }
   expect refit.line([0, 7, 4, 11, 12, -1]) == [0, 12, 0, 12, 12, 0]
 }
 
 test "no note crosses a fence" {
-  refit = Refit { original: Ring([2, 4]), ring: Ring([5, 7]), method: :look_ahead }
+  refit = Refit { original: Ring([2, 4]), third: 4, ring: Ring([5, 7]), method: :look_ahead }
   expect refit.line([2, 4]) == [5, 7]
   expect Refit { ..refit, fence: 2 }.line([2, 4]) == [0, 7]
 }
@@ -52,7 +52,7 @@ fn flattened_steps(before: [Int], after: [Int]) -> Int {
 
 // What the page says of each method, written out without costs or windows.
 fn pitches_in_role(refit: Refit, pitch: Int) -> List<Int> {
-  target = Roles(refit.original, refit.ring).target(pitch)
+  target = Roles(refit.original, refit.third, refit.ring).target(pitch)
   if refit.method == :nearest or is_home(pitch) { return [target.nearest] }
   if refit.method == :look_ahead or target.is_shared() { return [target.below, target.above] }
   pegs = refit.ring.between(target.nearest - octave, target.nearest + octave)
@@ -80,11 +80,12 @@ fn all_lines(refit: Refit, pitches: [Int]) -> List<List<Int>> {
 
 test "no line that keeps the roles flattens less" (
   original: Ring,
+  third: Third,
   ring: Ring,
   method: Method,
   picks: [u8; 6],
 ) {
-  refit = Refit { original, ring, method }
+  refit = Refit { original, third, ring, method }
   pitches = tune_in(original, picks)
   line = refit.line(pitches)
   rivals = all_lines(refit, pitches)
@@ -93,16 +94,35 @@ test "no line that keeps the roles flattens less" (
     == flattened_steps(pitches, line)
 }
 
-test "with enough pegs, every note takes its own, and nothing flattens" (
-  a: Ring,
-  b: Ring,
+test "notes that have pegs of their own take them, and nothing flattens" (
+  original: Ring,
+  third: Third,
+  ring: Ring,
   method: Method,
   picks: List<u8>,
 ) {
-  (original, ring) = if a.size() <= b.size() { (a, b) } else { (b, a) }
-  pitches = tune_in(original, picks)
-  line = Refit { original, ring, method }.line(pitches)
-  roles = Roles(original, ring)
+  roles = Roles(original, third, ring)
+  pitches = tune_in(original, picks).filter(pitch => not roles.target(pitch).is_shared())
+  line = Refit { original, third, ring, method }.line(pitches)
   expect line == pitches.map(pitch => roles.target(pitch).nearest)
   expect flattened_steps(pitches, line) == 0
+}
+
+test "a note bends only if a step would be lost with it on its own peg" (
+  original: Ring,
+  third: Third,
+  ring: Ring,
+  picks: List<u8>,
+) {
+  pitches = tune_in(original, picks)
+  line = Refit { original, third, ring, method: :bend }.line(pitches)
+  roles = Roles(original, third, ring)
+  for i, pitch in pitches {
+    target = roles.target(pitch)
+    if target.is_shared() or line[i] == target.nearest { continue }
+    before = pitches[..i].find_last_where(other => other != pitch)
+    after = pitches[i..].find_where(other => other != pitch).map(offset => i + offset)
+    neighbors = [before, after].filter_map(it => it)
+    expect neighbors.any(at => (pitches[at] - pitch) * (line[at] - target.nearest) <= 0)
+  }
 }

@@ -1,6 +1,11 @@
 // Which new peg takes over the role of each old one, so that a third stays a third, and a fifth a
-// fifth. When the new ring has fewer pegs, some old ones are left without a peg of their own.
+// fifth. Where pegs run short, some old ones are left without a peg of their own.
 import ./ring { Ring, octave, place_of }
+
+const fifth = 7
+
+// The place of a minor or a major third.
+pub type Third = Int where 3 <= it <= 4
 
 // Where an old pitch belongs in the new scale. If it has a peg of its own, all three are that peg.
 // If not, it has to share the one below or the one above.
@@ -18,9 +23,19 @@ const role_heights = [0, 9, 11, 19, 21, 30, 34, 40, 49, 51, 59, 61, 70]
 
 fn role_distance(a: Int, b: Int) -> Int { (role_heights[a] - role_heights[b]).abs() }
 
-pub fn Roles.new(original: Ring, ring: Ring) -> Roles {
-  inner = pair_up(original.places()[1..], ring.places()[1..])
-  pairs = [Pair { from: 0, to: 0 }] + inner + [Pair { from: octave, to: octave }]
+// The pegs between one anchor and the next are paired only with each other, so some old ones may
+// have to share while a peg elsewhere goes unused.
+pub fn Roles.new(original: Ring, third: Third, ring: Ring) -> Roles {
+  var pairs = List<Pair>()
+  for anchor in anchors(original, third, ring) {
+    if pairs.last() is some(previous) {
+      old_places = original.between(previous.from + 1, anchor.from - 1)
+      pairs += pair_up(old_places, ring.between(previous.to + 1, anchor.to - 1))
+    }
+
+    pairs.push(anchor)
+  }
+
   Roles { targets: List.filled_by(octave, place => target_among(pairs, place)) }
 }
 
@@ -32,8 +47,23 @@ pub fn Roles.target(self, pitch: Int) -> Target {
 
 data Pair { from: Int, to: Int }
 
-// Gives every peg of the smaller ring a partner in the larger, in order, so that their roles differ
-// as little as they can. Rings of one size can only pair off one way: first with first, and so on.
+// The pairs that are settled before any other, going up: home, the tune's third and the fifth where
+// the ring has pegs for them, and home again.
+fn anchors(original: Ring, third: Third, ring: Ring) -> List<Pair> {
+  other_third = if third == 3 { 4 } else { 3 }
+  pairs = [
+    Pair { from: 0, to: 0 },
+    Pair { from: third, to: if ring.has(third) { third } else { other_third } },
+    Pair { from: fifth, to: fifth },
+    Pair { from: octave, to: octave },
+  ]
+
+  pairs.filter(pair => original.has(pair.from) and ring.has(pair.to))
+}
+
+// Gives every place of the shorter list a partner in the longer, in order, so that their roles
+// differ as little as they can. Lists of one size can only pair off one way: first with first, and
+// so on.
 fn pair_up(old_places: [Int], new_places: [Int]) -> List<Pair> {
   from = old_places.first() else return []
   to = new_places.first() else return []
@@ -53,7 +83,8 @@ fn mismatch(pairs: [Pair]) -> Int {
   pairs.sum(pair => importance(pair.from) * role_distance(pair.from, pair.to))
 }
 
-// A tune leans most on its fifth, and then on its third, so those are the last to change roles.
+// A tune leans most on its fifth, and then on its third, so even with no peg to anchor them to,
+// those stay nearest to their roles.
 table importance(place: Int) -> Int {
   7      => 6
   3 or 4 => 2

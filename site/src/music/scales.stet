@@ -28,4 +28,7 @@ test "no two scales have the same pegs" {
   for scale in Scale.all { expect scale_of(scale.ring) == scale }
 }
 
+// A tune that's written in one of these has just one third to keep.
+expect Scale.all.all(scale => scale.ring.has(3) != scale.ring.has(4))
+
 expect title_of(Ring([1, 2])) == "Your own"

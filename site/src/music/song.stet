@@ -5,6 +5,7 @@ import ./key { Key }
 import ./lookahead { Method }
 import ./melody { Melody, Note, ticks_per_beat }
 import ./ring { Ring, octave }
+import ./roles { Third }
 
 pub type Meter = Int where 2 <= it <= 6
 pub type Tempo = Int where 50 <= it <= 200
@@ -36,6 +37,11 @@ pub fn Tune.ticks(self) -> Int { @bars() * @ticks_per_bar() }
 pub fn Tune.is_empty(self) -> Bool { @melody.notes.is_empty() and @harmony.beats.is_empty() }
 
 pub fn Tune.voices(self) -> List<List<Note>> { @harmony.voices(@beats_per_bar) }
+
+// The third of the scale that the tune is written in, though its notes may use the other too.
+pub fn Tune.third(self) -> Third {
+  if @key.ring.has(4) { 4 } else { 3 }
+}
 
 // The tune's own scale, with a peg added for each other note that its melody or chords use. Without
 // those pegs, choosing the original scale couldn't give back the original notes.

@@ -3,6 +3,7 @@
 import ./line { Refit, is_reversed, keeps_rules }
 import ./lookahead { Method }
 import ./ring { Ring }
+import ./roles { Third }
 
 // Whether any verse can follow any other, or itself, without turning round the step between them.
 // That covers a song that loops, a verse that's repeated, and verses that are put in a new order.
@@ -17,6 +18,7 @@ pub fn joins_well(before: [Int], verses: [List<Int>]) -> Bool {
 pub fn refit_verses(
   pitches: [Int],
   original: Ring,
+  third: Third,
   rings: [Ring],
   method: Method,
 ) -> List<List<Int>> {
@@ -25,11 +27,11 @@ pub fn refit_verses(
   claim every v in 0..rings.size { keeps_rules(original, rings[v], pitches, result[v]) }
   claim joins_well(pitches, result)
 
-  verses = rings.map(ring => Refit { original, ring, method }.line(pitches))
+  verses = rings.map(ring => Refit { original, third, ring, method }.line(pitches))
   if joins_well(pitches, verses) { return verses }
 
   // With a fence between the first note and the last, every verse starts on one side of it and ends
   // on the other. That can cost a note its role, so it's only done when it has to be.
   fence = min(pitches[0], pitches[pitches.size - 1])
-  rings.map(ring => Refit { original, ring, method, fence }.line(pitches))
+  rings.map(ring => Refit { original, third, ring, method, fence }.line(pitches))
 }

@@ -11,9 +11,10 @@ pub view Help() {
       "role, so wherever it can, a third stays a third, and a fifth a fifth."
     </p>
     <p>
-      "With fewer pegs, some old notes have none of their own, and get two dotted lines. Each time "
-      "one comes up, the page looks ahead to see which neighbor keeps the tune moving. Where a rise "
-      "or a fall still has to flatten, there's a " <b class="flat">"bracket"</b> " on the roll."
+      "The other notes fit around those two. Where pegs run short, some have none of their own, and "
+      "get two dotted lines, even if a peg elsewhere goes unused. Each time one comes up, the page "
+      "looks ahead to see which neighbor keeps the tune moving. Where a rise or a fall still has to "
+      "flatten, there's a " <b class="flat">"bracket"</b> " on the roll."
     </p>
     <h3>"Whatever you do with the pegs"</h3>
     <ul>

@@ -32,7 +32,7 @@ pub view PegRing() {
       for place in 0..octave {
         <circle class="hole" cy={-peg_radius} r="11" style.rotate="{place * 30}deg"/>
       }
-      // The pegs slide to their new places when there are as many as before, as their roles do.
+      // The pegs slide to their new places when there are as many as before.
       for rank, place in @ring.places() key (@ring.size(), rank) {
         <circle
           class="peg"
@@ -54,7 +54,7 @@ fn follow(event: PointerEvent) {
 }
 
 view Links() {
-  live roles = Roles(studio.original.ring, @ring)
+  live roles = Roles(studio.original.ring, studio.tune.third(), @ring)
 
   <circle class="inner-track" r={ghost_radius}/>
   for place in studio.original.ring.places() {

@@ -57,6 +57,15 @@ test "a peg that's dragged past the third and the fifth leaves them where they a
   expect tab.count(css(".flat-mark")) == 3
 }
 
+// Greensleeves is in A minor, and also uses F♯ and G♯.
+test "the lines keep a minor tune's third on its peg" {
+  tab = open_tab("/")
+  open_tune(tab, "Greensleeves")
+  tab.click(css(".choice", text: "Blues"))
+  expect tab.texts(css(".ghost-peg.shared")) == ["B", "F", "F♯", "G♯"]
+  expect tab.count(css(".link[data-link='3-3']")) == 1
+}
+
 test "the song follows a peg while it's dragged, and keeps it where it's dropped" {
   tab = open_in("Major")
   grab_peg(tab, 11)
