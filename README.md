@@ -31,7 +31,7 @@ These are proved of `arrange`, in [arrangement.stet](site/src/music/arrangement.
 7. A written fifth stays as written, on every ring that has a peg seven places above home.
 8. The tune's third, which is the third of its *Written in* scale, stays as written on every ring that has its peg. On a ring with only the other third, it takes that one.
 
-Rules 7 and 8 have two exceptions, and in both the note is only one peg aside. *Bend* may move a note of the melody. And direction between verses comes before role, as decided below. In a song of several verses, that can keep a minor third from being raised, if it's the lower of the first and last notes.
+Rules 7 and 8 have two exceptions. *Bend* may step a melody note one peg aside. And direction between verses comes before role, as decided below. That can only keep a minor third from being raised, where it's the lower of a line's first and last notes, and only with several verses or with *Bend*.
 
 It's also proved that a note always has somewhere to go, that a melody's notes never overlap, and that opening a tune keeps your own in the menu. Telling your own from the songbook's is only tested. A proof says nothing of a call that panics, so a test arranges generated songs to look for one.
 
@@ -43,15 +43,16 @@ Three things were decided where the brief is silent.
 
 ## What's only tested
 
-- **That the refit is a good one.** The six rules would allow a dull refit. The pairing of pegs by role is checked by examples and generated rings. Looking ahead is compared with trying every line, on six-note tunes, and none that keeps the roles flattens fewer steps. It looks to the end of a verse, and not into the next.
-- **All that's drawn or heard:** the notes, ghosts, marks, counts and names, the voicing of the written chords, and which tones go to the speaker and when. The synthesizer itself is run in Chromium, but no test listens to it.
+- **That the refit is a good one.** The rules would allow a dull refit. The pairing of the other pegs by role is checked by examples and generated rings. Looking ahead is compared with trying every line, on six-note tunes, and none that keeps the roles flattens fewer steps. It looks to the end of a verse, and not into the next.
+- **That the exceptions are used only when they're needed:** *Bend* to save a step, and holding back to keep a direction.
+- **All that's drawn or heard:** the ring's lines, the notes, ghosts, marks, counts and names, the voicing of the written chords, and which tones go to the speaker and when. The synthesizer itself is run in Chromium, but no test listens to it.
 - Typing, drawing, dragging, Undo, saving, links and MIDI files.
 
 ## The code
 
 | In site/src | What's there |
 |-|-|
-| music/ | The rules, with no vars or views. `roles` pairs the pegs, `line` refits a verse with advice from `lookahead`, `verses` joins them up, and `arrangement` does the whole song. |
+| music/ | The rules, with no vars or views. `roles` anchors home, the third and the fifth and pairs the other pegs, `line` refits a verse with advice from `lookahead`, `verses` joins them up, and `arrangement` does the whole song. |
 | sound/ | Who plays what, and the synthesizer. |
 | state/ | The open song and its history, the player, and the gestures. |
 | views/ | What's drawn, each with its styles and page tests. |

@@ -15,13 +15,16 @@ pub data Arrangement { melody: Part, voices: List<Part> }
 
 pub fn arrange(song: Song) -> Arrangement {
   spec voices = song.tune.voices()
+  spec home = song.tune.key.home
   claim result.melody.written == song.tune.melody.notes
   claim result.voices.size == voices.size
   claim every v in 0..voices.size { result.voices[v].written == voices[v] }
   claim keeps_promises(result.melody, song.tune.original(), song.rings())
   claim every voice in result.voices { keeps_promises(voice, song.tune.original(), song.rings()) }
-  claim keeps_roles(result.melody, song.tune.key, song.rings(), song.method == :bend)
-  claim every voice in result.voices { keeps_roles(voice, song.tune.key, song.rings(), false) }
+  claim keeps_roles(result.melody, home, song.tune.third(), song.rings(), song.method == :bend)
+  claim every voice in result.voices {
+    keeps_roles(voice, home, song.tune.third(), song.rings(), false)
+  }
 
   (original, third, rings) = (song.tune.original(), song.tune.third(), song.rings())
 
@@ -83,29 +86,26 @@ spec fn stays_within_an_octave(written: [Note], played: [Note]) -> Bool {
   every i in 0..written.size { (played[i].pitch - written[i].pitch).abs() < 12 }
 }
 
-// A third or a fifth is played on its peg. If it bends or is held back, it's on the next one.
-spec fn keeps_roles(part: Part, written_in: Key, rings: [Ring], may_bend: Bool) -> Bool {
+// A third or a fifth is played on its peg, unless it bends to the next one or is held back.
+spec fn keeps_roles(part: Part, home: Int, third: Third, rings: [Ring], may_bend: Bool) -> Bool {
   every v in 0..rings.size {
     every i in 0..part.written.size {
-      if pitch_in_role(part.written[i].pitch, written_in, rings[v]) is some(due) {
+      if pitch_in_role(part.written[i].pitch, home, third, rings[v]) is some(due) {
         played = part.verses[v][i].pitch
         played == due
-          or ((may_bend or (rings.size > 1 and may_be_held_back(part.written, i, due)))
-            and has_no_peg_between(played, due, written_in.home, rings[v]))
+          or (may_bend and has_no_peg_between(played, due, home, rings[v]))
+          or ((may_bend or rings.size > 1) and may_be_held_back(part.written, i, due))
       }
     }
   }
 }
 
 // What a written fifth or the tune's third should become, if the ring has a peg for it.
-spec fn pitch_in_role(pitch: Int, written_in: Key, ring: Ring) -> Int? {
-  place = (pitch - written_in.home).floor_mod(12)
-  scale = written_in.ring.pegs
-  is_minor_third = place == 3 and scale[3] and not scale[4]
-  is_major_third = place == 4 and scale[4]
-  if (place == 7 or is_minor_third or is_major_third) and ring.pegs[place] { return pitch }
-  if is_minor_third and ring.pegs[4] { return pitch + 1 }
-  if is_major_third and ring.pegs[3] { return pitch - 1 }
+spec fn pitch_in_role(pitch: Int, home: Int, third: Third, ring: Ring) -> Int? {
+  place = (pitch - home).floor_mod(12)
+  if (place == 7 or place == third) and ring.pegs[place] { return pitch }
+  if place == third and third == 3 and ring.pegs[4] { return pitch + 1 }
+  if place == third and third == 4 and ring.pegs[3] { return pitch - 1 }
   none
 }
 
@@ -122,6 +122,7 @@ spec fn has_no_peg_between(a: Int, b: Int, home: Int, ring: Ring) -> Bool {
 fn refit_part(written: [Note], original: Key, third: Third, rings: [Ring], method: Method) -> Part {
   proved require every note in written { original.has(note.pitch) }
   claim result.written == written and keeps_promises(result, original, rings)
+  claim keeps_roles(result, original.home, third, rings, method == :bend)
 
   home = original.home
   lines = refit_verses(written.map(note => note.pitch - home), original.ring, third, rings, method)

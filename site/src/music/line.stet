@@ -3,7 +3,7 @@
 // go in the right direction.
 import ./lookahead { Advice, Method }
 import ./ring { Ring, is_home, octave, place_of }
-import ./roles { Roles, Third }
+import ./roles { Anchors, Roles, Third }
 
 // A step may flatten, but it may not turn round.
 pub fn is_reversed(old_from: Int, old_to: Int, from: Int, to: Int) -> Bool {
@@ -28,6 +28,24 @@ pub spec fn keeps_rules(original: Ring, ring: Ring, before: [Int], after: [Int])
     and (every i in 1..before.size { follows(before[i - 1], before[i], after[i - 1], after[i]) })
 }
 
+// A note doesn't pass an anchor's peg, or if it may bend, the peg beyond that. A third that's held
+// back is let off, if its peg is above it.
+pub spec fn keeps_role(
+  anchors: Anchors,
+  may_bend: Bool,
+  is_held: Bool,
+  before: Int,
+  after: Int,
+) -> Bool {
+  place = place_of(before)
+  (low, high) = (before - place + anchors.below(place), before - place + anchors.above(place))
+  low <= after <= high
+    or (is_held and low > before)
+    or (may_bend
+      and (every pitch in after + 1..low { not anchors.ring.pegs[pitch.floor_mod(octave)] })
+      and (every pitch in high + 1..after { not anchors.ring.pegs[pitch.floor_mod(octave)] }))
+}
+
 // Within a verse, a repeated note also stays repeated.
 pub fn follows(old_from: Int, old_to: Int, from: Int, to: Int) -> Bool {
   not is_reversed(old_from, old_to, from, to) and (old_from != old_to or from == to)
@@ -36,6 +54,10 @@ pub fn follows(old_from: Int, old_to: Int, from: Int, to: Int) -> Bool {
 pub fn Refit.line(self, pitches: [Int]) -> List<Int> {
   proved require pitches.all(pitch => @original.has(pitch))
   claim keeps_rules(@original, @ring, pitches, result)
+  claim every i in 0..pitches.size {
+    keeps_role(@anchors(), @method == :bend, @fence == pitches[i], pitches[i], result[i])
+  }
+
   claim if @fence is some(fence) {
     every i in 0..pitches.size {
       if pitches[i] <= fence { result[i] <= fence } else { result[i] >= fence }
@@ -51,9 +73,9 @@ pub fn Refit.line(self, pitches: [Int]) -> List<Int> {
 
     previous = line.last()
     options = if previous is some(from) {
-      @ways_on(pitches[i - 1], pitch, from)
+      @ways_on(pitches[i - 1], pitch, from, windows[i])
     } else {
-      @window(pitch)
+      windows[i]
     }
 
     // No choice, however poor, leaves a later note with nowhere to go.
@@ -77,24 +99,47 @@ fn Refit.may_become(self, pitch: Int, option: Int) -> Bool {
     and home_below(pitch) <= option <= home_above(pitch)
     and (@fence is not some(fence)
       or if pitch <= fence { option <= fence } else { option >= fence })
+    and @respects_anchors(pitch, option - home_below(pitch))
+}
+
+fn Refit.anchors(self) -> Anchors { Anchors { original: @original, third: @third, ring: @ring } }
+
+// A note also stays between the pegs of the anchors on either side of it, so an anchor stays on its
+// own. Bend may go one peg further, and a fence may hold a third back. `to` is a place up to 12.
+fn Refit.respects_anchors(self, pitch: Int, to: Int) -> Bool {
+  place = place_of(pitch)
+  (low, high) = (@anchors().below(place), @anchors().above(place))
+  low <= to <= high
+    or (@fence == pitch and low > place)
+    or (@method == :bend and not @ring.has_between(to, low) and not @ring.has_between(high, to))
+}
+
+// Whether some options include the home below a note, or the peg of an anchor beside it.
+spec fn Refit.has_refuge(self, pitch: Int, options: [Int]) -> Bool {
+  place = place_of(pitch)
+  options.has(pitch - place)
+    or options.has(pitch - place + @anchors().below(place))
+    or options.has(pitch - place + @anchors().above(place))
 }
 
 // All the pitches that a note may become, from low to high.
 fn Refit.window(self, pitch: Int) -> List<Int> {
   claim every option: Int { result.has(option) == @may_become(pitch, option) }
-  claim result.has(home_below(pitch)) or result.has(home_above(pitch))
+  claim @has_refuge(pitch, result)
 
   @ring.between(home_below(pitch), home_above(pitch)).filter(option => @may_become(pitch, option))
 }
 
 // The part of a note's window that's open to it, once the note before it has become `from`.
-fn Refit.ways_on(self, old_from: Int, old_to: Int, from: Int) -> List<Int> {
+fn Refit.ways_on(self, old_from: Int, old_to: Int, from: Int, window: [Int]) -> List<Int> {
   proved require @may_become(old_from, from)
+  proved require every to: Int { window.has(to) == @may_become(old_to, to) }
+  proved require @has_refuge(old_to, window)
   claim every to in result {
     @may_become(old_to, to) and follows(old_from, old_to, from, to)
   }
 
-  claim result.has(from) or result.has(home_below(old_to)) or result.has(home_above(old_to))
+  claim result.has(from) or @has_refuge(old_to, result)
 
-  @window(old_to).filter(to => follows(old_from, old_to, from, to))
+  window.filter(to => follows(old_from, old_to, from, to))
 }

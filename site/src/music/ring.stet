@@ -45,6 +45,17 @@ pub fn Ring.between(self, low: Int, high: Int) -> List<Int> {
   pitches
 }
 
+// Whether there's a peg at a place that's above `low` and below `high`.
+pub fn Ring.has_between(self, low: Int, high: Int) -> Bool {
+  claim result == any place in 0..octave { low < place < high and @pegs[place] }
+
+  for place, has_peg in @pegs {
+    if has_peg and low < place < high { return true }
+  }
+
+  false
+}
+
 // Puts a peg in an empty place, or takes out the one that's there. Home keeps its peg.
 pub fn Ring.toggled(self, place: Place) -> Ring {
   claim every other in 1..octave { result.pegs[other] == (@pegs[other] != (other == place)) }

@@ -1,11 +1,37 @@
 // Which new peg takes over the role of each old one, so that a third stays a third, and a fifth a
 // fifth. Where pegs run short, some old ones are left without a peg of their own.
-import ./ring { Ring, octave, place_of }
+import ./ring { Place, Ring, octave, place_of }
 
 const fifth = 7
 
 // The place of a minor or a major third.
 pub type Third = Int where 3 <= it <= 4
+
+// The notes whose pegs are settled before any other: home, and the tune's third and the fifth where
+// the ring has pegs for them.
+pub data Anchors { original: Ring, third: Third, ring: Ring }
+
+fn Anchors.peg_for(self, anchor: Int) -> Int? {
+  if not @original.has(anchor) { return none }
+  if @ring.has(anchor) { return anchor }
+  other_third = if @third == 3 { 4 } else { 3 }
+  if anchor == @third and @ring.has(other_third) { other_third } else { none }
+}
+
+// The peg of the nearest anchor at or below a place.
+pub fn Anchors.below(self, place: Place) -> Int {
+  if place >= fifth and @peg_for(fifth) is some(peg) { return peg }
+  if place >= @third and @peg_for(@third) is some(peg) { return peg }
+  0
+}
+
+// The peg of the nearest anchor at or above a place.
+pub fn Anchors.above(self, place: Place) -> Int {
+  if place == 0 { return 0 }
+  if place <= @third and @peg_for(@third) is some(peg) { return peg }
+  if place <= fifth and @peg_for(fifth) is some(peg) { return peg }
+  octave
+}
 
 // Where an old pitch belongs in the new scale. If it has a peg of its own, all three are that peg.
 // If not, it has to share the one below or the one above.
@@ -26,14 +52,14 @@ fn role_distance(a: Int, b: Int) -> Int { (role_heights[a] - role_heights[b]).ab
 // The pegs between one anchor and the next are paired only with each other, so some old ones may
 // have to share while a peg elsewhere goes unused.
 pub fn Roles.new(original: Ring, third: Third, ring: Ring) -> Roles {
-  var pairs = List<Pair>()
-  for anchor in anchors(original, third, ring) {
-    if pairs.last() is some(previous) {
-      old_places = original.between(previous.from + 1, anchor.from - 1)
-      pairs += pair_up(old_places, ring.between(previous.to + 1, anchor.to - 1))
-    }
-
-    pairs.push(anchor)
+  anchors = Anchors { original, third, ring }
+  var pairs: List<Pair> = [Pair { from: 0, to: 0 }]
+  for from in [Int(third), fifth, octave] {
+    to = anchors.peg_for(from) else continue
+    previous = pairs[pairs.size - 1]
+    old_places = original.between(previous.from + 1, from - 1)
+    pairs += pair_up(old_places, ring.between(previous.to + 1, to - 1))
+    pairs.push(Pair { from, to })
   }
 
   Roles { targets: List.filled_by(octave, place => target_among(pairs, place)) }
@@ -46,20 +72,6 @@ pub fn Roles.target(self, pitch: Int) -> Target {
 }
 
 data Pair { from: Int, to: Int }
-
-// The pairs that are settled before any other, going up: home, the tune's third and the fifth where
-// the ring has pegs for them, and home again.
-fn anchors(original: Ring, third: Third, ring: Ring) -> List<Pair> {
-  other_third = if third == 3 { 4 } else { 3 }
-  pairs = [
-    Pair { from: 0, to: 0 },
-    Pair { from: third, to: if ring.has(third) { third } else { other_third } },
-    Pair { from: fifth, to: fifth },
-    Pair { from: octave, to: octave },
-  ]
-
-  pairs.filter(pair => original.has(pair.from) and ring.has(pair.to))
-}
 
 // Gives every place of the shorter list a partner in the longer, in order, so that their roles
 // differ as little as they can. Lists of one size can only pair off one way: first with first, and

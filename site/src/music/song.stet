@@ -40,6 +40,8 @@ pub fn Tune.voices(self) -> List<List<Note>> { @harmony.voices(@beats_per_bar) }
 
 // The third of the scale that the tune is written in, though its notes may use the other too.
 pub fn Tune.third(self) -> Third {
+  claim if @key.ring.pegs[3] or @key.ring.pegs[4] { @key.ring.pegs[result] }
+
   if @key.ring.has(4) { 4 } else { 3 }
 }
 

@@ -1,9 +1,9 @@
 // Refits a line once for each verse. The step from a verse's last note to the next one's first is a
 // step like any other, though the two notes are in different scales.
-import ./line { Refit, is_reversed, keeps_rules }
+import ./line { Refit, is_reversed, keeps_role, keeps_rules }
 import ./lookahead { Method }
 import ./ring { Ring }
-import ./roles { Third }
+import ./roles { Anchors, Third }
 
 // Whether any verse can follow any other, or itself, without turning round the step between them.
 // That covers a song that loops, a verse that's repeated, and verses that are put in a new order.
@@ -26,6 +26,14 @@ pub fn refit_verses(
   claim result.size == rings.size
   claim every v in 0..rings.size { keeps_rules(original, rings[v], pitches, result[v]) }
   claim joins_well(pitches, result)
+  claim every v in 0..rings.size {
+    every i in 0..pitches.size {
+      anchors = Anchors { original, third, ring: rings[v] }
+      may_be_fenced = rings.size > 1 or method == :bend
+      is_held = may_be_fenced and pitches[i] == min(pitches[0], pitches[pitches.size - 1])
+      keeps_role(anchors, method == :bend, is_held, pitches[i], result[v][i])
+    }
+  }
 
   verses = rings.map(ring => Refit { original, third, ring, method }.line(pitches))
   if joins_well(pitches, verses) { return verses }
