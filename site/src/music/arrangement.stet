@@ -14,11 +14,14 @@ pub data Part { written: List<Note>, verses: List<List<Note>> }
 pub data Arrangement { melody: Part, voices: List<Part> }
 
 pub fn arrange(song: Song) -> Arrangement {
-  spec voices = song.tune.voices()
   spec home = song.tune.key.home
   claim result.melody.written == song.tune.melody.notes
-  claim result.voices.size == voices.size
-  claim every v in 0..voices.size { result.voices[v].written == voices[v] }
+  claim result.voices.size == 4
+  claim every v in 0..4 { result.voices[v].written == song.tune.voices()[v] }
+  claim every v in 0..4 {
+    song.tune.harmony.is_played_by(result.voices[v].written, v, song.tune.beats_per_bar)
+  }
+
   claim keeps_promises(result.melody, song.tune.original(), song.rings())
   claim every voice in result.voices { keeps_promises(voice, song.tune.original(), song.rings()) }
   claim keeps_roles(result.melody, home, song.tune.third(), song.rings(), song.method == :bend)
