@@ -31,20 +31,20 @@ These are proved of `arrange`, in [arrangement.stet](site/src/music/arrangement.
 7. A written fifth stays as written, on every ring that has a peg seven places above home.
 8. The tune's third, which is the third of its *Written in* scale, stays as written on every ring that has its peg. On a ring with only the other third, it takes that one.
 
-Rules 7 and 8 have two exceptions. *Bend* may step a melody note one peg aside. And direction between verses comes before role, as decided below. That can only keep a minor third from being raised, where it's the lower of a line's first and last notes, and only with several verses or with *Bend*.
+Rules 7 and 8 have two exceptions. *Bend* may step a melody note one peg aside. And direction between verses comes before role, as decided below. That can only put a minor third on the next peg down, in place of raising it. The third has to be the lower of a line's first and last notes, and another verse, fitted alone, has to bring the higher of the two down to that third or below it. No note at all is held back if the verses, fitted alone, lead into each other well.
 
 It's also proved that a note always has somewhere to go, that a melody's notes never overlap, and that opening a tune keeps your own in the menu. Telling your own from the songbook's is only tested. A proof says nothing of a call that panics, so a test arranges generated songs to look for one.
 
 Three things were decided where the brief is silent.
 
 - **The original scale** is the tune's key, with a peg for each other note that its melody or chords use. That's the choice called *As written*. Greensleeves has nine pegs, so plain *Minor* does change it.
-- **Direction comes before role.** If one verse would lead into another the wrong way, notes are held back from crossing the lower of the tune's first and last notes, even if that takes them off their pegs.
+- **Direction comes before role.** If one verse would lead into another the wrong way, notes are held back from crossing the lower of the tune's first and last notes, even if that takes them off their pegs. A minor third is still raised, if every verse leaves room for that.
 - **A change is heard from the next note,** give or take 70 ms. A note that's already sounding finishes, and rule 4 doesn't cover the step across the moment of a change.
 
 ## What's only tested
 
 - **That the refit is a good one.** The rules would allow a dull refit. The pairing of the other pegs by role is checked by examples and generated rings. Looking ahead is compared with trying every line, on six-note tunes, and none that keeps the roles flattens fewer steps. It looks to the end of a verse, and not into the next.
-- **That the exceptions are used only when they're needed:** *Bend* to save a step, and holding back to keep a direction.
+- **That *Bend* moves a note only to save a step.**
 - **All that's drawn or heard:** the ring's lines, the notes, ghosts, marks, counts and names, the voicing of the written chords, and which tones go to the speaker and when. The synthesizer itself is run in Chromium, but no test listens to it.
 - Typing, drawing, dragging, Undo, saving, links and MIDI files.
 

@@ -1,12 +1,13 @@
 // A whole song, refitted. The page draws and plays only what `arrange` returns, and the claims here
 // are the page's rules.
 import ./key { Key }
+import ./line { keeps_role }
 import ./lookahead { Method, is_flattened }
 import ./melody { Note }
 import ./ring { Ring, is_home }
-import ./roles { Third }
+import ./roles { Anchors, Third }
 import ./song { Song }
-import ./verses { refit_verses }
+import ./verses { fit_alone, joins_well, leaves_no_room, refit_verses }
 
 // The melody or one voice of the chords, as it's written and as it's played in each verse.
 pub data Part { written: List<Note>, verses: List<List<Note>> }
@@ -14,7 +15,6 @@ pub data Part { written: List<Note>, verses: List<List<Note>> }
 pub data Arrangement { melody: Part, voices: List<Part> }
 
 pub fn arrange(song: Song) -> Arrangement {
-  spec home = song.tune.key.home
   claim result.melody.written == song.tune.melody.notes
   claim result.voices.size == 4
   claim every v in 0..4 { result.voices[v].written == song.tune.voices()[v] }
@@ -24,9 +24,15 @@ pub fn arrange(song: Song) -> Arrangement {
 
   claim keeps_promises(result.melody, song.tune.original(), song.rings())
   claim every voice in result.voices { keeps_promises(voice, song.tune.original(), song.rings()) }
-  claim keeps_roles(result.melody, home, song.tune.third(), song.rings(), song.method == :bend)
+  claim keeps_roles(
+    result.melody,
+    song.tune.original(),
+    song.tune.third(),
+    song.rings(),
+    song.method,
+  )
   claim every voice in result.voices {
-    keeps_roles(voice, home, song.tune.third(), song.rings(), false)
+    keeps_roles(voice, song.tune.original(), song.tune.third(), song.rings(), :nearest)
   }
 
   (original, third, rings) = (song.tune.original(), song.tune.third(), song.rings())
@@ -89,18 +95,59 @@ spec fn stays_within_an_octave(written: [Note], played: [Note]) -> Bool {
   every i in 0..written.size { (played[i].pitch - written[i].pitch).abs() < 12 }
 }
 
-// A third or a fifth is played on its peg, unless it bends to the next one or is held back.
-spec fn keeps_roles(part: Part, home: Int, third: Third, rings: [Ring], may_bend: Bool) -> Bool {
+// Whether direction needs a note to be held back is judged by the verses as each would be alone.
+// If those lead into each other well, they're what's played.
+spec fn keeps_roles(
+  part: Part,
+  original: Key,
+  third: Third,
+  rings: [Ring],
+  method: Method,
+) -> Bool {
+  require every note in part.written { original.has(note.pitch) }
+
+  pitches = from_home(part.written, original)
+  alone = fit_alone(pitches, original.ring, third, rings, method)
+  is_crowded = rings.size > 1 and leaves_no_room(pitches, alone)
+  part.verses.size == rings.size
+    and (every verse in part.verses { verse.size == part.written.size })
+    and keeps_anchors(part, original.home, third, rings, method == :bend, is_crowded)
+    and (not joins_well(pitches, alone) or is_played_as(part, original.home, alone))
+}
+
+// A third or a fifth is played on its peg, or else on the next one, if it bends or is held back.
+spec fn keeps_anchors(
+  part: Part,
+  home: Int,
+  third: Third,
+  rings: [Ring],
+  may_bend: Bool,
+  is_crowded: Bool,
+) -> Bool {
   every v in 0..rings.size {
     every i in 0..part.written.size {
       if pitch_in_role(part.written[i].pitch, home, third, rings[v]) is some(due) {
         played = part.verses[v][i].pitch
         played == due
-          or (may_bend and has_no_peg_between(played, due, home, rings[v]))
-          or ((may_bend or rings.size > 1) and may_be_held_back(part.written, i, due))
+          or (has_no_peg_between(played, due, home, rings[v])
+            and (may_bend or (is_crowded and is_held_back(part.written, i, played, due))))
       }
     }
   }
+}
+
+// Direction between verses can keep the lower of the first and last notes from being raised.
+spec fn is_held_back(written: [Note], i: Int, played: Int, due: Int) -> Bool {
+  written[i].pitch == min(written[0].pitch, written[written.size - 1].pitch)
+    and played < written[i].pitch < due
+}
+
+spec fn is_played_as(part: Part, home: Int, lines: [List<Int>]) -> Bool {
+  lines.size == part.verses.size
+    and (every v in 0..lines.size {
+      lines[v].size == part.verses[v].size
+        and (every i in 0..lines[v].size { part.verses[v][i].pitch == home + lines[v][i] })
+    })
 }
 
 // What a written fifth or the tune's third should become, if the ring has a peg for it.
@@ -112,12 +159,6 @@ spec fn pitch_in_role(pitch: Int, home: Int, third: Third, ring: Ring) -> Int? {
   none
 }
 
-// Direction between verses can keep the lower of the first and last notes from being raised.
-spec fn may_be_held_back(written: [Note], i: Int, due: Int) -> Bool {
-  written[i].pitch == min(written[0].pitch, written[written.size - 1].pitch)
-    and due > written[i].pitch
-}
-
 spec fn has_no_peg_between(a: Int, b: Int, home: Int, ring: Ring) -> Bool {
   every pitch in min(a, b) + 1..max(a, b) { not ring.pegs[(pitch - home).floor_mod(12)] }
 }
@@ -125,11 +166,50 @@ spec fn has_no_peg_between(a: Int, b: Int, home: Int, ring: Ring) -> Bool {
 fn refit_part(written: [Note], original: Key, third: Third, rings: [Ring], method: Method) -> Part {
   proved require every note in written { original.has(note.pitch) }
   claim result.written == written and keeps_promises(result, original, rings)
-  claim keeps_roles(result, original.home, third, rings, method == :bend)
+  claim keeps_roles(result, original, third, rings, method)
 
-  home = original.home
-  lines = refit_verses(written.map(note => note.pitch - home), original.ring, third, rings, method)
-  Part { written, verses: lines.map(line => with_pitches(written, line, home)) }
+  pitches = from_home(written, original)
+  lines = refit_verses(pitches, original.ring, third, rings, method)
+  part = Part { written, verses: lines.map(line => with_pitches(written, line, original.home)) }
+  spec alone = fit_alone(pitches, original.ring, third, rings, method)
+  spec is_crowded = rings.size > 1 and leaves_no_room(pitches, alone)
+  prove is_played_as(part, original.home, lines)
+  proof anchors_are_kept(part, original, third, rings, method == :bend, is_crowded, pitches, lines)
+  part
+}
+
+// Restates what `refit_verses` says of pitches from home, in terms of notes.
+proof fn anchors_are_kept(
+  part: Part,
+  original: Key,
+  third: Third,
+  rings: [Ring],
+  may_bend: Bool,
+  is_crowded: Bool,
+  pitches: [Int],
+  lines: [List<Int>],
+) {
+  require pitches.size == part.written.size and lines.size == rings.size
+  require every i in 0..pitches.size { pitches[i] == part.written[i].pitch - original.home }
+  require pitches.all(pitch => original.ring.has(pitch))
+  require lines.all(line => line.size == pitches.size) and is_played_as(part, original.home, lines)
+  require every v in 0..rings.size {
+    every i in 0..pitches.size {
+      anchors = Anchors { original: original.ring, third, ring: rings[v] }
+      is_held = is_crowded and pitches[i] == min(pitches[0], pitches[pitches.size - 1])
+      keeps_role(anchors, may_bend, is_held, pitches[i], lines[v][i])
+    }
+  }
+
+  claim keeps_anchors(part, original.home, third, rings, may_bend, is_crowded)
+}
+
+fn from_home(written: [Note], original: Key) -> List<Int> {
+  proved require every note in written { original.has(note.pitch) }
+  claim result.size == written.size and result.all(pitch => original.ring.has(pitch))
+  claim every i in 0..written.size { result[i] == written[i].pitch - original.home }
+
+  written.map(note => note.pitch - original.home)
 }
 
 fn with_pitches(written: [Note], line: [Int], home: Int) -> List<Note> {

@@ -10,9 +10,19 @@ pub fn is_reversed(old_from: Int, old_to: Int, from: Int, to: Int) -> Bool {
   (old_from < old_to and from > to) or (old_from > old_to and from < to)
 }
 
-// A change of scale. A `fence` is a pitch that no note may cross, which verses.stet sets when one
-// verse would otherwise lead into another the wrong way.
-pub data Refit { original: Ring, third: Third, ring: Ring, method: Method, fence: Int? = none }
+// Notes that are written at or below `pitch` are played at or below `limit`, and the others at or
+// above it. verses.stet sets one when a verse would otherwise lead into another the wrong way.
+pub data Fence { pitch: Int, limit: Int }
+
+pub fn Fence.allows(self, written: Int, played: Int) -> Bool {
+  if written <= @pitch { played <= @limit } else { played >= @limit }
+}
+
+// A change of scale. A fence's limit is its own pitch, unless it lets a minor third be raised.
+pub data Refit { original: Ring, third: Third, ring: Ring, method: Method, fence: Fence? = none }
+  where fence is not some(set)
+    or set.limit == set.pitch
+    or (third == 3 and place_of(set.pitch) == 3 and set.limit - 1 == set.pitch)
 
 // The rules for one verse, with the pitches `before` and `after` it's refitted.
 pub spec fn keeps_rules(original: Ring, ring: Ring, before: [Int], after: [Int]) -> Bool {
@@ -29,7 +39,7 @@ pub spec fn keeps_rules(original: Ring, ring: Ring, before: [Int], after: [Int])
 }
 
 // A note doesn't pass an anchor's peg, or if it may bend, the peg beyond that. A third that's held
-// back is let off, if its peg is above it.
+// back from a peg above it takes the next one down.
 pub spec fn keeps_role(
   anchors: Anchors,
   may_bend: Bool,
@@ -40,8 +50,7 @@ pub spec fn keeps_role(
   place = place_of(before)
   (low, high) = (before - place + anchors.below(place), before - place + anchors.above(place))
   low <= after <= high
-    or (is_held and low > before)
-    or (may_bend
+    or ((may_bend or (is_held and after < before < low))
       and (every pitch in after + 1..low { not anchors.ring.pegs[pitch.floor_mod(octave)] })
       and (every pitch in high + 1..after { not anchors.ring.pegs[pitch.floor_mod(octave)] }))
 }
@@ -55,13 +64,11 @@ pub fn Refit.line(self, pitches: [Int]) -> List<Int> {
   proved require pitches.all(pitch => @original.has(pitch))
   claim keeps_rules(@original, @ring, pitches, result)
   claim every i in 0..pitches.size {
-    keeps_role(@anchors(), @method == :bend, @fence == pitches[i], pitches[i], result[i])
+    keeps_role(@anchors(), @method == :bend, @is_fenced_at(pitches[i]), pitches[i], result[i])
   }
 
   claim if @fence is some(fence) {
-    every i in 0..pitches.size {
-      if pitches[i] <= fence { result[i] <= fence } else { result[i] >= fence }
-    }
+    every i in 0..pitches.size { fence.allows(pitches[i], result[i]) }
   }
 
   if @ring == @original { return pitches }
@@ -97,29 +104,36 @@ fn home_above(pitch: Int) -> Int {
 fn Refit.may_become(self, pitch: Int, option: Int) -> Bool {
   @ring.has(option)
     and home_below(pitch) <= option <= home_above(pitch)
-    and (@fence is not some(fence)
-      or if pitch <= fence { option <= fence } else { option >= fence })
+    and (@fence is not some(fence) or fence.allows(pitch, option))
     and @respects_anchors(pitch, option - home_below(pitch))
 }
 
 fn Refit.anchors(self) -> Anchors { Anchors { original: @original, third: @third, ring: @ring } }
 
+fn Refit.is_fenced_at(self, pitch: Int) -> Bool {
+  @fence is some(fence) and fence.pitch == pitch and fence.limit == pitch
+}
+
 // A note also stays between the pegs of the anchors on either side of it, so an anchor stays on its
-// own. Bend may go one peg further, and a fence may hold a third back. `to` is a place up to 12.
+// own. Bend may go one peg further, and so does a third that's held back. `to` is a place up to 12.
 fn Refit.respects_anchors(self, pitch: Int, to: Int) -> Bool {
   place = place_of(pitch)
   (low, high) = (@anchors().below(place), @anchors().above(place))
   low <= to <= high
-    or (@fence == pitch and low > place)
-    or (@method == :bend and not @ring.has_between(to, low) and not @ring.has_between(high, to))
+    or ((@method == :bend or (low > place and @is_fenced_at(pitch)))
+      and not @ring.has_between(to, low)
+      and not @ring.has_between(high, to))
 }
 
-// Whether some options include the home below a note, or the peg of an anchor beside it.
+// Whether some options include the home below a note, the peg of an anchor beside it, or a peg that
+// a third can be held back on.
 spec fn Refit.has_refuge(self, pitch: Int, options: [Int]) -> Bool {
   place = place_of(pitch)
   options.has(pitch - place)
     or options.has(pitch - place + @anchors().below(place))
     or options.has(pitch - place + @anchors().above(place))
+    or options.has(pitch - place + 1)
+    or options.has(pitch - place + 2)
 }
 
 // All the pitches that a note may become, from low to high.

@@ -32,7 +32,7 @@ test "a ring with only its home peg leaves octaves of home" {
 test "no note crosses a fence" {
   refit = Refit { original: Ring([2, 4]), third: 4, ring: Ring([5, 7]), method: :look_ahead }
   expect refit.line([2, 4]) == [5, 7]
-  expect Refit { ..refit, fence: 2 }.line([2, 4]) == [0, 7]
+  expect Refit { ..refit, fence: Fence { pitch: 2, limit: 2 } }.line([2, 4]) == [0, 7]
 }
 
 // The pitches of a scale that some generated numbers pick, from about an octave and a half.

@@ -28,3 +28,12 @@ test "a third is held back from its peg only if a verse would lead into it the w
   expect refit_verses([3, 7, 5], minor, 3, [Ring([3, 7]), major], :look_ahead)
     == [[3, 7, 3], [2, 7, 5]]
 }
+
+// Alone, the high ring would start on F♯, above the F that the major verse ends on. So the high
+// ring has to be held back, but every verse already ends above the major verse's E.
+test "a third isn't held back for a wrong step that it has no part in" {
+  (minor, high) = (Scale.minor.ring, Ring([5, 6, 8, 9, 10, 11]))
+  expect refit_verses([3, 7, 5], minor, 3, [major, high], :look_ahead) == [[4, 7, 5], [0, 9, 8]]
+  expect refit_verses([5, 7, 3], minor, 3, [high, minor, major], :nearest)
+    == [[8, 9, 0], [5, 7, 3], [5, 7, 4]]
+}
