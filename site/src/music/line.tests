@@ -60,12 +60,27 @@ fn pitches_in_role(refit: Refit, pitch: Int) -> List<Int> {
   pegs[at - 1..at + 2]
 }
 
+// Behind a fence, a note keeps those that are on its side, or else gets as near to them as it can.
+fn pitches_allowed(refit: Refit, pitch: Int) -> List<Int> {
+  in_role = pitches_in_role(refit, pitch)
+  fence = refit.fence else return in_role
+  is_low = pitch <= fence.pitch
+  allowed =
+    in_role.filter(option => if is_low { option <= fence.limit } else { option >= fence.limit })
+  if not allowed.is_empty() { return allowed }
+  if is_low {
+    return refit.ring.between(fence.limit - octave, fence.limit).reversed()[..1]
+  }
+
+  refit.ring.between(fence.limit, fence.limit + octave)[..1]
+}
+
 // Every line that keeps its notes' roles and its steps' directions.
 fn all_lines(refit: Refit, pitches: [Int]) -> List<List<Int>> {
   last = pitches.last() else return [[]]
   var lines = List<List<Int>>()
   for start in all_lines(refit, pitches[..pitches.size - 1]) {
-    for next in pitches_in_role(refit, last) {
+    for next in pitches_allowed(refit, last) {
       if start.last() is some(from) {
         old_step = last - pitches[pitches.size - 2]
         if old_step * (next - from) < 0 or (old_step == 0 and next != from) { continue }
@@ -85,13 +100,48 @@ test "no line that keeps the roles flattens less" (
   method: Method,
   picks: [u8; 6],
 ) {
-  refit = Refit { original, third, ring, method }
-  pitches = tune_in(original, picks)
+  expect_best_line(Refit { original, third, ring, method }, tune_in(original, picks))
+}
+
+fn expect_best_line(refit: Refit, pitches: [Int]) {
   line = refit.line(pitches)
   rivals = all_lines(refit, pitches)
   expect rivals.has(line)
   expect rivals.map(rival => flattened_steps(pitches, rival)).min()
     == flattened_steps(pitches, line)
+}
+
+test "nor does any line behind a fence, at whichever of its notes that stands" (
+  original: Ring,
+  third: Third,
+  ring: Ring,
+  method: Method,
+  picks: [u8; 6],
+) {
+  pitches = tune_in(original, picks)
+  for pitch in Set.of(pitches) {
+    fence = Fence { pitch, limit: pitch }
+    expect_best_line(Refit { original, third, ring, method, fence }, pitches)
+  }
+}
+
+// Generated tunes seldom crowd round a third, so this tries all those of three notes that do.
+test "nor does any line whose minor third is held back, or let through the fence" {
+  original = Ring([2, 3, 4, 5, 7])
+  ring = each(
+    Scale.major.ring,
+    Scale.hirajoshi.ring,
+    Scale.bugle.ring,
+    Ring([1, 2, 3, 4]),
+    Ring([5, 6, 8, 9, 11]),
+  )
+  method = each(Method.nearest, :look_ahead, :bend)
+  refit = Refit { original, third: 3, ring, method, fence: Fence { pitch: 3, limit: each(3, 4) } }
+  for a in original.places() {
+    for b in original.places() {
+      for c in original.places() { expect_best_line(refit, [a, b, c]) }
+    }
+  }
 }
 
 test "notes that have pegs of their own take them, and nothing flattens" (
