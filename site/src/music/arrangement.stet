@@ -3,20 +3,24 @@
 import ./key { Key }
 import ./line { keeps_role }
 import ./lookahead { Method, is_flattened }
-import ./melody { Note }
+import ./melody { Note, is_in_order }
 import ./ring { Ring, is_home }
 import ./roles { Anchors, Third }
 import ./song { Song }
 import ./verses { fit_alone, joins_well, leaves_no_room, refit_verses }
 
-// The melody or one voice of the chords, as it's written and as it's played in each verse.
-pub data Part { written: List<Note>, verses: List<List<Note>> }
+// The melody or one voice of the chords, as it's written and as it's played in each verse. Only
+// this file can make one or change it.
+pub type Part { pub readonly written: List<Note>, pub readonly verses: List<List<Note>> }
+  claim is_in_order(@written)
+  claim every verse in @verses { has_same_rhythm(@written, verse) }
 
-pub data Arrangement { melody: Part, voices: List<Part> }
+pub type Arrangement { pub readonly melody: Part, pub readonly voices: List<Part> }
+  claim @voices.size == 4
+  claim every voice in @voices { voice.verses.size == @melody.verses.size }
 
 pub fn arrange(song: Song) -> Arrangement {
   claim result.melody.written == song.tune.melody.notes
-  claim result.voices.size == 4
   claim every v in 0..4 { result.voices[v].written == song.tune.voices()[v] }
   claim every v in 0..4 {
     song.tune.harmony.is_played_by(result.voices[v].written, v, song.tune.beats_per_bar)
@@ -164,6 +168,7 @@ spec fn has_no_peg_between(a: Int, b: Int, home: Int, ring: Ring) -> Bool {
 }
 
 fn refit_part(written: [Note], original: Key, third: Third, rings: [Ring], method: Method) -> Part {
+  proved require is_in_order(written)
   proved require every note in written { original.has(note.pitch) }
   claim result.written == written and keeps_promises(result, original, rings)
   claim keeps_roles(result, original, third, rings, method)

@@ -26,13 +26,14 @@ pub fn Note.fits(self) -> Bool {
     and lowest_pitch <= @pitch <= highest_pitch
 }
 
-// Whether each note ends by the time that any later one starts.
+// Whether each note takes some time, and ends by the time that any later one starts.
 pub spec fn is_in_order(notes: [Note]) -> Bool {
-  every later in 0..notes.size {
-    every earlier in 0..later {
-      notes[earlier].start + notes[earlier].length <= notes[later].start
-    }
-  }
+  (every note in notes { note.start >= 0 and note.length > 0 })
+    and (every later in 0..notes.size {
+      every earlier in 0..later {
+        notes[earlier].start + notes[earlier].length <= notes[later].start
+      }
+    })
 }
 
 // One note at a time, in order, so each step is from a note to the next in the list.

@@ -3,7 +3,7 @@ import json { Json }
 import ./harmony { Harmony }
 import ./key { Key }
 import ./lookahead { Method }
-import ./melody { Melody, Note, ticks_per_beat }
+import ./melody { Melody, Note, max_ticks, ticks_per_beat }
 import ./ring { Ring, octave }
 import ./roles { Third }
 
@@ -32,7 +32,14 @@ pub fn Tune.bars(self) -> Int {
   max(max(@melody.end(), @harmony.beats.size * ticks_per_beat).ceil_div(@ticks_per_bar()), 1)
 }
 
-pub fn Tune.ticks(self) -> Int { @bars() * @ticks_per_bar() }
+pub fn Tune.ticks(self) -> Int {
+  // The player and the MIDI file go on to the next verse here, so no note may come later.
+  claim every note in @melody.notes { note.start + note.length <= result }
+  claim @harmony.beats.size * ticks_per_beat <= result
+  claim 0 < result <= max_ticks and result % (@beats_per_bar * ticks_per_beat) == 0
+
+  @bars() * @ticks_per_bar()
+}
 
 pub fn Tune.is_empty(self) -> Bool { @melody.notes.is_empty() and @harmony.beats.is_empty() }
 

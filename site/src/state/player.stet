@@ -1,7 +1,7 @@
 // Plays the song round and round. It looks at the song again on every tick, so a change is heard
 // from the next note on.
 import ../music/melody { Note }
-import ../sound/band { notes_of, tick_length, tones_at }
+import ../sound/band { notes_of, strike, tick_length }
 import ../sound/speaker { Instrument, Speaker, Tone }
 import ./pegs
 import ./studio
@@ -91,10 +91,7 @@ fn play_tick(next: Int, due: Int) {
   step = if has_ended and not @stays_on_verse { 1 } else { 0 }
   verse = (studio.verse + step) % studio.song.verses.size
   (from_id, to_id) = (studio.verse_id, studio.song.verses[verse].id)
-  for tone in tones_at(studio.arrangement, heard(verse), start, studio.tune.tempo) {
-    Speaker.play(tone, due)
-  }
-
+  strike(studio.arrangement, heard(verse), start, studio.tune.tempo, due)
   await sleep_until(due)
   @position = start
 
