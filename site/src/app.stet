@@ -2,14 +2,17 @@ import icons { Icon }
 import widgets/tabs
 import widgets/toasts
 import widgets/tooltips
+import ./sound/band
 import ./sound/speaker { Speaker }
 import ./sound/synth { Synth }
 import ./state/commands
+import ./state/player
 import ./state/studio { Mode }
 import ./views/editor { Editor }
 import ./views/help { Help }
 import ./views/method_picker { MethodPicker }
 import ./views/peg_ring { PegRing }
+import ./views/roll
 import ./views/scale_picker { ScalePicker }
 import ./views/score { Score }
 import ./views/share_menu { ShareMenu }
@@ -20,6 +23,15 @@ import ./views/tune_menu { NewTuneButton, TuneMenu }
 import ./views/verse_list { VerseList }
 
 with Speaker = Synth {}
+
+// Apart from a note that's being tried out, the speaker gets only the tones of an arrangement.
+claim never uses Speaker.play except [band.strike, player.audition]
+claim never uses band.strike except [player.play_tick]
+
+// A note that's sounding finishes, unless someone pauses, moves the playhead or opens another tune.
+claim never uses Speaker.hush except [player.toggle, player.jump_to]
+claim never uses player.toggle except [PlayButton, commands.carry_out]
+claim never uses player.jump_to except [roll.go_to_bar, tune_menu.open, commands.carry_out]
 
 view Page() {
   live ring = if studio.mode == :write { studio.original.ring } else { studio.key.ring }

@@ -28,6 +28,13 @@ pub fn drag_peg_over(tab: BrowserTab, place: Int) {
 
 pub fn verses(tab: BrowserTab) -> Text { tab.texts(css(".verse b")).join(", ") }
 
+// Moves a verse one place later, by the keys.
+pub fn move_verse_later(tab: BrowserTab, position: Int) {
+  tab.press_in(css(".cards > :nth-child({position + 1}) [aria-label^=Move]"), "enter")
+  tab.press("right")
+  tab.press("enter")
+}
+
 pub fn open_tune(tab: BrowserTab, title: Str) {
   tab.click(css(".tune"))
   tab.click(role(:menuitem, title))

@@ -1,5 +1,6 @@
 // The page's keyboard shortcuts. Space isn't one, since it presses whichever button has the focus.
 import widgets/shortcuts { Command }
+import ../sound/speaker { Speaker }
 import ./pegs
 import ./pencil
 import ./player
@@ -32,7 +33,12 @@ live available = all.filter(command => match command.id {
 pub fn show_help(is_shown: Bool) { @shows_help = is_shown }
 
 pub fn press(event: KeyEvent) {
-  shortcut = @listener.press(event, @available) else return
+  if @listener.press(event, @available) is some(shortcut) { carry_out(shortcut) }
+}
+
+fn carry_out(shortcut: Shortcut) {
+  claim if shortcut is not (:play | :rewind) { Speaker.hush never called }
+
   match shortcut {
     :play => player.toggle()
     :rewind => player.jump_to(0)

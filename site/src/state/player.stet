@@ -53,6 +53,8 @@ pub fn jump_to(start: Int) {
 
 // Sounds a peg, a note or a chord that has just been placed, unless the song is playing.
 pub fn audition(pitches: [Int]) {
+  claim if old @is_playing { Speaker.play never called }
+
   if @is_playing { return }
   instrument = if pitches.size == 1 { Instrument.lead } else { :chord }
   for pitch in pitches {
@@ -86,10 +88,21 @@ task play {
 // Sends a tick's tones ahead, and moves the playhead when they're heard. A tick past the end of the
 // tune is the first of the next verse.
 fn play_tick(next: Int, due: Int) {
+  // The tones come from the song as it is now, and from the shown verse until that has ended.
+  claim before strike(arrangement, _, _, tempo, at) {
+    arrangement == studio.arrangement and tempo == studio.tune.tempo and at == due
+  }
+
+  claim before strike(_, struck_verse, struck_tick, _, _) {
+    next >= studio.tune.ticks()
+      or (struck_tick == next
+        and struck_verse == if @plays_as_written { none } else { some(studio.verse) })
+  }
+
   has_ended = next >= studio.tune.ticks()
   start = if has_ended { 0 } else { next }
-  step = if has_ended and not @stays_on_verse { 1 } else { 0 }
-  verse = (studio.verse + step) % studio.song.verses.size
+  moves_on = has_ended and not @stays_on_verse
+  verse = if moves_on { (studio.verse + 1) % studio.song.verses.size } else { studio.verse }
   (from_id, to_id) = (studio.verse_id, studio.song.verses[verse].id)
   strike(studio.arrangement, heard(verse), start, studio.tune.tempo, due)
   await sleep_until(due)

@@ -1,5 +1,5 @@
 import test_tabs { css, open_tab, role, wait }
-import ../helpers { caption, drag_peg_over, grab_peg, open_in, open_tune }
+import ../helpers { caption, drag_peg_over, grab_peg, move_verse_later, open_in, open_tune, verses }
 
 data Listener {}
 
@@ -40,6 +40,40 @@ test "a scale that's chosen while it plays is heard from the next note" {
   tab.click(css(".choice", text: "Dorian"))
   wait(2s)
   expect heard_on(:lead) == [60, 60, 61, 60, 65, 63, 60, 60, 62]
+}
+
+// The sixth note is heard 3070 ms after Play is pressed, and the fifth sounds until then.
+test "a change is heard in any note that's more than 70 ms off, and in none that has begun" {
+  ms_early = each(499, 126, 71, 69, 1, -1, -500)
+  tab = open_tab("/")
+  tab.click("Play")
+  wait((3070 - ms_early) * 1ms)
+  tab.click(css(".choice", text: "Dorian"))
+  wait((1600 + ms_early) * 1ms)
+  expect heard_on(:lead) == [60, 60, 61, 60, 65, if ms_early > 70 { 63 } else { 61 }, 60, 60, 62]
+
+  began = Speaker.play.calls[0].args.at_micros
+  lead = Speaker.play.calls.filter(call => call.args.tone.instrument == :lead)
+  expect lead[4..7].map(call => ((call.args.at_micros - began) / 1000, call.args.tone.length.ms()))
+    == [(2500, 500), (3000, 1000), (4000, 375)]
+  expect Speaker.hush.calls.is_empty()
+}
+
+// The next verse's first chord is heard 1570 ms after Play is pressed, and its D a beat and a half
+// after that.
+test "when verses are reordered as one ends, the next is heard and shown in a single scale" {
+  ms_early = each(200, 71, 69, 1, -1)
+  tab = open_tab("/")
+  tab.click("Go to bar 9")
+  tab.click("Play")
+  wait((1570 - ms_early) * 1ms)
+  move_verse_later(tab, 1)
+  wait((1600 + ms_early) * 1ms)
+  expect verses(tab) == "Hirajoshi, Harmonic minor, As written, Hijaz"
+  expect caption(tab) == if ms_early > 70 { "Harmonic minor" } else { "As written" }
+  expect heard_on(:lead) == [65, 60, 60, if ms_early > 70 { 61 } else { 62 }]
+  expect heard_on(:chord)[9..12] == [55, 60, 64]
+  expect Speaker.hush.calls.size == 1  // That was for going to bar 9.
 }
 
 test "the sounding note and its peg light up" {

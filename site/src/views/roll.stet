@@ -43,7 +43,7 @@ pub view Roll(
               class="plain"
               aria-label="Go to bar {bar + 1}"
               disabled={bar >= studio.tune.bars()}
-              on.click={player.jump_to(bar * studio.tune.ticks_per_bar())}
+              on.click={go_to_bar(bar)}
             >
               {bar + 1}
             </button>
@@ -68,6 +68,8 @@ pub view Roll(
     </div>
   </div>
 }
+
+fn go_to_bar(bar: Int) { player.jump_to(bar * studio.tune.ticks_per_bar()) }
 
 // It glides across each tick.
 view Playhead(frame: Frame) {
