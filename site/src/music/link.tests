@@ -1,3 +1,5 @@
+import ./harmony { Chord, Quality }
+import ./sketch { Sketch, SketchedChord, SketchedNote, fullest_song }
 import ./songbook { first_song, tunes }
 
 test "every tune, with any ring, comes through a link unchanged" (
@@ -14,6 +16,68 @@ test "every tune, with any ring, comes through a link unchanged" (
 
     expect unpack(pack(song)) == song
   }
+}
+
+test "any song that the page can write comes through a link unchanged" (
+  sketch: Sketch,
+  title: Text,
+) {
+  var song = sketch.song()
+  song.tune.title = title
+  expect unpack(pack(song)) == song
+}
+
+test "so does the fullest song" {
+  song = fullest_song()
+  expect unpack(pack(song)) == song
+}
+
+test "so does every note and every chord, in every key" {
+  sketch = Sketch {
+    home: each(0..12),
+    scale: each(Scale.major, :minor, :blues),
+    beats_per_bar: 4,
+    tempo: 100,
+    notes: List.filled_by(49, i => SketchedNote {
+      rest: u8(i % 5),
+      length: u8(i % 9),
+      pitch: u8(i),
+    }),
+    chords: List.filled_by(120, i => SketchedChord {
+      rest: none,
+      length: 0,
+      chord: Chord { root: i % 12, quality: Quality.all[i / 12] },
+    }),
+    first_ring: none,
+    later_rings: [],
+    method: :nearest,
+  }
+
+  expect unpack(pack(sketch.song())) == sketch.song()
+}
+
+// A link numbers the verses afresh.
+test "verses that have been moved or removed come through in their order" (sketch: Sketch) {
+  var song = sketch.song()
+  song.remove_verse(0)
+  song.verses = song.verses.reversed()
+  opened = unpack(pack(song)) else panic("the link was refused")
+  expect opened.verses.map(verse => verse.ring) == song.verses.map(verse => verse.ring)
+}
+
+// Writing and reading could change together and still agree, so this link is written out.
+test "a link that has been sent goes on meaning the same song" {
+  sent = "eyJ0aXRsZSI6IkhpPz4iLCJob21lIjoyLCJzY2FsZSI6ImRvcmlhbiIsImJlYXRz"
+    + "IjozLCJ0ZW1wbyI6OTAsIm1lbG9keSI6Ii0gRiM0OjEuNSIsImNob3JkcyI6IkJi"
+    + "NzoyIiwibWV0aG9kIjoiYmVuZCIsInZlcnNlcyI6W251bGwsWzAsM11dfQ"
+  song = unpack(sent) else panic("the link was refused")
+  tune = song.tune
+  expect (tune.title, tune.key, tune.beats_per_bar, tune.tempo)
+    == ("Hi?>", Key { home: 2, ring: Scale.dorian.ring }, 3, 90)
+  expect tune.melody.notes.map(note => (note.start, note.length, note.pitch)) == [(4, 6, 66)]
+  b_flat = Chord { root: 10, quality: :seventh }
+  expect tune.harmony.beats == [b_flat, b_flat]
+  expect song.method == :bend and song.verses.map(verse => verse.ring) == [none, Ring([3])]
 }
 
 test "a link is short, and one that's cut short is refused" {
