@@ -44,6 +44,22 @@ fn timing_track(tune: Tune) -> List<u8> {
 
 // A note that two voices share is listed once, since a MIDI channel can't double it.
 fn in_sequence(parts: [Part], verse_ticks: Int) -> Set<Note> {
+  claim every part in parts {
+    every v in 0..part.verses.size {
+      every note in part.verses[v] {
+        any listed in result { is_delayed(note, listed, v * verse_ticks) }
+      }
+    }
+  }
+
+  claim every listed in result {
+    any part in parts {
+      any v in 0..part.verses.size {
+        any note in part.verses[v] { is_delayed(note, listed, v * verse_ticks) }
+      }
+    }
+  }
+
   var notes = Set<Note>()
   for part in parts {
     for position, verse in part.verses {
@@ -56,17 +72,45 @@ fn in_sequence(parts: [Part], verse_ticks: Int) -> Set<Note> {
   notes
 }
 
-fn note_track(notes: Set<Note>, channel: u8 = 0, velocity: u8 = 64) -> List<u8> {
-  var events = List<(Int, u8, Int)>()
+spec fn is_delayed(note: Note, later: Note, ticks: Int) -> Bool {
+  later.start == note.start + ticks and later.length == note.length and later.pitch == note.pitch
+}
+
+// A tick, `note_on` or `note_off`, and a pitch.
+type Event = (Int, u8, Int)
+
+fn events_of(notes: Set<Note>) -> List<Event> {
+  claim result.size == 2 * notes.size
+  claim every note in notes {
+    result.has((note.start, note_on, note.pitch)) and result.has((note.end(), note_off, note.pitch))
+  }
+
+  claim every event in result {
+    any note in notes {
+      event == (note.start, note_on, note.pitch) or event == (note.end(), note_off, note.pitch)
+    }
+  }
+
+  // Time never goes back, and a note's end never silences the start of its repeat.
+  claim every i in 1..result.size {
+    (before, after) = (result[i - 1], result[i])
+    before.0 < after.0
+      or (before.0 == after.0 and not (before.1 == note_on and after.1 == note_off))
+  }
+
+  var events = List<Event>()
   for note in notes {
     events.push((note.start, note_on, note.pitch))
     events.push((note.end(), note_off, note.pitch))
   }
 
-  // At the same tick, a note's end sorts before the start of its repeat.
   events.sort()
+  events
+}
+
+fn note_track(notes: Set<Note>, channel: u8 = 0, velocity: u8 = 64) -> List<u8> {
   var track = List<u8>(), now = 0
-  for (tick, kind, pitch) in events {
+  for (tick, kind, pitch) in events_of(notes) {
     track.extend(variable_length((tick - now) * pulses_per_tick))
     track.extend([kind | channel, u8(pitch), velocity])
     now = tick

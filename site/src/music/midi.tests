@@ -2,6 +2,7 @@ import codec
 import ./notation { read_harmony, read_melody }
 import ./ring { Ring }
 import ./scales { Scale }
+import ./sketch { Sketch, fullest_song }
 import ./song { Verse }
 import ./songbook { blank }
 
@@ -37,4 +38,92 @@ test "voices that meet on one pitch play it once" {
   tune = Tune { ..blank, harmony: read_harmony("C", 4) }
   voices = arrange(Song { tune, verses: [Verse { id: 0, ring: Ring([]) }] }).voices
   expect in_sequence(voices, 16).size == 2
+}
+
+// What a player makes of a file, going by MIDI's specification. A note is its channel, its start
+// and its length in pulses, and its pitch.
+data Performance {
+  pulses_per_beat: Int,
+  micros_per_beat: Int = 0,
+  beats_per_bar: Int = 0,
+  notes: List<(Int, Int, Int, Int)> = [],
+}
+
+fn performance_of(file: [u8]) -> Performance {
+  expect file.starts_with("MThd") and file.be32(4) == 6 and file.be16(8) == 1
+  var performance = Performance { pulses_per_beat: file.be16(12) else 0 }, at = 14
+  for _ in 0..Int(file.be16(10) else 0) {
+    expect file[at..].starts_with("MTrk")
+    end = at + 8 + Int(file.be32(at + 4) else 0)
+    performance.play(file[at + 8..end])
+    at = end
+  }
+
+  expect at == file.size
+  performance
+}
+
+fn Performance.play(edit self, track: [u8]) {
+  var at = 0, now = 0, held_since = Map<(Int, Int), Int>()
+  loop {
+    var delay = Int(track[at]) % 128
+    while track[at] >= 128 {
+      at += 1
+      delay = delay * 128 + Int(track[at]) % 128
+    }
+
+    now += delay
+    (status, first, second) = (Int(track[at + 1]), Int(track[at + 2]), Int(track[at + 3]))
+    at += 4
+    expect first < 128 and second < 128
+    key = (status % 16, first)
+    match (status, first) {
+      (0xFF, 0x2F) => break
+      (0xFF, 0x51) => @micros_per_beat = Int(track.be32(at - 1) else 0) % (1 << 24)
+      (0xFF, 0x58) => @beats_per_bar = if track[at + 1] == 2 { Int(track[at]) } else { 0 }
+      (0x90..=0x9F, _) => {
+        expect second > 0 and not held_since.has(key)
+        held_since[key] = now
+      }
+      (0x80..=0x8F, _) => {
+        start = held_since.swap_remove(key) else panic("a note ended that hadn't begun")
+        @notes.push((key.0, start, now - start, first))
+      }
+      else => panic("the page writes no other events")
+    }
+
+    if status == 0xFF { at += second }
+  }
+
+  expect at == track.size and held_since.is_empty()
+}
+
+fn expect_performance_of(song: Song) {
+  performance = performance_of(midi_file(song))
+  expect performance.micros_per_beat == 60_000_000 / song.tune.tempo
+  expect performance.beats_per_bar == song.tune.beats_per_bar
+
+  arrangement = arrange(song)
+  pulses = performance.pulses_per_beat / 4
+  var expected = Set<(Int, Int, Int, Int)>()
+  for i, part in [arrangement.melody] + arrangement.voices {
+    for position, verse in part.verses {
+      for note in verse {
+        start = position * song.tune.ticks() + note.start
+        expected.add((min(i, 1), start * pulses, note.length * pulses, note.pitch))
+      }
+    }
+  }
+
+  expect performance.notes.size == expected.size and Set.of(performance.notes) == expected
+}
+
+test "a player finds every verse's notes in the file, in turn, and no others" (sketch: Sketch) {
+  expect_performance_of(sketch.song())
+}
+
+test "it does in the fullest song, and after the longest silences" {
+  expect_performance_of(fullest_song())
+  tune = Tune { ..blank, melody: read_melody("-:239 C7"), harmony: read_harmony("E:1", 4) }
+  expect_performance_of(Song { ..fullest_song(), tune })
 }
