@@ -224,6 +224,9 @@ fn with_pitches(written: [Note], line: [Int], home: Int) -> List<Note> {
 // The notes of a verse that repeat the pitch before them, where the written tune moved. The song
 // goes round, so a verse's first note is compared with the last of the verse before it.
 pub fn Part.flattened(self, verse: Int) -> List<Int> {
+  require 0 <= verse < @verses.size
+  claim result == range_list(0, @written.size).filter(i => @has_gone_flat(verse, i))
+
   var found = List<Int>()
   for i, note in @verses[verse] {
     before = (i - 1).floor_mod(@written.size)
@@ -235,8 +238,23 @@ pub fn Part.flattened(self, verse: Int) -> List<Int> {
   found
 }
 
+spec fn Part.has_gone_flat(self, verse: Int, i: Int) -> Bool {
+  played = @verses[verse]
+  if i > 0 {
+    return @written[i].pitch != @written[i - 1].pitch and played[i].pitch == played[i - 1].pitch
+  }
+
+  last = @written.size - 1
+  verse_before = @verses[if verse == 0 { @verses.size - 1 } else { verse - 1 }]
+  @written[0].pitch != @written[last].pitch and played[0].pitch == verse_before[last].pitch
+}
+
 // How many notes of a verse aren't as written.
 pub fn Part.moved_count(self, verse: Int) -> Int {
+  require 0 <= verse < @verses.size
+  claim result
+    == range_list(0, @written.size).count(i => @verses[verse][i].pitch != @written[i].pitch)
+
   var count = 0
   for i, note in @verses[verse] {
     if note != @written[i] { count += 1 }

@@ -1,5 +1,5 @@
 import ./harmony { Chord, Quality }
-import ./sketch { Sketch, SketchedChord, SketchedNote, fullest_song }
+import ./sketch { Sketch, SketchedChord, SketchedNote, fullest_song, tuneful_sketch }
 import ./songbook { first_song, tunes }
 
 test "every tune, with any ring, comes through a link unchanged" (
@@ -24,6 +24,11 @@ test "any song that the page can write comes through a link unchanged" (
 ) {
   var song = sketch.song()
   song.tune.title = title
+  expect unpack(pack(song)) == song
+}
+
+test "so does a long one" (seed: u16) {
+  song = tuneful_sketch(seed).song()
   expect unpack(pack(song)) == song
 }
 

@@ -2,7 +2,7 @@ import codec
 import ./notation { read_harmony, read_melody }
 import ./ring { Ring }
 import ./scales { Scale }
-import ./sketch { Sketch, fullest_song }
+import ./sketch { Sketch, fullest_song, tuneful_sketch }
 import ./song { Verse }
 import ./songbook { blank }
 
@@ -121,6 +121,8 @@ fn expect_performance_of(song: Song) {
 test "a player finds every verse's notes in the file, in turn, and no others" (sketch: Sketch) {
   expect_performance_of(sketch.song())
 }
+
+test "it does in a long song" (seed: u16) { expect_performance_of(tuneful_sketch(seed).song()) }
 
 test "it does in the fullest song, and after the longest silences" {
   expect_performance_of(fullest_song())

@@ -1,4 +1,5 @@
 // Generated songs, made by the same edits that the page has.
+import random
 import ./harmony { Chord, Quality }
 import ./key { Key }
 import ./lookahead { Method }
@@ -44,6 +45,42 @@ pub fn Sketch.song(self, most_beats: Int = max_beats) -> Song {
   rings = [@first_ring] + @later_rings
   verses = List.filled_by(min(rings.size, max_verses), i => Verse { id: u8(i), ring: rings[i] })
   Song { tune, verses, method: @method }
+}
+
+// Generated sketches are short, and leap about. These are long and move by small steps, as tunes do,
+// so their notes compete for pegs.
+pub fn tuneful_sketch(seed: Int) -> Sketch {
+  var rng = random.new(seed), notes = List<SketchedNote>(), chords = List<SketchedChord>()
+  var pitch = rng.below(49)
+  for _ in 0..rng.below(400) {
+    pitch = (pitch + rng.below(7) - 3).clamp(0, 48)
+    rest = if rng.below(6) == 0 { rng.below(8) } else { 0 }
+    notes.push(SketchedNote { rest: u8(rest), length: u8(rng.below(4)), pitch: u8(pitch) })
+  }
+
+  for _ in 0..rng.below(120) {
+    chord = Chord { root: rng.below(12), quality: Quality.all[rng.below(Quality.all.size)] }
+    chords.push(SketchedChord { rest: u8(rng.below(5) / 4), length: u8(rng.below(4)), chord })
+  }
+
+  var rings = List<Ring?>()
+  for _ in 0..1 + rng.below(max_verses) {
+    var ring = Ring([])
+    for _ in 0..rng.below(12) { ring = ring.toggled(rng.below(12)) }
+    rings.push(if rng.below(6) == 0 { none } else { ring })
+  }
+
+  Sketch {
+    home: rng.below(12),
+    scale: Scale.all[rng.below(Scale.all.size)],
+    beats_per_bar: 2 + rng.below(5),
+    tempo: 50 + rng.below(151),
+    notes,
+    chords,
+    first_ring: rings[0],
+    later_rings: rings[1..],
+    method: Method.all[rng.below(Method.all.size)],
+  }
 }
 
 // The most that a song can hold: a note on every tick and a chord on every beat, in eight verses.

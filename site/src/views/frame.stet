@@ -9,6 +9,9 @@ const fewest_rows = 17
 
 // Leaves `margin` rows above and below the notes, and more if there would be few rows.
 pub fn Frame.around(notes: [Note], ticks: Int, margin: Int) -> Frame {
+  claim every note in notes { result.low + margin <= note.pitch <= result.high - margin }
+  claim result.ticks == ticks
+
   pitches = notes.map(note => note.pitch)
   (low, high) = ((pitches.min() else 60) - margin, (pitches.max() else 72) + margin)
   extra = max(fewest_rows - (high - low + 1), 0)

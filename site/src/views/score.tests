@@ -1,5 +1,7 @@
 import test_tabs { BrowserTab, css, role, wait }
 import ../helpers { open_blank_tune, open_in, open_tune }
+import ../music/sketch { tuneful_sketch }
+import ./reading { expect_verse_shown, open_song }
 
 with test_tabs
 
@@ -40,6 +42,16 @@ test "notes, ghosts and marks are drawn at their times and pitches" {
   expect tab.texts(css(".axis span")) == ["B♭3", "C4", "E♭4", "F4", "G4", "B♭4", "C5"]
   expect tab.is_visible(role(:img, "A rise from D to E is flat here: both are E♭."))
   expect tab.is_visible(role(:img, "B♭4, was A4"))
+}
+
+test "a generated song's verses are drawn with just their notes, ghosts, marks and chords" {
+  set_time_limit(3m)
+  song = tuneful_sketch(each(0..16)).song(most_beats: 16)
+  tab = open_song(song)
+  for verse in 0..song.verses.size {
+    tab.click("Verse {verse + 1}")
+    expect_verse_shown(tab, song, verse)
+  }
 }
 
 test "the two outlines follow the written and the refitted notes" {
