@@ -1,0 +1,190 @@
+// Changes a song at random while it plays, and checks every tone and the roll against a plain model
+// of the player.
+import random
+import test_tabs { BrowserTab, css, wait }
+import ./helpers { drag_peg_over, grab_peg, move_verse_later }
+import ./music/arrangement { arrange }
+import ./music/lookahead { Method }
+import ./music/ring { Place, Ring }
+import ./music/scales { Scale }
+import ./music/sketch { tuneful_sketch }
+import ./music/song { Song, Verse }
+import ./sound/speaker { Instrument, Speaker, Tone }
+import ./views/reading { expect_verse_shown, open_song, ring_shown }
+
+data Listener {}
+
+Listener is Speaker {
+  fn play(self, _tone: Tone, _at_micros: Int) {}
+  fn hush(self) {}
+}
+
+with test_tabs, Speaker = Listener {}
+
+type Change =
+  | choose_scale
+  | press_peg
+  | drag_peg
+  | fit
+  | show_verse
+  | move_verse
+  | add_verse
+  | remove_verse
+  | undo
+  | stay
+  | hear_original
+
+// `tick` is the last one that was heard, and `due` has each tone so far, with its microseconds from
+// the start.
+data Model {
+  song: Song,
+  earlier_songs: List<Song> = [],
+  shown_id: u8 = 0,
+  stays: Bool = false,
+  hears_original: Bool = false,
+  tick: Int = -1,
+  ticks_heard: Int = 0,
+  due: List<(Int, Tone)> = [],
+}
+
+fn Model.verse(self) -> Int {
+  @song.verses.find_where(verse => verse.id == @shown_id) else 0
+}
+
+fn Model.ring(self) -> Ring { @song.rings()[@verse()] }
+
+fn Model.tick_length(self) -> Duration { 15s / @song.tune.tempo }
+
+fn Model.hear_tick(edit self, is_peg_held: Bool = false) {
+  @tick = (@tick + 1) % @song.tune.ticks()
+  moves_on = @tick == 0 and @ticks_heard > 0 and not (@stays or @hears_original or is_peg_held)
+  @shown_id = @song.verses[(@verse() + if moves_on { 1 } else { 0 }) % @song.verses.size].id
+
+  arrangement = arrange(@song)
+  for i, part in [arrangement.melody] + arrangement.voices {
+    instrument = [Instrument.lead, :bass, :chord, :chord, :chord][i]
+    for note in if @hears_original { part.written } else { part.verses[@verse()] } {
+      length = if instrument == :chord { 4 } else { note.length }
+      for start in note.start..note.end() by length {
+        if start != @tick { continue }
+        tone = Tone { instrument, pitch: note.pitch, length: @tick_length() * length }
+        @due.push((@ticks_heard * @tick_length().micros(), tone))
+      }
+    }
+  }
+
+  @ticks_heard += 1
+}
+
+fn Model.listen(edit self, ticks: Int, is_peg_held: Bool = false) {
+  wait(@tick_length() * ticks)
+  for _ in 0..ticks { @hear_tick(is_peg_held) }
+}
+
+// Whoever changes the scale hears the change, and not the original.
+fn Model.set_ring(edit self, ring: Ring) {
+  if ring != @ring() { @hears_original = false }
+  @song.set_ring(@song.verses[@verse()].id, ring)
+}
+
+// Makes a change on the page and in the model. `pick` chooses which peg, scale or verse it's about.
+fn Model.make(edit self, tab: BrowserTab, change: Change, pick: Size) {
+  (song, ring) = (copy @song, @ring())
+  var verses: List<Verse> = song.verses
+  (place, position): (Place, Int) = (1 + pick % 11, pick % verses.size)
+  match change {
+    :choose_scale => {
+      scale = Scale.all[pick % Scale.all.size]
+      tab.click(css(".choice", text: scale.title))
+      @set_ring(scale.ring)
+    }
+    :press_peg => {
+      tab.click(css("#socket-{place}"))
+      @set_ring(ring.toggled(place))
+    }
+    :drag_peg => @drag_peg(tab, place, pick / 11)
+    :fit => {
+      @song.method = Method.all[pick % 3]
+      tab.click(@song.method.title)
+    }
+    :show_verse => {
+      tab.click("Verse {position + 1}")
+      @shown_id = verses[position].id
+    }
+    :move_verse => if position + 1 < verses.size {
+      move_verse_later(tab, position)
+      verses.swap(position, position + 1)
+      @song.verses = verses
+    }
+    :add_verse => if verses.size < 8 {
+      tab.click("Add a verse")
+      @shown_id = @song.add_verse(ring_shown(tab)) else panic("there was room")
+    }
+    :remove_verse => if verses.size > 1 {
+      tab.click("Remove verse {position + 1}")
+      removed = verses.remove(position)
+      if removed.id == @shown_id { @shown_id = verses[min(position, verses.size - 1)].id }
+      @song.verses = verses
+    }
+    :undo => if @earlier_songs.pop() is some(earlier) {
+      tab.click("Undo")
+      @song = earlier
+    }
+    :stay => {
+      tab.click("Stay on this verse")
+      @stays = not @stays
+    }
+    :hear_original => {
+      tab.click("Hear the original")
+      @hears_original = not @hears_original
+    }
+  }
+
+  if change != :undo and @song != song { @earlier_songs.push(song) }
+  if change != :drag_peg and @ring() != ring { @hears_original = false }
+}
+
+// Carries the next peg round to two free places in turn, and listens at each.
+fn Model.drag_peg(edit self, tab: BrowserTab, near: Place, pick: Size) {
+  start = @ring()
+  pegs = start.places()[1..].filter_map(Place.of)
+  free =
+    List.filled_by(12, place => place).filter_map(Place.of).filter(place => not start.has(place))
+  if pegs.is_empty() or free.is_empty() { return }
+  from = pegs[near % pegs.size]
+  grab_peg(tab, from)
+  for to in [free[pick % free.size], free[pick / 12 % free.size]] {
+    drag_peg_over(tab, to)
+    @set_ring(start.toggled(from).toggled(to))
+    @listen(7, is_peg_held: true)
+    expect_verse_shown(tab, @song, @verse())
+  }
+
+  tab.pointer_up()
+}
+
+// Each change is made just after a tick is heard, and so over 70 ms before the next.
+test "whatever is changed while it plays, the speaker and the roll follow from the next note" {
+  set_time_limit(5m)
+  seed = each(0..8)
+  var rng = random.new(seed), song = tuneful_sketch(seed).song(most_beats: 6)
+  song.tune.tempo = [100, 120, 125, 150][seed % 4]
+  tab = open_song(song)
+  var model = Model { song }
+  tab.click("Play")
+  wait(75ms)
+  model.hear_tick()
+
+  var changes = Change.all[..] + Change.all + [Change.move_verse, :add_verse, :show_verse]
+  rng.shuffle(edit changes)
+  for change in changes {
+    model.make(tab, change, rng.below(10_000))
+    model.listen(1 + rng.below(20))
+    expect_verse_shown(tab, model.song, model.verse())
+  }
+
+  calls = Speaker.play.calls
+  began = calls[0].args.at_micros - model.due[0].0
+  expect calls.map(call => (call.args.at_micros - began, call.args.tone)) == model.due
+  expect Speaker.hush.calls.is_empty()
+}
