@@ -47,8 +47,8 @@ pub fn Sketch.song(self, most_beats: Int = max_beats) -> Song {
   Song { tune, verses, method: @method }
 }
 
-// Generated sketches are short, and leap about. These are long and move by small steps, as tunes do,
-// so their notes compete for pegs.
+// Generated sketches are short, and leap about. These are long and move by small steps, as tunes
+// do, so their notes compete for pegs.
 pub fn tuneful_sketch(seed: Int) -> Sketch {
   var rng = random.new(seed), notes = List<SketchedNote>(), chords = List<SketchedChord>()
   var pitch = rng.below(49)

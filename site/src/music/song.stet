@@ -116,6 +116,16 @@ pub fn Song.rings(self) -> List<Ring> {
 pub fn Song.position_of(self, id: u8) -> Int? { @verses.find_where(verse => verse.id == id) }
 
 pub fn Song.set_ring(edit self, id: u8, ring: Ring) {
+  claim @tune == old @tune and @method == old @method and @verses.size == old @verses.size
+  claim every v in 0..@verses.size {
+    before = (old @verses)[v]
+    if before.id != id {
+      @verses[v] == before
+    } else {
+      @verses[v].id == id and (@verses[v].ring else @tune.original().ring) == ring
+    }
+  }
+
   own_ring = if ring == @tune.original().ring { none } else { some(ring) }
 
   // allow(slow-guard): there are at most eight verses.

@@ -9,6 +9,15 @@ import ./roles { Anchors, Third }
 // That covers a song that loops, a verse that's repeated, and verses that are put in a new order.
 pub fn joins_well(before: [Int], verses: [List<Int>]) -> Bool {
   proved require verses.all(verse => verse.size == before.size)
+  spec end = before.size - 1
+  claim result
+    == (end < 0
+      or (every a in verses {
+        every b in verses {
+          (before[0] <= before[end] or b[0] >= a[end])
+            and (before[0] >= before[end] or b[0] <= a[end])
+        }
+      }))
 
   last = before.size - 1
   last < 0
