@@ -9,10 +9,14 @@ It's written in Stet, whose pages are experimental. It has only been tried in Ch
     stet test           # runs the tests, some of them in Chromium
     stet release        # writes the site to site/dist
 
+## An open question
+
+Should direction ever cost a tune its third? Take `Eb4 G F` in C minor, with one verse in Major and one in Hirajoshi. The Hirajoshi verse ends on E♭, so the Major verse starts on D and not E, or the fall between them would become a rise. Ending the Hirajoshi verse on G would keep both the direction and the third, though it flattens a step. For now the third gives way, as *Direction comes before role* says below.
+
 ## Using it
 
 - **Press Play, and move the pegs.** Drag a peg, press a place to add or remove one, or pick a named scale. Lines from the inner ring show where each old note goes. The third and the fifth come first, and the other notes keep their order and fit around them by role. Dotted lines mean that a note has to share a peg, which can happen while a peg elsewhere goes unused.
-- **Read the roll.** Dashed ghosts are the notes as written. A bracket marks a rise or a fall that has gone flat.
+- **Read the roll.** Dashed ghosts are the notes as written. A bracket marks a rise or a fall that has gone flat. One on the first note is for the step from the verse before it in the list.
 - **Choose how crowded notes are fitted.** *Look ahead* gives each note that has no peg whichever neighbor flattens the fewest steps. *Nearest peg* doesn't look ahead, and *Bend* lets other notes step aside too. Chords always take the nearest pegs.
 - **Give each verse a ring.** There can be eight, and they play in turn.
 - **Write a tune** by drawing it, or by typing `C4 D E:2` and `C Am:2 G7:2`. It can have 240 beats, in quarters of a beat, from C3 to C7.
@@ -20,7 +24,7 @@ It's written in Stet, whose pages are experimental. It has only been tried in Ch
 
 ## The rules
 
-These are proved of `arrange`, in [arrangement.stet](site/src/music/arrangement.stet), for every song and ring. They hold for the melody and for each of the four voices of the chords.
+These are proved of `arrange`, in [arrangement.stet](site/src/music/arrangement.stet), for every song and ring. They hold for the melody and for each of the four voices of the chords. Before they're refitted, those voices are proved to be just the written chords: each chord's own notes, with its root in the bass, struck where it starts and at each bar line, and held until it ends.
 
 1. Every refitted note is in its verse's scale.
 2. The home note stays home, in its own octave.
@@ -31,9 +35,12 @@ These are proved of `arrange`, in [arrangement.stet](site/src/music/arrangement.
 7. A written fifth stays as written, on every ring that has a peg seven places above home.
 8. The tune's third, which is the third of its *Written in* scale, stays as written on every ring that has its peg. On a ring with only the other third, it takes that one.
 
-Rules 7 and 8 have two exceptions. *Bend* may step a melody note one peg aside. And direction between verses comes before role, as decided below. That can only put a minor third on the next peg down, in place of raising it. The third has to be the lower of a line's first and last notes, and another verse, fitted alone, has to bring the higher of the two down to that third or below it. No note at all is held back if the verses, fitted alone, lead into each other well.
+Rules 7 and 8 have two exceptions, and both are proved to go no further than the next peg.
 
-It's also proved that a note always has somewhere to go, that a melody's notes never overlap, and that opening a tune keeps your own in the menu. Telling your own from the songbook's is only tested. A proof says nothing of a call that panics, so a test arranges generated songs to look for one.
+- *Bend* may step a melody note one peg aside.
+- Direction between verses comes before role, as decided below. That can only put a minor third on the next peg down, where it would have been raised. It has to be the lower of a line's first and last notes, in a song of several verses, and some verse, fitted alone, has to bring the higher of the two down to that third or below it.
+
+No note of any role is held back if the verses, fitted alone, lead into each other well. In both places, "fitted alone" is the look-ahead's own answer, whose quality is only tested.
 
 Three things were decided where the brief is silent.
 
@@ -41,19 +48,34 @@ Three things were decided where the brief is silent.
 - **Direction comes before role.** If one verse would lead into another the wrong way, notes are held back from crossing the lower of the tune's first and last notes, even if that takes them off their pegs. A minor third is still raised, if every verse leaves room for that.
 - **A change is heard from the next note,** give or take 70 ms. A note that's already sounding finishes, and rule 4 doesn't cover the step across the moment of a change.
 
+## What else is proved, and where it stops
+
+| | Proved | Only tested |
+|-|-|-|
+| The speaker | On any tick of any verse, each note that's due gets one tone, with its pitch and its length in ticks, and nothing else does. The chords' upper voices are due on every beat. So rules 1, 2, 3 and 5 hold of the tones. A verse lasts until its last note has ended. | How long a tick is, that the ticks come in turn and on time, and which verse comes next. Rule 4 rests on those. |
+| A change while it plays | A tick's tones come from the arrangement as it is when they're sent, and within a verse, from the one that's shown. Nothing else is sounded while it plays. Only Pause, moving the playhead or opening a tune from the menu can cut a tone short. | That tones are sent only 70 ms ahead, and that each control makes the right change. |
+| A MIDI file | A track's events are a start and an end for each note of each verse of its parts, and no others. They're in order of time, with ends before starts. Voices that meet on a pitch play it once. | That the tracks are given the right parts and verse length, and the file's bytes. |
+| The roll | The notes that are listed for marks are just those whose step has gone flat. The count of moved notes is right, and a frame has a row for each note that it's given. | All that's drawn from those, and the ghosts. |
+| Editing | A melody's notes never overlap. A chord goes on just its beats, and a ring to just its verse. Opening a tune keeps your own in the menu. | Telling your own tunes from the songbook's. |
+
+The proofs about the speaker and about changes rest on Stet's experimental model of a page. It's also proved that a note always has somewhere to go. A proof says nothing of a call that panics, so tests arrange generated songs, and the fullest one, to look for that. The limits on a saved or linked song are checked as it's read.
+
 ## What's only tested
 
-- **That the refit is a good one.** The rules would allow a dull refit. The pairing of the other pegs by role is checked by examples and generated rings. Looking ahead is compared with trying every line, on six-note tunes, and none that keeps the roles flattens fewer steps. It looks to the end of a verse, and not into the next.
-- **That *Bend* moves a note only to save a step.**
-- **All that's drawn or heard:** the ring's lines, the notes, ghosts, marks, counts and names, the voicing of the written chords, and which tones go to the speaker and when. The synthesizer itself is run in Chromium, but no test listens to it.
-- Typing, drawing, dragging, Undo, saving, links and MIDI files.
+- **That the refit is a good one.** The rules would allow a dull refit. The pairing of the other pegs by role is checked by examples and generated rings. Looking ahead is compared with trying every line, on six-note tunes, with and without notes held back, and none that keeps the roles flattens fewer steps. It looks to the end of a verse, and not into the next.
+- **That *Bend* moves a note only to save a step,** on generated lines where nothing is held back.
+- **Playing.** In [playing.tests](site/src/playing.tests), eight generated songs play while pegs are pressed and dragged, and verses are chosen, moved, added and removed. Every tone is compared with a plain model, and the roll is read back after each change. Changes on either side of the 70 ms are tried by examples.
+- **The roll.** The notes, ghosts, marks and chords of sixteen generated songs are read back by where they're placed. The ring's lines and the chords' names are checked by examples.
+- **MIDI files and links.** Generated songs, and the fullest one, are read back from both. The songs are ones that the page can write, so each is in a named scale.
+- **The synthesizer** is run in Chromium, and its tuning is checked, but no test listens to it.
+- Typing, drawing, dragging, Undo and saving.
 
 ## The code
 
 | In site/src | What's there |
 |-|-|
 | music/ | The rules, with no vars or views. `roles` anchors home, the third and the fifth and pairs the other pegs, `line` refits a verse with advice from `lookahead`, `verses` joins them up, and `arrangement` does the whole song. |
-| sound/ | Who plays what, and the synthesizer. |
+| sound/ | Who plays what, with the claims about tones, and the synthesizer. The claims about who may use the speaker are in app.stet. |
 | state/ | The open song and its history, the player, and the gestures. |
 | views/ | What's drawn, each with its styles and page tests. |
 
