@@ -1,5 +1,5 @@
 import test_tabs { BrowserTab, css, open_tab, role }
-import ../helpers { caption, notes, open_blank_tune, open_in, open_tune, verses }
+import ../helpers { caption, notes, open_blank_tune, open_in, open_tune, pegs_on, verses }
 import ../music/songbook { first_song }
 
 with test_tabs
@@ -32,6 +32,22 @@ test "a link doesn't cost anyone their own tune" {
   expect tab.texts(css(".tune")) == ["Happy Birthday"] and caption(tab) == "Hirajoshi"
   open_tune(tab, "My tune")
   expect notes(tab) == "C D G"
+}
+
+// A link from a message opens in a tab of its own, and its Undo goes when that's closed.
+test "a link doesn't cost anyone their verses" {
+  theirs = open_tab("/", browser: "friend")
+  theirs.click("Remove verse 1")
+  mine = open_in("Blues")
+  mine.click("Peg on E")
+  open_tab(copied_link(theirs)).close()
+  mine.reload()
+  expect verses(mine) == "As written, Harmonic minor, Hijaz"
+
+  mine.click("Earlier verses")
+  mine.click(role(:menuitem, "Your own, As written, Harmonic minor, Hijaz"))
+  expect pegs_on(mine) == "F A♭ B♭ B C E♭ E"
+  expect verses(mine) == "Your own, As written, Harmonic minor, Hijaz"
 }
 
 test "a damaged link is explained, and changes nothing" {
