@@ -1,10 +1,10 @@
-// All that the page saves: the song that's open, and a shelf for the other tunes that someone
-// wrote.
+// All that the page saves: the song that's open, a shelf for the other tunes that someone wrote,
+// and the verses that have made way for a link's.
 import json { Json }
-import ./song { Song, Tune }
+import ./song { Song, Tune, Verse, Verses }
 import ./songbook { blank, first_song, tunes }
 
-pub data Library { song: Song, shelf: List<Tune> = [] }
+pub data Library { song: Song, shelf: List<Tune> = [], earlier_verses: List<Verses> = [] }
 pub Library is Json
 
 pub const first_library = Library { song: first_song }
@@ -24,6 +24,31 @@ pub fn Library.open(edit self, tune: Tune) {
   if is_own(@song.tune) { @shelf.insert(0, @song.tune) }
   @shelf.retain(shelved => shelved != tune)
   @song.tune = tune
+}
+
+// Opens a song that a link has brought. No tune or verses of one's own are lost by it.
+pub fn Library.open_song(edit self, song: Song) {
+  claim @song == song
+  claim if is_own(old @song.tune) { @has_tune(old @song.tune) }
+  claim every shelved in old @shelf { @has_tune(shelved) }
+  claim are_alike(old @song.verses, first_song.verses) or @has_verses(old @song.verses)
+  claim every earlier in old @earlier_verses { @has_verses(earlier) }
+
+  @open(song.tune)
+  @song = song
+}
+
+spec fn Library.has_tune(self, tune: Tune) -> Bool { @song.tune == tune or @shelf.has(tune) }
+
+spec fn Library.has_verses(self, verses: [Verse]) -> Bool {
+  are_alike(@song.verses, verses) or (any earlier in @earlier_verses { are_alike(earlier, verses) })
+}
+
+// A link numbers its verses afresh, so only their rings count.
+fn are_alike(a: [Verse], b: [Verse]) -> Bool {
+  claim result == (a.size == b.size and (every v in 0..a.size { a[v].ring == b[v].ring }))
+
+  a.map(verse => verse.ring) == b.map(verse => verse.ring)
 }
 
 pub fn Library.discard_tune(edit self) { @song.tune = blank }

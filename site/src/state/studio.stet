@@ -119,11 +119,7 @@ pub fn remove_verse(id: u8) {
 }
 
 pub fn open_song(song: Song) {
-  change_library(library => {
-    library.open(song.tune)
-    library.song = song
-  })
-
+  change_library(library => library.open_song(song))
   show_verse(song.verses[0].id)
   set_mode(:refit)
 }
