@@ -20,7 +20,7 @@ Should direction ever cost a tune its third? Take `Eb4 G F` in C minor, with one
 - **Choose how crowded notes are fitted.** *Look ahead* gives each note that has no peg whichever neighbor flattens the fewest steps. *Nearest peg* doesn't look ahead, and *Bend* lets other notes step aside too. Chords always take the nearest pegs.
 - **Give each verse a ring.** There can be eight, and they play in turn.
 - **Write a tune** by drawing it, or by typing `C4 D E:2` and `C Am:2 G7:2`. It can have 240 beats, in quarters of a beat, from C3 to C7.
-- **Keep it.** The browser saves your song, and your other tunes stay in the title's menu. Share gives a link or a MIDI file, and `?` lists the keys.
+- **Keep it.** The browser saves your song, and your other tunes stay in the title's menu. Share gives a link or a MIDI file, and `?` lists the keys. A link brings its own verses, and yours then wait under *Earlier verses*.
 
 ## The rules
 
@@ -56,7 +56,7 @@ Three things were decided where the brief is silent.
 | A change while it plays | A tick's tones come from the arrangement as it is when they're sent, and within a verse, from the one that's shown, unless the tune is being played as written. Nothing else is sounded while it plays. Only Pause, moving the playhead or opening another tune can cut a tone short. | That tones are sent only 70 ms ahead, and that each control makes the right change. |
 | A MIDI file | A track's events are a start and an end for each note of each verse of its parts, and no others. They're in order of time, with ends before starts. Voices that meet on a pitch play it once. | That the tracks are given the right parts and verse length, and the file's bytes. |
 | The roll | The notes that are listed for marks are just those whose step has gone flat. The count of moved notes is right, and a frame has a row for each note that it's given. | All that's drawn from those, and the ghosts. |
-| Editing | A melody's notes never overlap. A chord goes on just its beats, and a ring to just its verse. Opening a tune keeps your own in the menu. | Telling your own tunes from the songbook's. |
+| Editing | A melody's notes never overlap. A chord goes on just its beats, and a ring to just its verse. Opening a tune or a link keeps your own tune in the menu, and a link keeps your verses too. | Telling your own tunes from the songbook's. |
 
 The proofs about the speaker and about changes rest on Stet's experimental model of a page. It's also proved that a note always has somewhere to go. A proof says nothing of a call that panics, so tests arrange generated songs, and the fullest one, to look for that. The limits on a saved or linked song are checked as it's read.
 

@@ -31,14 +31,33 @@ pub fn Library.open_song(edit self, song: Song) {
   claim @song == song
   claim if is_own(old @song.tune) { @has_tune(old @song.tune) }
   claim every shelved in old @shelf { @has_tune(shelved) }
-  claim are_alike(old @song.verses, first_song.verses) or @has_verses(old @song.verses)
-  claim every earlier in old @earlier_verses { @has_verses(earlier) }
+  claim @has_verses_of(old self)
 
   @open(song.tune)
-  @song = song
+  @open_verses(song.verses)
+  @song.method = song.method
+}
+
+// Gives the tune other verses, and keeps those that it had, unless they're the page's first ones.
+pub fn Library.open_verses(edit self, verses: Verses) {
+  claim @song == Song { ..old @song, verses } and @shelf == old @shelf
+  claim @has_verses_of(old self)
+
+  if not are_alike(@song.verses, first_song.verses) {
+    @earlier_verses.retain(earlier => not are_alike(earlier, @song.verses))
+    @earlier_verses.insert(0, @song.verses)
+  }
+
+  @earlier_verses.retain(earlier => not are_alike(earlier, verses))
+  @song.verses = verses
 }
 
 spec fn Library.has_tune(self, tune: Tune) -> Bool { @song.tune == tune or @shelf.has(tune) }
+
+spec fn Library.has_verses_of(self, before: Library) -> Bool {
+  (are_alike(before.song.verses, first_song.verses) or @has_verses(before.song.verses))
+    and (every earlier in before.earlier_verses { @has_verses(earlier) })
+}
 
 spec fn Library.has_verses(self, verses: [Verse]) -> Bool {
   are_alike(@song.verses, verses) or (any earlier in @earlier_verses { are_alike(earlier, verses) })

@@ -6,7 +6,7 @@ import ../music/key { Key }
 import ../music/library { Library, first_library }
 import ../music/ring { Ring }
 import ../music/scales { title_of }
-import ../music/song { Song }
+import ../music/song { Song, Verses }
 
 // Undo would erase what another tab has done, so the history ends when that tab saves.
 live saved = storage.slot("library", first_library, on.outside_change: forget_history())
@@ -20,6 +20,7 @@ var burst: Burst? = none
 pub live can_undo = @history.can_undo()
 pub live can_redo = @history.can_redo()
 pub live shelf = @saved.value.shelf
+pub live earlier_verses = @saved.value.earlier_verses
 
 // What the song would be if the drag in progress ended now. It's drawn and played, but not kept.
 var draft: Song? = none
@@ -117,6 +118,13 @@ pub fn remove_verse(id: u8) {
     show_verse(@song.verses[min(position, @song.verses.size - 1)].id)
   }
 }
+
+pub fn open_verses(verses: Verses) {
+  change_library(library => library.open_verses(verses))
+  show_verse(verses[0].id)
+}
+
+pub fn forget_earlier_verses() { change_library(library => library.earlier_verses.clear()) }
 
 pub fn open_song(song: Song) {
   change_library(library => library.open_song(song))

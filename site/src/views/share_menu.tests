@@ -50,6 +50,25 @@ test "a link doesn't cost anyone their verses" {
   expect verses(mine) == "Your own, As written, Harmonic minor, Hijaz"
 }
 
+test "earlier verses are listed once, can be forgotten, and leave out the page's first ones" {
+  friend = open_in("Blues")
+  address = copied_link(friend)
+  tab = open_tab(address, browser: "mine")
+  tab.visit(address)
+  expect caption(tab) == "Blues" and not tab.is_visible("Earlier verses")
+  for _ in 0..2 {
+    tab.click(css(".choice", text: "Bugle"))
+    tab.visit(address)
+  }
+
+  tab.click("Earlier verses")
+  expect tab.texts(role(:menuitem)) == ["Bugle, As written, Harmonic minor, Hijaz", "Forget these"]
+  tab.click("Forget these")
+  expect not tab.is_visible("Earlier verses")
+  tab.click("Undo")
+  expect tab.is_visible("Earlier verses")
+}
+
 test "a damaged link is explained, and changes nothing" {
   tab = open_in("Blues")
   tab.visit(copied_link(tab)[..200])

@@ -1,6 +1,7 @@
 // The song's verses, in the order that they're played, each with its ring.
 import icons { Icon }
 import extra/sortable { Sortable }
+import widgets/menus
 import ../music/scales { Scale, title_of }
 import ../music/song { Verse, max_verses }
 import ../state/player
@@ -13,6 +14,7 @@ pub view VerseList() {
     <header>
       <h2>"Verses"</h2>
       <p class="hint">"Each has its own ring. Drag them to change the order."</p>
+      if not studio.earlier_verses.is_empty() { <EarlierVerses/> }
       <button
         class="small toggle"
         aria-pressed={player.repeats_verse}
@@ -30,7 +32,7 @@ pub view VerseList() {
       class="cards"
       items={studio.song.verses}
       id={verse => verse.id}
-      name={verse => "the {verse.ring.map(ring => title_of(ring)) else "As written"} verse"}
+      name={verse => "the {name_of(verse)} verse"}
       label="Verses"
       flow={:across}
       on.move={reorder(value)}
@@ -42,6 +44,24 @@ pub view VerseList() {
       }
     </Sortable>
   </section>
+}
+
+fn name_of(verse: Verse) -> Text { verse.ring.map(ring => title_of(ring)) else "As written" }
+
+// The verses that links have replaced. Those that are chosen change places with the song's.
+view EarlierVerses() {
+  <menus.Menu class="small">
+    view label() { <Icon name={icons.history}/>"Earlier verses" }
+    for i, verses in studio.earlier_verses key i {
+      <menus.MenuItem on.click={studio.open_verses(verses)}>
+        {verses.map(name_of).join(", ")}
+      </menus.MenuItem>
+    }
+    <hr/>
+    <menus.MenuItem on.click={studio.forget_earlier_verses()}>
+      <Icon name={icons.trash_2}/>"Forget these"
+    </menus.MenuItem>
+  </menus.Menu>
 }
 
 view Card(id: u8, position: Int) {
