@@ -35,6 +35,40 @@ test "a mistake is explained, and stays there to be mended while the tune is lef
   expect not tab.has_text(css("#help-melody"), "isn't a note.")
 }
 
+test "what follows a mistake outlasts a new meter, a reload and another tune" {
+  text = "C4 D E F G H A B C"
+  tab = open_blank_tune()
+  tab.type("Melody", text)
+  match each("meter", "reload", "tune") {
+    "meter" => tab.type("Beats a bar", "3")
+    "reload" => tab.reload()
+    else => {
+      open_tune(tab, "Write a new tune")
+      tab.type("Melody", "A4")
+      open_tune(tab, "My tune")
+    }
+  }
+
+  tab.click(role(:tab, "Write a tune"))
+  expect tab.value("Melody") == text and tab.has_text(css("#help-melody"), "“H” isn't a note.")
+}
+
+test "what's typed for one tune doesn't turn up in another" {
+  tab = open_blank_tune()
+  tab.paste("Chords", "C F/A G")
+  open_tune(tab, "Write a new tune")
+  expect tab.value("Chords") == ""
+}
+
+test "chords that were typed in four aren't shown for the same ones in three" {
+  tab = open_blank_tune()
+  tab.paste("Chords", "C:4 G:4")
+  tab.click("New tune")
+  tab.type("Beats a bar", "3")
+  for name in ["C", "G"] { tab.click(css("button", text: name)) }
+  expect tab.value("Chords") == "C | G"
+}
+
 test "a burst of typing is one step, and Undo shows in the field" {
   tab = open_blank_tune()
   tab.type("Melody", "c d e")
