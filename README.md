@@ -19,7 +19,7 @@ Should direction ever cost a tune its third? Take `Eb4 G F` in C minor, with one
 - **Read the roll.** Dashed ghosts are the notes as written. A bracket marks a rise or a fall that has gone flat. One on the first note is for the step from the verse before it in the list.
 - **Choose how crowded notes are fitted.** *Look ahead* gives each note that has no peg whichever neighbor flattens the fewest steps. *Nearest peg* doesn't look ahead, and *Bend* lets other notes step aside too. Chords always take the nearest pegs.
 - **Give each verse a ring.** There can be eight, and they play in turn.
-- **Write a tune** by drawing it, or by typing `C4 D E:2` and `C Am:2 G7:2`. It can have 240 beats, in quarters of a beat, from C3 to C7.
+- **Write a tune** by drawing it, or by typing `C4 D E:2` and `C Am:2 G7:2`. It can have 240 beats, in quarters of a beat, from C3 to C7. Text with a mistake isn't played or shared, but it's saved with its tune until you mend it, or change that line on the roll.
 - **Keep it.** The browser saves your song, and your other tunes stay in the title's menu. Share gives a link or a MIDI file, and `?` lists the keys. A link brings its own verses, and yours then wait under *Earlier verses*.
 
 ## The rules
@@ -68,7 +68,8 @@ The proofs about the speaker and about changes rest on Stet's experimental model
 - **The roll.** The notes, ghosts, marks and chords of sixteen generated songs are read back by where they're placed. The ring's lines and the chords' names are checked by examples.
 - **MIDI files and links.** Generated songs, and the fullest one, are read back from both. The songs are ones that the page can write, so each is in a named scale.
 - **The synthesizer** is run in Chromium, and its tuning is checked, but no test listens to it.
-- Typing, drawing, dragging, Undo and saving.
+- **Typing.** In [typing.tests](site/src/typing.tests), both fields are checked after generated runs of edits, mistakes, reloads and changes of tune.
+- Drawing, dragging, Undo and saving.
 
 ## The code
 

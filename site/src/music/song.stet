@@ -17,6 +17,10 @@ pub data Tune {
   tempo: Tempo = 112,
   melody: Melody = Melody(),
   harmony: Harmony = Harmony {},
+
+  // What was last typed for the melody or the chords, if it has a mistake that's yet to be mended.
+  unread_melody: Text? = none,
+  unread_chords: Text? = none,
 }
 
 pub Tune is Json
@@ -41,7 +45,12 @@ pub fn Tune.ticks(self) -> Int {
   @bars() * @ticks_per_bar()
 }
 
-pub fn Tune.is_empty(self) -> Bool { @melody.notes.is_empty() and @harmony.beats.is_empty() }
+pub fn Tune.is_empty(self) -> Bool {
+  @melody.notes.is_empty()
+    and @harmony.beats.is_empty()
+    and @unread_melody is none
+    and @unread_chords is none
+}
 
 pub fn Tune.voices(self) -> List<List<Note>> { @harmony.voices(@beats_per_bar) }
 

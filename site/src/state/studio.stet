@@ -7,6 +7,7 @@ import ../music/library { Library, first_library }
 import ../music/ring { Ring }
 import ../music/scales { title_of }
 import ../music/song { Song, Verses }
+import ../music/typed
 
 // Undo would erase what another tab has done, so the history ends when that tab saves.
 live saved = storage.slot("library", first_library, on.outside_change: forget_history())
@@ -55,7 +56,11 @@ pub fn change_library(make_change: fn(edit Library)) {
 }
 
 pub fn change(make_change: fn(edit Song)) {
-  change_library(library => make_change(edit library.song))
+  change_library(library => {
+    before = copy library.song.tune
+    make_change(edit library.song)
+    typed.follow_change(before, edit library.song.tune)
+  })
 }
 
 pub fn change_bit_by_bit(field: Burst, make_change: fn(edit Song)) {

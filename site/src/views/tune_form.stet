@@ -1,10 +1,10 @@
 // The tune's title and key, and its melody and chords as text.
 import ../music/key { plain_name }
 import ../music/key_guess { better_key }
-import ../music/notation { read_harmony, read_melody, write_harmony, write_melody }
 import ../music/ring { Place, octave }
 import ../music/scales { Scale, scale_of, title_of }
-import ../music/song { Meter, Tune }
+import ../music/song { Meter }
+import ../music/typed { Line }
 import ../state/studio
 
 pub view TuneForm() {
@@ -18,8 +18,8 @@ pub view TuneForm() {
       />
     </label>
     <div class="choices"><KeyFields/><MeterField/></div>
-    <NotationField line={:melody}/>
-    <NotationField line={:chords}/>
+    <NotationField field={:melody}/>
+    <NotationField field={:chords}/>
     <KeyAdvice/>
   </section>
 }
@@ -80,61 +80,51 @@ view KeyAdvice() {
   }
 }
 
-table Line | title: Str | example: Str                  | help: Str {
-  melody   | "Melody"   | "C4 D E:2 | G:1/2 F#:1/2 G:3" | "A note lasts a beat, or write E4:2 or E4:1/2. With no octave, it takes the nearest. A dash is a rest."
-  chords   | "Chords"   | "C | Am:2 G7:2"               | "A chord lasts a bar, or write G7:2 for two beats."
+table Field | line: Line | title: Str | example: Str                  | help: Str {
+  melody    | :melody    | "Melody"   | "C4 D E:2 | G:1/2 F#:1/2 G:3" | "A note lasts a beat, or write E4:2 or E4:1/2. With no octave, it takes the nearest. A dash is a rest."
+  chords    | :chords    | "Chords"   | "C | Am:2 G7:2"               | "A chord lasts a bar, or write G7:2 for two beats."
 }
 
-fn Line.write(self, tune: Tune) -> Text {
-  if self == :melody { write_melody(tune) } else { write_harmony(tune) }
-}
+// What was last typed, which is shown as it was spelled until the line is changed some other way.
+// `written` is how the page would have written the line just then.
+data Spelling { text: Text, written: Text }
 
-fn Line.read(self, text: Str, tune: Tune) -> Tune {
-  match self {
-    :melody => Tune { ..tune, melody: read_melody(text) }
-    :chords => Tune { ..tune, harmony: read_harmony(text, tune.beats_per_bar) }
-  }
-}
-
-// What was typed, which is shown as it is, mistakes and all, until the line is changed some other
-// way. `written` is how the page would have written the line just then.
-data Typed { text: Text, mistake: Text?, written: Text }
-
-var typed = Map<Line, Typed>()
+var spellings = Map<Line, Spelling>()
 
 fn take_typing(line: Line, text: Str) {
-  tune = line.read(text, studio.tune) catch mistake {
-    @typed[line] = Typed { text, mistake: mistake.message(), written: line.write(studio.tune) }
-    return
-  }
-
-  studio.change_bit_by_bit(:notation, song => song.tune = tune)
-  @typed[line] = Typed { text, mistake: none, written: line.write(tune) }
+  studio.change_bit_by_bit(:notation, song => line.type_in(text, edit song.tune))
+  @spellings[line] = Spelling { text, written: line.write(studio.tune) }
 }
 
-view NotationField(line: Line) {
-  live written = line.write(studio.tune)
-  live current = if @typed.get(line) is some(last) and last.written == @written {
-    last
+fn text_of(line: Line) -> Text {
+  if line.unread(studio.tune) is some(text) { return text }
+  written = line.write(studio.tune)
+  last = @spellings.get(line) else return written
+  if last.written == written and line.is_spelled_by(last.text, studio.tune) {
+    last.text
   } else {
-    Typed { text: @written, mistake: none, written: @written }
+    written
   }
+}
+
+view NotationField(field: Field) {
+  live mistake = field.line.mistake(studio.tune)
 
   <label>
-    {line.title}
+    {field.title}
     <textarea
-      aria-label={line.title}
-      aria-describedby="help-{line.name}"
-      aria-invalid={@current.mistake is not none}
-      placeholder={line.example}
+      aria-label={field.title}
+      aria-describedby="help-{field.name}"
+      aria-invalid={@mistake is not none}
+      placeholder={field.example}
       spellcheck="false"
       autocapitalize="off"
-      value={@current.text}
-      on.input={take_typing(line, value)}
+      value={text_of(field.line)}
+      on.input={take_typing(field.line, value)}
       on.blur={studio.end_burst()}
     ></textarea>
-    <small id="help-{line.name}" class.danger={@current.mistake is not none} aria-live="polite">
-      {@current.mistake else line.help}
+    <small id="help-{field.name}" class.danger={@mistake is not none} aria-live="polite">
+      {@mistake?.message() else field.help}
     </small>
   </label>
 }

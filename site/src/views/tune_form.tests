@@ -53,6 +53,24 @@ test "what follows a mistake outlasts a new meter, a reload and another tune" {
   expect tab.value("Melody") == text and tab.has_text(css("#help-melody"), "“H” isn't a note.")
 }
 
+test "a mistake gives way to a chord that's put in, and Undo brings it back" {
+  tab = open_blank_tune()
+  tab.paste("Chords", "C F/A G")
+  tab.click("Put G7")
+  expect tab.value("Chords") == "G7"
+  tab.click("Undo")
+  expect tab.value("Chords") == "C F/A G"
+}
+
+test "chords that were too long are taken once the bar is short enough" {
+  tab = open_blank_tune()
+  tab.paste("Chords", "-:231 C F G")
+  expect tab.has_text(css("#help-chords"), "“G” goes past the longest tune")
+  tab.type("Beats a bar", "3")
+  expect tab.texts(css(".written-chord")) == ["C", "F", "G"]
+  expect tab.value("Chords") == "-:231 | C | F | G"
+}
+
 test "what's typed for one tune doesn't turn up in another" {
   tab = open_blank_tune()
   tab.paste("Chords", "C F/A G")

@@ -1,0 +1,48 @@
+// Typing a tune's melody or its chords. Text with a mistake in it can't become notes, so it waits
+// in the tune, where it's saved and undone along with them.
+import ./notation { Mistake, read_harmony, read_melody, write_harmony, write_melody }
+import ./song { Tune }
+
+pub type Line = melody | chords
+
+pub fn Line.write(self, tune: Tune) -> Text {
+  if self == :melody { write_melody(tune) } else { write_harmony(tune) }
+}
+
+fn Line.read(self, text: Str, tune: Tune) -> Tune {
+  match self {
+    :melody => Tune { ..tune, melody: read_melody(text), unread_melody: none }
+    :chords => Tune { ..tune, harmony: read_harmony(text, tune.beats_per_bar), unread_chords: none }
+  }
+}
+
+pub fn Line.type_in(self, text: Str, edit tune: Tune) {
+  tune = @read(text, tune) catch _ {
+    if self == :melody { tune.unread_melody = text } else { tune.unread_chords = text }
+    return
+  }
+}
+
+pub fn Line.unread(self, tune: Tune) -> Text? {
+  if self == :melody { tune.unread_melody } else { tune.unread_chords }
+}
+
+pub fn Line.mistake(self, tune: Tune) -> Mistake? {
+  _ = @read(try @unread(tune), tune) catch mistake { return mistake }
+  none
+}
+
+// Whether some text says just what the tune has on this line.
+pub fn Line.is_spelled_by(self, text: Str, tune: Tune) -> Bool {
+  (@read(text, tune) catch _ { return false }) == tune
+}
+
+// Brings waiting text up to date with a change to its tune. It gives way to a line that's been
+// changed on the roll, and chords that were too long may fit in a shorter bar.
+pub fn follow_change(before: Tune, edit tune: Tune) {
+  if tune.melody != before.melody { tune.unread_melody = none }
+  if tune.harmony != before.harmony { tune.unread_chords = none }
+  if tune.beats_per_bar != before.beats_per_bar and Line.chords.unread(tune) is some(text) {
+    Line.chords.type_in(text, edit tune)
+  }
+}
