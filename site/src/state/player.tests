@@ -138,6 +138,34 @@ test "the song waits on a verse while one of its pegs is held" {
   expect caption(tab) == "Dorian" and heard_on(:lead) == [65, 60, 60, 62]
 }
 
+// The second verse is due 1570 ms after Play is pressed. Its first chord has an E, and Hirajoshi
+// has no peg for that.
+test "a peg that's picked up as a verse ends belongs to the verse that's heard" {
+  ms_early = each(200, 71, 69, 1)
+  tab = open_tab("/")
+  tab.click("Go to bar 9")
+  tab.click("Play")
+  wait((1570 - ms_early) * 1ms)
+  grab_peg(tab, 7)
+  wait((200 + ms_early) * 1ms)
+  expect (caption(tab), heard_on(:chord)[9..])
+    == if ms_early > 70 {
+      ("Hirajoshi", [55, 60, 65][..])
+    } else {
+      ("As written", [55, 60, 64][..])
+    }
+}
+
+test "the original is still heard if it's asked for just as a verse ends" {
+  tab = open_tab("/")
+  tab.click("Go to bar 9")
+  tab.click("Play")
+  wait(1530ms)
+  tab.click("Hear the original")
+  wait(200ms)
+  expect tab.attribute("Hear the original", "aria-pressed") == "true"
+}
+
 test "the tempo sets the speed" {
   tab = open_tab("/")
   tab.type("Tempo", "60")
