@@ -88,16 +88,18 @@ task play {
 // Sends a tick's tones ahead, and moves the playhead when they're heard. A tick past the end of the
 // tune is the first of the next verse.
 fn play_tick(next: Int, due: Int) {
-  // The tones come from the song as it is now, and from the shown verse until that has ended.
+  // The tones come from the song as it is now, and from the verse that's shown.
   claim before strike(arrangement, _, _, tempo, at) {
     arrangement == studio.arrangement and tempo == studio.tune.tempo and at == due
   }
 
   claim before strike(_, struck_verse, struck_tick, _, _) {
-    next >= studio.tune.ticks()
-      or (struck_tick == next
-        and struck_verse == if @plays_as_written { none } else { some(studio.verse) })
+    struck_tick == (if next < studio.tune.ticks() { next } else { 0 })
+      and struck_verse == if @plays_as_written { none } else { some(studio.verse) }
   }
+
+  // Tones can't be called back, so the verse is settled before they're sent.
+  claim before studio.show_verse(_) { strike never called }
 
   has_ended = next >= studio.tune.ticks()
   start = if has_ended { 0 } else { next }
