@@ -46,14 +46,14 @@ Three things were decided where the brief is silent.
 
 - **The original scale** is the tune's key, with a peg for each other note that its melody or chords use. That's the choice called *As written*. Greensleeves has nine pegs, so plain *Minor* does change it.
 - **Direction comes before role.** If one verse would lead into another the wrong way, notes are held back from crossing the lower of the tune's first and last notes, even if that takes them off their pegs. A minor third is still raised, if every verse leaves room for that.
-- **A change is heard from the next note,** give or take 70 ms. A note that's already sounding finishes, and rule 4 doesn't cover the step across the moment of a change.
+- **A change is heard from the next note,** give or take 70 ms. A note that's already sounding finishes, and rule 4 doesn't cover the step across the moment of a change. The page turns to the next verse 70 ms before that's heard.
 
 ## What else is proved, and where it stops
 
 | | Proved | Only tested |
 |-|-|-|
 | The speaker | On any tick of any verse, each note that's due gets one tone, with its pitch and its length in ticks, and nothing else does. The chords' upper voices are due on every beat. So rules 1, 2, 3 and 5 hold of the tones. A verse lasts until its last note has ended. | How long a tick is, that the ticks come in turn and on time, and which verse comes next. Rule 4 rests on those. |
-| A change while it plays | A tick's tones come from the arrangement as it is when they're sent, and within a verse, from the one that's shown, unless the tune is being played as written. Nothing else is sounded while it plays. Only Pause, moving the playhead or opening another tune can cut a tone short. | That tones are sent only 70 ms ahead, and that each control makes the right change. |
+| A change while it plays | A tick's tones come from the arrangement as it is when they're sent, and from the verse that's shown then, unless the tune is being played as written. Nothing else is sounded while it plays. Only Pause, moving the playhead or opening another tune can cut a tone short. | That tones are sent only 70 ms ahead, and that each control makes the right change. |
 | A MIDI file | A track's events are a start and an end for each note of each verse of its parts, and no others. They're in order of time, with ends before starts. Voices that meet on a pitch play it once. | That the tracks are given the right parts and verse length, and the file's bytes. |
 | The roll | The notes that are listed for marks are just those whose step has gone flat. The count of moved notes is right, and a frame has a row for each note that it's given. | All that's drawn from those, and the ghosts. |
 | Editing | A melody's notes never overlap. A chord goes on just its beats, and a ring to just its verse. Opening a tune or a link keeps your own tune in the menu, and a link keeps your verses too. | Telling your own tunes from the songbook's. |

@@ -78,15 +78,25 @@ task play {
     await play_tick(next, due)
     due += tick_length(studio.tune.tempo).micros()
     await sleep_until(due - lead_time.micros())
-    next = @position + 1
+    next = move_on()
 
     // After a stall, the song goes on from where it was, and doesn't rush to catch up.
     if Clock.monotonic_micros() > due { due = Clock.monotonic_micros() + lead_time.micros() }
   }
 }
 
-// Sends a tick's tones ahead, and moves the playhead when they're heard. A tick past the end of the
-// tune is the first of the next verse.
+// Gives the tick that comes next. After a verse's last, the next verse is shown at once, a moment
+// before it's heard, so that a peg that's picked up in that moment is one of its own.
+fn move_on() -> Int {
+  has_ended = @position + 1 >= studio.tune.ticks()
+  step = if has_ended and not @stays_on_verse { 1 } else { 0 }
+  studio.show_verse(studio.song.verses[(studio.verse + step) % studio.song.verses.size].id)
+  if not has_ended { return @position + 1 }
+  @position = 0
+  0
+}
+
+// Sends a tick's tones ahead, and moves the playhead when they're heard.
 fn play_tick(next: Int, due: Int) {
   // The tones come from the song as it is now, and from the verse that's shown.
   claim before strike(arrangement, _, _, tempo, at) {
@@ -94,24 +104,16 @@ fn play_tick(next: Int, due: Int) {
   }
 
   claim before strike(_, struck_verse, struck_tick, _, _) {
-    struck_tick == (if next < studio.tune.ticks() { next } else { 0 })
+    struck_tick == next
       and struck_verse == if @plays_as_written { none } else { some(studio.verse) }
   }
 
   // Tones can't be called back, so the verse is settled before they're sent.
-  claim before studio.show_verse(_) { strike never called }
+  claim studio.show_verse never called
 
-  has_ended = next >= studio.tune.ticks()
-  start = if has_ended { 0 } else { next }
-  moves_on = has_ended and not @stays_on_verse
-  verse = if moves_on { (studio.verse + 1) % studio.song.verses.size } else { studio.verse }
-  (from_id, to_id) = (studio.verse_id, studio.song.verses[verse].id)
-  strike(studio.arrangement, heard(verse), start, studio.tune.tempo, due)
+  strike(studio.arrangement, heard(studio.verse), next, studio.tune.tempo, due)
   await sleep_until(due)
-  @position = start
-
-  // In that moment, someone may have chosen another verse, or picked up a peg.
-  if studio.verse_id == from_id and not pegs.is_held { studio.show_verse(to_id) }
+  @position = next
 }
 
 fn sleep_until(micros: Int) { await sleep(max(micros - Clock.monotonic_micros(), 0) * 1us) }
