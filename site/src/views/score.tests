@@ -68,6 +68,17 @@ test "a step that flattens as the song comes round is marked on the first note" 
   )
 }
 
+// The tune falls from E to D as it comes round. Minor pentatonic plays both as E♭.
+test "on a verse that's stayed on, the first note is marked for the step from its own last note" {
+  tab = refitted("D4:2 G:2 E:4", "", "Minor pentatonic")
+  tab.click("Add a verse")
+  tab.click(css(".choice", text: "As written"))
+  tab.click("Verse 1")
+  expect tab.count(css(".flat-mark")) == 0
+  tab.click("Stay on this verse")
+  expect tab.count(css(".flat-mark")) == 1 and tab.texts(css(".flats")) == ["1 flattened"]
+}
+
 test "a chord shows its old name only if it has changed" {
   tab = refitted("C4:8", "C:2 F:2 G", "Mixolydian")
   expect tab.texts(css(".chord b")) == ["C", "F", "Gm"] and tab.texts(css(".chord small")) == ["G"]
