@@ -5,10 +5,12 @@ import test_tabs { BrowserTab, css, wait }
 import ./helpers { drag_peg_over, grab_peg, move_verse_later }
 import ./music/arrangement { arrange }
 import ./music/lookahead { Method }
+import ./music/notation { read_melody }
 import ./music/ring { Place, Ring }
 import ./music/scales { Scale }
 import ./music/sketch { tuneful_sketch }
-import ./music/song { Song, Verse }
+import ./music/song { Song, Tune, Verse }
+import ./music/songbook { blank }
 import ./sound/speaker { Instrument, Speaker, Tone }
 import ./views/reading { expect_verse_shown, open_song, ring_shown }
 
@@ -187,4 +189,32 @@ test "whatever is changed while it plays, the speaker and the roll follow from t
   began = calls[0].args.at_micros - model.due[0].0
   expect calls.map(call => (call.args.at_micros - began, call.args.tone)) == model.due
   expect Speaker.hush.calls.is_empty()
+}
+
+// This goes by the speaker's tones alone, and has no model of which verse follows which. The tunes
+// end a step from where they start, so that the step between verses often flattens.
+test "a verse has a mark for each step that's heard to go flat" {
+  set_time_limit(2m)
+  (seed, stays) = (each(0..8), each(false, true))
+  var rng = random.new(seed)
+  melody = read_melody(["D4 G E", "E4 G D", "A4 E B4", "F4 C E"][seed % 4])
+  scales = [Scale.major, :minor_pentatonic, :hirajoshi, :bugle]
+  song = Song {
+    tune: Tune { ..blank, melody, beats_per_bar: 3, tempo: 200 },
+    verses: List.filled_by(3, i => Verse { id: u8(i), ring: scales[rng.below(4)].ring }),
+  }
+
+  tab = open_song(song)
+  if stays { tab.click("Stay on this verse") }
+  tab.click("Play")
+  wait(800ms)
+  for _ in 0..3 {
+    wait(900ms)
+    heard = Speaker.play.calls.map(call => call.args.tone.pitch).reversed()
+    flat = [0, 1, 2].count(i => heard[i] == heard[i + 1])
+    expect tab.count(css(".flat-mark")) == flat
+    expect tab.texts(css(".legend li"))[2].starts_with("{flat} ")
+    expect tab.texts(css(".shown .flats")).join("")
+      == if flat > 0 { "{flat} flattened" } else { "" }
+  }
 }
