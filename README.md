@@ -16,7 +16,7 @@ Should direction ever cost a tune its third? Take `Eb4 G F` in C minor, with one
 ## Using it
 
 - **Press Play, and move the pegs.** Drag a peg, press a place to add or remove one, or pick a named scale. Lines from the inner ring show where each old note goes. The third and the fifth come first, and the other notes keep their order and fit around them by role. Dotted lines mean that a note has to share a peg, which can happen while a peg elsewhere goes unused.
-- **Read the roll.** Dashed ghosts are the notes as written. A bracket marks a rise or a fall that has gone flat. One on the first note is for the step from the verse before it in the list.
+- **Read the roll.** Dashed ghosts are the notes as written. A bracket marks a rise or a fall that has gone flat. One on the first note is for the step from the verse before it in the list, or from its own last note with *Stay on this verse*.
 - **Choose how crowded notes are fitted.** *Look ahead* gives each note that has no peg whichever neighbor flattens the fewest steps. *Nearest peg* doesn't look ahead, and *Bend* lets other notes step aside too. Chords always take the nearest pegs.
 - **Give each verse a ring.** There can be eight, and they play in turn.
 - **Write a tune** by drawing it, or by typing `C4 D E:2` and `C Am:2 G7:2`. It can have 240 beats, in quarters of a beat, from C3 to C7. Text with a mistake isn't played or shared, but it's saved with its tune until you mend it, or change that line on the roll.

@@ -159,7 +159,7 @@ fn Model.drag_peg(edit self, tab: BrowserTab, near: Place, pick: Size) {
     drag_peg_over(tab, to)
     @set_ring(start.toggled(from).toggled(to))
     @listen(7, is_peg_held: true)
-    expect_verse_shown(tab, @song, @verse())
+    expect_verse_shown(tab, @song, @verse(), stays: @stays)
   }
 
   tab.pointer_up()
@@ -182,7 +182,7 @@ test "whatever is changed while it plays, the speaker and the roll follow from t
   for change in changes {
     model.make(tab, change, rng.below(10_000))
     model.listen(1 + rng.below(20))
-    expect_verse_shown(tab, model.song, model.verse())
+    expect_verse_shown(tab, model.song, model.verse(), stays: model.stays)
   }
 
   calls = Speaker.play.calls

@@ -222,15 +222,21 @@ fn with_pitches(written: [Note], line: [Int], home: Int) -> List<Note> {
 }
 
 // The notes of a verse that repeat the pitch before them, where the written tune moved. The song
-// goes round, so a verse's first note is compared with the last of the verse before it.
-pub fn Part.flattened(self, verse: Int) -> List<Int> {
+// goes round, so a verse's first note is compared with the last of the verse before it, or with its
+// own last if the verse is repeated.
+pub fn Part.flattened(self, verse: Int, is_repeated: Bool = false) -> List<Int> {
   require 0 <= verse < @verses.size
-  claim result == range_list(0, @written.size).filter(i => @has_gone_flat(verse, i))
+  claim result == range_list(0, @written.size).filter(i => @has_gone_flat(verse, is_repeated, i))
 
   var found = List<Int>()
   for i, note in @verses[verse] {
     before = (i - 1).floor_mod(@written.size)
-    verse_before = if i == 0 { (verse - 1).floor_mod(@verses.size) } else { verse }
+    verse_before = if i == 0 and not is_repeated {
+      (verse - 1).floor_mod(@verses.size)
+    } else {
+      verse
+    }
+
     from = @verses[verse_before][before].pitch
     if is_flattened(@written[before].pitch, @written[i].pitch, from, note.pitch) { found.push(i) }
   }
@@ -238,14 +244,15 @@ pub fn Part.flattened(self, verse: Int) -> List<Int> {
   found
 }
 
-spec fn Part.has_gone_flat(self, verse: Int, i: Int) -> Bool {
+spec fn Part.has_gone_flat(self, verse: Int, is_repeated: Bool, i: Int) -> Bool {
   played = @verses[verse]
   if i > 0 {
     return @written[i].pitch != @written[i - 1].pitch and played[i].pitch == played[i - 1].pitch
   }
 
   last = @written.size - 1
-  verse_before = @verses[if verse == 0 { @verses.size - 1 } else { verse - 1 }]
+  listed_before = if verse == 0 { @verses.size - 1 } else { verse - 1 }
+  verse_before = if is_repeated { played } else { @verses[listed_before] }
   @written[0].pitch != @written[last].pitch and played[0].pitch == verse_before[last].pitch
 }
 

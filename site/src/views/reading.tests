@@ -89,11 +89,12 @@ fn marks_for(written: [Note], played: [Note], verse_before: [Note]) -> List<Note
   marks
 }
 
-pub fn expect_verse_shown(tab: BrowserTab, song: Song, verse: Int) {
+pub fn expect_verse_shown(tab: BrowserTab, song: Song, verse: Int, stays: Bool = false) {
   (arrangement, paper) = (arrange(song), paper_of(tab))
   (written, verses) = (song.tune.melody.notes, arrangement.melody.verses)
   played = verses[verse]
-  marks = marks_for(written, played, verses[(verse + verses.size - 1) % verses.size])
+  verse_before = if stays { verse } else { (verse + verses.size - 1) % verses.size }
+  marks = marks_for(written, played, verses[verse_before])
   expect tab.attribute("Verse {verse + 1}", "aria-pressed") == "true"
   expect ring_shown(tab) == song.rings()[verse]
   expect paper.ticks == song.tune.ticks()

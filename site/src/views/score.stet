@@ -8,7 +8,7 @@ import ./roll { NoteBox, Roll }
 
 live melody = studio.arrangement.melody
 live played = @melody.verses[studio.verse]
-live flattened = @melody.flattened(studio.verse)
+live flattened = @melody.flattened(studio.verse, is_repeated: player.repeats_verse)
 
 // Every verse has the same frame, so that notes move between verses and the paper doesn't.
 live frame =

@@ -66,7 +66,8 @@ view EarlierVerses() {
 
 view Card(id: u8, position: Int) {
   live ring = studio.rings[position]
-  live flattened = studio.arrangement.melody.flattened(position).size
+  live flattened =
+    studio.arrangement.melody.flattened(position, is_repeated: player.repeats_verse).size
   live is_shown = position == studio.verse
 
   <div class="verse tinted" class.shown={@is_shown} style.--hue={hue_of(@ring)}>
