@@ -1,5 +1,8 @@
 import test_tabs { css, open_tab, role, wait }
 import ../helpers { caption, drag_peg_over, grab_peg, move_verse_later, open_in, open_tune, verses }
+import ../music/link
+import ../music/song { Song }
+import ../music/songbook { tunes }
 
 data Listener {}
 
@@ -223,6 +226,15 @@ test "another tune starts from its beginning" {
   tab = open_in("As written")
   tab.click("Go to bar 3")
   open_tune(tab, "Ode to Joy")
+  tab.click("Play")
+  wait(1.2s)
+  expect heard_on(:lead) == [66, 66, 67]
+}
+
+test "so does one that a link has brought" {
+  tab = open_tab("/")
+  tab.click("Go to bar 6")
+  tab.visit("/#song={link.pack(Song { tune: tunes[3] })}")
   tab.click("Play")
   wait(1.2s)
   expect heard_on(:lead) == [66, 66, 67]

@@ -25,6 +25,14 @@ test "a new tune's first chord goes in its first bar" {
   expect tab.value("Chords") == "G"
 }
 
+test "so does the first chord after a tune is deleted" {
+  tab = open_blank_tune()
+  tab.click(css("button", text: "F"))
+  open_tune(tab, "Delete this tune")
+  tab.click(css("button", text: "G"))
+  expect tab.value("Chords") == "G"
+}
+
 test "the longest tune's last bar takes a chord" {
   tab = open_blank_tune()
   tab.paste("Chords", "-:236 C")
