@@ -31,10 +31,15 @@ claim never uses band.strike except [player.play_tick]
 // A note that's sounding finishes, unless someone pauses, moves the playhead or opens another tune.
 claim never uses Speaker.hush except [player.toggle, player.jump_to]
 claim never uses player.toggle except [PlayButton, commands.carry_out]
-claim never uses player.jump_to except [roll.go_to_bar, tune_menu.open, commands.carry_out]
+claim never uses player.jump_to except [roll.go_to_bar, tune_menu.switch_tune, commands.carry_out]
 
 // There's one way to change to another tune, so each is played and written from its start.
-claim never uses studio.change_library except [tune_menu.open, studio.change, studio.open_verses, studio.forget_earlier_verses]
+claim never uses studio.change_library except [
+  tune_menu.switch_tune,
+  studio.change,
+  studio.open_verses,
+  studio.forget_earlier_verses,
+]
 
 view Page() {
   live ring = if studio.mode == :write { studio.original.ring } else { studio.key.ring }

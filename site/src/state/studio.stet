@@ -130,9 +130,3 @@ pub fn open_verses(verses: Verses) {
 }
 
 pub fn forget_earlier_verses() { change_library(library => library.earlier_verses.clear()) }
-
-pub fn open_song(song: Song) {
-  change_library(library => library.open_song(song))
-  show_verse(song.verses[0].id)
-  set_mode(:refit)
-}

@@ -7,6 +7,7 @@ import widgets/toasts
 import ../music/link
 import ../music/midi { midi_file }
 import ../state/studio
+import ./tune_menu
 
 const link_prefix = "song="
 
@@ -46,7 +47,9 @@ task open_link {
 
   packed = router.fragment().strip_prefix(link_prefix) else return
   if link.unpack(packed) is some(shared) {
-    studio.open_song(shared)
+    tune_menu.switch_tune(library => library.open_song(shared))
+    studio.show_verse(shared.verses[0].id)
+    studio.set_mode(:refit)
     toasts.show("Opened a shared song. Undo goes back to the one that you had.")
   } else {
     toasts.show("That link is damaged, or part of it is missing.", kind: :error)

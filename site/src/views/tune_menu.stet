@@ -1,7 +1,7 @@
 // The open tune's title, which is a menu of the others.
 import icons { Icon }
 import widgets/menus
-import ../music/library { is_own }
+import ../music/library { Library, is_own }
 import ../music/song { Tune }
 import ../music/songbook { blank, tunes }
 import ../state/player
@@ -28,7 +28,7 @@ pub view TuneMenu() {
       <Icon name={icons.pencil}/>"Write a new tune"
     </menus.MenuItem>
     if is_own(studio.tune) {
-      <menus.MenuItem on.click={studio.change_library(library => library.discard_tune())}>
+      <menus.MenuItem on.click={switch_tune(library => library.discard_tune())}>
         <Icon name={icons.trash_2}/>
         "Delete this tune"
       </menus.MenuItem>
@@ -42,8 +42,11 @@ pub view NewTuneButton() {
   </button>
 }
 
-fn open(tune: Tune) {
-  studio.change_library(library => library.open(tune))
+fn open(tune: Tune) { switch_tune(library => library.open(tune)) }
+
+// Makes a change that puts another tune in the open one's place.
+pub fn switch_tune(make_change: fn(edit Library)) {
+  studio.change_library(make_change)
   player.jump_to(0)
   chord_editor.rewind()
 }
