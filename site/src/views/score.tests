@@ -88,6 +88,16 @@ test "a chord shows its old name only if it has changed" {
   expect starts == [0, 2, 4]
 }
 
+// The lane has room for only "G·B·" of this chord's name.
+test "a short chord's whole name can be read with the keys alone" {
+  tab = open_in("Whole tone")
+  open_tune(tab, "Frère Jacques")
+  tab.press_in("Go to bar 8", "tab")
+  for _ in 0..2 { tab.press("right") }
+  wait(1s)
+  expect tab.texts(role(:tooltip)) == ["G·B·C♯, was G"]
+}
+
 test "a long roll scrolls to keep the playhead in view" {
   tab = open_in("Minor")
   tab.set_reduced_motion(true)
