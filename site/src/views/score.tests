@@ -98,6 +98,28 @@ test "a short chord's whole name can be read with the keys alone" {
   expect tab.texts(role(:tooltip)) == ["G·B·C♯, was G"]
 }
 
+// The window is narrow, so the roll has to scroll to the later chords.
+test "the keys show all that the pointer does of every chord, from one tab stop" {
+  set_time_limit(3m)
+  song = tuneful_sketch(each(0..3)).song(most_beats: 24)
+  tab = open_song(song)
+  tab.resize(420, 900)
+  tab.press_in("Go to bar {song.tune.bars()}", "tab")
+  expect tab.count(css(".chord")) > 4
+  for i in 0..tab.count(css(".chord")) {
+    chord = css(".chord-lane > :nth-child({i + 1} of .chord)")
+    wait(1s)
+    expect tab.is_focused(chord)
+      and tab.bounding_box(chord).overlaps(tab.bounding_box(css(".scroller")))
+    expect tab.texts(role(:tooltip)) == [tab.attribute(chord, "data-tip") else "no tip"]
+    tab.press("right")
+  }
+
+  tab.press("home")
+  tab.press("tab")
+  expect tab.is_focused("Nearest peg")
+}
+
 test "a long roll scrolls to keep the playhead in view" {
   tab = open_in("Minor")
   tab.set_reduced_motion(true)
