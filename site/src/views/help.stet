@@ -25,8 +25,9 @@ pub view Help() {
     <h3>"Keys"</h3>
     <shortcuts.Sheet class="keys" commands={commands.all}/>
     <p class="hint">
-      "On a peg, the arrows move it. On the Write roll, ← and → pick a note, ↑ and ↓ change its "
-      "pitch, and Shift with ← or → changes its length."
+      "On a peg, the arrows move it. On a refitted chord, ← and → show the others' names. On the "
+      "Write roll, ← and → pick a note, ↑ and ↓ change its pitch, and Shift with ← or → changes "
+      "its length."
     </p>
     <footer><button on.click={commands.show_help(false)}>"Close"</button></footer>
   </dialog.Dialog>

@@ -55,6 +55,7 @@
   overflow: hidden;
   font-size: 0.8rem;
   line-height: 1.25;
+  outline-offset: -2px;
 }
 
 .chord > * { overflow: hidden; text-overflow: ellipsis; white-space: nowrap }
@@ -76,6 +77,7 @@
 
 .legend li { display: flex; align-items: center; gap: 0.45rem; margin: 0 }
 .legend i { width: 1.2rem; height: 0.7rem }
+.chord-name { color: var(--foreground); font-weight: 600 }
 .flat-swatch { border: 2px solid var(--flat); border-bottom: 0; border-radius: 0.25rem 0.25rem 0 0 }
 
 @media (width < 30rem) {

@@ -1,5 +1,7 @@
 // The shown verse: its notes over the ghosts of the written ones, and a mark at each flat step.
 import icons { Icon }
+import widgets/list_keys
+import ../music/harmony { Span }
 import ../music/melody { Note, ticks_per_beat }
 import ../state/player
 import ../state/studio
@@ -108,22 +110,66 @@ view FlatMark(index: Int) {
   </NoteBox>
 }
 
-view Chords() {
-  for i, span in studio.tune.harmony.spans(studio.tune.beats_per_bar) key i {
+// A chord as it's played in the shown verse. `was` is its written name, if it has changed.
+data ShownChord { span: Span, name: Text, was: Text? }
+
+fn ShownChord.label(self) -> Text {
+  if @was is some(was) { "{@name}, was {was}" } else { @name }
+}
+
+live chords = {
+  spans = studio.tune.harmony.spans(studio.tune.beats_per_bar)
+  List.filled_by(spans.size, i => {
+    span = spans[i]
     pitches = studio.arrangement.voices.map(voice => voice.verses[studio.verse][i].pitch)
-    name = studio.key.name_of_sound(pitches)
-    is_changed = pitches != span.chord.pitches()
-    was = studio.original.chord_name(span.chord)
+    was = if pitches == span.chord.pitches() {
+      none
+    } else {
+      some(studio.original.chord_name(span.chord))
+    }
+
+    ShownChord { span, name: studio.key.name_of_sound(pitches), was }
+  })
+}
+
+// A short chord has no room for its name, and a tooltip goes whenever the roll scrolls. So the
+// legend names the chord that has the focus.
+var focused_chord: Int? = none
+
+view Chords() {
+  var tab_stop = 0
+
+  for i, chord in @chords key i {
     <div
+      id="chord-{i}"
       class="chord"
-      class.brief={span.length <= 2 * ticks_per_beat}
-      style.left="{@frame.x(span.start)}%"
-      style.width="{@frame.x(span.length)}%"
-      data-tip={if is_changed { "{name}, was {was}" } else { name }}
+      class.brief={chord.span.length <= 2 * ticks_per_beat}
+      style.left="{@frame.x(chord.span.start)}%"
+      style.width="{@frame.x(chord.span.length)}%"
+      role="img"
+      aria-label={chord.label()}
+      data-tip={chord.label()}
+      tabindex={if i == min(@tab_stop, @chords.size - 1) { 0 } else { -1 }}
+      on.focus={
+        @tab_stop = i
+        @focused_chord = i
+      }
+      on.blur={@focused_chord = none}
+      on.keydown={go_to_chord(i, event)}
+      // A click leaves the focus alone, or the legend could shift under the next one.
+      on.mousedown.prevent={}
     >
-      <b class.moved={is_changed}>{name}</b>
-      if is_changed { <small>{was}</small> }
+      <b class.moved={chord.was is not none}>{chord.name}</b>
+      if chord.was is some(was) { <small>{was}</small> }
     </div>
+  }
+}
+
+fn go_to_chord(from: Size, event: KeyEvent) {
+  move = list_keys.move_for(event.key, :row) else return
+  event.prevent_default()
+  if list_keys.item_after(move, from, @chords.size, :stop, _ => true) is some(to) {
+    Window.focus("chord-{to}")
   }
 }
 
@@ -134,5 +180,8 @@ view Legend() {
     <li><i class="note moved"></i>"{@moved} of {@played.size.with_noun("note", "notes")} moved"</li>
     <li><i class="ghost-note"></i>"As written"</li>
     <li><i class="flat-swatch"></i>"{@flattened.size.with_noun("step", "steps")} flattened"</li>
+    if @focused_chord is some(i) and @chords.get(i) is some(chord) {
+      <li class="chord-name">{chord.label()}</li>
+    }
   </ul>
 }

@@ -95,7 +95,7 @@ test "a short chord's whole name can be read with the keys alone" {
   tab.press_in("Go to bar 8", "tab")
   for _ in 0..2 { tab.press("right") }
   wait(1s)
-  expect tab.texts(role(:tooltip)) == ["G·B·C♯, was G"]
+  expect tab.texts(css(".chord-name")) == ["G·B·C♯, was G"]
 }
 
 // The window is narrow, so the roll has to scroll to the later chords.
@@ -111,13 +111,14 @@ test "the keys show all that the pointer does of every chord, from one tab stop"
     wait(1s)
     expect tab.is_focused(chord)
       and tab.bounding_box(chord).overlaps(tab.bounding_box(css(".scroller")))
-    expect tab.texts(role(:tooltip)) == [tab.attribute(chord, "data-tip") else "no tip"]
+    expect tab.texts(css(".chord-name")) == [tab.attribute(chord, "data-tip") else "no tip"]
     tab.press("right")
   }
 
   tab.press("home")
   tab.press("tab")
-  expect tab.is_focused("Nearest peg")
+  tab.click(css(".chord-lane > :nth-child(1 of .chord)"))
+  expect tab.is_focused("Nearest peg") and tab.count(css(".chord-name")) == 0
 }
 
 test "a long roll scrolls to keep the playhead in view" {
