@@ -69,6 +69,16 @@ test "earlier verses are listed once, can be forgotten, and leave out the page's
   expect tab.is_visible("Earlier verses")
 }
 
+test "the names of eight earlier verses fit a small phone" {
+  tab = open_tab("/")
+  address = copied_link(tab)
+  for _ in 0..4 { tab.click("Add a verse") }
+  tab.visit(address)
+  tab.resize(340, 700)
+  tab.click("Earlier verses")
+  expect not tab.overflows_horizontally(role(:menu))
+}
+
 test "a damaged link is explained, and changes nothing" {
   tab = open_in("Blues")
   tab.visit(copied_link(tab)[..200])

@@ -3,6 +3,7 @@
 header { display: flex; flex-wrap: wrap; align-items: center; gap: 0.4rem 0.6rem }
 header .hint { flex: 1 1 12rem }
 h2 { margin: 0; font: 500 1.15rem var(--font-heading) }
+.names { white-space: normal }
 
 .cards { display: grid; grid-template-columns: repeat(auto-fill, minmax(10rem, 1fr)); gap: 0.5rem }
 

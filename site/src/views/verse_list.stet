@@ -54,7 +54,7 @@ view EarlierVerses() {
     view label() { <Icon name={icons.history}/>"Earlier verses" }
     for i, verses in studio.earlier_verses key i {
       <menus.MenuItem on.click={studio.open_verses(verses)}>
-        {verses.map(name_of).join(", ")}
+        <span class="names">{verses.map(name_of).join(", ")}</span>
       </menus.MenuItem>
     }
     <hr/>
