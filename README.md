@@ -9,15 +9,20 @@ It's written in Stet, whose pages are experimental. It has only been tried in Ch
     stet test           # runs the tests, some of them in Chromium
     stet release        # writes the site to site/dist
 
-## An open question
+## Open questions
 
-Should direction ever cost a tune its third? Take `Eb4 G F` in C minor, with one verse in Major and one in Hirajoshi. The Hirajoshi verse ends on E♭, so the Major verse starts on D and not E, or the fall between them would become a rise. Ending the Hirajoshi verse on G would keep both the direction and the third, though it flattens a step. For now the third gives way, as *Direction comes before role* says below.
+1. **Should direction ever cost a tune its third, or change a chord?** Take `Eb4 G F` in C minor, with one verse in Major and one in Hirajoshi. The Hirajoshi verse ends on E♭, so the Major verse starts on D and not E, or the fall between them would become a rise. Ending the Hirajoshi verse on G would keep both the direction and the third, though it flattens a step. Each voice of the chords is held back in the same way: in `C G Am F`, a Whole tone verse's last chord is F♯·A♭·C, but gains an E if another verse is in Hirajoshi. For now *Direction comes before role*, as below.
+2. **Should Look ahead see into the next verse?** `E4 G D` in Minor pentatonic is E♭ G E♭, so the rise from D to E goes flat as it comes round. D could have taken C. For now it looks only to the end of a verse.
+3. **May a step turn round at the moment of a change?** In Hirajoshi, `E4 F G` is E♭ G G. Choose Locrian during the second note, and the third is G♭, so that rise falls, once. The other way is to play a note that the roll doesn't show.
+4. **Should rests at the end count?** `C4 D E F | -:4` lasts one bar, since a tune ends with the last bar that has a note or a chord. Counting them would give a breath between verses.
+5. **Should a verse remember that you chose Major?** Choosing the tune's own scale by name makes the verse *As written*. So it isn't major any more when you open Greensleeves.
+6. **Should the page say when it can't read what was saved?** For now it opens on Happy Birthday with none of your tunes, and no message. The old text is kept in the browser's storage as `library.unread`, which the page doesn't offer. No way is known for the page itself to save such text.
 
 ## Using it
 
 - **Press Play, and move the pegs.** Drag a peg, press a place to add or remove one, or pick a named scale. Lines from the inner ring show where each old note goes. The third and the fifth come first, and the other notes keep their order and fit around them by role. Dotted lines mean that a note has to share a peg, which can happen while a peg elsewhere goes unused.
 - **Read the roll.** Dashed ghosts are the notes as written. A bracket marks a rise or a fall that has gone flat. One on the first note is for the step from the verse before it in the list, or from its own last note with *Stay on this verse*.
-- **Choose how crowded notes are fitted.** *Look ahead* gives each note that has no peg whichever neighbor flattens the fewest steps. *Nearest peg* doesn't look ahead, and *Bend* lets other notes step aside too. Chords always take the nearest pegs.
+- **Choose how crowded notes are fitted.** *Look ahead* gives each note that has no peg whichever neighbor flattens the fewest steps. *Nearest peg* doesn't look ahead, and *Bend* lets other notes step aside too. Chords take the nearest pegs whichever you choose, unless direction between verses holds a voice back.
 - **Give each verse a ring.** There can be eight, and they play in turn.
 - **Write a tune** by drawing it, or by typing `C4 D E:2` and `C Am:2 G7:2`. It can have 240 beats, in quarters of a beat, from C3 to C7. Text with a mistake isn't played or shared, but it's saved with its tune until you mend it, or change that line on the roll.
 - **Keep it.** The browser saves your song, and your other tunes stay in the title's menu. Share gives a link or a MIDI file, and `?` lists the keys. A link brings its own verses, and yours then wait under *Earlier verses*.
@@ -52,10 +57,10 @@ Three things were decided where the brief is silent.
 
 | | Proved | Only tested |
 |-|-|-|
-| The speaker | On any tick of any verse, each note that's due gets one tone, with its pitch and its length in ticks, and nothing else does. The chords' upper voices are due on every beat. So rules 1, 2, 3 and 5 hold of the tones. A verse lasts until its last note has ended. | How long a tick is, that the ticks come in turn and on time, and which verse comes next. Rule 4 rests on those. |
+| The speaker | On any tick of any verse, each note that's due gets one tone, with its pitch and its length in ticks, and nothing else does. The chords' upper voices are due on every beat. So rules 1, 2, 3 and 5 hold of the tones. A verse lasts until its last note has ended. | That a verse lasts no more bars than it needs, how long a tick is, that the ticks come in turn and on time, and which verse comes next. Rule 4 rests on those. |
 | A change while it plays | A tick's tones come from the arrangement as it is when they're sent, and from the verse that's shown then, unless the tune is being played as written. Nothing else is sounded while it plays. Only Pause, moving the playhead or opening another tune can cut a tone short. | That tones are sent only 70 ms ahead, and that each control makes the right change. |
 | A MIDI file | A track's events are a start and an end for each note of each verse of its parts, and no others. They're in order of time, with ends before starts. Voices that meet on a pitch play it once. | That the tracks are given the right parts and verse length, and the file's bytes. |
-| The roll | The notes that are listed for marks are just those whose step has gone flat. The count of moved notes is right, and a frame has a row for each note that it's given. | All that's drawn from those, and the ghosts. |
+| The roll | The notes that are listed for marks are just those whose step has gone flat. The count of moved notes is right, and a frame has a row for each note that it's given. | Which verse leads into the shown one, all that's drawn from those lists, and the ghosts. |
 | Editing | A melody's notes never overlap. A chord goes on just its beats, and a ring to just its verse. Opening a tune or a link keeps your own tune in the menu, and a link keeps your verses too. | Telling your own tunes from the songbook's. |
 
 The proofs about the speaker and about changes rest on Stet's experimental model of a page. It's also proved that a note always has somewhere to go. A proof says nothing of a call that panics, so tests arrange generated songs, and the fullest one, to look for that. The limits on a saved or linked song are checked as it's read.
@@ -64,7 +69,7 @@ The proofs about the speaker and about changes rest on Stet's experimental model
 
 - **That the refit is a good one.** The rules would allow a dull refit. The pairing of the other pegs by role is checked by examples and generated rings. Looking ahead is compared with trying every line, on six-note tunes, with and without notes held back, and none that keeps the roles flattens fewer steps. It looks to the end of a verse, and not into the next.
 - **That *Bend* moves a note only to save a step,** on generated lines where nothing is held back.
-- **Playing.** In [playing.tests](site/src/playing.tests), eight generated songs play while pegs are pressed and dragged, and verses are chosen, moved, added and removed. Every tone is compared with a plain model, and the roll is read back after each change. Changes on either side of the 70 ms are tried by examples.
+- **Playing.** In [playing.tests](site/src/playing.tests), eight generated songs play while pegs are pressed and dragged, and verses are chosen, moved, added and removed. Every tone is compared with a plain model, and the roll is read back after each change. Short tunes' marks are compared with the steps that are heard to go flat. Changes on either side of the 70 ms are tried by examples. On the fullest song, a change of scale can hold up the next note by about a tenth of a second.
 - **The roll.** The notes, ghosts, marks and chords of sixteen generated songs are read back by where they're placed. The ring's lines and the chords' names are checked by examples.
 - **MIDI files and links.** Generated songs, and the fullest one, are read back from both. The songs are ones that the page can write, so each is in a named scale.
 - **The synthesizer** is run in Chromium, and its tuning is checked, but no test listens to it.

@@ -33,7 +33,7 @@ claim never uses Speaker.hush except [player.toggle, player.jump_to]
 claim never uses player.toggle except [PlayButton, commands.carry_out]
 claim never uses player.jump_to except [roll.go_to_bar, tune_menu.switch_tune, commands.carry_out]
 
-// There's one way to change to another tune, so each is played and written from its start.
+// The menu, links and Delete all change tune one way, so each tune begins from its start.
 claim never uses studio.change_library except [
   tune_menu.switch_tune,
   studio.change,

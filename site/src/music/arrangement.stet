@@ -41,7 +41,8 @@ pub fn arrange(song: Song) -> Arrangement {
 
   (original, third, rings) = (song.tune.original(), song.tune.third(), song.rings())
 
-  // Chords take the nearest pegs, so that voices which double a note agree on what it becomes.
+  // Chords take the nearest pegs, so that voices which double a note agree on what it becomes,
+  // unless one of them is held back between verses.
   Arrangement {
     melody: refit_part(song.tune.melody.notes, original, third, rings, song.method),
     voices: song.tune.voices().map(voice => refit_part(voice, original, third, rings, :nearest)),
