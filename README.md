@@ -69,7 +69,7 @@ The proofs about the speaker and about changes rest on Stet's experimental model
 
 - **That the refit is a good one.** The rules would allow a dull refit. The pairing of the other pegs by role is checked by examples and generated rings. Looking ahead is compared with trying every line, on six-note tunes, with and without notes held back, and none that keeps the roles flattens fewer steps. It looks to the end of a verse, and not into the next.
 - **That *Bend* moves a note only to save a step,** on generated lines where nothing is held back.
-- **Playing.** In [playing.tests](site/src/playing.tests), eight generated songs play while pegs are pressed and dragged, and verses are chosen, moved, added and removed. Every tone is compared with a plain model, and the roll is read back after each change. Short tunes' marks are compared with the steps that are heard to go flat. Changes on either side of the 70 ms are tried by examples. On the fullest song, a change of scale can hold up the next note by about a tenth of a second.
+- **Playing.** In [playing.tests](site/src/playing.tests), eight generated songs play while pegs are pressed and dragged, and verses are chosen, moved, added and removed. Every tone is compared with a plain model, and the roll is read back after each change. Short tunes' marks are compared with the steps that are heard to go flat. Changes on either side of the 70 ms are tried by examples. The fullest song, of 960 notes at the fastest tempo, doesn't keep perfect time: in headless Chromium a note is held up by 0.1 to 0.2 s at a change of scale, and every few seconds besides.
 - **The roll.** The notes, ghosts, marks and chords of sixteen generated songs are read back by where they're placed. The ring's lines and the chords' names are checked by examples.
 - **MIDI files and links.** Generated songs, and the fullest one, are read back from both. The songs are ones that the page can write, so each is in a named scale.
 - **The synthesizer** is run in Chromium, and its tuning is checked, but no test listens to it.
