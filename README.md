@@ -11,12 +11,7 @@ It's written in Stet, whose pages are experimental. It has only been tried in Ch
 
 ## Open questions
 
-1. **Should direction ever cost a tune its third, or change a chord?** Take `Eb4 G F` in C minor, with one verse in Major and one in Hirajoshi. The Hirajoshi verse ends on E♭, so the Major verse starts on D and not E, or the fall between them would become a rise. Ending the Hirajoshi verse on G would keep both the direction and the third, though it flattens a step. Each voice of the chords is held back in the same way: in `C G Am F`, a Whole tone verse's last chord is F♯·A♭·C, but gains an E if another verse is in Hirajoshi. For now *Direction comes before role*, as below.
-2. **Should Look ahead see into the next verse?** `E4 G D` in Minor pentatonic is E♭ G E♭, so the rise from D to E goes flat as it comes round. D could have taken C. For now it looks only to the end of a verse.
-3. **May a step turn round at the moment of a change?** In Hirajoshi, `E4 F G` is E♭ G G. Choose Locrian during the second note, and the third is G♭, so that rise falls, once. The other way is to play a note that the roll doesn't show.
-4. **Should rests at the end count?** `C4 D E F | -:4` lasts one bar, since a tune ends with the last bar that has a note or a chord. Counting them would give a breath between verses.
-5. **Should a verse remember that you chose Major?** Choosing the tune's own scale by name makes the verse *As written*. So it isn't major any more when you open Greensleeves.
-6. **Should the page say when it can't read what was saved?** For now it opens on Happy Birthday with none of your tunes, and no message. The old text is kept in the browser's storage as `library.unread`, which the page doesn't offer. No way is known for the page itself to save such text.
+**Should rests at the end count?** `C4 D E F | -:4` lasts one bar, since a tune ends with the last bar that has a note or a chord. Counting them would give a breath between verses.
 
 ## Using it
 
@@ -47,11 +42,14 @@ Rules 7 and 8 have two exceptions, and both are proved to go no further than the
 
 No note of any role is held back if the verses, fitted alone, lead into each other well. In both places, "fitted alone" is the look-ahead's own answer, whose quality is only tested.
 
-Three things were decided where the brief is silent.
+These things were decided where the brief is silent.
 
 - **The original scale** is the tune's key, with a peg for each other note that its melody or chords use. That's the choice called *As written*. Greensleeves has nine pegs, so plain *Minor* does change it.
-- **Direction comes before role.** If one verse would lead into another the wrong way, notes are held back from crossing the lower of the tune's first and last notes, even if that takes them off their pegs. A minor third is still raised, if every verse leaves room for that.
-- **A change is heard from the next note,** give or take 70 ms. A note that's already sounding finishes, and rule 4 doesn't cover the step across the moment of a change. The page turns to the next verse 70 ms before that's heard.
+- **Choosing the tune's own scale means *As written*,** so that verse follows the next tune into its scale.
+- **Direction comes before role,** for chords too. If one verse would lead into another the wrong way, notes are held back from crossing the lower of the tune's first and last notes, even if that takes them off their pegs. A minor third is still raised, if every verse leaves room for that.
+- **Look ahead stops at the end of a verse,** so the step into the next may go flat.
+- **A change is heard from the next note,** give or take 70 ms. A note that's already sounding finishes, and the one step across the moment of a change may turn round. The page turns to the next verse 70 ms before that's heard.
+- **Saved data that can't be read gives a fresh start,** with no message.
 
 ## What else is proved, and where it stops
 
@@ -67,7 +65,7 @@ The proofs about the speaker and about changes rest on Stet's experimental model
 
 ## What's only tested
 
-- **That the refit is a good one.** The rules would allow a dull refit. The pairing of the other pegs by role is checked by examples and generated rings. Looking ahead is compared with trying every line, on six-note tunes, with and without notes held back, and none that keeps the roles flattens fewer steps. It looks to the end of a verse, and not into the next.
+- **That the refit is a good one.** The rules would allow a dull refit. The pairing of the other pegs by role is checked by examples and generated rings. Looking ahead is compared with trying every line, on six-note tunes, with and without notes held back, and none that keeps the roles flattens fewer steps.
 - **That *Bend* moves a note only to save a step,** on generated lines where nothing is held back.
 - **Playing.** In [playing.tests](site/src/playing.tests), eight generated songs play while pegs are pressed and dragged, and verses are chosen, moved, added and removed. Every tone is compared with a plain model, and the roll is read back after each change. Short tunes' marks are compared with the steps that are heard to go flat. Changes on either side of the 70 ms are tried by examples. The fullest song, of 960 notes at the fastest tempo, doesn't keep perfect time: in headless Chromium a note is held up by 0.1 to 0.2 s at a change of scale, and every few seconds besides.
 - **The roll.** The notes, ghosts, marks and chords of sixteen generated songs are read back by where they're placed. The ring's lines and the chords' names are checked by examples.
