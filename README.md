@@ -7,6 +7,7 @@ It's written in Stet, whose pages are experimental. It has only been tried in Ch
     stet run --watch    # serves it at http://127.0.0.1:8080
     stet prove          # proves the rules
     stet test           # runs the tests, some of them in Chromium
+    stet test --scripts # also listens to the built page
     stet release        # writes the site to site/dist
 
 ## Open questions
@@ -70,7 +71,7 @@ The proofs about the speaker and about changes rest on Stet's experimental model
 - **Playing.** In [playing.tests](site/src/playing.tests), eight generated songs play while pegs are pressed and dragged, and verses are chosen, moved, added and removed. Every tone is compared with a plain model, and the roll is read back after each change. Short tunes' marks are compared with the steps that are heard to go flat. Changes on either side of the 70 ms are tried by examples. The fullest song, of 960 notes at the fastest tempo, doesn't keep perfect time: in headless Chromium a note is held up by 0.1 to 0.2 s at a change of scale, and every few seconds besides.
 - **The roll.** The notes, ghosts, marks and chords of sixteen generated songs are read back by where they're placed. The ring's lines and the chords' names are checked by examples.
 - **MIDI files and links.** Generated songs, and the fullest one, are read back from both. The songs are ones that the page can write, so each is in a named scale.
-- **The synthesizer** is run in Chromium, and its tuning is checked, but no test listens to it.
+- **The synthesizer.** [test/sound.mjs](test/sound.mjs) renders the built page's sound to memory in Chromium, and measures each tone's pitch, start and end.
 - **Typing.** In [typing.tests](site/src/typing.tests), both fields are checked after generated runs of edits, mistakes, reloads and changes of tune.
 - Drawing, dragging, Undo and saving.
 
