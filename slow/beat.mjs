@@ -55,7 +55,6 @@ async function dragPeg(tab) {
     await Promise.all([tab.mouse("mouseMoved", places[(8 + i) % 12]), sleep(1000 / 12)])
   }
 
-  assert(await tab.run(() => !!document.querySelector(".peg-ring.held")), "no peg was held")
   await tab.mouse("mouseReleased", places[7])
   await sleep(1000)
 }
@@ -76,7 +75,8 @@ function watch() {
   const look = () => {
     const { left, width } = document.querySelector(".playhead").style
     const tick = Math.round(parseFloat(left) / parseFloat(width))
-    if (context) seen.frames.push({ time: 1000 * context.currentTime, tick })
+    const ring = document.querySelector(".peg-ring .shape").getAttribute("points")
+    if (context) seen.frames.push({ time: 1000 * context.currentTime, tick, ring })
     requestAnimationFrame(look)
   }
 
@@ -87,6 +87,7 @@ function watch() {
 async function play(song, act) {
   return withSong(song, async tab => {
     await tab.run(() => [...document.querySelectorAll(".ruler button")].at(-4).click())
+    await tab.run(() => document.querySelector(".scales").scrollIntoView({ block: "nearest" }))
     await tab.run(watch)
     await tab.pressPlay()
     await act(tab)
@@ -114,13 +115,15 @@ for (const { name, song, ticks, tickMs, pulseMs } of [
         return (Math.abs(ahead - ticks * Math.round(ahead / ticks)) - 0.5) * tickMs
       })
       const astray = gaps.filter(gap => gap > 50).length
+      const changes = frames.slice(1).filter((frame, i) => frame.ring !== frames[i].ring).length
 
       report.diagnostic(
-        `${offBeat} of ${starts.length} tones off the beat, ${missing} missing, ` +
+        `${changes} changes of ring; ${offBeat} of ${starts.length} tones off the beat, ${missing} missing, ` +
           `worst ${Math.max(...errors).toFixed()} ms; ` +
           `playhead over 50 ms out in ${astray} of ${gaps.length} frames, ` +
           `worst ${Math.max(...gaps).toFixed()} ms`,
       )
+      assert(act === leaveAlone || changes > seconds / 3, "the ring wasn't changed")
       assert.deepEqual({ offBeat, missing }, { offBeat: 0, missing: 0 })
       assert(astray < gaps.length / 20, "the playhead strays from the sound")
     })

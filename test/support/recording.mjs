@@ -4,10 +4,12 @@ import { withSong } from "./chromium.mjs"
 
 const sampleRate = 44_100
 
-// Plays a song, and gives the sound from its first audible sample on.
-export function record(song, seconds) {
+// Plays a song, and gives the sound from its first audible sample on. Each of `stalls` keeps the
+// page busy `from` one time `to` another, counted from its first tone.
+export function record(song, seconds, stalls = []) {
   return withSong(song, async tab => {
     await tab.run(replaceSoundCard, sampleRate, seconds + 1)
+    await tab.run(planStalls, stalls)
     await tab.pressPlay()
     await sleep(seconds * 1000)
     const samples = await tab.run(async () => [...(await tape.startRendering()).getChannelData(0)])
@@ -26,6 +28,21 @@ function replaceSoundCard(sampleRate, seconds) {
       state: { value: "running" },
       currentTime: { get: () => (performance.now() - began) / 1000 },
     })
+  }
+}
+
+// This runs in the page too.
+function planStalls(stalls) {
+  const start = OscillatorNode.prototype.start
+  OscillatorNode.prototype.start = function (time) {
+    start.call(this, time)
+    for (const { from, to } of stalls.splice(0)) {
+      const stall = () => {
+        while (tape.currentTime < time + to);
+      }
+
+      setTimeout(stall, (time + from - tape.currentTime) * 1000)
+    }
   }
 }
 
