@@ -49,7 +49,9 @@ These things were decided where the brief is silent.
 - **Choosing the tune's own scale means *As written*,** so that verse follows the next tune into its scale.
 - **Direction comes before role,** for chords too. If one verse would lead into another the wrong way, notes are held back from crossing the lower of the tune's first and last notes, even if that takes them off their pegs. A minor third is still raised, if every verse leaves room for that.
 - **Look ahead stops at the end of a verse,** so the step into the next may go flat.
-- **A change is heard from the next note,** give or take 70 ms. A note that's already sounding finishes, and the one step across the moment of a change may turn round. The page turns to the next verse 70 ms before that's heard.
+- **A change is heard from the first note that's over 190 ms away.** A note that's already sounding finishes, and the one step across the moment of a change may turn round.
+- **The playhead and the shown verse move with the sound.** Which verse comes next is settled 190 ms before it starts. A peg that's picked up after that turns the page at once, and *Stay on this verse* then stays on the new one.
+- **Changing the scale never moves the beat.** If the page is ever busy for over 190 ms, it leaves out the notes that it has missed, and at most one tick's come late. Only after five seconds, as when a laptop has slept, does it go on from where it stopped.
 - **Saved data that can't be read gives a fresh start,** with no message.
 
 ## What else is proved, and where it stops
@@ -57,7 +59,7 @@ These things were decided where the brief is silent.
 | | Proved | Only tested |
 |-|-|-|
 | The speaker | On any tick of any verse, each note that's due gets one tone, with its pitch and its length in ticks, and nothing else does. The chords' upper voices are due on every beat. So rules 1, 2, 3 and 5 hold of the tones. A verse lasts until its last note has ended. | That a verse lasts no more bars than it needs, how long a tick is, that the ticks come in turn and on time, and which verse comes next. Rule 4 rests on those. |
-| A change while it plays | A tick's tones come from the arrangement as it is when they're sent, and from the verse that's shown then, unless the tune is being played as written. Nothing else is sounded while it plays. Only Pause, moving the playhead or opening another tune can cut a tone short. | That tones are sent only 70 ms ahead, and that each control makes the right change. |
+| A change while it plays | A tick's tones come from the arrangement as it is when they're sent, and from the verse that's shown then, or that the page is about to turn to, unless the tune is being played as written. Nothing else is sounded while it plays. Only Pause, moving the playhead or opening another tune can cut a tone short. | That tones are sent only 190 ms ahead, that the page turns as a verse is heard, and that each control makes the right change. |
 | A MIDI file | A track's events are a start and an end for each note of each verse of its parts, and no others. They're in order of time, with ends before starts. Voices that meet on a pitch play it once. | That the tracks are given the right parts and verse length, and the file's bytes. |
 | The roll | The notes that are listed for marks are just those whose step has gone flat. The count of moved notes is right, and a frame has a row for each note that it's given. | Which verse leads into the shown one, all that's drawn from those lists, and the ghosts. |
 | Editing | A melody's notes never overlap. A chord goes on just its beats, and a ring to just its verse. Opening a tune or a link keeps your own tune in the menu, and a link keeps your verses too. | Telling your own tunes from the songbook's. |
@@ -68,7 +70,7 @@ The proofs about the speaker and about changes rest on Stet's experimental model
 
 - **That the refit is a good one.** The rules would allow a dull refit. The pairing of the other pegs by role is checked by examples and generated rings. Looking ahead is compared with trying every line, on six-note tunes, with and without notes held back, and none that keeps the roles flattens fewer steps.
 - **That *Bend* moves a note only to save a step,** on generated lines where nothing is held back.
-- **Playing.** In [playing.tests](site/src/playing.tests), eight generated songs play while pegs are pressed and dragged, and verses are chosen, moved, added and removed. Every tone is compared with a plain model, and the roll is read back after each change. Short tunes' marks are compared with the steps that are heard to go flat. Changes on either side of the 70 ms are tried by examples. The fullest song, of 960 notes at the fastest tempo, doesn't keep perfect time: in headless Chromium a note is held up by 0.1 to 0.2 s at a change of scale, and every few seconds besides.
+- **Playing.** In [playing.tests](site/src/playing.tests), eight generated songs play while pegs are pressed and dragged, and verses are chosen, moved, added and removed. Every tone is compared with a plain model, and the roll is read back after each change. Short tunes' marks are compared with the steps that are heard to go flat. Changes on either side of the 190 ms are tried by examples. The fullest song, of 960 notes at the fastest tempo, doesn't keep perfect time: in headless Chromium a note is held up by 0.1 to 0.2 s at a change of scale, and every few seconds besides.
 - **The roll.** The notes, ghosts, marks and chords of sixteen generated songs are read back by where they're placed. The ring's lines and the chords' names are checked by examples.
 - **MIDI files and links.** Generated songs, and the fullest one, are read back from both. The songs are ones that the page can write, so each is in a named scale.
 - **The synthesizer.** [test/sound.mjs](test/sound.mjs) renders the built page's sound to memory in Chromium, and measures each tone's pitch, start and end.

@@ -12,7 +12,7 @@ import ./music/sketch { tuneful_sketch }
 import ./music/song { Song, Tune, Verse }
 import ./music/songbook { blank }
 import ./sound/speaker { Instrument, Speaker, Tone }
-import ./views/reading { expect_verse_shown, open_song, ring_shown }
+import ./views/reading { expect_verse_shown, open_song, playhead_tick, ring_shown }
 
 data Listener {}
 
@@ -36,16 +36,17 @@ type Change =
   | stay
   | hear_original
 
-// `tick` is the last one that was heard, and `due` has each tone so far, with its microseconds from
-// the start.
+// `tick` is the last one that was sent, which is the next to be heard. If that starts another
+// verse, `coming_id` says which. `due` has each tone so far, with its microseconds from the start.
 data Model {
   song: Song,
   earlier_songs: List<Song> = [],
   shown_id: u8 = 0,
+  coming_id: u8? = none,
   stays: Bool = false,
   hears_original: Bool = false,
   tick: Int = -1,
-  ticks_heard: Int = 0,
+  ticks_sent: Int = 0,
   due: List<(Int, Tone)> = [],
 }
 
@@ -57,30 +58,43 @@ fn Model.ring(self) -> Ring { @song.rings()[@verse()] }
 
 fn Model.tick_length(self) -> Duration { 15s / @song.tune.tempo }
 
-fn Model.hear_tick(edit self, is_peg_held: Bool = false) {
+fn Model.id_of_next(self) -> u8 { @song.verses[(@verse() + 1) % @song.verses.size].id }
+
+fn Model.show_coming_verse(edit self) {
+  @shown_id = @song.verses[@verse()].id
+  if @coming_id.take() is some(id) and not @hears_original {
+    @shown_id = if @song.verses.any(verse => verse.id == id) { id } else { @id_of_next() }
+  }
+}
+
+fn Model.send_tick(edit self, is_peg_held: Bool = false) {
   @tick = (@tick + 1) % @song.tune.ticks()
-  moves_on = @tick == 0 and @ticks_heard > 0 and not (@stays or @hears_original or is_peg_held)
-  @shown_id = @song.verses[(@verse() + if moves_on { 1 } else { 0 }) % @song.verses.size].id
+  moves_on = @tick == 0 and @ticks_sent > 0 and not (@stays or @hears_original or is_peg_held)
+  if moves_on { @coming_id = @id_of_next() }
+  verse = (@verse() + if moves_on { 1 } else { 0 }) % @song.verses.size
 
   arrangement = arrange(@song)
   for i, part in [arrangement.melody] + arrangement.voices {
     instrument = [Instrument.lead, :bass, :chord, :chord, :chord][i]
-    for note in if @hears_original { part.written } else { part.verses[@verse()] } {
+    for note in if @hears_original { part.written } else { part.verses[verse] } {
       length = if instrument == :chord { 4 } else { note.length }
       for start in note.start..note.end() by length {
         if start != @tick { continue }
         tone = Tone { instrument, pitch: note.pitch, length: @tick_length() * length }
-        @due.push((@ticks_heard * @tick_length().micros(), tone))
+        @due.push((@ticks_sent * @tick_length().micros(), tone))
       }
     }
   }
 
-  @ticks_heard += 1
+  @ticks_sent += 1
 }
 
 fn Model.listen(edit self, ticks: Int, is_peg_held: Bool = false) {
   wait(@tick_length() * ticks)
-  for _ in 0..ticks { @hear_tick(is_peg_held) }
+  for _ in 0..ticks {
+    @show_coming_verse()
+    @send_tick(is_peg_held)
+  }
 }
 
 // Whoever changes the scale hears the change, and not the original.
@@ -91,7 +105,8 @@ fn Model.set_ring(edit self, ring: Ring) {
 
 // Makes a change on the page and in the model. `pick` chooses which peg, scale or verse it's about.
 fn Model.make(edit self, tab: BrowserTab, change: Change, pick: Size) {
-  (song, ring) = (copy @song, @ring())
+  if change == :press_peg { @show_coming_verse() }
+  (song, ring, id) = (copy @song, @ring(), @song.verses[@verse()].id)
   var verses: List<Verse> = song.verses
   (place, position): (Place, Int) = (1 + pick % 11, pick % verses.size)
   match change {
@@ -142,12 +157,14 @@ fn Model.make(edit self, tab: BrowserTab, change: Change, pick: Size) {
     }
   }
 
+  if @song.verses[@verse()].id != id { @coming_id = none }
   if change != :undo and @song != song { @earlier_songs.push(song) }
   if change != :drag_peg and @ring() != ring { @hears_original = false }
 }
 
 // Carries the next peg round to two free places in turn, and listens at each.
 fn Model.drag_peg(edit self, tab: BrowserTab, near: Place, pick: Size) {
+  if @coming_id is not none { @listen(1) }
   start = @ring()
   pegs = start.places()[1..].filter_map(Place.of)
   free =
@@ -165,7 +182,8 @@ fn Model.drag_peg(edit self, tab: BrowserTab, near: Place, pick: Size) {
   tab.pointer_up()
 }
 
-// Each change is made just after a tick is heard, and so over 70 ms before the next.
+// Each change is made just after a tick is heard. At these tempos, the next has been sent by then,
+// and the one after that hasn't.
 test "whatever is changed while it plays, the speaker and the roll follow from the next note" {
   set_time_limit(5m)
   seed = each(0..8)
@@ -174,8 +192,8 @@ test "whatever is changed while it plays, the speaker and the roll follow from t
   tab = open_song(song)
   var model = Model { song }
   tab.click("Play")
-  wait(75ms)
-  model.hear_tick()
+  wait(195ms)
+  for _ in 0..2 { model.send_tick() }
 
   var changes = Change.all[..] + Change.all + [Change.move_verse, :add_verse, :show_verse]
   rng.shuffle(edit changes)
@@ -183,6 +201,7 @@ test "whatever is changed while it plays, the speaker and the roll follow from t
     model.make(tab, change, rng.below(10_000))
     model.listen(1 + rng.below(20))
     expect_verse_shown(tab, model.song, model.verse(), stays: model.stays)
+    expect (playhead_tick(tab) + 1) % model.song.tune.ticks() == model.tick
   }
 
   calls = Speaker.play.calls

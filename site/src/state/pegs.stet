@@ -17,6 +17,9 @@ pub live is_held = @grip is not none
 pub fn pick_up(place: Place, pointer: Int) {
   if @is_held { return }
   @was_dragged = false
+
+  // The song waits on a held peg's verse, so that has to be the one whose tones are on their way.
+  player.finish_turn()
   ring = studio.key.ring
   @grip = Grip { pointer, verse_id: studio.verse_id, from: place, start: ring, ring }
 }

@@ -1,5 +1,5 @@
 // Plays the song round and round. It looks at the song again on every tick, so a change is heard
-// from the next note on.
+// from the next note that's sent.
 import ../music/melody { Note }
 import ../sound/band { notes_of, strike, tick_length }
 import ../sound/speaker { Instrument, Speaker, Tone }
@@ -29,8 +29,28 @@ live plays_as_written = @hears_original or studio.mode == :write
 // The song stays on a verse while someone is working on its ring, or comparing it with the tune.
 live stays_on_verse = @repeats_verse or @plays_as_written or pegs.is_held
 
-// Tones go to the speaker this early, so that a slow frame doesn't make them late.
-const lead_time = 70ms
+// Tones go to the speaker this early, so that refitting and drawing a song doesn't make them late.
+const lead_time = 190ms
+
+// A page that's this far behind wasn't just busy, but had been put to sleep.
+const longest_stall = 5s
+
+// The end of a verse is still shown and heard when the first tones of the next are sent. These are
+// the two verses' ids, for that moment.
+data Turn { from: u8, to: u8 }
+
+var turn: Turn? = none
+
+live next_verse = (studio.verse + 1) % studio.song.verses.size
+
+// The verse whose tones are being sent. Choosing a verse, or the original, calls off a turn.
+live verse_ahead = if @turn is some(turn)
+    and turn.from == studio.verse_id
+    and not @plays_as_written {
+  studio.song.position_of(turn.to) else @next_verse
+} else {
+  studio.verse
+}
 
 fn heard(verse: Int) -> Int? {
   if @plays_as_written { none } else { verse }
@@ -69,51 +89,79 @@ task leave_original {
   @hears_original = false
 }
 
+// A tick whose tones have been sent, and when they're heard.
+data Cue { tick: Int, due: Int }
+
 task play {
   run while @is_playing
   restart on @jumps
 
-  var due = Clock.monotonic_micros() + lead_time.micros(), next = @tick
+  on_exit(() => @turn = none)
+  var due = Clock.monotonic_micros() + lead_time.micros(), next = @tick, cues = List<Cue>()
   loop {
-    await play_tick(next, due)
-    due += tick_length(studio.tune.tempo).micros()
-    await sleep_until(due - lead_time.micros())
-    next = move_on()
+    // The beat doesn't wait for a busy page, so a tick that's already over is left out.
+    end = due + tick_length(studio.tune.tempo).micros()
+    if Clock.monotonic_micros() < end { play_tick(next, due) }
+    cues.push(Cue { tick: next, due })
+    due = end
 
-    // After a stall, the song goes on from where it was, and doesn't rush to catch up.
-    if Clock.monotonic_micros() > due { due = Clock.monotonic_micros() + lead_time.micros() }
+    send_at = due - lead_time.micros()
+    while not cues.is_empty() and cues[0].due <= send_at { await follow(cues.remove(0)) }
+    await sleep_until(send_at)
+    next = move_on(next)
+
+    if Clock.monotonic_micros() - due > longest_stall.micros() {
+      due = Clock.monotonic_micros() + lead_time.micros()
+    }
   }
 }
 
-// Gives the tick that comes next. After a verse's last, the next verse is shown at once, a moment
-// before it's heard, so that a peg that's picked up in that moment is one of its own.
-fn move_on() -> Int {
-  has_ended = @position + 1 >= studio.tune.ticks()
-  step = if has_ended and not @stays_on_verse { 1 } else { 0 }
-  studio.show_verse(studio.song.verses[(studio.verse + step) % studio.song.verses.size].id)
-  if not has_ended { return @position + 1 }
-  @position = 0
+// Gives the tick that comes next. Tones can't be called back, so after a verse's last tick, this
+// settles which verse follows.
+fn move_on(last_sent: Int) -> Int {
+  if last_sent + 1 < studio.tune.ticks() { return last_sent + 1 }
+  if not @stays_on_verse {
+    @turn = Turn { from: studio.verse_id, to: studio.song.verses[@next_verse].id }
+  }
+
   0
 }
 
-// Sends a tick's tones ahead, and moves the playhead when they're heard.
+// Sends a tick's tones ahead.
 fn play_tick(next: Int, due: Int) {
-  // The tones come from the song as it is now, and from the verse that's shown.
+  // The tones come from the song as it is now, and from the verse that's shown or being turned to.
   claim before strike(arrangement, _, _, tempo, at) {
     arrangement == studio.arrangement and tempo == studio.tune.tempo and at == due
   }
 
   claim before strike(_, struck_verse, struck_tick, _, _) {
     struck_tick == next
-      and struck_verse == if @plays_as_written { none } else { some(studio.verse) }
+      and struck_verse == (if @plays_as_written { none } else { some(@verse_ahead) })
+      and (@turn is not none or @verse_ahead == studio.verse)
   }
 
-  // Tones can't be called back, so the verse is settled before they're sent.
   claim studio.show_verse never called
 
-  strike(studio.arrangement, heard(studio.verse), next, studio.tune.tempo, due)
-  await sleep_until(due)
-  @position = next
+  strike(studio.arrangement, heard(@verse_ahead), next, studio.tune.tempo, due)
 }
 
-fn sleep_until(micros: Int) { await sleep(max(micros - Clock.monotonic_micros(), 0) * 1us) }
+// Moves the playhead to a tick as it's heard.
+fn follow(cue: Cue) {
+  await sleep_until(cue.due)
+  @position = cue.tick
+
+  // A verse that's shown because the chosen one has gone plays on, even if Undo brings that back.
+  if cue.tick == 0 { finish_turn() } else { studio.show_verse(studio.verse_id) }
+}
+
+// Shows the verse whose tones are being sent.
+pub fn finish_turn() {
+  studio.show_verse(studio.song.verses[@verse_ahead].id)
+  @turn = none
+}
+
+// Even the shortest sleep could let a slow frame in first.
+fn sleep_until(micros: Int) {
+  left = micros - Clock.monotonic_micros()
+  if left > 0 { await sleep(left * 1us) }
+}

@@ -3,6 +3,7 @@ import ../helpers { caption, drag_peg_over, grab_peg, move_verse_later, open_in,
 import ../music/link
 import ../music/song { Song }
 import ../music/songbook { tunes }
+import ../views/reading { playhead_tick }
 
 data Listener {}
 
@@ -45,15 +46,15 @@ test "a scale that's chosen while it plays is heard from the next note" {
   expect heard_on(:lead) == [60, 60, 61, 60, 65, 63, 60, 60, 62]
 }
 
-// The sixth note is heard 3070 ms after Play is pressed, and the fifth sounds until then.
-test "a change is heard in any note that's more than 70 ms off, and in none that has begun" {
-  ms_early = each(499, 126, 71, 69, 1, -1, -500)
+// The sixth note is heard 3190 ms after Play is pressed, and the fifth sounds until then.
+test "a change is heard in any note that's more than 190 ms off, and in none that has begun" {
+  ms_early = each(499, 200, 191, 189, 126, 1, -1, -500)
   tab = open_tab("/")
   tab.click("Play")
-  wait((3070 - ms_early) * 1ms)
+  wait((3190 - ms_early) * 1ms)
   tab.click(css(".choice", text: "Dorian"))
   wait((1600 + ms_early) * 1ms)
-  expect heard_on(:lead) == [60, 60, 61, 60, 65, if ms_early > 70 { 63 } else { 61 }, 60, 60, 62]
+  expect heard_on(:lead) == [60, 60, 61, 60, 65, if ms_early > 190 { 63 } else { 61 }, 60, 60, 62]
 
   began = Speaker.play.calls[0].args.at_micros
   lead = Speaker.play.calls.filter(call => call.args.tone.instrument == :lead)
@@ -62,19 +63,19 @@ test "a change is heard in any note that's more than 70 ms off, and in none that
   expect Speaker.hush.calls.is_empty()
 }
 
-// The next verse's first chord is heard 1570 ms after Play is pressed, and its D a beat and a half
+// The next verse's first chord is heard 1690 ms after Play is pressed, and its D a beat and a half
 // after that.
 test "when verses are reordered as one ends, the next is heard and shown in a single scale" {
-  ms_early = each(200, 71, 69, 1, -1)
+  ms_early = each(320, 191, 189, 70, 1, -1)
   tab = open_tab("/")
   tab.click("Go to bar 9")
   tab.click("Play")
-  wait((1570 - ms_early) * 1ms)
+  wait((1690 - ms_early) * 1ms)
   move_verse_later(tab, 1)
   wait((1600 + ms_early) * 1ms)
   expect verses(tab) == "Hirajoshi, Harmonic minor, As written, Hijaz"
-  expect caption(tab) == if ms_early > 70 { "Harmonic minor" } else { "As written" }
-  expect heard_on(:lead) == [65, 60, 60, if ms_early > 70 { 61 } else { 62 }]
+  expect caption(tab) == if ms_early > 190 { "Harmonic minor" } else { "As written" }
+  expect heard_on(:lead) == [65, 60, 60, if ms_early > 190 { 61 } else { 62 }]
   expect heard_on(:chord)[9..12] == [55, 60, 64]
   expect Speaker.hush.calls.size == 1  // That was for going to bar 9.
 }
@@ -103,7 +104,7 @@ test "the verses follow each other, and then come round again" {
 test "a pause is silent, and playing goes on from the same place" {
   tab = open_tab("/")
   tab.click("Play")
-  wait(2.3s)
+  wait(2.42s)
   tab.click("Pause")
   wait(5s)
   expect heard_on(:lead) == [60, 60, 61, 60] and Speaker.hush.calls.size == 1
@@ -141,29 +142,66 @@ test "the song waits on a verse while one of its pegs is held" {
   expect caption(tab) == "Dorian" and heard_on(:lead) == [65, 60, 60, 62]
 }
 
-// The second verse is due 1570 ms after Play is pressed. Its first chord has an E, and Hirajoshi
+// The second verse is due 1690 ms after Play is pressed. Its first chord has an E, and Hirajoshi
 // has no peg for that.
 test "a peg that's picked up as a verse ends belongs to the verse that's heard" {
-  ms_early = each(200, 71, 69, 1)
+  ms_early = each(320, 191, 189, 70, 1)
   tab = open_tab("/")
   tab.click("Go to bar 9")
   tab.click("Play")
-  wait((1570 - ms_early) * 1ms)
+  wait((1690 - ms_early) * 1ms)
   grab_peg(tab, 7)
   wait((200 + ms_early) * 1ms)
   expect (caption(tab), heard_on(:chord)[9..])
-    == if ms_early > 70 {
+    == if ms_early > 190 {
       ("Hirajoshi", [55, 60, 65][..])
     } else {
       ("As written", [55, 60, 64][..])
     }
 }
 
+test "the playhead, the glow and the shown verse stay with the sound to the end of a verse" {
+  tab = open_tab("/")
+  tab.click("Go to bar 9")
+  tab.click("Play")
+  wait(189ms)
+  for tick in 96..112 {
+    for time in [2ms, 123ms] {
+      wait(time)
+      expect playhead_tick(tab) == tick % 108
+      expect (caption(tab), tab.count(css(".glow")))
+        == if tick < 108 { ("Hirajoshi", 1) } else { ("As written", 0) }
+    }
+  }
+}
+
+test "a verse that's chosen or removed just as another ends decides which comes next" {
+  (control, title) = each(("Verse 4", "Hijaz"), ("Remove verse 2", "Harmonic minor"))
+  tab = open_tab("/")
+  tab.click("Go to bar 9")
+  tab.click("Play")
+  wait(1600ms)
+  tab.click(control)
+  wait(1700ms)
+  expect caption(tab) == title and heard_on(:lead) == [65, 60, 60, 61]
+}
+
+test "a verse doesn't turn if it's paused or rewound just as it ends" {
+  tab = open_tab("/")
+  tab.click("Go to bar 9")
+  tab.click("Play")
+  wait(1600ms)
+  tab.click(each("Pause", "Go to bar 1"))
+  wait(1s)
+  grab_peg(tab, 7)
+  expect caption(tab) == "Hirajoshi"
+}
+
 test "the original is still heard if it's asked for just as a verse ends" {
   tab = open_tab("/")
   tab.click("Go to bar 9")
   tab.click("Play")
-  wait(1530ms)
+  wait(1650ms)
   tab.click("Hear the original")
   wait(200ms)
   expect tab.attribute("Hear the original", "aria-pressed") == "true"

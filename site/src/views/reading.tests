@@ -60,6 +60,8 @@ fn Paper.times(self, tab: BrowserTab, box: Str) -> (Int, Int) {
   )
 }
 
+pub fn playhead_tick(tab: BrowserTab) -> Int { paper_of(tab).times(tab, ".playhead").0 }
+
 // The boxes of a class, as notes. None may be off the paper.
 fn Paper.notes(self, tab: BrowserTab, class: Str) -> List<Note> {
   List.filled_by(tab.count(css(".field > {class}")), i => {
