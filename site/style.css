@@ -59,8 +59,8 @@ body { background: var(--night) }
 
 .note.moved { background: var(--tint) }
 
-/* The shortest notes have no room for a name. */
-.note.short { overflow: hidden; color: transparent }
+/* The shortest notes have no room for a name. Clipping hundreds of them would be slow. */
+.note.short { display: block; font-size: 0 }
 
 @media (prefers-reduced-motion: reduce) {
   * { transition: none !important; animation: none !important; scroll-behavior: auto !important }

@@ -87,9 +87,9 @@ function watch() {
 async function play(song, act) {
   return withSong(song, async tab => {
     await tab.run(() => [...document.querySelectorAll(".ruler button")].at(-4).click())
-    await tab.run(() => document.querySelector(".scales").scrollIntoView({ block: "nearest" }))
     await tab.run(watch)
     await tab.pressPlay()
+    await tab.run(() => document.querySelector(".scales").scrollIntoView({ block: "nearest" }))
     await act(tab)
     return tab.run(() => seen)
   })

@@ -15,8 +15,9 @@ table patch_for(instrument: Instrument) -> Patch {
 const attack_seconds = 0.008
 const release_seconds = 0.06
 
-// Tones go into `bus`, which a hush replaces, and from there to `room`.
-data Rig { context: AudioContext, room: GainNode, bus: GainNode }
+// Tones go into `bus`, which a hush replaces, and from there to `room`. Each instrument has one of
+// `waves`, which are slow to make.
+data Rig { context: AudioContext, room: GainNode, bus: GainNode, waves: List<PeriodicWave> }
 
 // A browser allows sound only after a click or a key press, so this is made for the first tone.
 var rig: Rig? = none
@@ -63,7 +64,7 @@ fn strike(ready: Rig, tone: Tone, start: F64) {
   patch = patch_for(tone.instrument)
   end = start + tone.length.float_seconds()
   hertz = frequency_of(tone.pitch)
-  wave = PeriodicWave(ready.context, imag: patch.harmonics)
+  wave = ready.waves[Int(tone.instrument)]
   oscillator = OscillatorNode(ready.context, frequency: hertz, periodic_wave: wave)
 
   filter = BiquadFilterNode(ready.context, type: :lowpass, frequency: min(hertz * 8.0, 12_000.0))
@@ -101,7 +102,8 @@ fn build_rig() -> Rig {
   reverb.connect(reverb_level)
   reverb_level.connect(limiter)
   limiter.connect(context.destination)
-  Rig { context, room, bus: bus_into(context, room) }
+  waves = Instrument.all.map(it => PeriodicWave(context, imag: patch_for(it).harmonics))
+  Rig { context, room, bus: bus_into(context, room), waves }
 }
 
 fn bus_into(context: AudioContext, room: GainNode) -> GainNode {

@@ -64,8 +64,8 @@ pub fn playhead_tick(tab: BrowserTab) -> Int { paper_of(tab).times(tab, ".playhe
 
 // The boxes of a class, as notes. None may be off the paper.
 fn Paper.notes(self, tab: BrowserTab, class: Str) -> List<Note> {
-  List.filled_by(tab.count(css(".field > {class}")), i => {
-    box = ".field > :nth-child({i + 1} of {class})"
+  List.filled_by(tab.count(css(".notes > {class}")), i => {
+    box = ".notes > :nth-child({i + 1} of {class})"
     (start, length) = @times(tab, box)
     row = whole(style_of(tab, box, "top") * F64(@rows) / 100.0)
     expect 0 <= row < @rows and 0 <= start and start + length <= @ticks

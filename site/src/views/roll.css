@@ -49,6 +49,9 @@
   background: linear-gradient(to right, #ffffff09 1px, transparent 0) 0 0 / calc(100% / var(--beats)) 100%;
 }
 
+/* On a layer of their own, the notes aren't laid out and painted again whenever the playhead moves. */
+.notes { position: absolute; inset: 0; contain: layout size; will-change: transform }
+
 .stripe, .note-box { position: absolute; height: calc(100% / var(--rows)) }
 .stripe { inset-inline: 0; border-block: 1px solid transparent; background: #ffffff0a padding-box }
 .stripe.home { background: var(--tint-soft) padding-box }

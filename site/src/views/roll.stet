@@ -57,7 +57,7 @@ pub view Roll(
               style.top="{frame.top(pitch)}%"
             ></div>
           }
-          notes()
+          <div class="notes">notes()</div>
           if player.sounding is some(note) {
             <NoteBox class="glow" frame={frame} note={note}>""</NoteBox>
           }
