@@ -92,3 +92,23 @@ test "the keys select, change and delete notes, within the range" {
   for key in ["down", "right", "up", "shift+left", "right", "delete"] { tab.press(key) }
   expect tab.value("Melody") == "C3 Eb3:0.75"
 }
+
+fn expect_selected_in_view(tab: BrowserTab, window_height: Int) {
+  note = tab.bounding_box(css(".written[aria-selected=true]"))
+  roll = tab.bounding_box(css(".scroller"))
+  expect roll.x - 1.0 <= note.x and note.x + note.width <= roll.x + roll.width + 1.0
+  expect -1.0 <= note.y and note.y + note.height <= F64(window_height) + 1.0
+}
+
+test "the roll follows the arrows to bar 25 and back" {
+  set_time_limit(3m)
+  tab = open_blank_tune()
+  tab.resize(1400, 900)
+  tab.paste("Melody", "C4 D E F ".repeat(32))
+  tab.focus(css(".paper"))
+  for (key, presses, note) in [("right", 100, "F4 in bar 25"), ("left", 99, "C4 in bar 1")] {
+    for _ in 0..presses { tab.press(key) }
+    expect tab.texts(css(".tool-row output")) == ["{note}, for 1 beat"]
+    expect_selected_in_view(tab, 900)
+  }
+}
