@@ -1,3 +1,4 @@
+import random
 import test_tabs { BrowserTab, css }
 import ../helpers { open_blank_tune }
 
@@ -110,5 +111,27 @@ test "the roll follows the arrows to bar 25 and back" {
     for _ in 0..presses { tab.press(key) }
     expect tab.texts(css(".tool-row output")) == ["{note}, for 1 beat"]
     expect_selected_in_view(tab, 900)
+  }
+}
+
+// The paper is both wider and taller than this window.
+test "after any arrow, the selected note is in view, wherever the page had been scrolled" {
+  set_time_limit(3m)
+  var rng = random.new(each(0..3))
+  tab = open_blank_tune()
+  tab.resize(700, 420)
+  words = List.filled_by(12, _ => "{["C3", "G4", "A6"][rng.below(3)]}:{1 + rng.below(12)}")
+  tab.paste("Melody", words.join(" "))
+  tab.press_in(css(".paper"), "right")
+  for _ in 0..24 {
+    if rng.below(3) == 0 {
+      tab.focus(["Go to bar 1", "Go to bar 12", "Title"][rng.below(3)])
+    }
+
+    tab.press_in(
+      css(".paper"),
+      ["right", "right", "left", "up", "down", "shift+right"][rng.below(6)],
+    )
+    expect_selected_in_view(tab, 420)
   }
 }
