@@ -20,7 +20,7 @@ It's written in Stet, whose pages are experimental. It has only been tried in Ch
 - **Read the roll.** Dashed ghosts are the notes as written. A bracket marks a rise or a fall that has gone flat. One on the first note is for the step from the verse before it in the list, or from its own last note with *Stay on this verse*.
 - **Choose how crowded notes are fitted.** *Look ahead* gives each note that has no peg whichever neighbor flattens the fewest steps. *Nearest peg* doesn't look ahead, and *Bend* lets other notes step aside too. Chords take the nearest pegs whichever you choose, unless direction between verses holds a voice back.
 - **Give each verse a ring.** There can be eight, and they play in turn.
-- **Write a tune** by drawing it, or by typing `C4 D E:2` and `C Am:2 G7:2`. It can have 240 beats, in quarters of a beat, from C3 to C7. Text with a mistake isn't played or shared, but it's saved with its tune until you mend it, or change that line on the roll.
+- **Write a tune** by drawing it, or by typing `C4 D E:2` and `C Am:2 G7:2`. The roll scrolls to any note that the arrow keys select or change. It can have 240 beats, in quarters of a beat, from C3 to C7. Text with a mistake isn't played or shared, but it's saved with its tune until you mend it, or change that line on the roll.
 - **Keep it.** The browser saves your song, and your other tunes stay in the title's menu. Share gives a link or a MIDI file, and `?` lists the keys. A link brings its own verses, and yours then wait under *Earlier verses*.
 
 ## The rules

@@ -77,6 +77,7 @@ view Paper() {
 
 view WrittenNote(note: Note) {
   <NoteBox
+    id="note-{note.start}"
     class="note moved written"
     role="option"
     aria-selected={pencil.selected == note}
@@ -101,6 +102,9 @@ fn press_key(event: KeyEvent) {
   }
 
   event.prevent_default()
+  if not pencil.is_held and pencil.selected is some(note) {
+    Window.scroll_into_view("note-{note.start}")
+  }
 }
 
 fn in_beats(ticks: Int) -> Text {
