@@ -77,10 +77,15 @@ function watch() {
     const tick = Math.round(parseFloat(left) / parseFloat(width))
     const ring = document.querySelector(".peg-ring .shape").getAttribute("points")
     if (context) seen.frames.push({ time: 1000 * context.currentTime, tick, ring })
-    requestAnimationFrame(look)
   }
 
-  look()
+  // Resizes are reported just before a frame is painted, after the page's own code for that frame.
+  const probe = document.body.appendChild(document.createElement("div"))
+  new ResizeObserver(look).observe(probe)
+  requestAnimationFrame(function resize() {
+    probe.style.width = probe.style.width === "1px" ? "2px" : "1px"
+    requestAnimationFrame(resize)
+  })
 }
 
 // It starts four bars from the end, so that a verse turns.
@@ -109,23 +114,28 @@ for (const { name, song, ticks, tickMs, pulseMs } of [
       const pulsesDue = Math.floor((frames.at(-1).time - starts[0]) / pulseMs)
       const missing = pulsesDue - new Set(pulses.filter(pulse => pulse < pulsesDue)).size
 
-      // How far each frame's time is outside the tick that its playhead is on.
-      const gaps = frames.filter(frame => frame.time > starts[0]).map(frame => {
+      // How far a frame's time is outside the tick that its playhead is on.
+      const gap = frame => {
         const ahead = frame.tick + 0.5 - frames[0].tick - (frame.time - starts[0]) / tickMs
         return (Math.abs(ahead - ticks * Math.round(ahead / ticks)) - 0.5) * tickMs
-      })
-      const astray = gaps.filter(gap => gap > 50).length
-      const changes = frames.slice(1).filter((frame, i) => frame.ring !== frames[i].ring).length
+      }
+
+      // A frame with a new ring in it is behind by as long as that takes to draw.
+      const heard = frames.filter(frame => frame.time > starts[0])
+      const plain = heard.slice(1).filter((frame, i) => frame.ring === heard[i].ring)
+      const changes = heard.length - 1 - plain.length
+      const astray = plain.filter(frame => gap(frame) > 50).length
+      const widestGap = Math.max(...heard.map(gap))
 
       report.diagnostic(
         `${changes} changes of ring; ${offBeat} of ${starts.length} tones off the beat, ${missing} missing, ` +
           `worst ${Math.max(...errors).toFixed()} ms; ` +
-          `playhead over 50 ms out in ${astray} of ${gaps.length} frames, ` +
-          `worst ${Math.max(...gaps).toFixed()} ms`,
+          `playhead over 50 ms out in ${astray} of ${plain.length} other frames, ` +
+          `worst of all ${widestGap.toFixed()} ms`,
       )
       assert(act === leaveAlone || changes > seconds / 3, "the ring wasn't changed")
       assert.deepEqual({ offBeat, missing }, { offBeat: 0, missing: 0 })
-      assert(astray < gaps.length / 20, "the playhead strays from the sound")
+      assert(astray < plain.length / 100 && widestGap < 250, "the playhead strays from the sound")
     })
   }
 }

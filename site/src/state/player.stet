@@ -160,8 +160,18 @@ pub fn finish_turn() {
   @turn = none
 }
 
-// Even the shortest sleep could let a slow frame in first.
+// A browser can put off its timers for as long as a drag keeps it busy, so while a peg is held,
+// this also looks at the clock on every frame.
 fn sleep_until(micros: Int) {
-  left = micros - Clock.monotonic_micros()
-  if left > 0 { await sleep(left * 1us) }
+  loop {
+    left = micros - Clock.monotonic_micros()
+    if left <= 0 { return }
+    await race(
+      () => await sleep(left * 1us),
+      () => {
+        await until pegs.is_held
+        _ = await Window.next_frame()
+      },
+    )
+  }
 }
