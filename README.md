@@ -10,10 +10,6 @@ It's written in Stet, whose pages are experimental. It has only been tried in Ch
     stet test --scripts # also listens to the built page
     stet release        # writes the site to site/dist
 
-## Open questions
-
-**Should rests at the end count?** `C4 D E F | -:4` lasts one bar, since a tune ends with the last bar that has a note or a chord. Counting them would give a breath between verses.
-
 ## Using it
 
 - **Press Play, and move the pegs.** Drag a peg, press a place to add or remove one, or pick a named scale. Lines from the inner ring show where each old note goes. The third and the fifth come first, and the other notes keep their order and fit around them by role. Dotted lines mean that a note has to share a peg, which can happen while a peg elsewhere goes unused.
@@ -48,6 +44,7 @@ These things were decided where the brief is silent.
 - **The original scale** is the tune's key, with a peg for each other note that its melody or chords use. That's the choice called *As written*. Greensleeves has nine pegs, so plain *Minor* does change it.
 - **Choosing the tune's own scale means *As written*,** so that verse follows the next tune into its scale.
 - **Direction comes before role,** for chords too. If one verse would lead into another the wrong way, notes are held back from crossing the lower of the tune's first and last notes, even if that takes them off their pegs. A minor third is still raised, if every verse leaves room for that.
+- **Rests at the end count.** A tune lasts to the end of the last bar that has a note, a chord or a rest that was typed in either field, so `C4 D E F | -:4` has two bars. Editing on the roll never ends it before a typed closing rest, even one that a note has covered. Typing that line without the rest does.
 - **Look ahead stops at the end of a verse,** so the step into the next may go flat.
 - **A change is heard from the first note that's over 190 ms away.** A note that's already sounding finishes, and the one step across the moment of a change may turn round.
 - **The playhead and the shown verse move with the sound.** Which verse comes next is settled 190 ms before it starts. A peg that's picked up after that turns the page at once, and *Stay on this verse* then stays on the new one.
