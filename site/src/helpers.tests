@@ -6,6 +6,15 @@ pub fn notes(tab: BrowserTab) -> Text { tab.texts(css(".field .note")).join(" ")
 
 pub fn chords(tab: BrowserTab) -> Text { tab.texts(css(".chord b")).join(" ") }
 
+pub fn bars(tab: BrowserTab) -> Int { tab.count(css(".ruler button:not([disabled])")) }
+
+pub fn copied_link(tab: BrowserTab) -> Text {
+  tab.click("Share")
+  tab.click("Copy a link to this song")
+  (_, fragment) = (tab.copied() else "").cut('#')
+  "/#{fragment else panic("no link was copied")}"
+}
+
 // Opens the page, and gives its first verse a ready-made scale.
 pub fn open_in(scale: Str) -> BrowserTab {
   tab = open_tab("/")

@@ -31,7 +31,7 @@ fn Model.take_step(edit self, tab: BrowserTab, step: Step, pick: Size) {
   (title, field) = (tab.value("Title"), ["Melody", "Chords"][pick % 2])
 
   // These can be read as notes or as chords.
-  text = ["C G", "C:4 G:4", "C:3 G:3", "F#:2 | - A"][pick / 2 % 4]
+  text = ["C G", "C:4 G:4", "C:3 G:3", "F#:2 | - A", "C G -:6"][pick / 2 % 5]
   match step {
     :type_well => {
       tab.type(field, text)

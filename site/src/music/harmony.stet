@@ -1,6 +1,6 @@
 // A song's chords, and the four voices that play them.
 import json { Json }
-import ./melody { Note, is_in_order, max_beats, ticks_per_beat }
+import ./melody { Note, RestEnd, is_in_order, max_beats, ticks_per_beat }
 import ./ring { Place, place_of }
 
 // `upper` is what the three voices over the bass play, in semitones from the root. A seventh chord
@@ -63,7 +63,9 @@ pub fn Chord.pitches(self) -> List<Int> {
 fn first_from(lowest: Int, pitch: Int) -> Int { lowest + place_of(pitch - lowest) }
 
 // The chord on each beat, if it has one.
-pub data Harmony { beats: List<Chord?> = [] } where beats.size <= max_beats
+pub data Harmony { beats: List<Chord?> = [], rest_end: RestEnd = 0 }
+  where beats.size <= max_beats and rest_end % ticks_per_beat == 0
+
 pub Harmony is Json
 
 pub fn Harmony.at(self, beat: Int) -> Chord? { try @beats.get(beat) }
@@ -75,10 +77,11 @@ pub fn Harmony.set(edit self, from: Int, to: Int, chord: Chord?) {
   }
 
   claim @beats.is_empty() or @beats[@beats.size - 1] is not none
+  claim @rest_end == old @rest_end
 
   var beats = List.filled_by(max_beats, beat => if from <= beat < to { chord } else { @at(beat) })
   beats.truncate((beats.find_last_where(it => it is not none) else -1) + 1)
-  self = Harmony { beats }
+  self = Harmony { beats, rest_end: @rest_end }
 }
 
 // A chord that's held, in ticks.

@@ -2,14 +2,17 @@
 // send.
 import codec
 import json { Json }
+import ./harmony { Harmony }
 import ./key { Key }
 import ./lookahead { Method }
+import ./melody { RestEnd, ticks_per_beat }
 import ./notation { read_harmony, read_melody, write_harmony, write_melody }
 import ./ring { Place, Ring }
 import ./scales { Scale, scale_of }
 import ./song { Meter, Song, Tempo, Tune, Verse, max_verses }
 
-// Each verse is the places of its pegs, or none if it's as written.
+// Each verse is the places of its pegs, or none if it's as written. Closing rests have their own
+// fields, since the text can't show one that a note or a chord has covered.
 data Packed {
   title: Text,
   home: Place,
@@ -20,7 +23,9 @@ data Packed {
   chords: Text,
   method: Method,
   verses: List<List<Place>?>,
-} where 1 <= verses.size <= max_verses
+  melody_rest: RestEnd = 0,
+  chords_rest: RestEnd = 0,
+} where 1 <= verses.size <= max_verses and chords_rest % ticks_per_beat == 0
 
 // Links that people have sent have to go on opening.
 Packed is Json { is_saved = true }
@@ -37,6 +42,8 @@ pub fn pack(song: Song) -> Text {
     chords: write_harmony(tune),
     method: song.method,
     verses: song.verses.map(verse => verse.ring.map(ring => ring.places().filter_map(Place.of))),
+    melody_rest: tune.melody.rest_end,
+    chords_rest: tune.harmony.rest_end,
   }
 
   codec.base64_url(json.encode(packed))
@@ -46,13 +53,16 @@ pub fn pack(song: Song) -> Text {
 pub fn unpack(text: Str) -> Song? {
   bytes = try codec.from_base64_exact(text, codec.base64_url_safe)
   packed = try json.try_decode<Packed>(try bytes.utf8())
+  var melody = read_melody(packed.melody) catch _ { return none }
+  melody.rest_end = packed.melody_rest
+  harmony = read_harmony(packed.chords, packed.beats) catch _ { return none }
   tune = Tune {
     title: packed.title,
     key: Key { home: packed.home, ring: (try Scale.from_name(packed.scale)).ring },
     beats_per_bar: packed.beats,
     tempo: packed.tempo,
-    melody: read_melody(packed.melody) catch _ { return none },
-    harmony: read_harmony(packed.chords, packed.beats) catch _ { return none },
+    melody,
+    harmony: Harmony { ..harmony, rest_end: packed.chords_rest },
   }
 
   verses = List.filled_by(packed.verses.size, i => {

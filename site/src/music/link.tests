@@ -61,6 +61,17 @@ test "so does every note and every chord, in every key" {
   expect unpack(pack(sketch.song())) == sketch.song()
 }
 
+test "so do closing rests, whether or not they've been covered" (
+  sketch: Sketch,
+  melody_rest: RestEnd,
+  chords_rest: RestEnd,
+) {
+  var song = sketch.song()
+  song.tune.melody.rest_end = melody_rest
+  song.tune.harmony = Harmony { ..song.tune.harmony, rest_end: chords_rest / 4 * 4 }
+  expect unpack(pack(song)) == song
+}
+
 // A link numbers the verses afresh.
 test "verses that have been moved or removed come through in their order" (sketch: Sketch) {
   var song = sketch.song()
@@ -81,7 +92,7 @@ test "a link that has been sent goes on meaning the same song" {
     == ("Hi?>", Key { home: 2, ring: Scale.dorian.ring }, 3, 90)
   expect tune.melody.notes.map(note => (note.start, note.length, note.pitch)) == [(4, 6, 66)]
   b_flat = Chord { root: 10, quality: :seventh }
-  expect tune.harmony.beats == [b_flat, b_flat]
+  expect tune.harmony.beats == [b_flat, b_flat] and tune.bars() == 1
   expect song.method == :bend and song.verses.map(verse => verse.ring) == [none, Ring([3])]
 }
 
@@ -97,6 +108,8 @@ test "a link that breaks a limit is refused" {
   for (from, to) in [
     ("[[3]]", "[]"),
     ("[[3]]", "[[12]]"),
+    ("[[3]]", `[[3]],"melody_rest":961`),
+    ("[[3]]", `[[3]],"chords_rest":17`),
     ("90", "0"),
     ("major", "x"),
     (`"C"`, `"H"`),

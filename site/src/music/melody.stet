@@ -7,6 +7,9 @@ pub const ticks_per_beat = 4
 pub const max_beats = 240
 pub const max_ticks = max_beats * ticks_per_beat
 
+// The tick at which a line's closing rest ends, or 0 if it was typed without one.
+pub type RestEnd = Int where 0 <= it <= max_ticks
+
 pub const middle_c = 60
 
 // C3 to C7.
@@ -37,7 +40,7 @@ pub spec fn is_in_order(notes: [Note]) -> Bool {
 }
 
 // One note at a time, in order, so each step is from a note to the next in the list.
-pub type Melody { pub readonly notes: List<Note> }
+pub type Melody { pub readonly notes: List<Note>, pub rest_end: RestEnd = 0 }
   claim every note in @notes { note.fits() }
   // allow(slow-guard): at most max_ticks notes fit end to end, and the test stops at the first clash.
   claim every later in 0..@notes.size {
@@ -56,6 +59,7 @@ pub fn Melody.note_at(self, tick: Int) -> Note? { @notes.first_where(note => not
 // if the note is out of range.
 pub fn Melody.put(edit self, note: Note) -> ignorable Bool {
   claim result == note.fits()
+  claim @rest_end == old @rest_end
   claim if result { @notes.has(note) } else { identical(self, old self) }
   claim every other in old @notes {
     if other.end() <= note.start or other.start >= note.end() { @notes.has(other) }
@@ -70,12 +74,15 @@ pub fn Melody.put(edit self, note: Note) -> ignorable Bool {
 
 pub fn Melody.remove(edit self, note: Note) {
   claim @notes == (old @notes).filter(other => other != note)
+  claim @rest_end == old @rest_end
 
   @notes.retain(other => other != note)
 }
 
 // Does nothing unless the melody has the first note, and the second is in range.
 pub fn Melody.replace(edit self, from: Note, to: Note) {
+  claim @rest_end == old @rest_end
+
   if not @notes.has(from) or not to.fits() { return }
   @remove(from)
   @put(to)

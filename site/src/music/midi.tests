@@ -118,6 +118,19 @@ fn expect_performance_of(song: Song) {
   expect performance.notes.size == expected.size and Set.of(performance.notes) == expected
 }
 
+test "the next verse waits for a closing rest, and for the end of its bar" {
+  (beats_per_bar, second) = each((4, 8), (3, 9))
+  song = Song {
+    tune: Tune { ..blank, beats_per_bar, melody: read_melody("C4 D E F | -:4") },
+    verses: [Verse { id: 0 }, Verse { id: 1, ring: Scale.minor.ring }],
+  }
+
+  heard = performance_of(midi_file(song))
+  beats = [0, 1, 2, 3, second, second + 1, second + 2, second + 3]
+  expect heard.notes.map(note => note.1) == beats.map(beat => beat * heard.pulses_per_beat)
+  expect heard.notes.map(note => note.3) == [60, 62, 64, 65, 60, 62, 63, 65]
+}
+
 test "a player finds every verse's notes in the file, in turn, and no others" (sketch: Sketch) {
   expect_performance_of(sketch.song())
 }

@@ -2,7 +2,7 @@
 // a colon comes a length in beats, a dash is a silence, and bar lines are only there to be read.
 import ./harmony { Chord, Harmony, Quality }
 import ./key { letter_pitches, letters }
-import ./melody { Melody, Note, max_beats, max_ticks, ticks_per_beat }
+import ./melody { Melody, Note, RestEnd, max_beats, max_ticks, ticks_per_beat }
 import ./ring { octave, place_of }
 import ./song { Tune }
 
@@ -23,6 +23,7 @@ pub fn Mistake.message(self) -> Text { "“{@word}” {@problem.advice}" }
 pub fn read_melody(text: Str) -> Melody {
   var melody = Melody(), previous = 66
   for entry in read_entries(text, ticks_per_beat) {
+    melody.rest_end = entry.rest_end()
     if entry.name == "-" { continue }
     pitch = read_pitch(entry.name, previous) else fail entry.mistake(:not_a_note)
     if not melody.put(Note { start: entry.start, length: entry.length, pitch }) {
@@ -40,6 +41,7 @@ pub fn read_harmony(text: Str, beats_per_bar: Int) -> Harmony {
   var harmony = Harmony {}
   for entry in read_entries(text, beats_per_bar * ticks_per_beat) {
     if entry.length % ticks_per_beat != 0 { fail entry.mistake(:partial_beat) }
+    harmony = Harmony { ..harmony, rest_end: entry.rest_end() }
     if entry.name == "-" { continue }
     chord = read_chord(entry.name) else fail entry.mistake(:not_a_chord)
     harmony.set(entry.start / ticks_per_beat, (entry.start + entry.length) / ticks_per_beat, chord)
@@ -52,6 +54,11 @@ pub fn read_harmony(text: Str, beats_per_bar: Int) -> Harmony {
 data Entry { word: Text, name: Text, start: Int, length: Int }
 
 fn Entry.mistake(self, problem: Problem) -> Mistake { Mistake { word: @word, problem } }
+
+// What the line's `rest_end` is, if this is its last word.
+fn Entry.rest_end(self) -> RestEnd {
+  if @name == "-" { @start + @length } else { 0 }
+}
 
 fn read_entries(text: Str, usual_length: Int) -> List<Entry> {
   var entries = List<Entry>(), start = 0
@@ -104,23 +111,34 @@ fn read_chord(name: Str) -> Chord? {
 pub fn write_melody(tune: Tune) -> Text {
   named =
     tune.melody.notes.map(note => (note.start, note.length, tune.key.name_with_octave(note.pitch)))
-  write_entries(named, ticks_per_beat, tune.ticks_per_bar())
+  write_entries(named, tune.melody.rest_end, ticks_per_beat, tune.ticks_per_bar())
 }
 
 pub fn write_harmony(tune: Tune) -> Text {
   spans = tune.harmony.spans(tune.beats_per_bar)
   named = spans.map(span => (span.start, span.length, tune.key.chord_name(span.chord)))
-  write_entries(named, tune.ticks_per_bar(), tune.ticks_per_bar())
+  write_entries(named, tune.harmony.rest_end, tune.ticks_per_bar(), tune.ticks_per_bar())
 }
 
-// Each item has a start, a length and a name. The gaps between them are written as silences.
-fn write_entries(items: [(Int, Int, Text)], usual_length: Int, ticks_per_bar: Int) -> Text {
+// Each item has a start, a length and a name. The gaps between them are written as silences, and
+// so is whatever they leave of the closing rest.
+fn write_entries(
+  items: [(Int, Int, Text)],
+  rest_end: Int,
+  usual_length: Int,
+  ticks_per_bar: Int,
+) -> Text {
   var words = List<Text>(), end = 0
   for (start, length, name) in items {
     if start > end { words.push(write_word("-", start - end, usual_length)) }
     if start > 0 and start % ticks_per_bar == 0 { words.push("|") }
     words.push(write_word(in_ascii(name), length, usual_length))
     end = start + length
+  }
+
+  if rest_end > end {
+    if end > 0 and end % ticks_per_bar == 0 { words.push("|") }
+    words.push(write_word("-", rest_end - end, usual_length))
   }
 
   words.join(" ")

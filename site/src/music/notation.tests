@@ -34,6 +34,24 @@ test "a chord lasts a bar unless it says otherwise" {
   expect read_harmony("Am -:1 Bb7:2", 3).beats == [a_minor, a_minor, a_minor, none, b_flat, b_flat]
 }
 
+fn bars_of(melody: Str, chords: Str) -> Int {
+  key = Key { home: 0, ring: Scale.major.ring }
+  Tune { title: "", key, melody: read_melody(melody), harmony: read_harmony(chords, 4) }.bars()
+}
+
+test bars_of {
+  "C4 D E -", ""             => 1
+  "C4 D E F -", ""           => 2
+  "C4 D E F | -:4", ""       => 2
+  "C4 D E F | -:4 -:1/4", "" => 3
+  "C4 D E F", "C -"          => 2
+  "C4 -", "C F G"            => 3
+  "-:8", ""                  => 2
+  "C4 -:239", "-:240"        => 60
+}
+
+expect read_melody("C4 -:240") fails Mistake { word: "-:240", problem: :too_long }
+
 test "a tune is written with its bar lines" {
   (melody, chords) = ("-:2 F#4 | A4:1.5 D5:0.25 -:1.25 | D4:3", "- | D:2 A7:1 | D")
   tune = Tune {
@@ -52,6 +70,7 @@ test "what's written reads back the same" (
   beats_per_bar: Meter,
   notes: List<(u8, u8, u8)>,
   chords: List<(u8, u8, Chord)>,
+  rests: (u8, u8),
 ) {
   var tune = Tune { title: "", key, beats_per_bar }
   for (start, length, pitch) in notes {
@@ -59,6 +78,11 @@ test "what's written reads back the same" (
   }
 
   for (beat, length, chord) in chords { tune.harmony.set(beat, Int(beat) + length % 9, chord) }
+  if rests.0 > tune.melody.end() { tune.melody.rest_end = Int(rests.0) }
+  if tune.harmony.beats.size < rests.1 <= max_beats {
+    tune.harmony = Harmony { ..tune.harmony, rest_end: Int(rests.1) * ticks_per_beat }
+  }
+
   expect read_melody(write_melody(tune)) == tune.melody
   expect read_harmony(write_harmony(tune), beats_per_bar) == tune.harmony
 }

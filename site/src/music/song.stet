@@ -31,16 +31,29 @@ pub fn Tune.shown_title(self) -> Str {
 
 pub fn Tune.ticks_per_bar(self) -> Int { @beats_per_bar * ticks_per_beat }
 
-// A tune lasts to the end of the last bar that has anything in it, and for one bar at least.
+// A tune lasts to the end of the last bar that has a note, a chord or a typed rest, and for one
+// bar at least.
 pub fn Tune.bars(self) -> Int {
-  max(max(@melody.end(), @harmony.beats.size * ticks_per_beat).ceil_div(@ticks_per_bar()), 1)
+  sound_end = max(@melody.end(), @harmony.beats.size * ticks_per_beat)
+  max(max(sound_end, @rest_end()).ceil_div(@ticks_per_bar()), 1)
 }
+
+fn Tune.rest_end(self) -> Int { max(@melody.rest_end, @harmony.rest_end) }
 
 pub fn Tune.ticks(self) -> Int {
   // The player and the MIDI file go on to the next verse here, so no note may come later.
   claim every note in @melody.notes { note.start + note.length <= result }
   claim @harmony.beats.size * ticks_per_beat <= result
+  claim @melody.rest_end <= result and @harmony.rest_end <= result
   claim 0 < result <= max_ticks and result % (@beats_per_bar * ticks_per_beat) == 0
+
+  // Nor does the next verse wait through a bar that nobody wrote.
+  spec last_bar = result - @beats_per_bar * ticks_per_beat
+  claim last_bar == 0
+    or (any note in @melody.notes { note.start + note.length > last_bar })
+    or @harmony.beats.size * ticks_per_beat > last_bar
+    or @melody.rest_end > last_bar
+    or @harmony.rest_end > last_bar
 
   @bars() * @ticks_per_bar()
 }
@@ -48,6 +61,7 @@ pub fn Tune.ticks(self) -> Int {
 pub fn Tune.is_empty(self) -> Bool {
   @melody.notes.is_empty()
     and @harmony.beats.is_empty()
+    and @rest_end() == 0
     and @unread_melody is none
     and @unread_chords is none
 }

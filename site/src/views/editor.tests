@@ -1,6 +1,6 @@
 import random
 import test_tabs { BrowserTab, css }
-import ../helpers { open_blank_tune }
+import ../helpers { bars, open_blank_tune }
 
 with test_tabs
 
@@ -85,6 +85,20 @@ test "a double click deletes a note, and on empty paper it draws just one" {
   point(tab, 2.4, 64)
   tab.double_click("Piano roll")
   expect tab.value("Melody") == "C4 - E4"
+}
+
+test "a closing rest outlasts a note that's drawn on it, until it's taken out of the text" {
+  (beats, drawn) = each(("1", "G4 -:3"), ("4", "G4:4"))
+  tab = open_with("C4 D E F | -:4")
+  tab.click(css(".segmented button", text: beats))
+  click_at(tab, 4.5, 67)
+  expect tab.value("Melody") == "C4 D4 E4 F4 | {drawn}" and bars(tab) == 2
+  tab.click("Delete note")
+  expect tab.value("Melody") == "C4 D E F | -:4" and bars(tab) == 2
+  tab.type("Melody", "C4 D E F |")
+  expect bars(tab) == 1
+  tab.click("Undo")
+  expect tab.value("Melody") == "C4 D4 E4 F4 | -:4" and bars(tab) == 2
 }
 
 test "the keys select, change and delete notes, within the range" {

@@ -1,15 +1,10 @@
-import test_tabs { BrowserTab, css, open_tab, role }
-import ../helpers { caption, notes, open_blank_tune, open_in, open_tune, pegs_on, verses }
+import test_tabs { css, open_tab, role }
+import ../helpers {
+  caption, copied_link, notes, open_blank_tune, open_in, open_tune, pegs_on, verses,
+}
 import ../music/songbook { first_song }
 
 with test_tabs
-
-fn copied_link(tab: BrowserTab) -> Text {
-  tab.click("Share")
-  tab.click("Copy a link to this song")
-  (_, fragment) = (tab.copied() else "").cut('#')
-  "/#{fragment else panic("no link was copied")}"
-}
 
 test "a friend gets the same song, and a reload keeps what they do with it" {
   mine = open_in("Phrygian")
