@@ -12,10 +12,11 @@ const note_on: u8 = 0x90
 pub fn midi_file(song: Song) -> List<u8> {
   arrangement = arrange(song)
   verse_ticks = song.tune.ticks()
+  end = verse_ticks * song.verses.size
   tracks = [
-    timing_track(song.tune),
-    note_track(in_sequence([arrangement.melody], verse_ticks), channel: 0, velocity: 100),
-    note_track(in_sequence(arrangement.voices, verse_ticks), channel: 1, velocity: 64),
+    timing_track(song.tune, end),
+    note_track(in_sequence([arrangement.melody], verse_ticks), end, channel: 0, velocity: 100),
+    note_track(in_sequence(arrangement.voices, verse_ticks), end, channel: 1, velocity: 64),
   ]
 
   var file = concat(["MThd"])
@@ -24,22 +25,20 @@ pub fn midi_file(song: Song) -> List<u8> {
   file.put_be16(u16(tracks.size))
   file.put_be16(ticks_per_beat * pulses_per_tick)
   for track in tracks {
-    end_of_track: [u8; 4] = [0, 0xFF, 0x2F, 0]
     file.extend("MTrk")
-    file.put_be32(u32(track.size + end_of_track.size))
+    file.put_be32(u32(track.size))
     file.extend(track)
-    file.extend(end_of_track)
   }
 
   file
 }
 
 // The tempo, in microseconds to a beat, and the meter, in quarter notes to a bar.
-fn timing_track(tune: Tune) -> List<u8> {
+fn timing_track(tune: Tune, end: Int) -> List<u8> {
   micros = 60_000_000 / tune.tempo
   tempo: List<u8> = [0, 0xFF, 0x51, 3, u8.wrap(micros >> 16), u8.wrap(micros >> 8), u8.wrap(micros)]
   meter: List<u8> = [0, 0xFF, 0x58, 4, u8(tune.beats_per_bar), 2, 24, 8]
-  tempo + meter
+  tempo + meter + end_of_track(end)
 }
 
 // A note that two voices share is listed once, since a MIDI channel can't double it.
@@ -108,7 +107,7 @@ fn events_of(notes: Set<Note>) -> List<Event> {
   events
 }
 
-fn note_track(notes: Set<Note>, channel: u8 = 0, velocity: u8 = 64) -> List<u8> {
+fn note_track(notes: Set<Note>, end: Int, channel: u8 = 0, velocity: u8 = 64) -> List<u8> {
   var track = List<u8>(), now = 0
   for (tick, kind, pitch) in events_of(notes) {
     track.extend(variable_length((tick - now) * pulses_per_tick))
@@ -116,7 +115,12 @@ fn note_track(notes: Set<Note>, channel: u8 = 0, velocity: u8 = 64) -> List<u8> 
     now = tick
   }
 
-  track
+  track + end_of_track(end - now)
+}
+
+// A track waits for the end of the last verse, or that verse would lose its closing rest.
+fn end_of_track(ticks_left: Int) -> List<u8> {
+  variable_length(ticks_left * pulses_per_tick) + [0xFF, 0x2F, 0]
 }
 
 // Seven bits to a byte, highest first, with the top bit set on all but the last.

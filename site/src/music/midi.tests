@@ -26,8 +26,8 @@ test "a small song's file, byte for byte" {
 
   expected = """
     4d546864 00000006 0001 0003 0060
-    4d54726b 00000013 00ff5103 07a120 00ff5804 02021808 00ff2f00
-    4d54726b 00000014 00903f64 60803f64 60904364 60804364 00ff2f00
+    4d54726b 00000014 00ff5103 07a120 00ff5804 02021808 8300ff2f00
+    4d54726b 00000014 00903f64 60803f64 60904364 60804364 60ff2f00
     4d54726b 00000046 00913040 00913740 00913c40 00913f40 8140813040 00813740 00813c40 00813f40
     00913040 00913740 00913c40 00914340 8140813040 00813740 00813c40 00814340 00ff2f00
     """
@@ -41,12 +41,13 @@ test "voices that meet on one pitch play it once" {
 }
 
 // What a player makes of a file, going by MIDI's specification. A note is its channel, its start
-// and its length in pulses, and its pitch.
+// and its length in pulses, and its pitch. Each track's end is in pulses too.
 data Performance {
   pulses_per_beat: Int,
   micros_per_beat: Int = 0,
   beats_per_bar: Int = 0,
   notes: List<(Int, Int, Int, Int)> = [],
+  track_ends: List<Int> = [],
 }
 
 fn performance_of(file: [u8]) -> Performance {
@@ -96,6 +97,7 @@ fn Performance.play(edit self, track: [u8]) {
   }
 
   expect at == track.size and held_since.is_empty()
+  @track_ends.push(now)
 }
 
 fn expect_performance_of(song: Song) {
@@ -116,9 +118,10 @@ fn expect_performance_of(song: Song) {
   }
 
   expect performance.notes.size == expected.size and Set.of(performance.notes) == expected
+  expect performance.track_ends == List.filled(3, song.verses.size * song.tune.ticks() * pulses)
 }
 
-test "the next verse waits for a closing rest, and for the end of its bar" {
+test "the next verse and the file's end wait for a closing rest, and for the end of its bar" {
   (beats_per_bar, second) = each((4, 8), (3, 9))
   song = Song {
     tune: Tune { ..blank, beats_per_bar, melody: read_melody("C4 D E F | -:4") },
@@ -129,6 +132,7 @@ test "the next verse waits for a closing rest, and for the end of its bar" {
   beats = [0, 1, 2, 3, second, second + 1, second + 2, second + 3]
   expect heard.notes.map(note => note.1) == beats.map(beat => beat * heard.pulses_per_beat)
   expect heard.notes.map(note => note.3) == [60, 62, 64, 65, 60, 62, 63, 65]
+  expect heard.track_ends == List.filled(3, 2 * second * heard.pulses_per_beat)
 }
 
 test "a player finds every verse's notes in the file, in turn, and no others" (sketch: Sketch) {
