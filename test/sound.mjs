@@ -59,6 +59,20 @@ test("no note moves when the page is busy for a tenth of a second, whenever that
   leapPitches.forEach((pitch, i) => expectTone(recording, pitch, i / 4, (i + 1) / 4))
 })
 
+// Together, the two take longer than tones are sent ahead. Each change comes at the worst moment,
+// just before a note is sent. These scales differ only in the tune's last note.
+test("no note moves when a new scale is slow to refit and then slow to draw", async () => {
+  const stalls = ["Mixolydian", "Dorian", "Major", "Minor"].map((scale, i) => {
+    const from = 0.28 + i * 0.5
+    return { from, to: from + 0.13, scale, drawnAt: from + 0.26 }
+  })
+
+  const melody = "C5 F5 D5 G5 C5 F5 D5 G5 C5 F5 D5 A5".replaceAll(/\d/g, "$&:1/2")
+  const recording = await record({ melody }, 3.2, stalls)
+  const pitches = [72, 77, 74, 79, 72, 77, 74, 79, 72, 77, 74, 80]
+  pitches.forEach((pitch, i) => expectTone(recording, pitch, i / 4, (i + 1) / 4))
+})
+
 for (const to of [0.67, 1.17, 1.92]) {
   test(`a page that's busy from 0.3 s to ${to} comes back on the beat, and doesn't rush`, async () => {
     const recording = await record({ melody: leaps }, 3.2, [{ from: 0.3, to }])

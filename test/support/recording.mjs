@@ -5,7 +5,8 @@ import { withSong } from "./chromium.mjs"
 const sampleRate = 44_100
 
 // Plays a song, and gives the sound from its first audible sample on. Each of `stalls` keeps the
-// page busy `from` one time `to` another, counted from its first tone.
+// page busy `from` one time `to` another, counted from its first tone. One with a `scale` ends by
+// picking that, and the browser then takes until `drawnAt` to draw it.
 export function record(song, seconds, stalls = []) {
   return withSong(song, async tab => {
     await tab.run(replaceSoundCard, sampleRate, seconds + 1)
@@ -36,12 +37,21 @@ function planStalls(stalls) {
   const start = OscillatorNode.prototype.start
   OscillatorNode.prototype.start = function (time) {
     start.call(this, time)
-    for (const { from, to } of stalls.splice(0)) {
-      const stall = () => {
-        while (tape.currentTime < time + to);
-      }
+    const workUntil = end => {
+      while (tape.currentTime < time + end);
+    }
 
-      setTimeout(stall, (time + from - tape.currentTime) * 1000)
+    // No timer runs between the callbacks of one frame.
+    const stall = ({ to, scale, drawnAt }) => {
+      if (!scale) return workUntil(to)
+      const choice = [...document.querySelectorAll(".choice")].find(it => it.textContent === scale)
+      requestAnimationFrame(() => workUntil(to))
+      requestAnimationFrame(() => choice.click())
+      requestAnimationFrame(() => workUntil(drawnAt))
+    }
+
+    for (const planned of stalls.splice(0)) {
+      setTimeout(stall, (time + planned.from - tape.currentTime) * 1000, planned)
     }
   }
 }
