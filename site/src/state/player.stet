@@ -160,14 +160,16 @@ pub fn finish_turn() {
   @turn = none
 }
 
-// A browser can put off its timers for as long as a drag keeps it busy, so while a peg is held,
-// this also looks at the clock on every frame.
+// A browser puts off its timers until it has drawn a change, and for as long as a drag keeps it
+// busy. So this also looks at the clock before a new ring is drawn, and on every frame of a drag.
 fn sleep_until(micros: Int) {
   loop {
     left = micros - Clock.monotonic_micros()
     if left <= 0 { return }
+    ring = studio.key.ring
     await race(
       () => await sleep(left * 1us),
+      () => { await until studio.key.ring != ring },
       () => {
         await until pegs.is_held
         _ = await Window.next_frame()
