@@ -8,6 +8,7 @@ It's written in Stet, whose pages are experimental. It has only been tried in Ch
     stet prove          # proves the rules
     stet test           # runs the tests, some of them in Chromium
     stet test --scripts # also listens to the built page
+    stet build && node slow/beat.mjs  # times the beat of long songs, in six minutes
     stet release        # writes the site to site/dist
 
 ## Using it
@@ -44,7 +45,7 @@ These things were decided where the brief is silent.
 - **The original scale** is the tune's key, with a peg for each other note that its melody or chords use. That's the choice called *As written*. Greensleeves has nine pegs, so plain *Minor* does change it.
 - **Choosing the tune's own scale means *As written*,** so that verse follows the next tune into its scale.
 - **Direction comes before role,** for chords too. If one verse would lead into another the wrong way, notes are held back from crossing the lower of the tune's first and last notes, even if that takes them off their pegs. A minor third is still raised, if every verse leaves room for that.
-- **Rests at the end count.** A tune lasts to the end of the last bar that has a note, a chord or a rest that was typed in either field, so `C4 D E F | -:4` has two bars. Editing on the roll never ends it before a typed closing rest, even one that a note has covered. Typing that line without the rest does.
+- **Rests at the end count.** A tune lasts to the end of the last bar that has a note, a chord or a rest that was typed in either field, so `C4 D E F | -:4` has two bars. Editing on the roll never ends it before a typed closing rest, even one that a note has covered. Typing that line without the rest does. A rest with a note or a chord after it in its line is only a gap, so deleting what follows it on the roll shortens the tune.
 - **Look ahead stops at the end of a verse,** so the step into the next may go flat.
 - **A change is heard from the first note that's over 190 ms away.** A note that's already sounding finishes, and the one step across the moment of a change may turn round.
 - **The playhead and the shown verse move with the sound.** Which verse comes next is settled 190 ms before it starts. A peg that's picked up after that turns the page at once, and *Stay on this verse* then stays on the new one.
@@ -55,11 +56,11 @@ These things were decided where the brief is silent.
 
 | | Proved | Only tested |
 |-|-|-|
-| The speaker | On any tick of any verse, each note that's due gets one tone, with its pitch and its length in ticks, and nothing else does. The chords' upper voices are due on every beat. So rules 1, 2, 3 and 5 hold of the tones. A verse lasts until its last note has ended. | That a verse lasts no more bars than it needs, how long a tick is, that the ticks come in turn and on time, and which verse comes next. Rule 4 rests on those. |
+| The speaker | On any tick of any verse, each note that's due gets one tone, with its pitch and its length in ticks, and nothing else does. The chords' upper voices are due on every beat. So rules 1, 2, 3 and 5 hold of the tones. A verse's length is whole bars, up to the last that has a note, a chord or a closing rest, or else one bar. | That the player goes by that length, how long a tick is, that the ticks come in turn and on time, and which verse comes next. Rule 4 rests on those. |
 | A change while it plays | A tick's tones come from the arrangement as it is when they're sent, and from the verse that's shown then, or that the page is about to turn to, unless the tune is being played as written. Nothing else is sounded while it plays. Only Pause, moving the playhead or opening another tune can cut a tone short. | That tones are sent only 190 ms ahead, that the page turns as a verse is heard, and that each control makes the right change. |
-| A MIDI file | A track's events are a start and an end for each note of each verse of its parts, and no others. They're in order of time, with ends before starts. Voices that meet on a pitch play it once. | That the tracks are given the right parts and verse length, and the file's bytes. |
+| A MIDI file | A track's events are a start and an end for each note of each verse of its parts, and no others. They're in order of time, with ends before starts. Voices that meet on a pitch play it once. | That the tracks are given the right parts and verse length, that they last to the end of the last verse, and the file's bytes. |
 | The roll | The notes that are listed for marks are just those whose step has gone flat. The count of moved notes is right, and a frame has a row for each note that it's given. | Which verse leads into the shown one, all that's drawn from those lists, and the ghosts. |
-| Editing | A melody's notes never overlap. A chord goes on just its beats, and a ring to just its verse. Opening a tune or a link keeps your own tune in the menu, and a link keeps your verses too. | Telling your own tunes from the songbook's. |
+| Editing | A melody's notes never overlap. A chord goes on just its beats, and a ring to just its verse. Putting, moving or removing a note or a chord keeps its line's closing rest. Opening a tune or a link keeps your own tune in the menu, and a link keeps your verses too. | Telling your own tunes from the songbook's, and reading a closing rest from the text. |
 
 The proofs about the speaker and about changes rest on Stet's experimental model of a page. It's also proved that a note always has somewhere to go. A proof says nothing of a call that panics, so tests arrange generated songs, and the fullest one, to look for that. The limits on a saved or linked song are checked as it's read.
 
@@ -67,12 +68,14 @@ The proofs about the speaker and about changes rest on Stet's experimental model
 
 - **That the refit is a good one.** The rules would allow a dull refit. The pairing of the other pegs by role is checked by examples and generated rings. Looking ahead is compared with trying every line, on six-note tunes, with and without notes held back, and none that keeps the roles flattens fewer steps.
 - **That *Bend* moves a note only to save a step,** on generated lines where nothing is held back.
-- **Playing.** In [playing.tests](site/src/playing.tests), eight generated songs play while pegs are pressed and dragged, and verses are chosen, moved, added and removed. Every tone is compared with a plain model, and the roll is read back after each change. Short tunes' marks are compared with the steps that are heard to go flat. Changes on either side of the 190 ms are tried by examples. The fullest song, of 960 notes at the fastest tempo, doesn't keep perfect time: in headless Chromium a note is held up by 0.1 to 0.2 s at a change of scale, and every few seconds besides.
+- **Playing.** In [playing.tests](site/src/playing.tests), eight generated songs play while pegs are pressed and dragged, and verses are chosen, moved, added and removed. Every tone is compared with a plain model, and the roll is read back after each change. Short tunes' marks are compared with the steps that are heard to go flat. Changes on either side of the 190 ms are tried by examples.
+- **The beat.** [slow/beat.mjs](slow/beat.mjs) plays 32 bars, 60 bars and the fullest song, of 960 notes at the fastest tempo, for 40 seconds each in real time. Every note has to start within 20 ms of a steady beat, while scales are picked, a peg is dragged and verses turn. In headless Chromium on four cores, none was as much as 1 ms out, and the fullest song had about 100 ms to spare, so a machine that's half as fast may hold up a note of that one. The playhead is behind for as long as a new ring takes to draw, which was up to 0.1 s.
 - **The roll.** The notes, ghosts, marks and chords of sixteen generated songs are read back by where they're placed. The ring's lines and the chords' names are checked by examples.
 - **MIDI files and links.** Generated songs, and the fullest one, are read back from both. The songs are ones that the page can write, so each is in a named scale.
-- **The synthesizer.** [test/sound.mjs](test/sound.mjs) renders the built page's sound to memory in Chromium, and measures each tone's pitch, start and end.
+- **The synthesizer.** [test/sound.mjs](test/sound.mjs) renders the built page's sound to memory in Chromium, and measures each tone's pitch, start and end, even while the page is kept busy.
 - **Typing.** In [typing.tests](site/src/typing.tests), both fields are checked after generated runs of edits, mistakes, reloads and changes of tune.
-- Drawing, dragging, Undo and saving.
+- **Closing rests.** In [rests.tests](site/src/rests.tests), they're followed to the field, the roll and the speaker, through a reload, a link and another tune.
+- Drawing, dragging, scrolling to the selected note, Undo and saving.
 
 ## The code
 
