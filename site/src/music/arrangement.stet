@@ -69,11 +69,11 @@ spec fn has_same_rhythm(written: [Note], played: [Note]) -> Bool {
     })
 }
 
-spec fn is_in_scale(played: [Note], home: Int, ring: Ring) -> Bool {
+pub spec fn is_in_scale(played: [Note], home: Int, ring: Ring) -> Bool {
   every note in played { ring.pegs[(note.pitch - home).floor_mod(12)] }
 }
 
-spec fn keeps_home(written: [Note], played: [Note], home: Int) -> Bool {
+pub spec fn keeps_home(written: [Note], played: [Note], home: Int) -> Bool {
   every i in 0..written.size {
     (written[i].pitch - home).floor_mod(12) != 0 or played[i].pitch == written[i].pitch
   }

@@ -1,5 +1,5 @@
 // Who plays what, on each tick of a verse. The claims here carry the page's rules to the speaker.
-import ../music/arrangement { Arrangement, Part, arrange }
+import ../music/arrangement { Arrangement, Part, arrange, is_in_scale, keeps_home }
 import ../music/melody { Note, is_in_order, ticks_per_beat }
 import ../music/ring { Ring }
 import ../music/song { Song, Tempo }
@@ -97,43 +97,11 @@ pub proof fn is_heard_in_scale_and_in_time(song: Song, verse: Int, tick: Int) {
   }
 
   if arrange(song) returns parts {
-    line_is_heard(parts.melody.written, parts.melody.verses[verse], :lead, tick, tempo, home, ring)
-    line_is_heard(
-      parts.voices[0].written,
-      parts.voices[0].verses[verse],
-      :bass,
-      tick,
-      tempo,
-      home,
-      ring,
-    )
-    line_is_heard(
-      parts.voices[1].written,
-      parts.voices[1].verses[verse],
-      :chord,
-      tick,
-      tempo,
-      home,
-      ring,
-    )
-    line_is_heard(
-      parts.voices[2].written,
-      parts.voices[2].verses[verse],
-      :chord,
-      tick,
-      tempo,
-      home,
-      ring,
-    )
-    line_is_heard(
-      parts.voices[3].written,
-      parts.voices[3].verses[verse],
-      :chord,
-      tick,
-      tempo,
-      home,
-      ring,
-    )
+    part_is_heard(parts.melody, verse, :lead, tick, tempo, home, ring)
+    part_is_heard(parts.voices[0], verse, :bass, tick, tempo, home, ring)
+    part_is_heard(parts.voices[1], verse, :chord, tick, tempo, home, ring)
+    part_is_heard(parts.voices[2], verse, :chord, tick, tempo, home, ring)
+    part_is_heard(parts.voices[3], verse, :chord, tick, tempo, home, ring)
   }
 }
 
@@ -150,6 +118,29 @@ spec fn sounds_refitted(written: [Tone], heard: [Tone], home: Int, ring: Ring) -
 spec fn is_refitted(written: Int, heard: Int, home: Int, ring: Ring) -> Bool {
   ring.pegs[(heard - home).floor_mod(12)]
     and ((written - home).floor_mod(12) != 0 or heard == written)
+}
+
+proof fn part_is_heard(
+  part: Part,
+  verse: Int,
+  instrument: Instrument,
+  tick: Int,
+  tempo: Tempo,
+  home: Int,
+  ring: Ring,
+) {
+  require 0 <= verse < part.verses.size
+  require is_in_scale(part.verses[verse], home, ring)
+  require keeps_home(part.written, part.verses[verse], home)
+
+  claim sounds_refitted(
+    struck(part.written, instrument, tick, tempo),
+    struck(part.verses[verse], instrument, tick, tempo),
+    home,
+    ring,
+  )
+
+  line_is_heard(part.written, part.verses[verse], instrument, tick, tempo, home, ring)
 }
 
 proof fn line_is_heard(
