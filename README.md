@@ -17,7 +17,8 @@ It's written in Stet, whose pages are experimental. It has only been tried in Ch
 - **Read the roll.** Dashed ghosts are the notes as written. A bracket marks a rise or a fall that has gone flat. One on the first note is for the step from the verse before it in the list, or from its own last note with *Stay on this verse*.
 - **Choose how crowded notes are fitted.** *Look ahead* gives each note that has no peg whichever neighbor flattens the fewest steps. *Nearest peg* doesn't look ahead, and *Bend* lets other notes step aside too. Chords take the nearest pegs whichever you choose, unless direction between verses holds a voice back.
 - **Give each verse a ring.** There can be eight, and they play in turn.
-- **Write a tune** by drawing it, or by typing `C4 D E:2` and `C Am:2 G7:2`. The roll scrolls to any note that the arrow keys select or change. It can have 240 beats, in quarters of a beat, from C3 to C7. Text with a mistake isn't played or shared, but it's saved with its tune until you mend it, or change that line on the roll.
+- **Write a tune** by drawing it, or by typing `C4 D E:2 G:1/3` and `C Am:2 G7:2`. The roll scrolls to any note that the arrow keys select or change. It can have 240 beats and 960 melody notes, from C3 to C7. Notes start and end on twelfths of a beat, and chords on whole beats. Text with a mistake isn't played or shared, but it's saved with its tune until you mend it, or change that line on the roll.
+- **Open a MIDI file** from the title's menu, or drop it on the page. Choose its parts, its bars and its key, and listen before you confirm. [The rules for that](#opening-a-midi-file) are below.
 - **Keep it.** The browser saves your song, and your other tunes stay in the title's menu. Share gives a link or a MIDI file, and `?` lists the keys. A link brings its own verses, and yours then wait under *Earlier verses*.
 
 ## The rules
@@ -51,6 +52,25 @@ These things were decided where the brief is silent.
 - **The playhead and the shown verse move with the sound.** Which verse comes next is settled 190 ms before it starts. A peg that's picked up after that turns the page at once, and *Stay on this verse* then stays on the new one.
 - **Changing the scale never moves the beat.** If the page is ever busy for over 190 ms, it leaves out the notes that it has missed, and at most one tick's come late. Only after five seconds, as when a laptop has slept, does it go on from where it stopped.
 - **Saved data that can't be read gives a fresh start,** with no message.
+
+## Opening a MIDI file
+
+Two things always hold.
+
+- A melody of one note at a time, on twelfths and within the limits, comes in note for note.
+- Opening a file, good or bad, never loses a tune of yours.
+
+A file is of format 0 or 1, and 2 MB at most. A part is one channel of one track, and drums, on channel 10, are ignored. The result is a tune of your own, named after the file, with your verses. Cancel changes nothing, and nor does a file that can't be opened.
+
+**Time.** The tune takes the meter and the tempo that last longest, or else 4/4 at 120. A beat is a quarter note, an eighth in 3/8 and 5/8, or a dotted quarter in 6/8, 9/8 and 12/8. A meter that isn't then 2 to 6 whole beats is counted in fours. The tempo is rounded, and brought within 50 to 200. A shorter first bar is a pickup, and gets a rest in front. The tune lasts exactly the chosen bars, and has the notes that start in them, cut at its end.
+
+**The melody** is found in three steps.
+
+1. A start or an end that's on a twelfth stays. Any other goes to the nearest quarter or third of a beat, the earlier on a tie. A note lasts a twelfth at least.
+2. A note is left out if a higher one in its part starts with it, or sounds at its midpoint. A doubled note counts once. Each kept note ends by the next one's start.
+3. If the melody doesn't fit C3 to C7, it all moves by the fewest octaves that make it fit. If no move does, the notes outside are left out.
+
+**The chords** are guessed from the chosen parts' notes, other than those that are kept as the melody. Any of the page's chords, held over its root, comes out exactly, and a bar of one broken chord gives one chord. With no such notes, there are no chords.
 
 ## What else is proved, and where it stops
 
