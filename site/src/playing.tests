@@ -36,8 +36,8 @@ type Change =
   | stay
   | hear_original
 
-// `tick` is the last one that was sent, which is the next to be heard. If that starts another
-// verse, `coming_id` says which. `due` has each tone so far, with its microseconds from the start.
+// `tick` is the last one that was sent. If another verse has been started but isn't yet heard,
+// `coming_id` says which. `due` has each tone so far, with its microseconds from the start.
 data Model {
   song: Song,
   earlier_songs: List<Song> = [],
@@ -56,32 +56,41 @@ fn Model.verse(self) -> Int {
 
 fn Model.ring(self) -> Ring { @song.rings()[@verse()] }
 
-fn Model.tick_length(self) -> Duration { 15s / @song.tune.tempo }
+fn Model.time(self, ticks: Int) -> Duration { 5s * ticks / @song.tune.tempo }
+
+// Each change is made 5 ms after a tick is heard, and by then this many more have been sent.
+fn Model.ticks_ahead(self) -> Int { 195ms / @time(1) }
 
 fn Model.id_of_next(self) -> u8 { @song.verses[(@verse() + 1) % @song.verses.size].id }
 
-fn Model.show_coming_verse(edit self) {
-  @shown_id = @song.verses[@verse()].id
-  if @coming_id.take() is some(id) and not @hears_original {
-    @shown_id = if @song.verses.any(verse => verse.id == id) { id } else { @id_of_next() }
+fn Model.id_being_sent(self) -> u8 {
+  if @coming_id is some(id) and not @hears_original {
+    return if @song.verses.any(verse => verse.id == id) { id } else { @id_of_next() }
   }
+
+  @song.verses[@verse()].id
+}
+
+fn Model.show_coming_verse(edit self) {
+  @shown_id = @id_being_sent()
+  @coming_id = none
 }
 
 fn Model.send_tick(edit self, is_peg_held: Bool = false) {
   @tick = (@tick + 1) % @song.tune.ticks()
   moves_on = @tick == 0 and @ticks_sent > 0 and not (@stays or @hears_original or is_peg_held)
   if moves_on { @coming_id = @id_of_next() }
-  verse = (@verse() + if moves_on { 1 } else { 0 }) % @song.verses.size
+  verse = @song.verses.find_where(it => it.id == @id_being_sent()) else panic("it has gone")
 
   arrangement = arrange(@song)
   for i, part in [arrangement.melody] + arrangement.voices {
     instrument = [Instrument.lead, :bass, :chord, :chord, :chord][i]
     for note in if @hears_original { part.written } else { part.verses[verse] } {
-      length = if instrument == :chord { 4 } else { note.length }
+      length = if instrument == :chord { 12 } else { note.length }
       for start in note.start..note.end() by length {
         if start != @tick { continue }
-        tone = Tone { instrument, pitch: note.pitch, length: @tick_length() * length }
-        @due.push((@ticks_sent * @tick_length().micros(), tone))
+        tone = Tone { instrument, pitch: note.pitch, length: @time(length) }
+        @due.push((@time(@ticks_sent).micros(), tone))
       }
     }
   }
@@ -90,10 +99,12 @@ fn Model.send_tick(edit self, is_peg_held: Bool = false) {
 }
 
 fn Model.listen(edit self, ticks: Int, is_peg_held: Bool = false) {
-  wait(@tick_length() * ticks)
+  // A test waits in whole milliseconds, so this rounds the totals, and errors don't add up.
+  wait((@time(@ticks_sent + ticks).ms() - @time(@ticks_sent).ms()) * 1ms)
   for _ in 0..ticks {
-    @show_coming_verse()
+    @shown_id = @song.verses[@verse()].id
     @send_tick(is_peg_held)
+    if @tick == @ticks_ahead() { @show_coming_verse() }
   }
 }
 
@@ -164,7 +175,7 @@ fn Model.make(edit self, tab: BrowserTab, change: Change, pick: Size) {
 
 // Carries the next peg round to two free places in turn, and listens at each.
 fn Model.drag_peg(edit self, tab: BrowserTab, near: Place, pick: Size) {
-  if @coming_id is not none { @listen(1) }
+  while @coming_id is not none { @listen(1) }
   start = @ring()
   pegs = start.places()[1..].filter_map(Place.of)
   free =
@@ -175,15 +186,13 @@ fn Model.drag_peg(edit self, tab: BrowserTab, near: Place, pick: Size) {
   for to in [free[pick % free.size], free[pick / 12 % free.size]] {
     drag_peg_over(tab, to)
     @set_ring(start.toggled(from).toggled(to))
-    @listen(7, is_peg_held: true)
+    @listen(21, is_peg_held: true)
     expect_verse_shown(tab, @song, @verse(), stays: @stays)
   }
 
   tab.pointer_up()
 }
 
-// Each change is made just after a tick is heard. At these tempos, the next has been sent by then,
-// and the one after that hasn't.
 test "whatever is changed while it plays, the speaker and the roll follow from the next note" {
   set_time_limit(5m)
   seed = each(0..8)
@@ -193,15 +202,16 @@ test "whatever is changed while it plays, the speaker and the roll follow from t
   var model = Model { song }
   tab.click("Play")
   wait(195ms)
-  for _ in 0..2 { model.send_tick() }
+  for _ in 0..=model.ticks_ahead() { model.send_tick() }
 
   var changes = Change.all[..] + Change.all + [Change.move_verse, :add_verse, :show_verse]
   rng.shuffle(edit changes)
   for change in changes {
     model.make(tab, change, rng.below(10_000))
-    model.listen(1 + rng.below(20))
+    model.listen(model.ticks_ahead() + rng.below(56))
     expect_verse_shown(tab, model.song, model.verse(), stays: model.stays)
-    expect (playhead_tick(tab) + 1) % model.song.tune.ticks() == model.tick
+    heard = (model.tick - model.ticks_ahead()).floor_mod(model.song.tune.ticks())
+    expect playhead_tick(tab) == heard - heard % 3
   }
 
   calls = Speaker.play.calls

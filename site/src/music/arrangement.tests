@@ -9,7 +9,7 @@ import ./songbook { tunes }
 // A song in D major, with a note and then a chord on each beat.
 fn song_of(pitches: [Int], chords: List<Chord?>, scales: [Scale]) -> Song {
   var melody = Melody()
-  for i, pitch in pitches { melody.put(Note { start: i * 4, length: 4, pitch }) }
+  for i, pitch in pitches { melody.put(Note { start: i * 12, length: 12, pitch }) }
   key = Key { home: 2, ring: Scale.major.ring }
   tune = Tune { title: "", key, melody, harmony: Harmony { beats: chords } }
   Song { tune, verses: List.filled_by(scales.size, i => Verse { id: u8(i), ring: scales[i].ring }) }

@@ -1,6 +1,6 @@
 // A song's chords, and the four voices that play them.
 import json { Json }
-import ./melody { Note, RestEnd, is_in_order, max_beats, ticks_per_beat }
+import ./melody { Note, RestEnd, RestEndV1, is_in_order, max_beats, quarter_beat, ticks_per_beat }
 import ./ring { Place, place_of }
 
 // `upper` is what the three voices over the bass play, in semitones from the root. A seventh chord
@@ -66,7 +66,18 @@ fn first_from(lowest: Int, pitch: Int) -> Int { lowest + place_of(pitch - lowest
 pub data Harmony { beats: List<Chord?> = [], rest_end: RestEnd = 0 }
   where beats.size <= max_beats and rest_end % ticks_per_beat == 0
 
-pub Harmony is Json
+pub Harmony is Json {
+  version = 2
+
+  fn upgrade(take old: HarmonyV1) -> Harmony {
+    Harmony { beats: old.beats, rest_end: old.rest_end * quarter_beat }
+  }
+}
+
+data HarmonyV1 { beats: List<Chord?> = [], rest_end: RestEndV1 = 0 }
+  where beats.size <= max_beats and rest_end % 4 == 0
+
+pub HarmonyV1 is Json
 
 pub fn Harmony.at(self, beat: Int) -> Chord? { try @beats.get(beat) }
 

@@ -5,7 +5,7 @@ import ./song { Song, Tune, Verse, Verses }
 import ./songbook { blank, first_song, tunes }
 
 pub data Library { song: Song, shelf: List<Tune> = [], earlier_verses: List<Verses> = [] }
-pub Library is Json
+pub Library is Json { is_saved = true }
 
 pub const first_library = Library { song: first_song }
 

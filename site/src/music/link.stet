@@ -5,7 +5,7 @@ import json { Json }
 import ./harmony { Harmony }
 import ./key { Key }
 import ./lookahead { Method }
-import ./melody { RestEnd, ticks_per_beat }
+import ./melody { RestEnd, RestEndV1, quarter_beat, ticks_per_beat }
 import ./notation { read_harmony, read_melody, write_harmony, write_melody }
 import ./ring { Place, Ring }
 import ./scales { Scale, scale_of }
@@ -28,7 +28,42 @@ data Packed {
 } where 1 <= verses.size <= max_verses and chords_rest % ticks_per_beat == 0
 
 // Links that people have sent have to go on opening.
-Packed is Json { is_saved = true }
+Packed is Json {
+  is_saved = true
+  version = 2
+
+  fn upgrade(take old: PackedV1) -> Packed {
+    Packed {
+      title: old.title,
+      home: old.home,
+      scale: old.scale,
+      beats: old.beats,
+      tempo: old.tempo,
+      melody: old.melody,
+      chords: old.chords,
+      method: old.method,
+      verses: old.verses,
+      melody_rest: old.melody_rest * quarter_beat,
+      chords_rest: old.chords_rest * quarter_beat,
+    }
+  }
+}
+
+data PackedV1 {
+  title: Text,
+  home: Place,
+  scale: Text,
+  beats: Meter,
+  tempo: Tempo,
+  melody: Text,
+  chords: Text,
+  method: Method,
+  verses: List<List<Place>?>,
+  melody_rest: RestEndV1 = 0,
+  chords_rest: RestEndV1 = 0,
+} where 1 <= verses.size <= max_verses and chords_rest % 4 == 0
+
+PackedV1 is Json
 
 pub fn pack(song: Song) -> Text {
   tune = song.tune

@@ -44,8 +44,8 @@ test "so does every note and every chord, in every key" {
     beats_per_bar: 4,
     tempo: 100,
     notes: List.filled_by(49, i => SketchedNote {
-      rest: u8(i % 5),
-      length: u8(i % 9),
+      rest: u16(i % 5),
+      length: u16(i % 27),
       pitch: u8(i),
     }),
     chords: List.filled_by(120, i => SketchedChord {
@@ -68,7 +68,7 @@ test "so do closing rests, whether or not they've been covered" (
 ) {
   var song = sketch.song()
   song.tune.melody.rest_end = melody_rest
-  song.tune.harmony = Harmony { ..song.tune.harmony, rest_end: chords_rest / 4 * 4 }
+  song.tune.harmony = Harmony { ..song.tune.harmony, rest_end: chords_rest / 12 * 12 }
   expect unpack(pack(song)) == song
 }
 
@@ -90,7 +90,7 @@ test "a link that has been sent goes on meaning the same song" {
   tune = song.tune
   expect (tune.title, tune.key, tune.beats_per_bar, tune.tempo)
     == ("Hi?>", Key { home: 2, ring: Scale.dorian.ring }, 3, 90)
-  expect tune.melody.notes.map(note => (note.start, note.length, note.pitch)) == [(4, 6, 66)]
+  expect tune.melody.notes.map(note => (note.start, note.length, note.pitch)) == [(12, 18, 66)]
   b_flat = Chord { root: 10, quality: :seventh }
   expect tune.harmony.beats == [b_flat, b_flat] and tune.bars() == 1
   expect song.method == :bend and song.verses.map(verse => verse.ring) == [none, Ring([3])]
@@ -110,6 +110,8 @@ test "a link that breaks a limit is refused" {
     ("[[3]]", "[[12]]"),
     ("[[3]]", `[[3]],"melody_rest":961`),
     ("[[3]]", `[[3]],"chords_rest":17`),
+    ("[[3]]", `[[3]],"melody_rest":2881,"stet_version":2`),
+    ("[[3]]", `[[3]],"chords_rest":16,"stet_version":2`),
     ("90", "0"),
     ("major", "x"),
     (`"C"`, `"H"`),

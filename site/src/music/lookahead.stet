@@ -2,7 +2,7 @@
 // only asks it to choose among pitches that keep them.
 import json { Json }
 import ./line { follows }
-import ./melody { max_ticks }
+import ./melody { max_notes }
 import ./ring { octave }
 import ./roles { Roles, Target }
 
@@ -20,8 +20,8 @@ const cost_of_straying = 100_000_000
 const cost_of_flattening = 100_000
 
 // That has to hold on the longest line, where every note may be almost an octave from its peg.
-expect max_ticks * octave < cost_of_flattening
-expect max_ticks * (cost_of_flattening + octave) < cost_of_straying
+expect max_notes * octave < cost_of_flattening
+expect max_notes * (cost_of_flattening + octave) < cost_of_straying
 
 pub fn is_flattened(old_from: Int, old_to: Int, from: Int, to: Int) -> Bool {
   old_from != old_to and from == to

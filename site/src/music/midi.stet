@@ -4,7 +4,7 @@ import ./melody { Note, ticks_per_beat }
 import ./song { Song, Tune }
 
 // Some programs expect a finer clock than the page's.
-const pulses_per_tick = 24
+const pulses_per_tick = 8
 
 const note_off: u8 = 0x80
 const note_on: u8 = 0x90

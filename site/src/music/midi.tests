@@ -37,7 +37,7 @@ test "a small song's file, byte for byte" {
 test "voices that meet on one pitch play it once" {
   tune = Tune { ..blank, harmony: read_harmony("C", 4) }
   voices = arrange(Song { tune, verses: [Verse { id: 0, ring: Ring([]) }] }).voices
-  expect in_sequence(voices, 16).size == 2
+  expect in_sequence(voices, 48).size == 2
 }
 
 // What a player makes of a file, going by MIDI's specification. A note is its channel, its start
@@ -106,7 +106,7 @@ fn expect_performance_of(song: Song) {
   expect performance.beats_per_bar == song.tune.beats_per_bar
 
   arrangement = arrange(song)
-  pulses = performance.pulses_per_beat / 4
+  pulses = performance.pulses_per_beat / 12
   var expected = Set<(Int, Int, Int, Int)>()
   for i, part in [arrangement.melody] + arrangement.voices {
     for position, verse in part.verses {
@@ -145,4 +145,15 @@ test "it does in the fullest song, and after the longest silences" {
   expect_performance_of(fullest_song())
   tune = Tune { ..blank, melody: read_melody("-:239 C7"), harmony: read_harmony("E:1", 4) }
   expect_performance_of(Song { ..fullest_song(), tune })
+}
+
+test "triplets keep their times in the file" {
+  tune = Tune { ..blank, tempo: 120, melody: read_melody("C4:1/3 D:1/3 E:1/3 G:2/3 E:1/3 C:2") }
+  heard =
+    performance_of(midi_file(Song { tune, verses: [Verse { id: 0, ring: Scale.minor.ring }] }))
+  ms = heard.notes.map(
+    note => (note.1 * heard.micros_per_beat / heard.pulses_per_beat + 500) / 1000
+  )
+  expect ms == [0, 167, 333, 500, 833, 1000]
+  expect heard.notes.map(note => note.3) == [60, 62, 63, 67, 63, 60]
 }

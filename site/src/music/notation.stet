@@ -2,17 +2,18 @@
 // a colon comes a length in beats, a dash is a silence, and bar lines are only there to be read.
 import ./harmony { Chord, Harmony, Quality }
 import ./key { letter_pitches, letters }
-import ./melody { Melody, Note, RestEnd, max_beats, max_ticks, ticks_per_beat }
+import ./melody { Melody, Note, RestEnd, max_beats, max_ticks, quarter_beat, ticks_per_beat }
 import ./ring { octave, place_of }
 import ./song { Tune }
 
 pub table Problem | advice: Str {
   not_a_note      | "isn't a note. Write a letter from A to G, as in C4, F#4 or Bb."
   not_a_chord     | "isn't a chord that this page knows. Try C, Am, G7, Dm7, Fmaj7, Bdim or Dsus4."
-  odd_length      | "needs a length in quarters of a beat, such as 2, 1.5 or 1/4."
+  odd_length      | "needs a length in twelfths of a beat, such as 2, 1.5, 1/4 or 1/3."
   partial_beat    | "needs a whole number of beats."
   out_of_range    | "is out of range. Notes go from C3 to C7."
   too_long        | "goes past the longest tune, which is 240 beats."
+  too_many        | "is one note too many. A melody can have 960."
 }
 
 pub data Mistake { word: Text, problem: Problem }
@@ -26,10 +27,9 @@ pub fn read_melody(text: Str) -> Melody {
     melody.rest_end = entry.rest_end()
     if entry.name == "-" { continue }
     pitch = read_pitch(entry.name, previous) else fail entry.mistake(:not_a_note)
-    if not melody.put(Note { start: entry.start, length: entry.length, pitch }) {
-      fail entry.mistake(:out_of_range)
-    }
-
+    note = Note { start: entry.start, length: entry.length, pitch }
+    if not note.fits() { fail entry.mistake(:out_of_range) }
+    if not melody.put(note) { fail entry.mistake(:too_many) }
     previous = pitch
   }
 
@@ -146,5 +146,11 @@ fn write_entries(
 
 fn write_word(name: Str, length: Int, usual_length: Int) -> Text {
   if length == usual_length { return name }
-  "{name}:{length / ticks_per_beat}{["", ".25", ".5", ".75"][length % ticks_per_beat]}"
+  if length % quarter_beat == 0 {
+    decimals = ["", ".25", ".5", ".75"][length % ticks_per_beat / quarter_beat]
+    return "{name}:{length / ticks_per_beat}{decimals}"
+  }
+
+  unit = [4, 2].first_where(ticks => length % ticks == 0) else 1
+  "{name}:{length / unit}/{ticks_per_beat / unit}"
 }

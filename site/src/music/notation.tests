@@ -7,8 +7,9 @@ fn notes_of(text: Str) -> List<(Int, Int, Int)> {
 }
 
 expect notes_of("") == []
-expect notes_of("C4 F#4:2 | -:1/2 B♭3:0.25") == [(0, 4, 60), (4, 8, 66), (14, 1, 58)]
-expect notes_of("Cb4,\n b#4 bb4:.5") == [(0, 4, 59), (4, 4, 72), (8, 2, 70)]
+expect notes_of("C4 F#4:2 | -:1/2 B♭3:0.25") == [(0, 12, 60), (12, 24, 66), (42, 3, 58)]
+expect notes_of("Cb4,\n b#4 bb4:.5") == [(0, 12, 59), (12, 12, 72), (24, 6, 70)]
+expect notes_of("C4:1/3 -:1/12 D:5/3 E:1/6") == [(0, 4, 60), (5, 20, 62), (25, 2, 64)]
 
 test "a note with no octave takes the nearest" {
   expect notes_of("c b c g a c e").map(note => note.2) == [60, 59, 60, 55, 57, 60, 64]
@@ -21,12 +22,15 @@ test "a mistake names its word" {
   expect read_melody("é") fails Mistake { word: "é", problem: :not_a_note }
   expect read_melody("B2") fails Mistake { word: "B2", problem: :out_of_range }
   expect read_melody("C:240 D") fails Mistake { word: "D", problem: :too_long }
-  for length in ["", "0", "-1", "1/3", "1/0", "nan", "two", "1e99"] {
+  expect read_melody("C4:1/12 ".repeat(960)).notes.size == 960
+  expect read_melody("C4:1/12 ".repeat(960) + "D") fails Mistake { word: "D", problem: :too_many }
+  for length in ["", "0", "-1", "1/5", "1/24", "0.33", "1/0", "nan", "two", "1e99"] {
     expect read_melody("C:{length}") fails Mistake { problem: :odd_length, .. }
   }
 
   expect read_harmony("C Cfoo", 4) fails Mistake { word: "Cfoo", problem: :not_a_chord }
   expect read_harmony("C:1.5", 4) fails Mistake { word: "C:1.5", problem: :partial_beat }
+  expect read_harmony("C:4/3", 4) fails Mistake { word: "C:4/3", problem: :partial_beat }
 }
 
 test "a chord lasts a bar unless it says otherwise" {
@@ -53,7 +57,8 @@ test bars_of {
 expect read_melody("C4 -:240") fails Mistake { word: "-:240", problem: :too_long }
 
 test "a tune is written with its bar lines" {
-  (melody, chords) = ("-:2 F#4 | A4:1.5 D5:0.25 -:1.25 | D4:3", "- | D:2 A7:1 | D")
+  (melody, chords) =
+    ("-:2 F#4 | A4:1.5 D5:0.25 -:1.25 | D4:5/3 E4:1/6 F#4:7/12", "- | D:2 A7:1 | D")
   tune = Tune {
     title: "",
     key: Key { home: 2, ring: Scale.major.ring },
@@ -74,7 +79,7 @@ test "what's written reads back the same" (
 ) {
   var tune = Tune { title: "", key, beats_per_bar }
   for (start, length, pitch) in notes {
-    tune.melody.put(Note { start, length: Int(length) % 20 + 1, pitch: 48 + Int(pitch) % 49 })
+    tune.melody.put(Note { start, length: Int(length) % 60 + 1, pitch: 48 + Int(pitch) % 49 })
   }
 
   for (beat, length, chord) in chords { tune.harmony.set(beat, Int(beat) + length % 9, chord) }

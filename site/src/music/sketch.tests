@@ -3,14 +3,14 @@ import random
 import ./harmony { Chord, Quality }
 import ./key { Key }
 import ./lookahead { Method }
-import ./melody { Note, highest_pitch, lowest_pitch, max_beats, ticks_per_beat }
+import ./melody { Note, highest_pitch, lowest_pitch, max_beats, max_notes, ticks_per_beat }
 import ./ring { Place, Ring }
 import ./scales { Scale }
 import ./song { Meter, Song, Tempo, Tune, Verse, max_verses }
 
 // A note or a chord follows the one before it, after a rest. A note's times are in ticks, and a
 // chord's in beats.
-pub data SketchedNote { rest: u8?, length: u8, pitch: u8 }
+pub data SketchedNote { rest: u16?, length: u16, pitch: u8 }
 pub data SketchedChord { rest: u8?, length: u8, chord: Chord }
 
 pub data Sketch {
@@ -29,9 +29,10 @@ pub data Sketch {
 pub fn Sketch.song(self, most_beats: Int = max_beats) -> Song {
   key = Key { home: @home, ring: @scale.ring }
   var tune = Tune { title: "Sketch", key, beats_per_bar: @beats_per_bar, tempo: @tempo }
+  longest = most_beats * ticks_per_beat / 4
   for note in @notes {
-    start = tune.melody.end() + Int(note.rest else 0) % most_beats
-    length = min(Int(note.length) % most_beats + 1, most_beats * ticks_per_beat - start)
+    start = tune.melody.end() + Int(note.rest else 0) % longest
+    length = min(Int(note.length) % longest + 1, most_beats * ticks_per_beat - start)
     pitch = lowest_pitch + Int(note.pitch) % (highest_pitch - lowest_pitch + 1)
     tune.melody.put(Note { start, length, pitch })
   }
@@ -54,8 +55,8 @@ pub fn tuneful_sketch(seed: Int) -> Sketch {
   var pitch = rng.below(49)
   for _ in 0..rng.below(400) {
     pitch = (pitch + rng.below(7) - 3).clamp(0, 48)
-    rest = if rng.below(6) == 0 { rng.below(8) } else { 0 }
-    notes.push(SketchedNote { rest: u8(rest), length: u8(rng.below(4)), pitch: u8(pitch) })
+    rest = if rng.below(6) == 0 { rng.below(24) } else { 0 }
+    notes.push(SketchedNote { rest: u16(rest), length: u16(rng.below(12)), pitch: u8(pitch) })
   }
 
   for _ in 0..rng.below(120) {
@@ -83,16 +84,16 @@ pub fn tuneful_sketch(seed: Int) -> Sketch {
   }
 }
 
-// The most that a song can hold: a note on every tick and a chord on every beat, in eight verses.
+// The most that a song can hold: four notes and a chord on every beat, in eight verses.
 pub fn fullest_song() -> Song {
   Sketch {
     home: 1,
     scale: :minor,
     beats_per_bar: 5,
     tempo: 200,
-    notes: List.filled_by(max_beats * ticks_per_beat, i => SketchedNote {
+    notes: List.filled_by(max_notes, i => SketchedNote {
       rest: none,
-      length: 0,
+      length: 2,
       pitch: u8(i * i % 49),
     }),
     chords: List.filled_by(max_beats, i => SketchedChord {

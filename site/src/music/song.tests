@@ -6,16 +6,16 @@ const in_g = Tune { title: "", key: Key { home: 7, ring: Scale.major.ring } }
 test "a tune lasts to the end of its last bar with a note or a chord" {
   var tune = Tune { ..in_g, beats_per_bar: 3 }
   expect tune.bars() == 1
-  tune.melody.put(Note { start: 20, length: 4, pitch: 67 })
+  tune.melody.put(Note { start: 60, length: 12, pitch: 67 })
   expect tune.bars() == 2
   tune.harmony.set(6, 7, Chord { root: 7, quality: :major })
-  expect tune.bars() == 3 and tune.ticks() == 36
+  expect tune.bars() == 3 and tune.ticks() == 108
 }
 
 test "a note or a chord from outside the key adds a peg to the original ring" {
   var tune = in_g
   expect tune.original().ring == Scale.major.ring
-  tune.melody.put(Note { start: 0, length: 4, pitch: 65 })
+  tune.melody.put(Note { start: 0, length: 12, pitch: 65 })
   tune.harmony.set(0, 4, Chord { root: 9, quality: :major })
   expect tune.original().ring.places() == [0, 2, 4, 5, 6, 7, 9, 10, 11]
 }

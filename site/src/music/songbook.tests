@@ -4,7 +4,8 @@ test "each tune's melody ends at home, together with its chords" {
   for each_tune in tunes {
     last = each_tune.melody.notes.last() else panic("no notes")
     expect each_tune.key.place(last.pitch) == 0
-    expect last.end() == each_tune.ticks() and each_tune.harmony.beats.size * 4 == each_tune.ticks()
+    expect last.end() == each_tune.ticks()
+      and each_tune.harmony.beats.size * 12 == each_tune.ticks()
   }
 }
 

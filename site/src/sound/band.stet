@@ -5,7 +5,8 @@ import ../music/ring { Ring }
 import ../music/song { Song, Tempo }
 import ./speaker { Instrument, Speaker, Tone }
 
-pub fn tick_length(tempo: Tempo) -> Duration { 1m / (tempo * ticks_per_beat) }
+// A tick is seldom a whole number of microseconds, so this rounds only the total.
+pub fn time_of(ticks: Int, tempo: Tempo) -> Duration { 1m * ticks / (tempo * ticks_per_beat) }
 
 // Sends a tick's tones to the speaker, to start together at a time.
 pub fn strike(arrangement: Arrangement, verse: Int?, tick: Int, tempo: Tempo, at_micros: Int) {
@@ -63,12 +64,12 @@ spec fn struck(notes: [Note], instrument: Instrument, tick: Int, tempo: Tempo) -
 
 spec fn is_struck(note: Note, instrument: Instrument, tick: Int) -> Bool {
   if instrument != :chord { return tick == note.start }
-  note.start <= tick < note.start + note.length and (tick - note.start) % 4 == 0
+  note.start <= tick < note.start + note.length and (tick - note.start) % 12 == 0
 }
 
 spec fn tone_for(note: Note, instrument: Instrument, tempo: Tempo) -> Tone {
-  ticks = if instrument == :chord { 4 } else { note.length }
-  Tone { instrument, pitch: note.pitch, length: tick_length(tempo) * ticks }
+  ticks = if instrument == :chord { 12 } else { note.length }
+  Tone { instrument, pitch: note.pitch, length: time_of(ticks, tempo) }
 }
 
 fn tone_at(notes: [Note], instrument: Instrument, tick: Int, tempo: Tempo) -> Tone? {
@@ -78,7 +79,7 @@ fn tone_at(notes: [Note], instrument: Instrument, tick: Int, tempo: Tempo) -> To
   note = try notes.first_where(it => it.sounds_at(tick))
   length = if instrument == :chord { ticks_per_beat } else { note.length }
   if (tick - note.start) % length != 0 { return none }
-  Tone { instrument, pitch: note.pitch, length: tick_length(tempo) * length }
+  Tone { instrument, pitch: note.pitch, length: time_of(length, tempo) }
 }
 
 pub fn notes_of(part: Part, verse: Int?) -> [Note] {

@@ -1,5 +1,5 @@
 // Drawing, moving and stretching the notes of the written melody.
-import ../music/melody { Note, max_ticks, ticks_per_beat }
+import ../music/melody { Note, half_beat, max_ticks, quarter_beat, ticks_per_beat }
 import ./player
 import ./studio
 
@@ -43,7 +43,7 @@ fn note_under(spot: Spot) -> Note? {
 // note that ends between there and the pointer.
 pub fn note_for(spot: Spot) -> Note? {
   if note_under(spot) is not none { return none }
-  grid = [ticks_per_beat, 2].first_where(size => @new_length % size == 0) else 1
+  grid = [ticks_per_beat, half_beat].first_where(size => @new_length % size == 0) else quarter_beat
   free_from = studio.tune.melody.notes.last_where(note => note.end() <= spot.tick())?.end() else 0
   start = max(spot.tick() / grid * grid, free_from)
   Note { start, length: min(@new_length, max_ticks - start), pitch: spot.pitch }
@@ -61,7 +61,7 @@ pub fn pick_up(spot: Spot, pointer: Int) {
   if @is_held { return }
   @began_on_note = note_under(spot) is not none
   note = note_under(spot) else return
-  is_by_end = F64(note.end()) - spot.time < min(F64(note.length) / 3.0, 1.0)
+  is_by_end = F64(note.end()) - spot.time < min(F64(note.length) / 3.0, F64(quarter_beat))
   @grip = Grip { pointer, spot, is_by_end, from: note, note }
   select(note)
 }
@@ -78,11 +78,11 @@ pub fn drag_to(spot: Spot, pointer: Int) {
 
 // A note moves by half beats, so that a hand that wavers while changing its pitch keeps its time.
 fn Grip.carried_to(self, spot: Spot) -> Note {
-  step = if @is_by_end { 1 } else { 2 }
+  step = if @is_by_end { quarter_beat } else { half_beat }
   shift =
     step * ((spot.time - @spot.time) / F64(step)).round().to_int_clamped(-max_ticks, max_ticks)
   if @is_by_end {
-    return Note { ..@from, length: max(@from.length + shift, 1) }
+    return Note { ..@from, length: max(@from.length + shift, step) }
   }
 
   Note { ..@from, start: max(@from.start + shift, 0), pitch: spot.pitch }
@@ -114,9 +114,9 @@ pub fn select_neighbor(direction: Int) {
   if not @is_held and notes.get(position) is some(note) { select(note) }
 }
 
-pub fn adjust(semitones: Int = 0, ticks: Int = 0) {
+pub fn adjust(semitones: Int = 0, steps: Int = 0) {
   from = @selected else return
-  note = Note { ..from, pitch: from.pitch + semitones, length: from.length + ticks }
+  note = Note { ..from, pitch: from.pitch + semitones, length: from.length + steps * quarter_beat }
   if @is_held or not note.fits() { return }
   studio.change(song => song.tune.melody.replace(from, note))
   select(note)

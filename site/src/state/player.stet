@@ -1,7 +1,7 @@
 // Plays the song round and round. It looks at the song again on every tick, so a change is heard
 // from the next note that's sent.
-import ../music/melody { Note }
-import ../sound/band { notes_of, strike, tick_length }
+import ../music/melody { Note, quarter_beat }
+import ../sound/band { notes_of, strike, time_of }
 import ../sound/speaker { Instrument, Speaker, Tone }
 import ./pegs
 import ./studio
@@ -17,6 +17,9 @@ var jumps = 0
 
 // The playhead, which goes back to the start if the tune is cut short of it.
 pub live tick = if @position < studio.tune.ticks() { @position } else { 0 }
+
+// The playhead is drawn gliding across the quarter of a beat that starts here.
+pub live drawn_tick = @tick / quarter_beat * quarter_beat
 
 pub live sounding: Note? = if @is_playing {
   notes_of(studio.arrangement.melody, heard(studio.verse)).first_where(it => it.sounds_at(@tick))
@@ -99,11 +102,14 @@ task play {
   on_exit(() => @turn = none)
   var due = Clock.monotonic_micros() + lead_time.micros(), next = @tick, cues = List<Cue>()
   loop {
-    // The beat doesn't wait for a busy page, so a tick that's already over is left out.
-    end = due + tick_length(studio.tune.tempo).micros()
-    if Clock.monotonic_micros() < end { play_tick(next, due) }
-    cues.push(Cue { tick: next, due })
-    due = end
+    // The beat doesn't wait for a busy page, so a tick that's a quarter of a beat late is left out.
+    tempo = studio.tune.tempo
+    if Clock.monotonic_micros() < due + time_of(quarter_beat, tempo).micros() {
+      play_tick(next, due)
+    }
+
+    if changes_picture(next) { cues.push(Cue { tick: next, due }) }
+    due += time_of(next + 1, tempo).micros() - time_of(next, tempo).micros()
 
     send_at = due - lead_time.micros()
     while not cues.is_empty() and cues[0].due <= send_at { await follow(cues.remove(0)) }
@@ -114,6 +120,13 @@ task play {
       due = Clock.monotonic_micros() + lead_time.micros()
     }
   }
+}
+
+// The page is drawn at each quarter of a beat, and wherever a note starts or ends between them.
+// Drawing it on every tick would be twice the work.
+fn changes_picture(sent: Int) -> Bool {
+  sent % quarter_beat == 0
+    or studio.tune.melody.notes.any(note => note.start == sent or note.end() == sent)
 }
 
 // Gives the tick that comes next. Tones can't be called back, so after a verse's last tick, this

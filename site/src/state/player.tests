@@ -165,12 +165,12 @@ test "the playhead, the glow and the shown verse stay with the sound to the end 
   tab.click("Go to bar 9")
   tab.click("Play")
   wait(189ms)
-  for tick in 96..112 {
+  for tick in 288..336 by 3 {
     for time in [2ms, 123ms] {
       wait(time)
-      expect playhead_tick(tab) == tick % 108
+      expect playhead_tick(tab) == tick % 324
       expect (caption(tab), tab.count(css(".glow")))
-        == if tick < 108 { ("Hirajoshi", 1) } else { ("As written", 0) }
+        == if tick < 324 { ("Hirajoshi", 1) } else { ("As written", 0) }
     }
   }
 }

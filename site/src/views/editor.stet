@@ -1,6 +1,6 @@
 // The written tune on a roll that can be drawn on.
 import icons { Icon }
-import ../music/melody { Note, ticks_per_beat }
+import ../music/melody { Note, half_beat, ticks_per_beat }
 import ../state/pencil { Spot }
 import ../state/studio
 import ./chord_editor { ChordLane, ChordTools }
@@ -81,7 +81,7 @@ view WrittenNote(note: Note) {
     class="note moved written"
     role="option"
     aria-selected={pencil.selected == note}
-    class.short={note.length == 1}
+    class.short={note.length < half_beat}
     frame={@frame}
     note={note}
   >
@@ -93,8 +93,8 @@ fn press_key(event: KeyEvent) {
   match event.key {
     "ArrowUp" => pencil.adjust(semitones: 1)
     "ArrowDown" => pencil.adjust(semitones: -1)
-    "ArrowRight" if event.shift => pencil.adjust(ticks: 1)
-    "ArrowLeft" if event.shift => pencil.adjust(ticks: -1)
+    "ArrowRight" if event.shift => pencil.adjust(steps: 1)
+    "ArrowLeft" if event.shift => pencil.adjust(steps: -1)
     "ArrowRight" => pencil.select_neighbor(1)
     "ArrowLeft" => pencil.select_neighbor(-1)
     "Delete" | "Backspace" => pencil.delete_selected()
@@ -107,16 +107,21 @@ fn press_key(event: KeyEvent) {
   }
 }
 
+// A space keeps a fraction that has no sign of its own apart from the whole beats.
+const fractions: List<Text> = [
+  "", " 1/12", "⅙", "¼", "⅓", " 5/12", "½", " 7/12", "⅔", "¾", "⅚", " 11/12",
+]
+
 fn in_beats(ticks: Int) -> Text {
   whole = if ticks < ticks_per_beat { "" } else { "{ticks / ticks_per_beat}" }
-  "{whole}{["", "¼", "½", "¾"][ticks % ticks_per_beat]}"
+  "{whole}{fractions[ticks % ticks_per_beat]}".trim()
 }
 
 view NoteTools() {
   <div class="tool-row">
     <span id="length-label">"Beats per note"</span>
     <div class="segmented" role="group" aria-labelledby="length-label">
-      for ticks in [1, 2, 3, 4, 6, 8, 12, 16] {
+      for ticks in [3, 6, 9, 12, 18, 24, 36, 48] {
         <button
           class="small"
           aria-pressed={pencil.new_length == ticks}

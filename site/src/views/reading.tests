@@ -46,7 +46,7 @@ fn paper_of(tab: BrowserTab) -> Paper {
   rows = style_of(tab, ".roll", "--rows")
   first_row = whole(style_of(tab, ".axis > :first-child", "top") * rows / 100.0 - 0.5)
   Paper {
-    ticks: whole(style_of(tab, ".roll", "--beats")) * 4,
+    ticks: whole(style_of(tab, ".roll", "--beats")) * 12,
     rows: whole(rows),
     highest: pitch_named(tab.texts(css(".axis span"))[0]) + first_row,
   }

@@ -1,7 +1,7 @@
 // The paper of a piano roll: rows for a key's pitches, bar lines, and a lane for chords.
 import ../music/key { Key }
-import ../music/melody { Note, ticks_per_beat }
-import ../sound/band { tick_length }
+import ../music/melody { Note, quarter_beat, ticks_per_beat }
+import ../sound/band { time_of }
 import ../state/player
 import ../state/studio
 import ./frame { Frame }
@@ -71,15 +71,15 @@ pub view Roll(
 
 fn go_to_bar(bar: Int) { player.jump_to(bar * studio.tune.ticks_per_bar()) }
 
-// It glides across each tick.
+// It glides across each quarter of a beat.
 view Playhead(frame: Frame) {
   <div
-    key={player.tick}
+    key={player.drawn_tick}
     class="playhead"
     class.moving={player.is_playing}
-    style.left="{frame.x(player.tick)}%"
-    style.width="{frame.x(1)}%"
-    style.animation-duration="{tick_length(studio.tune.tempo).ms()}ms"
+    style.left="{frame.x(player.drawn_tick)}%"
+    style.width="{frame.x(quarter_beat)}%"
+    style.animation-duration="{time_of(quarter_beat, studio.tune.tempo).ms()}ms"
   ></div>
 }
 

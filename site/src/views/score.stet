@@ -2,7 +2,7 @@
 import icons { Icon }
 import widgets/list_keys
 import ../music/harmony { Span }
-import ../music/melody { Note, ticks_per_beat }
+import ../music/melody { Note, half_beat, ticks_per_beat }
 import ../state/player
 import ../state/studio
 import ./frame { Frame }
@@ -77,7 +77,7 @@ view PlayedNote(note: Note, written: Note) {
     class.moved={note != written}
     class.muffled={player.hears_original}
     class.still={@played.size > most_notes_to_slide}
-    class.short={note.length == 1}
+    class.short={note.length < half_beat}
     frame={@frame}
     note={note}
     role="img"

@@ -81,7 +81,7 @@ view KeyAdvice() {
 }
 
 table Field | line: Line | title: Str | example: Str                  | help: Str {
-  melody    | :melody    | "Melody"   | "C4 D E:2 | G:1/2 F#:1/2 G:3" | "A note lasts a beat, or write E4:2 or E4:1/2. With no octave, it takes the nearest. A dash is a rest."
+  melody    | :melody    | "Melody"   | "C4 D E:2 | G:1/2 F#:1/2 G:3" | "A note lasts a beat, or write E4:2, E4:1/2 or E4:1/3. With no octave, it takes the nearest. A dash is a rest."
   chords    | :chords    | "Chords"   | "C | Am:2 G7:2"               | "A chord lasts a bar, or write G7:2 for two beats."
 }
 

@@ -94,7 +94,7 @@ view Card(id: u8, position: Int) {
       </button>
     }
     if @is_shown {
-      <i class="progress" style.width="{100 * player.tick / studio.tune.ticks()}%"></i>
+      <i class="progress" style.width="{100 * player.drawn_tick / studio.tune.ticks()}%"></i>
     }
   </div>
 }
