@@ -1,5 +1,8 @@
 // Drawing, moving and stretching the notes of the written melody.
-import ../music/melody { Note, half_beat, max_ticks, quarter_beat, ticks_per_beat }
+import widgets/toasts
+import ../music/melody {
+  Note, half_beat, max_notes, max_ticks, quarter_beat, third_beat, ticks_per_beat,
+}
 import ./player
 import ./studio
 
@@ -43,7 +46,7 @@ fn note_under(spot: Spot) -> Note? {
 // note that ends between there and the pointer.
 pub fn note_for(spot: Spot) -> Note? {
   if note_under(spot) is not none { return none }
-  grid = [ticks_per_beat, half_beat].first_where(size => @new_length % size == 0) else quarter_beat
+  grid = [ticks_per_beat, half_beat, third_beat].first_where(size => @new_length % size == 0) else quarter_beat
   free_from = studio.tune.melody.notes.last_where(note => note.end() <= spot.tick())?.end() else 0
   start = max(spot.tick() / grid * grid, free_from)
   Note { start, length: min(@new_length, max_ticks - start), pitch: spot.pitch }
@@ -54,7 +57,23 @@ pub fn draw(spot: Spot, is_first_click: Bool) {
   if @began_on_note or @is_held { return }
   note = note_for(spot) else return
   studio.change(song => { song.tune.melody.put(note) })
-  select(note)
+  if studio.tune.melody.notes.has(note) {
+    select(note)
+  } else {
+    toasts.show("That's one note too many. A melody can have {max_notes}.", kind: :error)
+  }
+}
+
+// A note is stretched by quarters of a beat or by thirds, whichever it's on, and otherwise by
+// twelfths. If it's on both, the length that's chosen for new notes decides.
+fn step_for(note: Note) -> Int {
+  steps = if @new_length % quarter_beat == 0 {
+    [quarter_beat, third_beat]
+  } else {
+    [third_beat, quarter_beat]
+  }
+
+  steps.first_where(step => note.start % step == 0 and note.length % step == 0) else 1
 }
 
 pub fn pick_up(spot: Spot, pointer: Int) {
@@ -76,9 +95,10 @@ pub fn drag_to(spot: Spot, pointer: Int) {
   @grip = Grip { ..held, note }
 }
 
-// A note moves by half beats, so that a hand that wavers while changing its pitch keeps its time.
+// A note moves by half beats, or a triplet by thirds, so that a hand that wavers while changing its
+// pitch keeps its time.
 fn Grip.carried_to(self, spot: Spot) -> Note {
-  step = if @is_by_end { quarter_beat } else { half_beat }
+  step = if @is_by_end or step_for(@from) == third_beat { step_for(@from) } else { half_beat }
   shift =
     step * ((spot.time - @spot.time) / F64(step)).round().to_int_clamped(-max_ticks, max_ticks)
   if @is_by_end {
@@ -116,7 +136,7 @@ pub fn select_neighbor(direction: Int) {
 
 pub fn adjust(semitones: Int = 0, steps: Int = 0) {
   from = @selected else return
-  note = Note { ..from, pitch: from.pitch + semitones, length: from.length + steps * quarter_beat }
+  note = Note { ..from, pitch: from.pitch + semitones, length: from.length + steps * step_for(from) }
   if @is_held or not note.fits() { return }
   studio.change(song => song.tune.melody.replace(from, note))
   select(note)

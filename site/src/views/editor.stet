@@ -121,7 +121,7 @@ view NoteTools() {
   <div class="tool-row">
     <span id="length-label">"Beats per note"</span>
     <div class="segmented" role="group" aria-labelledby="length-label">
-      for ticks in [3, 6, 9, 12, 18, 24, 36, 48] {
+      for ticks in [3, 4, 6, 8, 9, 12, 18, 24, 36, 48] {
         <button
           class="small"
           aria-pressed={pencil.new_length == ticks}

@@ -38,6 +38,54 @@ test "clicks draw notes of the chosen length, with no gaps between neighbors" {
   expect tab.texts(css(".tool-row output")) == ["C5 in bar 2, for 1 beat"]
 }
 
+test "thirds and two-thirds are drawn on thirds of a beat" {
+  tab = open_blank_tune()
+  tab.click("⅓")
+  for (beats, pitch) in [(0.2, 60), (0.5, 62), (1.9, 64)] { click_at(tab, beats, pitch) }
+
+  tab.click("⅔")
+  click_at(tab, 2.5, 67)
+  expect tab.value("Melody") == "C4:1/3 D4:1/3 - E4:1/3 -:1/3 G4:2/3"
+  expect tab.texts(css(".tool-row output")) == ["G4 in bar 1, for ⅔ beat"]
+}
+
+test "a triplet is moved and stretched by thirds" {
+  tab = open_with("C4:2/3")
+  for (from, to, melody) in [(0.1, 0.8, "-:2/3 C4:2/3"), (1.25, 1.9, "-:2/3 C4:4/3")] {
+    point(tab, from, 60)
+    tab.pointer_down()
+    point(tab, to, 60)
+    tab.pointer_up()
+    expect tab.value("Melody") == melody
+  }
+}
+
+test "the keys stretch a note by the parts of a beat that it's on" {
+  (melody, pencil, stretched, shown) = each(
+    ("C4:1/3", "1", "C4:2/3", "⅔ beat"),
+    ("C4", "⅓", "C4:4/3", "1⅓ beats"),
+    ("C4:1/2", "⅓", "C4:0.75", "¾ beat"),
+    ("-:1/12 C4", "1", "-:1/12 C4:13/12", "1 1/12 beats"),
+  )
+
+  tab = open_with(melody)
+  tab.click(css(".segmented button", text: pencil))
+  tab.press_in(css(".paper"), "right")
+  tab.press("shift+right")
+  expect tab.value("Melody") == stretched
+  expect tab.texts(css(".tool-row output")) == ["C4 in bar 1, for {shown}"]
+}
+
+test "a 961st note can't be drawn, and the page says so" {
+  tab = open_blank_tune()
+  tab.paste("Melody", "-:4 " + "C4:1/12 ".repeat(960))
+  tab.point_at("Piano roll", 10.0, 10.0)
+  tab.pointer_down()
+  tab.pointer_up()
+  expect tab.is_visible("That's one note too many. A melody can have 960.")
+  expect tab.count(css(".written")) == 960 and tab.value("Melody").starts_with("-:4 ")
+}
+
 test "a click above a note replaces it, and a click on it only selects it" {
   tab = open_with("C4 D E")
   click_at(tab, 1.5, 65)
