@@ -2,7 +2,7 @@
 // unchanged.
 import codec
 import test_tabs { BrowserTab, css, open_blank_tab, open_tab, role, wait }
-import ./helpers { bars, copied_link, open_blank_tune, open_tune }
+import ./helpers { bars, copied_link, notes, open_blank_tune, open_tune }
 import ./music/scales { Scale }
 import ./music/song { Song, Tune, Verse }
 import ./music/songbook { blank }
@@ -95,4 +95,12 @@ test "a tune or a link from before triplets keeps its lengths, and does when it'
   expect tab.value("Melody") == "C4:1.5 D4:0.25 E4:0.25 F4:2 | -:4" and tab.value("Chords") == "-"
   expect bars(tab) == 2
   expect listen(tab, 4.1s) == [(60, 0), (62, 750), (64, 875), (65, 1000), (60, 4000)]
+}
+
+test "triplets that were saved as a mistake wait to be asked for" {
+  tab = open_saved(old_tune("Old", old_lines + `,"unread_melody":"G4:1/3 A:2/3"`))
+  tab.click(role(:tab, "Write a tune"))
+  expect tab.value("Melody") == "G4:1/3 A:2/3" and notes(tab) == "C D E F"
+  tab.click("This is no longer a mistake. Use it")
+  expect notes(tab) == "G A" and not tab.is_visible("This is no longer a mistake. Use it")
 }

@@ -127,4 +127,12 @@ view NotationField(field: Field) {
       {@mistake?.message() else field.help}
     </small>
   </label>
+  // Text that was saved when triplets were a mistake isn't played until it's asked for.
+  if @mistake is none and field.line.unread(studio.tune) is some(text) {
+    <p>
+      <button class="small" on.click={take_typing(field.line, text)}>
+        "This is no longer a mistake. Use it"
+      </button>
+    </p>
+  }
 }
