@@ -42,6 +42,11 @@ hgroup p { margin: 0.15rem 0 0; color: var(--muted-foreground) }
 .toolbar { display: flex; flex-wrap: wrap; align-items: center; gap: 0.5rem 0.9rem }
 .title { flex: 1 1 9rem; min-width: 0 }
 
+/* However tall the roll is, the ring and the scales keep to the window. */
+@media (width >= 60rem) {
+  .scale { position: sticky; top: 1rem; min-height: min-content; max-height: calc(100dvh - 7rem) }
+}
+
 /* In one column, the roll comes first and the ring straight after it, so both can be seen at once. */
 @media (width < 60rem) {
   .page { padding: 0.75rem 0.6rem }

@@ -37,6 +37,23 @@ test "both modes fit a small phone" {
   expect not tab.overflows_horizontally(css("html"))
 }
 
+test "every scale is on the screen, however wide the tune's range" {
+  tab = open_tab("/")
+  tab.resize(1400, 900)
+  tab.click(role(:tab, "Write a tune"))
+  tab.paste("Melody", " C3 C7")
+  tab.click(role(:tab, "Refit"))
+  boxes = tab.bounding_boxes(css(".choice, .peg-ring"))
+  expect boxes.size == 19 and boxes.all(box => box.y >= 0.0 and box.y + box.height <= 900.0)
+}
+
+test "the opening screen's short Csus4 is whole, and on one line" {
+  tab = open_tab("/")
+  tab.resize(1400, 900)
+  name = css(".chord.brief b", text: "Csus4")
+  expect tab.bounding_box(name).height < 16.0 and not tab.overflows_horizontally(name)
+}
+
 test "on a phone, the ring keeps still while its pegs change" {
   tab = open_tab("/")
   tab.resize(390, 1400)

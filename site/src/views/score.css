@@ -60,7 +60,11 @@
 
 .chord > * { overflow: hidden; text-overflow: ellipsis; white-space: nowrap }
 .chord.brief { padding-left: 0.15rem; font-size: 0.68rem; line-height: 1.15 }
-.chord.brief b { max-height: 2.3em; white-space: normal; overflow-wrap: anywhere }
+.chord.brief b.listed { max-height: 2.3em; white-space: normal; overflow-wrap: anywhere }
+
+/* A list of notes may wrap, but a name shrinks instead. */
+.chord.tight { container-type: inline-size }
+.chord.tight b:not(.listed) { font-size: clamp(0.5rem, 33cqw, 1em); letter-spacing: -0.02em }
 .chord .moved { color: var(--tint) }
 .chord small { color: var(--muted-foreground); font-size: 0.68rem }
 

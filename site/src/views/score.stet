@@ -144,6 +144,7 @@ view Chords() {
       id="chord-{i}"
       class="chord"
       class.brief={chord.span.length <= 2 * ticks_per_beat}
+      class.tight={chord.span.length == ticks_per_beat and chord.name.char_count() > 3}
       style.left="{@frame.x(chord.span.start)}%"
       style.width="{@frame.x(chord.span.length)}%"
       role="img"
@@ -159,7 +160,7 @@ view Chords() {
       // A click leaves the focus alone, or the legend could shift under the next one.
       on.mousedown.prevent={}
     >
-      <b class.moved={chord.was is not none}>{chord.name}</b>
+      <b class.moved={chord.was is not none} class.listed={chord.name.contains("·")}>{chord.name}</b>
       if chord.was is some(was) { <small>{was}</small> }
     </div>
   }
