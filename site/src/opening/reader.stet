@@ -1,6 +1,7 @@
 // Reads a Standard MIDI File as it stands. Times here are in the file's own pulses.
 import ../music/melody { Note }
 import ./instruments { instrument_name }
+import ./timing { Signature }
 
 pub const max_file_size = 2 * 1024 * 1024
 
@@ -15,9 +16,6 @@ pub table Refusal | reason: Str {
 
 // One channel of one track. A note may have no length.
 pub data FilePart { name: Text, notes: List<Note> }
-
-// 6/8 has a count of 6, and its whole note is halved 3 times.
-pub data Signature { count: Int, halvings: Int }
 
 // A file counts its pulses to a quarter note, or else to a hundred seconds.
 pub type Division = metrical(Int) | timecode(Int)
