@@ -1,3 +1,4 @@
+import ./harmony { Harmony }
 import ./notation { read_melody }
 import ./songbook { blank, tunes }
 
@@ -12,4 +13,17 @@ test "the last note decides between keys with the same notes" {
   expect better_key(Tune { ..blank, melody: read_melody("A B C D E F G A") })
     == Key { home: 9, ring: Scale.minor.ring }
   expect better_key(Tune { ..blank, melody: read_melody("F# G") }) is none
+}
+
+test "each tune in the songbook has its key as the likely one, with or without its chords" {
+  for tune in tunes {
+    expect likely_key(tune) == tune.key
+    expect likely_key(Tune { ..tune, harmony: Harmony {} }) == tune.key
+  }
+}
+
+test "a tune that stops away from home still has a likely key" {
+  expect likely_key(Tune { ..blank, melody: read_melody("E3 G C G") }) == blank.key
+  expect likely_key(Tune { ..blank, melody: read_melody("A4:2 C E:2 D C B") })
+    == Key { home: 9, ring: Scale.minor.ring }
 }

@@ -82,6 +82,13 @@ pub MelodyV1 is Json
 
 pub fn Melody.new() -> Melody { Melody { notes: [] } }
 
+pub fn Melody.of(notes: [Note], rest_end: RestEnd) -> Melody {
+  proved require notes.size <= max_notes and is_in_order(notes) and notes.all(note => note.fits())
+  claim result.notes == notes and result.rest_end == rest_end
+
+  Melody { notes, rest_end }
+}
+
 pub fn Melody.end(self) -> Int { @notes.last()?.end() else 0 }
 
 pub fn Melody.note_at(self, tick: Int) -> Note? { @notes.first_where(note => note.sounds_at(tick)) }

@@ -12,6 +12,8 @@ const candidates = Quality.all.flat_map(quality => List.filled_by(octave, root =
   Candidate { chord, tones: tones_of(chord.pitches()) }
 }))
 
+const triads = candidates.filter(it => it.chord.quality is :major | :minor)
+
 // A chord is listened for just after its beat, so that it may be struck a little late.
 const listening_tick = 2
 
@@ -100,8 +102,7 @@ fn chord_with_all(pitches: [Int], in_use: [Place]) -> Chord? {
 // The major or minor chord whose notes sound for longest.
 fn nearest_triad(pitches: [Int]) -> Chord {
   bass = pitches.min().map(place_of)
-  triads = candidates.filter(it => it.chord.quality is :major | :minor)
-  best = triads.max_by(it => {
+  best: read Candidate? = triads.max_by(it => {
     (pitches.count(pitch => it.tones.has(place_of(pitch))), it.chord.root == bass)
   })
 

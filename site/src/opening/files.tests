@@ -74,3 +74,14 @@ pub fn waltz(format: u16 = 1) -> List<u8> {
   programs: List<Event> = [(0, [0xC0, 73]), (0, [0xC1, 0])]
   file_of([named("Waltz") + timing + programs + drums() + flute + piano], format: 0)
 }
+
+pub fn by_hand() -> List<u8> {
+  notes = [(64, 0, 950), (72, 10, 500), (71, 470, 950), (55, 720, 960), (74, 965, 1115), (72, 1125, 1275), (71, 1285, 1430)]
+  file_of([notes.flat_map(((pitch, from, to)) => held([pitch], from, to))])
+}
+
+// E2 G2 C3 G2, in each of 100 bars.
+pub fn long_bass() -> List<u8> {
+  notes = List.filled_by(400, i => held([[40, 43, 48, 43][i % 4]], i * 480, i * 480 + 480))
+  file_of([notes.flat_map(events => events)])
+}
