@@ -1,8 +1,8 @@
-.page {
-  min-height: 100dvh;
-  padding: 1rem max(1.25rem, 50vw - 48rem) 0.6rem;
-  background: radial-gradient(60rem 32rem at 18% 0, oklch(45% 0.13 var(--hue) / 30%), transparent);
-}
+.page { background: radial-gradient(60rem 32rem at 18% 0, oklch(45% 0.13 var(--hue) / 30%), transparent) }
+
+/* A file can be dropped anywhere. */
+.zone { min-height: 100dvh; padding: 1rem max(1.25rem, 50vw - 48rem) 0.6rem }
+.zone:global(.dropping) { outline: 3px dashed var(--tint); outline-offset: -6px }
 
 header { display: flex; align-items: center; gap: 0.5rem 1rem; margin-bottom: 0.9rem }
 hgroup { flex: 1 }
@@ -49,7 +49,7 @@ hgroup p { margin: 0.15rem 0 0; color: var(--muted-foreground) }
 
 /* In one column, the roll comes first and the ring straight after it, so both can be seen at once. */
 @media (width < 60rem) {
-  .page { padding: 0.75rem 0.6rem }
+  .zone { padding: 0.75rem 0.6rem }
   header { flex-wrap: wrap; justify-content: space-between; gap: 0.5rem; margin-bottom: 0.6rem }
   hgroup { flex-basis: 100% }
   h1 { font-size: 1.5rem }

@@ -1,4 +1,5 @@
 import icons { Icon }
+import uploads
 import widgets/tabs
 import widgets/toasts
 import widgets/tooltips
@@ -6,11 +7,13 @@ import ./sound/band
 import ./sound/speaker { Speaker }
 import ./sound/synth { Synth }
 import ./state/commands
+import ./state/opening
 import ./state/player
 import ./state/studio { Mode }
 import ./views/editor { Editor }
 import ./views/help { Help }
 import ./views/method_picker { MethodPicker }
+import ./views/open_dialog { FileField, OpenDialog }
 import ./views/peg_ring { PegRing }
 import ./views/roll
 import ./views/scale_picker { ScalePicker }
@@ -30,10 +33,16 @@ claim never uses band.strike except [player.play_tick]
 
 // A note that's sounding finishes, unless someone pauses, moves the playhead or opens another tune.
 claim never uses Speaker.hush except [player.toggle, player.jump_to]
-claim never uses player.toggle except [PlayButton, commands.carry_out]
-claim never uses player.jump_to except [roll.go_to_bar, tune_menu.switch_tune, commands.carry_out]
+claim never uses player.toggle except [PlayButton, commands.carry_out, opening.pause]
 
-// The menu, links and Delete all change tune one way, so each tune begins from its start.
+claim never uses player.jump_to except [
+  roll.go_to_bar,
+  tune_menu.switch_tune,
+  commands.carry_out,
+  opening.move_playhead,
+]
+
+// The menu, links, files and Delete all change tune one way, so each tune begins from its start.
 claim never uses studio.change_library except [
   tune_menu.switch_tune,
   studio.change,
@@ -45,16 +54,20 @@ view Page() {
   live ring = if studio.mode == :write { studio.original.ring } else { studio.key.ring }
 
   <div class="page tinted" style.--hue={hue_of(@ring)} on.keydown={commands.press(event)}>
-    <Header/>
-    <main>
-      <tabs.Panel id="modes" class="panels">
-        match studio.mode {
-          :refit => <Refitting/>
-          :write => <Writing/>
-        }
-      </tabs.Panel>
-    </main>
-    if commands.shows_help { <Help/> }
+    <uploads.DropZone class="zone" on.files={if value.first() is some(file) { opening.open(file) }}>
+      <Header/>
+      <main>
+        <tabs.Panel id="modes" class="panels">
+          match studio.mode {
+            :refit => <Refitting/>
+            :write => <Writing/>
+          }
+        </tabs.Panel>
+      </main>
+      if commands.shows_help { <Help/> }
+      if opening.opened is some(opened) { <OpenDialog sheet={opened.sheet}/> }
+    </uploads.DropZone>
+    <FileField/>
     <tooltips.Tooltips/>
     <toasts.ToastList/>
   </div>

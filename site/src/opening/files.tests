@@ -18,7 +18,9 @@ pub fn held(pitches: [Int], from: Int, to: Int, channel: u8 = 0) -> List<Event> 
 // Notes as they're typed, at a quarter note to a beat, and then moved by some octaves.
 pub fn typed(melody: Str, channel: u8 = 0, octaves: Int = 0) -> List<Event> {
   notes = (read_melody(melody) catch mistake { panic("{mistake.message()}") }).notes
-  notes.flat_map(it => held([it.pitch + 12 * octaves], it.start * 40, it.end() * 40, channel: channel))
+  notes.flat_map(
+    it => held([it.pitch + 12 * octaves], it.start * 40, it.end() * 40, channel: channel)
+  )
 }
 
 pub fn named(name: Str) -> List<Event> { [(0, concat([[0xFF, 3, u8(name.size)], name]))] }
@@ -76,7 +78,10 @@ pub fn waltz(format: u16 = 1) -> List<u8> {
 }
 
 pub fn by_hand() -> List<u8> {
-  notes = [(64, 0, 950), (72, 10, 500), (71, 470, 950), (55, 720, 960), (74, 965, 1115), (72, 1125, 1275), (71, 1285, 1430)]
+  notes = [
+    (64, 0, 950), (72, 10, 500), (71, 470, 950), (55, 720, 960), (74, 965, 1115), (72, 1125, 1275),
+    (71, 1285, 1430),
+  ]
   file_of([notes.flat_map(((pitch, from, to)) => held([pitch], from, to))])
 }
 

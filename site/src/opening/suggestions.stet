@@ -1,5 +1,4 @@
 // What's chosen for a file until someone chooses otherwise.
-import ../music/melody { Note }
 import ./sheet { Choices, Sheet, SheetPart }
 
 pub fn first_choices(sheet: Sheet) -> Choices {
@@ -17,7 +16,8 @@ fn likeness_to_melody(part: SheetPart, sheet: Sheet) -> Int {
   line = part.line.notes
   height = min(line.sum(note => note.pitch) / line.size, 76)
   singleness = 48 * line.size / (line.size + part.line.left_out.size)
-  presence = line.sum(note => note.length) / (sheet.bars * sheet.timing.ticks_per_bar()).ceil_div(36)
+  presence =
+    line.sum(note => note.length) / (sheet.bars * sheet.timing.ticks_per_bar()).ceil_div(36)
   is_named = melody_words.any(word => part.name.lower_ascii().contains(word))
   height + singleness + presence + if is_named { 48 } else { 0 }
 }

@@ -46,7 +46,8 @@ fn note_under(spot: Spot) -> Note? {
 // note that ends between there and the pointer.
 pub fn note_for(spot: Spot) -> Note? {
   if note_under(spot) is not none { return none }
-  grid = [ticks_per_beat, half_beat, third_beat].first_where(size => @new_length % size == 0) else quarter_beat
+  grid = [ticks_per_beat, half_beat, third_beat].first_where(size => @new_length % size == 0)
+    else quarter_beat
   free_from = studio.tune.melody.notes.last_where(note => note.end() <= spot.tick())?.end() else 0
   start = max(spot.tick() / grid * grid, free_from)
   Note { start, length: min(@new_length, max_ticks - start), pitch: spot.pitch }
@@ -136,7 +137,12 @@ pub fn select_neighbor(direction: Int) {
 
 pub fn adjust(semitones: Int = 0, steps: Int = 0) {
   from = @selected else return
-  note = Note { ..from, pitch: from.pitch + semitones, length: from.length + steps * step_for(from) }
+  note = Note {
+    ..from,
+    pitch: from.pitch + semitones,
+    length: from.length + steps * step_for(from),
+  }
+
   if @is_held or not note.fits() { return }
   studio.change(song => song.tune.melody.replace(from, note))
   select(note)

@@ -27,7 +27,7 @@ pub live sounding: Note? = if @is_playing {
   none
 }
 
-live plays_as_written = @hears_original or studio.mode == :write
+live plays_as_written = @hears_original or studio.mode == :write or studio.is_trying_out
 
 // The song stays on a verse while someone is working on its ring, or comparing it with the tune.
 live stays_on_verse = @repeats_verse or @plays_as_written or pegs.is_held

@@ -6,7 +6,7 @@ import ../music/key { Key }
 import ../music/library { Library, first_library }
 import ../music/ring { Ring }
 import ../music/scales { title_of }
-import ../music/song { Song, Verses }
+import ../music/song { Song, Tune, Verses }
 import ../music/typed
 
 // Undo would erase what another tab has done, so the history ends when that tab saves.
@@ -26,7 +26,17 @@ pub live earlier_verses = @saved.value.earlier_verses
 // What the song would be if the drag in progress ended now. It's drawn and played, but not kept.
 var draft: Song? = none
 
-pub live song = @draft else @saved.value.song
+// A tune from a file that's being opened. It too is drawn and played, but not kept.
+var trial: Tune? = none
+
+pub live is_trying_out = @trial is not none
+
+pub live song = if @trial is some(tried) {
+  Song { ..@saved.value.song, tune: tried }
+} else {
+  @draft else @saved.value.song
+}
+
 pub live tune = @song.tune
 pub live original = @tune.original()
 pub live rings = @song.rings()
@@ -101,6 +111,8 @@ pub fn preview(make_change: fn(edit Song)) {
 }
 
 pub fn end_preview() { @draft = none }
+
+pub fn try_out(tried: Tune?) { @trial = tried }
 
 pub fn set_ring(ring: Ring) {
   id = @verse_id

@@ -27,7 +27,7 @@ fn place(chord: Chord?) {
   if to < @beat_count { @picked_beat = to }
 }
 
-pub view ChordLane(frame: Frame) {
+pub view WrittenChords(frame: Frame) {
   for span in studio.tune.harmony.spans(studio.tune.beats_per_bar) key span.start {
     <b
       class="written-chord"
@@ -37,6 +37,10 @@ pub view ChordLane(frame: Frame) {
       {studio.original.chord_name(span.chord)}
     </b>
   }
+}
+
+pub view ChordLane(frame: Frame) {
+  <WrittenChords frame={frame}/>
   <div class="beats" role="radiogroup" aria-label="Where the next chord goes">
     for position in 0..frame.ticks / ticks_per_beat {
       <input

@@ -16,6 +16,8 @@ pub view Roll(
   room: Int,
   notes: view(),
   chords: view(),
+  id: HtmlName = "scroller",
+  first_bar: Int = 1,
 ) {
   live beats = frame.ticks / ticks_per_beat
   live pitches =
@@ -35,17 +37,17 @@ pub view Roll(
         </span>
       }
     </div>
-    <div class="scroller" id="scroller">
+    <div class="scroller" id={id}>
       <div class="sheet" style.min-width="{@beats * beat_width}px">
         <div class="ruler">
           for bar in 0..@beats / beats_per_bar {
             <button
               class="plain"
-              aria-label="Go to bar {bar + 1}"
+              aria-label="Go to bar {first_bar + bar}"
               disabled={bar >= studio.tune.bars()}
               on.click={go_to_bar(bar)}
             >
-              {bar + 1}
+              {first_bar + bar}
             </button>
           }
         </div>

@@ -160,7 +160,9 @@ view Chords() {
       // A click leaves the focus alone, or the legend could shift under the next one.
       on.mousedown.prevent={}
     >
-      <b class.moved={chord.was is not none} class.listed={chord.name.contains("·")}>{chord.name}</b>
+      <b class.moved={chord.was is not none} class.listed={chord.name.contains("·")}>
+        {chord.name}
+      </b>
       if chord.was is some(was) { <small>{was}</small> }
     </div>
   }

@@ -1,5 +1,5 @@
 // The tune's title and key, and its melody and chords as text.
-import ../music/key { plain_name }
+import ../music/key { Key, plain_name }
 import ../music/key_guess { better_key }
 import ../music/ring { Place, octave }
 import ../music/scales { Scale, scale_of, title_of }
@@ -17,21 +17,22 @@ pub view TuneForm() {
         on.blur={studio.end_burst()}
       />
     </label>
-    <div class="choices"><KeyFields/><MeterField/></div>
+    <div class="choices">
+      <KeyFields chosen={studio.tune.key} on.choose={studio.change(song => song.tune.key = value)}/>
+      <MeterField/>
+    </div>
     <NotationField field={:melody}/>
     <NotationField field={:chords}/>
     <KeyAdvice/>
   </section>
 }
 
-view KeyFields() {
+pub view KeyFields(chosen: Key, on.choose: Key) {
   <label>
     "Home note"
     <select
-      value={Int(studio.tune.key.home)}
-      on.change={
-        if Place.of(value) is some(home) { studio.change(song => song.tune.key.home = home) }
-      }
+      value={Int(chosen.home)}
+      on.change={if Place.of(value) is some(home) { on.choose(Key { ..chosen, home }) }}
     >
       for home in 0..octave { <option value={home}>{plain_name(home)}</option> }
     </select>
@@ -39,8 +40,8 @@ view KeyFields() {
   <label>
     "Written in"
     <select
-      value={scale_of(studio.tune.key.ring) else Scale.major}
-      on.change={studio.change(song => song.tune.key.ring = value.ring)}
+      value={scale_of(chosen.ring) else Scale.major}
+      on.change={on.choose(Key { ..chosen, ring: value.ring })}
     >
       for scale in Scale.all { <option value={scale.name}>{scale.title}</option> }
     </select>
@@ -127,6 +128,7 @@ view NotationField(field: Field) {
       {@mistake?.message() else field.help}
     </small>
   </label>
+
   // Text that was saved when triplets were a mistake isn't played until it's asked for.
   if @mistake is none and field.line.unread(studio.tune) is some(text) {
     <p>

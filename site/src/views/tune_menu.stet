@@ -7,6 +7,7 @@ import ../music/songbook { blank, tunes }
 import ../state/player
 import ../state/studio
 import ./chord_editor
+import ./open_dialog { choose_file }
 
 pub view TuneMenu() {
   <menus.Menu class="ghost tune" popup_label="Tunes">
@@ -26,6 +27,9 @@ pub view TuneMenu() {
     <hr/>
     <menus.MenuItem on.click={start_writing()}>
       <Icon name={icons.pencil}/>"Write a new tune"
+    </menus.MenuItem>
+    <menus.MenuItem on.click={choose_file()}>
+      <Icon name={icons.file_music}/>"Open a MIDI file…"
     </menus.MenuItem>
     if is_own(studio.tune) {
       <menus.MenuItem on.click={switch_tune(library => library.discard_tune())}>
