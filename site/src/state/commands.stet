@@ -33,6 +33,8 @@ live available = all.filter(command => match command.id {
 pub fn show_help(is_shown: Bool) { @shows_help = is_shown }
 
 pub fn press(event: KeyEvent) {
+  // The dialog for a file keeps the keys to itself only while something in it has the focus.
+  if studio.is_trying_out { return }
   if @listener.press(event, @available) is some(shortcut) { carry_out(shortcut) }
 }
 

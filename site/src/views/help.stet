@@ -16,6 +16,7 @@ pub view Help() {
       "looks ahead to see which neighbor keeps the tune moving. Where a rise or a fall still has to "
       "flatten, there's a " <b class="flat">"bracket"</b> " on the roll."
     </p>
+    <p>"To start from a MIDI file, open it from the title's menu, or drop it on the page."</p>
     <h3>"Whatever you do with the pegs"</h3>
     <ul>
       <li>"Every note is in its verse's scale, and the home note stays home."</li>

@@ -1,4 +1,13 @@
-.opening { width: min(68rem, 100vw - 1rem); max-width: none; background: var(--panel) }
+/* It hangs from the top, so that its fields keep still while the result changes size. */
+.opening {
+  --gap-above: clamp(0.5rem, 50dvh - 22rem, 8rem);
+  width: min(68rem, 100vw - 1rem);
+  max-width: none;
+  max-height: calc(100dvh - var(--gap-above) - 0.5rem);
+  margin-top: var(--gap-above);
+  background: var(--panel);
+}
+
 .opening::backdrop { background: #08060cd9 }
 
 h2 { overflow: hidden; outline: none; font: 500 1.5rem var(--font-heading); text-overflow: ellipsis; white-space: nowrap }

@@ -92,7 +92,13 @@ pub view OpenDialog(sheet: Frozen<Sheet>) {
 }
 
 view Parts(sheet: Frozen<Sheet>) {
-  <div class="parts" role="group" aria-label="Parts">
+  task show_melody {
+    restart on opening.melody
+
+    Window.reveal_row("parts", "{opening.melody}")
+  }
+
+  <div id="parts" class="parts" role="group" aria-label="Parts">
     for i, part in sheet.parts key i row_height 44 {
       <div class="part">
         <span>

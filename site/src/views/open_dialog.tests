@@ -1,6 +1,6 @@
 import test_tabs { BrowserTab, css, open_tab, role, wait }
 import ../helpers { bars, chords, copied_link, notes, open_blank_tune, open_in, open_tune, verses }
-import ../opening/files { by_hand, drums, file_of, long_bass, waltz }
+import ../opening/files { by_hand, drums, file_of, long_bass, named, typed, waltz }
 import ../sound/speaker { Instrument, Speaker, Tone }
 import ./reading { playhead_tick }
 
@@ -210,6 +210,18 @@ test "a second file takes the first one's place in the dialog" {
   expect in_dialog(tab, ".part b") == ["Track 1"] and tab.value("Home note") != "4"
   tab.click("Cancel")
   expect tab.texts(css(".tune")) == ["Happy Birthday"]
+}
+
+test "the suggested part is scrolled into view, and the fields keep still when the bars don't fit" {
+  tab = open_tab("/")
+  tab.resize(1400, 900)
+  tracks = List.filled(20, typed("C3")) + [named("Melody") + typed("C5")]
+  drop_file(tab, "band.mid", file_of(tracks))
+  expect tab.is_checked("Melody from Melody")
+  expect tab.bounding_box("Melody from Melody").overlaps(tab.bounding_box(css(".parts")))
+  before = tab.bounding_box("First bar")
+  tab.type("First bar", "2")
+  expect tab.is_disabled("Use this tune") and tab.bounding_box("First bar") == before
 }
 
 test "the dialog fits a small phone" {
