@@ -26,9 +26,15 @@ pub fn guess_chords(
   beats_per_bar: Meter,
   melody: [Note],
 ) -> List<Chord?> {
+  claim result.size == (stretch.to - stretch.from) / ticks_per_beat
+
   sounds = sounds_in(notes, stretch)
   in_use = tones_of(heard_in(sounds) + melody.map(note => note.pitch))
-  sounds.chunks(beats_per_bar * ticks_per_beat).list().flat_map(bar => chords_of_bar(bar, in_use))
+  bars = sounds.chunks(beats_per_bar * ticks_per_beat).map(bar => chords_of_bar(bar, in_use))
+  List.filled_by(
+    sounds.size / ticks_per_beat,
+    beat => bars[beat / beats_per_bar][beat % beats_per_bar],
+  )
 }
 
 // The pitches that sound on each tick. A note that only just laps into a beat is left out of it.

@@ -1,16 +1,24 @@
 // A MIDI file on the page's ticks, and the tune that some choices make of it.
 import ../music/harmony { Harmony }
 import ../music/key_guess { likely_key }
-import ../music/melody { Melody, Note, max_beats, max_notes }
+import ../music/library { is_own }
+import ../music/melody { Melody, Note, is_in_order, max_beats, max_notes }
 import ../music/song { Tune }
 import ../music/songbook { blank }
 import ./chord_guess { guess_chords }
 import ./reader { read_recording }
 import ./timing { Placed, Timing, timing_of }
-import ./top_line { Fitted, Stretch, TopLine, fit, in_playing_order, top_line }
+import ./top_line {
+  Fitted, Stretch, TopLine, fit, in_playing_order, is_moved_back, lies_within, top_line,
+}
 
 // `line` is the melody that the part gives, if it's chosen for that.
-pub data SheetPart { name: Text, notes: List<Note>, line: TopLine }
+pub type SheetPart {
+  pub readonly name: Text,
+  pub readonly notes: List<Note>,
+  pub readonly line: TopLine,
+}
+  claim if is_in_order(@notes) { @line.notes == @notes }
 
 pub data Sheet { title: Text, timing: Timing, parts: List<SheetPart>, bars: Int, has_drums: Bool }
 
@@ -62,6 +70,20 @@ pub fn Sheet.melody_in(self, line: TopLine, first_bar: Int, last_bar: Int) -> Fi
 }
 
 pub fn Sheet.tune(self, choices: Choices) -> Tune {
+  spec bars = choices.last_bar - choices.first_bar + 1
+  spec are_bars_good =
+    1 <= choices.first_bar <= choices.last_bar <= @bars and bars * @timing.beats_per_bar <= 240
+  claim if succeeds { are_bars_good and result.bars() == bars and is_own(result) }
+
+  // A part with one note at a time, within the limits, comes in note for note.
+  spec notes = @parts[choices.melody].notes
+  claim if are_bars_good and is_in_order(notes) and notes.size <= 960 {
+    chosen = @stretch(choices.first_bar, choices.last_bar)
+    if lies_within(notes, chosen) {
+      succeeds and is_moved_back(notes, result.melody.notes, chosen.from)
+    }
+  }
+
   fitted = @melody_in(@parts[choices.melody].line, choices.first_bar, choices.last_bar)
   stretch = @stretch(choices.first_bar, choices.last_bar)
   accompaniment = @accompaniment(choices, fitted)

@@ -119,7 +119,7 @@ fn Timing.specks(self, pulses: Int) -> Int { pulses * specks_per_pulse + @lead_i
 pub fn Timing.tick_at(self, pulses: Int) -> Int { snap(@specks(pulses), @tick_size) }
 
 // A note on the page's ticks, and whether its start or its end had to move to get there.
-pub data Placed { note: Note, is_moved: Bool }
+pub data Placed { note: Note, is_moved: Bool } where note.start >= 0 and note.length >= 1
 
 pub fn Timing.place(self, note: Note) -> Placed {
   spec from = note.start * specks_per_pulse + @lead_in

@@ -32,6 +32,8 @@ pub var problem: Text? = none
 pub action open(file: File) {
   restart if running
 
+  claim never uses studio.change_library
+
   name = Files.name(file)
   sheet = read_sheet(name, await bytes_of(file)) catch refusal {
     toasts.show("“{name}” can't be opened. {refusal.reason}", kind: :error, duration: 10s)
@@ -97,6 +99,8 @@ fn try_choices() {
 
 // Puts the page back as it was.
 pub fn close() {
+  claim never uses studio.change_library
+
   playhead = @opened?.playhead else return
   @opened = none
   pause()
