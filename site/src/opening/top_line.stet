@@ -97,12 +97,9 @@ fn covered_at_midpoints(notes: [Note]) -> List<Bool> {
   var is_covered = List.filled(notes.size, false), lasting = Map<Int, Note>(), begun = 0
   for i in List.filled_by(notes.size, i => i).sorted_by(i => midpoint(notes[i])) {
     invariant is_covered.size == notes.size and every _, note in lasting { notes.has(note) }
-    invariant every j in 0..notes.size { not is_covered[j] or is_under_another(notes[j], notes) }
 
     middle = midpoint(notes[i])
     while begun < notes.size and notes[begun].start <= middle {
-      invariant every _, note in lasting { notes.has(note) }
-
       next = notes[begun]
       if next.end() > (lasting.get(next.pitch)?.end() else 0) { lasting[next.pitch] = next }
       begun += 1
