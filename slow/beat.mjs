@@ -21,6 +21,9 @@ function eighths(bars) {
   }
 }
 
+// Its notes fall between the quarters of a beat, so the page is drawn twice as often.
+const triplets = { ...eighths(60), tempo: 200, melody: "C4:1/3 E:1/3 G:1/3 A:1/3 F:1/3 D:1/3 ".repeat(120) }
+
 // This is `fullest_song`, from sketch.tests.
 function fullest() {
   const names = ["C", "C#", "D", "D#", "E", "F", "F#", "G", "G#", "A", "A#", "B"]
@@ -103,6 +106,7 @@ async function play(song, act) {
 for (const { name, song, ticks, tickMs, pulseMs } of [
   { name: "32 bars", song: eighths(32), ticks: 512, tickMs: 125, pulseMs: 250 },
   { name: "60 bars", song: eighths(60), ticks: 960, tickMs: 125, pulseMs: 250 },
+  { name: "triplets", song: triplets, ticks: 960, tickMs: 75, pulseMs: 100 },
   { name: "the fullest song", song: fullest(), ticks: 960, tickMs: 75, pulseMs: 75 },
 ]) {
   for (const act of [pickScales, dragPeg, leaveAlone]) {
