@@ -106,3 +106,18 @@ for (const { name, file, summary } of files) {
     })
   })
 }
+
+test("text that's pasted along with a picture is left to its field", () =>
+  withSong({ melody: "C4" }, async tab => {
+    await press(tab, "[role=tab]", "Write a tune")
+    await textOnceShown(tab, "#help-melody")
+    const isLeftAlone = await tab.run(() => {
+      const clipboardData = new DataTransfer()
+      clipboardData.setData("text/plain", "D E")
+      clipboardData.items.add(new File(["…"], "image.png", { type: "image/png" }))
+      const paste = new ClipboardEvent("paste", { clipboardData, bubbles: true, cancelable: true })
+      return document.querySelector("textarea").dispatchEvent(paste)
+    })
+
+    assert(isLeftAlone)
+  }))

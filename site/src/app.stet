@@ -56,7 +56,8 @@ view Page() {
   <div class="page tinted" style.--hue={hue_of(@ring)} on.keydown={commands.press(event)}>
     <uploads.DropZone class="zone" on.files={if value.first() is some(file) { opening.open(file) }}>
       <Header/>
-      <main>
+      // Text that's copied from a document may come with a picture, which the zone would take.
+      <main on.paste={event.stop_propagation()}>
         <tabs.Panel id="modes" class="panels">
           match studio.mode {
             :refit => <Refitting/>
