@@ -7,8 +7,8 @@ It's written in Stet, whose pages are experimental. It has only been tried in Ch
     stet run --watch    # serves it at http://127.0.0.1:8080
     stet prove          # proves the rules
     stet test           # runs the tests, some of them in Chromium
-    stet test --scripts # also listens to the built page
-    stet build && node slow/beat.mjs  # times the beat of long songs, in six minutes
+    stet test --scripts # also listens to the built page, and opens the largest files
+    stet build && node slow/beat.mjs  # times the beat of long songs, in eight minutes
     stet release        # writes the site to site/dist
 
 ## Using it
@@ -17,7 +17,7 @@ It's written in Stet, whose pages are experimental. It has only been tried in Ch
 - **Read the roll.** Dashed ghosts are the notes as written. A bracket marks a rise or a fall that has gone flat. One on the first note is for the step from the verse before it in the list, or from its own last note with *Stay on this verse*.
 - **Choose how crowded notes are fitted.** *Look ahead* gives each note that has no peg whichever neighbor flattens the fewest steps. *Nearest peg* doesn't look ahead, and *Bend* lets other notes step aside too. Chords take the nearest pegs whichever you choose, unless direction between verses holds a voice back.
 - **Give each verse a ring.** There can be eight, and they play in turn.
-- **Write a tune** by drawing it, or by typing `C4 D E:2 G:1/3` and `C Am:2 G7:2`. The roll scrolls to any note that the arrow keys select or change. It can have 240 beats and 960 melody notes, from C3 to C7. Notes start and end on twelfths of a beat, and chords on whole beats. Text with a mistake isn't played or shared, but it's saved with its tune until you mend it, or change that line on the roll.
+- **Write a tune** by drawing it, or by typing `C4 D E:2 G:1/3` and `C Am:2 G7:2`. A triplet is moved and stretched by thirds of a beat, and so is a note on whole beats while ⅓ or ⅔ is chosen. The roll scrolls to any note that the arrow keys select or change. It can have 240 beats and 960 melody notes, from C3 to C7. Notes start and end on twelfths of a beat, and chords on whole beats. Text with a mistake isn't played or shared, but it's saved with its tune until you mend it, or change that line on the roll.
 - **Open a MIDI file** from the title's menu, or drop it on the page. Choose its parts, its bars and its key, and listen before you confirm. [The rules for that](#opening-a-midi-file) are below.
 - **Keep it.** The browser saves your song, and your other tunes stay in the title's menu. Share gives a link or a MIDI file, and `?` lists the keys. A link brings its own verses, and yours then wait under *Earlier verses*.
 
@@ -50,7 +50,8 @@ These things were decided where the brief is silent.
 - **Look ahead stops at the end of a verse,** so the step into the next may go flat.
 - **A change is heard from the first note that's over 190 ms away.** A note that's already sounding finishes, and the one step across the moment of a change may turn round.
 - **The playhead and the shown verse move with the sound.** Which verse comes next is settled 190 ms before it starts. A peg that's picked up after that turns the page at once, and *Stay on this verse* then stays on the new one.
-- **Changing the scale never moves the beat.** If the page is ever busy for over 190 ms, it leaves out the notes that it has missed, and at most one tick's come late. Only after five seconds, as when a laptop has slept, does it go on from where it stopped.
+- **Changing the scale never moves the beat.** If the page is ever busy for over 190 ms, it leaves out the notes that it has missed, and at most a quarter of a beat's come late. Only after five seconds, as when a laptop has slept, does it go on from where it stopped.
+- **Triplets that were saved as a mistake,** before the page had them, aren't played until you press the button under their field, so that the tune sounds as it did.
 - **Saved data that can't be read gives a fresh start,** with no message.
 
 ## Opening a MIDI file
@@ -70,7 +71,25 @@ A file is of format 0 or 1, and 2 MB at most. A part is one channel of one track
 2. A note is left out if a higher one in its part starts with it, or sounds at its midpoint. A doubled note counts once. Each kept note ends by the next one's start.
 3. If the melody doesn't fit C3 to C7, it all moves by the fewest octaves that make it fit. If no move does, the notes outside are left out.
 
-**The chords** are guessed from the chosen parts' notes, other than those that are kept as the melody. Any of the page's chords, held over its root, comes out exactly, and a bar of one broken chord gives one chord. With no such notes, there are no chords.
+**The chords** are guessed from the chosen parts' notes, other than those that are kept as the melody. The rule is that *a beat takes the chord that's held on it, or else the chord that best fits the notes around it.*
+
+- A chord is *held* if just its notes sound a sixth of a beat in. So any of the page's chords, held over its root, comes out exactly.
+- The notes *around* a beat are its bar's, if one chord has them all, and otherwise its half bar's, in a bar of 2, 4 or 6. The *best fit* is the smallest chord that has them all, with its root in the bass if that can be. Failing that, it's the major or minor chord whose notes sound for longest.
+- A bar whose notes all belong to one chord, and which doesn't open with a held one, is a broken chord. It has that chord from its first note to its end. Otherwise a silent beat has no chord, so with no notes there are none.
+
+The rule has its limits. Passing notes can mislead it. It knows only the page's ten kinds of chord, so C6 becomes Am7, a ninth becomes a triad, and the bass of an inversion is lost. One or two notes are filled out to a whole chord. Broken chords change at most twice a bar, and two that add up to a seventh come out as that. So does a lone bass note and the chord after it, as when A and then C major give Am7. A note that laps a quarter of a beat or less into the next beat isn't counted there.
+
+These things were decided where the ticket is silent.
+
+- **"Lasts longest" is in beats,** not seconds, added up over the file. The earlier wins a tie.
+- **Bars are counted in that meter throughout,** up to the end of the longest track. After a change of meter they may not be the file's own. A shorter first bar is a pickup even if more bars like it follow.
+- **The dialog's two counts are of the chosen bars.** *Moved* counts the kept notes whose start or end was changed in step 1. Notes that had to end sooner in step 2, and doubled ones, are reported separately. A doubled note keeps its longer length.
+- **Steps 1 and 2 look at the whole part,** and step 3 at just the chosen bars.
+- **The likely melody** is high, has one note at a time and plays for much of the song, or has a name such as "Vocal". Choosing another suggests its bars afresh. **The likely key** is major or minor, and follows the other choices until you pick one. It goes by the notes, and not by the file's key signature.
+- **Only notes, meters, tempos and names are read.** Pedals, bends and loudness aren't. A note that's never released lasts to the end of its track.
+- **2 MB is 2,097,152 bytes.**
+- **The dialog pauses the song,** and plays the file's tune as written.
+- **Editing on the roll doesn't shorten the tune,** since it has a closing rest to the last chosen bar, which its notes may cover.
 
 ## What else is proved, and where it stops
 
@@ -80,7 +99,8 @@ A file is of format 0 or 1, and 2 MB at most. A part is one channel of one track
 | A change while it plays | A tick's tones come from the arrangement as it is when they're sent, and from the verse that's shown then, or that the page is about to turn to, unless the tune is being played as written. Nothing else is sounded while it plays. Only Pause, moving the playhead or opening another tune can cut a tone short. | That tones are sent only 190 ms ahead, that the page turns as a verse is heard, and that each control makes the right change. |
 | A MIDI file | A track's events are a start and an end for each note of each verse of its parts, and no others. They're in order of time, with ends before starts. Voices that meet on a pitch play it once. | That the tracks are given the right parts and verse length, that they last to the end of the last verse, and the file's bytes. |
 | The roll | The notes that are listed for marks are just those whose step has gone flat. The count of moved notes is right, and a frame has a row for each note that it's given. | Which verse leads into the shown one, all that's drawn from those lists, and the ghosts. |
-| Editing | A melody's notes never overlap. A chord goes on just its beats, and a ring to just its verse. Putting, moving or removing a note or a chord keeps its line's closing rest. Opening a tune or a link keeps your own tune in the menu, and a link keeps your verses too. | Telling your own tunes from the songbook's, and reading a closing rest from the text. |
+| Opening a file | A time on a twelfth stays, and any other goes to the nearest quarter or third. A part whose notes then don't overlap, lie in the chosen bars and are within the limits is accepted, and comes in note for note. Step 2 never makes up a note or lengthens one. A move by octaves is the shortest that fits. The tune lasts just the chosen bars, and counts as your own. Reading a file and canceling never change what's saved. | Reading the file's bytes, the meter, the tempo and the pickup, which notes are left out, the chords, the suggestions and the counts. That confirming opens the tune that's shown, in the way that the next row covers. |
+| Editing | A melody's notes never overlap, and there are at most 960. A chord goes on just its beats, and a ring to just its verse. Putting, moving or removing a note or a chord keeps its line's closing rest. Opening a tune or a link keeps your own tune in the menu, and a link keeps your verses too. | Telling your own tunes from the songbook's, and reading a closing rest from the text. |
 
 The proofs about the speaker and about changes rest on Stet's experimental model of a page. It's also proved that a note always has somewhere to go. A proof says nothing of a call that panics, so tests arrange generated songs, and the fullest one, to look for that. The limits on a saved or linked song are checked as it's read.
 
@@ -89,9 +109,11 @@ The proofs about the speaker and about changes rest on Stet's experimental model
 - **That the refit is a good one.** The rules would allow a dull refit. The pairing of the other pegs by role is checked by examples and generated rings. Looking ahead is compared with trying every line, on six-note tunes, with and without notes held back, and none that keeps the roles flattens fewer steps.
 - **That *Bend* moves a note only to save a step,** on generated lines where nothing is held back.
 - **Playing.** In [playing.tests](site/src/playing.tests), eight generated songs play while pegs are pressed and dragged, and verses are chosen, moved, added and removed. Every tone is compared with a plain model, and the roll is read back after each change. Short tunes' marks are compared with the steps that are heard to go flat. Changes on either side of the 190 ms are tried by examples.
-- **The beat.** [slow/beat.mjs](slow/beat.mjs) plays 32 bars, 60 bars and the fullest song, of 960 notes at the fastest tempo, for 40 seconds each in real time. Every note has to start within 20 ms of a steady beat, while scales are picked, a peg is dragged and verses turn. In headless Chromium on four cores, none was as much as 1 ms out, and the fullest song had about 100 ms to spare, so a machine that's half as fast may hold up a note of that one. The playhead is behind for as long as a new ring takes to draw, which was up to 0.1 s.
+- **The beat.** [slow/beat.mjs](slow/beat.mjs) plays 32 bars, 60 bars, 60 bars of triplets and the fullest song, of 960 notes at the fastest tempo, for 40 seconds each in real time. Every note has to start within 20 ms of a steady beat, while scales are picked, a peg is dragged and verses turn. In headless Chromium on four cores, none was as much as 1 ms out, and the fullest song had about 100 ms to spare, so a machine that's half as fast may hold up a note of that one. The playhead is behind for as long as a new ring takes to draw, which was up to 0.1 s.
 - **The roll.** The notes, ghosts, marks and chords of sixteen generated songs are read back by where they're placed. The ring's lines and the chords' names are checked by examples.
 - **MIDI files and links.** Generated songs, and the fullest one, are read back from both. The songs are ones that the page can write, so each is in a named scale.
+- **Opening files.** The tests in [opening/](site/src/opening) compare step 2 with the rule word for word, on generated parts. Generated tunes and the songbook's are downloaded and opened again, and files with changed bytes have to open or be refused. [test/files.mjs](test/files.mjs) opens three files of 2 MB from the menu, each of which kept the page busy for one or two seconds. All the files are made by the tests or the page, so none from another program has been tried.
+- **Old tunes and links.** In [triplets.tests](site/src/triplets.tests), ones from before triplets are opened, saved again and played.
 - **The synthesizer.** [test/sound.mjs](test/sound.mjs) renders the built page's sound to memory in Chromium, and measures each tone's pitch, start and end, even while the page is kept busy.
 - **Typing.** In [typing.tests](site/src/typing.tests), both fields are checked after generated runs of edits, mistakes, reloads and changes of tune.
 - **Closing rests.** In [rests.tests](site/src/rests.tests), they're followed to the field, the roll and the speaker, through a reload, a link and another tune.
@@ -102,8 +124,9 @@ The proofs about the speaker and about changes rest on Stet's experimental model
 | In site/src | What's there |
 |-|-|
 | music/ | The rules, with no vars or views. `roles` anchors home, the third and the fifth and pairs the other pegs, `line` refits a verse with advice from `lookahead`, `verses` joins them up, and `arrangement` does the whole song. |
+| opening/ | The rules for a MIDI file. `reader` reads it, `timing` puts it on twelfths, `top_line` finds the melody, `chord_guess` the chords, and `sheet` makes the tune. |
 | sound/ | Who plays what, with the claims about tones, and the synthesizer. The claims about who may use the speaker are in app.stet. |
-| state/ | The open song and its history, the player, and the gestures. |
+| state/ | The open song and its history, the player, the gestures, and the file that's being opened. |
 | views/ | What's drawn, each with its styles and page tests. |
 
-It uses Stet's look, icons, tabs, menus, dialog, toasts, tooltips, shortcuts, extra/sortable and extra/undo. The ring and the roll don't use extra/sortable/dragging, where a finger has to rest before it lifts anything: a peg or a note should move at once.
+It uses Stet's look, icons, tabs, menus, dialog, toasts, tooltips, shortcuts, the drop zone of uploads, extra/sortable and extra/undo. The ring and the roll don't use extra/sortable/dragging, where a finger has to rest before it lifts anything: a peg or a note should move at once. The menu opens a hidden file field, since uploads' FileButton would go when the menu closed. A file's parts are a plain list of radio buttons and checkboxes, and not extra/data_table or MultiSelect: there's nothing to sort or search for, and each part needs two choices side by side.
