@@ -109,7 +109,7 @@ The proofs about the speaker and about changes rest on Stet's experimental model
 - **That the refit is a good one.** The rules would allow a dull refit. The pairing of the other pegs by role is checked by examples and generated rings. Looking ahead is compared with trying every line, on six-note tunes, with and without notes held back, and none that keeps the roles flattens fewer steps.
 - **That *Bend* moves a note only to save a step,** on generated lines where nothing is held back.
 - **Playing.** In [playing.tests](site/src/playing.tests), eight generated songs play while pegs are pressed and dragged, and verses are chosen, moved, added and removed. Every tone is compared with a plain model, and the roll is read back after each change. Short tunes' marks are compared with the steps that are heard to go flat. Changes on either side of the 190 ms are tried by examples.
-- **The beat.** [slow/beat.mjs](slow/beat.mjs) plays 32 bars, 60 bars, 60 bars of triplets and the fullest song, of 960 notes at the fastest tempo, for 40 seconds each in real time. Every note has to start within 20 ms of a steady beat, while scales are picked, a peg is dragged and verses turn. In headless Chromium on four cores, none was as much as 1 ms out, and the fullest song had about 100 ms to spare, so a machine that's half as fast may hold up a note of that one. The playhead is behind for as long as a new ring takes to draw, which was up to 0.1 s.
+- **The beat.** [slow/beat.mjs](slow/beat.mjs) plays 32 bars, 60 bars, 60 bars of triplets and the fullest song, of 960 notes at the fastest tempo, for 40 seconds each in real time. Every note has to start within 20 ms of a steady beat, while scales are picked, a peg is dragged and verses turn. In headless Chromium on four idle cores, none was as much as 1 ms out, and the fullest song had about 100 ms to spare, so a machine that's half as fast may hold up a note of that one. On a host that was short of CPU, the beat sometimes slipped by 30 to 120 ms. The playhead is behind for as long as a new ring takes to draw, which was up to 0.1 s.
 - **The roll.** The notes, ghosts, marks and chords of sixteen generated songs are read back by where they're placed. The ring's lines and the chords' names are checked by examples.
 - **MIDI files and links.** Generated songs, and the fullest one, are read back from both. The songs are ones that the page can write, so each is in a named scale.
 - **Opening files.** The tests in [opening/](site/src/opening) compare step 2 with the rule word for word, on generated parts. Generated tunes and the songbook's are downloaded and opened again, and files with changed bytes have to open or be refused. [test/files.mjs](test/files.mjs) opens three files of 2 MB from the menu, each of which kept the page busy for one or two seconds. All the files are made by the tests or the page, so none from another program has been tried.
