@@ -54,6 +54,32 @@ These things were decided where the brief is silent.
 - **Triplets that were saved as a mistake,** before the page had them, aren't played until you press the button under their field, so that the tune sounds as it did.
 - **Saved data that can't be read gives a fresh start,** with no message.
 
+## Nudging a note
+
+Two things always hold.
+
+- A nudged note is the same on the roll, in the speaker, from the link and in the MIDI file.
+- A song with no nudges sounds as it did before there were any, and so do old saves and links.
+
+**The eight rules hold of nudged notes too.** So the page refuses a nudge, and says why, if it would:
+
+- move a written home note (rule 2);
+- turn round the step to or from another verse, which a nudge never changes (rule 4);
+- change a verse that's *As written* (rule 5);
+- take a note an octave from where it's written (rule 6);
+- take the tune's third or fifth off its peg, or with *Bend*, more than one peg off it (rules 7 and 8).
+
+**Other notes move only to keep rule 4.** A note's repeats go with it, and so does a neighbor on the same peg, if the step between them would turn round. A verse's last and first notes are neighbors too. They all go to the same peg, and are marked. If one of them can't move, none does.
+
+**Changing a verse's ring clears its nudges.** Changing the melody, the key or the way of fitting clears them all, and so does opening another tune. The page says so, and Undo brings them back.
+
+These things were decided where the ticket is silent.
+
+- **A nudge keeps its pitch through other changes.** The chords or another verse can change the refit around it. If it would then break a rule, it's dropped, with any nudges that relied on it, and the page says why. The same goes for one in a link or a save that was made by hand. If the refit comes to agree with a nudge, it's kept, but has no mark meanwhile.
+- **A closing rest is part of the melody,** so changing it clears the nudges. Text with a mistake, or the same melody spelled another way, doesn't.
+- **The open tune isn't another tune,** even at another tempo.
+- ***Earlier verses* keep their nudges,** until a change clears them all. So a link to the same tune, fitted the same way, doesn't cost you yours.
+
 ## Opening a MIDI file
 
 Two things always hold.
