@@ -4,6 +4,7 @@ import ./key { Key }
 import ./line { keeps_role }
 import ./lookahead { Method, is_flattened }
 import ./melody { Note, is_in_order }
+import ./nudges { Clash, Leeway }
 import ./ring { Ring, is_home }
 import ./roles { Anchors, Third }
 import ./song { Song }
@@ -15,7 +16,13 @@ pub type Part { pub readonly written: List<Note>, pub readonly verses: List<List
   claim is_in_order(@written)
   claim every verse in @verses { has_same_rhythm(@written, verse) }
 
-pub type Arrangement { pub readonly melody: Part, pub readonly voices: List<Part> }
+// `refit` is the melody before it's nudged, and `clashes` has the nudges that it goes without.
+pub type Arrangement {
+  pub readonly melody: Part,
+  pub readonly voices: List<Part>,
+  pub readonly refit: Part,
+  pub readonly clashes: List<Clash>,
+}
   claim @voices.size == 4
   claim every voice in @voices { voice.verses.size == @melody.verses.size }
 
@@ -28,8 +35,9 @@ pub fn arrange(song: Song) -> Arrangement {
 
   claim keeps_promises(result.melody, song.tune.original(), song.rings())
   claim every voice in result.voices { keeps_promises(voice, song.tune.original(), song.rings()) }
+  claim result.refit.written == song.tune.melody.notes and keeps_anchors_in(song, result.melody)
   claim keeps_roles(
-    result.melody,
+    result.refit,
     song.tune.original(),
     song.tune.third(),
     song.rings(),
@@ -39,13 +47,25 @@ pub fn arrange(song: Song) -> Arrangement {
     keeps_roles(voice, song.tune.original(), song.tune.third(), song.rings(), :nearest)
   }
 
+  // A note is where the refit put it, unless its own verse has nudged it.
+  claim every v in 0..song.verses.size {
+    every i in 0..song.tune.melody.notes.size {
+      note = result.melody.verses[v][i]
+      note == result.refit.verses[v][i] or song.verses[v].nudges.get(i) == note.pitch
+    }
+  }
+
   (original, third, rings) = (song.tune.original(), song.tune.third(), song.rings())
+  refit = refit_part(song.tune.melody.notes, original, third, rings, song.method)
+  (verses, clashes) = Leeway(song, refit).apply(song.verses)
 
   // Chords take the nearest pegs, so that voices which double a note agree on what it becomes,
   // unless one of them is held back between verses.
   Arrangement {
-    melody: refit_part(song.tune.melody.notes, original, third, rings, song.method),
+    melody: Part { written: refit.written, verses },
     voices: song.tune.voices().map(voice => refit_part(voice, original, third, rings, :nearest)),
+    refit,
+    clashes,
   }
 }
 
@@ -118,6 +138,15 @@ spec fn keeps_roles(
     and (every verse in part.verses { verse.size == part.written.size })
     and keeps_anchors(part, original.home, third, rings, method == :bend, is_crowded)
     and (not joins_well(pitches, alone) or is_played_as(part, original.home, alone))
+}
+
+// A nudge gives a third or a fifth no more freedom than the refit has.
+spec fn keeps_anchors_in(song: Song, melody: Part) -> Bool {
+  (original, third, rings) = (song.tune.original(), song.tune.third(), song.rings())
+  pitches = from_home(song.tune.melody.notes, original)
+  alone = fit_alone(pitches, original.ring, third, rings, song.method)
+  is_crowded = rings.size > 1 and leaves_no_room(pitches, alone)
+  keeps_anchors(melody, original.home, third, rings, song.method == :bend, is_crowded)
 }
 
 // A third or a fifth is played on its peg, or else on the next one, if it bends or is held back.

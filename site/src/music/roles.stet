@@ -2,7 +2,7 @@
 // fifth. Where pegs run short, some old ones are left without a peg of their own.
 import ./ring { Place, Ring, octave, place_of }
 
-const fifth = 7
+pub const fifth = 7
 
 // The place of a minor or a major third.
 pub type Third = Int where 3 <= it <= 4
@@ -11,7 +11,7 @@ pub type Third = Int where 3 <= it <= 4
 // the ring has pegs for them.
 pub data Anchors { original: Ring, third: Third, ring: Ring }
 
-fn Anchors.peg_for(self, anchor: Int) -> Int? {
+pub fn Anchors.peg_for(self, anchor: Int) -> Int? {
   if not @original.has(anchor) { return none }
   if @ring.has(anchor) { return anchor }
   other_third = if @third == 3 { 4 } else { 3 }

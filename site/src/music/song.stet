@@ -115,8 +115,11 @@ fn widened(key: Key, notes: [Note]) -> Key {
   Key { home: key.home, ring: Ring { pegs } }
 }
 
+// The MIDI pitch of each nudged note, by its position in the melody.
+pub type Nudges = Map<Int, Int>
+
 // A verse with no ring of its own is played as written, whatever the tune's scale becomes.
-pub data Verse { id: u8, ring: Ring? = none }
+pub data Verse { id: u8, ring: Ring? = none, nudges: Nudges = Map() }
 pub Verse is Json
 
 pub const max_verses = 8
