@@ -1,10 +1,10 @@
 // How far a melody's notes may be nudged from where the refit put them. The page's rules hold of
 // nudged notes too, so a nudge that would break one isn't played. Pitches here are MIDI's.
-import ./arrangement { Part }
+import ./arrangement { Arrangement, Part }
 import ./key { Key }
 import ./line { follows, is_reversed }
 import ./melody { Note }
-import ./ring { Ring, octave }
+import ./ring { Direction, Ring, octave }
 import ./roles { Anchors, Third, fifth }
 import ./song { Song, Verse }
 
@@ -56,7 +56,6 @@ fn Leeway.objection(self, played: [List<Note>], verse: Int, i: Int) -> Objection
   written = @refit.written
   line = played[verse]
   (was, pitch, last) = (written[i].pitch, line[i].pitch, written.size - 1)
-  if pitch == @refit.verses[verse][i].pitch { return none }
   if @objection_to_pitch(verse, i, pitch) is some(objection) { return objection }
   if i > 0 and not @keeps_step(line, i) { return :turns_step }
   if i < last and not @keeps_step(line, i + 1) { return :turns_step }
@@ -68,9 +67,20 @@ fn Leeway.objection(self, played: [List<Note>], verse: Int, i: Int) -> Objection
   if turns_join { :turns_join } else { none }
 }
 
-// Whether the step to a note keeps its direction.
+// Only a note that has been nudged can be at fault, since the refit keeps the rules.
+fn Leeway.objection_to_nudge(self, played: [List<Note>], verse: Int, i: Int) -> Objection? {
+  if played[verse][i].pitch == @refit.verses[verse][i].pitch { return none }
+  @objection(played, verse, i)
+}
+
+// Whether the step to a note keeps its direction. The first note's is from the last.
 fn Leeway.keeps_step(self, line: [Note], to: Int) -> Bool {
   written = @refit.written
+  if to == 0 {
+    last = written.size - 1
+    return not is_reversed(written[last].pitch, written[0].pitch, line[last].pitch, line[0].pitch)
+  }
+
   follows(written[to - 1].pitch, written[to].pitch, line[to - 1].pitch, line[to].pitch)
 }
 
@@ -100,7 +110,7 @@ pub fn Leeway.apply(self, verses: [Verse]) -> (List<List<Note>>, List<Clash>) {
 fn Leeway.allows(self, played: [List<Note>]) -> Bool {
   for verse in 0..played.size {
     for note in 0..@refit.written.size {
-      if @objection(played, verse, note) is not none { return false }
+      if @objection_to_nudge(played, verse, note) is not none { return false }
     }
   }
 
@@ -110,7 +120,7 @@ fn Leeway.allows(self, played: [List<Note>]) -> Bool {
 fn Leeway.take_back_clashes(self, edit played: List<List<Note>>, verse: Int) -> List<Clash> {
   var clashes = List<Clash>(), note = 0
   while note < @refit.written.size {
-    if @objection(played, verse, note) is some(objection) {
+    if @objection_to_nudge(played, verse, note) is some(objection) {
       played[verse][note].pitch = @refit.verses[verse][note].pitch
       clashes.push(Clash { verse, note, objection })
       note = max(note - 1, 0)
@@ -120,4 +130,62 @@ fn Leeway.take_back_clashes(self, edit played: List<List<Note>>, verse: Int) -> 
   }
 
   clashes
+}
+
+// Moves a note of a verse to the next peg, and gives the notes that went there, with that one
+// first. If one of them can't go, it fails with a Clash. `arrangement` is this song's.
+pub fn nudge(
+  edit song: Song,
+  arrangement: Arrangement,
+  verse: Int,
+  note: Int,
+  direction: Direction,
+) -> List<Int> {
+  claim if fails { song == old song }
+  claim song.tune == old song.tune and song.method == old song.method
+  claim song.verses.size == old song.verses.size
+  claim every v in 0..song.verses.size {
+    (before, after) = ((old song).verses[v], song.verses[v])
+    after.id == before.id and after.ring == before.ring and (v == verse or after == before)
+  }
+
+  leeway = Leeway(song, arrangement.refit)
+  var played = arrangement.melody.verses
+  home = leeway.original.home
+  peg = home + leeway.rings[verse].next_peg(played[verse][note].pitch - home, direction)
+  moved = leeway.carry(edit played[verse], note, peg)
+  var nudges = song.verses[verse].nudges
+  for i in moved {
+    if leeway.objection(played, verse, i) is some(objection) {
+      fail Clash { verse, note: i, objection }
+    }
+
+    if peg == leeway.refit.verses[verse][i].pitch {
+      _ = nudges.swap_remove(i)
+    } else {
+      nudges[i] = peg
+    }
+  }
+
+  song.verses[verse].nudges = nudges
+  moved
+}
+
+// Puts a note on a peg, and then each neighbor whose step would otherwise break. Gives them all.
+fn Leeway.carry(self, edit line: List<Note>, note: Int, peg: Int) -> List<Int> {
+  line[note].pitch = peg
+  var moved: List<Int> = [note], first = note, last = note
+  while not @keeps_step(line, first) {
+    first = (first - 1).floor_mod(line.size)
+    line[first].pitch = peg
+    moved.push(first)
+  }
+
+  while not @keeps_step(line, (last + 1) % line.size) {
+    last = (last + 1) % line.size
+    line[last].pitch = peg
+    moved.push(last)
+  }
+
+  moved
 }

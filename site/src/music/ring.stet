@@ -45,6 +45,21 @@ pub fn Ring.between(self, low: Int, high: Int) -> List<Int> {
   pitches
 }
 
+pub table Direction | sign: Int { up | 1; down | -1 }
+
+// The scale's nearest pitch above or below this one.
+pub fn Ring.next_peg(self, pitch: Int, direction: Direction) -> Int {
+  claim @has(result) and (if direction == :up { result > pitch } else { result < pitch })
+  claim every passed in min(pitch, result) + 1..max(pitch, result) {
+    not @pegs[passed.floor_mod(octave)]
+  }
+
+  var next = pitch + direction.sign
+  while not @has(next) { next += direction.sign }
+
+  next
+}
+
 // Whether there's a peg at a place that's above `low` and below `high`.
 pub fn Ring.has_between(self, low: Int, high: Int) -> Bool {
   claim result == any place in 0..octave { low < place < high and @pegs[place] }
