@@ -9,10 +9,11 @@ import ./melody { RestEnd, RestEndV1, quarter_beat, ticks_per_beat }
 import ./notation { read_harmony, read_melody, write_harmony, write_melody }
 import ./ring { Place, Ring }
 import ./scales { Scale, scale_of }
-import ./song { Meter, Song, Tempo, Tune, Verse, max_verses }
+import ./song { Meter, Nudges, Song, Tempo, Tune, Verse, max_verses }
 
 // Each verse is the places of its pegs, or none if it's as written. Closing rests have their own
-// fields, since the text can't show one that a note or a chord has covered.
+// fields, since the text can't show one that a note or a chord has covered. `nudges` has each
+// verse's, and is left out if there are none.
 data Packed {
   title: Text,
   home: Place,
@@ -25,6 +26,7 @@ data Packed {
   verses: List<List<Place>?>,
   melody_rest: RestEnd = 0,
   chords_rest: RestEnd = 0,
+  nudges: List<Nudges>? = none,
 } where 1 <= verses.size <= max_verses and chords_rest % ticks_per_beat == 0
 
 // Links that people have sent have to go on opening.
@@ -79,6 +81,7 @@ pub fn pack(song: Song) -> Text {
     verses: song.verses.map(verse => verse.ring.map(ring => ring.places().filter_map(Place.of))),
     melody_rest: tune.melody.rest_end,
     chords_rest: tune.harmony.rest_end,
+    nudges: if song.has_nudges() { song.verses.map(verse => verse.nudges) } else { none },
   }
 
   codec.base64_url(json.encode(packed))
@@ -100,8 +103,10 @@ pub fn unpack(text: Str) -> Song? {
     harmony: Harmony { ..harmony, rest_end: packed.chords_rest },
   }
 
+  nudges = packed.nudges else List.filled(packed.verses.size, Nudges())
+  if nudges.size != packed.verses.size { return none }
   verses = List.filled_by(packed.verses.size, i => {
-    Verse { id: u8(i), ring: packed.verses[i].map(places => Ring(places)) }
+    Verse { id: u8(i), ring: packed.verses[i].map(places => Ring(places)), nudges: nudges[i] }
   })
 
   Song { tune, verses, method: packed.method }

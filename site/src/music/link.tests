@@ -1,4 +1,5 @@
 import ./harmony { Chord, Quality }
+import ./nudges { nudged_at_random }
 import ./sketch { Sketch, SketchedChord, SketchedNote, fullest_song, tuneful_sketch }
 import ./songbook { first_song, tunes }
 
@@ -29,6 +30,11 @@ test "any song that the page can write comes through a link unchanged" (
 
 test "so does a long one" (seed: u16) {
   song = tuneful_sketch(seed).song()
+  expect unpack(pack(song)) == song
+}
+
+test "so do its nudges" (seed: u16) {
+  song = nudged_at_random(tuneful_sketch(seed).song(most_beats: 8), seed)
   expect unpack(pack(song)) == song
 }
 
@@ -96,6 +102,16 @@ test "a link that has been sent goes on meaning the same song" {
   expect song.method == :bend and song.verses.map(verse => verse.ring) == [none, Ring([3])]
 }
 
+test "a link's nudges are a position and a pitch, and a link with none doesn't mention them" {
+  sent = `{"title":"","home":0,"scale":"major","beats":4,"tempo":90,"melody":"C4 F","chords":"",`
+    + `"method":"bend","verses":[null,[5,6]],"nudges":[[],[[1,66]]],"stet_version":2}`
+  song = unpack(codec.base64_url(sent)) else panic("the link was refused")
+  expect song.verses.map(verse => verse.nudges.map((note, pitch) => (note, pitch)))
+    == [[], [(1, 66)]]
+  plain = codec.from_base64_exact(pack(first_song), codec.base64_url_safe) else panic("it's base64")
+  expect plain.contains("verses") and not plain.contains("nudges")
+}
+
 test "a link is short, and one that's cut short is refused" {
   link = pack(first_song)
   expect link.size < 600
@@ -112,6 +128,7 @@ test "a link that breaks a limit is refused" {
     ("[[3]]", `[[3]],"chords_rest":17`),
     ("[[3]]", `[[3]],"melody_rest":2881,"stet_version":2`),
     ("[[3]]", `[[3]],"chords_rest":16,"stet_version":2`),
+    ("[[3]]", `[[3]],"nudges":[],"stet_version":2`),
     ("90", "0"),
     ("major", "x"),
     (`"C"`, `"H"`),

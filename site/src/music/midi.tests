@@ -1,5 +1,6 @@
 import codec
 import ./notation { read_harmony, read_melody }
+import ./nudges { nudged, nudged_at_random, two_blues }
 import ./ring { Ring }
 import ./scales { Scale }
 import ./sketch { Sketch, fullest_song, tuneful_sketch }
@@ -140,6 +141,16 @@ test "a player finds every verse's notes in the file, in turn, and no others" (s
 }
 
 test "it does in a long song" (seed: u16) { expect_performance_of(tuneful_sketch(seed).song()) }
+
+test "it does in a song with nudges" (seed: u16) {
+  expect_performance_of(nudged_at_random(tuneful_sketch(seed).song(most_beats: 8), seed))
+}
+
+test "a nudged note is in the file, in its own verse alone" {
+  heard = performance_of(midi_file(nudged(two_blues(), 2, :up)))
+  expect heard.notes.filter(note => note.0 == 0).map(note => note.3)
+    == [60, 63, 66, 70, 67, 63, 60, 60, 63, 65, 70, 67, 63, 60]
+}
 
 test "it does in the fullest song, and after the longest silences" {
   expect_performance_of(fullest_song())

@@ -83,6 +83,17 @@ pub fn nudged(take song: Song, note: Int, direction: Direction, verse: Int = 0) 
   song
 }
 
+// Tries some nudges at random, and keeps those that can be made.
+pub fn nudged_at_random(take song: Song, seed: Int) -> Song {
+  var rng = random.new(seed)
+  for _ in 0..min(song.tune.melody.notes.size, 8) {
+    (verse, note) = (rng.below(song.verses.size), rng.below(song.tune.melody.notes.size))
+    song = nudged(song, note, Direction.all[rng.below(2)], verse: verse) catch _ { continue }
+  }
+
+  song
+}
+
 test "a note goes peg by peg, and leaves no nudge once it's back" {
   once = nudged(two_blues(), 2, :up)
   expect pitches_of(once)[0][2] == 66 and pitches_of(nudged(once, 2, :up))[0][2] == 67
@@ -183,7 +194,7 @@ fn best_nudge(song: Song, verse: Int, note: Int, direction: Direction) -> List<L
 }
 
 // Up to five notes that lie close together, in up to three verses.
-pub fn crowded_song(seed: Int) -> Song {
+fn crowded_song(seed: Int) -> Song {
   var sketch = tuneful_sketch(seed)
   sketch.notes.truncate(1 + seed % 5)
   sketch.chords.truncate(1)

@@ -139,6 +139,8 @@ pub fn Song.rings(self) -> List<Ring> {
   @verses.map(verse => verse.ring else original)
 }
 
+pub fn Song.has_nudges(self) -> Bool { @verses.any(verse => not verse.nudges.is_empty()) }
+
 pub fn Song.position_of(self, id: u8) -> Int? { @verses.find_where(verse => verse.id == id) }
 
 pub fn Song.set_ring(edit self, id: u8, ring: Ring) {
