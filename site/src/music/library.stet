@@ -1,7 +1,7 @@
 // All that the page saves: the song that's open, a shelf for the other tunes that someone wrote,
 // and the verses that have made way for a link's.
 import json { Json }
-import ./song { Song, Tune, Verse, Verses }
+import ./song { Song, Tune, Verse, Verses, without_nudges }
 import ./songbook { blank, first_song, tunes }
 
 pub data Library { song: Song, shelf: List<Tune> = [], earlier_verses: List<Verses> = [] }
@@ -14,13 +14,83 @@ pub fn is_own(tune: Tune) -> Bool {
   not tune.is_empty() and not tunes.any(known => Tune { ..known, tempo: tune.tempo } == tune)
 }
 
-// Opens a tune with the same verses. One's own tune goes on the shelf to make way for it.
+// The changes that clear every nudge.
+pub table Upheaval | news: Str {
+  tune             | "Another tune was opened"
+  melody           | "The melody changed"
+  key              | "The key changed"
+  method           | "The way of fitting changed"
+}
+
+pub fn Upheaval.of_editing(before: Song, after: Song) -> Upheaval? {
+  if after.tune.melody != before.tune.melody { return :melody }
+  if after.tune.key != before.tune.key { return :key }
+  if after.method != before.method { :method } else { none }
+}
+
+pub fn Upheaval.of_opening(before: Song, after: Song) -> Upheaval? {
+  if is_another_tune(before.tune, after.tune) { return :tune }
+  if after.method != before.method { :method } else { none }
+}
+
+fn is_another_tune(before: Tune, after: Tune) -> Bool {
+  Tune { ..before, tempo: after.tempo } != after
+}
+
+// Brings the nudges up to date with an edit to the song.
+pub fn Library.follow_edit(edit self, before: Song) {
+  spec tune = old @song.tune
+  claim if tune.melody == before.tune.melody
+      and tune.key == before.tune.key
+      and old @song.method == before.method {
+    self == old self
+  } else {
+    @has_no_nudges()
+  }
+
+  if Upheaval.of_editing(before, @song) is not none { @clear_nudges() }
+}
+
+// The earlier verses' nudges are for the open tune too, so they count, and are cleared with its
+// own.
+pub fn Library.nudge_count(self) -> Int {
+  ([@song.verses] + @earlier_verses).sum(verses => verses.sum(verse => verse.nudges.size))
+}
+
+fn Library.clear_nudges(edit self) {
+  claim @has_no_nudges() and @has_verses_of(old self)
+  claim @song == Song { ..old @song, verses: without_nudges(old @song.verses) }
+    and @shelf == old @shelf
+
+  @song.verses = without_nudges(@song.verses)
+  var distinct = List<Verses>()
+  for earlier in @earlier_verses {
+    if not distinct.any(kept => are_alike(kept, earlier)) { distinct.push(without_nudges(earlier)) }
+  }
+
+  @earlier_verses = distinct
+}
+
+spec fn Library.has_no_nudges(self) -> Bool {
+  (every verse in @song.verses { verse.nudges.is_empty() })
+    and (every earlier in @earlier_verses {
+      every verse in earlier { verse.nudges.is_empty() }
+    })
+}
+
+// Opens a tune with the same rings. One's own tune goes on the shelf to make way for it.
 pub fn Library.open(edit self, tune: Tune) {
   spec before = old @song.tune
   claim @song.tune == tune
   claim if is_own(before) and before != tune { @shelf.has(before) }
   claim every shelved in old @shelf { shelved == tune or @shelf.has(shelved) }
+  claim if is_another_tune(before, tune) {
+    @has_no_nudges()
+  } else {
+    @song.verses == old @song.verses and @earlier_verses == old @earlier_verses
+  }
 
+  if is_another_tune(@song.tune, tune) { @clear_nudges() }
   if is_own(@song.tune) { @shelf.insert(0, @song.tune) }
   @shelf.retain(shelved => shelved != tune)
   @song.tune = tune
@@ -33,6 +103,7 @@ pub fn Library.open_song(edit self, song: Song) {
   claim every shelved in old @shelf { @has_tune(shelved) }
   claim @has_verses_of(old self)
 
+  if song.method != @song.method { @clear_nudges() }
   @open(song.tune)
   @open_verses(song.verses)
   @song.method = song.method
@@ -43,12 +114,12 @@ pub fn Library.open_verses(edit self, verses: Verses) {
   claim @song == Song { ..old @song, verses } and @shelf == old @shelf
   claim @has_verses_of(old self)
 
-  if not are_alike(@song.verses, first_song.verses) {
-    @earlier_verses.retain(earlier => not are_alike(earlier, @song.verses))
+  if not are_same(@song.verses, first_song.verses) {
+    @earlier_verses.retain(earlier => not are_same(earlier, @song.verses))
     @earlier_verses.insert(0, @song.verses)
   }
 
-  @earlier_verses.retain(earlier => not are_alike(earlier, verses))
+  @earlier_verses.retain(earlier => not are_same(earlier, verses))
   @song.verses = verses
 }
 
@@ -70,4 +141,11 @@ fn are_alike(a: [Verse], b: [Verse]) -> Bool {
   a.map(verse => verse.ring) == b.map(verse => verse.ring)
 }
 
-pub fn Library.discard_tune(edit self) { @song.tune = blank }
+fn are_same(a: [Verse], b: [Verse]) -> Bool {
+  are_alike(a, b) and a.map(verse => verse.nudges) == b.map(verse => verse.nudges)
+}
+
+pub fn Library.discard_tune(edit self) {
+  @clear_nudges()
+  @song.tune = blank
+}

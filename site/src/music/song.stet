@@ -127,6 +127,18 @@ pub const max_verses = 8
 pub type Verses = List<Verse>
   where 1 <= it.size <= max_verses and Set.of(it.map(verse => verse.id)).size == it.size
 
+pub fn without_nudges(verses: Verses) -> Verses {
+  claim result.size == verses.size
+  claim every v in 0..verses.size {
+    result[v].id == verses[v].id
+      and result[v].ring == verses[v].ring
+      and result[v].nudges.is_empty()
+  }
+
+  // allow(slow-guard): there are at most eight verses.
+  verses.map(verse => Verse { ..verse, nudges: Map() })
+}
+
 pub data Song { tune: Tune, verses: Verses = [Verse { id: 0 }], method: Method = :look_ahead }
 pub Song is Json
 
@@ -143,6 +155,7 @@ pub fn Song.has_nudges(self) -> Bool { @verses.any(verse => not verse.nudges.is_
 
 pub fn Song.position_of(self, id: u8) -> Int? { @verses.find_where(verse => verse.id == id) }
 
+// A verse that gets a new ring loses its nudges.
 pub fn Song.set_ring(edit self, id: u8, ring: Ring) {
   claim @tune == old @tune and @method == old @method and @verses.size == old @verses.size
   claim every v in 0..@verses.size {
@@ -150,14 +163,22 @@ pub fn Song.set_ring(edit self, id: u8, ring: Ring) {
     if before.id != id {
       @verses[v] == before
     } else {
-      @verses[v].id == id and (@verses[v].ring else @tune.original().ring) == ring
+      @verses[v].id == id
+        and (@verses[v].ring else @tune.original().ring) == ring
+        and (if @verses[v].ring == before.ring {
+          @verses[v] == before
+        } else {
+          @verses[v].nudges.is_empty()
+        })
     }
   }
 
   own_ring = if ring == @tune.original().ring { none } else { some(ring) }
 
   // allow(slow-guard): there are at most eight verses.
-  @verses = @verses.map(verse => if verse.id == id { Verse { id, ring: own_ring } } else { verse })
+  @verses = @verses.map(verse => {
+    if verse.id == id and verse.ring != own_ring { Verse { id, ring: own_ring } } else { verse }
+  })
 }
 
 // Adds a verse at the end and gives its id, unless the song is full.
