@@ -4,6 +4,8 @@ import test_tabs { BrowserTab, css, open_tab, role }
 // The names on the roll's notes, in order of time.
 pub fn notes(tab: BrowserTab) -> Text { tab.texts(css(".field .note")).join(" ") }
 
+pub fn says(tab: BrowserTab, words: Str) -> Bool { tab.screen().contains(words) }
+
 pub fn chords(tab: BrowserTab) -> Text { tab.texts(css(".chord b")).join(" ") }
 
 pub fn bars(tab: BrowserTab) -> Int { tab.count(css(".ruler button:not([disabled])")) }

@@ -3,25 +3,29 @@ import storage
 import extra/undo
 import ../music/arrangement { arrange }
 import ../music/key { Key }
-import ../music/library { Library, first_library }
+import ../music/library { Library, Upheaval, first_library }
 import ../music/ring { Ring }
 import ../music/scales { title_of }
-import ../music/song { Song, Tune, Verses }
+import ../music/song { Song, Tune, Verses, without_nudges }
 import ../music/typed
+import ./notices
 
 // Undo would erase what another tab has done, so the history ends when that tab saves.
 live saved = storage.slot("library", first_library, on.outside_change: forget_history())
 var history = undo.History<Library>.new(max_steps: 200)
 
 // A run of small changes to one field, which make one step between them.
-pub type Burst = title | notation | tempo
+pub type Burst = title | melody | chords | tempo
 
 var burst: Burst? = none
+var verses_before_burst = first_library.song.verses
 
 pub live can_undo = @history.can_undo()
 pub live can_redo = @history.can_redo()
 pub live shelf = @saved.value.shelf
 pub live earlier_verses = @saved.value.earlier_verses
+pub live nudge_count = @saved.value.nudge_count()
+pub live saved_song = @saved.value.song
 
 // What the song would be if the drag in progress ended now. It's drawn and played, but not kept.
 var draft: Song? = none
@@ -32,7 +36,7 @@ var trial: Tune? = none
 pub live is_trying_out = @trial is not none
 
 pub live song = if @trial is some(tried) {
-  Song { ..@saved.value.song, tune: tried }
+  Song { ..@saved.value.song, tune: tried, verses: without_nudges(@saved.value.song.verses) }
 } else {
   @draft else @saved.value.song
 }
@@ -68,15 +72,39 @@ pub fn change_library(make_change: fn(edit Library)) {
 pub fn change(make_change: fn(edit Song)) {
   change_library(library => {
     before = copy library.song.tune
-    make_change(edit library.song)
+    edit_song(edit library, make_change)
     typed.follow_change(before, edit library.song.tune)
   })
+}
+
+fn edit_song(edit library: Library, make_change: fn(edit Song)) {
+  (before, count) = (copy library.song, library.nudge_count())
+  make_change(edit library.song)
+  library.follow_edit(before)
+  if Upheaval.of_editing(before, library.song) is some(upheaval) {
+    notices.tell_cleared(upheaval, count)
+  } else {
+    notices.tell_new_rings(before, library.song)
+  }
 }
 
 pub fn change_bit_by_bit(field: Burst, make_change: fn(edit Song)) {
   before = copy @saved.value
   is_begun = @burst == field
-  if is_begun { save_after(library => make_change(edit library.song)) } else { change(make_change) }
+  if is_begun {
+    save_after(library => {
+      // A nudge that a half-typed chord has dropped gets another chance.
+      if field == :chords { library.song.verses = @verses_before_burst }
+      edit_song(edit library, make_change)
+    })
+
+    restored = @nudge_count - before.nudge_count()
+    if restored > 0 { notices.tell_restored(restored) }
+  } else {
+    @verses_before_burst = before.song.verses
+    change(make_change)
+  }
+
   if is_begun or @saved.value != before { @burst = field }
 }
 
@@ -102,6 +130,19 @@ fn save_after(make_change: fn(edit Library)) {
   var library = copy @saved.value
   make_change(edit library)
   if library != @saved.value { @saved.set(library) }
+
+  // What's saved and shared has just the nudges that are played.
+  if not library.song.has_nudges() or @arrangement.clashes.is_empty() { return }
+  notices.tell_dropped(@arrangement.clashes)
+  for clash in @arrangement.clashes {
+    _ = library.song.verses[clash.verse].nudges.swap_remove(clash.note)
+  }
+
+  @saved.set(library)
+}
+
+task check_saved_nudges {
+  save_after(_ => {})
 }
 
 pub fn preview(make_change: fn(edit Song)) {

@@ -5,7 +5,7 @@ import ../music/ring { Place, octave }
 import ../music/scales { Scale, scale_of, title_of }
 import ../music/song { Meter }
 import ../music/typed { Line }
-import ../state/studio
+import ../state/studio { Burst }
 
 pub view TuneForm() {
   <section class="panel form" aria-label="The tune">
@@ -93,7 +93,8 @@ data Spelling { text: Text, written: Text }
 var spellings = Map<Line, Spelling>()
 
 fn take_typing(line: Line, text: Str) {
-  studio.change_bit_by_bit(:notation, song => line.type_in(text, edit song.tune))
+  burst = if line == :melody { Burst.melody } else { :chords }
+  studio.change_bit_by_bit(burst, song => line.type_in(text, edit song.tune))
   @spellings[line] = Spelling { text, written: line.write(studio.tune) }
 }
 

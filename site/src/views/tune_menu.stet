@@ -1,9 +1,10 @@
 // The open tune's title, which is a menu of the others.
 import icons { Icon }
 import widgets/menus
-import ../music/library { Library, is_own }
+import ../music/library { Library, Upheaval, is_own }
 import ../music/song { Tune }
 import ../music/songbook { blank, tunes }
+import ../state/notices
 import ../state/player
 import ../state/studio
 import ./chord_editor
@@ -50,7 +51,12 @@ fn open(tune: Tune) { switch_tune(library => library.open(tune)) }
 
 // Makes a change that puts another tune in the open one's place.
 pub fn switch_tune(make_change: fn(edit Library)) {
+  (before, count) = (copy studio.saved_song, studio.nudge_count)
   studio.change_library(make_change)
+  if Upheaval.of_opening(before, studio.saved_song) is some(upheaval) {
+    notices.tell_cleared(upheaval, count)
+  }
+
   player.jump_to(0)
   chord_editor.rewind()
 }

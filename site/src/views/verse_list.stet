@@ -48,13 +48,17 @@ pub view VerseList() {
 
 fn name_of(verse: Verse) -> Text { verse.ring.map(ring => title_of(ring)) else "As written" }
 
+fn label_of(verse: Verse) -> Text {
+  if verse.nudges.is_empty() { name_of(verse) } else { "{name_of(verse)} (nudged)" }
+}
+
 // The verses that links have replaced. Those that are chosen change places with the song's.
 view EarlierVerses() {
   <menus.Menu class="small">
     view label() { <Icon name={icons.history}/>"Earlier verses" }
     for i, verses in studio.earlier_verses key i {
       <menus.MenuItem on.click={studio.open_verses(verses)}>
-        <span class="names">{verses.map(name_of).join(", ")}</span>
+        <span class="names">{verses.map(label_of).join(", ")}</span>
       </menus.MenuItem>
     }
     <hr/>

@@ -1,0 +1,125 @@
+import test_tabs { BrowserTab, css, open_tab, role }
+import ../helpers { caption, drag_peg_over, grab_peg, notes, open_tune, says }
+import ../music/link
+import ../music/nudges { nudged, song_in, two_blues }
+import ../views/reading { open_song }
+
+with test_tabs
+
+const as_refitted = "C E♭ F B♭ G E♭ C"
+const as_nudged = "C E♭ G♭ B♭ G E♭ C"
+
+fn open_nudged() -> BrowserTab { open_song(nudged(two_blues(), 2, :up)) }
+
+test "a nudge outlasts the tempo and another verse's ring, but not its own" {
+  tab = open_nudged()
+  tab.type("Tempo", "90")
+  tab.click("Verse 2")
+  tab.click(css(".choice", text: "Hijaz"))
+  tab.click("Verse 1")
+  expect notes(tab) == as_nudged and not says(tab, "cleared")
+  tab.click(css(".choice", text: "Minor"))
+  expect says(tab, "Verse 1 has a new ring, so its nudge was cleared. Undo brings it back.")
+  expect notes(tab) == "C E♭ F A♭ G E♭ C"
+  tab.click("Undo")
+  expect caption(tab) == "Blues" and notes(tab) == as_nudged
+}
+
+test "a dragged peg clears the nudges only if it's left somewhere new" {
+  tab = open_nudged()
+  grab_peg(tab, 10)
+  drag_peg_over(tab, 9)
+  expect notes(tab) == "C E♭ F A G E♭ C"
+  drag_peg_over(tab, 10)
+  tab.pointer_up()
+  expect notes(tab) == as_nudged and not says(tab, "cleared")
+  grab_peg(tab, 10)
+  drag_peg_over(tab, 9)
+  tab.pointer_up()
+  expect notes(tab) == "C E♭ F A G E♭ C" and says(tab, "its nudge was cleared")
+}
+
+test "another tune has no nudges, and Undo brings back the old one with its own" {
+  tab = open_nudged()
+  open_tune(tab, "Greensleeves")
+  expect says(tab, "Another tune was opened, so your nudge was cleared.")
+  expect not says(tab, "can't keep")
+  tab.click("Undo")
+  expect notes(tab) == as_nudged
+}
+
+test "the way of fitting clears every verse's nudges" {
+  tab = open_song(nudged(nudged(two_blues(), 2, :up), 3, :up, verse: 1))
+  tab.click("Look ahead")
+  expect notes(tab) == as_nudged
+  tab.click("Nearest peg")
+  expect says(tab, "The way of fitting changed, so your 2 nudges were cleared.")
+  expect notes(tab) == as_refitted
+}
+
+test "the key or the melody clears them, even if the typing began with a mistake" {
+  tab = open_nudged()
+  tab.click(role(:tab, "Write a tune"))
+  changed = each("key", "melody")
+  if changed == "key" {
+    tab.type("Written in", "Mixolydian")
+  } else {
+    tab.type("Melody", "H")
+    expect not says(tab, "cleared")
+    tab.type("Melody", "C4 E F A | G E C")
+  }
+
+  expect says(tab, "The {changed} changed, so your nudge was cleared.")
+  tab.click(role(:tab, "Refit"))
+  expect notes(tab) == as_refitted
+  tab.click("Undo")
+  expect notes(tab) == as_nudged
+}
+
+// The tune falls from F to D as it comes round, and Major pentatonic ends on E.
+test "a nudge that another verse's new ring would turn round is dropped for good, with the reason" {
+  tab = open_song(nudged(song_in("D4 G F", [:blues, :blues]), 0, :up))
+  tab.click("Verse 2")
+  tab.click(css(".choice", text: "Major pentatonic"))
+  expect says(
+    tab,
+    "Verse 1 can't keep 1 nudge. The step from one verse into another can't turn round.",
+  )
+  tab.click(css(".choice", text: "Blues"))
+  tab.click("Verse 1")
+  expect notes(tab) == "E♭ G F"
+  for _ in 0..2 { tab.click("Undo") }
+  expect notes(tab) == "F G F"
+}
+
+// With C7's B♭, the tune's original scale is the verse's. Cm7 adds an E♭ too.
+test "a nudge isn't lost to a chord that's only passed through while typing" {
+  var song = song_in("C4 D G", [:major])
+  song.verses[0].ring = song.rings()[0].toggled(10)
+  tab = open_song(nudged(song, 1, :up))
+  tab.click(role(:tab, "Write a tune"))
+  tab.type("Chords", "C7")
+  expect says(tab, "Verse 1 can't keep 1 nudge. A verse in the original scale has exactly")
+  goes_on = each(true, false)
+  if goes_on { tab.type("Chords", "C7 Cm7") }
+  expect says(tab, "keep 1 nudge after all") == goes_on
+  tab.click(role(:tab, "Refit"))
+  expect notes(tab) == if goes_on { "C E G" } else { "C D G" }
+}
+
+test "a link or a save that was made by hand opens without a nudge that breaks a rule" {
+  var song = nudged(two_blues(), 2, :up)
+  song.verses[0].nudges[0] = 63
+  tab = if each(true, false) { open_song(song) } else { open_tab("/#song={link.pack(song)}") }
+  expect notes(tab) == as_nudged
+  expect says(tab, "Verse 1 can't keep 1 nudge. The home note stays home.")
+}
+
+test "a link to the same tune leaves your nudges with your earlier verses" {
+  tab = open_nudged()
+  tab.visit("/#song={link.pack(two_blues())}")
+  expect notes(tab) == as_refitted and not says(tab, "cleared")
+  tab.click("Earlier verses")
+  tab.click(role(:menuitem, "Blues (nudged), Blues"))
+  expect notes(tab) == as_nudged
+}
