@@ -251,6 +251,12 @@ fn with_pitches(written: [Note], line: [Int], home: Int) -> List<Note> {
   List.filled_by(written.size, i => Note { ..written[i], pitch: home + line[i] })
 }
 
+// Where the refit put a melody note, if it's been nudged away from there.
+pub fn Arrangement.nudged_from(self, verse: Int, note: Int) -> Int? {
+  pitch = @refit.verses[verse][note].pitch
+  if pitch == @melody.verses[verse][note].pitch { none } else { pitch }
+}
+
 // The notes of a verse that repeat the pitch before them, where the written tune moved. The song
 // goes round, so a verse's first note is compared with the last of the verse before it, or with its
 // own last if the verse is repeated.

@@ -1,10 +1,17 @@
-// What the page says when it has to go without some nudges.
+// What the page says about nudges, such as why it has to go without some.
 import widgets/toasts
 import ../music/library { Upheaval }
 import ../music/nudges { Clash }
 import ../music/song { Song }
 
 const reading_time = 10s
+
+// A remark replaces the one before it, or a held key would bury the buttons in toasts.
+pub action remark(text: Text) {
+  restart if running
+
+  _ = await toasts.show_with_button(text, "OK", duration: reading_time)
+}
 
 pub fn tell_cleared(upheaval: Upheaval, count: Int) { tell_of("{upheaval.news}, so your", count) }
 
@@ -28,7 +35,6 @@ fn tell_of(opening: Str, count: Int) {
   toasts.show("{opening} {ending}", duration: reading_time)
 }
 
-// One notice covers every verse, since only three can show at once.
 pub fn tell_dropped(clashes: [Clash]) {
   var counts = Map<Int, Int>(), reasons = List<Text>()
   for clash in clashes {
@@ -40,9 +46,9 @@ pub fn tell_dropped(clashes: [Clash]) {
     "Verse {verse + 1} can't keep {count.with_noun("nudge", "nudges")}."
   })
 
-  toasts.show((losses + reasons).join(" "), duration: reading_time)
+  remark((losses + reasons).join(" "))
 }
 
 pub fn tell_restored(count: Int) {
-  toasts.show("These chords let the song keep {count.with_noun("nudge", "nudges")} after all.")
+  remark("These chords let the song keep {count.with_noun("nudge", "nudges")} after all.")
 }

@@ -16,6 +16,11 @@ pub view Help() {
       "looks ahead to see which neighbor keeps the tune moving. Where a rise or a fall still has to "
       "flatten, there's a " <b class="flat">"bracket"</b> " on the roll."
     </p>
+    <p>
+      "If a refit is right but for one note, pick it on the roll and nudge it to the next peg. That "
+      "changes just the shown verse, and the note gets a ◆. The rules below still hold, and the "
+      "third and the fifth only move with Bend."
+    </p>
     <p>"To start from a MIDI file, open it from the title's menu, or drop it on the page."</p>
     <h3>"Whatever you do with the pegs"</h3>
     <ul>
@@ -27,8 +32,8 @@ pub view Help() {
     <shortcuts.Sheet class="keys" commands={commands.all}/>
     <p class="hint">
       "On a peg, the arrows move it. On a refitted chord, ← and → show the others' names. On the "
-      "Write roll, ← and → pick a note, ↑ and ↓ change its pitch, and Shift with ← or → changes "
-      "its length."
+      "Refit roll, ← and → pick a note, and ↑ and ↓ nudge it. On the Write roll, ← and → pick a "
+      "note, ↑ and ↓ change its pitch, and Shift with ← or → changes its length."
     </p>
     <footer><button on.click={commands.show_help(false)}>"Close"</button></footer>
   </dialog.Dialog>

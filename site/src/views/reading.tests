@@ -6,7 +6,7 @@ import ../music/key { Key }
 import ../music/library { Library }
 import ../music/melody { Note }
 import ../music/ring { Place, Ring }
-import ../music/song { Song }
+import ../music/song { Song, without_nudges }
 
 pub fn open_song(song: Song) -> BrowserTab {
   tab = open_blank_tab()
@@ -64,8 +64,8 @@ pub fn playhead_tick(tab: BrowserTab) -> Int { paper_of(tab).times(tab, ".playhe
 
 // The boxes of a class, as notes. None may be off the paper.
 fn Paper.notes(self, tab: BrowserTab, class: Str) -> List<Note> {
-  List.filled_by(tab.count(css(".notes > {class}")), i => {
-    box = ".notes > :nth-child({i + 1} of {class})"
+  List.filled_by(tab.count(css(".notes {class}")), i => {
+    box = ".notes :nth-child({i + 1} of {class})"
     (start, length) = @times(tab, box)
     row = whole(style_of(tab, box, "top") * F64(@rows) / 100.0)
     expect 0 <= row < @rows and 0 <= start and start + length <= @ticks
@@ -111,6 +111,9 @@ pub fn expect_verse_shown(tab: BrowserTab, song: Song, verse: Int, stays: Bool =
   expect paper.notes(tab, ".note.moved") == moved
   expect legend[0].starts_with("{moved.size} of {played.size} ")
     and legend[2].starts_with("{marks.size} ")
+
+  refit = arrange(Song { ..song, verses: without_nudges(song.verses) }).melody.verses[verse]
+  expect paper.notes(tab, ".note.nudged") == played.filter(note => not refit.has(note))
 
   key = Key { home: song.tune.key.home, ring: song.rings()[verse] }
   chords = arrangement.voices[0].written

@@ -1,6 +1,6 @@
 .roll {
   --ruler-height: 1.5rem;
-  --field-height: max(var(--usual-height, clamp(15rem, 100dvh - 31.5rem, 30rem)), var(--room) * 0.8rem);
+  --field-height: max(var(--usual-height, clamp(15rem, 100dvh - 34.25rem, 30rem)), var(--room) * 0.8rem);
   display: grid;
   grid-template-columns: 2.5rem minmax(0, 1fr);
   border-radius: 0.75rem;

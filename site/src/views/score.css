@@ -12,7 +12,21 @@
   opacity: 0.75;
 }
 
+.played { position: absolute; inset: 0; cursor: pointer; user-select: none; outline-offset: -2px; -webkit-tap-highlight-color: transparent }
+.played .note { scroll-margin: 2rem }
+.note[aria-selected="true"] { z-index: 1; outline: 2px solid #fff; outline-offset: 1px }
 .note.still { transition: none }
+
+.note.nudged::after {
+  content: "";
+  position: absolute;
+  inset: -0.2rem auto auto -0.2rem;
+  width: 0.45rem;
+  height: 0.45rem;
+  rotate: 45deg;
+  background: #fff;
+  box-shadow: 0 0 0 1.5px var(--well);
+}
 
 /* While the original is playing, the ghosts and the refitted notes change places. */
 .note.moved.muffled { opacity: 0.25 }

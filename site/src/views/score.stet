@@ -3,9 +3,11 @@ import icons { Icon }
 import widgets/list_keys
 import ../music/harmony { Span }
 import ../music/melody { Note, half_beat, ticks_per_beat }
+import ../state/nudging
 import ../state/player
 import ../state/studio
 import ./frame { Frame }
+import ./nudge_tools { NudgeTools, press_key }
 import ./roll { NoteBox, Roll }
 
 live melody = studio.arrangement.melody
@@ -52,12 +54,13 @@ pub view Score() {
           ""
         </NoteBox>
       }
-      for i, note in @played key i { <PlayedNote note={note} written={@melody.written[i]}/> }
+      if not @played.is_empty() { <PlayedNotes/> }
       for i in @flattened { <FlatMark index={i}/> }
     }
     view chords() { <Chords/> }
   </Roll>
   <Legend/>
+  <NudgeTools/>
 }
 
 view NoMelody() {
@@ -67,20 +70,54 @@ view NoMelody() {
   </div>
 }
 
-view PlayedNote(note: Note, written: Note) {
+view PlayedNotes() {
+  <div
+    class="played"
+    role="listbox"
+    aria-label="Refitted melody"
+    aria-orientation="horizontal"
+    aria-describedby="nudge-status"
+    tabindex="0"
+    on.click={select_nearest(event)}
+    on.keydown={press_key(event)}
+  >
+    for i, note in @played key i {
+      <PlayedNote index={i} note={note} written={@melody.written[i]}/>
+    }
+  </div>
+}
+
+// A note is much smaller than a finger, so a press anywhere picks the nearest.
+fn select_nearest(event: PointerEvent) {
+  (across, down) = (event.width / 100.0, event.height / 100.0)
+  distances = @played.map(note => {
+    dx = event.x - event.x.clamp(@frame.x(note.start) * across, @frame.x(note.end()) * across)
+    dy = event.y - @frame.middle(note.pitch) * down
+    dx.abs() + max(dy.abs() - @frame.row_height() * down / 2.0, 0.0)
+  })
+
+  nudging.select(distances.find(distances.min() else return) else return)
+}
+
+view PlayedNote(index: Int, note: Note, written: Note) {
   live name = studio.key.name_with_octave(note.pitch)
   live was = studio.original.name_with_octave(written.pitch)
-  live label = if note == written { @name } else { "{@name}, was {@was}" }
+  live is_nudged = studio.arrangement.nudged_from(studio.verse, index) is not none
+  live label = (if note == written { @name } else { "{@name}, was {@was}" })
+    + (if @is_nudged { ", nudged" } else { "" })
 
   <NoteBox
+    id="played-{index}"
     class="note"
+    class.nudged={@is_nudged}
     class.moved={note != written}
     class.muffled={player.hears_original}
     class.still={@played.size > most_notes_to_slide}
     class.short={note.length < half_beat}
     frame={@frame}
     note={note}
-    role="img"
+    role="option"
+    aria-selected={nudging.selected == index}
     aria-label={@label}
     data-tip={@label}
   >

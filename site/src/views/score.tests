@@ -1,5 +1,6 @@
 import test_tabs { BrowserTab, css, role, wait }
 import ../helpers { open_blank_tune, open_in, open_tune }
+import ../music/nudges { nudged_at_random }
 import ../music/sketch { tuneful_sketch }
 import ./reading { expect_verse_shown, open_song }
 
@@ -41,12 +42,13 @@ test "notes, ghosts and marks are drawn at their times and pitches" {
   expect tab.texts(css(".field .note.moved")) == ["E♭", "E♭", "B♭"]
   expect tab.texts(css(".axis span")) == ["B♭3", "C4", "E♭4", "F4", "G4", "B♭4", "C5"]
   expect tab.is_visible(role(:img, "A rise from D to E is flat here: both are E♭."))
-  expect tab.is_visible(role(:img, "B♭4, was A4"))
+  expect tab.is_visible(role(:option, "B♭4, was A4"))
 }
 
 test "a generated song's verses are drawn with just their notes, ghosts, marks and chords" {
   set_time_limit(3m)
-  song = tuneful_sketch(each(0..16)).song(most_beats: 16)
+  seed = each(0..16)
+  song = nudged_at_random(tuneful_sketch(seed).song(most_beats: 16), seed)
   tab = open_song(song)
   for verse in 0..song.verses.size {
     tab.click("Verse {verse + 1}")
@@ -92,7 +94,7 @@ test "a chord shows its old name only if it has changed" {
 test "a short chord's whole name can be read with the keys alone" {
   tab = open_in("Whole tone")
   open_tune(tab, "Frère Jacques")
-  tab.press_in("Go to bar 8", "tab")
+  tab.press_in("Refitted melody", "tab")
   for _ in 0..2 { tab.press("right") }
   wait(1s)
   expect tab.texts(css(".chord-name")) == ["G·B·C♯, was G"]
@@ -105,6 +107,8 @@ test "the keys show all that the pointer does of every chord, from one tab stop"
   tab = open_song(song)
   tab.resize(420, 900)
   tab.press_in("Go to bar {song.tune.bars()}", "tab")
+  expect tab.is_focused("Refitted melody")
+  tab.press("tab")
   expect tab.count(css(".chord")) > 4
   for i in 0..tab.count(css(".chord")) {
     chord = css(".chord-lane > :nth-child({i + 1} of .chord)")
