@@ -57,12 +57,12 @@ pub fn arrange(song: Song) -> Arrangement {
 
   (original, third, rings) = (song.tune.original(), song.tune.third(), song.rings())
   refit = refit_part(song.tune.melody.notes, original, third, rings, song.method)
-  (verses, clashes) = Leeway(song, refit).apply(song.verses)
+  (melody, clashes) = nudge_part(song, refit)
 
   // Chords take the nearest pegs, so that voices which double a note agree on what it becomes,
   // unless one of them is held back between verses.
   Arrangement {
-    melody: Part { written: refit.written, verses },
+    melody,
     voices: song.tune.voices().map(voice => refit_part(voice, original, third, rings, :nearest)),
     refit,
     clashes,
@@ -239,6 +239,12 @@ proof fn anchors_are_kept(
   claim keeps_anchors(part, original.home, third, rings, may_bend, is_crowded)
 }
 
+fn nudge_part(song: Song, refit: Part) -> (Part, List<Clash>) {
+  if not song.has_nudges() { return (refit, []) }
+  (verses, clashes) = Leeway(song, refit).apply(song.verses)
+  (Part { written: refit.written, verses }, clashes)
+}
+
 fn from_home(written: [Note], original: Key) -> List<Int> {
   proved require every note in written { original.has(note.pitch) }
   claim result.size == written.size and result.all(pitch => original.ring.has(pitch))
@@ -249,12 +255,6 @@ fn from_home(written: [Note], original: Key) -> List<Int> {
 
 fn with_pitches(written: [Note], line: [Int], home: Int) -> List<Note> {
   List.filled_by(written.size, i => Note { ..written[i], pitch: home + line[i] })
-}
-
-// Where the refit put a melody note, if it's been nudged away from there.
-pub fn Arrangement.nudged_from(self, verse: Int, note: Int) -> Int? {
-  pitch = @refit.verses[verse][note].pitch
-  if pitch == @melody.verses[verse][note].pitch { none } else { pitch }
 }
 
 // The notes of a verse that repeat the pitch before them, where the written tune moved. The song

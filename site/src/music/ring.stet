@@ -45,7 +45,10 @@ pub fn Ring.between(self, low: Int, high: Int) -> List<Int> {
   pitches
 }
 
-pub table Direction | sign: Int { up | 1; down | -1 }
+pub table Direction | sign: Int {
+  up                | 1
+  down              | -1
+}
 
 // The scale's nearest pitch above or below this one.
 pub fn Ring.next_peg(self, pitch: Int, direction: Direction) -> Int {

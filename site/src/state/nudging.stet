@@ -11,12 +11,16 @@ import ./studio
 var chosen: Note? = none
 
 // The selected note's position in the melody.
-pub live selected: Int? = if @chosen is some(note) { studio.tune.melody.notes.find(note) } else { none }
+pub live selected: Int? = if @chosen is some(note) {
+  studio.tune.melody.notes.find(note)
+} else {
+  none
+}
 
 pub live can_nudge = @selected is not none and not pegs.is_held
 pub live can_clear = not studio.song.verses[studio.verse].nudges.is_empty() and not pegs.is_held
 
-fn pitch_of(note: Int) -> Int { studio.arrangement.melody.verses[studio.verse][note].pitch }
+pub fn pitch_of(note: Int) -> Int { studio.arrangement.melody.verses[studio.verse][note].pitch }
 
 pub fn name_of(note: Int) -> Text {
   bar = studio.tune.melody.notes[note].start / studio.tune.ticks_per_bar() + 1
@@ -36,7 +40,10 @@ pub fn select_neighbor(direction: Int) {
 
 pub fn nudge(direction: Direction) {
   note = @selected else return notices.remark("Pick a note to nudge first, with ← or →.")
-  if pegs.is_held { return notices.remark("A note can't be nudged while a peg is held.") }
+  if pegs.is_held {
+    return notices.remark("A note can't be nudged while a peg is held.")
+  }
+
   var song = copy studio.song
   moved = nudges.nudge(edit song, studio.arrangement, studio.verse, note, direction) catch clash {
     also = if clash.note == note { "" } else { " without the {name_of(clash.note)}" }

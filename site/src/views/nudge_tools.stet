@@ -17,8 +17,9 @@ pub view NudgeTools() {
     <output class="hint" id="nudge-status">
       if nudging.selected is some(note) {
         {nudging.name_of(note)}
-        if studio.arrangement.nudged_from(studio.verse, note) is some(pitch) {
-          ", nudged from {studio.key.name_with_octave(pitch)}"
+        refit = studio.arrangement.refit.verses[studio.verse][note]
+        if refit.pitch != nudging.pitch_of(note) {
+          ", nudged from {studio.key.name_with_octave(refit.pitch)}"
         }
       } else {
         "Pick a note to nudge it in this verse."

@@ -12,6 +12,7 @@ import ./roll { NoteBox, Roll }
 
 live melody = studio.arrangement.melody
 live played = @melody.verses[studio.verse]
+live refit = studio.arrangement.refit.verses[studio.verse]
 live flattened = @melody.flattened(studio.verse, is_repeated: player.repeats_verse)
 
 // Every verse has the same frame, so that notes move between verses and the paper doesn't.
@@ -82,7 +83,12 @@ view PlayedNotes() {
     on.keydown={press_key(event)}
   >
     for i, note in @played key i {
-      <PlayedNote index={i} note={note} written={@melody.written[i]}/>
+      <PlayedNote
+        index={i}
+        note={note}
+        written={@melody.written[i]}
+        is_nudged={note.pitch != @refit[i].pitch}
+      />
     }
   </div>
 }
@@ -99,17 +105,16 @@ fn select_nearest(event: PointerEvent) {
   nudging.select(distances.find(distances.min() else return) else return)
 }
 
-view PlayedNote(index: Int, note: Note, written: Note) {
+view PlayedNote(index: Int, note: Note, written: Note, is_nudged: Bool) {
   live name = studio.key.name_with_octave(note.pitch)
   live was = studio.original.name_with_octave(written.pitch)
-  live is_nudged = studio.arrangement.nudged_from(studio.verse, index) is not none
   live label = (if note == written { @name } else { "{@name}, was {@was}" })
-    + (if @is_nudged { ", nudged" } else { "" })
+    + (if is_nudged { ", nudged" } else { "" })
 
   <NoteBox
     id="played-{index}"
     class="note"
-    class.nudged={@is_nudged}
+    class.nudged={is_nudged}
     class.moved={note != written}
     class.muffled={player.hears_original}
     class.still={@played.size > most_notes_to_slide}
