@@ -6,6 +6,13 @@ pub fn notes(tab: BrowserTab) -> Text { tab.texts(css(".field .note")).join(" ")
 
 pub fn says(tab: BrowserTab, words: Str) -> Bool { tab.screen().contains(words) }
 
+// They would cover some of the verses.
+pub fn dismiss_toasts(tab: BrowserTab) {
+  while tab.is_visible("Dismiss") {
+    tab.click(css(":nth-child(1 of [data-kind]) [aria-label=Dismiss]"))
+  }
+}
+
 pub fn chords(tab: BrowserTab) -> Text { tab.texts(css(".chord b")).join(" ") }
 
 pub fn bars(tab: BrowserTab) -> Int { tab.count(css(".ruler button:not([disabled])")) }

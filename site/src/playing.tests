@@ -2,14 +2,15 @@
 // of the player.
 import random
 import test_tabs { BrowserTab, css, wait }
-import ./helpers { drag_peg_over, grab_peg, move_verse_later }
+import ./helpers { dismiss_toasts, drag_peg_over, grab_peg, move_verse_later }
 import ./music/arrangement { arrange }
 import ./music/lookahead { Method }
 import ./music/notation { read_melody }
-import ./music/ring { Place, Ring }
+import ./music/nudges { nudged }
+import ./music/ring { Direction, Place, Ring }
 import ./music/scales { Scale }
 import ./music/sketch { tuneful_sketch }
-import ./music/song { Song, Tune, Verse }
+import ./music/song { Song, Tune, Verse, without_nudges }
 import ./music/songbook { blank }
 import ./sound/speaker { Instrument, Speaker, Tone }
 import ./views/reading { expect_verse_shown, open_song, playhead_tick, ring_shown }
@@ -28,6 +29,7 @@ type Change =
   | press_peg
   | drag_peg
   | fit
+  | nudge
   | show_verse
   | move_verse
   | add_verse
@@ -45,6 +47,7 @@ data Model {
   coming_id: u8? = none,
   stays: Bool = false,
   hears_original: Bool = false,
+  selected: Int = -1,
   tick: Int = -1,
   ticks_sent: Int = 0,
   due: List<(Int, Tone)> = [],
@@ -134,6 +137,14 @@ fn Model.make(edit self, tab: BrowserTab, change: Change, pick: Size) {
     :fit => {
       @song.method = Method.all[pick % 3]
       tab.click(@song.method.title)
+      if @song.method != song.method { @song.verses = without_nudges(@song.verses) }
+    }
+    :nudge => {
+      direction = Direction.all[pick % 2]
+      @selected = min(@selected + 1, song.tune.melody.notes.size - 1)
+      tab.press_in("Refitted melody", "right")
+      tab.press(direction.name)
+      @song = nudged(@song, @selected, direction, verse: @verse()) catch _ { return }
     }
     :show_verse => {
       tab.click("Verse {position + 1}")
@@ -168,6 +179,10 @@ fn Model.make(edit self, tab: BrowserTab, change: Change, pick: Size) {
     }
   }
 
+  for clash in arrange(@song).clashes {
+    _ = @song.verses[clash.verse].nudges.swap_remove(clash.note)
+  }
+
   if @song.verses[@verse()].id != id { @coming_id = none }
   if change != :undo and @song != song { @earlier_songs.push(song) }
   if change != :drag_peg and @ring() != ring { @hears_original = false }
@@ -194,7 +209,7 @@ fn Model.drag_peg(edit self, tab: BrowserTab, near: Place, pick: Size) {
 }
 
 test "whatever is changed while it plays, the speaker and the roll follow from the next note" {
-  set_time_limit(5m)
+  set_time_limit(10m)
   seed = each(0..8)
   var rng = random.new(seed), song = tuneful_sketch(seed).song(most_beats: 6)
   song.tune.tempo = [100, 120, 125, 150][seed % 4]
@@ -204,10 +219,11 @@ test "whatever is changed while it plays, the speaker and the roll follow from t
   wait(195ms)
   for _ in 0..=model.ticks_ahead() { model.send_tick() }
 
-  var changes = Change.all[..] + Change.all + [Change.move_verse, :add_verse, :show_verse]
+  var changes = Change.all[..] + Change.all + [Change.move_verse, :add_verse, :show_verse, :nudge]
   rng.shuffle(edit changes)
   for change in changes {
     model.make(tab, change, rng.below(10_000))
+    dismiss_toasts(tab)
     model.listen(model.ticks_ahead() + rng.below(56))
     expect_verse_shown(tab, model.song, model.verse(), stays: model.stays)
     heard = (model.tick - model.ticks_ahead()).floor_mod(model.song.tune.ticks())
