@@ -41,6 +41,16 @@ function fullest() {
   }
 }
 
+// It's as full, and every note of every verse is nudged.
+const allNudged = {
+  ...fullest(),
+  home: 0,
+  melody: "F4:1/4 A4:1/4 ".repeat(480),
+  verses: Array(8).fill(blues),
+  nudges: Array(8).fill(Array.from({ length: 960 }, (_, note) => [note, note % 2 ? 75 : 67])),
+  stet_version: 2,
+}
+
 async function pickScales(tab) {
   const scales = (await tab.points(".choice")).slice(1, -1)
   for (let i = 0; i < seconds / 2; i++) {
@@ -62,6 +72,19 @@ async function dragPeg(tab) {
   await sleep(1000)
 }
 
+// Two keys a second, which pick each note in turn and nudge it both ways.
+async function nudgeNotes(tab) {
+  await tab.run(() => document.querySelector(".played").focus())
+  const marks = new Set()
+  for (let i = 0, end = Date.now() + seconds * 1000; Date.now() < end; i++) {
+    const key = ["ArrowRight", "ArrowUp", "ArrowDown", "ArrowDown"][i % 4]
+    await Promise.all([tab.press(key), sleep(500)])
+    marks.add(await tab.run(() => [...document.querySelectorAll(".nudged")].map(it => it.textContent).join()))
+  }
+
+  assert(marks.size > 1, "no note was nudged")
+}
+
 const leaveAlone = () => sleep(seconds * 1000)
 
 // This runs in the page. A tone that's started late is heard late, whatever time it asks for.
@@ -79,7 +102,8 @@ function watch() {
     const { left, width } = document.querySelector(".playhead").style
     const tick = Math.round(parseFloat(left) / parseFloat(width))
     const ring = document.querySelector(".peg-ring .shape").getAttribute("points")
-    if (context) seen.frames.push({ time: 1000 * context.currentTime, tick, ring })
+    const note = document.querySelector("#nudge-status")?.textContent
+    if (context) seen.frames.push({ time: 1000 * context.currentTime, tick, ring, note })
   }
 
   // Resizes are reported just before a frame is painted, after the page's own code for that frame.
@@ -108,8 +132,9 @@ for (const { name, song, ticks, tickMs, pulseMs } of [
   { name: "60 bars", song: eighths(60), ticks: 960, tickMs: 125, pulseMs: 250 },
   { name: "triplets", song: triplets, ticks: 960, tickMs: 75, pulseMs: 100 },
   { name: "the fullest song", song: fullest(), ticks: 960, tickMs: 75, pulseMs: 75 },
+  { name: "all nudged", song: allNudged, ticks: 960, tickMs: 75, pulseMs: 75 },
 ]) {
-  for (const act of [pickScales, dragPeg, leaveAlone]) {
+  for (const act of [pickScales, dragPeg, nudgeNotes, leaveAlone]) {
     test(`${name}: ${act.name}`, async report => {
       const { starts, frames } = await play(song, act)
       const pulses = starts.map(start => Math.round((start - starts[0]) / pulseMs))
@@ -124,20 +149,20 @@ for (const { name, song, ticks, tickMs, pulseMs } of [
         return (Math.abs(ahead - ticks * Math.round(ahead / ticks)) - 0.5) * tickMs
       }
 
-      // A frame with a new ring in it is behind by as long as that takes to draw.
+      // A frame with a new ring or nudge in it is behind by as long as that takes to draw.
       const heard = frames.filter(frame => frame.time > starts[0])
-      const plain = heard.slice(1).filter((frame, i) => frame.ring === heard[i].ring)
+      const plain = heard.slice(1).filter((frame, i) => frame.ring === heard[i].ring && frame.note === heard[i].note)
       const changes = heard.length - 1 - plain.length
       const astray = plain.filter(frame => gap(frame) > 50).length
       const widestGap = Math.max(...heard.map(gap))
 
       report.diagnostic(
-        `${changes} changes of ring; ${offBeat} of ${starts.length} tones off the beat, ${missing} missing, ` +
+        `${changes} changes; ${offBeat} of ${starts.length} tones off the beat, ${missing} missing, ` +
           `worst ${Math.max(...errors).toFixed()} ms; ` +
           `playhead over 50 ms out in ${astray} of ${plain.length} other frames, ` +
           `worst of all ${widestGap.toFixed()} ms`,
       )
-      assert(act === leaveAlone || changes > seconds / 3, "the ring wasn't changed")
+      assert(act === leaveAlone || changes > seconds / 3, "nothing was changed")
       assert.deepEqual({ offBeat, missing }, { offBeat: 0, missing: 0 })
       assert(astray < plain.length / 100 && widestGap < 250, "the playhead strays from the sound")
     })

@@ -124,6 +124,10 @@ class Tab {
     await this.mouse("mouseReleased", point)
   }
 
+  press(key) {
+    return this.call("Input.dispatchKeyEvent", { type: "keyDown", key })
+  }
+
   async pressPlay() {
     const [button] = await this.points("button.play")
     await this.click(button)

@@ -1,0 +1,41 @@
+#!/usr/bin/env node
+// Opens links with the most nudges that a song can have, in the built page.
+import assert from "node:assert/strict"
+import { test } from "node:test"
+import { withSong } from "./support/chromium.mjs"
+
+// In eight Blues verses, the first `count` of 960 Fs are nudged to G♭.
+function repeatedNotes(count) {
+  return {
+    melody: "F4:1/4 ".repeat(960),
+    verses: Array(8).fill([0, 3, 5, 6, 7, 10]),
+    nudges: Array(8).fill(Array.from({ length: count }, (_, note) => [note, 66])),
+    stet_version: 2,
+  }
+}
+
+// This runs in the page, and waits for it to be drawn.
+async function marked() {
+  await new Promise(drawn => requestAnimationFrame(() => setTimeout(drawn)))
+  return [...document.querySelectorAll(".nudged")].map(note => note.textContent)
+}
+
+test("every note of every verse can be nudged, and one key moves 960", async report => {
+  await withSong(repeatedNotes(960), async tab => {
+    assert.deepEqual(await tab.run(marked), Array(960).fill("G♭"))
+    await tab.run(() => document.querySelector(".played").focus())
+    await tab.press("ArrowRight")
+    await tab.run(marked)
+    const began = Date.now()
+    await tab.press("ArrowUp")
+    assert.deepEqual(await tab.run(marked), Array(960).fill("G"))
+    report.diagnostic(`the nudge took ${Date.now() - began} ms`)
+  })
+})
+
+test("if the last repeat isn't nudged, the link opens without any, and says why", async () => {
+  await withSong(repeatedNotes(959), async tab => {
+    assert.deepEqual(await tab.run(marked), [])
+    assert.match(await tab.run(() => document.body.innerText), /Verse 8 can't keep 959 nudges/)
+  })
+})
