@@ -4,7 +4,7 @@ import ./key { Key }
 import ./line { keeps_role }
 import ./lookahead { Method, is_flattened }
 import ./melody { Note, is_in_order }
-import ./nudges { Clash, Leeway }
+import ./nudges { Clash, Leeway, has_every_nudge, is_nudged_by }
 import ./ring { Ring, is_home }
 import ./roles { Anchors, Third }
 import ./song { Song }
@@ -47,13 +47,8 @@ pub fn arrange(song: Song) -> Arrangement {
     keeps_roles(voice, song.tune.original(), song.tune.third(), song.rings(), :nearest)
   }
 
-  // A note is where the refit put it, unless its own verse has nudged it.
-  claim every v in 0..song.verses.size {
-    every i in 0..song.tune.melody.notes.size {
-      note = result.melody.verses[v][i]
-      note == result.refit.verses[v][i] or song.verses[v].nudges.get(i) == note.pitch
-    }
-  }
+  claim is_nudged_by(song.verses, result.refit.verses, result.melody.verses)
+  claim if result.clashes.is_empty() { has_every_nudge(song.verses, result.melody.verses) }
 
   (original, third, rings) = (song.tune.original(), song.tune.third(), song.rings())
   refit = refit_part(song.tune.melody.notes, original, third, rings, song.method)
@@ -142,11 +137,15 @@ spec fn keeps_roles(
 
 // A nudge gives a third or a fifth no more freedom than the refit has.
 spec fn keeps_anchors_in(song: Song, melody: Part) -> Bool {
+  (home, third) = (song.tune.key.home, song.tune.third())
+  keeps_anchors(melody, home, third, song.rings(), song.method == :bend, lacks_room(song))
+}
+
+spec fn lacks_room(song: Song) -> Bool {
   (original, third, rings) = (song.tune.original(), song.tune.third(), song.rings())
   pitches = from_home(song.tune.melody.notes, original)
   alone = fit_alone(pitches, original.ring, third, rings, song.method)
-  is_crowded = rings.size > 1 and leaves_no_room(pitches, alone)
-  keeps_anchors(melody, original.home, third, rings, song.method == :bend, is_crowded)
+  rings.size > 1 and leaves_no_room(pitches, alone)
 }
 
 // A third or a fifth is played on its peg, or else on the next one, if it bends or is held back.
@@ -240,9 +239,53 @@ proof fn anchors_are_kept(
 }
 
 fn nudge_part(song: Song, refit: Part) -> (Part, List<Clash>) {
+  spec original = song.tune.original()
+  proved require keeps_promises(refit, original, song.rings()) and keeps_anchors_in(song, refit)
+  claim result.0.written == refit.written and keeps_promises(result.0, original, song.rings())
+  claim keeps_anchors_in(song, result.0)
+  claim is_nudged_by(song.verses, refit.verses, result.0.verses)
+  claim if result.1.is_empty() { has_every_nudge(song.verses, result.0.verses) }
+
   if not song.has_nudges() { return (refit, []) }
-  (verses, clashes) = Leeway(song, refit).apply(song.verses)
-  (Part { written: refit.written, verses }, clashes)
+  leeway = Leeway(song, refit)
+  (verses, clashes) = leeway.apply()
+  part = Part { written: refit.written, verses }
+  proof nudges_keep_promises(leeway, part)
+  proof nudges_keep_anchors(leeway, part, lacks_room(song))
+  (part, clashes)
+}
+
+// Rules 1, 2 and 5 to 8, for a note that isn't where the refit put it.
+pub spec fn may_be_nudged_to(leeway: Leeway, verse: Int, written: Int, pitch: Int) -> Bool {
+  (home, ring) = (leeway.original.home, leeway.rings[verse])
+  ring.pegs[(pitch - home).floor_mod(12)]
+    and (written - home).floor_mod(12) != 0
+    and ring != leeway.original.ring
+    and (pitch - written).abs() < 12
+    and (pitch_in_role(written, home, leeway.third, ring) is not some(due)
+      or pitch == due
+      or (leeway.may_bend and has_no_peg_between(pitch, due, home, ring)))
+}
+
+proof fn nudges_keep_promises(leeway: Leeway, part: Part) {
+  require keeps_promises(leeway.refit, leeway.original, leeway.rings)
+  require part.written == leeway.refit.written
+  require is_nudged_by(leeway.verses, leeway.refit.verses, part.verses)
+    and leeway.keeps_rules(part.verses)
+
+  claim keeps_promises(part, leeway.original, leeway.rings)
+}
+
+proof fn nudges_keep_anchors(leeway: Leeway, part: Part, is_crowded: Bool) {
+  spec home = leeway.original.home
+
+  require keeps_promises(leeway.refit, leeway.original, leeway.rings)
+  require keeps_anchors(leeway.refit, home, leeway.third, leeway.rings, leeway.may_bend, is_crowded)
+  require part.written == leeway.refit.written
+  require is_nudged_by(leeway.verses, leeway.refit.verses, part.verses)
+    and leeway.keeps_rules(part.verses)
+
+  claim keeps_anchors(part, home, leeway.third, leeway.rings, leeway.may_bend, is_crowded)
 }
 
 fn from_home(written: [Note], original: Key) -> List<Int> {

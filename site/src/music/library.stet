@@ -58,7 +58,7 @@ pub fn Library.nudge_count(self) -> Int {
 }
 
 fn Library.clear_nudges(edit self) {
-  claim @has_no_nudges() and @has_verses_of(old self)
+  claim @has_no_nudges() and @has_rings_of(old self)
   claim @song == Song { ..old @song, verses: without_nudges(old @song.verses) }
     and @shelf == old @shelf
 
@@ -69,6 +69,13 @@ fn Library.clear_nudges(edit self) {
   }
 
   @earlier_verses = distinct
+}
+
+spec fn Library.has_rings_of(self, before: Library) -> Bool {
+  are_alike(@song.verses, before.song.verses)
+    and (every earlier in before.earlier_verses {
+      any kept in @earlier_verses { are_alike(kept, earlier) }
+    })
 }
 
 spec fn Library.has_no_nudges(self) -> Bool {
@@ -84,10 +91,11 @@ pub fn Library.open(edit self, tune: Tune) {
   claim @song.tune == tune
   claim if is_own(before) and before != tune { @shelf.has(before) }
   claim every shelved in old @shelf { shelved == tune or @shelf.has(shelved) }
+  claim @has_rings_of(old self)
   claim if is_another_tune(before, tune) {
     @has_no_nudges()
   } else {
-    @song.verses == old @song.verses and @earlier_verses == old @earlier_verses
+    identical(@song.verses, old @song.verses) and identical(@earlier_verses, old @earlier_verses)
   }
 
   if is_another_tune(@song.tune, tune) { @clear_nudges() }

@@ -1,6 +1,6 @@
 // How far a melody's notes may be nudged from where the refit put them. The page's rules hold of
 // nudged notes too, so a nudge that would break one isn't played. Pitches here are MIDI's.
-import ./arrangement { Arrangement, Part }
+import ./arrangement { Arrangement, Part, may_be_nudged_to }
 import ./key { Key }
 import ./line { follows, is_reversed }
 import ./melody { Note }
@@ -23,16 +23,38 @@ pub table Objection | reason: Str {
 // A note that can't be where a nudge would put it. `verse` and `note` are positions.
 pub data Clash { verse: Int, note: Int, objection: Objection }
 
-// A refitted melody, and all that the rules go by.
-pub data Leeway { refit: Part, original: Key, third: Third, rings: List<Ring>, may_bend: Bool }
+// A refitted melody, its verses' nudges, and all that the rules go by.
+pub type Leeway {
+  pub readonly refit: Part,
+  pub readonly verses: List<Verse>,
+  pub readonly original: Key,
+  pub readonly third: Third,
+  pub readonly rings: List<Ring>,
+  pub readonly may_bend: Bool,
+}
+  claim @verses.size == @refit.verses.size and @rings.size == @refit.verses.size
+  claim every note in @refit.written { @original.has(note.pitch) }
 
 pub fn Leeway.new(song: Song, refit: Part) -> Leeway {
+  require refit.written == song.tune.melody.notes and refit.verses.size == song.verses.size
+
   (original, third) = (song.tune.original(), song.tune.third())
-  Leeway { refit, original, third, rings: song.rings(), may_bend: song.method == :bend }
+  Leeway {
+    refit,
+    verses: song.verses,
+    original,
+    third,
+    rings: song.rings(),
+    may_bend: song.method == :bend,
+  }
 }
 
 // Why a note can't have a pitch, wherever the other notes are.
 fn Leeway.objection_to_pitch(self, verse: Int, i: Int, pitch: Int) -> Objection? {
+  claim (result is none)
+    == (pitch == @refit.verses[verse][i].pitch
+      or may_be_nudged_to(self, verse, @refit.written[i].pitch, pitch))
+
   if pitch == @refit.verses[verse][i].pitch { return none }
   (written, home) = (@refit.written[i].pitch, @original.home)
   ring = @rings[verse]
@@ -47,8 +69,11 @@ fn Leeway.objection_to_pitch(self, verse: Int, i: Int, pitch: Int) -> Objection?
   due = written - place + (try anchors.peg_for(place))
   if pitch == due { return none }
   if not @may_bend { return :anchored }
-  passed = ring.between(min(pitch, due) + 1 - home, max(pitch, due) - 1 - home)
-  if passed.is_empty() { none } else { :bent_too_far }
+  for passed in min(pitch, due) + 1..max(pitch, due) {
+    if ring.has(passed - home) { return :bent_too_far }
+  }
+
+  none
 }
 
 // Why a note can't be where it is in `played`, which has the notes of every verse.
@@ -84,11 +109,56 @@ fn Leeway.keeps_step(self, line: [Note], to: Int) -> Bool {
   follows(written[to - 1].pitch, written[to].pitch, line[to - 1].pitch, line[to].pitch)
 }
 
+spec fn keeps_steps_at(written: [Note], played: [List<Note>], verse: Int, i: Int) -> Bool {
+  (was, pitch, last) = (written[i].pitch, played[verse][i].pitch, written.size - 1)
+  (i == 0 or follows(written[i - 1].pitch, was, played[verse][i - 1].pitch, pitch))
+    and (i == last or follows(was, written[i + 1].pitch, pitch, played[verse][i + 1].pitch))
+    and (every other in played {
+      (i != 0 or not is_reversed(written[last].pitch, was, other[last].pitch, pitch))
+        and (i != last or not is_reversed(was, written[0].pitch, pitch, other[0].pitch))
+    })
+}
+
+// Each note is where the refit put it, unless its own verse has nudged it to where it is.
+pub spec fn is_nudged_by(verses: [Verse], refit: [List<Note>], played: [List<Note>]) -> Bool {
+  played.size == refit.size
+    and verses.size == refit.size
+    and (every v in 0..refit.size {
+      played[v].size == refit[v].size
+        and (every i in 0..refit[v].size {
+          (was, note) = (refit[v][i], played[v][i])
+          note.start == was.start
+            and note.length == was.length
+            and (note.pitch == was.pitch or verses[v].nudges.get(i) == note.pitch)
+        })
+    })
+}
+
+pub spec fn has_every_nudge(verses: [Verse], played: [List<Note>]) -> Bool {
+  verses.size <= played.size
+    and (every v in 0..verses.size {
+      every i, pitch in verses[v].nudges { played[v].get(i)?.pitch == pitch }
+    })
+}
+
 // Each verse's notes with its nudges, and the nudges that had to be left out.
-pub fn Leeway.apply(self, verses: [Verse]) -> (List<List<Note>>, List<Clash>) {
+pub fn Leeway.apply(self) -> (List<List<Note>>, List<Clash>) {
+  claim is_nudged_by(@verses, @refit.verses, result.0) and @keeps_rules(result.0)
+  claim if result.1.is_empty() { has_every_nudge(@verses, result.0) }
+
   var played = @refit.verses, clashes = List<Clash>()
-  for verse in 0..verses.size {
-    for note, pitch in verses[verse].nudges {
+  for verse in 0..@verses.size {
+    invariant is_nudged_by(@verses, @refit.verses, played)
+    invariant if clashes.is_empty() { has_every_nudge(@verses[..verse], played) }
+
+    nudges = @verses[verse].nudges
+    for note, pitch in nudges {
+      invariant is_nudged_by(@verses, @refit.verses, played)
+      invariant if clashes.is_empty() {
+        has_every_nudge(@verses[..verse], played)
+          and (every i, due in nudges { _rest.has(i) or played[verse].get(i)?.pitch == due })
+      }
+
       if not (0 <= note < @refit.written.size) {
         clashes.push(Clash { verse, note, objection: :no_such_note })
       } else if @objection_to_pitch(verse, note, pitch) is some(objection) {
@@ -101,13 +171,34 @@ pub fn Leeway.apply(self, verses: [Verse]) -> (List<List<Note>>, List<Clash>) {
 
   // A nudge may have relied on one that's taken back, even in another verse.
   while not @allows(played) {
-    for verse in 0..played.size { clashes += @take_back_clashes(edit played, verse) }
+    invariant is_nudged_by(@verses, @refit.verses, played)
+    invariant if clashes.is_empty() { has_every_nudge(@verses, played) }
+
+    for verse in 0..played.size {
+      invariant is_nudged_by(@verses, @refit.verses, played)
+      invariant if clashes.is_empty() { has_every_nudge(@verses, played) }
+
+      clashes += @take_back_clashes(edit played, verse)
+    }
   }
 
   (played, clashes)
 }
 
+pub spec fn Leeway.keeps_rules(self, played: [List<Note>]) -> Bool {
+  every v in 0..played.size {
+    every i in 0..@refit.written.size {
+      played[v][i].pitch == @refit.verses[v][i].pitch
+        or (may_be_nudged_to(self, v, @refit.written[i].pitch, played[v][i].pitch)
+          and keeps_steps_at(@refit.written, played, v, i))
+    }
+  }
+}
+
 fn Leeway.allows(self, played: [List<Note>]) -> Bool {
+  proved require is_nudged_by(@verses, @refit.verses, played)
+  claim result == @keeps_rules(played)
+
   for verse in 0..played.size {
     for note in 0..@refit.written.size {
       if @objection_to_nudge(played, verse, note) is not none { return false }
@@ -118,8 +209,15 @@ fn Leeway.allows(self, played: [List<Note>]) -> Bool {
 }
 
 fn Leeway.take_back_clashes(self, edit played: List<List<Note>>, verse: Int) -> List<Clash> {
+  proved require is_nudged_by(@verses, @refit.verses, played)
+  claim is_nudged_by(@verses, @refit.verses, played)
+  claim if result.is_empty() { played == old played }
+
   var clashes = List<Clash>(), note = 0
   while note < @refit.written.size {
+    invariant if clashes.is_empty() { played == old played }
+    invariant is_nudged_by(@verses, @refit.verses, played)
+
     if @objection_to_nudge(played, verse, note) is some(objection) {
       played[verse][note].pitch = @refit.verses[verse][note].pitch
       clashes.push(Clash { verse, note, objection })

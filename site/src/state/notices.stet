@@ -6,11 +6,19 @@ import ../music/song { Song }
 
 const reading_time = 10s
 
-// A remark replaces the one before it, or a held key would bury the buttons in toasts.
-pub action remark(text: Text) {
-  restart if running
+var shown_remark: Text? = none
 
+// A remark replaces the one before it, or a held key would bury the buttons in toasts.
+pub fn remark(text: Text) { @shown_remark = text }
+
+pub fn end_remark() { @shown_remark = none }
+
+task show_remark {
+  restart on @shown_remark
+
+  text = @shown_remark else return
   _ = await toasts.show_with_button(text, "OK", duration: reading_time)
+  end_remark()
 }
 
 pub fn tell_cleared(upheaval: Upheaval, count: Int) { tell_of("{upheaval.news}, so your", count) }

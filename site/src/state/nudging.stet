@@ -51,7 +51,7 @@ pub fn nudge(direction: Direction) {
     return
   }
 
-  notices.remark.stop()
+  notices.end_remark()
   studio.change(it => it.verses = song.verses)
   player.audition([pitch_of(note)])
   if moved.size > 1 {
