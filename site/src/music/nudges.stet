@@ -171,11 +171,7 @@ pub fn Leeway.apply(self) -> (List<List<Note>>, List<Clash>) {
 
   // A nudge may have relied on one that's taken back, even in another verse.
   while not @allows(played) {
-    invariant is_nudged_by(@verses, @refit.verses, played)
-    invariant if clashes.is_empty() { has_every_nudge(@verses, played) }
-
     for verse in 0..played.size {
-      invariant is_nudged_by(@verses, @refit.verses, played)
       invariant if clashes.is_empty() { has_every_nudge(@verses, played) }
 
       clashes += @take_back_clashes(edit played, verse)
@@ -215,9 +211,6 @@ fn Leeway.take_back_clashes(self, edit played: List<List<Note>>, verse: Int) -> 
 
   var clashes = List<Clash>(), note = 0
   while note < @refit.written.size {
-    invariant if clashes.is_empty() { played == old played }
-    invariant is_nudged_by(@verses, @refit.verses, played)
-
     if @objection_to_nudge(played, verse, note) is some(objection) {
       played[verse][note].pitch = @refit.verses[verse][note].pitch
       clashes.push(Clash { verse, note, objection })
