@@ -7,15 +7,18 @@ It's written in Stet, whose pages are experimental. It has only been tried in Ch
     stet run --watch    # serves it at http://127.0.0.1:8080
     stet prove          # proves the rules
     stet test           # runs the tests, some of them in Chromium
-    stet test --scripts # also listens to the built page, and opens the largest files
-    stet build && node slow/beat.mjs  # times the beat of long songs, in eight minutes
+    stet test --scripts # also listens to the built page, and opens the largest files and links
+    stet build && node slow/beat.mjs  # times the beat of long songs, in fifteen minutes
     stet release        # writes the site to site/dist
+
+**An open question:** should a nudge be able to move the tune's third or fifth, or a note of a verse that's *As written*? The ticket on nudging doesn't lift rules 5, 7 and 8, so [the page refuses](#nudging-a-note).
 
 ## Using it
 
 - **Press Play, and move the pegs.** Drag a peg, press a place to add or remove one, or pick a named scale. Lines from the inner ring show where each old note goes. The third and the fifth come first, and the other notes keep their order and fit around them by role. Dotted lines mean that a note has to share a peg, which can happen while a peg elsewhere goes unused.
 - **Read the roll.** Dashed ghosts are the notes as written. A bracket marks a rise or a fall that has gone flat. One on the first note is for the step from the verse before it in the list, or from its own last note with *Stay on this verse*.
 - **Choose how crowded notes are fitted.** *Look ahead* gives each note that has no peg whichever neighbor flattens the fewest steps. *Nearest peg* doesn't look ahead, and *Bend* lets other notes step aside too. Chords take the nearest pegs whichever you choose, unless direction between verses holds a voice back.
+- **Nudge a note** to the next peg, in the shown verse alone. Press on or near it, or pick it with ← and →, and then use the buttons under the roll, or ↑ and ↓. The keys work while the roll or those buttons have the focus. A nudged note has a ◆, and [the rules for nudges](#nudging-a-note) are below.
 - **Give each verse a ring.** There can be eight, and they play in turn.
 - **Write a tune** by drawing it, or by typing `C4 D E:2 G:1/3` and `C Am:2 G7:2`. A triplet is moved and stretched by thirds of a beat, and so is a note on whole beats while ⅓ or ⅔ is chosen. The roll scrolls to any note that the arrow keys select or change. It can have 240 beats and 960 melody notes, from C3 to C7. Notes start and end on twelfths of a beat, and chords on whole beats. Text with a mistake isn't played or shared, but it's saved with its tune until you mend it, or change that line on the roll.
 - **Open a MIDI file** from the title's menu, or drop it on the page. Choose its parts, its bars and its key, and listen before you confirm. [The rules for that](#opening-a-midi-file) are below.
@@ -23,7 +26,7 @@ It's written in Stet, whose pages are experimental. It has only been tried in Ch
 
 ## The rules
 
-These are proved of `arrange`, in [arrangement.stet](site/src/music/arrangement.stet), for every song and ring. They hold for the melody and for each of the four voices of the chords. Before they're refitted, those voices are proved to be just the written chords: each chord's own notes, with its root in the bass, struck where it starts and at each bar line, and held until it ends.
+These are proved of `arrange`, in [arrangement.stet](site/src/music/arrangement.stet), for every song and ring. They hold for the melody, with its nudges, and for each of the four voices of the chords. Before they're refitted, those voices are proved to be just the written chords: each chord's own notes, with its root in the bass, struck where it starts and at each bar line, and held until it ends.
 
 1. Every refitted note is in its verse's scale.
 2. The home note stays home, in its own octave.
@@ -36,7 +39,7 @@ These are proved of `arrange`, in [arrangement.stet](site/src/music/arrangement.
 
 Rules 7 and 8 have two exceptions, and both are proved to go no further than the next peg.
 
-- *Bend* may step a melody note one peg aside.
+- With *Bend*, the refit or a nudge may step a melody note one peg aside.
 - Direction between verses comes before role, as decided below. That can only put a minor third on the next peg down, where it would have been raised. It has to be the lower of a line's first and last notes, in a song of several verses, and some verse, fitted alone, has to bring the higher of the two down to that third or below it.
 
 No note of any role is held back if the verses, fitted alone, lead into each other well. In both places, "fitted alone" is the look-ahead's own answer, whose quality is only tested.
@@ -76,6 +79,9 @@ Two things always hold.
 These things were decided where the ticket is silent.
 
 - **A nudge keeps its pitch through other changes.** The chords or another verse can change the refit around it. If it would then break a rule, it's dropped, with any nudges that relied on it, and the page says why. The same goes for one in a link or a save that was made by hand. If the refit comes to agree with a nudge, it's kept, but has no mark meanwhile.
+- **Clearing one verse's nudges can drop another's,** if its first or last note relied on them for rule 4. The page says so.
+- **A nudge that's dropped while you type chords comes back** if it fits again before you leave the field.
+- **The selected note stays selected from verse to verse.** While the song plays, a nudge goes to whichever verse is shown then. While it's paused, the note is sounded.
 - **A closing rest is part of the melody,** so changing it clears the nudges. Text with a mistake, or the same melody spelled another way, doesn't.
 - **The open tune isn't another tune,** even at another tempo.
 - ***Earlier verses* keep their nudges,** until a change clears them all. So a link to the same tune, fitted the same way, doesn't cost you yours.
@@ -125,8 +131,9 @@ These things were decided where the ticket is silent.
 | A change while it plays | A tick's tones come from the arrangement as it is when they're sent, and from the verse that's shown then, or that the page is about to turn to, unless the tune is being played as written. Nothing else is sounded while it plays. Only Pause, moving the playhead or opening another tune can cut a tone short. | That tones are sent only 190 ms ahead, that the page turns as a verse is heard, and that each control makes the right change. |
 | A MIDI file | A track's events are a start and an end for each note of each verse of its parts, and no others. They're in order of time, with ends before starts. Voices that meet on a pitch play it once. | That the tracks are given the right parts and verse length, that they last to the end of the last verse, and the file's bytes. |
 | The roll | The notes that are listed for marks are just those whose step has gone flat. The count of moved notes is right, and a frame has a row for each note that it's given. | Which verse leads into the shown one, all that's drawn from those lists, and the ghosts. |
+| Nudges | A note is where the refit put it, unless its own verse has a nudge to where it is. So a song with no nudges is just its refit. Every nudge is played, unless some are reported as dropped. The speaker's tones and the MIDI file's events come from those notes, as above. Making a nudge changes nothing in the song but its verse's nudges, and a refused one changes nothing. An edit to the melody, the key or the way of fitting leaves no nudge, and nor does opening another tune. A new ring clears just its verse's. | That a nudge goes to the next peg, which notes go with it, and that one is refused or dropped only when it has to be. That the chords don't change. That the page applies the rule for clearing to every edit, and what it says. The marks, the link, and the nudges of earlier verses. |
 | Opening a file | A time on a twelfth stays, and any other goes to the nearest quarter or third. A part whose notes then don't overlap, lie in the chosen bars and are within the limits is accepted, and comes in note for note. Step 2 never makes up a note or lengthens one. A move by octaves is the shortest that fits. The tune lasts just the chosen bars, and counts as your own. Reading a file and canceling never change what's saved. | Reading the file's bytes, the meter, the tempo and the pickup, which notes are left out, the chords, the suggestions and the counts. That confirming opens the tune that's shown, in the way that the next row covers. |
-| Editing | A melody's notes never overlap, and there are at most 960. A chord goes on just its beats, and a ring to just its verse. Putting, moving or removing a note or a chord keeps its line's closing rest. Opening a tune or a link keeps your own tune in the menu, and a link keeps your verses too. | Telling your own tunes from the songbook's, and reading a closing rest from the text. |
+| Editing | A melody's notes never overlap, and there are at most 960. A chord goes on just its beats, and a ring to just its verse. Putting, moving or removing a note or a chord keeps its line's closing rest. Opening a tune or a link keeps your own tune in the menu, and a link keeps your verses' rings too. | Telling your own tunes from the songbook's, and reading a closing rest from the text. |
 
 The proofs about the speaker and about changes rest on Stet's experimental model of a page. It's also proved that a note always has somewhere to go. A proof says nothing of a call that panics, so tests arrange generated songs, and the fullest one, to look for that. The limits on a saved or linked song are checked as it's read.
 
@@ -134,8 +141,9 @@ The proofs about the speaker and about changes rest on Stet's experimental model
 
 - **That the refit is a good one.** The rules would allow a dull refit. The pairing of the other pegs by role is checked by examples and generated rings. Looking ahead is compared with trying every line, on six-note tunes, with and without notes held back, and none that keeps the roles flattens fewer steps.
 - **That *Bend* moves a note only to save a step,** on generated lines where nothing is held back.
-- **Playing.** In [playing.tests](site/src/playing.tests), eight generated songs play while pegs are pressed and dragged, and verses are chosen, moved, added and removed. Every tone is compared with a plain model, and the roll is read back after each change. Short tunes' marks are compared with the steps that are heard to go flat. Changes on either side of the 190 ms are tried by examples.
-- **The beat.** [slow/beat.mjs](slow/beat.mjs) plays 32 bars, 60 bars, 60 bars of triplets and the fullest song, of 960 notes at the fastest tempo, for 40 seconds each in real time. Every note has to start within 20 ms of a steady beat, while scales are picked, a peg is dragged and verses turn. In headless Chromium on four idle cores, none was as much as 1 ms out, and the fullest song had about 100 ms to spare, so a machine that's half as fast may hold up a note of that one. On a host that was short of CPU, the beat sometimes slipped by 30 to 120 ms. The playhead is behind for as long as a new ring takes to draw, which was up to 0.1 s.
+- **Playing.** In [playing.tests](site/src/playing.tests), eight generated songs play while pegs are pressed and dragged, notes are nudged, and verses are chosen, moved, added and removed. Every tone is compared with a plain model, and the roll is read back after each change. Short tunes' marks are compared with the steps that are heard to go flat. Changes on either side of the 190 ms are tried by examples.
+- **The beat.** [slow/beat.mjs](slow/beat.mjs) plays 32 bars, 60 bars, 60 bars of triplets and the fullest song, of 960 notes at the fastest tempo, and one as full with every note nudged, for 40 seconds each in real time. Every note has to start within 20 ms of a steady beat, while scales are picked, a peg is dragged, notes are nudged and verses turn. In headless Chromium on four idle cores, none of the first four songs' notes was as much as 1 ms out, and the fullest song had about 100 ms to spare, so a machine that's half as fast may hold up a note of that one. The one with every note nudged has nothing to spare, and its worst note was 12 ms late. On a host that was short of CPU, the beat sometimes slipped by 30 to 120 ms. The playhead is behind for as long as a new ring or a nudge takes to draw, which was up to 0.16 s.
+- **Nudging.** In [nudges.tests](site/src/music/nudges.tests), runs of nudges on generated tunes of up to five notes are compared with trying every set of notes that might go along. [test/nudges.mjs](test/nudges.mjs) opens a link with 7,680 nudges in the built page.
 - **The roll.** The notes, ghosts, marks and chords of sixteen generated songs are read back by where they're placed. The ring's lines and the chords' names are checked by examples.
 - **MIDI files and links.** Generated songs, and the fullest one, are read back from both. The songs are ones that the page can write, so each is in a named scale.
 - **Opening files.** The tests in [opening/](site/src/opening) compare step 2 with the rule word for word, on generated parts. Generated tunes and the songbook's are downloaded and opened again, and files with changed bytes have to open or be refused. [test/files.mjs](test/files.mjs) opens three files of 2 MB from the menu, each of which kept the page busy for one or two seconds. All the files are made by the tests or the page, so none from another program has been tried.
@@ -149,10 +157,10 @@ The proofs about the speaker and about changes rest on Stet's experimental model
 
 | In site/src | What's there |
 |-|-|
-| music/ | The rules, with no vars or views. `roles` anchors home, the third and the fifth and pairs the other pegs, `line` refits a verse with advice from `lookahead`, `verses` joins them up, and `arrangement` does the whole song. |
+| music/ | The rules, with no vars or views. `roles` anchors home, the third and the fifth and pairs the other pegs, `line` refits a verse with advice from `lookahead`, `verses` joins them up, `nudges` moves single notes, and `arrangement` does the whole song. |
 | opening/ | The rules for a MIDI file. `reader` reads it, `timing` puts it on twelfths, `top_line` finds the melody, `chord_guess` the chords, and `sheet` makes the tune. |
 | sound/ | Who plays what, with the claims about tones, and the synthesizer. The claims about who may use the speaker are in app.stet. |
-| state/ | The open song and its history, the player, the gestures, and the file that's being opened. |
+| state/ | The open song and its history, the player, the gestures, what's said about nudges, and the file that's being opened. |
 | views/ | What's drawn, each with its styles and page tests. |
 
 It uses Stet's look, icons, tabs, menus, dialog, toasts, tooltips, shortcuts, the drop zone of uploads, extra/sortable and extra/undo. The ring and the roll don't use extra/sortable/dragging, where a finger has to rest before it lifts anything: a peg or a note should move at once. The menu opens a hidden file field, since uploads' FileButton would go when the menu closed. A file's parts are a plain list of radio buttons and checkboxes, and not extra/data_table or MultiSelect: there's nothing to sort or search for, and each part needs two choices side by side.
