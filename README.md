@@ -26,7 +26,9 @@ It's written in Stet, whose pages are experimental. It has only been tried in Ch
 
 ## The rules
 
-These are proved of `arrange`, in [arrangement.stet](site/src/music/arrangement.stet), for every song and ring. They hold for the melody, with its nudges, and for each of the four voices of the chords. Before they're refitted, those voices are proved to be just the written chords: each chord's own notes, with its root in the bass, struck where it starts and at each bar line, and held until it ends.
+These are proved of `arrange`, in [arrangement.stet](site/src/music/arrangement.stet), for every song and ring. They hold for the melody and for each of the four voices of the chords. They hold for nudged notes because every nudge is checked against them whenever the song is arranged, and is left out if it fails.
+
+Before they're refitted, the four voices are proved to be just the written chords: each chord's own notes, with its root in the bass, struck where it starts and at each bar line, and held until it ends.
 
 1. Every refitted note is in its verse's scale.
 2. The home note stays home, in its own octave.
@@ -40,9 +42,9 @@ These are proved of `arrange`, in [arrangement.stet](site/src/music/arrangement.
 Rules 7 and 8 have two exceptions, and both are proved to go no further than the next peg.
 
 - With *Bend*, the refit or a nudge may step a melody note one peg aside.
-- Direction between verses comes before role, as decided below. That can only put a minor third on the next peg down, where it would have been raised. It has to be the lower of a line's first and last notes, in a song of several verses, and some verse, fitted alone, has to bring the higher of the two down to that third or below it.
+- In a song of several verses, a minor third that would be raised may take the next peg down instead, to keep rule 4 between verses. That happens only if the third is the lower of its line's first and last notes, and some verse, fitted alone, brings the higher one down to that third or below it.
 
-No note of any role is held back if the verses, fitted alone, lead into each other well. In both places, "fitted alone" is the look-ahead's own answer, whose quality is only tested.
+If the verses keep rule 4 when each is fitted alone, the refit holds no note back. "Fitted alone" means as if the song had no other verse and didn't loop. That it's a good fit is only tested.
 
 These things were decided where the brief is silent.
 
@@ -130,10 +132,12 @@ These things were decided where the ticket is silent.
 | The speaker | On any tick of any verse, each note that's due gets one tone, with its pitch and its length in ticks, and nothing else does. The chords' upper voices are due on every beat. So rules 1, 2, 3 and 5 hold of the tones. A verse's length is whole bars, up to the last that has a note, a chord or a closing rest, or else one bar. | That the player goes by that length, how long a tick is, that the ticks come in turn and on time, and which verse comes next. Rule 4 rests on those. |
 | A change while it plays | A tick's tones come from the arrangement as it is when they're sent, and from the verse that's shown then, or that the page is about to turn to, unless the tune is being played as written. Nothing else is sounded while it plays. Only Pause, moving the playhead or opening another tune can cut a tone short. | That tones are sent only 190 ms ahead, that the page turns as a verse is heard, and that each control makes the right change. |
 | A MIDI file | A track's events are a start and an end for each note of each verse of its parts, and no others. They're in order of time, with ends before starts. Voices that meet on a pitch play it once. | That the tracks are given the right parts and verse length, that they last to the end of the last verse, and the file's bytes. |
-| The roll | The notes that are listed for marks are just those whose step has gone flat. The count of moved notes is right, and a frame has a row for each note that it's given. | Which verse leads into the shown one, all that's drawn from those lists, and the ghosts. |
-| Nudges | A note is where the refit put it, unless its own verse has a nudge to where it is. So a song with no nudges is just its refit. Every nudge is played, unless some are reported as dropped. The speaker's tones and the MIDI file's events come from those notes, as above. Making a nudge changes nothing in the song but its verse's nudges, and a refused one changes nothing. An edit to the melody, the key or the way of fitting leaves no nudge, and nor does opening another tune. A new ring clears just its verse's. | That a nudge goes to the next peg, which notes go with it, and that one is refused or dropped only when it has to be. That the chords don't change. That the page applies the rule for clearing to every edit, and what it says. The marks, the link, and the nudges of earlier verses. |
-| Opening a file | A time on a twelfth stays, and any other goes to the nearest quarter or third. A part whose notes then don't overlap, lie in the chosen bars and are within the limits is accepted, and comes in note for note. Step 2 never makes up a note or lengthens one. A move by octaves is the shortest that fits. The tune lasts just the chosen bars, and counts as your own. Reading a file and canceling never change what's saved. | Reading the file's bytes, the meter, the tempo and the pickup, which notes are left out, the chords, the suggestions and the counts. That confirming opens the tune that's shown, in the way that the next row covers. |
-| Editing | A melody's notes never overlap, and there are at most 960. A chord goes on just its beats, and a ring to just its verse. Putting, moving or removing a note or a chord keeps its line's closing rest. Opening a tune or a link keeps your own tune in the menu, and a link keeps your verses' rings too. | Telling your own tunes from the songbook's, and reading a closing rest from the text. |
+| The roll | The notes that are listed for brackets are just those whose step has gone flat. The count of moved notes is right, and a frame has a row for each note that it's given. | Which verse leads into the shown one, all that's drawn from those lists, and the ghosts. |
+| Playing nudges | Each note is where the refit put it, or where its own verse nudged it, so a song with no nudges is just its refit. If no nudge is listed as dropped, they're all played. The speaker's tones come from those notes. | That a nudge is dropped only when it has to be, and that the page says so. That the roll, the link and the MIDI file have the nudged notes, and the ◆ marks. That nudges leave the chords alone. |
+| Making a nudge | It edits only its own verse's nudges, and a refused one edits nothing. | That it goes to the next peg, which notes go with it, and that it's refused only when it has to be. That it never makes another verse drop a nudge. |
+| Clearing nudges | The rule for clearing leaves none after a change of melody, key, way of fitting or tune. A new ring clears only its own verse's, though another verse may then [have to drop one](#nudging-a-note). | That the page applies that rule to every edit, what counts as another tune, and what the page says. That a link to the same tune keeps your nudges under *Earlier verses*. |
+| Opening a file | A time on a twelfth stays, and any other goes to the nearest quarter or third. A part whose notes then don't overlap, lie in the chosen bars and are within the limits is accepted, and comes in note for note. Step 2 never makes up a note or lengthens one. A move by octaves is the shortest that fits. The tune lasts just the chosen bars, and counts as your own. Reading a file and canceling never change what's saved. | Reading the file's bytes, the meter, the tempo and the pickup, which notes are left out, the chords, the suggestions and the counts. That the melody is then given that rounding and that move by octaves. That confirming opens the tune that's shown, in the way that the next row covers. |
+| Editing | A melody's notes never overlap, and there are at most 960. A chord goes on just its beats, and a ring to just its verse. Putting, moving or removing a note or a chord keeps its line's closing rest. Opening a tune or a link keeps your own tune in the menu, and a link keeps your verses' rings too, unless they're the four that the page starts with. | Telling your own tunes from the songbook's, and reading a closing rest from the text. |
 
 The proofs about the speaker and about changes rest on Stet's experimental model of a page. It's also proved that a note always has somewhere to go. A proof says nothing of a call that panics, so tests arrange generated songs, and the fullest one, to look for that. The limits on a saved or linked song are checked as it's read.
 
