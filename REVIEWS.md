@@ -35,3 +35,40 @@ Each of these is as README or the ticket says, or isn't covered by them, but cou
 - Full storage, where the page says that it couldn't save.
 
 slow/beat.mjs wasn't run, and no MIDI file from another program was at hand.
+
+## 2027-01-09, a second review, of b189ed4
+
+One more bug was found. This review looked where the one above didn't: at opening files, the keys in dialogs and menus, writing a tune, and the real audio clock. Everything was tried on the built page, in headless Chromium. The code hasn't changed since that review, so its bug and its points still stand.
+
+### Bug: Ctrl+Z in the dialog for a MIDI file overwrites your own tune with the file's
+
+**Input.** Choose *Write a new tune*, and type `C4 E F A | G E C:2` in the Melody field. Still under *Write a tune*, choose *Open a MIDI file…*, and pick a file of eight quarter notes, 67 69 71 72 74 72 71 69. In the dialog, press Ctrl+Z once, as you might to take back a tick under *Chords*. Then press *Cancel*.
+
+**Right answer.** "My tune" is still 60 64 65 69 67 64 60, as it is without the Ctrl+Z. README says that "Opening a file, good or bad, never loses a tune of yours", and that "Cancel changes nothing". Its table also lists "Reading a file and canceling never change what's saved" as proved.
+
+**What it did.** "My tune" was saved with the file's melody, 67 69 71 72 74 72 71 69, as soon as the key was pressed. There was no message, and the typed melody wasn't in the title's menu. The Undo button brings it back, but after a reload it's gone for good.
+
+- With *Use this tune* in place of *Cancel*, the loss is out of sight. "My tune" is in the menu, but has the file's melody. The page says "Undo goes back to the tune that you had", and one Undo gives the overwritten tune. It takes a second to get the real one.
+- It strikes whichever field was typed in last. If that was Chords, with `C | G7:2 C:2`, this file leaves the tune with no chords. If it was Title, the tune gets the file's name.
+- In the *First bar* field, the first Ctrl+Z takes back what was typed there, and the second overwrites the tune.
+- It didn't happen when the file was opened under *Refit*.
+
+### For the owner to decide
+
+1. **The rhythm is uneven when the sound output has a large buffer.** With Chromium made to use one of 61 or 87 ms, notes that should be 250 ms apart were 183 to 305 ms apart, in about one gap of six. With 171 ms, nearly every gap was out, by up to 110 ms. At 10, 20 and 44 ms, none was. SPEC.md says that rhythm never changes. This isn't counted as a bug only because the buffer was forced, by giving the page's AudioContext a `latencyHint`, and no real device was at hand. It's worth listening on a phone, or through Bluetooth.
+2. **Choosing the meter after typing the chords puts them under the wrong bars.** In a new tune, type a waltz with the chords `C | F | G | C`, and then set *Beats a bar* to 3. They become `C | C:1 F:2 | F:2 G:1 | G | C | C:1`, and four bars become six, with no message. The field's help says that a chord lasts a bar.
+3. **Choosing *Major* can change a tune that's written in Major.** `C4 E F# G | A F E C` plays F for its F♯. Only *As written* gives the original notes. That's README's reading of "the original scale", but it may not be a user's.
+4. **One note that's never released can take the place of a file's melody.** A C5 that's ended only by All Notes Off (controller 123), and then C4 D4 E4, comes in as one long C5. The dialog says that 3 were left out, but not why.
+5. **Thirty-second notes are lost from a file, though they're one at a time.** Of a run of 16, four were left out, as the dialog says, and the rest came in uneven.
+6. **A held chord doesn't always come out exactly.** In a file's bar of two beats, one B that hangs on from the chord before, and then a held D major, gave Bm7 for both. README gives this as a limit, but also says that any chord "held over its root, comes out exactly".
+
+### Also tried, with nothing wrong
+
+- 370 generated files, in 15 meters and 9 divisions, with pickups, shortened notes, loose timing and overlaps. Every melody, meter and tempo matched a separate model of README's rules. Nine files had a chord other than the one that was held, and the three that were looked into were point 6.
+- Files that are cut short, have extra bytes or too few tracks, or start a repeated note before releasing it. The seven songbook tunes were downloaded and opened again, each in its own key.
+- Links with the largest and smallest numbers as nudges, odd titles through a reload and a link, Back and Forward after a link, and a link that arrives while the file dialog is open.
+- Odd lengths and names in the Melody field, typing at the end of 940 notes, drawing and dragging by touch, a menu of 41 tunes, and blocked storage.
+- Letter keys in the title's menu and the help, and Ctrl+Z on the slider, on a select, and in a field after a change of tune.
+- Playing for 45 seconds in a hidden tab, and after the browser has suspended the sound.
+
+slow/beat.mjs passed 19 of its 20 tests. "The fullest song: pickScales" had one tone 22 ms off the beat and one missing, and then passed four times out of four alone. README warns of such slips. There was still no MIDI file from another program to try.
