@@ -231,3 +231,51 @@ test "the dialog fits a small phone" {
   expect not tab.overflows_horizontally(css("dialog"))
   expect tab.bounding_box(css("dialog")).width <= 340.0
 }
+
+const my_typing: List<(Text, Text)> = [
+  ("Title", "Mine"), ("Chords", "C | G7:2 C:2"), ("Melody", "C4 E F A | G E C:2"),
+]
+
+fn type_my_tune(last_field: Str) -> BrowserTab {
+  tab = open_blank_tune()
+  for (field, text) in my_typing.sorted_by(it => it.0 == last_field) { tab.type(field, text) }
+  tab
+}
+
+fn typing_in(tab: BrowserTab) -> List<(Text, Text)> {
+  my_typing.map(((field, _)) => (field, tab.value(field)))
+}
+
+// The page spells a melody its own way, once it has forgotten how it was typed.
+fn expect_my_tune(tab: BrowserTab) {
+  expect lines(tab) == ("C4 E4 F4 A4 | G4 E4 C4:2", "C | G7:2 C:2") and tab.value("Title") == "Mine"
+}
+
+fn rising_file() -> List<u8> { file_of([typed("G4 A B C | D C B A")]) }
+
+test "Ctrl+Z in the dialog leaves my tune as I typed it" {
+  set_time_limit(2m)
+  tab = type_my_tune(each("Melody", "Chords", "Title"))
+  drop_file(tab, "file.mid", rising_file())
+  for key in ["ctrl+z", "ctrl+z", "ctrl+z", "ctrl+shift+z"] { tab.press(key) }
+  tab.click("Cancel")
+  expect typing_in(tab) == my_typing
+  tab.reload()
+  expect_my_tune(tab)
+}
+
+test "Ctrl+Z in First bar takes back what I typed there, and no more" {
+  tab = type_my_tune("Melody")
+  drop_file(tab, "file.mid", rising_file())
+  tab.type("First bar", "2")
+  tab.press("ctrl+z")
+  expect tab.value("First bar") == "1"
+  for _ in 0..3 { tab.press("ctrl+z") }
+  tab.type("First bar", "1")
+  tab.click("Use this tune")
+  expect notes(tab) == "G A B C D C B A"
+  if each(true, false) { tab.click("Undo") } else { open_tune(tab, "Mine") }
+  expect tab.value("Title") == "Mine" and notes(tab) == "C E F A G E C"
+  tab.reload()
+  expect_my_tune(tab)
+}
