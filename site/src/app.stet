@@ -50,6 +50,16 @@ claim never uses studio.change_library except [
   studio.forget_earlier_verses,
 ]
 
+// Apart from those, only edits, Undo and Redo are saved, and each of them claims that it isn't while
+// a file is being tried out.
+claim never uses studio.save_after except [
+  studio.change_library,
+  studio.change_bit_by_bit,
+  studio.step_back,
+  studio.step_forward,
+  studio.check_saved_nudges,
+]
+
 view Page() {
   live ring = if studio.mode == :write { studio.original.ring } else { studio.key.ring }
 

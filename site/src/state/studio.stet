@@ -70,6 +70,8 @@ pub fn change_library(make_change: fn(edit Library)) {
 }
 
 pub fn change(make_change: fn(edit Song)) {
+  claim if old @is_trying_out { save_after never called }
+
   change_library(library => {
     before = copy library.song.tune
     edit_song(edit library, make_change)
@@ -89,6 +91,8 @@ fn edit_song(edit library: Library, make_change: fn(edit Song)) {
 }
 
 pub fn change_bit_by_bit(field: Burst, make_change: fn(edit Song)) {
+  claim if old @is_trying_out { save_after never called }
+
   before = copy @saved.value
   is_begun = @burst == field
   if is_begun {
@@ -117,10 +121,14 @@ fn forget_history() {
 }
 
 pub fn step_back() {
+  claim if old @is_trying_out { save_after never called }
+
   save_after(library => { @history.undo(edit library) })
 }
 
 pub fn step_forward() {
+  claim if old @is_trying_out { save_after never called }
+
   save_after(library => { @history.redo(edit library) })
 }
 

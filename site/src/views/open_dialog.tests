@@ -1,3 +1,4 @@
+import random
 import test_tabs { BrowserTab, css, open_tab, role, wait }
 import ../helpers { bars, chords, copied_link, notes, open_blank_tune, open_in, open_tune, verses }
 import ../opening/files { by_hand, drums, file_of, long_bass, named, typed, waltz }
@@ -278,4 +279,31 @@ test "Ctrl+Z in First bar takes back what I typed there, and no more" {
   expect tab.value("Title") == "Mine" and notes(tab) == "C E F A G E C"
   tab.reload()
   expect_my_tune(tab)
+}
+
+const editing_keys: List<Text> = [
+  "ctrl+z", "ctrl+z", "ctrl+z", "ctrl+shift+z", "ctrl+y", "ctrl+a", "ctrl+x", "ctrl+v", "tab",
+  "tab", "shift+tab", "backspace", "delete", "up", "down", "2", "s",
+]
+
+// The second file's title is the same as mine, so that field keeps its text behind the dialog.
+test "no key in a dialog changes my tune, or what's in its fields" {
+  set_time_limit(3m)
+  var rng = random.new(each(0..2))
+  tab = type_my_tune(my_typing[rng.below(3)].0)
+  saved = tab.stored(:local, "library")
+  match each("file.mid", "Mine.mid", "help") {
+    "help" => tab.click("How it works")
+    name => drop_file(tab, name, rising_file())
+  }
+
+  var keys = editing_keys + editing_keys
+  rng.shuffle(edit keys)
+  for key in keys {
+    tab.press(key)
+    expect tab.stored(:local, "library") == saved
+  }
+
+  tab.press("escape")
+  expect tab.count(css("dialog")) == 0 and typing_in(tab) == my_typing
 }
