@@ -93,7 +93,7 @@ These things were decided where the ticket is silent.
 Two things always hold.
 
 - A melody of one note at a time, on twelfths and within the limits, comes in note for note.
-- Opening a file, good or bad, never loses a tune of yours.
+- Opening a file, good or bad, never loses or changes a tune of yours, whatever you press in its dialog.
 
 A file is of format 0 or 1, and 2 MB at most. A part is one channel of one track, and drums, on channel 10, are ignored. The result is a tune of your own, named after the file, with your verses. Cancel changes nothing, and nor does a file that can't be opened.
 
@@ -123,6 +123,7 @@ These things were decided where the ticket is silent.
 - **Only notes, meters, tempos and names are read.** Pedals, bends and loudness aren't. A note that's never released lasts to the end of its track.
 - **2 MB is 2,097,152 bytes.**
 - **The dialog pauses the song,** and plays the file's tune as written.
+- **Ctrl+Z in the dialog takes back only what was typed in it.** Nor does it reach your tune from the help.
 - **Editing on the roll doesn't shorten the tune,** since it has a closing rest to the last chosen bar, which its notes may cover.
 
 ## What else is proved, and where it stops
@@ -136,7 +137,7 @@ These things were decided where the ticket is silent.
 | Playing nudges | Each note is where the refit put it, or where its own verse nudged it, so a song with no nudges is just its refit. If no nudge is listed as dropped, they're all played. The speaker's tones come from those notes. | That a nudge is dropped only when it has to be, and that the page says so. That the roll, the link and the MIDI file have the nudged notes, and the ◆ marks. That nudges leave the chords alone. |
 | Making a nudge | It edits only its own verse's nudges, and a refused one edits nothing. | That it goes to the next peg, which notes go with it, and that it's refused only when it has to be. That it never makes another verse drop a nudge. |
 | Clearing nudges | The rule for clearing leaves none after a change of melody, key, way of fitting or tune. A new ring clears only its own verse's, though another verse may then [have to drop one](#nudging-a-note). | That the page applies that rule to every edit, what counts as another tune, and what the page says. That a link to the same tune keeps your nudges under *Earlier verses*. |
-| Opening a file | A time on a twelfth stays, and any other goes to the nearest quarter or third. A part whose notes then don't overlap, lie in the chosen bars and are within the limits is accepted, and comes in note for note. Step 2 never makes up a note or lengthens one. A move by octaves is the shortest that fits. The tune lasts just the chosen bars, and counts as your own. Reading a file and canceling never change what's saved. | Reading the file's bytes, the meter, the tempo and the pickup, which notes are left out, the chords, the suggestions and the counts. That the melody is then given that rounding and that move by octaves. That confirming opens the tune that's shown, in the way that the next row covers. |
+| Opening a file | A time on a twelfth stays, and any other goes to the nearest quarter or third. A part whose notes then don't overlap, lie in the chosen bars and are within the limits is accepted, and comes in note for note. Step 2 never makes up a note or lengthens one. A move by octaves is the shortest that fits. The tune lasts just the chosen bars, and counts as your own. The code that reads a file, and the code that closes its dialog, save nothing. While a file's tune is shown in place of yours, no edit, Undo or Redo is saved. | Reading the file's bytes, the meter, the tempo and the pickup, which notes are left out, the chords, the suggestions and the counts. That the melody is then given that rounding and that move by octaves. That a file's tune is shown for as long as its dialog is open, and that no key there opens or deletes a tune, or changes a field behind it. That confirming opens the tune that's shown, in the way that the next row covers. |
 | Editing | A melody's notes never overlap, and there are at most 960. A chord goes on just its beats, and a ring to just its verse. Putting, moving or removing a note or a chord keeps its line's closing rest. Opening a tune or a link keeps your own tune in the menu, and a link keeps your verses' rings too, unless they're the four that the page starts with. | Telling your own tunes from the songbook's, and reading a closing rest from the text. |
 
 The proofs about the speaker and about changes rest on Stet's experimental model of a page. It's also proved that a note always has somewhere to go. A proof says nothing of a call that panics, so tests arrange generated songs, and the fullest one, to look for that. The limits on a saved or linked song are checked as it's read.
@@ -150,7 +151,7 @@ The proofs about the speaker and about changes rest on Stet's experimental model
 - **Nudging.** In [nudges.tests](site/src/music/nudges.tests), runs of nudges on generated tunes of up to five notes are compared with trying every set of notes that might go along. [test/nudges.mjs](test/nudges.mjs) opens a link with 7,680 nudges in the built page.
 - **The roll.** The notes, ghosts, marks and chords of sixteen generated songs are read back by where they're placed. The ring's lines and the chords' names are checked by examples.
 - **MIDI files and links.** Generated songs, and the fullest one, are read back from both. The songs are ones that the page can write, so each is in a named scale.
-- **Opening files.** The tests in [opening/](site/src/opening) compare step 2 with the rule word for word, on generated parts. Generated tunes and the songbook's are downloaded and opened again, and files with changed bytes have to open or be refused. [test/files.mjs](test/files.mjs) opens three files of 2 MB from the menu, each of which kept the page busy for one or two seconds. All the files are made by the tests or the page, so none from another program has been tried.
+- **Opening files.** The tests in [opening/](site/src/opening) compare step 2 with the rule word for word, on generated parts. Generated tunes and the songbook's are downloaded and opened again, and files with changed bytes have to open or be refused. Shuffled editing keys are pressed in the dialog, and may change nothing that's saved. [test/files.mjs](test/files.mjs) opens three files of 2 MB from the menu, each of which kept the page busy for one or two seconds. All the files are made by the tests or the page, so none from another program has been tried.
 - **Old tunes and links.** In [triplets.tests](site/src/triplets.tests), ones from before triplets are opened, saved again and played.
 - **The synthesizer.** [test/sound.mjs](test/sound.mjs) renders the built page's sound to memory in Chromium, and measures each tone's pitch, start and end, even while the page is kept busy.
 - **Typing.** In [typing.tests](site/src/typing.tests), both fields are checked after generated runs of edits, mistakes, reloads and changes of tune.

@@ -50,8 +50,8 @@ claim never uses studio.change_library except [
   studio.forget_earlier_verses,
 ]
 
-// Apart from those, only edits, Undo and Redo are saved, and each of them claims that it isn't while
-// a file is being tried out.
+// Apart from those, only edits, Undo and Redo are saved, and each of them claims that it isn't
+// while a file is being tried out.
 claim never uses studio.save_after except [
   studio.change_library,
   studio.change_bit_by_bit,

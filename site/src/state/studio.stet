@@ -30,7 +30,8 @@ pub live saved_song = @saved.value.song
 // What the song would be if the drag in progress ended now. It's drawn and played, but not kept.
 var draft: Song? = none
 
-// A tune from a file that's being opened. It too is drawn and played, but not kept.
+// A tune from a file that's being opened. It too is drawn and played, but not kept. Every control
+// shows it in place of the saved tune, so none may make an edit meanwhile.
 var trial: Tune? = none
 
 pub live is_trying_out = @trial is not none
@@ -72,6 +73,7 @@ pub fn change_library(make_change: fn(edit Library)) {
 pub fn change(make_change: fn(edit Song)) {
   claim if old @is_trying_out { save_after never called }
 
+  if @is_trying_out { return }
   change_library(library => {
     before = copy library.song.tune
     edit_song(edit library, make_change)
@@ -93,6 +95,7 @@ fn edit_song(edit library: Library, make_change: fn(edit Song)) {
 pub fn change_bit_by_bit(field: Burst, make_change: fn(edit Song)) {
   claim if old @is_trying_out { save_after never called }
 
+  if @is_trying_out { return }
   before = copy @saved.value
   is_begun = @burst == field
   if is_begun {
@@ -123,12 +126,14 @@ fn forget_history() {
 pub fn step_back() {
   claim if old @is_trying_out { save_after never called }
 
+  if @is_trying_out { return }
   save_after(library => { @history.undo(edit library) })
 }
 
 pub fn step_forward() {
   claim if old @is_trying_out { save_after never called }
 
+  if @is_trying_out { return }
   save_after(library => { @history.redo(edit library) })
 }
 
@@ -161,7 +166,11 @@ pub fn preview(make_change: fn(edit Song)) {
 
 pub fn end_preview() { @draft = none }
 
-pub fn try_out(tried: Tune?) { @trial = tried }
+// A drag that ends meanwhile isn't saved, so its draft goes too.
+pub fn try_out(tried: Tune?) {
+  end_preview()
+  @trial = tried
+}
 
 pub fn set_ring(ring: Ring) {
   id = @verse_id

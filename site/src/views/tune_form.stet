@@ -5,10 +5,18 @@ import ../music/ring { Place, octave }
 import ../music/scales { Scale, scale_of, title_of }
 import ../music/song { Meter }
 import ../music/typed { Line }
+import ../state/commands
 import ../state/studio { Burst }
 
 pub view TuneForm() {
-  <section class="panel form" aria-label="The tune">
+  live is_behind_dialog = studio.is_trying_out or commands.shows_help
+
+  // A browser has one undo for all of a page's fields, which reaches even those behind a dialog.
+  <section
+    class="panel form"
+    aria-label="The tune"
+    on.beforeinput={if @is_behind_dialog { event.prevent_default() }}
+  >
     <label>
       "Title"
       <input
