@@ -1,0 +1,48 @@
+#!/usr/bin/env node
+// Plays in real time through a large output buffer, and times every note on the audio clock.
+import assert from "node:assert/strict"
+import { test } from "node:test"
+import { setTimeout as sleep } from "node:timers/promises"
+import { withSong } from "./support/chromium.mjs"
+
+const seconds = 20
+const melody = "C4:1/2 D4:1/2 E4:1/2 F4:1/2 G4:1/2 A4:1/2 B4:1/2 G4:1/2"
+const pitches = [60, 62, 64, 65, 67, 69, 71, 67]
+
+// This runs in the page. A tone that's started late is heard late, whatever time it asks for.
+function watch(latencyHint) {
+  window.AudioContext = class extends AudioContext {
+    constructor() {
+      super({ latencyHint })
+      window.heard = { buffer: this.baseLatency, notes: [] }
+    }
+  }
+
+  const start = OscillatorNode.prototype.start
+  OscillatorNode.prototype.start = function (time) {
+    const pitch = Math.round(69 + 12 * Math.log2(this.frequency.value / 440))
+    heard.notes.push({ pitch, ms: 1000 * Math.max(time, this.context.currentTime) })
+    start.call(this, time)
+  }
+}
+
+async function play(latencyHint, report) {
+  const { buffer, notes } = await withSong({ melody }, async tab => {
+    await tab.run(watch, latencyHint)
+    await tab.pressPlay()
+    await sleep(seconds * 1000 + 500)
+    return tab.run(() => heard)
+  })
+
+  const worst = Math.max(...notes.map((note, i) => Math.abs(note.ms - notes[0].ms - 250 * i)))
+  report.diagnostic(`a buffer of ${(buffer * 1000).toFixed()} ms: worst note ${worst.toFixed()} ms out`)
+  assert(buffer >= latencyHint, "the browser didn't take the hint")
+  assert(notes.length >= seconds * 4, `only ${notes.length} notes were heard`)
+  notes.forEach((note, i) => assert.equal(note.pitch, pitches[i % 8]))
+  assert(worst <= 20, `a note was ${worst.toFixed()} ms off the beat`)
+}
+
+test("every note is heard, on a steady beat", { concurrency: true }, async all => {
+  const hints = [0.06, 0.085, 0.17]
+  await Promise.all(hints.map(hint => all.test(`with a hint of ${hint} s`, report => play(hint, report))))
+})
