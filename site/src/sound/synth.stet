@@ -1,6 +1,7 @@
 // Makes the page's sound with Web Audio: struck tones that mellow as they fade, in a small room.
 import browser
 import random
+import ./clocks { Reading }
 import ./speaker { Instrument, Speaker, Tone }
 
 // `harmonics` begins with the wave's constant part. A tone decays toward `sustain` of its volume.
@@ -22,8 +23,8 @@ data Rig { context: AudioContext, room: GainNode, bus: GainNode, waves: List<Per
 // A browser allows sound only after a click or a key press, so this is made for the first tone.
 var rig: Rig? = none
 
-// How many seconds the audio clock is ahead of the page's.
-var clock_offset = 0.0
+// What's being added to the tones' times, to put them on the audio clock.
+var clock_offset: Int? = none
 
 pub data Synth {}
 
@@ -52,12 +53,20 @@ action wake(context: AudioContext) {
   await context.resume() catch error { Log.line("the sound couldn't be started: {error}") }
 }
 
-// The audio clock moves in jumps, so reading it for each tone would make the rhythm uneven. The
-// offset is kept until the two clocks have really drifted apart.
 fn audio_time(context: AudioContext, micros: Int) -> F64 {
-  offset = context.current_time - F64(Clock.monotonic_micros()) / 1e6
-  if (offset - @clock_offset).abs() > 0.04 { @clock_offset = offset }
-  max(F64(micros) / 1e6 + @clock_offset, context.current_time)
+  reading = Reading {
+    page: Clock.monotonic_micros(),
+    audio: in_micros(context.current_time),
+    buffer: if context.supports("baseLatency") { in_micros(context.base_latency) } else { 0 },
+  }
+
+  offset = clocks.offset_at(reading, @clock_offset)
+  @clock_offset = offset
+  max(F64(micros + offset) / 1e6, context.current_time)
+}
+
+fn in_micros(seconds: F64) -> Int {
+  (seconds * 1e6).round().to_int() else panic("that's no time")
 }
 
 fn strike(ready: Rig, tone: Tone, start: F64) {
