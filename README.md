@@ -56,6 +56,7 @@ These things were decided where the brief is silent.
 - **A change is heard from the first note that's over 190 ms away.** A note that's already sounding finishes, and the one step across the moment of a change may turn round.
 - **The playhead and the shown verse move with the sound.** Which verse comes next is settled 190 ms before it starts. A peg that's picked up after that turns the page at once, and *Stay on this verse* then stays on the new one.
 - **Changing the scale never moves the beat.** If the page is ever busy for over 190 ms, it leaves out the notes that it has missed, and at most a quarter of a beat's come late. Only after five seconds, as when a laptop has slept, does it go on from where it stopped.
+- **A large output buffer delays the sound, and doesn't move the beat.** That's been tried up to 171 ms, by forcing the buffer in headless Chromium, and never on a real device. The playhead is then ahead of the sound, by the output's own delay and up to one buffer more. It can gain a further quarter of a second on a device that's slow to start, or whose clock is slow, until you next pause. The beat may slip at first if the device takes longer than that to start, or has a larger buffer than the browser reports.
 - **Triplets that were saved as a mistake,** before the page had them, aren't played until you press the button under their field, so that the tune sounds as it did.
 - **Saved data that can't be read gives a fresh start,** with no message.
 
@@ -131,6 +132,7 @@ These things were decided where the ticket is silent.
 | | Proved | Only tested |
 |-|-|-|
 | The speaker | On any tick of any verse, each note that's due gets one tone, with its pitch and its length in ticks, and nothing else does. The chords' upper voices are due on every beat. So rules 1, 2, 3 and 5 hold of the tones. A verse's length is whole bars, up to the last that has a note, a chord or a closing rest, or else one bar. | That the player goes by that length, how long a tick is, that the ticks come in turn and on time, and which verse comes next. Rule 4 rests on those. |
+| The audio clock | Say that it keeps pace with the page's, jumps by no more than the buffer that the browser reports, and starts within a quarter of a second. Then every tone's time is shifted by the same amount, and none is made late, whatever the buffer. | That a browser's clock is like that, that the synthesizer uses that shift, and following a clock that drifts or stops. |
 | A change while it plays | A tick's tones come from the arrangement as it is when they're sent, and from the verse that's shown then, or that the page is about to turn to, unless the tune is being played as written. Nothing else is sounded while it plays. Only Pause, moving the playhead or opening another tune can cut a tone short. | That tones are sent only 190 ms ahead, that the page turns as a verse is heard, and that each control makes the right change. |
 | A MIDI file | A track's events are a start and an end for each note of each verse of its parts, and no others. They're in order of time, with ends before starts. Voices that meet on a pitch play it once. | That the tracks are given the right parts and verse length, that they last to the end of the last verse, and the file's bytes. |
 | The roll | The notes that are listed for brackets are just those whose step has gone flat. The count of moved notes is right, and a frame has a row for each note that it's given. | Which verse leads into the shown one, all that's drawn from those lists, and the ghosts. |
@@ -153,7 +155,7 @@ The proofs about the speaker and about changes rest on Stet's experimental model
 - **MIDI files and links.** Generated songs, and the fullest one, are read back from both. The songs are ones that the page can write, so each is in a named scale.
 - **Opening files.** The tests in [opening/](site/src/opening) compare step 2 with the rule word for word, on generated parts. Generated tunes and the songbook's are downloaded and opened again, and files with changed bytes have to open or be refused. Shuffled editing keys are pressed in the dialog, and may change nothing that's saved. [test/files.mjs](test/files.mjs) opens three files of 2 MB from the menu, each of which kept the page busy for one or two seconds. All the files are made by the tests or the page, so none from another program has been tried.
 - **Old tunes and links.** In [triplets.tests](site/src/triplets.tests), ones from before triplets are opened, saved again and played.
-- **The synthesizer.** [test/sound.mjs](test/sound.mjs) renders the built page's sound to memory in Chromium, and measures each tone's pitch, start and end, even while the page is kept busy.
+- **The synthesizer.** [test/sound.mjs](test/sound.mjs) renders the built page's sound to memory in Chromium, and measures each tone's pitch, start and end, even while the page is kept busy. [test/buffers.mjs](test/buffers.mjs) plays for 20 seconds through buffers of 61, 87 and 171 ms. Every note has to start within 20 ms of a steady beat, and none was as much as 1 ms out.
 - **Typing.** In [typing.tests](site/src/typing.tests), both fields are checked after generated runs of edits, mistakes, reloads and changes of tune.
 - **Closing rests.** In [rests.tests](site/src/rests.tests), they're followed to the field, the roll and the speaker, through a reload, a link and another tune.
 - Drawing, dragging, scrolling to the selected note, Undo and saving.
@@ -164,7 +166,7 @@ The proofs about the speaker and about changes rest on Stet's experimental model
 |-|-|
 | music/ | The rules, with no vars or views. `roles` anchors home, the third and the fifth and pairs the other pegs, `line` refits a verse with advice from `lookahead`, `verses` joins them up, `nudges` moves single notes, and `arrangement` does the whole song. |
 | opening/ | The rules for a MIDI file. `reader` reads it, `timing` puts it on twelfths, `top_line` finds the melody, `chord_guess` the chords, and `sheet` makes the tune. |
-| sound/ | Who plays what, with the claims about tones, and the synthesizer. The claims about who may use the speaker are in app.stet. |
+| sound/ | Who plays what, with the claims about tones, the rule for the audio clock, and the synthesizer. The claims about who may use the speaker are in app.stet. |
 | state/ | The open song and its history, the player, the gestures, what's said about nudges, and the file that's being opened. |
 | views/ | What's drawn, each with its styles and page tests. |
 

@@ -21,7 +21,8 @@ function watch(latencyHint) {
   const start = OscillatorNode.prototype.start
   OscillatorNode.prototype.start = function (time) {
     const pitch = Math.round(69 + 12 * Math.log2(this.frequency.value / 440))
-    heard.notes.push({ pitch, ms: 1000 * Math.max(time, this.context.currentTime) })
+    const wait = Math.max(time - this.context.currentTime, 0)
+    heard.notes.push({ pitch, wait, ms: 1000 * Math.max(time, this.context.currentTime) })
     start.call(this, time)
   }
 }
@@ -46,3 +47,14 @@ test("every note is heard, on a steady beat", { concurrency: true }, async all =
   const hints = [0.06, 0.085, 0.17]
   await Promise.all(hints.map(hint => all.test(`with a hint of ${hint} s`, report => play(hint, report))))
 })
+
+test("a note that's tried out after a pause doesn't wait for the buffer", () =>
+  withSong({ melody }, async tab => {
+    await tab.run(watch, 0.17)
+    await tab.pressPlay()
+    await sleep(500)
+    await tab.pressPlay()
+    await tab.click((await tab.points("#played-6"))[0])
+    const { pitch, wait } = await tab.run(() => heard.notes.at(-1))
+    assert.deepEqual({ pitch, wait }, { pitch: 71, wait: 0 })
+  }))

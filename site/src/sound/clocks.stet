@@ -4,13 +4,23 @@
 // The two clocks at one moment, and the length of the buffer.
 pub data Reading { page: Int, audio: Int, buffer: Int }
 
-const most_drift = 40_000
+// How much of a tone's notice may be lost to an audio clock that runs fast.
+const most_gain = 40_000
 
-// What to add to a time on the page's clock. `kept` is what was added for the tone before.
+// How far the sound may fall behind, as it does when a device is slow to start.
+const most_lag = 250_000
+
+// What to add to a time on the page's clock. `kept` is what was added for the tone before. Any
+// change to it is heard in the rhythm, so it changes only as far as the clocks have really drifted,
+// unless one of them has stopped for a while.
 pub fn offset_at(reading: Reading, kept: Int?) -> Int {
+  // The audio clock may be about to jump by a buffer, or by two if it's only just starting.
+  fresh = max(reading.audio, reading.buffer) + reading.buffer - reading.page
+  offset = kept else return fresh
+
   ahead = reading.audio - reading.page
-  offset = kept else return ahead
-  if (ahead - offset).abs() > most_drift { ahead } else { offset }
+  nearest = offset.clamp(ahead - most_gain, ahead + 2 * reading.buffer + most_lag)
+  if (nearest - offset).abs() > most_lag { fresh } else { nearest }
 }
 
 // Whatever the buffer, and wherever in its jumps the audio clock is read, the tones are as far

@@ -23,7 +23,8 @@ data Rig { context: AudioContext, room: GainNode, bus: GainNode, waves: List<Per
 // A browser allows sound only after a click or a key press, so this is made for the first tone.
 var rig: Rig? = none
 
-// What's being added to the tones' times, to put them on the audio clock.
+// What's being added to the tones' times, to put them on the audio clock. It's none while there's
+// no beat to keep.
 var clock_offset: Int? = none
 
 pub data Synth {}
@@ -34,13 +35,23 @@ pub Synth is Speaker {
 }
 
 fn start_tone(tone: Tone, at_micros: Int) {
+  has_no_beat = @clock_offset is none and at_micros <= Clock.monotonic_micros()
   if @rig is none and window.supports("AudioContext") { @rig = build_rig() }
   ready = @rig else return
-  if ready.context.state != :running { wake(ready.context) }
-  strike(ready, tone, audio_time(ready.context, at_micros))
+  context = ready.context
+  if context.state != :running {
+    wake(context)
+
+    // Sound that has been suspended has lost the beat already.
+    if context.current_time > 0.0 { @clock_offset = none }
+  }
+
+  // A note that's being tried out doesn't wait.
+  strike(ready, tone, if has_no_beat { context.current_time } else { audio_time(context, at_micros) })
 }
 
 fn fade_out() {
+  @clock_offset = none
   ready = @rig else return
   ready.bus.gain.set_target_at_time(0.0, ready.context.current_time, release_seconds / 2.0)
   @rig = Rig { ..ready, bus: bus_into(ready.context, ready.room) }
