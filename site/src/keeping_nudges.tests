@@ -1,0 +1,71 @@
+// Typing costs nudges only if it really changes the tune.
+import test_tabs { BrowserTab, css, role }
+import ./helpers { bars, notes, says }
+import ./music/nudges { song_in }
+import ./opening/files { file_of, typed }
+import ./sound/speaker { Speaker, Tone }
+import ./views/reading { open_song }
+
+data Listener {}
+
+Listener is Speaker {
+  fn play(self, _tone: Tone, _at_micros: Int) {}
+  fn hush(self) {}
+}
+
+with test_tabs, Speaker = Listener {}
+
+fn write(tab: BrowserTab) { tab.click(role(:tab, "Write a tune")) }
+
+fn nudge_the_f(tab: BrowserTab) {
+  tab.click(role(:tab, "Refit"))
+  tab.click(css("#played-2"))
+  tab.click("Nudge up")
+}
+
+fn marked(tab: BrowserTab) -> List<Text> {
+  tab.click(role(:tab, "Refit"))
+  tab.texts(css(".note.nudged"))
+}
+
+fn press_at_end(tab: BrowserTab, field: Str, keys: [Text]) {
+  tab.press_in(field, "ctrl+end")
+  for key in keys { tab.press(key) }
+}
+
+fn open_nudged_file() -> BrowserTab {
+  tab = open_song(song_in("C4", [:blues]))
+  tab.add_file("file.mid", "audio/midi", file_of([typed("C4 E F A | G E D C")]))
+  tab.drop_files(css("h1"), ["file.mid"])
+  tab.click("Use this tune")
+  nudge_the_f(tab)
+  tab
+}
+
+test "a space keeps the nudge of a tune from a file, but a bar's rest clears it" {
+  set_time_limit(2m)
+  tab = open_nudged_file()
+  expect notes(tab) == "C E♭ G♭ B♭ G E♭ E♭ C"
+  write(tab)
+  press_at_end(tab, "Melody", ["space", "x", "backspace"])
+  expect tab.value("Melody") == "C4 E4 F4 A4 | G4 E4 D4 C4 " and not says(tab, "cleared")
+  expect marked(tab) == ["G♭"]
+  tab.reload()
+  expect marked(tab) == ["G♭"] and bars(tab) == 2
+  write(tab)
+  press_at_end(tab, "Melody", ["space", "-", ":", "4"])
+  expect says(tab, "The melody changed, so your nudge was cleared.")
+  expect marked(tab) == [] and bars(tab) == 3
+}
+
+test "a space keeps the nudge of a tune whose closing rest has been covered" {
+  tab = open_song(song_in("C4 E F A | G E -:2", [:blues]))
+  write(tab)
+  for _ in 0..6 { tab.press_in(css(".paper"), "right") }
+  for _ in 0..8 { tab.press("shift+right") }
+  nudge_the_f(tab)
+  write(tab)
+  press_at_end(tab, "Melody", ["space"])
+  expect tab.value("Melody") == "C4 E4 F4 A4 | G4 E4:3 " and not says(tab, "cleared")
+  expect marked(tab) == ["G♭"]
+}
