@@ -51,7 +51,7 @@ These things were decided where the brief is silent.
 - **The original scale** is the tune's key, with a peg for each other note that its melody or chords use. That's the choice called *As written*. Greensleeves has nine pegs, so plain *Minor* does change it.
 - **Choosing the tune's own scale means *As written*,** so that verse follows the next tune into its scale.
 - **Direction comes before role,** for chords too. If one verse would lead into another the wrong way, notes are held back from crossing the lower of the tune's first and last notes, even if that takes them off their pegs. A minor third is still raised, if every verse leaves room for that.
-- **Rests at the end count.** A tune lasts to the end of the last bar that has a note, a chord or a rest that was typed in either field, so `C4 D E F | -:4` has two bars. Editing on the roll never ends it before a typed closing rest, even one that a note has covered. Typing that line without the rest does. A rest with a note or a chord after it in its line is only a gap, so deleting what follows it on the roll shortens the tune.
+- **Rests at the end count.** A tune lasts to the end of the last bar that has a note, a chord or a rest that was typed in either field, so `C4 D E F | -:4` has two bars. Editing on the roll never ends it before a typed closing rest, even one that a note has covered. Typing that line without the rest does, though typing that only respells what the field shows changes nothing. A rest with a note or a chord after it in its line is only a gap, so deleting what follows it on the roll shortens the tune.
 - **Look ahead stops at the end of a verse,** so the step into the next may go flat.
 - **A change is heard from the first note that's over 190 ms away.** A note that's already sounding finishes, and the one step across the moment of a change may turn round.
 - **The playhead and the shown verse move with the sound.** Which verse comes next is settled 190 ms before it starts. A peg that's picked up after that turns the page at once, and *Stay on this verse* then stays on the new one.
@@ -85,7 +85,7 @@ These things were decided where the ticket is silent.
 - **Clearing one verse's nudges can drop another's,** if its first or last note relied on them for rule 4. The page says so.
 - **A nudge that's dropped while you type chords comes back** if it fits again before you leave the field.
 - **The selected note stays selected from verse to verse.** While the song plays, a nudge goes to whichever verse is shown then. While it's paused, the note is sounded.
-- **A closing rest is part of the melody,** so changing it clears the nudges. Text with a mistake, or the same melody spelled another way, doesn't.
+- **A closing rest is part of the melody,** so changing it clears the nudges. Text with a mistake doesn't, and nor does typing that leaves the notes, the rests that the field shows and the tune's length as they were.
 - **The open tune isn't another tune,** even at another tempo.
 - ***Earlier verses* keep their nudges,** until a change clears them all. So a link to the same tune, fitted the same way, doesn't cost you yours.
 
@@ -156,7 +156,7 @@ The proofs about the speaker and about changes rest on Stet's experimental model
 - **Opening files.** The tests in [opening/](site/src/opening) compare step 2 with the rule word for word, on generated parts. Generated tunes and the songbook's are downloaded and opened again, and files with changed bytes have to open or be refused. Shuffled editing keys are pressed in the dialog, and may change nothing that's saved. [test/files.mjs](test/files.mjs) opens three files of 2 MB from the menu, each of which kept the page busy for one or two seconds. All the files are made by the tests or the page, so none from another program has been tried.
 - **Old tunes and links.** In [triplets.tests](site/src/triplets.tests), ones from before triplets are opened, saved again and played.
 - **The synthesizer.** [test/sound.mjs](test/sound.mjs) renders the built page's sound to memory in Chromium, and measures each tone's pitch, start and end, even while the page is kept busy. [test/buffers.mjs](test/buffers.mjs) plays for 20 seconds through buffers of 61, 87 and 171 ms. Every note has to start within 20 ms of a steady beat, and none was as much as 1 ms out.
-- **Typing.** In [typing.tests](site/src/typing.tests), both fields are checked after generated runs of edits, mistakes, reloads and changes of tune.
+- **Typing.** In [typing.tests](site/src/typing.tests), both fields are checked after generated runs of edits, mistakes, reloads and changes of tune. In [typed.tests](site/src/music/typed.tests), typing what a field already says leaves a generated tune just as it was.
 - **Closing rests.** In [rests.tests](site/src/rests.tests), they're followed to the field, the roll and the speaker, through a reload, a link and another tune.
 - Drawing, dragging, scrolling to the selected note, Undo and saving.
 

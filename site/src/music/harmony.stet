@@ -81,6 +81,12 @@ pub HarmonyV1 is Json
 
 pub fn Harmony.at(self, beat: Int) -> Chord? { try @beats.get(beat) }
 
+// Whether two harmonies differ at most by a closing rest that their chords have covered.
+pub fn Harmony.looks_like(self, other: Harmony) -> Bool {
+  end = @beats.size * ticks_per_beat
+  @beats == other.beats and max(@rest_end, end) == max(other.rest_end, end)
+}
+
 // Sets the chord of the beats in `from..to`.
 pub fn Harmony.set(edit self, from: Int, to: Int, chord: Chord?) {
   claim every beat in 0..max_beats {

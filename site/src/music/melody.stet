@@ -91,6 +91,11 @@ pub fn Melody.of(notes: [Note], rest_end: RestEnd) -> Melody {
 
 pub fn Melody.end(self) -> Int { @notes.last()?.end() else 0 }
 
+// Whether two melodies differ at most by a closing rest that their notes have covered.
+pub fn Melody.looks_like(self, other: Melody) -> Bool {
+  @notes == other.notes and max(@rest_end, @end()) == max(other.rest_end, other.end())
+}
+
 pub fn Melody.note_at(self, tick: Int) -> Note? { @notes.first_where(note => note.sounds_at(tick)) }
 
 // Adds a note, which takes its time from any that are in its way. Returns false, and does nothing,

@@ -9,10 +9,19 @@ pub fn Line.write(self, tune: Tune) -> Text {
   if self == :melody { write_melody(tune) } else { write_harmony(tune) }
 }
 
+// Text can't show a closing rest that's covered, so a line that looks the same is left as it is.
 fn Line.read(self, text: Str, tune: Tune) -> Tune {
   match self {
-    :melody => Tune { ..tune, melody: read_melody(text), unread_melody: none }
-    :chords => Tune { ..tune, harmony: read_harmony(text, tune.beats_per_bar), unread_chords: none }
+    :melody => {
+      typed = read_melody(text)
+      melody = if typed.looks_like(tune.melody) { tune.melody } else { typed }
+      Tune { ..tune, melody, unread_melody: none }
+    }
+    :chords => {
+      typed = read_harmony(text, tune.beats_per_bar)
+      harmony = if typed.looks_like(tune.harmony) { tune.harmony } else { typed }
+      Tune { ..tune, harmony, unread_chords: none }
+    }
   }
 }
 
