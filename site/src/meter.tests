@@ -1,4 +1,5 @@
 // Choosing the meter after the chords have been typed.
+import random
 import test_tabs { BrowserTab, css, role }
 import ./helpers { bars, notes, open_blank_tune, open_tune, says }
 import ./sound/speaker { Speaker, Tone }
@@ -79,4 +80,40 @@ test "the offer waits while I listen, but goes for good once the tune has change
   expect not has_offer(tab)
   tab.click(if tab.is_disabled("Redo") { "Undo" } else { "Redo" })
   expect tab.value("Chords") == "C | C:1 F:2 | F:2 G:1 | G | C | C:1" and not has_offer(tab)
+}
+
+// What some text puts on each beat. It shares no code with the page's own reader.
+fn beats_of(text: Str, beats_per_bar: Int) -> List<Text> {
+  var beats = List<Text>()
+  for word in text.replace("|", " ").words() {
+    (name, length) = word.cut(':')
+    for _ in 0..(length?.to_int() else beats_per_bar) { beats.push(name) }
+  }
+
+  beats
+}
+
+test "whatever the chords and the meters, what was shown never comes to mean something else unsaid" {
+  set_time_limit(3m)
+  var rng = random.new(each(0..4)), meter = 4
+  tab = open_blank_tune()
+  for _ in 0..12 {
+    if tab.value("Chords").is_empty() or rng.below(3) > 0 {
+      words = List.filled_by(rng.below(4), _ => {
+        ["C", "G7", "-"][rng.below(3)] + ["", ":1", ":2", ":3"][rng.below(4)]
+      })
+
+      tab.type("Chords", (["Am:2"] + words).join(" "))
+    }
+
+    (shown, before) = (tab.value("Chords"), copy meter)
+    meter = 2 + (meter - 1 + rng.below(4)) % 5
+    tab.type("Beats a bar", "{meter}")
+    expect beats_of(tab.value("Chords"), meter) == beats_of(shown, before)
+    expect has_offer(tab) == (beats_of(shown, meter) != beats_of(shown, before))
+    if has_offer(tab) and rng.below(2) == 0 {
+      tab.click("Read them again in {meter}")
+      expect tab.value("Chords") == shown and not has_offer(tab)
+    }
+  }
 }
