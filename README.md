@@ -52,6 +52,7 @@ These things were decided where the brief is silent.
 - **Choosing the tune's own scale means *As written*,** so that verse follows the next tune into its scale.
 - **Direction comes before role,** for chords too. If one verse would lead into another the wrong way, notes are held back from crossing the lower of the tune's first and last notes, even if that takes them off their pegs. A minor third is still raised, if every verse leaves room for that.
 - **Rests at the end count.** A tune lasts to the end of the last bar that has a note, a chord or a rest that was typed in either field, so `C4 D E F | -:4` has two bars. Editing on the roll never ends it before a typed closing rest, even one that a note has covered. Typing that line without the rest does, though typing that only respells what the field shows changes nothing. A rest with a note or a chord after it in its line is only a gap, so deleting what follows it on the roll shortens the tune.
+- **Chords keep their beats when the meter changes.** If the text that the Chords field showed means something else in the new meter, the page says so, and has a button that reads that text again, as one step of Undo. There's no offer for text that has a mistake, would pass 240 beats or has only rests. Any later change to the tune ends it, even one of tempo. After a second change of meter, it's for the text that was shown just before that one.
 - **Look ahead stops at the end of a verse,** so the step into the next may go flat.
 - **A change is heard from the first note that's over 190 ms away.** A note that's already sounding finishes, and the one step across the moment of a change may turn round.
 - **The playhead and the shown verse move with the sound.** Which verse comes next is settled 190 ms before it starts. A peg that's picked up after that turns the page at once, and *Stay on this verse* then stays on the new one.
@@ -157,6 +158,7 @@ The proofs about the speaker and about changes rest on Stet's experimental model
 - **Old tunes and links.** In [triplets.tests](site/src/triplets.tests), ones from before triplets are opened, saved again and played.
 - **The synthesizer.** [test/sound.mjs](test/sound.mjs) renders the built page's sound to memory in Chromium, and measures each tone's pitch, start and end, even while the page is kept busy. [test/buffers.mjs](test/buffers.mjs) plays for 20 seconds through buffers of 61, 87 and 171 ms. Every note has to start within 20 ms of a steady beat, and none was as much as 1 ms out.
 - **Typing.** In [typing.tests](site/src/typing.tests), both fields are checked after generated runs of edits, mistakes, reloads and changes of tune. In [typed.tests](site/src/music/typed.tests), typing what a field already says leaves a generated tune just as it was.
+- **Changing the meter.** In [meter.tests](site/src/meter.tests), the offer to read the chords again is compared with a plain reading of generated text.
 - **Closing rests.** In [rests.tests](site/src/rests.tests), they're followed to the field, the roll and the speaker, through a reload, a link and another tune.
 - Drawing, dragging, scrolling to the selected note, Undo and saving.
 

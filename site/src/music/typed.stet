@@ -46,6 +46,12 @@ pub fn Line.is_spelled_by(self, text: Str, tune: Tune) -> Bool {
   (@read(text, tune) catch _ { return false }) == tune
 }
 
+// Whether some text can be read, in the tune's meter, as chords other than those that it has.
+pub fn gives_other_chords(text: Str, tune: Tune) -> Bool {
+  harmony = read_harmony(text, tune.beats_per_bar) catch _ { return false }
+  not harmony.beats.is_empty() and not harmony.looks_like(tune.harmony)
+}
+
 // Brings waiting text up to date with a change to its tune. It gives way to a line that's been
 // changed on the roll, and chords that were too long may fit in a shorter bar.
 pub fn follow_change(before: Tune, edit tune: Tune) {

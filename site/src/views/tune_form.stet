@@ -3,8 +3,8 @@ import ../music/key { Key, plain_name }
 import ../music/key_guess { better_key }
 import ../music/ring { Place, octave }
 import ../music/scales { Scale, scale_of, title_of }
-import ../music/song { Meter }
-import ../music/typed { Line }
+import ../music/song { Meter, Tune }
+import ../music/typed { Line, gives_other_chords }
 import ../state/commands
 import ../state/studio { Burst }
 
@@ -29,6 +29,7 @@ pub view TuneForm() {
       <KeyFields chosen={studio.tune.key} on.choose={studio.change(song => song.tune.key = value)}/>
       <MeterField/>
     </div>
+    <MeterAdvice/>
     <NotationField field={:melody}/>
     <NotationField field={:chords}/>
     <KeyAdvice/>
@@ -61,13 +62,48 @@ view MeterField() {
     "Beats a bar"
     <select
       value={Int(studio.tune.beats_per_bar)}
-      on.change={
-        if Meter.of(value) is some(beats) { studio.change(song => song.tune.beats_per_bar = beats) }
-      }
+      on.change={if Meter.of(value) is some(beats) { set_meter(beats) }}
     >
       for beats in 2..=6 { <option value={beats}>{beats}</option> }
     </select>
   </label>
+}
+
+// Text that the Chords field showed before a change of meter, and the tune just after that change.
+data Offer { text: Text, tune: Tune }
+
+var offer: Offer? = none
+
+// The chords keep their beats, though they may have been typed with the new meter in mind.
+fn set_meter(beats: Meter) {
+  text = text_of(:chords)
+  studio.change(song => song.tune.beats_per_bar = beats)
+  if gives_other_chords(text, studio.tune) { @offer = Offer { text, tune: studio.tune } }
+}
+
+task withdraw_offer {
+  restart on studio.saved_song.tune
+
+  if @offer?.tune != studio.saved_song.tune { @offer = none }
+}
+
+const longest_quote = 40
+
+view MeterAdvice() {
+  <div class="offer" role="status">
+    if @offer is some(offer) {
+      beats = offer.tune.beats_per_bar
+      quote = offer.text.first_bytes(longest_quote).trim()
+      <p>
+        "The chords kept their beats, but “{quote}"
+        if offer.text.size > longest_quote { "…" }
+        "” means something else with {beats} beats a bar."
+      </p>
+      <button class="small" on.click={take_text(:chords, offer.text)}>
+        "Read them again in {beats}"
+      </button>
+    }
+  </div>
 }
 
 view KeyAdvice() {
@@ -104,6 +140,12 @@ fn take_typing(line: Line, text: Str) {
   burst = if line == :melody { Burst.melody } else { :chords }
   studio.change_bit_by_bit(burst, song => line.type_in(text, edit song.tune))
   @spellings[line] = Spelling { text, written: line.write(studio.tune) }
+}
+
+// As if it had been typed, but as a step of its own.
+fn take_text(line: Line, text: Text) {
+  take_typing(line, text)
+  studio.end_burst()
 }
 
 fn text_of(line: Line) -> Text {
