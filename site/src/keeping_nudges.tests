@@ -1,7 +1,7 @@
-// Typing costs nudges only if it really changes the tune.
+// Typing costs nudges only if it really changes the tune, and undoing it brings them back.
 import test_tabs { BrowserTab, css, role }
 import ./helpers { bars, notes, says }
-import ./music/nudges { song_in }
+import ./music/nudges { nudged, song_in }
 import ./opening/files { file_of, typed }
 import ./sound/speaker { Speaker, Tone }
 import ./views/reading { open_song }
@@ -68,4 +68,77 @@ test "a space keeps the nudge of a tune whose closing rest has been covered" {
   press_at_end(tab, "Melody", ["space"])
   expect tab.value("Melody") == "C4 E4 F4 A4 | G4 E4:3 " and not says(tab, "cleared")
   expect marked(tab) == ["G♭"]
+}
+
+fn write_my_nudged_tune() -> BrowserTab {
+  tab = open_song(song_in("C4 E F A | G E C:2", [:blues], chords: "C | G7:2 C:2"))
+  nudge_the_f(tab)
+  write(tab)
+  tab
+}
+
+fn undo_in(tab: BrowserTab, field: Str, until_text: Str) {
+  tab.focus(field)
+  for _ in 0..20 {
+    if tab.value(field).trim() == until_text { return }
+    tab.press("ctrl+z")
+  }
+
+  panic("Ctrl+Z left “{tab.value(field)}”")
+}
+
+const my_melody = "C4 E4 F4 A4 | G4 E4 C4:2"
+
+test "Ctrl+Z in the Melody field brings back the nudge with the text" {
+  set_time_limit(2m)
+  tab = write_my_nudged_tune()
+  press_at_end(tab, "Melody", ["space", "D"])
+  expect says(tab, "The melody changed, so your nudge was cleared. Undo brings it back.")
+  match each("at once", "after leaving the field", "after a look at the refit") {
+    "at once" => {}
+    "after leaving the field" => tab.focus("Title")
+    else => {
+      expect marked(tab) == []
+      write(tab)
+    }
+  }
+
+  undo_in(tab, "Melody", my_melody)
+
+  // One press too many doesn't go on to take back the nudge.
+  tab.press("ctrl+z")
+  expect marked(tab) == ["G♭"]
+  tab.reload()
+  expect marked(tab) == ["G♭"]
+}
+
+// With C7's B♭, the tune's original scale is the verse's.
+test "Ctrl+Z in the Chords field brings back a nudge that a chord dropped" {
+  var song = song_in("C4 D G", [:major], chords: "C")
+  song.verses[0].ring = song.rings()[0].toggled(10)
+  tab = open_song(nudged(song, 1, :up))
+  write(tab)
+  press_at_end(tab, "Chords", ["7"])
+  expect says(tab, "Verse 1 can't keep 1 nudge.")
+  tab.click("OK")
+  press_at_end(tab, "Chords", ["space", "F"])
+  expect not says(tab, "can't keep")
+  undo_in(tab, "Chords", "C")
+  expect marked(tab) == ["E"]
+}
+
+test "typing doesn't bring back nudges that I cleared, or that were another tune's" {
+  tab = write_my_nudged_tune()
+  tab.paste("Melody", " D")
+  if each(true, false) {
+    tab.click("Undo")
+    tab.click(role(:tab, "Refit"))
+    tab.click("Clear nudges")
+    write(tab)
+  } else {
+    tab.click("New tune")
+  }
+
+  tab.type("Melody", my_melody)
+  expect marked(tab) == []
 }
