@@ -1,6 +1,9 @@
 // Typing costs nudges only if it really changes the tune, and undoing it brings them back.
+import json
+import random
 import test_tabs { BrowserTab, css, role }
 import ./helpers { bars, notes, says }
+import ./music/library { Library }
 import ./music/nudges { nudged, song_in }
 import ./opening/files { file_of, typed }
 import ./sound/speaker { Speaker, Tone }
@@ -141,4 +144,42 @@ test "typing doesn't bring back nudges that I cleared, or that were another tune
 
   tab.type("Melody", my_melody)
   expect marked(tab) == []
+}
+
+fn saved(tab: BrowserTab) -> Library {
+  text = tab.stored(:local, "library") else panic("nothing was saved")
+  json.try_decode<Library>(text) else panic("that can't be read")
+}
+
+// The melody has a covered rest, as one from a file does, and some earlier verses are nudged too.
+fn library_with_nudges() -> Library {
+  var song = song_in("C4 E F A | G E C:2", [:blues, :blues], chords: "C")
+  song.tune.melody.rest_end = 96
+  Library { song: nudged(song, 2, :up), earlier_verses: [nudged(song, 3, :up).verses] }
+}
+
+test "whatever I type, my nudges are there whenever Ctrl+Z has brought my melody back" {
+  set_time_limit(3m)
+  var rng = random.new(each(0..4))
+  (tab, mine) = (open_song(library_with_nudges().song), library_with_nudges())
+  tab.store(:local, "library", json.encode(mine))
+  write(tab)
+  for _ in 0..3 {
+    for _ in 0..1 + rng.below(3) {
+      tab.press_in("Melody", ["ctrl+home", "ctrl+end"][rng.below(2)])
+      word = ["D", "D", "-", "x", "backspace", "delete"][rng.below(6)]
+      for key in ["space", word, "space"] { tab.press(key) }
+
+      match rng.below(4) {
+        0 => press_at_end(tab, "Title", ["s"])
+        1 => tab.click("Put G7")
+        else => {}
+      }
+    }
+
+    undo_in(tab, "Melody", my_melody)
+    now = saved(tab)
+    expect now.song.verses == mine.song.verses and now.earlier_verses == mine.earlier_verses
+    expect now.song.tune.melody == mine.song.tune.melody
+  }
 }
