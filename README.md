@@ -84,7 +84,8 @@ These things were decided where the ticket is silent.
 
 - **A nudge keeps its pitch through other changes.** The chords or another verse can change the refit around it. If it would then break a rule, it's dropped, with any nudges that relied on it, and the page says why. The same goes for one in a link or a save that was made by hand. If the refit comes to agree with a nudge, it's kept, but has no mark meanwhile.
 - **Clearing one verse's nudges can drop another's,** if its first or last note relied on them for rule 4. The page says so.
-- **A nudge that's dropped while you type chords comes back** if it fits again before you leave the field.
+- **Nudges that typing has cleared or dropped come back** if Ctrl+Z in the field, or more typing, brings back their melody, and chords that they fit. The page remembers them until you change a verse, open another tune or reload.
+- **Ctrl+Z in a field takes back typing,** as the browser does. If the browser has none to take back, as after a visit to *Refit*, the key is the page's Undo, but only when that brings back nudges.
 - **The selected note stays selected from verse to verse.** While the song plays, a nudge goes to whichever verse is shown then. While it's paused, the note is sounded.
 - **A closing rest is part of the melody,** so changing it clears the nudges. Text with a mistake doesn't, and nor does typing that leaves the notes, the rests that the field shows and the tune's length as they were.
 - **The open tune isn't another tune,** even at another tempo.
@@ -139,7 +140,7 @@ These things were decided where the ticket is silent.
 | The roll | The notes that are listed for brackets are just those whose step has gone flat. The count of moved notes is right, and a frame has a row for each note that it's given. | Which verse leads into the shown one, all that's drawn from those lists, and the ghosts. |
 | Playing nudges | Each note is where the refit put it, or where its own verse nudged it, so a song with no nudges is just its refit. If no nudge is listed as dropped, they're all played. The speaker's tones come from those notes. | That a nudge is dropped only when it has to be, and that the page says so. That the roll, the link and the MIDI file have the nudged notes, and the ◆ marks. That nudges leave the chords alone. |
 | Making a nudge | It edits only its own verse's nudges, and a refused one edits nothing. | That it goes to the next peg, which notes go with it, and that it's refused only when it has to be. That it never makes another verse drop a nudge. |
-| Clearing nudges | The rule for clearing leaves none after a change of melody, key, way of fitting or tune. A new ring clears only its own verse's, though another verse may then [have to drop one](#nudging-a-note). | That the page applies that rule to every edit, what counts as another tune, and what the page says. That a link to the same tune keeps your nudges under *Earlier verses*. |
+| Clearing nudges | The rule for clearing leaves none after a change of melody, key, way of fitting or tune. A new ring clears only its own verse's, though another verse may then [have to drop one](#nudging-a-note). The rule for typing gives them all back once the melody, the key and the way of fitting are as they were, and none while the notes differ. | That the page applies those rules to every edit, and remembers the right nudges, what counts as another tune, and what the page says. That a link to the same tune keeps your nudges under *Earlier verses*. |
 | Opening a file | A time on a twelfth stays, and any other goes to the nearest quarter or third. A part whose notes then don't overlap, lie in the chosen bars and are within the limits is accepted, and comes in note for note. Step 2 never makes up a note or lengthens one. A move by octaves is the shortest that fits. The tune lasts just the chosen bars, and counts as your own. The code that reads a file, and the code that closes its dialog, save nothing. While a file's tune is shown in place of yours, no edit, Undo or Redo is saved. | Reading the file's bytes, the meter, the tempo and the pickup, which notes are left out, the chords, the suggestions and the counts. That the melody is then given that rounding and that move by octaves. That a file's tune is shown for as long as its dialog is open, and that no key there opens or deletes a tune, or changes a field behind it. That confirming opens the tune that's shown, in the way that the next row covers. |
 | Editing | A melody's notes never overlap, and there are at most 960. A chord goes on just its beats, and a ring to just its verse. Putting, moving or removing a note or a chord keeps its line's closing rest. Opening a tune or a link keeps your own tune in the menu, and a link keeps your verses' rings too, unless they're the four that the page starts with. | Telling your own tunes from the songbook's, and reading a closing rest from the text. |
 
@@ -151,7 +152,7 @@ The proofs about the speaker and about changes rest on Stet's experimental model
 - **That *Bend* moves a note only to save a step,** on generated lines where nothing is held back.
 - **Playing.** In [playing.tests](site/src/playing.tests), eight generated songs play while pegs are pressed and dragged, notes are nudged, and verses are chosen, moved, added and removed. Every tone is compared with a plain model, and the roll is read back after each change. Short tunes' marks are compared with the steps that are heard to go flat. Changes on either side of the 190 ms are tried by examples.
 - **The beat.** [slow/beat.mjs](slow/beat.mjs) plays 32 bars, 60 bars, 60 bars of triplets and the fullest song, of 960 notes at the fastest tempo, and one as full with every note nudged, for 40 seconds each in real time. Every note has to start within 20 ms of a steady beat, while scales are picked, a peg is dragged, notes are nudged and verses turn. In headless Chromium on four idle cores, none of the first four songs' notes was as much as 1 ms out, and the fullest song had about 100 ms to spare, so a machine that's half as fast may hold up a note of that one. The one with every note nudged has nothing to spare, and its worst note was 12 ms late. On a host that was short of CPU, the beat sometimes slipped by 30 to 120 ms. The playhead is behind for as long as a new ring or a nudge takes to draw, which was up to 0.16 s.
-- **Nudging.** In [nudges.tests](site/src/music/nudges.tests), runs of nudges on generated tunes of up to five notes are compared with trying every set of notes that might go along. [test/nudges.mjs](test/nudges.mjs) opens a link with 7,680 nudges in the built page.
+- **Nudging.** In [nudges.tests](site/src/music/nudges.tests), runs of nudges on generated tunes of up to five notes are compared with trying every set of notes that might go along. [test/nudges.mjs](test/nudges.mjs) opens a link with 7,680 nudges in the built page. In [keeping_nudges.tests](site/src/keeping_nudges.tests), generated typing is undone with Ctrl+Z in Chromium, and the nudges have to be back.
 - **The roll.** The notes, ghosts, marks and chords of sixteen generated songs are read back by where they're placed. The ring's lines and the chords' names are checked by examples.
 - **MIDI files and links.** Generated songs, and the fullest one, are read back from both. The songs are ones that the page can write, so each is in a named scale.
 - **Opening files.** The tests in [opening/](site/src/opening) compare step 2 with the rule word for word, on generated parts. Generated tunes and the songbook's are downloaded and opened again, and files with changed bytes have to open or be refused. Shuffled editing keys are pressed in the dialog, and may change nothing that's saved. [test/files.mjs](test/files.mjs) opens three files of 2 MB from the menu, each of which kept the page busy for one or two seconds. All the files are made by the tests or the page, so none from another program has been tried.

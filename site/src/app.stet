@@ -45,7 +45,6 @@ claim never uses player.jump_to except [
 // The menu, links, files and Delete all change tune one way, so each tune begins from its start.
 claim never uses studio.change_library except [
   tune_menu.switch_tune,
-  studio.change,
   studio.open_verses,
   studio.forget_earlier_verses,
 ]
@@ -54,6 +53,7 @@ claim never uses studio.change_library except [
 // while a file is being tried out.
 claim never uses studio.save_after except [
   studio.change_library,
+  studio.change,
   studio.change_bit_by_bit,
   studio.step_back,
   studio.step_forward,

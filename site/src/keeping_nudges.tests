@@ -172,7 +172,7 @@ test "whatever I type, my nudges are there whenever Ctrl+Z has brought my melody
 
       match rng.below(4) {
         0 => press_at_end(tab, "Title", ["s"])
-        1 => tab.click("Put G7")
+        1 => tab.press_in("Put G7", "enter")
         else => {}
       }
     }

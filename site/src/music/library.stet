@@ -51,6 +51,27 @@ pub fn Library.follow_edit(edit self, before: Song) {
   if Upheaval.of_editing(before, @song) is not none { @clear_nudges() }
 }
 
+// Gives back the nudges that there were before some typing, if it has come back to their melody.
+pub fn Library.take_back_nudges(edit self, before: Library) {
+  spec was = before.song
+  spec now = old @song
+  claim @song.tune.melody.notes == now.tune.melody.notes and @shelf == old @shelf
+  claim if now.tune.melody.notes != was.tune.melody.notes { self == old self }
+  claim if now.tune.melody == was.tune.melody
+      and now.tune.key == was.tune.key
+      and now.method == was.method {
+    @song == Song { ..now, verses: was.verses } and @earlier_verses == before.earlier_verses
+  }
+
+  if not @song.tune.melody.looks_like(before.song.tune.melody) { return }
+
+  // The text couldn't bring back a closing rest that's covered.
+  @song.tune.melody = before.song.tune.melody
+  if Upheaval.of_editing(before.song, @song) is not none { return }
+  @song.verses = before.song.verses
+  @earlier_verses = before.earlier_verses
+}
+
 // The earlier verses' nudges are for the open tune too, so they count, and are cleared with its
 // own.
 pub fn Library.nudge_count(self) -> Int {

@@ -18,7 +18,10 @@ var history = undo.History<Library>.new(max_steps: 200)
 pub type Burst = title | melody | chords | tempo
 
 var burst: Burst? = none
-var verses_before_burst = first_library.song.verses
+
+// What was saved when typing began. In a field, Ctrl+Z is the browser's and comes as more typing, so
+// the nudges have to be brought back from here. It lasts until something else changes the verses.
+var before_typing: Library? = none
 
 pub live can_undo = @history.can_undo()
 pub live can_redo = @history.can_redo()
@@ -67,6 +70,7 @@ pub fn show_verse(id: u8) { @chosen_id = id }
 
 // Makes a change as one step, and saves it.
 pub fn change_library(make_change: fn(edit Library)) {
+  @before_typing = none
   save_after(library => @history.change(edit library, it => make_change(edit it)))
 }
 
@@ -74,16 +78,13 @@ pub fn change(make_change: fn(edit Song)) {
   claim if old @is_trying_out { save_after never called }
 
   if @is_trying_out { return }
-  change_library(library => {
-    before = copy library.song.tune
-    edit_song(edit library, make_change)
-    typed.follow_change(before, edit library.song.tune)
-  })
+  save_after(library => @history.change(edit library, it => edit_song(edit it, make_change)))
 }
 
 fn edit_song(edit library: Library, make_change: fn(edit Song)) {
   (before, count) = (copy library.song, library.nudge_count())
   make_change(edit library.song)
+  typed.follow_change(before.tune, edit library.song.tune)
   library.follow_edit(before)
   if Upheaval.of_editing(before, library.song) is some(upheaval) {
     notices.tell_cleared(upheaval, count)
@@ -96,29 +97,33 @@ pub fn change_bit_by_bit(field: Burst, make_change: fn(edit Song)) {
   claim if old @is_trying_out { save_after never called }
 
   if @is_trying_out { return }
-  before = copy @saved.value
-  is_begun = @burst == field
-  if is_begun {
-    save_after(library => {
-      // A nudge that a half-typed chord has dropped gets another chance.
-      if field == :chords { library.song.verses = @verses_before_burst }
-      edit_song(edit library, make_change)
-    })
+  (before, is_begun) = (copy @saved.value, @burst == field)
+  if @before_typing is none { @before_typing = before }
+  save_after(typing: field, library => {
+    edit_song(edit library, make_change)
+    (was, now) = (before.song.tune, library.song.tune)
+    if (now.melody != was.melody or now.harmony != was.harmony) and @before_typing is some(start) {
+      library.take_back_nudges(start)
+    }
+  })
 
-    restored = @nudge_count - before.nudge_count()
-    if restored > 0 { notices.tell_restored(restored) }
-  } else {
-    @verses_before_burst = before.song.verses
-    change(make_change)
+  if not is_begun {
+    if @saved.value == before { return }
+    @history.record(before)
   }
 
-  if is_begun or @saved.value != before { @burst = field }
+  restored = @nudge_count - before.nudge_count()
+  if restored > 0 and field == :chords { notices.tell_restored(restored) }
+
+  // If more typing clears the nudges again, that's a new step, so that Undo brings them back.
+  if restored <= 0 or field != :melody { @burst = field }
 }
 
 pub fn end_burst() { @burst = none }
 
 fn forget_history() {
   @history.clear()
+  @before_typing = none
   end_burst()
   end_preview()
 }
@@ -137,18 +142,35 @@ pub fn step_forward() {
   save_after(library => { @history.redo(edit library) })
 }
 
-fn save_after(make_change: fn(edit Library)) {
+// Undoes the last step only if that brings back some nudges.
+pub fn step_back_for_nudges() {
+  var library = copy @saved.value
+  if not @history.undo(edit library) { return }
+  has_more = library.nudge_count() > @nudge_count
+  @history.redo(edit library)
+  if has_more { step_back() }
+}
+
+fn save_after(make_change: fn(edit Library), typing: Burst? = none) {
   end_burst()
   end_preview()
+  (verses, earlier) = (copy @saved.value.song.verses, copy @saved.value.earlier_verses)
   var library = copy @saved.value
   make_change(edit library)
   if library != @saved.value { @saved.set(library) }
+  if typing is none and (library.song.verses != verses or library.earlier_verses != earlier) {
+    @before_typing = none
+  }
 
   // What's saved and shared has just the nudges that are played.
   if not library.song.has_nudges() or @arrangement.clashes.is_empty() { return }
-  notices.tell_dropped(@arrangement.clashes)
   for clash in @arrangement.clashes {
     _ = library.song.verses[clash.verse].nudges.swap_remove(clash.note)
+  }
+
+  // It's no news that some more chords don't suit a nudge either.
+  if typing != :chords or library.song.verses != verses {
+    notices.tell_dropped(@arrangement.clashes)
   }
 
   @saved.set(library)

@@ -1,4 +1,5 @@
 // The tune's title and key, and its melody and chords as text.
+import widgets/shortcuts
 import ../music/key { Key, plain_name }
 import ../music/key_guess { better_key }
 import ../music/ring { Place, octave }
@@ -16,6 +17,7 @@ pub view TuneForm() {
     class="panel form"
     aria-label="The tune"
     on.beforeinput={if @is_behind_dialog { event.prevent_default() }}
+    on.keydown={if event.in_text_field and shortcuts.keys_of(event) == "mod+z" { back_up_undo() }}
   >
     <label>
       "Title"
@@ -35,6 +37,18 @@ pub view TuneForm() {
     <KeyAdvice/>
   </section>
 }
+
+// The browser forgets a field's typing when the page redraws or rewrites it. If Ctrl+Z then finds
+// nothing to take back, it still has to bring back nudges, as the page says that Undo does.
+action back_up_undo() {
+  restart if running
+
+  before = fields()
+  _ = await Window.next_frame()
+  if fields() == before { studio.step_back_for_nudges() }
+}
+
+fn fields() -> [Text; 3] { [studio.tune.title, text_of(:melody), text_of(:chords)] }
 
 pub view KeyFields(chosen: Key, on.choose: Key) {
   <label>
