@@ -183,3 +183,15 @@ test "whatever I type, my nudges are there whenever Ctrl+Z has brought my melody
     expect now.song.tune.melody == mine.song.tune.melody
   }
 }
+
+test "the message goes once the nudge is back, by Ctrl+Z or by Undo" {
+  tab = write_my_nudged_tune()
+  press_at_end(tab, "Melody", ["space", "D"])
+  expect says(tab, "your nudge was cleared")
+  undo_in(tab, "Melody", my_melody)
+  expect not says(tab, "cleared") and marked(tab) == ["G♭"]
+  tab.click(css(".choice", text: "Minor"))
+  expect says(tab, "its nudge was cleared. Undo brings it back.")
+  tab.click("Undo")
+  expect not says(tab, "cleared") and marked(tab) == ["G♭"]
+}

@@ -123,3 +123,14 @@ test "a link to the same tune leaves your nudges with your earlier verses" {
   tab.click(role(:menuitem, "Blues (nudged), Blues"))
   expect notes(tab) == as_nudged
 }
+
+test "after another change, the message still gives the news, but no longer promises Undo" {
+  tab = open_nudged()
+  tab.click(css(".choice", text: "Minor"))
+  tab.click(css(".choice", text: "Dorian"))
+  expect says(tab, "its nudge was cleared.") and not says(tab, "Undo brings")
+  tab.click("Undo")
+  expect says(tab, "its nudge was cleared. Undo brings it back.")
+  tab.click("Undo")
+  expect not says(tab, "cleared") and notes(tab) == as_nudged
+}
