@@ -1,7 +1,11 @@
+import json
+import random
 import test_tabs { BrowserTab, css, open_tab, role }
 import ../helpers { caption, drag_peg_over, grab_peg, notes, open_tune, says }
+import ../music/library { Library }
 import ../music/link
 import ../music/nudges { nudged, song_in, two_blues }
+import ../opening/files { waltz }
 import ../views/reading { open_song }
 
 with test_tabs
@@ -133,4 +137,60 @@ test "after another change, the message still gives the news, but no longer prom
   expect says(tab, "its nudge was cleared. Undo brings it back.")
   tab.click("Undo")
   expect not says(tab, "cleared") and notes(tab) == as_nudged
+}
+
+fn saved(tab: BrowserTab) -> Library {
+  text = tab.stored(:local, "library") else panic("nothing was saved")
+  json.try_decode<Library>(text) else panic("that can't be read")
+}
+
+type Step = ring | method | tempo | typing | tune | link | file | other_tab | undo
+
+fn take_step(tab: BrowserTab, step: Step, pick: Size) {
+  tab.click(role(:tab, if step == :typing { "Write a tune" } else { "Refit" }))
+  match step {
+    :ring => tab.press_in(css(".choice", text: ["Minor", "Dorian"][pick % 2]), "enter")
+    :method => tab.press_in(["Bend", "Nearest peg"][pick % 2], "enter")
+    :tempo => tab.type("Tempo", "{60 + pick}")
+    :typing => tab.paste("Melody", " D")
+    :tune => open_tune(tab, "Ode to Joy")
+    :link => {
+      var song = nudged(song_in("C4 E F A", [:blues]), 2, :up)
+      song.tune.title = "Link {pick}"
+      tab.visit("/#song={link.pack(song)}")
+    }
+    :file => {
+      tab.add_file("{pick}.mid", "audio/midi", waltz())
+      tab.type("MIDI file", "{pick}.mid")
+      tab.click("Use this tune")
+    }
+    :other_tab => {
+      var library = saved(tab)
+      library.song.tune.title.add("!")
+      tab.store(:local, "library", json.encode(library))
+    }
+    :undo => if not tab.is_disabled("Undo") { tab.click("Undo") }
+  }
+}
+
+test "whatever the page says that Undo will do, Undo does" {
+  set_time_limit(3m)
+  var rng = random.new(each(0..4)), steps = Step.all[..] + Step.all + [Step.undo, :undo, :link]
+  rng.shuffle(edit steps)
+  tab = open_nudged()
+  for i, step in steps {
+    take_step(tab, step, i)
+
+    while (says(tab, "Undo brings") or says(tab, "Undo goes back")) and rng.below(3) > 0 {
+      (before, is_of_nudges) = (saved(tab), says(tab, "Undo brings"))
+      is_of_tune = says(tab, "Undo goes back")
+      expect not tab.is_disabled("Undo")
+      tab.click("Undo")
+      if is_of_nudges {
+        expect saved(tab).nudge_count() > (if is_of_tune { 0 } else { before.nudge_count() })
+      }
+
+      if is_of_tune { expect saved(tab).song.tune.title != before.song.tune.title }
+    }
+  }
 }
