@@ -78,7 +78,7 @@ Two things always hold.
 
 **Other notes move only to keep rule 4.** A note's repeats go with it, and so does a neighbor on the same peg, if the step between them would turn round. A verse's last and first notes are neighbors too. They all go to the same peg, and are marked. If one of them can't move, none does.
 
-**Changing a verse's ring clears its nudges.** Changing the melody, the key or the way of fitting clears them all, and so does opening another tune. The page says so, and Undo brings them back.
+**Changing a verse's ring clears its nudges.** Changing the melody, the key or the way of fitting clears them all, and so does opening another tune. The page says so, and Undo brings them back. The message goes once they're back, and mentions Undo only while one Undo would do it. So does the one for opening a file or a link.
 
 These things were decided where the ticket is silent.
 
@@ -152,7 +152,7 @@ The proofs about the speaker and about changes rest on Stet's experimental model
 - **That *Bend* moves a note only to save a step,** on generated lines where nothing is held back.
 - **Playing.** In [playing.tests](site/src/playing.tests), eight generated songs play while pegs are pressed and dragged, notes are nudged, and verses are chosen, moved, added and removed. Every tone is compared with a plain model, and the roll is read back after each change. Short tunes' marks are compared with the steps that are heard to go flat. Changes on either side of the 190 ms are tried by examples.
 - **The beat.** [slow/beat.mjs](slow/beat.mjs) plays 32 bars, 60 bars, 60 bars of triplets and the fullest song, of 960 notes at the fastest tempo, and one as full with every note nudged, for 40 seconds each in real time. Every note has to start within 20 ms of a steady beat, while scales are picked, a peg is dragged, notes are nudged and verses turn. In headless Chromium on four idle cores, none of the first four songs' notes was as much as 1 ms out, and the fullest song had about 100 ms to spare, so a machine that's half as fast may hold up a note of that one. The one with every note nudged has nothing to spare, and its worst note was 12 ms late. On a host that was short of CPU, the beat sometimes slipped by 30 to 120 ms. The playhead is behind for as long as a new ring or a nudge takes to draw, which was up to 0.16 s.
-- **Nudging.** In [nudges.tests](site/src/music/nudges.tests), runs of nudges on generated tunes of up to five notes are compared with trying every set of notes that might go along. [test/nudges.mjs](test/nudges.mjs) opens a link with 7,680 nudges in the built page. In [keeping_nudges.tests](site/src/keeping_nudges.tests), generated typing is undone with Ctrl+Z in Chromium, and the nudges have to be back.
+- **Nudging.** In [nudges.tests](site/src/music/nudges.tests), runs of nudges on generated tunes of up to five notes are compared with trying every set of notes that might go along. [test/nudges.mjs](test/nudges.mjs) opens a link with 7,680 nudges in the built page. In [keeping_nudges.tests](site/src/keeping_nudges.tests), generated typing is undone with Ctrl+Z in Chromium, and the nudges have to be back. In [notices.tests](site/src/state/notices.tests), Undo has to do whatever the page says that it will, through shuffled runs of changes.
 - **The roll.** The notes, ghosts, marks and chords of sixteen generated songs are read back by where they're placed. The ring's lines and the chords' names are checked by examples.
 - **MIDI files and links.** Generated songs, and the fullest one, are read back from both. The songs are ones that the page can write, so each is in a named scale.
 - **Opening files.** The tests in [opening/](site/src/opening) compare step 2 with the rule word for word, on generated parts. Generated tunes and the songbook's are downloaded and opened again, and files with changed bytes have to open or be refused. Shuffled editing keys are pressed in the dialog, and may change nothing that's saved. [test/files.mjs](test/files.mjs) opens three files of 2 MB from the menu, each of which kept the page busy for one or two seconds. All the files are made by the tests or the page, so none from another program has been tried.
@@ -170,7 +170,7 @@ The proofs about the speaker and about changes rest on Stet's experimental model
 | music/ | The rules, with no vars or views. `roles` anchors home, the third and the fifth and pairs the other pegs, `line` refits a verse with advice from `lookahead`, `verses` joins them up, `nudges` moves single notes, and `arrangement` does the whole song. |
 | opening/ | The rules for a MIDI file. `reader` reads it, `timing` puts it on twelfths, `top_line` finds the melody, `chord_guess` the chords, and `sheet` makes the tune. |
 | sound/ | Who plays what, with the claims about tones, the rule for the audio clock, and the synthesizer. The claims about who may use the speaker are in app.stet. |
-| state/ | The open song and its history, the player, the gestures, what's said about nudges, and the file that's being opened. |
+| state/ | The open song and its history, the player, the gestures, what's said about nudges and Undo, and the file that's being opened. |
 | views/ | What's drawn, each with its styles and page tests. |
 
 It uses Stet's look, icons, tabs, menus, dialog, toasts, tooltips, shortcuts, the drop zone of uploads, extra/sortable and extra/undo. The ring and the roll don't use extra/sortable/dragging, where a finger has to rest before it lifts anything: a peg or a note should move at once. The menu opens a hidden file field, since uploads' FileButton would go when the menu closed. A file's parts are a plain list of radio buttons and checkboxes, and not extra/data_table or MultiSelect: there's nothing to sort or search for, and each part needs two choices side by side.

@@ -15,6 +15,7 @@ import ./views/help { Help }
 import ./views/method_picker { MethodPicker }
 import ./views/open_dialog { FileField, OpenDialog }
 import ./views/peg_ring { PegRing }
+import ./views/promises { Promises }
 import ./views/roll
 import ./views/scale_picker { ScalePicker }
 import ./views/score { Score }
@@ -80,6 +81,7 @@ view Page() {
     </uploads.DropZone>
     <FileField/>
     <tooltips.Tooltips/>
+    <Promises/>
     <toasts.ToastList/>
   </div>
 }

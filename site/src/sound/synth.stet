@@ -47,7 +47,11 @@ fn start_tone(tone: Tone, at_micros: Int) {
   }
 
   // A note that's being tried out doesn't wait.
-  strike(ready, tone, if has_no_beat { context.current_time } else { audio_time(context, at_micros) })
+  strike(
+    ready,
+    tone,
+    if has_no_beat { context.current_time } else { audio_time(context, at_micros) },
+  )
 }
 
 fn fade_out() {

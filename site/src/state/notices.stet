@@ -1,4 +1,4 @@
-// What the page says about nudges, such as why it has to go without some.
+// What the page says about nudges, such as why it has to go without some, and about Undo.
 import widgets/toasts
 import ../music/library { Upheaval }
 import ../music/nudges { Clash }
@@ -21,26 +21,62 @@ task show_remark {
   end_remark()
 }
 
-pub fn tell_cleared(upheaval: Upheaval, count: Int) { tell_of("{upheaval.news}, so your", count) }
+// The news of a step, and what Undo would do about it. That's true only while it's the last step.
+pub data Promise {
+  key id: Int,
+  news: Text,
+  of_undo: Text,
+  duration: Duration,
+  upheaval: Upheaval?,
+  steps_since: Int = 0,
+}
+
+const most_promises = 3
+
+pub var promises = List<Promise>()
+var next_id = 0
+
+fn promise(news: Text, of_undo: Text, duration: Duration, upheaval: Upheaval? = none) {
+  if @promises.size == most_promises { _ = @promises.remove(0) }
+  @promises.push(Promise { id: @next_id, news, of_undo, duration, upheaval })
+  @next_id += 1
+}
+
+// Follows the history a step on, or a step back with -1. A step that's undone is no longer news.
+pub fn follow_step(direction: Int) {
+  for edit it in @promises { it.steps_since += direction }
+  withdraw(it => it.steps_since < 0)
+}
+
+pub fn withdraw(is_over: fn(Promise) -> Bool) { @promises.retain(it => not is_over(it)) }
+
+// Opening what's open already isn't a step.
+pub fn tell_opened(news: Text, of_undo: Text, is_step: Bool) {
+  if is_step { promise(news, of_undo, 5s) } else { toasts.show(news) }
+}
+
+pub fn tell_cleared(upheaval: Upheaval, count: Int) {
+  tell_of("{upheaval.news}, so your", count, upheaval)
+}
 
 pub fn tell_new_rings(before: Song, after: Song) {
   for position, verse in after.verses {
     earlier = before.verses[before.position_of(verse.id) else continue]
     if verse.ring != earlier.ring {
-      tell_of("Verse {position + 1} has a new ring, so its", earlier.nudges.size)
+      tell_of("Verse {position + 1} has a new ring, so its", earlier.nudges.size, none)
     }
   }
 }
 
-fn tell_of(opening: Str, count: Int) {
+fn tell_of(opening: Str, count: Int, upheaval: Upheaval?) {
   if count == 0 { return }
-  ending = if count == 1 {
-    "nudge was cleared. Undo brings it back."
-  } else {
-    "{count} nudges were cleared. Undo brings them back."
-  }
-
-  toasts.show("{opening} {ending}", duration: reading_time)
+  (nudges, them) = if count == 1 { ("nudge was", "it") } else { ("{count} nudges were", "them") }
+  promise(
+    "{opening} {nudges} cleared.",
+    "Undo brings {them} back.",
+    reading_time,
+    upheaval: upheaval,
+  )
 }
 
 pub fn tell_dropped(clashes: [Clash]) {

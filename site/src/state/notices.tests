@@ -194,3 +194,10 @@ test "whatever the page says that Undo will do, Undo does" {
     }
   }
 }
+
+test "a link to the song that's open is no step, so nothing is said of Undo" {
+  tab = open_song(two_blues())
+  tab.visit("/#song={link.pack(two_blues())}")
+  expect says(tab, "Opened a shared song.") and not says(tab, "Undo goes back")
+  expect tab.is_disabled("Undo")
+}

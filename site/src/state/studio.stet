@@ -19,8 +19,9 @@ pub type Burst = title | melody | chords | tempo
 
 var burst: Burst? = none
 
-// What was saved when typing began. In a field, Ctrl+Z is the browser's and comes as more typing, so
-// the nudges have to be brought back from here. It lasts until something else changes the verses.
+// What was saved when typing began. In a field, Ctrl+Z is the browser's and comes as more typing,
+// so the nudges have to be brought back from here. It lasts until something else changes the
+// verses.
 var before_typing: Library? = none
 
 pub live can_undo = @history.can_undo()
@@ -68,28 +69,42 @@ pub fn set_mode(next: Mode) { @mode = next }
 
 pub fn show_verse(id: u8) { @chosen_id = id }
 
-// Makes a change as one step, and saves it.
-pub fn change_library(make_change: fn(edit Library)) {
+// Makes a change as one step, and saves it. Returns false if it changed nothing.
+pub fn change_library(make_change: fn(edit Library)) -> ignorable Bool {
+  before = copy @saved.value
   @before_typing = none
-  save_after(library => @history.change(edit library, it => make_change(edit it)))
+  save_after(make_change)
+  record_step(before)
 }
 
 pub fn change(make_change: fn(edit Song)) {
   claim if old @is_trying_out { save_after never called }
 
   if @is_trying_out { return }
-  save_after(library => @history.change(edit library, it => edit_song(edit it, make_change)))
+  before = copy @saved.value
+  save_after(library => edit_song(edit library, make_change))
+  if record_step(before) { tell_of_edit(before) }
 }
 
 fn edit_song(edit library: Library, make_change: fn(edit Song)) {
-  (before, count) = (copy library.song, library.nudge_count())
+  before = copy library.song
   make_change(edit library.song)
   typed.follow_change(before.tune, edit library.song.tune)
   library.follow_edit(before)
-  if Upheaval.of_editing(before, library.song) is some(upheaval) {
-    notices.tell_cleared(upheaval, count)
+}
+
+fn record_step(before: Library) -> Bool {
+  if @saved.value == before { return false }
+  @history.record(before)
+  notices.follow_step(1)
+  true
+}
+
+fn tell_of_edit(before: Library) {
+  if Upheaval.of_editing(before.song, @saved_song) is some(upheaval) {
+    notices.tell_cleared(upheaval, before.nudge_count())
   } else {
-    notices.tell_new_rings(before, library.song)
+    notices.tell_new_rings(before.song, @saved_song)
   }
 }
 
@@ -107,22 +122,23 @@ pub fn change_bit_by_bit(field: Burst, make_change: fn(edit Song)) {
     }
   })
 
-  if not is_begun {
-    if @saved.value == before { return }
-    @history.record(before)
-  }
-
+  if not is_begun and not record_step(before) { return }
+  @burst = field
+  tell_of_edit(before)
   restored = @nudge_count - before.nudge_count()
-  if restored > 0 and field == :chords { notices.tell_restored(restored) }
+  if restored <= 0 { return }
+  if field == :chords { return notices.tell_restored(restored) }
+  notices.withdraw(it => it.upheaval == :melody)
 
   // If more typing clears the nudges again, that's a new step, so that Undo brings them back.
-  if restored <= 0 or field != :melody { @burst = field }
+  end_burst()
 }
 
 pub fn end_burst() { @burst = none }
 
 fn forget_history() {
   @history.clear()
+  notices.withdraw(_ => true)
   @before_typing = none
   end_burst()
   end_preview()
@@ -132,14 +148,14 @@ pub fn step_back() {
   claim if old @is_trying_out { save_after never called }
 
   if @is_trying_out { return }
-  save_after(library => { @history.undo(edit library) })
+  save_after(library => if @history.undo(edit library) { notices.follow_step(-1) })
 }
 
 pub fn step_forward() {
   claim if old @is_trying_out { save_after never called }
 
   if @is_trying_out { return }
-  save_after(library => { @history.redo(edit library) })
+  save_after(library => if @history.redo(edit library) { notices.follow_step(1) })
 }
 
 // Undoes the last step only if that brings back some nudges.

@@ -1,9 +1,9 @@
 // Choosing what to take from a MIDI file, with the result to see and hear.
 import widgets/dialog
-import widgets/toasts
 import ../music/melody { half_beat }
 import ../music/song { Tune }
 import ../opening/sheet { Sheet }
+import ../state/notices
 import ../state/opening
 import ../state/player
 import ../state/studio
@@ -38,8 +38,12 @@ pub fn choose_file() { Window.click_match("#midi-file", 0) }
 fn confirm() {
   tune: Tune = copy studio.tune
   opening.close()
-  tune_menu.switch_tune(library => library.open(tune))
-  toasts.show("Opened “{tune.shown_title()}”. Undo goes back to the tune that you had.")
+  is_step = tune_menu.switch_tune(library => library.open(tune))
+  notices.tell_opened(
+    "Opened “{tune.shown_title()}”.",
+    "Undo goes back to the tune that you had.",
+    is_step,
+  )
 }
 
 pub view OpenDialog(sheet: Frozen<Sheet>) {

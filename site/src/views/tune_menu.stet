@@ -49,16 +49,17 @@ pub view NewTuneButton() {
 
 fn open(tune: Tune) { switch_tune(library => library.open(tune)) }
 
-// Makes a change that puts another tune in the open one's place.
-pub fn switch_tune(make_change: fn(edit Library)) {
+// Makes a change that puts another tune in the open one's place. Returns false if it's no step.
+pub fn switch_tune(make_change: fn(edit Library)) -> ignorable Bool {
   (before, count) = (copy studio.saved_song, studio.nudge_count)
-  studio.change_library(make_change)
+  is_step = studio.change_library(make_change)
   if Upheaval.of_opening(before, studio.saved_song) is some(upheaval) {
     notices.tell_cleared(upheaval, count)
   }
 
   player.jump_to(0)
   chord_editor.rewind()
+  is_step
 }
 
 fn start_writing() {
