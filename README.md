@@ -7,11 +7,9 @@ It's written in Stet, whose pages are experimental. It has only been tried in Ch
     stet run --watch    # serves it at http://127.0.0.1:8080
     stet prove          # proves the rules
     stet test           # runs the tests, some of them in Chromium
-    stet test --scripts # also listens to the built page, and opens the largest files and links
+    stet test --scripts # also listens to the built page, times its beat, and opens the largest files and links
     stet build && node slow/beat.mjs  # times the beat of long songs, in fifteen minutes
     stet release        # writes the site to site/dist
-
-**An open question:** should a nudge be able to move the tune's third or fifth, or a note of a verse that's *As written*? The ticket on nudging doesn't lift rules 5, 7 and 8, so [the page refuses](#nudging-a-note).
 
 ## Using it
 
@@ -48,24 +46,25 @@ If the verses keep rule 4 when each is fitted alone, the refit holds no note bac
 
 These things were decided where the brief is silent.
 
-- **The original scale** is the tune's key, with a peg for each other note that its melody or chords use. That's the choice called *As written*. Greensleeves has nine pegs, so plain *Minor* does change it.
-- **Choosing the tune's own scale means *As written*,** so that verse follows the next tune into its scale.
+- **The original scale** is the tune's key, with a peg for each other note that its melody or chords use. That's the choice called *As written*. Greensleeves has nine pegs, so plain *Minor* does change it. In the same way, *Major* plays F for the F♯ of a tune that's written in C major.
+- **Choosing a ring with just those pegs means *As written*,** so that verse follows the next tune into its scale.
 - **Direction comes before role,** for chords too. If one verse would lead into another the wrong way, notes are held back from crossing the lower of the tune's first and last notes, even if that takes them off their pegs. A minor third is still raised, if every verse leaves room for that.
 - **Rests at the end count.** A tune lasts to the end of the last bar that has a note, a chord or a rest that was typed in either field, so `C4 D E F | -:4` has two bars. Editing on the roll never ends it before a typed closing rest, even one that a note has covered. Typing that line without the rest does, though typing that only respells what the field shows changes nothing. A rest with a note or a chord after it in its line is only a gap, so deleting what follows it on the roll shortens the tune.
 - **Chords keep their beats when the meter changes.** If the text that the Chords field showed means something else in the new meter, the page says so, and has a button that reads that text again, as one step of Undo. There's no offer for text that has a mistake, would pass 240 beats or has only rests. Any later change to the tune ends it, even one of tempo. After a second change of meter, it's for the text that was shown just before that one.
 - **Look ahead stops at the end of a verse,** so the step into the next may go flat.
 - **A change is heard from the first note that's over 190 ms away.** A note that's already sounding finishes, and the one step across the moment of a change may turn round.
 - **The playhead and the shown verse move with the sound.** Which verse comes next is settled 190 ms before it starts. A peg that's picked up after that turns the page at once, and *Stay on this verse* then stays on the new one.
-- **Changing the scale never moves the beat.** If the page is ever busy for over 190 ms, it leaves out the notes that it has missed, and at most a quarter of a beat's come late. Only after five seconds, as when a laptop has slept, does it go on from where it stopped.
+- **The rhythm that's heard is the one that's written, and changing the scale never moves the beat.** If the page is ever busy for over 190 ms, it leaves out the notes that it has missed, and at most a quarter of a beat's come late. Only after five seconds, as when a laptop has slept, does it go on from where it stopped.
 - **A large output buffer delays the sound, and doesn't move the beat.** That's been tried up to 171 ms, by forcing the buffer in headless Chromium, and never on a real device. The playhead is then ahead of the sound, by the output's own delay and up to one buffer more. It can gain a further quarter of a second on a device that's slow to start, or whose clock is slow, until you next pause. The beat may slip at first if the device takes longer than that to start, or has a larger buffer than the browser reports.
 - **Triplets that were saved as a mistake,** before the page had them, aren't played until you press the button under their field, so that the tune sounds as it did.
-- **Saved data that can't be read gives a fresh start,** with no message.
+- **Saved data that can't be read gives a fresh start,** with no message, and the page doesn't offer the old data.
 
 ## Nudging a note
 
-Two things always hold.
+Three things always hold.
 
 - A nudged note is the same on the roll, in the speaker, from the link and in the MIDI file.
+- Nudges are lost only by a real change, and undoing that change brings them back.
 - A song with no nudges sounds as it did before there were any, and so do old saves and links.
 
 **The eight rules hold of nudged notes too.** So the page refuses a nudge, and says why, if it would:
@@ -76,13 +75,15 @@ Two things always hold.
 - take a note an octave from where it's written (rule 6);
 - take the tune's third or fifth off its peg, or with *Bend*, more than one peg off it (rules 7 and 8).
 
-**Other notes move only to keep rule 4.** A note's repeats go with it, and so does a neighbor on the same peg, if the step between them would turn round. A verse's last and first notes are neighbors too. They all go to the same peg, and are marked. If one of them can't move, none does.
+The owner has decided that these refusals stand, for the third, the fifth and *As written*. *Bend* is the way to move the third or the fifth. So most of a tune's notes may not move without it: 16 of the opening song's 25, in Hirajoshi or Blues. Choose it first, since it clears the nudges made so far.
+
+**Other notes move only to keep rule 4.** A repeated note can't be nudged alone: its repeats go with it, and so does a neighbor on the same peg, if the step between them would turn round. A verse's last and first notes are neighbors too. They all go to the same peg, and are marked. If one of them can't move, none does.
 
 **Changing a verse's ring clears its nudges.** Changing the melody, the key or the way of fitting clears them all, and so does opening another tune. The page says so, and Undo brings them back. The message goes once they're back, and mentions Undo only while one Undo would do it. So does the one for opening a file or a link.
 
 These things were decided where the ticket is silent.
 
-- **A nudge keeps its pitch through other changes.** The chords or another verse can change the refit around it. If it would then break a rule, it's dropped, with any nudges that relied on it, and the page says why. The same goes for one in a link or a save that was made by hand. If the refit comes to agree with a nudge, it's kept, but has no mark meanwhile.
+- **A nudge keeps its pitch through other changes.** The chords or another verse can change the refit around it. If it would then break a rule, it's dropped, with any nudges that relied on it, and the page says why. Trying a scale in another verse can do that, and so can adding a verse. Undo then brings it back, but choosing the old scale again doesn't. The same rule goes for one in a link or a save that was made by hand. If the refit comes to agree with a nudge, it's kept, but has no mark meanwhile.
 - **Clearing one verse's nudges can drop another's,** if its first or last note relied on them for rule 4. The page says so.
 - **Nudges that typing has cleared or dropped come back** if Ctrl+Z in the field, or more typing, brings back their melody, and chords that they fit. The page remembers them until you change a verse, open another tune or reload.
 - **Ctrl+Z in a field takes back typing,** as the browser does. If the browser has none to take back, as after a visit to *Refit*, the key is the page's Undo, but only when that brings back nudges.
@@ -90,6 +91,7 @@ These things were decided where the ticket is silent.
 - **A closing rest is part of the melody,** so changing it clears the nudges. Text with a mistake doesn't, and nor does typing that leaves the notes, the rests that the field shows and the tune's length as they were.
 - **The open tune isn't another tune,** even at another tempo.
 - ***Earlier verses* keep their nudges,** until a change clears them all. So a link to the same tune, fitted the same way, doesn't cost you yours.
+- **Tabs share the song, but not Undo.** A link to another tune that opens in a new tab changes the old tab too, and clears its nudges, with no message there. Only the new tab's Undo brings them back, until that tab is closed or reloaded.
 
 ## Opening a MIDI file
 
@@ -108,22 +110,24 @@ A file is of format 0 or 1, and 2 MB at most. A part is one channel of one track
 2. A note is left out if a higher one in its part starts with it, or sounds at its midpoint. A doubled note counts once. Each kept note ends by the next one's start.
 3. If the melody doesn't fit C3 to C7, it all moves by the fewest octaves that make it fit. If no move does, the notes outside are left out.
 
+Thirty-second notes aren't on twelfths, so a run of them loses some, and the rest come in uneven.
+
 **The chords** are guessed from the chosen parts' notes, other than those that are kept as the melody. The rule is that *a beat takes the chord that's held on it, or else the chord that best fits the notes around it.*
 
-- A chord is *held* if just its notes sound a sixth of a beat in. So any of the page's chords, held over its root, comes out exactly.
+- A chord is *held* if just its notes sound a sixth of a beat in. So any of the page's chords, held over its root, comes out exactly, unless its bar is taken for a broken chord.
 - The notes *around* a beat are its bar's, if one chord has them all, and otherwise its half bar's, in a bar of 2, 4 or 6. The *best fit* is the smallest chord that has them all, with its root in the bass if that can be. Failing that, it's the major or minor chord whose notes sound for longest.
 - A bar whose notes all belong to one chord, and which doesn't open with a held one, is a broken chord. It has that chord from its first note to its end. Otherwise a silent beat has no chord, so with no notes there are none.
 
-The rule has its limits. Passing notes can mislead it. It knows only the page's ten kinds of chord, so C6 becomes Am7, a ninth becomes a triad, and the bass of an inversion is lost. One or two notes are filled out to a whole chord. Broken chords change at most twice a bar, and two that add up to a seventh come out as that. So does a lone bass note and the chord after it, as when A and then C major give Am7. A note that laps a quarter of a beat or less into the next beat isn't counted there.
+The rule has its limits. Passing notes can mislead it. It knows only the page's ten kinds of chord, so C6 becomes Am7, a ninth becomes a triad, and the bass of an inversion is lost. One or two notes are filled out to a whole chord. Broken chords change at most twice a bar, and two that add up to a seventh come out as that. So does a lone bass note and the chord after it, as when A and then C major give Am7, and so does a note that hangs on from the chord before, as when B and then a held D major give Bm7. A note that laps a quarter of a beat or less into the next beat isn't counted there.
 
 These things were decided where the ticket is silent.
 
 - **"Lasts longest" is in beats,** not seconds, added up over the file. The earlier wins a tie.
-- **Bars are counted in that meter throughout,** up to the end of the longest track. After a change of meter they may not be the file's own. A shorter first bar is a pickup even if more bars like it follow.
+- **Bars are counted in that meter throughout,** up to the end of the longest track. After a change of meter they may not be the file's own. So a waltz that opens with one silent bar of 4/4 is barred a beat out, and no choice of bars mends that. A shorter first bar is a pickup even if more bars like it follow.
 - **The dialog's two counts are of the chosen bars.** *Moved* counts the kept notes whose start or end was changed in step 1. Notes that had to end sooner in step 2, and doubled ones, are reported separately. A doubled note keeps its longer length.
 - **Steps 1 and 2 look at the whole part,** and step 3 at just the chosen bars.
 - **The likely melody** is high, has one note at a time and plays for much of the song, or has a name such as "Vocal". Choosing another suggests its bars afresh. **The likely key** is major or minor, and follows the other choices until you pick one. It goes by the notes, and not by the file's key signature.
-- **Only notes, meters, tempos and names are read.** Pedals, bends and loudness aren't. A note that's never released lasts to the end of its track.
+- **Only notes, meters, tempos and names are read.** Pedals, bends and loudness aren't. A note that's never released lasts to the end of its track, even after All Notes Off. If it's high, it takes the place of the melody under it, and the dialog says only how many notes were left out.
 - **2 MB is 2,097,152 bytes.**
 - **The dialog pauses the song,** and plays the file's tune as written.
 - **Ctrl+Z in the dialog takes back only what was typed in it.** Nor does it reach your tune from the help.
