@@ -39,3 +39,31 @@ test("if the last repeat isn't nudged, the link opens without any, and says why"
     assert.match(await tab.run(() => document.body.innerText), /Verse 8 can't keep 959 nudges/)
   })
 })
+
+test("typing keeps them all or clears them all, and Ctrl+Z brings them all back", async report => {
+  await withSong(repeatedNotes(960), async tab => {
+    const saved = () => tab.run(() => localStorage.library)
+    const says = words => tab.run(words => document.body.innerText.includes(words), words)
+    const key = async options => {
+      const began = Date.now()
+      await tab.call("Input.dispatchKeyEvent", { type: "keyDown", ...options })
+      await tab.run(marked)
+      report.diagnostic(`"${options.key}" took ${Date.now() - began} ms`)
+    }
+
+    const before = await saved()
+    assert(before.length > 7680)
+    await tab.click((await tab.points("[role=tab]"))[1])
+    await tab.run(marked)
+    await tab.run(() => document.querySelector("textarea").focus())
+    await key({ key: "Home", windowsVirtualKeyCode: 36, modifiers: 2 })
+    await key({ key: " ", text: " " })
+    assert.equal(await saved(), before)
+    await tab.run(() => document.querySelector("textarea").setSelectionRange(1, 2))
+    await key({ key: "D", text: "D" })
+    assert(await says("your 7680 nudges were cleared"))
+    await key({ key: "z", windowsVirtualKeyCode: 90, modifiers: 2 })
+    assert.equal(await saved(), before)
+    assert(!(await says("cleared")))
+  })
+})
