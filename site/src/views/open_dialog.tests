@@ -307,3 +307,12 @@ test "no key in a dialog changes my tune, or what's in its fields" {
   tab.press("escape")
   expect tab.count(css("dialog")) == 0 and typing_in(tab) == my_typing
 }
+
+test "after the dialog, undoing and redoing in a field doesn't put my old typing into the tune" {
+  tab = type_my_tune("Melody")
+  drop_file(tab, "file.mid", rising_file())
+  tab.click(each("Cancel", "Use this tune"))
+  shown = typing_in(tab)
+  for key in ["ctrl+z", "ctrl+shift+z"] { tab.press_in("Melody", key) }
+  expect typing_in(tab) == shown
+}
