@@ -86,7 +86,7 @@ These things were decided where the ticket is silent.
 - **A nudge keeps its pitch through other changes.** The chords or another verse can change the refit around it. If it would then break a rule, it's dropped, with any nudges that relied on it, and the page says why. Trying a scale in another verse can do that, and so can adding a verse. Undo then brings it back, but choosing the old scale again doesn't. The same rule goes for one in a link or a save that was made by hand. If the refit comes to agree with a nudge, it's kept, but has no mark meanwhile.
 - **Clearing one verse's nudges can drop another's,** if its first or last note relied on them for rule 4. The page says so.
 - **Nudges that typing has cleared or dropped come back** if Ctrl+Z in the field, or more typing, brings back their melody, and chords that they fit. The page remembers them until you change a verse, open another tune or reload.
-- **Ctrl+Z in a field takes back typing,** as the browser does. If the browser has none to take back, as after a visit to *Refit*, the key is the page's Undo, but only when that brings back nudges.
+- **Ctrl+Z in a field takes back typing,** as the browser does. If the browser has none to take back, as after a visit to *Refit*, the key is the page's Undo, but only when that brings back nudges. Once the page has rewritten a field, as Undo or an edit on the roll does, the browser's own redo there may repeat old typing.
 - **The selected note stays selected from verse to verse.** While the song plays, a nudge goes to whichever verse is shown then. While it's paused, the note is sounded.
 - **A closing rest is part of the melody,** so changing it clears the nudges. Text with a mistake doesn't, and nor does typing that leaves the notes, the rests that the field shows and the tune's length as they were.
 - **The open tune isn't another tune,** even at another tempo.

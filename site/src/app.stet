@@ -136,7 +136,8 @@ view Refitting() {
 }
 
 view Writing() {
-  <TuneForm/>
+  // A file's tune gets fields of its own, or the browser would redo one tune's typing in the other.
+  <TuneForm key={studio.is_trying_out}/>
   <section class="panel song" aria-label="Song">
     <Toolbar><NewTuneButton/></Toolbar>
     <Editor/>

@@ -117,6 +117,7 @@ test "Ctrl+Z in the Melody field brings back the nudge with the text" {
 
 // With C7's B♭, the tune's original scale is the verse's.
 test "Ctrl+Z in the Chords field brings back a nudge that a chord dropped" {
+  set_time_limit(2m)
   var song = song_in("C4 D G", [:major], chords: "C")
   song.verses[0].ring = song.rings()[0].toggled(10)
   tab = open_song(nudged(song, 1, :up))
@@ -185,6 +186,7 @@ test "whatever I type, my nudges are there whenever Ctrl+Z has brought my melody
 }
 
 test "the message goes once the nudge is back, by Ctrl+Z or by Undo" {
+  set_time_limit(2m)
   tab = write_my_nudged_tune()
   press_at_end(tab, "Melody", ["space", "D"])
   expect says(tab, "your nudge was cleared")

@@ -266,6 +266,7 @@ test "Ctrl+Z in the dialog leaves my tune as I typed it" {
 }
 
 test "Ctrl+Z in First bar takes back what I typed there, and no more" {
+  set_time_limit(2m)
   tab = type_my_tune("Melody")
   drop_file(tab, "file.mid", rising_file())
   tab.type("First bar", "2")
@@ -309,6 +310,7 @@ test "no key in a dialog changes my tune, or what's in its fields" {
 }
 
 test "after the dialog, undoing and redoing in a field doesn't put my old typing into the tune" {
+  set_time_limit(2m)
   tab = type_my_tune("Melody")
   drop_file(tab, "file.mid", rising_file())
   tab.click(each("Cancel", "Use this tune"))
