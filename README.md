@@ -55,7 +55,7 @@ These things were decided where the brief is silent.
 - **A change is heard from the first note that's over 190 ms away.** A note that's already sounding finishes, and the one step across the moment of a change may turn round.
 - **The playhead and the shown verse move with the sound.** Which verse comes next is settled 190 ms before it starts. A peg that's picked up after that turns the page at once, and *Stay on this verse* then stays on the new one.
 - **The rhythm that's heard is the one that's written, and changing the scale never moves the beat.** If the page is ever busy for over 190 ms, it leaves out the notes that it has missed, and at most a quarter of a beat's come late. Only after five seconds, as when a laptop has slept, does it go on from where it stopped.
-- **A large output buffer delays the sound, and doesn't move the beat.** That's been tried up to 171 ms, by forcing the buffer in headless Chromium, and never on a real device. The playhead is then ahead of the sound, by the output's own delay and up to one buffer more. It can gain a further quarter of a second on a device that's slow to start, or whose clock is slow, until you next pause. The beat may slip at first if the device takes longer than that to start, or has a larger buffer than the browser reports.
+- **A large output buffer delays the sound, and doesn't move the beat.** That's been tried up to 171 ms, by forcing the buffer in headless Chromium, and never on a real device. The playhead is then ahead of the sound, by the output's own delay and up to one buffer more. Whatever the buffer, the sound doesn't hurry to catch up if a device is slow to start, drops out or has a slow clock, so the playhead can gain a further quarter of a second, until you next pause. The beat may slip at first if the device takes longer than that to start, or has a larger buffer than the browser reports.
 - **Triplets that were saved as a mistake,** before the page had them, aren't played until you press the button under their field, so that the tune sounds as it did.
 - **Saved data that can't be read gives a fresh start,** with no message, and the page doesn't offer the old data.
 
