@@ -1,7 +1,15 @@
 // Ctrl+Z and Ctrl+Shift+Z in a field go through what's been typed there, and through nothing else.
+import json
+import random
 import test_tabs { BrowserTab, css, role }
 import ./helpers { notes, open_blank_tune, open_tune, says }
+import ./music/library { Library }
+import ./music/link
+import ./music/nudges { song_in }
+import ./music/song { Song, Tune }
+import ./opening/files { file_of, typed }
 import ./sound/speaker { Speaker, Tone }
+import ./views/reading { open_song }
 
 data Listener {}
 
@@ -148,4 +156,172 @@ test "after a look at the refit, Ctrl+Z brings back the nudge, and the field kee
   press_at_end(tab, "Melody", [undo])
   expect tab.value("Melody") == "C4 E4 F4 A4 | G4 E4 C4:2" and tab.is_focused("Melody")
   expect marked(tab) == ["G♭"]
+}
+
+const fields: List<Text> = ["Title", "Melody", "Chords"]
+
+fn saved(tab: BrowserTab) -> Library {
+  text = tab.stored(:local, "library") else panic("nothing was saved")
+  json.try_decode<Library>(text) else panic("that can't be read")
+}
+
+fn save_in_other_tab(tab: BrowserTab, make_change: fn(edit Library)) {
+  var library = saved(tab)
+  make_change(edit library)
+  tab.store(:local, "library", json.encode(library))
+}
+
+// Twins look the same in every field, and have a new tune's title. The tempo tells them apart.
+fn twin(tempo: Int) -> Tune {
+  Tune { ..song_in("G4 A B C", [:blues], chords: "G").tune, tempo }
+}
+
+fn open_twins() -> BrowserTab {
+  tab = open_song(Song { ..song_in("C4", [:blues]), tune: twin(60) })
+  save_in_other_tab(tab, library => library.open(twin(61)))
+  write(tab)
+  tab
+}
+
+fn drop_twin_file(tab: BrowserTab) {
+  tab.add_file("My tune.mid", "audio/midi", file_of([typed("G4 A B C")]))
+  tab.drop_files(css("h1"), ["My tune.mid"])
+}
+
+type Way = menu | new_tune | delete | link | file | undo | redo | other_tab | deleted_in_other_tab
+
+fn open_another(tab: BrowserTab, way: Way) {
+  before = saved(tab).song
+  match way {
+    :menu => open_tune(tab, "My tune")
+    :new_tune => tab.click("New tune")
+    :delete => open_tune(tab, "Delete this tune")
+    :link => {
+      tab.visit("/#song={link.pack(Song { ..before, tune: twin(62) })}")
+      write(tab)
+    }
+    :file => {
+      drop_twin_file(tab)
+      tab.click("Use this tune")
+    }
+    :undo => while saved(tab).song.tune.tempo == before.tune.tempo { tab.click("Undo") }
+    :redo => tab.click("Redo")
+    :other_tab => save_in_other_tab(tab, library => library.open(twin(60)))
+    :deleted_in_other_tab => save_in_other_tab(tab, library => library.discard_tune())
+  }
+
+  expect saved(tab).song.tune.tempo != before.tune.tempo
+}
+
+test "however another tune is opened, the keys leave it alone, even if it looks the same" {
+  set_time_limit(3m)
+  (tab, way) = (open_twins(), each(Way.all))
+  if way is :undo | :redo { open_tune(tab, "My tune") }
+  if way == :redo { tab.click("Undo") }
+
+  // Each field is left as it was, with typing to undo and to redo. A new title would end Redo.
+  for field in fields[if way == :redo { 1 } else { 0 }..] {
+    press_at_end(tab, field, ["space", "backspace", "ctrl+home", "space", undo])
+  }
+
+  open_another(tab, way)
+  (library, texts) = (saved(tab), fields.map(field => tab.value(field)))
+  for field in fields {
+    for key in [redo, undo, undo, redo] {
+      tab.press_in(field, key)
+      expect fields.map(it => tab.value(it)) == texts and saved(tab) == library
+    }
+  }
+}
+
+// For each field, the texts that it has had since it was rewritten or its tune was opened.
+data Model { had: Map<Text, List<Text>> = Map() }
+
+fn Model.start_over(edit self, tab: BrowserTab, field: Str) { @had[field] = [tab.value(field)] }
+
+fn Model.type_in(edit self, tab: BrowserTab, field: Str, pick: Size) {
+  tab.press_in(field, ["ctrl+end", "ctrl+home", "ctrl+a"][pick % 3])
+  keys: List<Text> = match pick / 3 % 3 {
+    0 => ["space", "F", "space"]
+    1 => ["x", "backspace", "A"]
+    else => ["backspace", "delete", "space", "D"]
+  }
+
+  for key in keys {
+    tab.press(key)
+    @had.get_or_insert(field, []).push(tab.value(field))
+  }
+}
+
+type Step =
+  | roll
+  | roll_and_undo
+  | chord
+  | meter
+  | read_again
+  | home
+  | undo
+  | redo
+  | other_tune
+  | other_tab
+
+fn Model.take_step(edit self, tab: BrowserTab, step: Step, pick: Size) {
+  (before, texts) = (saved(tab), fields.map(field => tab.value(field)))
+  match step {
+    :roll | :roll_and_undo => raise_a_note(tab)
+    :chord => tab.press_in("Put G7", "enter")
+    :meter | :read_again => tab.type("Beats a bar", "{2 + pick % 3}")
+    :home => tab.type("Home note", ["C", "D", "E♭"][pick % 3])
+    :undo => if not tab.is_disabled("Undo") { tab.click("Undo") }
+    :redo => if not tab.is_disabled("Redo") { tab.click("Redo") }
+    :other_tune => if before.shelf.first() is some(tune) {
+      open_tune(tab, tune.shown_title().trim())
+    }
+    :other_tab => save_in_other_tab(tab, library => match pick % 3 {
+      0 => library.song.tune.title.add("!")
+      1 => library.song.tune.key.home = 5
+      else => library.song.method = :nearest
+    })
+  }
+
+  for i, field in fields {
+    if saved(tab).shelf != before.shelf or tab.value(field) != texts[i] { @start_over(tab, field) }
+  }
+
+  if step == :roll_and_undo { @take_step(tab, :undo, pick) }
+  if step == :read_again and says(tab, "Read them again") {
+    tab.click(css(".offer button"))
+    @start_over(tab, "Chords")
+  }
+}
+
+// Presses a key more often than there can be steps for it.
+fn Model.press_to_the_end(self, tab: BrowserTab, field: Str, key: Str) {
+  had = @had.get(field) else panic("that isn't a field")
+  others = fields.filter(other => other != field)
+  (shelf, texts) = (saved(tab).shelf, others.map(other => tab.value(other)))
+  tab.focus(field)
+  for _ in had {
+    tab.press(key)
+    expect had.has(tab.value(field)) and tab.is_focused(field)
+  }
+
+  expect tab.value(field) == if key == undo { had[0] } else { had[had.size - 1] }
+  expect others.map(other => tab.value(other)) == texts and saved(tab).shelf == shelf
+}
+
+test "the keys go through a field's typing since it was last rewritten, and no other text" {
+  set_time_limit(3m)
+  var rng = random.new(each(0..6)), model = Model {}, steps = Step.all[..] + [Step.undo]
+  rng.shuffle(edit steps)
+  tab = open_twins()
+  for field in fields { model.start_over(tab, field) }
+
+  for step in steps {
+    field = fields[rng.below(3)]
+    if rng.below(4) > 0 { model.type_in(tab, field, rng.below(9)) }
+    model.take_step(tab, step, rng.below(3))
+    if rng.below(3) == 0 { model.type_in(tab, field, rng.below(9)) }
+    for key in [undo, redo] { model.press_to_the_end(tab, field, key) }
+  }
 }
