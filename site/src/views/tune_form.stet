@@ -1,5 +1,4 @@
 // The tune's title and key, and its melody and chords as text.
-import widgets/shortcuts
 import ../music/key { Key, plain_name }
 import ../music/key_guess { better_key }
 import ../music/ring { Place, octave }
@@ -7,6 +6,7 @@ import ../music/scales { Scale, scale_of, title_of }
 import ../music/song { Meter, Tune }
 import ../music/typed { Line, gives_other_chords }
 import ../state/commands
+import ../state/field_history { field_history }
 import ../state/studio { Burst }
 
 pub view TuneForm() {
@@ -17,16 +17,8 @@ pub view TuneForm() {
     class="panel form"
     aria-label="The tune"
     on.beforeinput={if @is_behind_dialog { event.prevent_default() }}
-    on.keydown={if event.in_text_field and shortcuts.keys_of(event) == "mod+z" { back_up_undo() }}
   >
-    <label>
-      "Title"
-      <input
-        value={studio.tune.title}
-        on.input={studio.change_bit_by_bit(:title, song => song.tune.title = copy value)}
-        on.blur={studio.end_burst()}
-      />
-    </label>
+    <TitleField/>
     <div class="choices">
       <KeyFields chosen={studio.tune.key} on.choose={studio.change(song => song.tune.key = value)}/>
       <MeterField/>
@@ -38,17 +30,24 @@ pub view TuneForm() {
   </section>
 }
 
-// The browser forgets a field's typing when the page redraws or rewrites it. If Ctrl+Z then finds
-// nothing to take back, it still has to bring back nudges, as the page says that Undo does.
-action back_up_undo() {
-  restart if running
+view TitleField() {
+  live history = field_history(
+    "title",
+    studio.tune.title,
+    on.type: studio.change_bit_by_bit(:title, song => song.tune.title = copy value),
+  )
 
-  before = fields()
-  _ = await Window.next_frame()
-  if fields() == before { studio.step_back_for_nudges() }
+  <label>
+    "Title"
+    <input
+      id="title"
+      value={studio.tune.title}
+      on.input={@history.take_input(event, value)}
+      on.keydown={@history.press(event)}
+      on.blur={@history.leave()}
+    />
+  </label>
 }
-
-fn fields() -> [Text; 3] { [studio.tune.title, text_of(:melody), text_of(:chords)] }
 
 pub view KeyFields(chosen: Key, on.choose: Key) {
   <label>
@@ -175,19 +174,23 @@ fn text_of(line: Line) -> Text {
 
 view NotationField(field: Field) {
   live mistake = field.line.mistake(studio.tune)
+  live shown = text_of(field.line)
+  live history = field_history(field.name, @shown, on.type: take_typing(field.line, value))
 
   <label>
     {field.title}
     <textarea
+      id={field.name}
       aria-label={field.title}
       aria-describedby="help-{field.name}"
       aria-invalid={@mistake is not none}
       placeholder={field.example}
       spellcheck="false"
       autocapitalize="off"
-      value={text_of(field.line)}
-      on.input={take_typing(field.line, value)}
-      on.blur={studio.end_burst()}
+      value={@shown}
+      on.input={@history.take_input(event, value)}
+      on.keydown={@history.press(event)}
+      on.blur={@history.leave()}
     ></textarea>
     <small id="help-{field.name}" class.danger={@mistake is not none} aria-live="polite">
       {@mistake?.message() else field.help}

@@ -1,0 +1,96 @@
+// What Ctrl+Z and Redo go through in a text field. The browser's own steps won't do, since all the
+// fields share them, and it applies them even to text that the page has since rewritten.
+import extra/undo
+import widgets/shortcuts
+import ./studio
+
+// A field's text, cut where an edit left the caret.
+data Version { head: Text, tail: Text = "" }
+
+fn Version.text(self) -> Text { @head + @tail }
+
+// Whether an edit of this kind took up where the last one left off.
+fn Version.follows(self, last: Version, input_type: Str) -> Bool {
+  match input_type {
+    "insertText" => @tail == last.tail and @head.starts_with(last.head)
+    "deleteContentBackward" | "insertCompositionText" => @tail == last.tail
+    "deleteContentForward" => @head == last.head
+    else => false
+  }
+}
+
+type Direction = back | forward
+
+// `text` is what the field with this id shows. `on.type` gets all that's typed, undone or redone.
+pub helper field_history(id: Str, text: Text, on.type: Text) {
+  var history = undo.History<Version>.new()
+  var latest = Version { head: text }
+
+  // The kind of the edits that are being gathered into one step.
+  var run: Text? = none
+
+  task notice_rewriting {
+    restart on text
+
+    if text != @latest.text() { start_over() }
+  }
+
+  fn start_over() {
+    @history.clear()
+    @latest = Version { head: text }
+    @run = none
+  }
+
+  pub fn take_input(event: TextEvent, typed: Text) {
+    // These come from the browser's menus, and `typed` is then what its own steps made.
+    if event.input_type == "historyUndo" { return step(:back) }
+    if event.input_type == "historyRedo" { return step(:forward) }
+
+    if typed != @latest.text() {
+      head = typed.first_bytes(event.selection?.1 else typed.size)
+      next = Version { head, tail: typed[head.size..] }
+      is_new_step = @run != event.input_type or not next.follows(@latest, event.input_type)
+      if is_new_step { @history.record(@latest) }
+      @latest = next
+      @run = event.input_type
+    }
+
+    on.type(typed)
+  }
+
+  pub fn press(event: KeyEvent) {
+    keys = shortcuts.keys_of(event)
+    if keys == "mod+z" {
+      event.prevent_default()
+
+      // With no typing left, it still has to bring back nudges, as the page says that Undo does.
+      if @history.can_undo() { step(:back) } else { studio.step_back_for_nudges() }
+    } else if keys == "mod+shift+z" or (keys == "mod+y" and event.ctrl) {
+      event.prevent_default()
+      step(:forward)
+    }
+  }
+
+  fn step(direction: Direction) {
+    last = copy @latest
+    has_moved = if direction == :back {
+      @history.undo(edit @latest)
+    } else {
+      @history.redo(edit @latest)
+    }
+
+    if not has_moved { return }
+    @run = none
+    restored = @latest.text()
+    on.type(restored)
+
+    // What follows an edit is the same before and after it.
+    tail = if direction == :back { last.tail } else { @latest.tail }
+    Window.place_caret(id, restored.strip_suffix(tail) else restored)
+  }
+
+  pub fn leave() {
+    @run = none
+    studio.end_burst()
+  }
+}
