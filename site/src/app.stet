@@ -136,8 +136,7 @@ view Refitting() {
 }
 
 view Writing() {
-  // A file's tune gets fields of its own, or the browser would redo one tune's typing in the other.
-  <TuneForm key={studio.is_trying_out}/>
+  <TuneForm/>
   <section class="panel song" aria-label="Song">
     <Toolbar><NewTuneButton/></Toolbar>
     <Editor/>

@@ -234,6 +234,33 @@ test "however another tune is opened, the keys leave it alone, even if it looks 
   }
 }
 
+test "a field that I'm in keeps the focus when another tune comes, and can undo new typing" {
+  set_time_limit(2m)
+  tab = open_twins()
+  press_at_end(tab, "Melody", ["space", "D"])
+  match each("other tab", "file", "canceled file") {
+    "other tab" => open_another(tab, :other_tab)
+    "file" => open_another(tab, :file)
+    else => {
+      drop_twin_file(tab)
+      tab.click("Cancel")
+    }
+  }
+
+  expect tab.is_focused("Melody")
+  text = tab.value("Melody")
+  press_at_end(tab, "Melody", ["space", "E", undo, undo])
+  expect tab.value("Melody") == text
+}
+
+test "the Undo button leaves another field's typing to be taken back" {
+  set_time_limit(2m)
+  tab = write_first()
+  tab.click("Undo")
+  press_at_end(tab, "Title", [undo])
+  expect tab.value("Title") == "My tune" and tab.value("Melody") == ""
+}
+
 // For each field, the texts that it has had since it was rewritten or its tune was opened.
 data Model { had: Map<Text, List<Text>> = Map() }
 

@@ -37,6 +37,13 @@ fn is_another_tune(before: Tune, after: Tune) -> Bool {
   Tune { ..before, tempo: after.tempo } != after
 }
 
+// For a change that's known only by its result, as another tab's is. One's own tune can only make
+// way by going on the shelf, or by being deleted, which leaves a blank.
+pub fn Library.may_have_switched_tune(self, before: Library) -> Bool {
+  (was, now) = (before.song.tune, @song.tune)
+  @shelf != before.shelf or (is_another_tune(was, now) and not (is_own(was) and is_own(now)))
+}
+
 // Brings the nudges up to date with an edit to the song.
 pub fn Library.follow_edit(edit self, before: Song) {
   spec tune = old @song.tune

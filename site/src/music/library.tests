@@ -75,3 +75,25 @@ test "a link that's fitted another way brings its own nudges, and clears yours" 
   library.open_song(theirs)
   expect library.song == theirs and library.earlier_verses == [two_blues().verses]
 }
+
+test "opening or deleting a tune can be told from its result, either way round" {
+  mine = Tune { ..blank, melody: read_melody("C D E") }
+  some_tunes = [blank, Tune { ..blank, title: "Empty" }, tunes[0], mine, Tune { ..mine, tempo: 60 }]
+  var before = first_library
+  for _ in 0..2 { before.open(each(some_tunes)) }
+
+  var after = copy before
+  if each(true, false) { after.open(each(some_tunes)) } else { after.discard_tune() }
+  expect after.may_have_switched_tune(before) == (after != before)
+  expect before.may_have_switched_tune(after) == (after != before)
+}
+
+test "an edit to one's own tune, or to any tune's tempo or verses, isn't taken for another tune" {
+  var before = with_a_nudge(), after = with_a_nudge()
+  after.song.tune.melody = read_melody("C D E")
+  expect not after.may_have_switched_tune(before)
+  (before, after) = (first_library, first_library)
+  after.song.tune.tempo = 60
+  after.song.set_ring(0, Scale.blues.ring)
+  expect not after.may_have_switched_tune(before)
+}

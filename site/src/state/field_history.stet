@@ -29,6 +29,12 @@ pub helper field_history(id: Str, text: Text, on.type: Text) {
   // The kind of the edits that are being gathered into one step.
   var run: Text? = none
 
+  task notice_other_tune {
+    restart on studio.tune_id
+
+    start_over()
+  }
+
   task notice_rewriting {
     restart on text
 

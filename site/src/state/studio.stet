@@ -11,8 +11,17 @@ import ../music/typed
 import ./notices
 
 // Undo would erase what another tab has done, so the history ends when that tab saves.
-live saved = storage.slot("library", first_library, on.outside_change: forget_history())
-var history = undo.History<Library>.new(max_steps: 200)
+live saved = storage.slot("library", first_library, on.outside_change: follow_other_tab())
+var history = undo.History<Version>.new(max_steps: 200)
+
+data Version { library: Library, tune_id: Int }
+
+// Two tunes can look just alike, so each one that's opened gets a new id. Undo and Redo restore it.
+pub var tune_id = 0
+var tunes_opened = 0
+
+// What was saved before another tab changed it.
+var last_seen = @saved.value
 
 // A run of small changes to one field, which make one step between them.
 pub type Burst = title | melody | chords | tempo
@@ -69,6 +78,11 @@ pub fn set_mode(next: Mode) { @mode = next }
 
 pub fn show_verse(id: u8) { @chosen_id = id }
 
+pub fn note_new_tune() {
+  @tunes_opened += 1
+  @tune_id = @tunes_opened
+}
+
 // Makes a change as one step, and saves it. Returns false if it changed nothing.
 pub fn change_library(make_change: fn(edit Library)) -> ignorable Bool {
   before = copy @saved.value
@@ -95,7 +109,7 @@ fn edit_song(edit library: Library, make_change: fn(edit Song)) {
 
 fn record_step(before: Library) -> Bool {
   if @saved.value == before { return false }
-  @history.record(before)
+  @history.record(Version { library: before, tune_id: @tune_id })
   notices.follow_step(1)
   true
 }
@@ -136,7 +150,9 @@ pub fn change_bit_by_bit(field: Burst, make_change: fn(edit Song)) {
 
 pub fn end_burst() { @burst = none }
 
-fn forget_history() {
+fn follow_other_tab() {
+  if @saved.value.may_have_switched_tune(@last_seen) { note_new_tune() }
+  @last_seen = @saved.value
   @history.clear()
   notices.withdraw(_ => true)
   @before_typing = none
@@ -148,22 +164,32 @@ pub fn step_back() {
   claim if old @is_trying_out { save_after never called }
 
   if @is_trying_out { return }
-  save_after(library => if @history.undo(edit library) { notices.follow_step(-1) })
+  save_after(library => go_through_history(edit library, -1))
 }
 
 pub fn step_forward() {
   claim if old @is_trying_out { save_after never called }
 
   if @is_trying_out { return }
-  save_after(library => if @history.redo(edit library) { notices.follow_step(1) })
+  save_after(library => go_through_history(edit library, 1))
+}
+
+// Goes a step on, or a step back with -1.
+fn go_through_history(edit library: Library, direction: Int) {
+  var version = Version { library, tune_id: @tune_id }
+  has_moved = if direction < 0 { @history.undo(edit version) } else { @history.redo(edit version) }
+  if not has_moved { return }
+  @tune_id = version.tune_id
+  library = version.library
+  notices.follow_step(direction)
 }
 
 // Undoes the last step only if that brings back some nudges.
 pub fn step_back_for_nudges() {
-  var library = copy @saved.value
-  if not @history.undo(edit library) { return }
-  has_more = library.nudge_count() > @nudge_count
-  @history.redo(edit library)
+  var version = Version { library: @saved.value, tune_id: @tune_id }
+  if not @history.undo(edit version) { return }
+  has_more = version.library.nudge_count() > @nudge_count
+  @history.redo(edit version)
   if has_more { step_back() }
 }
 
@@ -174,6 +200,7 @@ fn save_after(make_change: fn(edit Library), typing: Burst? = none) {
   var library = copy @saved.value
   make_change(edit library)
   if library != @saved.value { @saved.set(library) }
+  @last_seen = library
   if typing is none and (library.song.verses != verses or library.earlier_verses != earlier) {
     @before_typing = none
   }

@@ -53,6 +53,7 @@ fn open(tune: Tune) { switch_tune(library => library.open(tune)) }
 pub fn switch_tune(make_change: fn(edit Library)) -> ignorable Bool {
   (before, count) = (copy studio.saved_song, studio.nudge_count)
   is_step = studio.change_library(make_change)
+  studio.note_new_tune()
   if Upheaval.of_opening(before, studio.saved_song) is some(upheaval) {
     notices.tell_cleared(upheaval, count)
   }
