@@ -197,3 +197,13 @@ test "the message goes once the nudge is back, by Ctrl+Z or by Undo" {
   tab.click("Undo")
   expect not says(tab, "cleared") and marked(tab) == ["G♭"]
 }
+
+test "Ctrl+Z brings back the nudge, though the text that it goes back to has a mistake" {
+  set_time_limit(2m)
+  tab = write_my_nudged_tune()
+  press_at_end(tab, "Melody", ["space", "H", "shift+left", "D"])
+  expect says(tab, "your nudge was cleared")
+  tab.press("ctrl+z")
+  expect tab.value("Melody") == "{my_melody} H" and not says(tab, "cleared")
+  expect marked(tab) == ["G♭"] and notes(tab) == "C E♭ G♭ B♭ G E♭ C"
+}
