@@ -5,7 +5,7 @@ import test_tabs { BrowserTab, css, role }
 import ./helpers { notes, open_blank_tune, open_tune, says }
 import ./music/library { Library }
 import ./music/link
-import ./music/nudges { song_in }
+import ./music/nudges { nudged, song_in, two_blues }
 import ./music/song { Song, Tune }
 import ./opening/files { file_of, typed }
 import ./sound/speaker { Speaker, Tone }
@@ -350,5 +350,30 @@ test "the keys go through a field's typing since it was last rewritten, and no o
     model.take_step(tab, step, rng.below(3))
     if rng.below(3) == 0 { model.type_in(tab, field, rng.below(9)) }
     for key in [undo, redo] { model.press_to_the_end(tab, field, key) }
+  }
+}
+
+test "whatever text the keys bring back, the song is as it was with that text, nudges and all" {
+  set_time_limit(3m)
+  var rng = random.new(each(0..4))
+  (tab, field) = (open_song(nudged(two_blues(), 2, :up)), each("Melody", "Chords"))
+  write(tab)
+
+  // A paste is one step. Each has a different number of spaces, so that the text changes.
+  var versions = [(tab.value(field), saved(tab))].list()
+  for spaces in 1..=6 {
+    tab.press_in(field, "ctrl+a")
+    tab.paste(
+      field,
+      versions[0].0 + " ".repeat(spaces) + ["", "D", "F:2", "H", "D H"][rng.below(5)],
+    )
+    versions.push((tab.value(field), saved(tab)))
+  }
+
+  for (key, expected) in [(undo, versions.reversed()), (redo, versions)] {
+    for version in expected[1..] {
+      tab.press(key)
+      expect (tab.value(field), saved(tab)) == version
+    }
   }
 }
