@@ -32,6 +32,11 @@ pub fn Line.type_in(self, text: Str, edit tune: Tune) {
   }
 }
 
+// Text with a mistake can't say what was played under it, so undoing back to some needs this too.
+pub fn Line.put_back(self, earlier: Tune, edit tune: Tune) {
+  if self == :melody { tune.melody = earlier.melody } else { tune.harmony = earlier.harmony }
+}
+
 pub fn Line.unread(self, tune: Tune) -> Text? {
   if self == :melody { tune.unread_melody } else { tune.unread_chords }
 }
@@ -55,8 +60,14 @@ pub fn gives_other_chords(text: Str, tune: Tune) -> Bool {
 // Brings waiting text up to date with a change to its tune. It gives way to a line that's been
 // changed on the roll, and chords that were too long may fit in a shorter bar.
 pub fn follow_change(before: Tune, edit tune: Tune) {
-  if tune.melody != before.melody { tune.unread_melody = none }
-  if tune.harmony != before.harmony { tune.unread_chords = none }
+  if tune.melody != before.melody and tune.unread_melody == before.unread_melody {
+    tune.unread_melody = none
+  }
+
+  if tune.harmony != before.harmony and tune.unread_chords == before.unread_chords {
+    tune.unread_chords = none
+  }
+
   if tune.beats_per_bar != before.beats_per_bar and Line.chords.unread(tune) is some(text) {
     Line.chords.type_in(text, edit tune)
   }

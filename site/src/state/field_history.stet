@@ -2,10 +2,14 @@
 // fields share them, and it applies them even to text that the page has since rewritten.
 import extra/undo
 import widgets/shortcuts
+import ../music/song { Tune }
 import ./studio
 
-// A field's text, cut where an edit left the caret.
-data Version { head: Text, tail: Text = "" }
+// `earlier` is for text that's undone or redone, and is the tune as it was with that text.
+pub data Typing { text: Text, earlier: Tune? = none }
+
+// A field's text, cut where an edit left the caret, and the tune as it was then.
+data Version { head: Text, tail: Text = "", tune: Tune }
 
 fn Version.text(self) -> Text { @head + @tail }
 
@@ -22,9 +26,9 @@ fn Version.follows(self, last: Version, input_type: Str) -> Bool {
 type Direction = back | forward
 
 // `text` is what the field with this id shows. `on.type` gets all that's typed, undone or redone.
-pub helper field_history(id: Str, text: Text, on.type: Text) {
+pub helper field_history(id: Str, text: Text, on.type: Typing) {
   var history = undo.History<Version>.new()
-  var latest = Version { head: text }
+  var latest = Version { head: text, tune: studio.saved_song.tune }
 
   // The kind of the edits that are being gathered into one step.
   var run: Text? = none
@@ -43,7 +47,7 @@ pub helper field_history(id: Str, text: Text, on.type: Text) {
 
   fn start_over() {
     @history.clear()
-    @latest = Version { head: text }
+    @latest = Version { head: text, tune: studio.saved_song.tune }
     @run = none
   }
 
@@ -52,16 +56,14 @@ pub helper field_history(id: Str, text: Text, on.type: Text) {
     if event.input_type == "historyUndo" { return step(:back) }
     if event.input_type == "historyRedo" { return step(:forward) }
 
-    if typed != @latest.text() {
-      head = typed.first_bytes(event.selection?.1 else typed.size)
-      next = Version { head, tail: typed[head.size..] }
-      is_new_step = @run != event.input_type or not next.follows(@latest, event.input_type)
-      if is_new_step { @history.record(@latest) }
-      @latest = next
-      @run = event.input_type
-    }
-
-    on.type(typed)
+    on.type(Typing { text: typed })
+    if typed == @latest.text() { return }
+    head = typed.first_bytes(event.selection?.1 else typed.size)
+    next = Version { head, tail: typed[head.size..], tune: studio.saved_song.tune }
+    is_new_step = @run != event.input_type or not next.follows(@latest, event.input_type)
+    if is_new_step { @history.record(@latest) }
+    @latest = next
+    @run = event.input_type
   }
 
   pub fn press(event: KeyEvent) {
@@ -88,7 +90,7 @@ pub helper field_history(id: Str, text: Text, on.type: Text) {
     if not has_moved { return }
     @run = none
     restored = @latest.text()
-    on.type(restored)
+    on.type(Typing { text: restored, earlier: @latest.tune })
 
     // What follows an edit is the same before and after it.
     tail = if direction == :back { last.tail } else { @latest.tail }

@@ -34,7 +34,7 @@ view TitleField() {
   live history = field_history(
     "title",
     studio.tune.title,
-    on.type: studio.change_bit_by_bit(:title, song => song.tune.title = copy value),
+    on.type: studio.change_bit_by_bit(:title, song => song.tune.title = copy value.text),
   )
 
   <label>
@@ -149,9 +149,13 @@ data Spelling { text: Text, written: Text }
 
 var spellings = Map<Line, Spelling>()
 
-fn take_typing(line: Line, text: Str) {
+fn take_typing(line: Line, text: Str, earlier: Tune? = none) {
   burst = if line == :melody { Burst.melody } else { :chords }
-  studio.change_bit_by_bit(burst, song => line.type_in(text, edit song.tune))
+  studio.change_bit_by_bit(burst, song => {
+    if earlier is some(tune) { line.put_back(tune, edit song.tune) }
+    line.type_in(text, edit song.tune)
+  })
+
   @spellings[line] = Spelling { text, written: line.write(studio.tune) }
 }
 
@@ -175,7 +179,7 @@ fn text_of(line: Line) -> Text {
 view NotationField(field: Field) {
   live mistake = field.line.mistake(studio.tune)
   live shown = text_of(field.line)
-  live history = field_history(field.name, @shown, on.type: take_typing(field.line, value))
+  live history = field_history(field.name, @shown, on.type: take_typing(field.line, value.text, earlier: value.earlier))
 
   <label>
     {field.title}
