@@ -65,5 +65,9 @@ test("typing keeps them all or clears them all, and Ctrl+Z brings them all back"
     await key({ key: "z", windowsVirtualKeyCode: 90, modifiers: 2 })
     assert.equal(await saved(), before)
     assert(!(await says("cleared")))
+    await key({ key: "Z", windowsVirtualKeyCode: 90, modifiers: 10 })
+    assert(await says("your 7680 nudges were cleared"))
+    await key({ key: "z", windowsVirtualKeyCode: 90, modifiers: 2 })
+    assert.equal(await saved(), before)
   })
 })
