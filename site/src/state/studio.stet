@@ -20,7 +20,7 @@ data Version { library: Library, tune_id: Int }
 pub var tune_id = 0
 var tunes_opened = 0
 
-// What was saved before another tab changed it.
+// What this tab last saved or heard, to compare with what another tab saves.
 var last_seen = @saved.value
 
 // A run of small changes to one field, which make one step between them.

@@ -179,7 +179,11 @@ fn text_of(line: Line) -> Text {
 view NotationField(field: Field) {
   live mistake = field.line.mistake(studio.tune)
   live shown = text_of(field.line)
-  live history = field_history(field.name, @shown, on.type: take_typing(field.line, value.text, earlier: value.earlier))
+  live history = field_history(
+    field.name,
+    @shown,
+    on.type: take_typing(field.line, value.text, earlier: value.earlier),
+  )
 
   <label>
     {field.title}
