@@ -86,12 +86,30 @@ These things were decided where the ticket is silent.
 - **A nudge keeps its pitch through other changes.** The chords or another verse can change the refit around it. If it would then break a rule, it's dropped, with any nudges that relied on it, and the page says why. Trying a scale in another verse can do that, and so can adding a verse. Undo then brings it back, but choosing the old scale again doesn't. The same rule goes for one in a link or a save that was made by hand. If the refit comes to agree with a nudge, it's kept, but has no mark meanwhile.
 - **Clearing one verse's nudges can drop another's,** if its first or last note relied on them for rule 4. The page says so.
 - **Nudges that typing has cleared or dropped come back** if Ctrl+Z in the field, or more typing, brings back their melody, and chords that they fit. The page remembers them until you change a verse, open another tune or reload.
-- **Ctrl+Z in a field takes back typing,** as the browser does. If the browser has none to take back, as after a visit to *Refit*, the key is the page's Undo, but only when that brings back nudges. Once the page has rewritten a field, as Undo or an edit on the roll does, the browser's own redo there may repeat old typing.
+- **Ctrl+Z in a field [takes back typing](#undoing-typing).** If the field has none to take back, as after a visit to *Refit*, the key is the page's Undo, but only when that brings back nudges.
 - **The selected note stays selected from verse to verse.** While the song plays, a nudge goes to whichever verse is shown then. While it's paused, the note is sounded.
 - **A closing rest is part of the melody,** so changing it clears the nudges. Text with a mistake doesn't, and nor does typing that leaves the notes, the rests that the field shows and the tune's length as they were.
 - **The open tune isn't another tune,** even at another tempo.
 - ***Earlier verses* keep their nudges,** until a change clears them all. So a link to the same tune, fitted the same way, doesn't cost you yours.
 - **Tabs share the song, but not Undo.** A link to another tune that opens in a new tab changes the old tab too, and clears its nudges, with no message there. Only the new tab's Undo brings them back, until that tab is closed or reloaded.
+
+## Undoing typing
+
+Two things always hold.
+
+- What you type in one tune never changes another.
+- Undoing and redoing in a field only ever gives text that the field has had in this tune.
+
+In Title, Melody and Chords, Ctrl+Z takes back typing, and Ctrl+Shift+Z or Ctrl+Y redoes it. **They reach only what's been typed since another tune was opened, or the page rewrote that field,** as Undo, an edit on the roll or a new meter may. Further presses do nothing, except that Ctrl+Z can [bring back nudges](#nudging-a-note). The field keeps the focus, and the Undo and Redo buttons still reach the older changes.
+
+These things were decided where the ticket is silent.
+
+- **Each field has its own steps,** so the keys never take back another field's typing. A run of typing or of deleting in one place is a step, and so is a paste. A visit to *Refit* ends them all.
+- **Going back to text with a mistake** also brings back the notes or chords that were played then, and so their nudges.
+- **Choosing any tune from the menu ends the steps,** even the one that's open. So do Delete, and an Undo or Redo that changes tune.
+- **Another tab ends them too, if it may have opened a tune.** An edit there to a tune that's empty or from the songbook can't be told from that, unless it's of the tempo.
+- **A field remembers how you last spelled it,** so another tune with just the same notes or chords is shown in that spelling. Nothing of that is saved.
+- **Undo and Redo in the browser's own menus go through the same steps.** But the browser decides when to offer them, and for which field, so they may move the focus, and Redo there may not be offered after Ctrl+Z.
 
 ## Opening a MIDI file
 
@@ -163,6 +181,7 @@ The proofs about the speaker and about changes rest on Stet's experimental model
 - **Old tunes and links.** In [triplets.tests](site/src/triplets.tests), ones from before triplets are opened, saved again and played.
 - **The synthesizer.** [test/sound.mjs](test/sound.mjs) renders the built page's sound to memory in Chromium, and measures each tone's pitch, start and end, even while the page is kept busy. [test/buffers.mjs](test/buffers.mjs) plays for 20 seconds through buffers of 61, 87 and 171 ms. Every note has to start within 20 ms of a steady beat, and none was as much as 1 ms out.
 - **Typing.** In [typing.tests](site/src/typing.tests), both fields are checked after generated runs of edits, mistakes, reloads and changes of tune. In [typed.tests](site/src/music/typed.tests), typing what a field already says leaves a generated tune just as it was.
+- **Undoing typing.** In [undoing_typing.tests](site/src/undoing_typing.tests), a tune that looks just the same is opened in nine ways, and the keys have to leave it alone. Through shuffled runs of typing and rewriting, they have to give just the texts that their field has had since. [test/typing.mjs](test/typing.mjs) tries the commands of the browser's menus, and an input method.
 - **Changing the meter.** In [meter.tests](site/src/meter.tests), the offer to read the chords again is compared with a plain reading of generated text.
 - **Closing rests.** In [rests.tests](site/src/rests.tests), they're followed to the field, the roll and the speaker, through a reload, a link and another tune.
 - Drawing, dragging, scrolling to the selected note, Undo and saving.
@@ -174,7 +193,7 @@ The proofs about the speaker and about changes rest on Stet's experimental model
 | music/ | The rules, with no vars or views. `roles` anchors home, the third and the fifth and pairs the other pegs, `line` refits a verse with advice from `lookahead`, `verses` joins them up, `nudges` moves single notes, and `arrangement` does the whole song. |
 | opening/ | The rules for a MIDI file. `reader` reads it, `timing` puts it on twelfths, `top_line` finds the melody, `chord_guess` the chords, and `sheet` makes the tune. |
 | sound/ | Who plays what, with the claims about tones, the rule for the audio clock, and the synthesizer. The claims about who may use the speaker are in app.stet. |
-| state/ | The open song and its history, the player, the gestures, what's said about nudges and Undo, and the file that's being opened. |
+| state/ | The open song and its history, the player, the gestures, each field's steps of typing, what's said about nudges and Undo, and the file that's being opened. |
 | views/ | What's drawn, each with its styles and page tests. |
 
 It uses Stet's look, icons, tabs, menus, dialog, toasts, tooltips, shortcuts, the drop zone of uploads, extra/sortable and extra/undo. The ring and the roll don't use extra/sortable/dragging, where a finger has to rest before it lifts anything: a peg or a note should move at once. The menu opens a hidden file field, since uploads' FileButton would go when the menu closed. A file's parts are a plain list of radio buttons and checkboxes, and not extra/data_table or MultiSelect: there's nothing to sort or search for, and each part needs two choices side by side.
