@@ -6,15 +6,9 @@ import ./helpers { bars, notes, says }
 import ./music/library { Library }
 import ./music/nudges { nudged, song_in }
 import ./opening/files { file_of, typed }
-import ./sound/speaker { Speaker, Tone }
+import ./sound/listener { Listener }
+import ./sound/speaker { Speaker }
 import ./views/reading { open_song }
-
-data Listener {}
-
-Listener is Speaker {
-  fn play(self, _tone: Tone, _at_micros: Int) {}
-  fn hush(self) {}
-}
 
 with test_tabs, Speaker = Listener {}
 

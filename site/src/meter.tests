@@ -1,15 +1,9 @@
 // Choosing the meter after the chords have been typed.
 import random
-import test_tabs { BrowserTab, css, role }
+import test_tabs { BrowserTab, role }
 import ./helpers { bars, notes, open_blank_tune, open_tune, says }
-import ./sound/speaker { Speaker, Tone }
-
-data Listener {}
-
-Listener is Speaker {
-  fn play(self, _tone: Tone, _at_micros: Int) {}
-  fn hush(self) {}
-}
+import ./sound/listener { Listener }
+import ./sound/speaker { Speaker }
 
 with test_tabs, Speaker = Listener {}
 

@@ -12,15 +12,9 @@ import ./music/scales { Scale }
 import ./music/sketch { tuneful_sketch }
 import ./music/song { Song, Tune, Verse, without_nudges }
 import ./music/songbook { blank }
+import ./sound/listener { Listener }
 import ./sound/speaker { Instrument, Speaker, Tone }
 import ./views/reading { expect_verse_shown, open_song, playhead_tick, ring_shown }
-
-data Listener {}
-
-Listener is Speaker {
-  fn play(self, _tone: Tone, _at_micros: Int) {}
-  fn hush(self) {}
-}
 
 with test_tabs, Speaker = Listener {}
 

@@ -1,18 +1,12 @@
 // Follows a closing rest from the text to the roll and the speaker, and through all that keeps it.
-import test_tabs { BrowserTab, css, open_blank_tab, open_tab, role, wait }
+import test_tabs { BrowserTab, open_blank_tab, open_tab, role, wait }
 import ./helpers { bars, chords, copied_link, open_blank_tune, open_tune }
 import ./music/scales { Scale }
 import ./music/song { Song, Tune, Verse }
 import ./music/songbook { blank }
-import ./sound/speaker { Speaker, Tone }
+import ./sound/listener { Listener }
+import ./sound/speaker { Speaker }
 import ./views/reading { open_song }
-
-data Listener {}
-
-Listener is Speaker {
-  fn play(self, _tone: Tone, _at_micros: Int) {}
-  fn hush(self) {}
-}
 
 with test_tabs, Speaker = Listener {}
 

@@ -6,15 +6,9 @@ import ./helpers { bars, copied_link, notes, open_blank_tune, open_tune }
 import ./music/scales { Scale }
 import ./music/song { Song, Tune, Verse }
 import ./music/songbook { blank }
-import ./sound/speaker { Speaker, Tone }
+import ./sound/listener { Listener }
+import ./sound/speaker { Speaker }
 import ./views/reading { open_song }
-
-data Listener {}
-
-Listener is Speaker {
-  fn play(self, _tone: Tone, _at_micros: Int) {}
-  fn hush(self) {}
-}
 
 with test_tabs, Speaker = Listener {}
 

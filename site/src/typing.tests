@@ -6,14 +6,8 @@ import ./helpers { open_blank_tune, open_tune }
 import ./music/library { Library }
 import ./music/notation { read_harmony, read_melody }
 import ./music/song { Tune }
-import ./sound/speaker { Speaker, Tone }
-
-data Listener {}
-
-Listener is Speaker {
-  fn play(self, _tone: Tone, _at_micros: Int) {}
-  fn hush(self) {}
-}
+import ./sound/listener { Listener }
+import ./sound/speaker { Speaker }
 
 with test_tabs, Speaker = Listener {}
 

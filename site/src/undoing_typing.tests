@@ -8,15 +8,9 @@ import ./music/link
 import ./music/nudges { nudged, song_in, two_blues }
 import ./music/song { Song, Tune }
 import ./opening/files { file_of, typed }
-import ./sound/speaker { Speaker, Tone }
+import ./sound/listener { Listener }
+import ./sound/speaker { Speaker }
 import ./views/reading { open_song }
-
-data Listener {}
-
-Listener is Speaker {
-  fn play(self, _tone: Tone, _at_micros: Int) {}
-  fn hush(self) {}
-}
 
 with test_tabs, Speaker = Listener {}
 

@@ -3,21 +3,10 @@ import ../helpers { caption, drag_peg_over, grab_peg, move_verse_later, open_in,
 import ../music/link
 import ../music/song { Song }
 import ../music/songbook { tunes }
+import ../sound/listener { Listener, heard_on }
 import ../views/reading { playhead_tick }
 
-data Listener {}
-
-Listener is Speaker {
-  fn play(self, _tone: Tone, _at_micros: Int) {}
-  fn hush(self) {}
-}
-
 with test_tabs, Speaker = Listener {}
-
-fn heard_on(instrument: Instrument) -> List<Int> {
-  tones = Speaker.play.calls.map(call => call.args.tone)
-  tones.filter(tone => tone.instrument == instrument).map(tone => tone.pitch)
-}
 
 // A verse of the first song is 27 beats, at two a second.
 const verse_length = 13.5s

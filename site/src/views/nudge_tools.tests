@@ -5,15 +5,9 @@ import ../music/midi { midi_file }
 import ../music/nudges { nudged, song_in, two_blues }
 import ../music/scales { Scale }
 import ../music/song { Song }
-import ../sound/speaker { Speaker, Tone }
+import ../sound/listener { Listener }
+import ../sound/speaker { Speaker }
 import ./reading { open_song }
-
-data Listener {}
-
-Listener is Speaker {
-  fn play(self, _tone: Tone, _at_micros: Int) {}
-  fn hush(self) {}
-}
 
 with test_tabs, Speaker = Listener {}
 

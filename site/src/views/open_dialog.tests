@@ -2,15 +2,9 @@ import random
 import test_tabs { BrowserTab, css, open_tab, role, wait }
 import ../helpers { bars, chords, copied_link, notes, open_blank_tune, open_in, open_tune, verses }
 import ../opening/files { by_hand, drums, file_of, long_bass, named, typed, waltz }
-import ../sound/speaker { Instrument, Speaker, Tone }
+import ../sound/listener { Listener, heard_on }
+import ../sound/speaker { Speaker }
 import ./reading { playhead_tick }
-
-data Listener {}
-
-Listener is Speaker {
-  fn play(self, _tone: Tone, _at_micros: Int) {}
-  fn hush(self) {}
-}
 
 with test_tabs, Speaker = Listener {}
 
@@ -24,11 +18,6 @@ fn in_dialog(tab: BrowserTab, selector: Str) -> List<Text> { tab.texts(css("dial
 fn lines(tab: BrowserTab) -> (Text, Text) {
   tab.click(role(:tab, "Write a tune"))
   (tab.value("Melody"), tab.value("Chords"))
-}
-
-fn heard_on(instrument: Instrument) -> List<Int> {
-  tones = Speaker.play.calls.map(call => call.args.tone)
-  tones.filter(tone => tone.instrument == instrument).map(tone => tone.pitch)
 }
 
 test "the waltz is suggested, shown, and then refitted to my verses" {
