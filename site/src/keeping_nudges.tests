@@ -3,8 +3,8 @@ import json
 import random
 import test_tabs { BrowserTab, css, role }
 import ./helpers { bars, notes, says }
+import ./music/examples { nudged, song_in }
 import ./music/library { Library }
-import ./music/nudges { nudged, song_in }
 import ./opening/files { file_of, typed }
 import ./sound/listener { Listener }
 import ./sound/speaker { Speaker }

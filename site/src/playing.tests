@@ -4,9 +4,9 @@ import random
 import test_tabs { BrowserTab, css, wait }
 import ./helpers { dismiss_toasts, drag_peg_over, grab_peg, move_verse_later }
 import ./music/arrangement { arrange }
+import ./music/examples { nudged }
 import ./music/lookahead { Method }
 import ./music/notation { read_melody }
-import ./music/nudges { nudged }
 import ./music/ring { Direction, Place, Ring }
 import ./music/scales { Scale }
 import ./music/sketch { tuneful_sketch }

@@ -3,9 +3,9 @@ import json
 import random
 import test_tabs { BrowserTab, css, role }
 import ./helpers { notes, open_blank_tune, open_tune, says }
+import ./music/examples { nudged, song_in, two_blues }
 import ./music/library { Library }
 import ./music/link
-import ./music/nudges { nudged, song_in, two_blues }
 import ./music/song { Song, Tune }
 import ./opening/files { file_of, typed }
 import ./sound/listener { Listener }

@@ -1,5 +1,5 @@
+import ./examples { nudged, two_blues }
 import ./notation { read_harmony, read_melody }
-import ./nudges { nudged, two_blues }
 import ./scales { Scale }
 
 test "one's own tune is shelved once, and taken down when it's opened" {

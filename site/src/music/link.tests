@@ -1,5 +1,5 @@
+import ./examples { nudged_at_random }
 import ./harmony { Chord, Quality }
-import ./nudges { nudged_at_random }
 import ./sketch { Sketch, SketchedChord, SketchedNote, fullest_song, tuneful_sketch }
 import ./songbook { first_song, tunes }
 

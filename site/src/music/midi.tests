@@ -1,6 +1,6 @@
 import codec
+import ./examples { nudged, nudged_at_random, two_blues }
 import ./notation { read_harmony, read_melody }
-import ./nudges { nudged, nudged_at_random, two_blues }
 import ./ring { Ring }
 import ./scales { Scale }
 import ./sketch { Sketch, fullest_song, tuneful_sketch }

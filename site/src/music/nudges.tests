@@ -1,23 +1,7 @@
 import random
 import ./arrangement { arrange }
-import ./notation { read_harmony, read_melody }
-import ./scales { Scale }
+import ./examples { nudged, song_in, two_blues }
 import ./sketch { tuneful_sketch }
-import ./song { Tune }
-import ./songbook { blank }
-
-// A tune in C major, with a verse in each of some scales.
-pub fn song_in(melody: Str, scales: [Scale], chords: Str = "") -> Song {
-  Song {
-    tune: Tune { ..blank, melody: read_melody(melody), harmony: read_harmony(chords, 4) },
-    verses: List.filled_by(scales.size, i => Verse { id: u8(i), ring: scales[i].ring }),
-  }
-}
-
-// Both verses play C E♭ F B♭ G E♭ C.
-pub fn two_blues() -> Song {
-  song_in("C4 E F A | G E C:2", [:blues, :blues], chords: "C | G7:2 C:2")
-}
 
 fn pitches_of(song: Song) -> List<List<Int>> {
   arrange(song).melody.verses.map(line => line.map(note => note.pitch))
@@ -75,23 +59,6 @@ test "a nudge that relies on another verse's goes when that one does" {
   _ = song.verses[1].nudges.swap_remove(2)
   expect pitches_of(song) == [[63, 70, 66, 66], [63, 70, 65, 65]]
   expect arrange(song).clashes.last() == Clash { verse: 0, note: 0, objection: :turns_join }
-}
-
-pub fn nudged(take song: Song, note: Int, direction: Direction, verse: Int = 0) -> Song {
-  arrangement = arrange(song)
-  _ = nudge(edit song, arrangement, verse, note, direction)
-  song
-}
-
-// Tries some nudges at random, and keeps those that can be made.
-pub fn nudged_at_random(take song: Song, seed: Int) -> Song {
-  var rng = random.new(seed)
-  for _ in 0..min(song.tune.melody.notes.size, 8) {
-    (verse, note) = (rng.below(song.verses.size), rng.below(song.tune.melody.notes.size))
-    song = nudged(song, note, Direction.all[rng.below(2)], verse: verse) catch _ { continue }
-  }
-
-  song
 }
 
 test "a note goes peg by peg, and leaves no nudge once it's back" {

@@ -2,16 +2,13 @@ import json
 import random
 import test_tabs { BrowserTab, css, open_tab, role }
 import ../helpers { caption, drag_peg_over, grab_peg, notes, open_tune, says }
+import ../music/examples { as_nudged, as_refitted, nudged, song_in, two_blues }
 import ../music/library { Library }
 import ../music/link
-import ../music/nudges { nudged, song_in, two_blues }
 import ../opening/files { waltz }
 import ../views/reading { open_song }
 
 with test_tabs
-
-const as_refitted = "C E♭ F B♭ G E♭ C"
-const as_nudged = "C E♭ G♭ B♭ G E♭ C"
 
 fn open_nudged() -> BrowserTab { open_song(nudged(two_blues(), 2, :up)) }
 

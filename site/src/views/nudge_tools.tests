@@ -1,8 +1,8 @@
 import test_tabs { BrowserTab, css, open_blank_tab, open_tab, role, wait }
 import ../helpers { chords, copied_link, move_verse_later, notes, open_tune, says }
+import ../music/examples { as_nudged, as_refitted, nudged, song_in, two_blues }
 import ../music/link
 import ../music/midi { midi_file }
-import ../music/nudges { nudged, song_in, two_blues }
 import ../music/scales { Scale }
 import ../music/song { Song }
 import ../sound/listener { Listener }
@@ -10,9 +10,6 @@ import ../sound/speaker { Speaker }
 import ./reading { open_song }
 
 with test_tabs, Speaker = Listener {}
-
-const as_refitted = "C E♭ F B♭ G E♭ C"
-const as_nudged = "C E♭ G♭ B♭ G E♭ C"
 
 fn marked(tab: BrowserTab) -> List<Text> { tab.texts(css(".note.nudged")) }
 

@@ -1,6 +1,6 @@
 import test_tabs { BrowserTab, css, role, wait }
 import ../helpers { open_blank_tune, open_in, open_tune }
-import ../music/nudges { nudged_at_random }
+import ../music/examples { nudged_at_random }
 import ../music/sketch { tuneful_sketch }
 import ./reading { expect_verse_shown, open_song }
 
