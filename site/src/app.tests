@@ -1,5 +1,5 @@
 import test_tabs { css, open_tab, role }
-import ./helpers { chords, notes, open_in, open_tune }
+import ./helpers { chords, go_to_refit, go_to_write, notes, open_in, open_tune }
 
 with test_tabs
 
@@ -33,16 +33,16 @@ test "both modes fit a small phone" {
   tab.resize(340, 700)
   open_tune(tab, "Twinkle, Twinkle, Little Star")
   expect not tab.overflows_horizontally(css("html"))
-  tab.click(role(:tab, "Write a tune"))
+  go_to_write(tab)
   expect not tab.overflows_horizontally(css("html"))
 }
 
 test "every scale is on the screen, however wide the tune's range" {
   tab = open_tab("/")
   tab.resize(1400, 900)
-  tab.click(role(:tab, "Write a tune"))
+  go_to_write(tab)
   tab.paste("Melody", " C3 C7")
-  tab.click(role(:tab, "Refit"))
+  go_to_refit(tab)
   boxes = tab.bounding_boxes(css(".choice, .peg-ring"))
   expect boxes.size == 19 and boxes.all(box => box.y >= 0.0 and box.y + box.height <= 900.0)
 }

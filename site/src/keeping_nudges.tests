@@ -1,40 +1,23 @@
 // Typing costs nudges only if it really changes the tune, and undoing it brings them back.
-import json
 import random
-import test_tabs { BrowserTab, css, role }
-import ./helpers { bars, notes, says }
+import test_tabs { BrowserTab, css }
+import ./helpers {
+  bars, drop_file, go_to_refit, go_to_write, marked_on_refit, notes, nudge_the_f, open_song,
+  press_at_end, saved, says, store,
+}
 import ./music/examples { nudged, song_in }
 import ./music/library { Library }
 import ./opening/files { file_of, typed }
 import ./sound/listener { Listener }
 import ./sound/speaker { Speaker }
-import ./views/reading { open_song }
 
 with test_tabs, Speaker = Listener {}
 
-fn write(tab: BrowserTab) { tab.click(role(:tab, "Write a tune")) }
-
-fn nudge_the_f(tab: BrowserTab) {
-  tab.click(role(:tab, "Refit"))
-  tab.click(css("#played-2"))
-  tab.click("Nudge up")
-}
-
-fn marked(tab: BrowserTab) -> List<Text> {
-  tab.click(role(:tab, "Refit"))
-  tab.texts(css(".note.nudged"))
-}
-
-fn press_at_end(tab: BrowserTab, field: Str, keys: [Text]) {
-  tab.press_in(field, "ctrl+end")
-  for key in keys { tab.press(key) }
-}
-
 fn open_nudged_file() -> BrowserTab {
   tab = open_song(song_in("C4", [:blues]))
-  tab.add_file("file.mid", "audio/midi", file_of([typed("C4 E F A | G E D C")]))
-  tab.drop_files(css("h1"), ["file.mid"])
+  drop_file(tab, "file.mid", file_of([typed("C4 E F A | G E D C")]))
   tab.click("Use this tune")
+  go_to_refit(tab)
   nudge_the_f(tab)
   tab
 }
@@ -43,34 +26,36 @@ test "a space keeps the nudge of a tune from a file, but a bar's rest clears it"
   set_time_limit(2m)
   tab = open_nudged_file()
   expect notes(tab) == "C E♭ G♭ B♭ G E♭ E♭ C"
-  write(tab)
+  go_to_write(tab)
   press_at_end(tab, "Melody", ["space", "x", "backspace"])
   expect tab.value("Melody") == "C4 E4 F4 A4 | G4 E4 D4 C4 " and not says(tab, "cleared")
-  expect marked(tab) == ["G♭"]
+  expect marked_on_refit(tab) == ["G♭"]
   tab.reload()
-  expect marked(tab) == ["G♭"] and bars(tab) == 2
-  write(tab)
+  expect marked_on_refit(tab) == ["G♭"] and bars(tab) == 2
+  go_to_write(tab)
   press_at_end(tab, "Melody", ["space", "-", ":", "4"])
   expect says(tab, "The melody changed, so your nudge was cleared.")
-  expect marked(tab) == [] and bars(tab) == 3
+  expect marked_on_refit(tab) == [] and bars(tab) == 3
 }
 
 test "a space keeps the nudge of a tune whose closing rest has been covered" {
   tab = open_song(song_in("C4 E F A | G E -:2", [:blues]))
-  write(tab)
+  go_to_write(tab)
   for _ in 0..6 { tab.press_in(css(".paper"), "right") }
   for _ in 0..8 { tab.press("shift+right") }
+  go_to_refit(tab)
   nudge_the_f(tab)
-  write(tab)
+  go_to_write(tab)
   press_at_end(tab, "Melody", ["space"])
   expect tab.value("Melody") == "C4 E4 F4 A4 | G4 E4:3 " and not says(tab, "cleared")
-  expect marked(tab) == ["G♭"]
+  expect marked_on_refit(tab) == ["G♭"]
 }
 
 fn write_my_nudged_tune() -> BrowserTab {
   tab = open_song(song_in("C4 E F A | G E C:2", [:blues], chords: "C | G7:2 C:2"))
+  go_to_refit(tab)
   nudge_the_f(tab)
-  write(tab)
+  go_to_write(tab)
   tab
 }
 
@@ -95,8 +80,8 @@ test "Ctrl+Z in the Melody field brings back the nudge with the text" {
     "at once" => {}
     "after leaving the field" => tab.focus("Title")
     else => {
-      expect marked(tab) == []
-      write(tab)
+      expect marked_on_refit(tab) == []
+      go_to_write(tab)
     }
   }
 
@@ -104,9 +89,9 @@ test "Ctrl+Z in the Melody field brings back the nudge with the text" {
 
   // One press too many doesn't go on to take back the nudge.
   tab.press("ctrl+z")
-  expect marked(tab) == ["G♭"]
+  expect marked_on_refit(tab) == ["G♭"]
   tab.reload()
-  expect marked(tab) == ["G♭"]
+  expect marked_on_refit(tab) == ["G♭"]
 }
 
 // With C7's B♭, the tune's original scale is the verse's.
@@ -115,14 +100,14 @@ test "Ctrl+Z in the Chords field brings back a nudge that a chord dropped" {
   var song = song_in("C4 D G", [:major], chords: "C")
   song.verses[0].ring = song.rings()[0].toggled(10)
   tab = open_song(nudged(song, 1, :up))
-  write(tab)
+  go_to_write(tab)
   press_at_end(tab, "Chords", ["7"])
   expect says(tab, "Verse 1 can't keep 1 nudge.")
   tab.click("OK")
   press_at_end(tab, "Chords", ["space", "F"])
   expect not says(tab, "can't keep")
   undo_in(tab, "Chords", "C")
-  expect marked(tab) == ["E"]
+  expect marked_on_refit(tab) == ["E"]
 }
 
 test "typing doesn't bring back nudges that I cleared, or that were another tune's" {
@@ -130,20 +115,15 @@ test "typing doesn't bring back nudges that I cleared, or that were another tune
   tab.paste("Melody", " D")
   if each(true, false) {
     tab.click("Undo")
-    tab.click(role(:tab, "Refit"))
+    go_to_refit(tab)
     tab.click("Clear nudges")
-    write(tab)
+    go_to_write(tab)
   } else {
     tab.click("New tune")
   }
 
   tab.type("Melody", my_melody)
-  expect marked(tab) == []
-}
-
-fn saved(tab: BrowserTab) -> Library {
-  text = tab.stored(:local, "library") else panic("nothing was saved")
-  json.try_decode<Library>(text) else panic("that can't be read")
+  expect marked_on_refit(tab) == []
 }
 
 // The melody has a covered rest, as one from a file does, and some earlier verses are nudged too.
@@ -157,8 +137,8 @@ test "whatever I type, my nudges are there whenever Ctrl+Z has brought my melody
   set_time_limit(3m)
   var rng = random.new(each(0..4))
   (tab, mine) = (open_song(library_with_nudges().song), library_with_nudges())
-  tab.store(:local, "library", json.encode(mine))
-  write(tab)
+  store(tab, mine)
+  go_to_write(tab)
   for _ in 0..3 {
     for _ in 0..1 + rng.below(3) {
       tab.press_in("Melody", ["ctrl+home", "ctrl+end"][rng.below(2)])
@@ -185,11 +165,11 @@ test "the message goes once the nudge is back, by Ctrl+Z or by Undo" {
   press_at_end(tab, "Melody", ["space", "D"])
   expect says(tab, "your nudge was cleared")
   undo_in(tab, "Melody", my_melody)
-  expect not says(tab, "cleared") and marked(tab) == ["G♭"]
+  expect not says(tab, "cleared") and marked_on_refit(tab) == ["G♭"]
   tab.click(css(".choice", text: "Minor"))
   expect says(tab, "its nudge was cleared. Undo brings it back.")
   tab.click("Undo")
-  expect not says(tab, "cleared") and marked(tab) == ["G♭"]
+  expect not says(tab, "cleared") and marked_on_refit(tab) == ["G♭"]
 }
 
 test "Ctrl+Z brings back the nudge, though the text that it goes back to has a mistake" {
@@ -199,5 +179,5 @@ test "Ctrl+Z brings back the nudge, though the text that it goes back to has a m
   expect says(tab, "your nudge was cleared")
   tab.press("ctrl+z")
   expect tab.value("Melody") == "{my_melody} H" and not says(tab, "cleared")
-  expect marked(tab) == ["G♭"] and notes(tab) == "C E♭ G♭ B♭ G E♭ C"
+  expect marked_on_refit(tab) == ["G♭"] and notes(tab) == "C E♭ G♭ B♭ G E♭ C"
 }

@@ -1,7 +1,7 @@
 // Choosing the meter after the chords have been typed.
 import random
-import test_tabs { BrowserTab, role }
-import ./helpers { bars, notes, open_blank_tune, open_tune, says }
+import test_tabs { BrowserTab }
+import ./helpers { bars, go_to_refit, go_to_write, notes, open_blank_tune, open_tune, says }
 import ./sound/listener { Listener }
 import ./sound/speaker { Speaker }
 
@@ -19,9 +19,9 @@ fn with_new_meter(chords: Str, beats: Int, from: Int = 4) -> BrowserTab {
 }
 
 fn bars_played(tab: BrowserTab) -> Int {
-  tab.click(role(:tab, "Refit"))
+  go_to_refit(tab)
   count = bars(tab)
-  tab.click(role(:tab, "Write a tune"))
+  go_to_write(tab)
   count
 }
 

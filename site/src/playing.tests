@@ -2,7 +2,7 @@
 // of the player.
 import random
 import test_tabs { BrowserTab, css, wait }
-import ./helpers { dismiss_toasts, drag_peg_over, grab_peg, move_verse_later }
+import ./helpers { dismiss_toasts, drag_peg_over, grab_peg, move_verse_later, open_song }
 import ./music/arrangement { arrange }
 import ./music/examples { nudged }
 import ./music/lookahead { Method }
@@ -14,7 +14,7 @@ import ./music/song { Song, Tune, Verse, without_nudges }
 import ./music/songbook { blank }
 import ./sound/listener { Listener }
 import ./sound/speaker { Instrument, Speaker, Tone }
-import ./views/reading { expect_verse_shown, open_song, playhead_tick, ring_shown }
+import ./views/reading { expect_verse_shown, playhead_tick, ring_shown }
 
 with test_tabs, Speaker = Listener {}
 

@@ -1,19 +1,20 @@
 // Follows a closing rest from the text to the roll and the speaker, and through all that keeps it.
-import test_tabs { BrowserTab, open_blank_tab, open_tab, role, wait }
-import ./helpers { bars, chords, copied_link, open_blank_tune, open_tune }
+import test_tabs { BrowserTab, open_blank_tab, open_tab, wait }
+import ./helpers {
+  bars, chords, copied_link, go_to_refit, go_to_write, open_blank_tune, open_song, open_tune,
+}
 import ./music/scales { Scale }
 import ./music/song { Song, Tune, Verse }
 import ./music/songbook { blank }
 import ./sound/listener { Listener }
 import ./sound/speaker { Speaker }
-import ./views/reading { open_song }
 
 with test_tabs, Speaker = Listener {}
 
 fn write_with_minor_verse(melody: Str, chords: Str) -> BrowserTab {
   verses = [Verse { id: 0 }, Verse { id: 1, ring: Scale.minor.ring }]
   tab = open_song(Song { tune: Tune { ..blank, tempo: 120 }, verses })
-  tab.click(role(:tab, "Write a tune"))
+  go_to_write(tab)
   tab.type("Melody", melody)
   tab.type("Chords", chords)
   tab
@@ -40,9 +41,9 @@ test "a closing rest is shown and played, even after a reload, a link or another
     else => {}
   }
 
-  tab.click(role(:tab, "Write a tune"))
+  go_to_write(tab)
   expect tab.value("Melody") == melody and tab.value("Chords") == harmony
-  tab.click(role(:tab, "Refit"))
+  go_to_refit(tab)
   expect bars(tab) == 2 and chords(tab) == harmony.first_bytes(1)
   expect_second_verse_on(tab, 8)
 }
@@ -50,7 +51,7 @@ test "a closing rest is shown and played, even after a reload, a link or another
 test "in another meter, the rest's last bar is filled out" {
   tab = write_with_minor_verse("C4 D E F | -:4", "")
   tab.type("Beats a bar", "3")
-  tab.click(role(:tab, "Refit"))
+  go_to_refit(tab)
   expect_second_verse_on(tab, 9)
 }
 
@@ -78,6 +79,6 @@ test "a tune that was saved before rests counted keeps its length" {
   tab = open_blank_tab()
   tab.store(:local, "library", saved)
   tab.visit("/")
-  tab.click(role(:tab, "Write a tune"))
+  go_to_write(tab)
   expect tab.value("Melody") == "-:4 | C4" and bars(tab) == 2
 }

@@ -1,14 +1,15 @@
 // Follows triplets from the text to the speaker, and checks that what came before them is
 // unchanged.
 import codec
-import test_tabs { BrowserTab, css, open_blank_tab, open_tab, role, wait }
-import ./helpers { bars, copied_link, notes, open_blank_tune, open_tune }
+import test_tabs { BrowserTab, css, open_blank_tab, open_tab, wait }
+import ./helpers {
+  bars, copied_link, go_to_refit, go_to_write, notes, open_blank_tune, open_song, open_tune,
+}
 import ./music/scales { Scale }
 import ./music/song { Song, Tune, Verse }
 import ./music/songbook { blank }
 import ./sound/listener { Listener }
 import ./sound/speaker { Speaker }
-import ./views/reading { open_song }
 
 with test_tabs, Speaker = Listener {}
 
@@ -24,12 +25,12 @@ fn listen(tab: BrowserTab, time: Duration) -> List<(Int, Int)> {
 test "triplets are heard in time, even after a reload or from a link" {
   verses = [Verse { id: 0, ring: Scale.minor.ring }]
   var tab = open_song(Song { tune: Tune { ..blank, tempo: 120 }, verses })
-  tab.click(role(:tab, "Write a tune"))
+  go_to_write(tab)
   tab.paste("Melody", "C4:1/3 D:1/3 E:1/3 G:2/3 E:1/3 C:2")
   match each("at once", "reload", "link") {
     "reload" => tab.reload()
     "link" => tab = open_tab(copied_link(tab), browser: "friend")
-    else => tab.click(role(:tab, "Refit"))
+    else => go_to_refit(tab)
   }
 
   expect bars(tab) == 1
@@ -85,7 +86,7 @@ test "a tune or a link from before triplets keeps its lengths, and does when it'
   if source == "shelved" { open_tune(tab, "Old") }
   tab.click("Nearest peg")
   tab.reload()
-  tab.click(role(:tab, "Write a tune"))
+  go_to_write(tab)
   expect tab.value("Melody") == "C4:1.5 D4:0.25 E4:0.25 F4:2 | -:4" and tab.value("Chords") == "-"
   expect bars(tab) == 2
   expect listen(tab, 4.1s) == [(60, 0), (62, 750), (64, 875), (65, 1000), (60, 4000)]
@@ -93,7 +94,7 @@ test "a tune or a link from before triplets keeps its lengths, and does when it'
 
 test "triplets that were saved as a mistake wait to be asked for" {
   tab = open_saved(old_tune("Old", old_lines + `,"unread_melody":"G4:1/3 A:2/3"`))
-  tab.click(role(:tab, "Write a tune"))
+  go_to_write(tab)
   expect tab.value("Melody") == "G4:1/3 A:2/3" and notes(tab) == "C D E F"
   tab.click("This is no longer a mistake. Use it")
   expect notes(tab) == "G A" and not tab.is_visible("This is no longer a mistake. Use it")

@@ -1,9 +1,7 @@
 // Types in several tunes at random, mistakes and all, and checks both fields after every step.
-import json
 import random
-import test_tabs { BrowserTab, css, role }
-import ./helpers { open_blank_tune, open_tune }
-import ./music/library { Library }
+import test_tabs { BrowserTab }
+import ./helpers { go_to_write, open_blank_tune, open_tune, raise_a_note, saved }
 import ./music/notation { read_harmony, read_melody }
 import ./music/song { Tune }
 import ./sound/listener { Listener }
@@ -15,11 +13,6 @@ type Step = type_well | type_badly | edit_roll | meter | home | reload | new_tun
 
 // The text with a mistake in it, by its tune's title and its field.
 data Model { titles: List<Text> = ["My tune"], unmended: Map<(Text, Text), Text> = Map() }
-
-fn saved_tune(tab: BrowserTab) -> Tune {
-  text = tab.stored(:local, "library") else panic("nothing was saved")
-  (json.try_decode<Library>(text) else panic("that can't be read")).song.tune
-}
 
 fn Model.take_step(edit self, tab: BrowserTab, step: Step, pick: Size) {
   (title, field) = (tab.value("Title"), ["Melody", "Chords"][pick % 2])
@@ -36,9 +29,9 @@ fn Model.take_step(edit self, tab: BrowserTab, step: Step, pick: Size) {
       @unmended[(title, field)] = "{text} H {text}"
     }
     :edit_roll => {
-      before = saved_tune(tab)
+      before = saved(tab).song.tune
       if field == "Chords" { tab.click("Put G7") } else { raise_a_note(tab) }
-      after = saved_tune(tab)
+      after = saved(tab).song.tune
       if (after.melody, after.harmony) != (before.melody, before.harmony) {
         _ = @unmended.swap_remove((title, field))
       }
@@ -47,7 +40,7 @@ fn Model.take_step(edit self, tab: BrowserTab, step: Step, pick: Size) {
     :home => tab.type("Home note", ["C", "D", "E♭"][pick % 3])
     :reload => {
       tab.reload()
-      tab.click(role(:tab, "Write a tune"))
+      go_to_write(tab)
     }
     :new_tune => {
       open_tune(tab, "Write a new tune")
@@ -63,13 +56,8 @@ fn Model.take_step(edit self, tab: BrowserTab, step: Step, pick: Size) {
   }
 }
 
-fn raise_a_note(tab: BrowserTab) {
-  tab.press_in(css(".paper"), "right")
-  tab.press("up")
-}
-
 fn Model.expect_fields(self, tab: BrowserTab) {
-  tune = saved_tune(tab)
+  tune = saved(tab).song.tune
   for field in ["Melody", "Chords"] {
     (text, unmended) = (tab.value(field), @unmended.get((tune.title, field)))
     expect (tab.attribute(field, "aria-invalid") == "true") == (unmended is not none)

@@ -1,38 +1,26 @@
 // Ctrl+Z and Ctrl+Shift+Z in a field go through what's been typed there, and through nothing else.
-import json
 import random
-import test_tabs { BrowserTab, css, role }
-import ./helpers { notes, open_blank_tune, open_tune, says }
+import test_tabs { BrowserTab, css }
+import ./helpers {
+  drop_file, go_to_refit, go_to_write, marked_on_refit, notes, nudge_the_f, open_blank_tune,
+  open_song, open_tune, press_at_end, raise_a_note, save_in_other_tab, saved, says,
+}
 import ./music/examples { nudged, song_in, two_blues }
-import ./music/library { Library }
 import ./music/link
 import ./music/song { Song, Tune }
 import ./opening/files { file_of, typed }
 import ./sound/listener { Listener }
 import ./sound/speaker { Speaker }
-import ./views/reading { open_song }
 
 with test_tabs, Speaker = Listener {}
 
 const undo = "ctrl+z"
 const redo = "ctrl+shift+z"
 
-fn write(tab: BrowserTab) { tab.click(role(:tab, "Write a tune")) }
-
-fn press_at_end(tab: BrowserTab, field: Str, keys: [Text]) {
-  tab.press_in(field, "ctrl+end")
-  for key in keys { tab.press(key) }
-}
-
 fn after_reload(tab: BrowserTab, field: Str) -> Text {
   tab.reload()
-  write(tab)
+  go_to_write(tab)
   tab.value(field)
-}
-
-fn raise_a_note(tab: BrowserTab) {
-  tab.press_in(css(".paper"), "right")
-  tab.press("up")
 }
 
 fn write_first() -> BrowserTab {
@@ -116,19 +104,13 @@ test "chords that were typed before a chord's button aren't redone" {
 fn nudge_and_type_a_d() -> BrowserTab {
   tab = open_blank_tune()
   tab.type("Melody", "C4 E F A | G E C:2")
-  tab.click(role(:tab, "Refit"))
+  go_to_refit(tab)
   for verse in reverse 2..=4 { tab.click("Remove verse {verse}") }
   tab.click(css(".choice", text: "Blues"))
-  tab.click(css("#played-2"))
-  tab.click("Nudge up")
-  write(tab)
+  nudge_the_f(tab)
+  go_to_write(tab)
   press_at_end(tab, "Melody", ["space", "D"])
   tab
-}
-
-fn marked(tab: BrowserTab) -> List<Text> {
-  tab.click(role(:tab, "Refit"))
-  tab.texts(css(".note.nudged"))
 }
 
 test "a nudge goes and comes back as the typing that cleared it is redone and undone" {
@@ -139,31 +121,20 @@ test "a nudge goes and comes back as the typing that cleared it is redone and un
   is_redone = presses == 2
   expect tab.value("Melody") == "C4 E F A | G E C:2{if is_redone { " D" } else { "" }}"
   expect says(tab, "your nudge was cleared") == is_redone
-  expect marked(tab) == if is_redone { [] } else { ["G♭"] }
+  expect marked_on_refit(tab) == if is_redone { [] } else { ["G♭"] }
 }
 
 test "after a look at the refit, Ctrl+Z brings back the nudge, and the field keeps the focus" {
   set_time_limit(2m)
   tab = nudge_and_type_a_d()
-  expect marked(tab) == []
-  write(tab)
+  expect marked_on_refit(tab) == []
+  go_to_write(tab)
   press_at_end(tab, "Melody", [undo])
   expect tab.value("Melody") == "C4 E4 F4 A4 | G4 E4 C4:2" and tab.is_focused("Melody")
-  expect marked(tab) == ["G♭"]
+  expect marked_on_refit(tab) == ["G♭"]
 }
 
 const fields: List<Text> = ["Title", "Melody", "Chords"]
-
-fn saved(tab: BrowserTab) -> Library {
-  text = tab.stored(:local, "library") else panic("nothing was saved")
-  json.try_decode<Library>(text) else panic("that can't be read")
-}
-
-fn save_in_other_tab(tab: BrowserTab, make_change: fn(edit Library)) {
-  var library = saved(tab)
-  make_change(edit library)
-  tab.store(:local, "library", json.encode(library))
-}
 
 // Twins look the same in every field, and have a new tune's title. The tempo tells them apart.
 fn twin(tempo: Int) -> Tune {
@@ -173,14 +144,11 @@ fn twin(tempo: Int) -> Tune {
 fn open_twins() -> BrowserTab {
   tab = open_song(Song { ..song_in("C4", [:blues]), tune: twin(60) })
   save_in_other_tab(tab, library => library.open(twin(61)))
-  write(tab)
+  go_to_write(tab)
   tab
 }
 
-fn drop_twin_file(tab: BrowserTab) {
-  tab.add_file("My tune.mid", "audio/midi", file_of([typed("G4 A B C")]))
-  tab.drop_files(css("h1"), ["My tune.mid"])
-}
+fn drop_twin_file(tab: BrowserTab) { drop_file(tab, "My tune.mid", file_of([typed("G4 A B C")])) }
 
 type Way = menu | new_tune | delete | link | file | undo | redo | other_tab | deleted_in_other_tab
 
@@ -192,7 +160,7 @@ fn open_another(tab: BrowserTab, way: Way) {
     :delete => open_tune(tab, "Delete this tune")
     :link => {
       tab.visit("/#song={link.pack(Song { ..before, tune: twin(62) })}")
-      write(tab)
+      go_to_write(tab)
     }
     :file => {
       drop_twin_file(tab)
@@ -351,7 +319,7 @@ test "whatever text the keys bring back, the song is as it was with that text, n
   set_time_limit(3m)
   var rng = random.new(each(0..4))
   (tab, field) = (open_song(nudged(two_blues(), 2, :up)), each("Melody", "Chords"))
-  write(tab)
+  go_to_write(tab)
 
   // A paste is one step. Each has a different number of spaces, so that the text changes.
   var versions = [(tab.value(field), saved(tab))].list()

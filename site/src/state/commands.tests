@@ -1,5 +1,7 @@
 import test_tabs { css, open_tab, role }
-import ../helpers { caption, drag_peg_over, grab_peg, open_blank_tune, open_in, pegs_on }
+import ../helpers {
+  caption, drag_peg_over, go_to_refit, grab_peg, open_blank_tune, open_in, pegs_on,
+}
 
 with test_tabs
 
@@ -47,7 +49,7 @@ test "the ring still works after the mode has changed in the middle of a drag" {
   drag_peg_over(tab, 10)
   tab.press_in(role(:tab, "Refit"), "right")
   tab.pointer_up()
-  tab.click(role(:tab, "Refit"))
+  go_to_refit(tab)
   tab.click("Peg on G")
   expect pegs_on(tab) == "F A♭ C D♭"
 }

@@ -1,12 +1,12 @@
-import json
 import random
 import test_tabs { BrowserTab, css, open_tab, role }
-import ../helpers { caption, drag_peg_over, grab_peg, notes, open_tune, says }
+import ../helpers {
+  caption, drag_peg_over, go_to_refit, go_to_write, grab_peg, notes, open_song, open_tune,
+  save_in_other_tab, saved, says,
+}
 import ../music/examples { as_nudged, as_refitted, nudged, song_in, two_blues }
-import ../music/library { Library }
 import ../music/link
 import ../opening/files { waltz }
-import ../views/reading { open_song }
 
 with test_tabs
 
@@ -60,7 +60,7 @@ test "the way of fitting clears every verse's nudges" {
 
 test "the key or the melody clears them, even if the typing began with a mistake" {
   tab = open_nudged()
-  tab.click(role(:tab, "Write a tune"))
+  go_to_write(tab)
   changed = each("key", "melody")
   if changed == "key" {
     tab.type("Written in", "Mixolydian")
@@ -71,7 +71,7 @@ test "the key or the melody clears them, even if the typing began with a mistake
   }
 
   expect says(tab, "The {changed} changed, so your nudge was cleared.")
-  tab.click(role(:tab, "Refit"))
+  go_to_refit(tab)
   expect notes(tab) == as_refitted
   tab.click("Undo")
   expect notes(tab) == as_nudged
@@ -98,13 +98,13 @@ test "a nudge isn't lost to a chord that's only passed through while typing" {
   var song = song_in("C4 D G", [:major])
   song.verses[0].ring = song.rings()[0].toggled(10)
   tab = open_song(nudged(song, 1, :up))
-  tab.click(role(:tab, "Write a tune"))
+  go_to_write(tab)
   tab.type("Chords", "C7")
   expect says(tab, "Verse 1 can't keep 1 nudge. A verse in the original scale has exactly")
   goes_on = each(true, false)
   if goes_on { tab.type("Chords", "C7 Cm7") }
   expect says(tab, "keep 1 nudge after all") == goes_on
-  tab.click(role(:tab, "Refit"))
+  go_to_refit(tab)
   expect notes(tab) == if goes_on { "C E G" } else { "C D G" }
 }
 
@@ -136,11 +136,6 @@ test "after another change, the message still gives the news, but no longer prom
   expect not says(tab, "cleared") and notes(tab) == as_nudged
 }
 
-fn saved(tab: BrowserTab) -> Library {
-  text = tab.stored(:local, "library") else panic("nothing was saved")
-  json.try_decode<Library>(text) else panic("that can't be read")
-}
-
 type Step = ring | method | tempo | typing | tune | link | file | other_tab | undo
 
 fn take_step(tab: BrowserTab, step: Step, pick: Size) {
@@ -161,11 +156,7 @@ fn take_step(tab: BrowserTab, step: Step, pick: Size) {
       tab.type("MIDI file", "{pick}.mid")
       tab.click("Use this tune")
     }
-    :other_tab => {
-      var library = saved(tab)
-      library.song.tune.title.add("!")
-      tab.store(:local, "library", json.encode(library))
-    }
+    :other_tab => save_in_other_tab(tab, library => library.song.tune.title.add("!"))
     :undo => if not tab.is_disabled("Undo") { tab.click("Undo") }
   }
 }

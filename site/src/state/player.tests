@@ -1,5 +1,8 @@
-import test_tabs { css, open_tab, role, wait }
-import ../helpers { caption, drag_peg_over, grab_peg, move_verse_later, open_in, open_tune, verses }
+import test_tabs { css, open_tab, wait }
+import ../helpers {
+  caption, drag_peg_over, go_to_refit, go_to_write, grab_peg, move_verse_later, open_in, open_tune,
+  verses,
+}
 import ../music/link
 import ../music/song { Song }
 import ../music/songbook { tunes }
@@ -241,11 +244,11 @@ test "a verse's very first chord is in its own scale" {
 
 test "while the tune is being written, it's played as written, and the verse waits" {
   tab = open_tab("/")
-  tab.click(role(:tab, "Write a tune"))
+  go_to_write(tab)
   tab.click("Go to bar 9")
   tab.click("Play")
   wait(3.3s)
-  tab.click(role(:tab, "Refit"))
+  go_to_refit(tab)
   expect heard_on(:lead) == [65, 60, 60, 62] and caption(tab) == "Hirajoshi"
 }
 
@@ -270,10 +273,10 @@ test "so does one that a link has brought" {
 test "a tune that's cut short of the playhead starts again, in the same verse" {
   tab = open_tab("/")
   tab.click("Go to bar 9")
-  tab.click(role(:tab, "Write a tune"))
+  go_to_write(tab)
   tab.type("Chords", "")
   tab.type("Melody", "A4 F")
-  tab.click(role(:tab, "Refit"))
+  go_to_refit(tab)
   tab.click("Play")
   wait(800ms)
   expect heard_on(:lead) == [68, 65]

@@ -1,5 +1,8 @@
 import test_tabs { BrowserTab, css, open_blank_tab, open_tab, role, wait }
-import ../helpers { chords, copied_link, move_verse_later, notes, open_tune, says }
+import ../helpers {
+  chords, copied_link, go_to_write, marked, move_verse_later, notes, nudge_the_f, open_song,
+  open_tune, says,
+}
 import ../music/examples { as_nudged, as_refitted, nudged, song_in, two_blues }
 import ../music/link
 import ../music/midi { midi_file }
@@ -7,18 +10,14 @@ import ../music/scales { Scale }
 import ../music/song { Song }
 import ../sound/listener { Listener }
 import ../sound/speaker { Speaker }
-import ./reading { open_song }
 
 with test_tabs, Speaker = Listener {}
-
-fn marked(tab: BrowserTab) -> List<Text> { tab.texts(css(".note.nudged")) }
 
 fn pick(tab: BrowserTab, note: Int) { tab.click(css("#played-{note}")) }
 
 fn with_the_f_nudged() -> BrowserTab {
   tab = open_song(two_blues())
-  pick(tab, 2)
-  tab.click("Nudge up")
+  nudge_the_f(tab)
   tab
 }
 
@@ -43,7 +42,7 @@ test "a nudge changes one note of one verse" {
   expect tab.bounding_boxes(css(".field .ghost-note")) == ghosts and chords(tab) == chords_before
   tab.click("Verse 2")
   expect_no_nudge(tab)
-  tab.click(role(:tab, "Write a tune"))
+  go_to_write(tab)
   expect tab.value("Melody") == "C4 E4 F4 A4 | G4 E4 C4:2"
 }
 

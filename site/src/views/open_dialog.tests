@@ -1,6 +1,9 @@
 import random
-import test_tabs { BrowserTab, css, open_tab, role, wait }
-import ../helpers { bars, chords, copied_link, notes, open_blank_tune, open_in, open_tune, verses }
+import test_tabs { BrowserTab, css, open_tab, wait }
+import ../helpers {
+  bars, chords, copied_link, drop_file, go_to_refit, go_to_write, notes, open_blank_tune, open_in,
+  open_tune, verses,
+}
 import ../opening/files { by_hand, drums, file_of, long_bass, named, typed, waltz }
 import ../sound/listener { Listener, heard_on }
 import ../sound/speaker { Speaker }
@@ -8,15 +11,10 @@ import ./reading { playhead_tick }
 
 with test_tabs, Speaker = Listener {}
 
-fn drop_file(tab: BrowserTab, name: Str, file: [u8]) {
-  tab.add_file(name, "audio/midi", file)
-  tab.drop_files(css("h1"), [name])
-}
-
 fn in_dialog(tab: BrowserTab, selector: Str) -> List<Text> { tab.texts(css("dialog {selector}")) }
 
 fn lines(tab: BrowserTab) -> (Text, Text) {
-  tab.click(role(:tab, "Write a tune"))
+  go_to_write(tab)
   (tab.value("Melody"), tab.value("Chords"))
 }
 
@@ -116,7 +114,7 @@ fn open_my_tune() -> BrowserTab {
 
 test "my own download comes back as it was" {
   tab = open_my_tune()
-  tab.click(role(:tab, "Refit"))
+  go_to_refit(tab)
 
   for number in [4, 3, 1] { tab.click("Remove verse {number}") }
 

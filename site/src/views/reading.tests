@@ -1,19 +1,10 @@
 // Reads a verse off the page, by where things are drawn, and compares it with a song.
-import json
-import test_tabs { BrowserTab, css, open_blank_tab }
+import test_tabs { BrowserTab, css }
 import ../music/arrangement { arrange }
 import ../music/key { Key }
-import ../music/library { Library }
 import ../music/melody { Note }
 import ../music/ring { Place, Ring }
 import ../music/song { Song, without_nudges }
-
-pub fn open_song(song: Song) -> BrowserTab {
-  tab = open_blank_tab()
-  tab.store(:local, "library", json.encode(Library { song }))
-  tab.visit("/")
-  tab
-}
 
 pub fn ring_shown(tab: BrowserTab) -> Ring {
   places = List.filled_by(12, place => place).filter_map(Place.of)

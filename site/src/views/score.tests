@@ -1,8 +1,8 @@
 import test_tabs { BrowserTab, css, role, wait }
-import ../helpers { open_blank_tune, open_in, open_tune }
+import ../helpers { go_to_refit, open_blank_tune, open_in, open_song, open_tune }
 import ../music/examples { nudged_at_random }
 import ../music/sketch { tuneful_sketch }
-import ./reading { expect_verse_shown, open_song }
+import ./reading { expect_verse_shown }
 
 with test_tabs
 
@@ -11,7 +11,7 @@ fn refitted(melody: Str, chords: Str, scale: Str) -> BrowserTab {
   tab = open_blank_tune()
   tab.paste("Melody", melody)
   tab.paste("Chords", chords)
-  tab.click(role(:tab, "Refit"))
+  go_to_refit(tab)
   for _ in 0..3 { tab.click("Remove verse 2") }
   tab.click(css(".choice", text: scale))
   wait(1s)

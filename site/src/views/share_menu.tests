@@ -1,6 +1,6 @@
 import test_tabs { css, open_tab, role }
 import ../helpers {
-  caption, copied_link, notes, open_blank_tune, open_in, open_tune, pegs_on, verses,
+  caption, copied_link, go_to_refit, notes, open_blank_tune, open_in, open_tune, pegs_on, verses,
 }
 import ../music/songbook { first_song }
 
@@ -21,7 +21,7 @@ test "a link doesn't cost anyone their own tune" {
   address = copied_link(open_tab("/", browser: "friend"))
   tab = open_blank_tune()
   tab.type("Melody", "C4 D G")
-  tab.click(role(:tab, "Refit"))
+  go_to_refit(tab)
   tab.click("Verse 3")
   tab.visit(address)
   expect tab.texts(css(".tune")) == ["Happy Birthday"] and caption(tab) == "Hirajoshi"

@@ -1,5 +1,5 @@
-import test_tabs { css, role }
-import ../helpers { chords, notes, open_blank_tune, open_in, open_tune }
+import test_tabs { css }
+import ../helpers { chords, go_to_refit, go_to_write, notes, open_blank_tune, open_in, open_tune }
 
 with test_tabs
 
@@ -8,7 +8,7 @@ test "a tune that's typed in is refitted, and kept on the shelf" {
   tab.type("Title", "Steps")
   tab.type("Melody", "C4 D E:2 | A B C:2")
   tab.type("Chords", "C | F:2 G7:2")
-  tab.click(role(:tab, "Refit"))
+  go_to_refit(tab)
   tab.click(css(".choice", text: "Minor"))
   expect notes(tab) == "C D E♭ A♭ B♭ C" and chords(tab) == "Cm Fm Gm7"
 
@@ -27,9 +27,9 @@ test "a mistake is explained, and stays there to be mended while the tune is lef
   tab.type("Melody", "C4 D")
   tab.paste("Melody", " H")
   expect tab.has_text(css("#help-melody"), "“H” isn't a note.")
-  tab.click(role(:tab, "Refit"))
+  go_to_refit(tab)
   expect notes(tab) == "C D"
-  tab.click(role(:tab, "Write a tune"))
+  go_to_write(tab)
   expect tab.value("Melody") == "C4 D H"
   tab.type("Melody", "C4 D B")
   expect not tab.has_text(css("#help-melody"), "isn't a note.")
@@ -49,7 +49,7 @@ test "what follows a mistake outlasts a new meter, a reload and another tune" {
     }
   }
 
-  tab.click(role(:tab, "Write a tune"))
+  go_to_write(tab)
   expect tab.value("Melody") == text and tab.has_text(css("#help-melody"), "“H” isn't a note.")
 }
 
@@ -108,21 +108,21 @@ test "the page points out notes from outside the key, and offers a key that has 
 test "a new home note or meter leaves the notes where they are" {
   tab = open_in("As written")
   before = notes(tab)
-  tab.click(role(:tab, "Write a tune"))
+  go_to_write(tab)
   tab.type("Home note", "D")
   tab.type("Written in", "Minor")
   tab.type("Beats a bar", "6")
   expect tab.value("Chords").starts_with("C:3 F:3 | C:3 C7:3 | F | Bb:3")
-  tab.click(role(:tab, "Refit"))
+  go_to_refit(tab)
   expect notes(tab) == before and tab.is_visible("D, the home note")
 }
 
 test "a new tune starts empty, and the roll says so" {
   tab = open_in("Minor")
-  tab.click(role(:tab, "Write a tune"))
+  go_to_write(tab)
   tab.click("New tune")
   expect tab.value("Melody") == "" and tab.is_disabled("New tune")
-  tab.click(role(:tab, "Refit"))
+  go_to_refit(tab)
   expect tab.is_visible("This tune has no melody yet.")
   tab.click("Write one")
   expect tab.is_visible("Melody")
