@@ -6,7 +6,7 @@ import { tmpdir } from "node:os"
 import { join } from "node:path"
 import { test } from "node:test"
 import { setTimeout as sleep } from "node:timers/promises"
-import { withSong } from "./support/chromium.mjs"
+import { ctrl, withSong } from "./support/chromium.mjs"
 
 const mostBytes = 2 * 1024 * 1024
 
@@ -49,7 +49,7 @@ const files = [
   },
 ]
 
-async function press(tab, selector, text = "") {
+async function clickOn(tab, selector, text = "") {
   const index = await tab.run(
     (selector, text) => [...document.querySelectorAll(selector)].findIndex(it => it.textContent.includes(text)),
     selector,
@@ -76,9 +76,9 @@ async function choose(tab, path) {
     document.querySelector("#midi-file").onclick = () => (window.mayChoose = navigator.userActivation.isActive)
   })
 
-  await press(tab, ".tune")
+  await clickOn(tab, ".tune")
   await textOnceShown(tab, "[role=menu]")
-  await press(tab, "[role=menuitem]", "Open a MIDI file")
+  await clickOn(tab, "[role=menuitem]", "Open a MIDI file")
   assert(await tab.run(() => window.mayChoose), "the menu didn't open the file chooser")
   const { result } = await tab.call("Runtime.evaluate", { expression: "document.querySelector('#midi-file')" })
   await tab.call("DOM.setFileInputFiles", { objectId: result.objectId, files: [path] })
@@ -95,13 +95,13 @@ for (const { name, file, summary } of files) {
       await choose(tab, join(folder, "Large.mid"))
       assert.equal(await textOnceShown(tab, "dialog .summary p"), summary)
       const shown = Date.now()
-      await press(tab, "dialog [type=checkbox]")
+      await clickOn(tab, "dialog [type=checkbox]")
       await textOnceShown(tab, "dialog .summary p")
       report.diagnostic(`shown in ${shown - began} ms, and changed in ${Date.now() - shown} ms`)
 
-      await press(tab, "dialog button", "Use this tune")
+      await clickOn(tab, "dialog button", "Use this tune")
       assert.equal(await textOnceShown(tab, ".page:not(:has(dialog)) .tune"), "Large")
-      await tab.call("Input.dispatchKeyEvent", { type: "keyDown", key: "z", code: "KeyZ", modifiers: 2 })
+      await tab.press("z", { code: "KeyZ", modifiers: ctrl })
       assert.equal(await textOnceShown(tab, ".page:has([aria-label=Redo]:enabled) .tune"), "Test")
     })
   })
@@ -109,7 +109,7 @@ for (const { name, file, summary } of files) {
 
 test("text that's pasted along with a picture is left to its field", () =>
   withSong({ melody: "C4" }, async tab => {
-    await press(tab, "[role=tab]", "Write a tune")
+    await clickOn(tab, "[role=tab]", "Write a tune")
     await textOnceShown(tab, "#help-melody")
     const isLeftAlone = await tab.run(() => {
       const clipboardData = new DataTransfer()

@@ -2,7 +2,7 @@
 // Opens links with the most nudges that a song can have, in the built page.
 import assert from "node:assert/strict"
 import { test } from "node:test"
-import { withSong } from "./support/chromium.mjs"
+import { ctrl, shift, withSong } from "./support/chromium.mjs"
 
 // In eight Blues verses, the first `count` of 960 Fs are nudged to G♭.
 function repeatedNotes(count) {
@@ -14,28 +14,27 @@ function repeatedNotes(count) {
   }
 }
 
-// This runs in the page, and waits for it to be drawn.
-async function marked() {
-  await new Promise(drawn => requestAnimationFrame(() => setTimeout(drawn)))
-  return [...document.querySelectorAll(".nudged")].map(note => note.textContent)
+async function marked(tab) {
+  await tab.drawn()
+  return tab.run(() => [...document.querySelectorAll(".nudged")].map(note => note.textContent))
 }
 
 test("every note of every verse can be nudged, and one key moves 960", async report => {
   await withSong(repeatedNotes(960), async tab => {
-    assert.deepEqual(await tab.run(marked), Array(960).fill("G♭"))
+    assert.deepEqual(await marked(tab), Array(960).fill("G♭"))
     await tab.run(() => document.querySelector(".played").focus())
     await tab.press("ArrowRight")
-    await tab.run(marked)
+    await tab.drawn()
     const began = Date.now()
     await tab.press("ArrowUp")
-    assert.deepEqual(await tab.run(marked), Array(960).fill("G"))
+    assert.deepEqual(await marked(tab), Array(960).fill("G"))
     report.diagnostic(`the nudge took ${Date.now() - began} ms`)
   })
 })
 
 test("if the last repeat isn't nudged, the link opens without any, and says why", async () => {
   await withSong(repeatedNotes(959), async tab => {
-    assert.deepEqual(await tab.run(marked), [])
+    assert.deepEqual(await marked(tab), [])
     assert.match(await tab.run(() => document.body.innerText), /Verse 8 can't keep 959 nudges/)
   })
 })
@@ -44,30 +43,30 @@ test("typing keeps them all or clears them all, and Ctrl+Z brings them all back"
   await withSong(repeatedNotes(960), async tab => {
     const saved = () => tab.run(() => localStorage.library)
     const says = words => tab.run(words => document.body.innerText.includes(words), words)
-    const key = async options => {
+    const timeKey = async (key, options) => {
       const began = Date.now()
-      await tab.call("Input.dispatchKeyEvent", { type: "keyDown", ...options })
-      await tab.run(marked)
-      report.diagnostic(`"${options.key}" took ${Date.now() - began} ms`)
+      await tab.press(key, options)
+      await tab.drawn()
+      report.diagnostic(`"${key}" took ${Date.now() - began} ms`)
     }
 
     const before = await saved()
     assert(before.length > 7680)
     await tab.click((await tab.points("[role=tab]"))[1])
-    await tab.run(marked)
+    await tab.drawn()
     await tab.run(() => document.querySelector("textarea").focus())
-    await key({ key: "Home", windowsVirtualKeyCode: 36, modifiers: 2 })
-    await key({ key: " ", text: " " })
+    await timeKey("Home", { windowsVirtualKeyCode: 36, modifiers: ctrl })
+    await timeKey(" ", { text: " " })
     assert.equal(await saved(), before)
     await tab.run(() => document.querySelector("textarea").setSelectionRange(1, 2))
-    await key({ key: "D", text: "D" })
+    await timeKey("D", { text: "D" })
     assert(await says("your 7680 nudges were cleared"))
-    await key({ key: "z", windowsVirtualKeyCode: 90, modifiers: 2 })
+    await timeKey("z", { windowsVirtualKeyCode: 90, modifiers: ctrl })
     assert.equal(await saved(), before)
     assert(!(await says("cleared")))
-    await key({ key: "Z", windowsVirtualKeyCode: 90, modifiers: 10 })
+    await timeKey("Z", { windowsVirtualKeyCode: 90, modifiers: ctrl | shift })
     assert(await says("your 7680 nudges were cleared"))
-    await key({ key: "z", windowsVirtualKeyCode: 90, modifiers: 2 })
+    await timeKey("z", { windowsVirtualKeyCode: 90, modifiers: ctrl })
     assert.equal(await saved(), before)
   })
 })

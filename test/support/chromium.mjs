@@ -10,6 +10,10 @@ import { setTimeout as sleep } from "node:timers/promises"
 const site = process.env.SITE ?? "site/tmp/site"
 const contentTypes = { ".html": "text/html", ".js": "text/javascript", ".css": "text/css" }
 
+// The bits of a key's `modifiers`.
+export const ctrl = 2
+export const shift = 8
+
 // Opens a song by its link, and gives the tab to `use`.
 export async function withSong(song, use) {
   const server = await serve()
@@ -124,8 +128,14 @@ class Tab {
     await this.mouse("mouseReleased", point)
   }
 
-  press(key) {
-    return this.call("Input.dispatchKeyEvent", { type: "keyDown", key })
+  // `options` are those of Input.dispatchKeyEvent, such as `modifiers`, or the `text` that's typed.
+  press(key, options = {}) {
+    return this.call("Input.dispatchKeyEvent", { type: "keyDown", key, ...options })
+  }
+
+  // Waits for the page to be drawn.
+  drawn() {
+    return this.run(() => new Promise(done => requestAnimationFrame(() => setTimeout(done))))
   }
 
   async pressPlay() {
