@@ -1,5 +1,8 @@
 import test_tabs { css, open_tab, role }
-import ./helpers { chords, go_to_refit, go_to_write, notes, open_in, open_tune }
+import ./helpers {
+  caption, chords, go_to_refit, go_to_write, marked, notes, nudge_the_f, open_blank_tune, open_in,
+  open_tune,
+}
 
 with test_tabs
 
@@ -11,6 +14,20 @@ test "the page opens on a refitted verse" {
   expect chords(tab).starts_with("Csus4 Fm Csus4 ")
   expect tab.texts(css(".legend li")) == ["9 of 25 notes moved", "As written", "1 step flattened"]
   expect tab.is_visible(role(:img, "A fall from F to E is flat here: both are F."))
+}
+
+test "README's example runs as shown" {
+  tab = open_blank_tune()
+  tab.type("Melody", "C4 E F A | G E C:2")
+  tab.type("Chords", "C | G7:2 C:2")
+  go_to_refit(tab)
+  expect caption(tab) == "Hirajoshi" and notes(tab) == "C E♭ G A♭ G E♭ C"
+  tab.click(css(".choice", text: "Blues"))
+  expect notes(tab) == "C E♭ F B♭ G E♭ C"
+  nudge_the_f(tab)
+  expect notes(tab) == "C E♭ G♭ B♭ G E♭ C" and marked(tab) == ["G♭"]
+  tab.click(css(".choice", text: "As written"))
+  expect notes(tab) == "C E F A G E C"
 }
 
 test "looking ahead saves steps that the nearest peg loses, and bending saves more" {

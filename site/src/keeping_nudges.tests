@@ -5,7 +5,7 @@ import ./helpers {
   bars, drop_file, go_to_refit, go_to_write, marked_on_refit, notes, nudge_the_f, open_song,
   press_at_end, saved, says, store,
 }
-import ./music/examples { nudged, song_in }
+import ./music/examples { as_nudged, as_refitted, nudged, nudged_blues, song_in }
 import ./music/library { Library }
 import ./opening/files { file_of, typed }
 import ./sound/listener { Listener }
@@ -180,4 +180,40 @@ test "Ctrl+Z brings back the nudge, though the text that it goes back to has a m
   tab.press("ctrl+z")
   expect tab.value("Melody") == "{my_melody} H" and not says(tab, "cleared")
   expect marked_on_refit(tab) == ["G♭"] and notes(tab) == "C E♭ G♭ B♭ G E♭ C"
+}
+
+test "typing that clears the nudge a second time is a step of its own" {
+  set_time_limit(2m)
+  tab = open_song(nudged_blues())
+  go_to_write(tab)
+  press_at_end(tab, "Melody", ["space", "D"])
+  expect says(tab, "your nudge was cleared")
+  for _ in 0..2 { tab.press("backspace") }
+  expect not says(tab, "cleared")
+  for key in ["space", "G"] { tab.press(key) }
+  expect says(tab, "your nudge was cleared")
+  tab.click("Undo")
+  expect tab.value("Melody").trim() == my_melody and marked_on_refit(tab) == ["G♭"]
+}
+
+test "typing brings back the nudge after a new tempo, but not after a new verse or a reload" {
+  set_time_limit(2m)
+  tab = open_song(nudged_blues())
+  go_to_write(tab)
+  press_at_end(tab, "Melody", ["space", "D"])
+  change = each("tempo", "verse", "reload")
+  match change {
+    "tempo" => tab.type("Tempo", "90")
+    "verse" => {
+      go_to_refit(tab)
+      tab.press_in("Add a verse", "enter")
+      tab.press_in("Verse 1", "enter")
+    }
+    else => tab.reload()
+  }
+
+  go_to_write(tab)
+  press_at_end(tab, "Melody", ["backspace", "backspace"])
+  go_to_refit(tab)
+  expect notes(tab) == if change == "tempo" { as_nudged } else { as_refitted }
 }

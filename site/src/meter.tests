@@ -76,6 +76,18 @@ test "the offer waits while I listen, but goes for good once the tune has change
   expect tab.value("Chords") == "C | C:1 F:2 | F:2 G:1 | G | C | C:1" and not has_offer(tab)
 }
 
+test "each new meter brings its own offer, and a new tempo ends it" {
+  tab = with_new_meter("C | G", 2)
+  tab.type("Beats a bar", "3")
+  expect says(tab, "“C | C | G | G” means something else with 3 beats")
+  tab.click("Read them again in 3")
+  expect tab.value("Chords") == "C | C | G | G" and not has_offer(tab)
+  tab.type("Beats a bar", "4")
+  expect says(tab, "“C | C | G | G” means something else with 4 beats")
+  tab.type("Tempo", "90")
+  expect not has_offer(tab)
+}
+
 // What some text puts on each beat. It shares no code with the page's own reader.
 fn beats_of(text: Str, beats_per_bar: Int) -> List<Text> {
   var beats = List<Text>()

@@ -223,6 +223,24 @@ test "the Undo button leaves another field's typing to be taken back" {
   expect tab.value("Title") == "My tune" and tab.value("Melody") == ""
 }
 
+test "a field's steps outlast a new tempo, but not another tune, even if that's undone" {
+  set_time_limit(2m)
+  tab = open_blank_tune()
+  tab.type("Melody", "C4 D")
+  tab.type("Chords", "C")
+  press_at_end(tab, "Melody", ["space", "E"])
+  is_tempo = each(true, false)
+  if is_tempo {
+    tab.type("Tempo", "90")
+  } else {
+    open_tune(tab, "Ode to Joy")
+    tab.click("Undo")
+  }
+
+  tab.press_in("Melody", undo)
+  expect tab.value("Melody") == if is_tempo { "C4 D" } else { "C4 D E" }
+}
+
 // For each field, the texts that it has had since it was rewritten or its tune was opened.
 data Model { had: Map<Text, List<Text>> = Map() }
 

@@ -31,6 +31,15 @@ pub fn nudged(take song: Song, note: Int, direction: Direction, verse: Int = 0) 
   song
 }
 
+// The tune of `two_blues` at tempo 120, with its F nudged up to G♭ in each of some Blues verses.
+pub fn nudged_blues(verses: Size = 1) -> Song {
+  var song = song_in("C4 E F A | G E C:2", List.filled(verses, Scale.blues), chords: "C | G7:2 C:2")
+  song.tune.tempo = 120
+  for verse in 0..verses { song = nudged(song, 2, :up, verse: verse) }
+
+  song
+}
+
 // Tries some nudges at random, and keeps those that can be made.
 pub fn nudged_at_random(take song: Song, seed: Int) -> Song {
   var rng = random.new(seed)

@@ -4,7 +4,7 @@ import ../helpers {
   caption, drag_peg_over, go_to_refit, go_to_write, grab_peg, notes, open_song, open_tune,
   save_in_other_tab, saved, says,
 }
-import ../music/examples { as_nudged, as_refitted, nudged, song_in, two_blues }
+import ../music/examples { as_nudged, as_refitted, nudged, nudged_blues, song_in, two_blues }
 import ../music/link
 import ../opening/files { waltz }
 
@@ -134,6 +134,26 @@ test "after another change, the message still gives the news, but no longer prom
   expect says(tab, "its nudge was cleared. Undo brings it back.")
   tab.click("Undo")
   expect not says(tab, "cleared") and notes(tab) == as_nudged
+}
+
+// The messages about new rings, oldest first, and without their buttons.
+fn news_of_rings(tab: BrowserTab) -> List<Text> {
+  lines = tab.screen().lines().filter(line => line.contains("has a new ring"))
+  lines.reversed().map(line => line.cut('[').0.trim())
+}
+
+test "the last three steps' messages are kept, and only the last one's mentions Undo" {
+  tab = open_song(nudged_blues(verses: 4))
+  for verse in 1..=4 {
+    tab.press_in("Verse {verse}", "enter")
+    tab.press_in(css(".choice", text: "Dorian"), "enter")
+  }
+
+  cleared = "has a new ring, so its nudge was cleared."
+  expect news_of_rings(tab)
+    == ["Verse 2 {cleared}", "Verse 3 {cleared}", "Verse 4 {cleared} Undo brings it back."]
+  tab.click("Undo")
+  expect news_of_rings(tab) == ["Verse 2 {cleared}", "Verse 3 {cleared} Undo brings it back."]
 }
 
 type Step = ring | method | tempo | typing | tune | link | file | other_tab | undo

@@ -1,5 +1,8 @@
 import test_tabs { css, open_blank_tab, open_tab }
-import ../helpers { caption, drag_peg_over, grab_peg, notes, open_in, open_tune, verses }
+import ../helpers {
+  caption, drag_peg_over, grab_peg, marked, notes, open_in, open_song, open_tune, verses,
+}
+import ../music/examples { nudged_blues }
 
 with test_tabs
 
@@ -48,6 +51,14 @@ test "a whole drag is one step" {
   expect caption(tab) == "Your own"
   tab.click("Undo")
   expect caption(tab) == "Hirajoshi" and tab.is_disabled("Undo")
+}
+
+test "a run of presses on Tempo is one step, and keeps the nudge" {
+  tab = open_song(nudged_blues())
+  for _ in 0..5 { tab.press_in("Tempo", "right") }
+  expect tab.value("Tempo") == "125" and marked(tab) == ["G♭"]
+  tab.click("Undo")
+  expect tab.value("Tempo") == "120" and marked(tab) == ["G♭"] and tab.is_disabled("Undo")
 }
 
 test "two tabs share the song, and one can't undo the other's work" {

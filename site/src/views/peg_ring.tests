@@ -1,5 +1,8 @@
 import test_tabs { BrowserTab, css, open_tab, role }
-import ../helpers { caption, chords, drag_peg_over, grab_peg, notes, open_in, open_tune, pegs_on }
+import ../helpers {
+  caption, chords, drag_peg_over, grab_peg, notes, open_in, open_song, open_tune, pegs_on, says,
+}
+import ../music/examples { as_nudged, nudged_blues }
 
 with test_tabs
 
@@ -124,4 +127,13 @@ test "the arrow keys move a peg to the next free place, but not past home" {
   expect pegs_on(tab) == "F G B♭ B C D E" and tab.is_focused("Peg on B")
   tab.press_in("Peg on E", "right")
   expect pegs_on(tab) == "F G B♭ B C D E" and tab.is_visible(role(:group, "Pegs"))
+}
+
+test "a peg that's moved by a key keeps the focus and clears the nudge, until Undo" {
+  tab = open_song(nudged_blues())
+  tab.press_in("Peg on B♭", "left")
+  expect pegs_on(tab) == "C E♭ F G♭ G A" and tab.is_focused("Peg on A")
+  expect notes(tab) == "C E♭ F A G E♭ C" and says(tab, "its nudge was cleared")
+  tab.click("Undo")
+  expect pegs_on(tab) == "C E♭ F G♭ G B♭" and notes(tab) == as_nudged
 }
