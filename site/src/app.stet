@@ -9,6 +9,7 @@ import ./sound/synth { Synth }
 import ./state/commands
 import ./state/opening
 import ./state/player
+import ./state/song_history
 import ./state/studio { Mode }
 import ./views/editor { Editor }
 import ./views/help { Help }
@@ -103,10 +104,10 @@ view Header() {
       view label(mode) { {mode.title} }
     </tabs.Tabs>
     <div class="tools">
-      <Tool label="Undo" disabled={not studio.can_undo} on.click={studio.step_back()}>
+      <Tool label="Undo" disabled={not song_history.can_undo} on.click={studio.step_back()}>
         <Icon name={icons.undo_2}/>
       </Tool>
-      <Tool label="Redo" disabled={not studio.can_redo} on.click={studio.step_forward()}>
+      <Tool label="Redo" disabled={not song_history.can_redo} on.click={studio.step_forward()}>
         <Icon name={icons.redo_2}/>
       </Tool>
       <ShareMenu/>

@@ -182,6 +182,26 @@ test "Ctrl+Z brings back the nudge, though the text that it goes back to has a m
   expect marked_on_refit(tab) == ["G♭"] and notes(tab) == "C E♭ G♭ B♭ G E♭ C"
 }
 
+test "with no typing to take back, Ctrl+Z undoes just the steps that cleared nudges" {
+  set_time_limit(2m)
+  tab = open_song(nudged_blues(verses: 2))
+  tab.type("Tempo", "90")
+  for verse in 1..=2 {
+    tab.press_in("Verse {verse}", "enter")
+    tab.press_in(css(".choice", text: "Dorian"), "enter")
+  }
+
+  if each(true, false) {
+    for button in ["Undo", "Undo", "Undo", "Redo", "Redo", "Redo"] { tab.click(button) }
+  }
+
+  go_to_write(tab)
+  for count in [1, 2, 2] {
+    tab.press_in("Melody", "ctrl+z")
+    expect saved(tab).nudge_count() == count and tab.value("Tempo") == "90"
+  }
+}
+
 test "typing that clears the nudge a second time is a step of its own" {
   set_time_limit(2m)
   tab = open_song(nudged_blues())

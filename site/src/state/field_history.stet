@@ -3,18 +3,19 @@
 import extra/undo
 import widgets/shortcuts
 import ../music/song { Tune }
+import ./song_history { UndoOrRedo }
 import ./studio
 
 // `earlier` is for text that's undone or redone, and is the tune as it was with that text.
 pub data Typing { text: Text, earlier: Tune? = none }
 
 // A field's text, cut where an edit left the caret, and the tune as it was then.
-data Version { head: Text, tail: Text = "", tune: Tune }
+data Contents { head: Text, tail: Text = "", tune: Tune }
 
-fn Version.text(self) -> Text { @head + @tail }
+fn Contents.text(self) -> Text { @head + @tail }
 
 // Whether an edit of this kind took up where the last one left off.
-fn Version.follows(self, last: Version, input_type: Str) -> Bool {
+fn Contents.follows(self, last: Contents, input_type: Str) -> Bool {
   match input_type {
     "insertText" => @tail == last.tail and @head.starts_with(last.head)
     "deleteContentBackward" | "insertCompositionText" => @tail == last.tail
@@ -23,18 +24,16 @@ fn Version.follows(self, last: Version, input_type: Str) -> Bool {
   }
 }
 
-type Direction = back | forward
-
 // `text` is what the field with this id shows. `on.type` gets all that's typed, undone or redone.
 pub helper field_history(id: Str, text: Text, on.type: Typing) {
-  var history = undo.History<Version>.new()
-  var latest = Version { head: text, tune: studio.saved_song.tune }
+  var history = undo.History<Contents>.new()
+  var latest = Contents { head: text, tune: studio.saved_song.tune }
 
   // The kind of the edits that are being gathered into one step.
   var run: Text? = none
 
   task notice_other_tune {
-    restart on studio.tune_id
+    restart on song_history.tune_id
 
     start_over()
   }
@@ -47,19 +46,19 @@ pub helper field_history(id: Str, text: Text, on.type: Typing) {
 
   fn start_over() {
     @history.clear()
-    @latest = Version { head: text, tune: studio.saved_song.tune }
+    @latest = Contents { head: text, tune: studio.saved_song.tune }
     @run = none
   }
 
   pub fn take_input(event: TextEvent, typed: Text) {
     // These come from the browser's menus, and `typed` is then what its own steps made.
-    if event.input_type == "historyUndo" { return step(:back) }
-    if event.input_type == "historyRedo" { return step(:forward) }
+    if event.input_type == "historyUndo" { return step(:undo) }
+    if event.input_type == "historyRedo" { return step(:redo) }
 
     on.type(Typing { text: typed })
     if typed == @latest.text() { return }
     head = typed.first_bytes(event.selection?.1 else typed.size)
-    next = Version { head, tail: typed[head.size..], tune: studio.saved_song.tune }
+    next = Contents { head, tail: typed[head.size..], tune: studio.saved_song.tune }
     is_new_step = @run != event.input_type or not next.follows(@latest, event.input_type)
     if is_new_step { @history.record(@latest) }
     @latest = next
@@ -72,20 +71,16 @@ pub helper field_history(id: Str, text: Text, on.type: Typing) {
       event.prevent_default()
 
       // With no typing left, it still has to bring back nudges, as the page says that Undo does.
-      if @history.can_undo() { step(:back) } else { studio.step_back_for_nudges() }
+      if @history.can_undo() { step(:undo) } else { studio.step_back_for_nudges() }
     } else if keys == "mod+shift+z" or (keys == "mod+y" and event.ctrl) {
       event.prevent_default()
-      step(:forward)
+      step(:redo)
     }
   }
 
-  fn step(direction: Direction) {
+  fn step(way: UndoOrRedo) {
     last = copy @latest
-    has_moved = if direction == :back {
-      @history.undo(edit @latest)
-    } else {
-      @history.redo(edit @latest)
-    }
+    has_moved = if way == :undo { @history.undo(edit @latest) } else { @history.redo(edit @latest) }
 
     if not has_moved { return }
     @run = none
@@ -93,12 +88,12 @@ pub helper field_history(id: Str, text: Text, on.type: Typing) {
     on.type(Typing { text: restored, earlier: @latest.tune })
 
     // What follows an edit is the same before and after it.
-    tail = if direction == :back { last.tail } else { @latest.tail }
+    tail = if way == :undo { last.tail } else { @latest.tail }
     Window.place_caret(id, restored.strip_suffix(tail) else restored)
   }
 
   pub fn leave() {
     @run = none
-    studio.end_burst()
+    song_history.end_burst()
   }
 }

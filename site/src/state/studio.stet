@@ -1,6 +1,5 @@
 // The song that's open, and the verse of it that's shown.
 import storage
-import extra/undo
 import ../music/arrangement { arrange }
 import ../music/key { Key }
 import ../music/library { Library, Upheaval, first_library }
@@ -9,32 +8,19 @@ import ../music/scales { title_of }
 import ../music/song { Song, Tune, Verses, without_nudges }
 import ../music/typed
 import ./notices
+import ./song_history { Burst }
 
 // Undo would erase what another tab has done, so the history ends when that tab saves.
 live saved = storage.slot("library", first_library, on.outside_change: follow_other_tab())
-var history = undo.History<Version>.new(max_steps: 200)
-
-data Version { library: Library, tune_id: Int }
-
-// Two tunes can look just alike, so each one that's opened gets a new id. Undo and Redo restore it.
-pub var tune_id = 0
-var tunes_opened = 0
 
 // What this tab last saved or heard, to compare with what another tab saves.
 var last_seen = @saved.value
-
-// A run of small changes to one field, which make one step between them.
-pub type Burst = title | melody | chords | tempo
-
-var burst: Burst? = none
 
 // What was saved when typing began. In a field, Ctrl+Z is the browser's and comes as more typing,
 // so the nudges have to be brought back from here. It lasts until something else changes the
 // verses.
 var before_typing: Library? = none
 
-pub live can_undo = @history.can_undo()
-pub live can_redo = @history.can_redo()
 pub live shelf = @saved.value.shelf
 pub live earlier_verses = @saved.value.earlier_verses
 pub live nudge_count = @saved.value.nudge_count()
@@ -78,17 +64,12 @@ pub fn set_mode(next: Mode) { @mode = next }
 
 pub fn show_verse(id: u8) { @chosen_id = id }
 
-pub fn note_new_tune() {
-  @tunes_opened += 1
-  @tune_id = @tunes_opened
-}
-
 // Makes a change as one step, and saves it. Returns false if it changed nothing.
 pub fn change_library(make_change: fn(edit Library)) -> ignorable Bool {
   before = copy @saved.value
   @before_typing = none
   save_after(make_change)
-  record_step(before)
+  song_history.record(before, @saved.value)
 }
 
 pub fn change(make_change: fn(edit Song)) {
@@ -97,7 +78,7 @@ pub fn change(make_change: fn(edit Song)) {
   if @is_trying_out { return }
   before = copy @saved.value
   save_after(library => edit_song(edit library, make_change))
-  if record_step(before) { tell_of_edit(before) }
+  if song_history.record(before, @saved.value) { tell_of_edit(before) }
 }
 
 fn edit_song(edit library: Library, make_change: fn(edit Song)) {
@@ -105,13 +86,6 @@ fn edit_song(edit library: Library, make_change: fn(edit Song)) {
   make_change(edit library.song)
   typed.follow_change(before.tune, edit library.song.tune)
   library.follow_edit(before)
-}
-
-fn record_step(before: Library) -> Bool {
-  if @saved.value == before { return false }
-  @history.record(Version { library: before, tune_id: @tune_id })
-  notices.follow_step(1)
-  true
 }
 
 fn tell_of_edit(before: Library) {
@@ -126,7 +100,7 @@ pub fn change_bit_by_bit(field: Burst, make_change: fn(edit Song)) {
   claim if old @is_trying_out { save_after never called }
 
   if @is_trying_out { return }
-  (before, is_begun) = (copy @saved.value, @burst == field)
+  before = copy @saved.value
   if @before_typing is none { @before_typing = before }
   save_after(typing: field, library => {
     edit_song(edit library, make_change)
@@ -136,8 +110,7 @@ pub fn change_bit_by_bit(field: Burst, make_change: fn(edit Song)) {
     }
   })
 
-  if not is_begun and not record_step(before) { return }
-  @burst = field
+  song_history.record_in_burst(field, before, @saved.value)
   tell_of_edit(before)
   restored = @nudge_count - before.nudge_count()
   if restored <= 0 { return }
@@ -145,18 +118,14 @@ pub fn change_bit_by_bit(field: Burst, make_change: fn(edit Song)) {
   notices.withdraw(it => it.upheaval == :melody)
 
   // If more typing clears the nudges again, that's a new step, so that Undo brings them back.
-  end_burst()
+  song_history.end_burst()
 }
 
-pub fn end_burst() { @burst = none }
-
 fn follow_other_tab() {
-  if @saved.value.may_have_switched_tune(@last_seen) { note_new_tune() }
+  if @saved.value.may_have_switched_tune(@last_seen) { song_history.note_new_tune() }
   @last_seen = @saved.value
-  @history.clear()
-  notices.withdraw(_ => true)
+  song_history.clear()
   @before_typing = none
-  end_burst()
   end_preview()
 }
 
@@ -164,37 +133,22 @@ pub fn step_back() {
   claim if old @is_trying_out { save_after never called }
 
   if @is_trying_out { return }
-  save_after(library => go_through_history(edit library, -1))
+  save_after(library => library = song_history.go(:undo, library))
 }
 
 pub fn step_forward() {
   claim if old @is_trying_out { save_after never called }
 
   if @is_trying_out { return }
-  save_after(library => go_through_history(edit library, 1))
-}
-
-// Goes a step on, or a step back with -1.
-fn go_through_history(edit library: Library, direction: Int) {
-  var version = Version { library, tune_id: @tune_id }
-  has_moved = if direction < 0 { @history.undo(edit version) } else { @history.redo(edit version) }
-  if not has_moved { return }
-  @tune_id = version.tune_id
-  library = version.library
-  notices.follow_step(direction)
+  save_after(library => library = song_history.go(:redo, library))
 }
 
 // Undoes the last step only if that brings back some nudges.
 pub fn step_back_for_nudges() {
-  var version = Version { library: @saved.value, tune_id: @tune_id }
-  if not @history.undo(edit version) { return }
-  has_more = version.library.nudge_count() > @nudge_count
-  @history.redo(edit version)
-  if has_more { step_back() }
+  if song_history.would_undo_add_nudges(@saved.value) { step_back() }
 }
 
 fn save_after(make_change: fn(edit Library), typing: Burst? = none) {
-  end_burst()
   end_preview()
   (verses, earlier) = (copy @saved.value.song.verses, copy @saved.value.earlier_verses)
   var library = copy @saved.value

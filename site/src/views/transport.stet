@@ -2,6 +2,7 @@
 import icons { Icon }
 import ../music/song { Tempo }
 import ../state/player
+import ../state/song_history
 import ../state/studio
 
 pub view PlayButton() {
@@ -32,7 +33,7 @@ pub view TempoSlider() {
           studio.change_bit_by_bit(:tempo, song => song.tune.tempo = tempo)
         }
       }
-      on.blur={studio.end_burst()}
+      on.blur={song_history.end_burst()}
     />
     <output>{studio.tune.tempo}</output>
   </label>

@@ -7,7 +7,8 @@ import ../music/song { Meter, Tune }
 import ../music/typed { Line, gives_other_chords }
 import ../state/commands
 import ../state/field_history { field_history }
-import ../state/studio { Burst }
+import ../state/song_history { Burst }
+import ../state/studio
 
 pub view TuneForm() {
   live is_behind_dialog = studio.is_trying_out or commands.shows_help
@@ -162,7 +163,7 @@ fn take_typing(line: Line, text: Str, earlier: Tune? = none) {
 // As if it had been typed, but as a step of its own.
 fn take_text(line: Line, text: Text) {
   take_typing(line, text)
-  studio.end_burst()
+  song_history.end_burst()
 }
 
 fn text_of(line: Line) -> Text {

@@ -6,6 +6,7 @@ import ../music/song { Tune }
 import ../music/songbook { blank, tunes }
 import ../state/notices
 import ../state/player
+import ../state/song_history
 import ../state/studio
 import ./chord_editor
 import ./open_dialog { choose_file }
@@ -53,7 +54,7 @@ fn open(tune: Tune) { switch_tune(library => library.open(tune)) }
 pub fn switch_tune(make_change: fn(edit Library)) -> ignorable Bool {
   (before, count) = (copy studio.saved_song, studio.nudge_count)
   is_step = studio.change_library(make_change)
-  studio.note_new_tune()
+  song_history.note_new_tune()
   if Upheaval.of_opening(before, studio.saved_song) is some(upheaval) {
     notices.tell_cleared(upheaval, count)
   }
