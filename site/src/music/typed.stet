@@ -3,7 +3,10 @@
 import ./notation { Mistake, read_harmony, read_melody, write_harmony, write_melody }
 import ./song { Tune }
 
-pub type Line = melody | chords
+pub table Line | title: Str | example: Str                  | help: Str {
+  melody       | "Melody"   | "C4 D E:2 | G:1/2 F#:1/2 G:3" | "A note lasts a beat, or write E4:2, E4:1/2 or E4:1/3. With no octave, it takes the nearest. A dash is a rest."
+  chords       | "Chords"   | "C | Am:2 G7:2"               | "A chord lasts a bar, or write G7:2 for two beats."
+}
 
 pub fn Line.write(self, tune: Tune) -> Text {
   if self == :melody { write_melody(tune) } else { write_harmony(tune) }

@@ -1,10 +1,12 @@
 // The steps that the page's Undo and Redo go through. field_history.stet has each field's own.
 import extra/undo
 import ../music/library { Library }
+import ../music/typed { Line }
 import ./notices
 
-// A run of small changes to one field, which make one step between them.
-pub type Burst = title | melody | chords | tempo
+// The controls that change the song bit by bit. A run of changes by one of them is a burst, and
+// makes one step.
+pub type Field = title | line(Line) | tempo
 
 pub type UndoOrRedo = undo | redo
 
@@ -12,8 +14,8 @@ data Snapshot { library: Library, tune_id: Int, nudges_after_undo: Int }
 
 var history = undo.History<Snapshot>.new(max_steps: 200)
 
-// The burst that the last step is still gathering.
-var burst: Burst? = none
+// The field whose burst the last step is still gathering.
+var burst: Field? = none
 
 // How many nudges there were before the last step. The history can't be asked without undoing it.
 var nudges_after_undo = 0
@@ -45,7 +47,7 @@ pub fn record(before: Library, after: Library) -> ignorable Bool {
 }
 
 // Only a burst's first change makes a step, which then takes in the others.
-pub fn record_in_burst(field: Burst, before: Library, after: Library) {
+pub fn record_in_burst(field: Field, before: Library, after: Library) {
   if @burst != field and record(before, after) { @burst = field }
 }
 

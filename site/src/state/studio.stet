@@ -8,7 +8,7 @@ import ../music/scales { title_of }
 import ../music/song { Song, Tune, Verses, without_nudges }
 import ../music/typed
 import ./notices
-import ./song_history { Burst }
+import ./song_history { Field }
 
 // Undo would erase what another tab has done, so the history ends when that tab saves.
 live saved = storage.slot("library", first_library, on.outside_change: follow_other_tab())
@@ -96,7 +96,7 @@ fn tell_of_edit(before: Library) {
   }
 }
 
-pub fn change_bit_by_bit(field: Burst, make_change: fn(edit Song)) {
+pub fn change_bit_by_bit(field: Field, make_change: fn(edit Song)) {
   claim if old @is_trying_out { save_after never called }
 
   if @is_trying_out { return }
@@ -114,7 +114,7 @@ pub fn change_bit_by_bit(field: Burst, make_change: fn(edit Song)) {
   tell_of_edit(before)
   restored = @nudge_count - before.nudge_count()
   if restored <= 0 { return }
-  if field == :chords { return notices.tell_restored(restored) }
+  if field == :line(:chords) { return notices.tell_restored(restored) }
   notices.withdraw(it => it.upheaval == :melody)
 
   // If more typing clears the nudges again, that's a new step, so that Undo brings them back.
@@ -148,7 +148,7 @@ pub fn step_back_for_nudges() {
   if song_history.would_undo_add_nudges(@saved.value) { step_back() }
 }
 
-fn save_after(make_change: fn(edit Library), typing: Burst? = none) {
+fn save_after(make_change: fn(edit Library), typing: Field? = none) {
   end_preview()
   (verses, earlier) = (copy @saved.value.song.verses, copy @saved.value.earlier_verses)
   var library = copy @saved.value
@@ -166,7 +166,7 @@ fn save_after(make_change: fn(edit Library), typing: Burst? = none) {
   }
 
   // It's no news that some more chords don't suit a nudge either.
-  if typing != :chords or library.song.verses != verses {
+  if typing != :line(:chords) or library.song.verses != verses {
     notices.tell_dropped(@arrangement.clashes)
   }
 

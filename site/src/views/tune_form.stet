@@ -3,11 +3,11 @@ import ../music/key { Key, plain_name }
 import ../music/key_guess { better_key }
 import ../music/ring { Place, octave }
 import ../music/scales { Scale, scale_of, title_of }
-import ../music/song { Meter, Tune }
-import ../music/typed { Line, gives_other_chords }
+import ../music/song { Meter }
+import ../music/typed { Line }
 import ../state/commands
 import ../state/field_history { field_history }
-import ../state/song_history { Burst }
+import ../state/fields
 import ../state/studio
 
 pub view TuneForm() {
@@ -25,8 +25,8 @@ pub view TuneForm() {
       <MeterField/>
     </div>
     <MeterAdvice/>
-    <NotationField field={:melody}/>
-    <NotationField field={:chords}/>
+    <NotationField line={:melody}/>
+    <NotationField line={:chords}/>
     <KeyAdvice/>
   </section>
 }
@@ -76,36 +76,18 @@ view MeterField() {
     "Beats a bar"
     <select
       value={Int(studio.tune.beats_per_bar)}
-      on.change={if Meter.of(value) is some(beats) { set_meter(beats) }}
+      on.change={if Meter.of(value) is some(beats) { fields.set_meter(beats) }}
     >
       for beats in 2..=6 { <option value={beats}>{beats}</option> }
     </select>
   </label>
 }
 
-// Text that the Chords field showed before a change of meter, and the tune just after that change.
-data Offer { text: Text, tune: Tune }
-
-var offer: Offer? = none
-
-// The chords keep their beats, though they may have been typed with the new meter in mind.
-fn set_meter(beats: Meter) {
-  text = text_of(:chords)
-  studio.change(song => song.tune.beats_per_bar = beats)
-  if gives_other_chords(text, studio.tune) { @offer = Offer { text, tune: studio.tune } }
-}
-
-task withdraw_offer {
-  restart on studio.saved_song.tune
-
-  if @offer?.tune != studio.saved_song.tune { @offer = none }
-}
-
 const longest_quote = 40
 
 view MeterAdvice() {
   <div class="offer" role="status">
-    if @offer is some(offer) {
+    if fields.offer is some(offer) {
       beats = offer.tune.beats_per_bar
       quote = offer.text.first_bytes(longest_quote).trim()
       <p>
@@ -113,9 +95,7 @@ view MeterAdvice() {
         if offer.text.size > longest_quote { "…" }
         "” means something else with {beats} beats a bar."
       </p>
-      <button class="small" on.click={take_text(:chords, offer.text)}>
-        "Read them again in {beats}"
-      </button>
+      <button class="small" on.click={fields.accept_offer()}>"Read them again in {beats}"</button>
     }
   </div>
 }
@@ -139,61 +119,23 @@ view KeyAdvice() {
   }
 }
 
-table Field | line: Line | title: Str | example: Str                  | help: Str {
-  melody    | :melody    | "Melody"   | "C4 D E:2 | G:1/2 F#:1/2 G:3" | "A note lasts a beat, or write E4:2, E4:1/2 or E4:1/3. With no octave, it takes the nearest. A dash is a rest."
-  chords    | :chords    | "Chords"   | "C | Am:2 G7:2"               | "A chord lasts a bar, or write G7:2 for two beats."
-}
-
-// What was last typed, which is shown as it was spelled until the line is changed some other way.
-// `written` is how the page would have written the line just then.
-data Spelling { text: Text, written: Text }
-
-var spellings = Map<Line, Spelling>()
-
-fn take_typing(line: Line, text: Str, earlier: Tune? = none) {
-  burst = if line == :melody { Burst.melody } else { :chords }
-  studio.change_bit_by_bit(burst, song => {
-    if earlier is some(tune) { line.put_back(tune, edit song.tune) }
-    line.type_in(text, edit song.tune)
-  })
-
-  @spellings[line] = Spelling { text, written: line.write(studio.tune) }
-}
-
-// As if it had been typed, but as a step of its own.
-fn take_text(line: Line, text: Text) {
-  take_typing(line, text)
-  song_history.end_burst()
-}
-
-fn text_of(line: Line) -> Text {
-  if line.unread(studio.tune) is some(text) { return text }
-  written = line.write(studio.tune)
-  last = @spellings.get(line) else return written
-  if last.written == written and line.is_spelled_by(last.text, studio.tune) {
-    last.text
-  } else {
-    written
-  }
-}
-
-view NotationField(field: Field) {
-  live mistake = field.line.mistake(studio.tune)
-  live shown = text_of(field.line)
+view NotationField(line: Line) {
+  live mistake = line.mistake(studio.tune)
+  live shown = fields.text_of(line)
   live history = field_history(
-    field.name,
+    line.name,
     @shown,
-    on.type: take_typing(field.line, value.text, earlier: value.earlier),
+    on.type: fields.take_typing(line, value.text, earlier: value.earlier),
   )
 
   <label>
-    {field.title}
+    {line.title}
     <textarea
-      id={field.name}
-      aria-label={field.title}
-      aria-describedby="help-{field.name}"
+      id={line.name}
+      aria-label={line.title}
+      aria-describedby="help-{line.name}"
       aria-invalid={@mistake is not none}
-      placeholder={field.example}
+      placeholder={line.example}
       spellcheck="false"
       autocapitalize="off"
       value={@shown}
@@ -201,15 +143,15 @@ view NotationField(field: Field) {
       on.keydown={@history.press(event)}
       on.blur={@history.leave()}
     ></textarea>
-    <small id="help-{field.name}" class.danger={@mistake is not none} aria-live="polite">
-      {@mistake?.message() else field.help}
+    <small id="help-{line.name}" class.danger={@mistake is not none} aria-live="polite">
+      {@mistake?.message() else line.help}
     </small>
   </label>
 
   // Text that was saved when triplets were a mistake isn't played until it's asked for.
-  if @mistake is none and field.line.unread(studio.tune) is some(text) {
+  if @mistake is none and line.unread(studio.tune) is some(text) {
     <p>
-      <button class="small" on.click={take_typing(field.line, text)}>
+      <button class="small" on.click={fields.take_typing(line, text)}>
         "This is no longer a mistake. Use it"
       </button>
     </p>
