@@ -7,6 +7,8 @@ import ./sound/band
 import ./sound/speaker { Speaker }
 import ./sound/synth { Synth }
 import ./state/commands
+import ./state/edits
+import ./state/fields
 import ./state/opening
 import ./state/player
 import ./state/song_history
@@ -45,22 +47,24 @@ claim never uses player.jump_to except [
 ]
 
 // The menu, links, files and Delete all change tune one way, so each tune begins from its start.
-claim never uses studio.change_library except [
+claim never uses edits.change_library except [
   tune_menu.switch_tune,
-  studio.open_verses,
-  studio.forget_earlier_verses,
+  edits.open_verses,
+  edits.forget_earlier_verses,
 ]
 
 // Apart from those, only edits, Undo and Redo are saved, and each of them claims that it isn't
 // while a file is being tried out.
-claim never uses studio.save_after except [
-  studio.change_library,
-  studio.change,
-  studio.change_bit_by_bit,
-  studio.step_back,
-  studio.step_forward,
-  studio.check_saved_nudges,
+claim never uses studio.save except [
+  edits.change_library,
+  edits.change,
+  edits.change_bit_by_bit,
+  edits.step,
+  fields.change_line,
 ]
+
+// Nudges are dropped from what's saved only as it's saved, and once as the page opens.
+claim never uses studio.drop_unplayed_nudges except [studio.save, studio.check_saved_nudges]
 
 view Page() {
   live ring = if studio.mode == :write { studio.original.ring } else { studio.key.ring }
@@ -104,10 +108,10 @@ view Header() {
       view label(mode) { {mode.title} }
     </tabs.Tabs>
     <div class="tools">
-      <Tool label="Undo" disabled={not song_history.can_undo} on.click={studio.step_back()}>
+      <Tool label="Undo" disabled={not song_history.can_undo} on.click={edits.step(:undo)}>
         <Icon name={icons.undo_2}/>
       </Tool>
-      <Tool label="Redo" disabled={not song_history.can_redo} on.click={studio.step_forward()}>
+      <Tool label="Redo" disabled={not song_history.can_redo} on.click={edits.step(:redo)}>
         <Icon name={icons.redo_2}/>
       </Tool>
       <ShareMenu/>

@@ -3,6 +3,7 @@
 import json { Json }
 import ./song { Song, Tune, Verse, Verses, without_nudges }
 import ./songbook { blank, first_song, tunes }
+import ./typed
 
 pub data Library { song: Song, shelf: List<Tune> = [], earlier_verses: List<Verses> = [] }
 pub Library is Json { is_saved = true }
@@ -42,6 +43,15 @@ fn is_another_tune(before: Tune, after: Tune) -> Bool {
 pub fn Library.may_have_switched_tune(self, before: Library) -> Bool {
   (was, now) = (before.song.tune, @song.tune)
   @shelf != before.shelf or (is_another_tune(was, now) and not (is_own(was) and is_own(now)))
+}
+
+// The library after an edit to its song, with waiting text and nudges brought up to date.
+pub fn Library.edited(self, make_change: fn(edit Song)) -> Library {
+  var library = self
+  make_change(edit library.song)
+  typed.follow_change(@song.tune, edit library.song.tune)
+  library.follow_edit(@song)
+  library
 }
 
 // Brings the nudges up to date with an edit to the song.

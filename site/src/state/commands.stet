@@ -1,6 +1,7 @@
 // The page's keyboard shortcuts. Space isn't one, since it presses whichever button has the focus.
 import widgets/shortcuts { Command }
 import ../sound/speaker { Speaker }
+import ./edits
 import ./pegs
 import ./pencil
 import ./player
@@ -47,8 +48,8 @@ fn carry_out(shortcut: Shortcut) {
     :original => player.toggle_original()
     :next_verse => studio.show_verse(studio.song.verses[(studio.verse + 1) % studio.rings.size].id)
     :surprise => pegs.scatter()
-    :undo => studio.step_back()
-    :redo => studio.step_forward()
+    :undo => edits.step(:undo)
+    :redo => edits.step(:redo)
     :let_go => cancel_drags()
     :help => show_help(true)
   }

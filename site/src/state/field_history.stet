@@ -3,6 +3,7 @@
 import extra/undo
 import widgets/shortcuts
 import ../music/song { Tune }
+import ./edits
 import ./song_history { UndoOrRedo }
 import ./studio
 
@@ -71,7 +72,7 @@ pub helper field_history(id: Str, text: Text, on.type: Typing) {
       event.prevent_default()
 
       // With no typing left, it still has to bring back nudges, as the page says that Undo does.
-      if @history.can_undo() { step(:undo) } else { studio.step_back_for_nudges() }
+      if @history.can_undo() { step(:undo) } else { edits.undo_for_nudges() }
     } else if keys == "mod+shift+z" or (keys == "mod+y" and event.ctrl) {
       event.prevent_default()
       step(:redo)

@@ -1,6 +1,6 @@
 // What the page says about nudges, such as why it has to go without some, and about Undo.
 import widgets/toasts
-import ../music/library { Upheaval }
+import ../music/library { Library, Upheaval }
 import ../music/nudges { Clash }
 import ../music/song { Song }
 
@@ -59,7 +59,16 @@ pub fn tell_cleared(upheaval: Upheaval, count: Int) {
   tell_of("{upheaval.news}, so your", count, upheaval)
 }
 
-pub fn tell_new_rings(before: Song, after: Song) {
+// Says which nudges an edit has cleared, if any.
+pub fn tell_of_edit(before: Library, after: Song) {
+  if Upheaval.of_editing(before.song, after) is some(upheaval) {
+    tell_cleared(upheaval, before.nudge_count())
+  } else {
+    tell_new_rings(before.song, after)
+  }
+}
+
+fn tell_new_rings(before: Song, after: Song) {
   for position, verse in after.verses {
     earlier = before.verses[before.position_of(verse.id) else continue]
     if verse.ring != earlier.ring {
@@ -80,6 +89,7 @@ fn tell_of(opening: Str, count: Int, upheaval: Upheaval?) {
 }
 
 pub fn tell_dropped(clashes: [Clash]) {
+  if clashes.is_empty() { return }
   var counts = Map<Int, Int>(), reasons = List<Text>()
   for clash in clashes {
     counts.get_or_insert(clash.verse, 0) += 1

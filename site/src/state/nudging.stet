@@ -2,6 +2,7 @@
 import ../music/melody { Note }
 import ../music/nudges
 import ../music/ring { Direction }
+import ./edits
 import ./notices
 import ./pegs
 import ./player
@@ -52,7 +53,7 @@ pub fn nudge(direction: Direction) {
   }
 
   notices.end_remark()
-  studio.change(it => it.verses = song.verses)
+  edits.change(it => it.verses = song.verses)
   player.audition([pitch_of(note)])
   if moved.size > 1 {
     others = (moved.size - 1).with_noun("other note", "other notes")
@@ -62,5 +63,5 @@ pub fn nudge(direction: Direction) {
 
 pub fn clear() {
   verse = studio.verse
-  studio.change(song => song.verses[verse].nudges = Map())
+  edits.change(song => song.verses[verse].nudges = Map())
 }

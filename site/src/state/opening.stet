@@ -32,7 +32,7 @@ pub var problem: Text? = none
 pub action open(file: File) {
   restart if running
 
-  claim never uses studio.save_after
+  claim never uses studio.save
 
   name = Files.name(file)
   sheet = read_sheet(name, await bytes_of(file)) catch refusal {
@@ -99,7 +99,7 @@ fn try_choices() {
 
 // Puts the page back as it was.
 pub fn close() {
-  claim never uses studio.save_after
+  claim never uses studio.save
 
   playhead = @opened?.playhead else return
   @opened = none

@@ -1,6 +1,7 @@
 // Pressing and dragging the pegs of the shown verse.
 import ../music/melody { middle_c }
 import ../music/ring { Place, Ring, octave }
+import ./edits
 import ./player
 import ./studio
 
@@ -46,7 +47,7 @@ pub fn drop(pointer: Int) {
   if held.pointer != pointer { return }
   let_go()
   if held.ring != held.start {
-    studio.change(song => song.set_ring(held.verse_id, held.ring))
+    edits.change(song => song.set_ring(held.verse_id, held.ring))
   }
 }
 
@@ -64,7 +65,7 @@ fn let_go() {
 
 pub fn press(place: Place, is_by_key: Bool) {
   if @is_held or (@was_dragged and not is_by_key) { return }
-  studio.set_ring(studio.key.ring.toggled(place))
+  edits.set_ring(studio.key.ring.toggled(place))
   if studio.key.ring.has(place) { audition(place) }
 }
 
@@ -76,7 +77,7 @@ pub fn nudge(from: Place, direction: Int) -> Place? {
   for distance in 1..octave {
     to = try Place.of(from + direction * distance)
     if studio.key.ring.moved(from, to) is some(ring) {
-      studio.set_ring(ring)
+      edits.set_ring(ring)
       audition(to)
       return to
     }
@@ -96,6 +97,6 @@ pub fn scatter() {
     }
 
     ring = Ring(places)
-    if 5 <= ring.size() <= 7 and ring != studio.key.ring { return studio.set_ring(ring) }
+    if 5 <= ring.size() <= 7 and ring != studio.key.ring { return edits.set_ring(ring) }
   }
 }

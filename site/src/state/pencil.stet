@@ -3,6 +3,7 @@ import widgets/toasts
 import ../music/melody {
   Note, half_beat, max_notes, max_ticks, quarter_beat, third_beat, ticks_per_beat,
 }
+import ./edits
 import ./player
 import ./studio
 
@@ -57,7 +58,7 @@ pub fn draw(spot: Spot, is_first_click: Bool) {
   if is_first_click { @was_just_drawn = not @began_on_note }
   if @began_on_note or @is_held { return }
   note = note_for(spot) else return
-  studio.change(song => { song.tune.melody.put(note) })
+  edits.change(song => { song.tune.melody.put(note) })
   if studio.tune.melody.notes.has(note) {
     select(note)
   } else {
@@ -113,7 +114,7 @@ pub fn drop(pointer: Int) {
   held = @grip else return
   if held.pointer != pointer { return }
   @grip = none
-  studio.change(song => song.tune.melody.replace(held.from, held.note))
+  edits.change(song => song.tune.melody.replace(held.from, held.note))
 }
 
 pub fn cancel() {
@@ -144,7 +145,7 @@ pub fn adjust(semitones: Int = 0, steps: Int = 0) {
   }
 
   if @is_held or not note.fits() { return }
-  studio.change(song => song.tune.melody.replace(from, note))
+  edits.change(song => song.tune.melody.replace(from, note))
   select(note)
 }
 
@@ -155,5 +156,5 @@ pub fn erase() {
 
 pub fn delete_selected() {
   note = @selected else return
-  if not @is_held { studio.change(song => song.tune.melody.remove(note)) }
+  if not @is_held { edits.change(song => song.tune.melody.remove(note)) }
 }

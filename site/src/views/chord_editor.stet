@@ -2,6 +2,7 @@
 import ../music/harmony { Chord, Quality }
 import ../music/melody { ticks_per_beat }
 import ../music/ring { Place, octave }
+import ../state/edits
 import ../state/player
 import ../state/studio
 import ./frame { Frame }
@@ -22,7 +23,7 @@ fn name_of(position: Int) -> Text {
 fn place(chord: Chord?) {
   from = @beat
   to = (from / studio.tune.beats_per_bar + 1) * studio.tune.beats_per_bar
-  studio.change(song => song.tune.harmony.set(from, to, chord))
+  edits.change(song => song.tune.harmony.set(from, to, chord))
   player.audition(chord?.pitches() else [])
   if to < @beat_count { @picked_beat = to }
 }

@@ -1,5 +1,6 @@
 // What happens when two old pitches have to share a peg.
 import ../music/lookahead { Method }
+import ../state/edits
 import ../state/studio
 
 pub view MethodPicker() {
@@ -9,7 +10,7 @@ pub view MethodPicker() {
         <button
           class="small"
           aria-pressed={studio.song.method == method}
-          on.click={studio.change(song => song.method = method)}
+          on.click={edits.change(song => song.method = method)}
         >
           {method.title}
         </button>

@@ -2,6 +2,7 @@
 import icons { Icon }
 import ../music/ring { Ring }
 import ../music/scales { Scale }
+import ../state/edits
 import ../state/pegs
 import ../state/studio
 import ./dial { point_at, shape_of }
@@ -22,7 +23,7 @@ view Choice(title: Str, ring: Ring) {
     class="plain choice tinted"
     style.--hue={hue_of(ring)}
     aria-pressed={studio.key.ring == ring}
-    on.click={studio.set_ring(ring)}
+    on.click={edits.set_ring(ring)}
   >
     <SmallRing ring={ring}/>
     {title}

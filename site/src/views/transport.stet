@@ -1,6 +1,7 @@
 // The controls for playing.
 import icons { Icon }
 import ../music/song { Tempo }
+import ../state/edits
 import ../state/player
 import ../state/song_history
 import ../state/studio
@@ -30,7 +31,7 @@ pub view TempoSlider() {
       value={Int(studio.tune.tempo)}
       on.input={
         if Tempo.of(value) is some(tempo) {
-          studio.change_bit_by_bit(:tempo, song => song.tune.tempo = tempo)
+          edits.change_bit_by_bit(:tempo, song => song.tune.tempo = tempo)
         }
       }
       on.blur={song_history.end_burst()}

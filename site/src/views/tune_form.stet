@@ -6,6 +6,7 @@ import ../music/scales { Scale, scale_of, title_of }
 import ../music/song { Meter }
 import ../music/typed { Line }
 import ../state/commands
+import ../state/edits
 import ../state/field_history { field_history }
 import ../state/fields
 import ../state/studio
@@ -21,7 +22,7 @@ pub view TuneForm() {
   >
     <TitleField/>
     <div class="choices">
-      <KeyFields chosen={studio.tune.key} on.choose={studio.change(song => song.tune.key = value)}/>
+      <KeyFields chosen={studio.tune.key} on.choose={edits.change(song => song.tune.key = value)}/>
       <MeterField/>
     </div>
     <MeterAdvice/>
@@ -35,7 +36,7 @@ view TitleField() {
   live history = field_history(
     "title",
     studio.tune.title,
-    on.type: studio.change_bit_by_bit(:title, song => song.tune.title = copy value.text),
+    on.type: edits.change_bit_by_bit(:title, song => song.tune.title = copy value.text),
   )
 
   <label>
@@ -112,7 +113,7 @@ view KeyAdvice() {
   }
   if better_key(studio.tune) is some(better) {
     <p>
-      <button class="small" on.click={studio.change(song => song.tune.key = better)}>
+      <button class="small" on.click={edits.change(song => song.tune.key = better)}>
         "Is it in {plain_name(better.home)} {title_of(better.ring).lower_ascii()}? Use that key"
       </button>
     </p>

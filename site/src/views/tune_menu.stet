@@ -4,6 +4,7 @@ import widgets/menus
 import ../music/library { Library, Upheaval, is_own }
 import ../music/song { Tune }
 import ../music/songbook { blank, tunes }
+import ../state/edits
 import ../state/notices
 import ../state/player
 import ../state/song_history
@@ -53,7 +54,7 @@ fn open(tune: Tune) { switch_tune(library => library.open(tune)) }
 // Makes a change that puts another tune in the open one's place. Returns false if it's no step.
 pub fn switch_tune(make_change: fn(edit Library)) -> ignorable Bool {
   (before, count) = (copy studio.saved_song, studio.nudge_count)
-  is_step = studio.change_library(make_change)
+  is_step = edits.change_library(make_change)
   song_history.note_new_tune()
   if Upheaval.of_opening(before, studio.saved_song) is some(upheaval) {
     notices.tell_cleared(upheaval, count)

@@ -4,6 +4,7 @@ import extra/sortable { Sortable }
 import widgets/menus
 import ../music/scales { Scale, title_of }
 import ../music/song { Verse, max_verses }
+import ../state/edits
 import ../state/player
 import ../state/studio
 import ./scale_picker { SmallRing }
@@ -57,12 +58,12 @@ view EarlierVerses() {
   <menus.Menu class="small">
     view label() { <Icon name={icons.history}/>"Earlier verses" }
     for i, verses in studio.earlier_verses key i {
-      <menus.MenuItem on.click={studio.open_verses(verses)}>
+      <menus.MenuItem on.click={edits.open_verses(verses)}>
         <span class="names">{verses.map(label_of).join(", ")}</span>
       </menus.MenuItem>
     }
     <hr/>
-    <menus.MenuItem on.click={studio.forget_earlier_verses()}>
+    <menus.MenuItem on.click={edits.forget_earlier_verses()}>
       <Icon name={icons.trash_2}/>"Forget these"
     </menus.MenuItem>
   </menus.Menu>
@@ -92,7 +93,7 @@ view Card(id: u8, position: Int) {
       <button
         class="plain remove"
         aria-label="Remove verse {position + 1}"
-        on.click={studio.remove_verse(id)}
+        on.click={edits.remove_verse(id)}
       >
         <Icon name={icons.x}/>
       </button>
@@ -115,7 +116,7 @@ fn add_verse() {
     :lydian,
     :bugle,
   ]
-  studio.add_verse(
+  edits.add_verse(
     suggestions.map(scale => scale.ring).first_where(ring => not studio.rings.has(ring))
   )
 }
@@ -123,5 +124,5 @@ fn add_verse() {
 fn reorder(move: sortable.Move<u8>) {
   var verses: List<Verse> = studio.song.verses
   move.apply(edit verses, verse => verse.id)
-  studio.change(song => song.verses = verses)
+  edits.change(song => song.verses = verses)
 }
