@@ -13,6 +13,7 @@ import ./state/opening
 import ./state/player
 import ./state/song_history
 import ./state/studio { Mode }
+import ./state/switching
 import ./views/editor { Editor }
 import ./views/help { Help }
 import ./views/method_picker { MethodPicker }
@@ -41,14 +42,14 @@ claim never uses player.toggle except [PlayButton, commands.carry_out, opening.p
 
 claim never uses player.jump_to except [
   roll.go_to_bar,
-  tune_menu.switch_tune,
+  switching.switch_tune,
   commands.carry_out,
   opening.move_playhead,
 ]
 
 // The menu, links, files and Delete all change tune one way, so each tune begins from its start.
 claim never uses edits.change_library except [
-  tune_menu.switch_tune,
+  switching.switch_tune,
   edits.open_verses,
   edits.forget_earlier_verses,
 ]

@@ -112,4 +112,6 @@ fn pause() {
   if player.is_playing { player.toggle() }
 }
 
+// A claim in app.stet lists the functions that may call `jump_to`. It needs this one, since
+// naming the callers would also excuse everything else that they call.
 fn move_playhead(tick: Int) { player.jump_to(tick) }

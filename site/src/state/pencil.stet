@@ -1,4 +1,4 @@
-// Drawing, moving and stretching the notes of the written melody.
+// Drawing, moving and stretching the notes of the written melody, and picking a beat for a chord.
 import widgets/toasts
 import ../music/melody {
   Note, half_beat, max_notes, max_ticks, quarter_beat, third_beat, ticks_per_beat,
@@ -14,6 +14,9 @@ fn Spot.tick(self) -> Int { @time.floor().to_int_clamped(0, max_ticks - 1) }
 
 // How long the next note that's drawn will be.
 pub var new_length = ticks_per_beat
+
+// Where the next chord will go.
+pub var picked_beat = 0
 
 var chosen: Note? = none
 
@@ -37,6 +40,8 @@ pub live selected: Note? = if @chosen is some(note) and studio.tune.melody.notes
 }
 
 pub fn set_new_length(ticks: Int) { @new_length = ticks }
+
+pub fn pick_beat(beat: Int) { @picked_beat = beat }
 
 fn note_under(spot: Spot) -> Note? {
   note = try studio.tune.melody.note_at(spot.tick())

@@ -3,17 +3,13 @@ import ../music/harmony { Chord, Quality }
 import ../music/melody { ticks_per_beat }
 import ../music/ring { Place, octave }
 import ../state/edits
+import ../state/pencil
 import ../state/player
 import ../state/studio
 import ./frame { Frame }
 
-var picked_beat = 0
-
 live beat_count = Frame.for_writing(studio.tune).ticks / ticks_per_beat
-live beat = min(@picked_beat, @beat_count - 1)
-
-// A different tune starts from its first beat.
-pub fn rewind() { @picked_beat = 0 }
+live beat = min(pencil.picked_beat, @beat_count - 1)
 
 fn name_of(position: Int) -> Text {
   "bar {position / studio.tune.beats_per_bar + 1}, beat {position % studio.tune.beats_per_bar + 1}"
@@ -25,7 +21,7 @@ fn place(chord: Chord?) {
   to = (from / studio.tune.beats_per_bar + 1) * studio.tune.beats_per_bar
   edits.change(song => song.tune.harmony.set(from, to, chord))
   player.audition(chord?.pitches() else [])
-  if to < @beat_count { @picked_beat = to }
+  if to < @beat_count { pencil.pick_beat(to) }
 }
 
 pub view WrittenChords(frame: Frame) {
@@ -49,7 +45,7 @@ pub view ChordLane(frame: Frame) {
         name="beat"
         aria-label="Chord at {name_of(position)}"
         checked={position == @beat}
-        on.change={@picked_beat = position}
+        on.change={pencil.pick_beat(position)}
       />
     }
   </div>

@@ -3,16 +3,15 @@ import widgets/dialog
 import ../music/melody { half_beat }
 import ../music/song { Tune }
 import ../opening/sheet { Sheet }
-import ../state/notices
 import ../state/opening
 import ../state/player
 import ../state/studio
+import ../state/switching
 import ./chord_editor { WrittenChords }
 import ./frame { Frame }
 import ./roll { NoteBox, Roll }
 import ./transport { PlayButton }
 import ./tune_form { KeyFields }
-import ./tune_menu
 
 // A menu's items go when it closes, so the file's field has to be outside it.
 pub view FileField() {
@@ -38,12 +37,7 @@ pub fn choose_file() { Window.click_match("#midi-file", 0) }
 fn confirm() {
   tune: Tune = copy studio.tune
   opening.close()
-  is_step = tune_menu.switch_tune(library => library.open(tune))
-  notices.tell_opened(
-    "Opened “{tune.shown_title()}”.",
-    "Undo goes back to the tune that you had.",
-    is_step,
-  )
+  switching.open_from_file(tune)
 }
 
 pub view OpenDialog(sheet: Frozen<Sheet>) {

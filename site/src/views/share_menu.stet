@@ -6,9 +6,8 @@ import widgets/menus
 import widgets/toasts
 import ../music/link
 import ../music/midi { midi_file }
-import ../state/notices
 import ../state/studio
-import ./tune_menu
+import ../state/switching
 
 const link_prefix = "song="
 
@@ -48,10 +47,7 @@ task open_link {
 
   packed = router.fragment().strip_prefix(link_prefix) else return
   if link.unpack(packed) is some(shared) {
-    is_step = tune_menu.switch_tune(library => library.open_song(shared))
-    studio.show_verse(shared.verses[0].id)
-    studio.set_mode(:refit)
-    notices.tell_opened("Opened a shared song.", "Undo goes back to the one that you had.", is_step)
+    switching.open_from_link(shared)
   } else {
     toasts.show("That link is damaged, or part of it is missing.", kind: :error)
   }
