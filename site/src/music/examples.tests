@@ -27,7 +27,7 @@ pub const as_nudged = "C E♭ G♭ B♭ G E♭ C"
 
 pub fn nudged(take song: Song, note: Int, direction: Direction, verse: Int = 0) -> Song {
   arrangement = arrange(song)
-  _ = nudge(edit song, arrangement, verse, note, direction)
+  _ = nudge(edit song, arrangement.refit, arrangement.melody.verses, verse, note, direction)
   song
 }
 

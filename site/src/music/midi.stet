@@ -1,6 +1,7 @@
 // The refitted song as a Standard MIDI File, with every verse in turn.
-import ./arrangement { Part, arrange }
+import ./arrangement { arrange }
 import ./melody { Note, ticks_per_beat }
+import ./part { Part }
 import ./song { Song, Tune }
 
 // Some programs expect a finer clock than the page's.

@@ -1,11 +1,12 @@
 // How far a melody's notes may be nudged from where the refit put them. The page's rules hold of
 // nudged notes too, so a nudge that would break one isn't played. Pitches here are MIDI's.
-import ./arrangement { Arrangement, Part, may_be_nudged_to }
 import ./key { Key }
 import ./line { follows, is_reversed }
 import ./melody { Note }
+import ./part { Part }
 import ./ring { Direction, Ring, octave }
 import ./roles { Anchors, Third, fifth }
+import ./rules { has_no_peg_between, pitch_in_role }
 import ./song { Song, Verse }
 
 pub table Objection | reason: Str {
@@ -47,6 +48,18 @@ pub fn Leeway.new(song: Song, refit: Part) -> Leeway {
     rings: song.rings(),
     may_bend: song.method == :bend,
   }
+}
+
+// Rules 1, 2 and 5 to 8, for a note that isn't where the refit put it.
+spec fn may_be_nudged_to(leeway: Leeway, verse: Int, written: Int, pitch: Int) -> Bool {
+  (home, ring) = (leeway.original.home, leeway.rings[verse])
+  ring.pegs[(pitch - home).floor_mod(12)]
+    and (written - home).floor_mod(12) != 0
+    and ring != leeway.original.ring
+    and (pitch - written).abs() < 12
+    and (pitch_in_role(written, home, leeway.third, ring) is not some(due)
+      or pitch == due
+      or (leeway.may_bend and has_no_peg_between(pitch, due, home, ring)))
 }
 
 // Why a note can't have a pitch, wherever the other notes are.
@@ -224,10 +237,12 @@ fn Leeway.take_back_clashes(self, edit played: List<List<Note>>, verse: Int) -> 
 }
 
 // Moves a note of a verse to the next peg, and gives the notes that went there, with that one
-// first. If one of them can't go, it fails with a Clash. `arrangement` is this song's.
+// first. If one of them can't go, it fails with a Clash. `refit` is this song's melody before
+// it's nudged, and `played` has the notes of every verse as they're nudged now.
 pub fn nudge(
   edit song: Song,
-  arrangement: Arrangement,
+  refit: Part,
+  take played: List<List<Note>>,
   verse: Int,
   note: Int,
   direction: Direction,
@@ -240,8 +255,7 @@ pub fn nudge(
     after.id == before.id and after.ring == before.ring and (v == verse or after == before)
   }
 
-  leeway = Leeway(song, arrangement.refit)
-  var played = arrangement.melody.verses
+  leeway = Leeway(song, refit)
   home = leeway.original.home
   peg = home + leeway.rings[verse].next_peg(played[verse][note].pitch - home, direction)
   moved = leeway.carry(edit played[verse], note, peg)

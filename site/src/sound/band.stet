@@ -1,7 +1,9 @@
 // Who plays what, on each tick of a verse. The claims here carry the page's rules to the speaker.
-import ../music/arrangement { Arrangement, Part, arrange, is_in_scale, keeps_home }
+import ../music/arrangement { Arrangement, arrange }
 import ../music/melody { Note, is_in_order, ticks_per_beat }
+import ../music/part { Part }
 import ../music/ring { Ring }
+import ../music/rules { is_in_scale, keeps_home }
 import ../music/song { Song, Tempo }
 import ./speaker { Instrument, Speaker, Tone }
 
@@ -86,7 +88,7 @@ pub fn notes_of(part: Part, verse: Int?) -> [Note] {
   if verse is some(position) { part.verses[position] } else { part.written }
 }
 
-// What a listener is promised on every tick of every verse, next to the tune as it's written.
+// What a listener is sure to hear on every tick of every verse, next to the tune as it's written.
 pub proof fn is_heard_in_scale_and_in_time(song: Song, verse: Int, tick: Int) {
   require 0 <= verse < song.verses.size
 

@@ -46,7 +46,8 @@ pub fn nudge(direction: Direction) {
   }
 
   var song = copy studio.song
-  moved = nudges.nudge(edit song, studio.arrangement, studio.verse, note, direction) catch clash {
+  (refit, played) = (studio.arrangement.refit, studio.arrangement.melody.verses)
+  moved = nudges.nudge(edit song, refit, played, studio.verse, note, direction) catch clash {
     also = if clash.note == note { "" } else { " without the {name_of(clash.note)}" }
     notices.remark("The {name_of(note)} can't go {direction.name}{also}. {clash.objection.reason}")
     return
