@@ -62,6 +62,16 @@ pub fn Chord.pitches(self) -> List<Int> {
 
 fn first_from(lowest: Int, pitch: Int) -> Int { lowest + place_of(pitch - lowest) }
 
+// The notes that some pitches are, whatever their octaves, each once and in order of appearance.
+pub fn tones_of(pitches: [Int]) -> List<Place> {
+  var tones = List<Place>()
+  for pitch in pitches {
+    if not tones.has(place_of(pitch)) { tones.push(place_of(pitch)) }
+  }
+
+  tones
+}
+
 // The chord on each beat, if it has one.
 pub data Harmony { beats: List<Chord?> = [], rest_end: RestEnd = 0 }
   where beats.size <= max_beats and rest_end % ticks_per_beat == 0
@@ -78,6 +88,12 @@ data HarmonyV1 { beats: List<Chord?> = [], rest_end: RestEndV1 = 0 }
   where beats.size <= max_beats and rest_end % 4 == 0
 
 pub HarmonyV1 is Json
+
+// The harmony of some beats, without the empty ones at their end.
+pub fn Harmony.trimmed(take beats: List<Chord?>, rest_end: RestEnd = 0) -> Harmony {
+  beats.truncate((beats.find_last_where(it => it is not none) else -1) + 1)
+  Harmony { beats, rest_end }
+}
 
 pub fn Harmony.at(self, beat: Int) -> Chord? { try @beats.get(beat) }
 
@@ -96,9 +112,8 @@ pub fn Harmony.set(edit self, from: Int, to: Int, chord: Chord?) {
   claim @beats.is_empty() or @beats[@beats.size - 1] is not none
   claim @rest_end == old @rest_end
 
-  var beats = List.filled_by(max_beats, beat => if from <= beat < to { chord } else { @at(beat) })
-  beats.truncate((beats.find_last_where(it => it is not none) else -1) + 1)
-  self = Harmony { beats, rest_end: @rest_end }
+  beats = List.filled_by(max_beats, beat => if from <= beat < to { chord } else { @at(beat) })
+  self = Harmony.trimmed(beats, rest_end: @rest_end)
 }
 
 // A chord that's held, in ticks.

@@ -1,6 +1,6 @@
 // A ring that has been given a home note, and the names that notes and chords have in it.
 import json { Json }
-import ./harmony { Chord, Quality }
+import ./harmony { Chord, Quality, tones_of }
 import ./ring { Place, Ring, octave, place_of }
 
 // `home` counts semitones from C. Pitches here are MIDI's.
@@ -53,11 +53,7 @@ pub fn Key.chord_name(self, chord: Chord) -> Text { "{@name(chord.root)}{chord.q
 // Names the chord that some pitches make, given from the bass up. If it has no name, this lists
 // them.
 pub fn Key.name_of_sound(self, pitches: [Int]) -> Text {
-  var tones = List<Place>()
-  for pitch in pitches {
-    if not tones.has(place_of(pitch)) { tones.push(place_of(pitch)) }
-  }
-
+  tones = tones_of(pitches)
   for root in tones {
     chord = chord_on(root, tones) else continue
     bass = if root == tones[0] { "" } else { "/{@name(tones[0])}" }

@@ -1,5 +1,5 @@
 // Guesses a chord for each beat, by the rule that README.md gives.
-import ../music/harmony { Chord, Quality }
+import ../music/harmony { Chord, Quality, tones_of }
 import ../music/melody { Note, quarter_beat, ticks_per_beat }
 import ../music/ring { Place, octave, place_of }
 import ../music/song { Meter }
@@ -61,15 +61,6 @@ fn sounds_in(notes: [Note], stretch: Stretch) -> List<List<Int>> {
 
 // Each pitch, once for every tick that it sounds on.
 fn heard_in(sounds: [List<Int>]) -> List<Int> { sounds.flat_map(pitches => pitches) }
-
-fn tones_of(pitches: [Int]) -> List<Place> {
-  var tones = List<Place>()
-  for pitch in pitches {
-    if not tones.has(place_of(pitch)) { tones.push(place_of(pitch)) }
-  }
-
-  tones
-}
 
 fn chords_of_bar(bar: [List<Int>], in_use: [Place]) -> List<Chord?> {
   beats = bar.chunks(ticks_per_beat).list()

@@ -94,7 +94,7 @@ pub fn Sheet.tune(self, choices: Choices) -> Tune {
     beats_per_bar: @timing.beats_per_bar,
     tempo: @timing.tempo,
     melody: Melody.of(fitted.notes, @rest_end(fitted.notes, stretch)),
-    harmony: Harmony { beats: beats[..(beats.find_last_where(it => it is not none) else -1) + 1] },
+    harmony: Harmony.trimmed(beats),
   }
 
   Tune { ..tune, key: likely_key(tune) }

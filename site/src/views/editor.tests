@@ -1,5 +1,5 @@
 import random
-import test_tabs { BrowserTab, css }
+import test_tabs { BrowserTab, css, wait }
 import ../helpers { bars, open_blank_tune }
 
 with test_tabs
@@ -196,4 +196,13 @@ test "after any arrow, the selected note is in view, wherever the page had been 
     )
     expect_selected_in_view(tab, 420)
   }
+}
+
+test "the paper keeps still when the playhead moves" {
+  tab = open_with("C4:200")
+  tab.set_reduced_motion(true)
+  before = tab.bounding_box("Piano roll").x
+  tab.press_in("Go to bar 3", "enter")
+  wait(1s)
+  expect tab.bounding_box("Piano roll").x == before
 }

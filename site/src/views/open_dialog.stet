@@ -4,7 +4,6 @@ import ../music/melody { half_beat }
 import ../music/song { Tune }
 import ../opening/sheet { Sheet }
 import ../state/opening
-import ../state/player
 import ../state/studio
 import ../state/switching
 import ./chord_editor { WrittenChords }
@@ -142,13 +141,6 @@ const most_rows = 24
 view Preview() {
   live tune = studio.tune
   live frame = Frame.around(@tune.melody.notes, @tune.ticks(), 1)
-  live bar = player.tick / @tune.ticks_per_bar()
-
-  task follow_playhead {
-    restart on @bar
-
-    Window.scroll("preview", max(@bar - 1, 0) * @tune.beats_per_bar * beat_width, 0)
-  }
 
   <div class="summary">
     <PlayButton/>
@@ -166,6 +158,7 @@ view Preview() {
       beat_width={beat_width}
       room={min(@frame.rows(), most_rows)}
       first_bar={opening.first_bar.to_int() else 1}
+      follows_playhead
     >
       view notes() {
         for i, note in @tune.melody.notes key i {

@@ -212,6 +212,16 @@ test "the suggested part is scrolled into view, and the fields keep still when t
   expect tab.is_disabled("Use this tune") and tab.bounding_box("First bar") == before
 }
 
+test "the preview scrolls to keep the playhead in view" {
+  tab = open_tab("/")
+  tab.set_reduced_motion(true)
+  drop_file(tab, "bass.mid", long_bass())
+  tab.press_in(css("dialog [aria-label='Go to bar 3']"), "enter")
+  wait(1s)
+  bar = tab.bounding_box(css("dialog [aria-label='Go to bar 2']"))
+  expect (bar.x - tab.bounding_box(css("#preview")).x).abs() < 2.0
+}
+
 test "the dialog fits a small phone" {
   tab = open_tab("/")
   tab.resize(340, 700)

@@ -18,10 +18,20 @@ pub view Roll(
   chords: view(),
   id: HtmlName = "scroller",
   first_bar: Int = 1,
+  follows_playhead: Bool = false,
 ) {
   live beats = frame.ticks / ticks_per_beat
   live pitches =
     scale.ring.between(frame.low - scale.home, frame.high - scale.home).map(it => it + scale.home)
+  live playing_bar = player.tick / studio.tune.ticks_per_bar()
+
+  // A roll that's too long to fit keeps the playing bar second from the left.
+  task follow_playhead {
+    run while follows_playhead
+    restart on @playing_bar
+
+    Window.scroll(id, max(@playing_bar - 1, 0) * beats_per_bar * beat_width, 0)
+  }
 
   <div
     class="roll"

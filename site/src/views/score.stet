@@ -28,21 +28,13 @@ const most_notes_to_slide = 150
 const beat_width = 22
 
 pub view Score() {
-  live bar = player.tick / studio.tune.ticks_per_bar()
-
-  // A roll that's too long to fit keeps the playing bar second from the left.
-  task follow_playhead {
-    restart on @bar
-
-    Window.scroll("scroller", max(@bar - 1, 0) * studio.tune.beats_per_bar * beat_width, 0)
-  }
-
   <Roll
     frame={@frame}
     scale={studio.key}
     beats_per_bar={studio.tune.beats_per_bar}
     beat_width={beat_width}
     room={@room}
+    follows_playhead
   >
     view notes() {
       if @played.is_empty() { <NoMelody/> }
