@@ -17,9 +17,9 @@ import ./state/switching
 import ./views/editor { Editor }
 import ./views/help { Help }
 import ./views/method_picker { MethodPicker }
+import ./views/notice_toasts { NoticeToasts }
 import ./views/open_dialog { FileField, OpenDialog }
 import ./views/peg_ring { PegRing }
-import ./views/promises { Promises }
 import ./views/roll
 import ./views/scale_picker { ScalePicker }
 import ./views/score { Score }
@@ -87,7 +87,7 @@ view Page() {
     </uploads.DropZone>
     <FileField/>
     <tooltips.Tooltips/>
-    <Promises/>
+    <NoticeToasts/>
     <toasts.ToastList/>
   </div>
 }

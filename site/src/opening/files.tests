@@ -62,7 +62,8 @@ pub fn file_of(tracks: [List<Event>], format: u16 = 1, division: u16 = 480) -> L
 
 pub fn drums() -> List<Event> { named("Drums") + typed("C3 D D ".repeat(4), channel: 9) }
 
-// The ticket's "waltz.mid", in format 1 or 0.
+// Four bars of 3/4 in G, for a flute, a piano and drums, in format 1 or 0. The flute rests in
+// bar 1.
 pub fn waltz(format: u16 = 1) -> List<u8> {
   timing = meter(3, 2) + tempo(90)
   flute = typed("-:3 | G4 B4 D5 | C5:3 | B4:3")

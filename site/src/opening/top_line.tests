@@ -26,7 +26,7 @@ test "a doubled note counts once, at its longer length" {
   expect spans(line.notes) == [(0, 12, 64)] and line.left_out.size == 1 and line.doubles.size == 2
 }
 
-// The ticket's rule, word for word.
+// README's step 2 for finding a file's melody, word for word.
 fn plain_line(notes: [(Int, Int, Int)]) -> (List<(Int, Int, Int)>, Int) {
   once = Set.of(notes.filter(a => not notes.any(b => (b.0, b.2) == (a.0, a.2) and b.1 > a.1)))
   var kept = List<(Int, Int, Int)>()

@@ -47,7 +47,7 @@ fn start_tone(tone: Tone, at_micros: Int) {
   }
 
   // A note that's being tried out doesn't wait.
-  strike(
+  schedule(
     ready,
     tone,
     if has_no_beat { context.current_time } else { audio_time(context, at_micros) },
@@ -84,7 +84,7 @@ fn in_micros(seconds: F64) -> Int {
   (seconds * 1e6).round().to_int() else panic("that's no time")
 }
 
-fn strike(ready: Rig, tone: Tone, start: F64) {
+fn schedule(ready: Rig, tone: Tone, start: F64) {
   patch = patch_for(tone.instrument)
   end = start + tone.length.float_seconds()
   hertz = frequency_of(tone.pitch)

@@ -22,7 +22,7 @@ task show_remark {
 }
 
 // The news of a step, and what Undo would do about it. That's true only while it's the last step.
-pub data Promise {
+pub data Notice {
   key id: Int,
   news: Text,
   of_undo: Text,
@@ -31,28 +31,28 @@ pub data Promise {
   steps_since: Int = 0,
 }
 
-const most_promises = 3
+const most_shown = 3
 
-pub var promises = List<Promise>()
+pub var shown = List<Notice>()
 var next_id = 0
 
-fn promise(news: Text, of_undo: Text, duration: Duration, upheaval: Upheaval? = none) {
-  if @promises.size == most_promises { _ = @promises.remove(0) }
-  @promises.push(Promise { id: @next_id, news, of_undo, duration, upheaval })
+fn announce(news: Text, of_undo: Text, duration: Duration, upheaval: Upheaval? = none) {
+  if @shown.size == most_shown { _ = @shown.remove(0) }
+  @shown.push(Notice { id: @next_id, news, of_undo, duration, upheaval })
   @next_id += 1
 }
 
 // Follows the history a step on, or a step back with -1. A step that's undone is no longer news.
 pub fn follow_step(direction: Int) {
-  for edit it in @promises { it.steps_since += direction }
+  for edit it in @shown { it.steps_since += direction }
   withdraw(it => it.steps_since < 0)
 }
 
-pub fn withdraw(is_over: fn(Promise) -> Bool) { @promises.retain(it => not is_over(it)) }
+pub fn withdraw(is_over: fn(Notice) -> Bool) { @shown.retain(it => not is_over(it)) }
 
 // Opening what's open already isn't a step.
 pub fn tell_opened(news: Text, of_undo: Text, is_step: Bool) {
-  if is_step { promise(news, of_undo, 5s) } else { toasts.show(news) }
+  if is_step { announce(news, of_undo, 5s) } else { toasts.show(news) }
 }
 
 pub fn tell_cleared(upheaval: Upheaval, count: Int) {
@@ -80,7 +80,7 @@ fn tell_new_rings(before: Song, after: Song) {
 fn tell_of(opening: Str, count: Int, upheaval: Upheaval?) {
   if count == 0 { return }
   (nudges, them) = if count == 1 { ("nudge was", "it") } else { ("{count} nudges were", "them") }
-  promise(
+  announce(
     "{opening} {nudges} cleared.",
     "Undo brings {them} back.",
     reading_time,

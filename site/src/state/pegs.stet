@@ -72,7 +72,7 @@ pub fn press(place: Place, is_by_key: Bool) {
 fn audition(place: Place) { player.audition([middle_c + studio.key.home + place]) }
 
 // Moves a peg to the next free place in a direction, short of home, and gives that place.
-pub fn nudge(from: Place, direction: Int) -> Place? {
+pub fn shift(from: Place, direction: Int) -> Place? {
   if @is_held { return none }
   for distance in 1..octave {
     to = try Place.of(from + direction * distance)

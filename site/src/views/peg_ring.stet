@@ -112,7 +112,7 @@ view Socket(place: Place) {
     on.pointerdown={if event.button == 0 { pegs.pick_up(place, event.id) }}
     on.pointermove={}
     on.click={pegs.press(place, event.click_count == 0)}
-    on.keydown={nudge(place, event)}
+    on.keydown={press_key(place, event)}
   >
     <b>{@name}</b>
     <small>
@@ -121,7 +121,7 @@ view Socket(place: Place) {
   </button>
 }
 
-fn nudge(place: Place, event: KeyEvent) {
+fn press_key(place: Place, event: KeyEvent) {
   direction = match event.key {
     "ArrowUp" | "ArrowRight" => 1
     "ArrowDown" | "ArrowLeft" => -1
@@ -129,5 +129,5 @@ fn nudge(place: Place, event: KeyEvent) {
   }
 
   event.prevent_default()
-  if pegs.nudge(place, direction) is some(to) { Window.focus("socket-{to}") }
+  if pegs.shift(place, direction) is some(to) { Window.focus("socket-{to}") }
 }
