@@ -99,7 +99,7 @@ Any rule below that isn't called proved above is only tested. That includes the 
 ### Playing
 
 - **A change is heard from the first note that's over 190 ms away.** A note that's already sounding finishes, and the one step across the moment of a change may turn round.
-- **The playhead and the shown verse move with the sound.** Which verse comes next is settled 190 ms before it starts. A peg that's picked up after that turns the page at once, and *Stay on this verse* then stays on the new one. The playhead is behind for as long as a new ring or a nudge takes to draw, which can be 0.16 s in the fullest song.
+- **The playhead and the shown verse move with the sound.** Which verse comes next is settled 190 ms before it starts. A peg that's picked up after that turns the page at once, and *Stay on this verse* then stays on the new one. The playhead is behind for as long as a new ring or a nudge takes to draw, which is up to 0.16 s on four idle cores.
 - **The rhythm that's heard is the one that's written, and changing the scale never moves the beat.** If the page is ever busy for over 190 ms, it leaves out the notes that it has missed, and at most a quarter of a beat's come late. Only after five seconds, as when a laptop has slept, does it go on from where it stopped.
 - **A slow machine may hold up a note.** On four idle cores, the fullest song, of 960 notes at the fastest tempo, has about 100 ms to spare, and it has none with every note nudged. On a machine that's short of CPU, the beat can slip by 30 to 120 ms.
 - **A large output buffer delays the sound, and doesn't move the beat.** That's been tried up to 171 ms, but never on a real device. The playhead is then ahead of the sound, by the output's own delay and up to one buffer more.
