@@ -99,6 +99,7 @@ Any rule below that isn't called proved above is only tested. That includes the 
 ### Playing
 
 - **A change is heard from the first note that's over 190 ms away.** A note that's already sounding finishes, and the one step across the moment of a change may turn round.
+- **The first Play waits for the browser to open its sound,** so that the first note isn't late. That takes a few tenths of a second.
 - **The playhead and the shown verse move with the sound.** Which verse comes next is settled 190 ms before it starts. A peg that's picked up after that turns the page at once, and *Stay on this verse* then stays on the new one. The playhead is behind for as long as a new ring or a nudge takes to draw, which is up to 0.16 s on four idle cores.
 - **The rhythm that's heard is the one that's written, and changing the scale never moves the beat.** If the page is ever busy for over 190 ms, it leaves out the notes that it has missed, and at most a quarter of a beat's come late. Only after five seconds, as when a laptop has slept, does it go on from where it stopped.
 - **A slow machine may hold up a note.** On four idle cores, the fullest song, of 960 notes at the fastest tempo, has about 100 ms to spare, and it has none with every note nudged. On a machine that's short of CPU, the beat can slip by 30 to 120 ms.
@@ -233,7 +234,7 @@ A file's tests are beside it, and those that span the page are at the top of sit
 
 - **The refit.** [line.tests](site/src/music/line.tests) compares looking ahead with trying every line, on six-note tunes, with and without notes held back. It checks *Bend* only on lines where nothing is held back. [roles.tests](site/src/music/roles.tests) checks the pairing of pegs on generated rings.
 - **Playing and the roll.** In [playing.tests](site/src/playing.tests), generated songs are changed while they play, and every tone is compared with a plain model. That file and [score.tests](site/src/views/score.tests) read the roll back by where things are placed.
-- **The sound and the beat.** [test/sound.mjs](test/sound.mjs) measures each tone that the built page renders. [test/buffers.mjs](test/buffers.mjs) plays through large buffers, and [slow/beat.mjs](slow/beat.mjs) plays long songs while they're changed. In those two, every note has to start within 20 ms of a steady beat.
+- **The sound and the beat.** [test/sound.mjs](test/sound.mjs) measures each tone that the built page renders. [test/buffers.mjs](test/buffers.mjs) plays through large buffers and through sound that's slow to open, and [slow/beat.mjs](slow/beat.mjs) plays long songs while they're changed. In those two, every note has to start within 20 ms of a steady beat.
 - **Nudges.** [nudges.tests](site/src/music/nudges.tests) compares a nudge with trying every set of notes that might go along, on tunes of up to five notes. [keeping_nudges.tests](site/src/keeping_nudges.tests) undoes generated typing, [notices.tests](site/src/state/notices.tests) holds Undo to what the page says of it, and [test/nudges.mjs](test/nudges.mjs) opens a link with 7,680 nudges.
 - **Typing.** [typing.tests](site/src/typing.tests), [typed.tests](site/src/music/typed.tests), [undoing_typing.tests](site/src/undoing_typing.tests) and [meter.tests](site/src/meter.tests) check generated typing. [test/typing.mjs](test/typing.mjs) tries the browser's menus and an input method.
 - **Links, files and saves.** Generated songs, each written in a named scale, are read back from links and MIDI files. The tests in [opening/](site/src/opening) compare step 2 with its rule word for word, and open files with changed bytes. [test/files.mjs](test/files.mjs) opens the largest files. [triplets.tests](site/src/triplets.tests) opens old saves and links, and [rests.tests](site/src/rests.tests) follows a closing rest through all that keeps it.

@@ -5,15 +5,15 @@ import { test } from "node:test"
 import { setTimeout as sleep } from "node:timers/promises"
 import { withSong } from "./support/chromium.mjs"
 
-const seconds = 20
 const melody = "C4:1/2 D4:1/2 E4:1/2 F4:1/2 G4:1/2 A4:1/2 B4:1/2 G4:1/2"
 const pitches = [60, 62, 64, 65, 67, 69, 71, 67]
 
 // This runs in the page. A tone that's started late is heard late, whatever time it asks for.
-function watch(latencyHint) {
+function watch(latencyHint, msToOpen = 0) {
   window.AudioContext = class extends AudioContext {
     constructor() {
       super({ latencyHint })
+      for (const end = performance.now() + msToOpen; performance.now() < end; );
       window.heard = { buffer: this.baseLatency, notes: [] }
     }
   }
@@ -27,9 +27,9 @@ function watch(latencyHint) {
   }
 }
 
-async function play(latencyHint, report) {
+async function play(report, { latencyHint, seconds, msToOpen = 0 }) {
   const { buffer, notes } = await withSong({ melody }, async tab => {
-    await tab.run(watch, latencyHint)
+    await tab.run(watch, latencyHint, msToOpen)
     await tab.pressPlay()
     await sleep(seconds * 1000 + 500)
     return tab.run(() => heard)
@@ -44,9 +44,14 @@ async function play(latencyHint, report) {
 }
 
 test("every note is heard, on a steady beat", { concurrency: true }, async all => {
-  const hints = [0.06, 0.085, 0.17]
-  await Promise.all(hints.map(hint => all.test(`with a hint of ${hint} s`, report => play(hint, report))))
+  const withHint = latencyHint =>
+    all.test(`with a hint of ${latencyHint} s`, report => play(report, { latencyHint, seconds: 20 }))
+  await Promise.all([0.06, 0.085, 0.17].map(withHint))
 })
+
+// It takes longer than tones are sent ahead, as it does on a busy machine.
+test("the first note isn't late when the sound is slow to open", report =>
+  play(report, { latencyHint: 0.085, seconds: 2, msToOpen: 500 }))
 
 test("a note that's tried out after a pause doesn't wait for the buffer", () =>
   withSong({ melody }, async tab => {

@@ -4,6 +4,7 @@ import ./speaker { Instrument, Speaker, Tone }
 pub data Listener {}
 
 pub Listener is Speaker {
+  fn warm_up(self) {}
   fn play(self, _tone: Tone, _at_micros: Int) {}
   fn hush(self) {}
 }

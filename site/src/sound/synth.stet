@@ -20,7 +20,7 @@ const release_seconds = 0.06
 // `waves`, which are slow to make.
 data Rig { context: AudioContext, room: GainNode, bus: GainNode, waves: List<PeriodicWave> }
 
-// A browser allows sound only after a click or a key press, so this is made for the first tone.
+// A browser allows sound only after a click or a key press, so this is made when it's first needed.
 var rig: Rig? = none
 
 // What's being added to the tones' times, to put them on the audio clock. It's none while there's
@@ -30,13 +30,18 @@ var clock_offset: Int? = none
 pub data Synth {}
 
 pub Synth is Speaker {
+  fn warm_up(self) { set_up_rig() }
   fn play(self, tone: Tone, at_micros: Int) { start_tone(tone, at_micros) }
   fn hush(self) { fade_out() }
 }
 
+fn set_up_rig() {
+  if @rig is none and window.supports("AudioContext") { @rig = build_rig() }
+}
+
 fn start_tone(tone: Tone, at_micros: Int) {
   has_no_beat = @clock_offset is none and at_micros <= Clock.monotonic_micros()
-  if @rig is none and window.supports("AudioContext") { @rig = build_rig() }
+  set_up_rig()
   ready = @rig else return
   context = ready.context
   if context.state != :running {

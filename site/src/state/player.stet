@@ -100,6 +100,9 @@ task play {
   restart on @jumps
 
   on_exit(() => @turn = none)
+
+  // This can take longer than the lead time, so the beat is set after it.
+  Speaker.warm_up()
   var due = Clock.monotonic_micros() + lead_time.micros(), next = @tick, cues = List<Cue>()
   loop {
     // The beat doesn't wait for a busy page, so a tick that's a quarter of a beat late is left out.
